@@ -1,0 +1,30 @@
+// What the two CSV inputs have in common: named columns, times, and errors that give a line.
+import csv
+import time
+
+pub data BadRow { reason: Text }
+pub data BadSheet { line: Int, reason: Text }
+
+// Calls `handle` with each row's cells, trimmed and in the order of `columns`. Every one of those
+// columns has to be there, so that a misspelled heading isn't taken for a column of blanks.
+pub fn each_row(text: Str, columns: [Str], handle: fn([Text]) fails BadRow) {
+  var reader = csv.named_reader(text, ',') catch e { fail malformed(e) }
+  reader.rename_columns(name => name.trim().lower_ascii()) catch e { fail malformed(e) }
+  positions = columns.map(column => {
+    reader.names.find_where(name => name == column)
+      else fail BadSheet { line: 1, reason: "there's no column named {column}" }
+  })
+
+  while reader.next() catch e { fail malformed(e) } {
+    cells: List<Text> = positions.map(at => copy reader.row[at].trim())
+    handle(cells) catch e { fail BadSheet { line: reader.line, reason: e.reason } }
+  }
+}
+
+fn malformed(e: csv.ParseError) -> BadSheet {
+  BadSheet { line: e.line, reason: "{e.kind.message()}" }
+}
+
+pub fn moment(cell: Str) -> Moment {
+  time.parse(cell) else fail BadRow { reason: "\"{cell}\" isn't a time like 2026-03-14T10:15:00Z" }
+}
