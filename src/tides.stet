@@ -1,0 +1,58 @@
+// Reads the tide readings, and finds the conditions that a recording was made in.
+import time
+import ./conditions { Bearing, Conditions, Direction, Speed }
+import ./sheets { BadRow }
+import ./spans { Span }
+
+data Reading { at: Moment, conditions: Conditions }
+
+pub type Tides { readings: List<Reading> }  // They're in order of time.
+
+// The rows may be in any order and may repeat, as they do when exports are joined.
+pub fn Tides.parse(text: Str, flood: Bearing?) -> Tides {
+  var by_time = Map<Moment, Conditions>()
+  sheets.each_row(text, ["time", "speed", "direction"], cells => {
+    at = sheets.moment(cells[0])
+    if is_gap(cells[1]) or is_gap(cells[2]) { return }
+    found = Conditions {
+      season: conditions.season_of(time.date(at).month),
+      direction: parse_direction(cells[2], flood),
+      strength: conditions.strength_of(parse_speed(cells[1])),
+    }
+
+    if by_time.get_or_insert(at, found) != found {
+      fail BadRow { reason: "an earlier row gives other conditions for the same time" }
+    }
+  })
+
+  var readings = by_time.map((at, found) => Reading { at, conditions: found })
+  readings.sort_by_int(reading => reading.at.micros())
+  Tides { readings }
+}
+
+fn is_gap(cell: Str) -> Bool { cell.is_empty() or cell.equals_no_case_ascii("nan") }
+
+fn parse_speed(cell: Str) -> Speed {
+  if cell.to_float() is some(number) and Speed.of(number) is some(speed) { return speed }
+  fail BadRow { reason: "\"{cell}\" isn't a speed from 0 to 15 m/s" }
+}
+
+fn parse_direction(cell: Str, flood: Bearing?) -> Direction {
+  if cell.to_float() is some(number) and Bearing.of(number) is some(heading) {
+    bearing = flood else fail BadRow { reason: "a direction in degrees needs --flood-bearing" }
+    return conditions.direction_of(heading, bearing)
+  }
+
+  Direction.from_name(cell.lower_ascii())
+    else fail BadRow { reason: "\"{cell}\" isn't flood, ebb or degrees from 0 to 360" }
+}
+
+// Goes by the reading that's nearest to the middle of the span, or by the earlier of two. Returns
+// none if that's more than `max_gap` away.
+pub fn Tides.conditions_during(self, span: Span, max_gap: Duration) -> Conditions? {
+  middle = span.middle()
+  later = @readings.partition_point(reading => reading.at <= middle)
+  neighbors = @readings[max(later - 1, 0)..min(later + 1, @readings.size)]
+  nearest = try neighbors.min_by(reading => (reading.at - middle).abs())
+  if (nearest.at - middle).abs() <= max_gap { nearest.conditions } else { none }
+}
