@@ -1,0 +1,64 @@
+// What a file's name says: whether it's sound, and when it started.
+import time
+
+// In these, # is a digit and _ is a separator.
+const shapes = [
+  "########_######",
+  "##############",
+  "####_##_##_##_##_##",
+  "####_##_##_######",
+  "########_##_##_##",
+]
+
+const separators = ascii_set("T_-.: ")
+const digits = ascii_set("0123456789")
+
+pub fn is_sound(name: Str) -> Bool {
+  (_, some(extension)) = name.cut_last('.') else return false
+  extension.equals_no_case_ascii("wav") or extension.equals_no_case_ascii("flac")
+}
+
+// Returns the first date and time in the name, as UTC.
+pub fn start_time(name: Str) -> Moment? {
+  bytes = name.bytes
+  for at in 0..bytes.size {
+    if at > 0 and bytes[at - 1].is_digit() { continue }
+    for shape in shapes {
+      if not starts_with_shape(bytes[at..], shape) { continue }
+      start = moment_of(bytes[at..at + shape.size].filter(byte => byte.is_digit())) else continue
+      return with_ending(start, bytes[at + shape.size..])
+    }
+  }
+
+  none
+}
+
+fn starts_with_shape(text: [u8], shape: [u8]) -> Bool {
+  if text.size < shape.size { return false }
+  for at, wanted in shape {
+    if not (if wanted == '#' { digits } else { separators }).has(text[at]) { return false }
+  }
+
+  text.size == shape.size or not text[shape.size].is_digit()
+}
+
+fn moment_of(stamp: [u8]) -> Moment? {
+  [century, year, month, day, hour, minute, second] =
+    stamp.chunks(2).filter_map(pair => pair.to_int()) else panic("every shape has 14 digits")
+  if century is not 19 | 20 { return none }  // It's a serial number.
+  date = try time.Date.of(century * 100 + year, month, day)
+  date.at(try time.TimeOfDay.of(hour, minute, second))
+}
+
+// A fraction of a second counts if a Z shows that it is one. An ending such as -0400 could be a
+// time zone or a counter, and a wrong guess would protect the wrong hours, so that gives none.
+fn with_ending(start: Moment, ending: [u8]) -> Moment? {
+  fraction_end = if ending.starts_with(".") { ending.skip(1, digits) } else { 0 }
+  rest = ending[fraction_end..]
+  if rest is ['+' | '-', ..] {
+    if ["####", "##_##"].any(shape => starts_with_shape(rest[1..], shape)) { return none }
+  }
+
+  if fraction_end < 2 or not rest.starts_with("Z") { return start }
+  start + try Duration.from_float_seconds(try concat(["0", ending[..fraction_end]]).to_float())
+}
