@@ -1,0 +1,47 @@
+// Finds how long a WAV, RF64 or FLAC file lasts, from a few bytes of it.
+
+// `read(at, count)` gives exactly that many bytes, or none if the file ends first. The result is
+// none if the file is damaged, has no sound yet, or doesn't say how much it has.
+pub fn length<E>(file_size: Size, read: fn(Int, Int) -> List<u8>? fails E) -> Duration? {
+  head = try read(0, 26)
+  if head.starts_with("fLaC") { return flac_length(head) }
+  is_wav = (head.starts_with("RIFF") or head.starts_with("RF64")) and head[8..].starts_with("WAVE")
+  if not is_wav { return none }
+
+  // A recorder that lost power leaves stale sizes in the header. Trusting those could hide that the
+  // sound runs on into an event, so then it's taken to fill the rest of the file, as in RF64.
+  has_true_sizes = Int(try head.le32(4)) + 8 == file_size
+  var at = 12, bytes_per_second = 0
+  loop {
+    chunk = try read(at, 8)
+    if not chunk[..4].all(byte => byte is ' '..='~') { return none }
+    declared = Int(try chunk.le32(4))
+    at += 8
+    if chunk.starts_with("fmt ") { bytes_per_second = try byte_rate(try read(at, 16)) }
+    if chunk.starts_with("data") {
+      rest = file_size - at
+      sound = if has_true_sizes and 0 < declared <= rest { declared } else { rest }
+      return duration(sound, bytes_per_second)
+    }
+
+    at += declared.round_up(2)
+  }
+}
+
+// Only an uncompressed format has a steady rate: PCM, floats, A-law, mu-law and extensible.
+fn byte_rate(format: [u8]) -> Int? {
+  if (try format.le16(0)) is not 1 | 3 | 6 | 7 | 0xfffe { return none }
+  Int(try format.le32(4)) * Int(try format.le16(12))
+}
+
+// STREAMINFO comes first, and packs a 20-bit sample rate and a 36-bit count into one word.
+fn flac_length(head: [u8]) -> Duration? {
+  if (head[4] & 0x7f) != 0 { return none }
+  word = try head.be64(18)
+  duration(Int(word & 0xf_ffff_ffff), Int(word >> 44))
+}
+
+fn duration(count: Int, per_second: Int) -> Duration? {
+  if count <= 0 { return none }
+  Duration.checked_from_micros(try count.mul_div(1_000_000, per_second, :ceiling))
+}

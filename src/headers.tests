@@ -1,0 +1,48 @@
+import ./samples { wav }
+
+fn length_of(file: [u8]) -> Duration? {
+  length(file.size, (at, count) => copy try file.slice(at, at + count))
+}
+
+fn with_true_size(file: [u8]) -> List<u8> {
+  concat([file[..4], u32(file.size - 8).le_bytes(), file[8..]])
+}
+
+fn flac(rate: u64, samples: u64) -> List<u8> {
+  word = (rate << 44) | (23 << 36) | samples
+  concat(["fLaC", [0x80, 0, 0, 34], List.filled(10, u8(0)), word.be_bytes()])
+}
+
+expect length_of(wav(300)) == 5m
+expect length_of(flac(512_000, 512_000 * 36_000)) == 10h
+expect length_of(flac(3, 1)) == 333_334us
+
+test "notes before or after the sound aren't sound" {
+  file = wav(60)
+  note = concat(["LIST", [3, 0, 0, 0], "abc "])  // A chunk of an odd size is padded.
+  at = each(12, 36, file.size)
+  expect length_of(with_true_size(concat([file[..at], note, file[at..]]))) == 1m
+}
+
+test "a header with stale sizes gives way to the file's size" {
+  expect length_of(wav(0) + List.filled(90, u8(1))) == 90s
+  expect length_of(wav(10) + List.filled(90, u8(1))) == 100s
+  expect length_of(wav(300)[..144]) == 100s
+  expect length_of(concat(["RF64", [255, 255, 255, 255], wav(60)[8..]])) == 1m
+}
+
+test "a file with no known length has none" {
+  expect length_of(wav(0)) is none
+  expect length_of(wav(60)[..each(0..45)]) is none
+  expect length_of(flac(48_000, 0)) is none and length_of(flac(0, 48_000)) is none
+  expect length_of("This is a text file that was given the wrong name.") is none
+}
+
+test "a damaged header never gives a length of zero or less" (
+  changes: List<(u8, u8)>,
+  is_wav: Bool,
+) {
+  var file = if is_wav { wav(20) } else { flac(48_000, 48_000) }
+  for (at, byte) in changes { file[Int(at) % file.size] = byte }
+  if length_of(file) is some(found) { expect found > 0s }
+}
