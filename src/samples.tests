@@ -1,5 +1,8 @@
 // Values that the tests of several modules use.
+import system { FileTime }
 import time
+import ./conditions { Conditions }
+import ./ledger { Ledger, Recording }
 import ./spans { Span }
 
 pub fn at(text: Str) -> Moment { time.parse(text) else panic("a test has a mistyped time") }
@@ -20,3 +23,31 @@ pub fn wav(seconds: u16) -> List<u8> {
     List.filled(seconds, u8(128)),
   ])
 }
+
+pub const calm = Conditions { season: :winter, direction: :ebb, strength: :slack }
+pub const rough = Conditions { season: :winter, direction: :flood, strength: :extreme }
+
+// The first five minutes of an hour, counted from the start of 2026.
+pub fn hour(number: Int) -> Span {
+  start = at("2026-01-01T00:00:00Z") + 1h * number
+  Span { start, end: start + 5m }
+}
+
+pub fn recording(number: Int, size: Size = 10) -> Recording {
+  Recording { path: "a/{number}.wav", span: hour(number), size, modified: FileTime.from_seconds(0) }
+}
+
+// Adds a recording of the next hour.
+pub fn record(edit book: Ledger, found: Conditions?, size: Size = 10) {
+  number = book.entries.size
+  book.add(recording(number, size))
+  if found is some(known) { book.classify(number, known) }
+}
+
+pub fn ledger_of(hours: [Conditions?]) -> Ledger {
+  var book = Ledger()
+  for found in hours { record(edit book, found) }
+  book
+}
+
+pub fn weights(book: Ledger) -> List<Int> { book.entries.map(entry => Int(entry.weight)) }

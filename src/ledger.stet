@@ -1,0 +1,120 @@
+// The account of every recording that the archive has ever had. Weights change only here.
+import system { FileTime }
+import ./conditions { Conditions }
+import ./spans { Protection, Span, overlaps_any }
+
+// The path is relative to the archive.
+pub data Recording { path: Text, span: Span, size: Size, modified: FileTime }
+
+pub type Fate = kept | removed
+
+pub data Entry {
+  recording: Recording,
+  conditions: Conditions?,  // none until there's a tide reading for it
+  weight: Size,             // how many original recordings it stands for
+  fate: Fate,
+}
+
+// One survivor takes over another's weight. Both are positions in the ledger.
+pub data Merge { loser: Size, winner: Size }
+
+pub type Ledger { pub readonly entries: List<Entry>, pub readonly periods: List<Span> }
+  // The weights add up to the number originally recorded, and only survivors have any.
+  claim @entries.sum(entry => entry.weight) == @entries.size
+  claim every entry in @entries { entry.fate is :kept or entry.weight == 0 }
+
+pub fn Ledger.new() -> Ledger { Ledger { entries: [], periods: [] } }
+
+// Counts a recording that has never been seen before.
+pub fn Ledger.add(edit self, take recording: Recording) {
+  claim @entries[..old @entries.size] == old @entries and @entries.size == old @entries.size + 1
+
+  @entries.push(Entry { recording, conditions: none, weight: 1, fate: :kept })
+}
+
+// Conditions are set once, since the recordings that a survivor stands for can't be classed again.
+pub fn Ledger.classify(edit self, at: Size, conditions: Conditions) {
+  require at < @entries.size and @entries[at].conditions is none
+
+  @entries[at].conditions = conditions
+}
+
+// Periods are remembered, so a later list of events needn't repeat the earlier ones.
+pub fn Ledger.protect(edit self, periods: [Span]) {
+  claim every period in old @periods { @periods.has(period) }
+  claim every period in periods { @periods.has(period) }
+
+  var known = Set.of(@periods)
+  known.extend(periods)
+  @periods = known.keys()
+}
+
+spec fn weight_of(entries: [Entry], conditions: Conditions?) -> Int {
+  entries.sum(entry => if entry.conditions == conditions { entry.weight } else { 0 })
+}
+
+// Applies the merges, and returns the positions of the recordings that are to be removed. It trusts
+// nothing about the merges, and panics at one that would break a rule.
+pub fn Ledger.thin(edit self, merges: [Merge]) -> List<Size> {
+  claim @periods == old @periods and @entries.size == old @entries.size
+
+  // A protected recording is left exactly as it was.
+  claim every at, was in old @entries {
+    if overlaps_any(was.recording.span, @periods) { @entries[at] == was }
+  }
+
+  // Each combination of conditions keeps its whole weight, and a recording to carry it.
+  claim every conditions: Conditions? {
+    weight_of(@entries, conditions) == weight_of(old @entries, conditions)
+  }
+
+  claim every was in old @entries {
+    if was.weight > 0 {
+      any now in @entries { now.fate is :kept and now.conditions == was.conditions }
+    }
+  }
+
+  claim every at, was in old @entries {
+    @entries[at].recording == was.recording and @entries[at].conditions == was.conditions
+  }
+
+  claim every at in result { @may_remove(at) }
+
+  protection = Protection(@periods)
+
+  // allow(slow-guard): the loop in the guard is a binary search.
+  for merge in merges { @merge(merge, protection) }
+
+  var doomed = List<Size>()
+  for at in 0..@entries.size {
+    entry = @entries[at]
+    if entry.fate is :kept and entry.weight == 0 and not protection.covers(entry.recording.span) {
+      @entries[at].fate = :removed
+      doomed.push(at)
+    }
+  }
+
+  doomed
+}
+
+pub spec fn Ledger.may_remove(self, at: Int) -> Bool {
+  0 <= at < @entries.size
+    and @entries[at].fate is :removed
+    and not overlaps_any(@entries[at].recording.span, @periods)
+}
+
+fn Ledger.merge(edit self, merge: Merge, protection: Protection) {
+  require merge.loser < @entries.size and merge.winner < @entries.size
+  require merge.loser != merge.winner
+  require @entries[merge.loser].is_in_draw(protection)
+  require @entries[merge.winner].is_in_draw(protection)
+  require @entries[merge.loser].conditions == @entries[merge.winner].conditions
+
+  @entries[merge.winner].weight += @entries[merge.loser].weight
+  @entries[merge.loser].weight = 0
+}
+
+// A protected recording wasn't picked by chance, so it mustn't stand for others.
+pub fn Entry.is_in_draw(self, protection: Protection) -> Bool {
+  @weight > 0 and @conditions is not none and not protection.covers(@recording.span)
+}
