@@ -1,0 +1,96 @@
+// Chooses which recordings go. It only proposes merges, and the ledger checks each one.
+//
+// While the archive is too large, it takes the combination of conditions with the most recordings,
+// and there the two neighbors in time that weigh least together. One of them wins both weights,
+// with odds in proportion to its own. A fair bet leaves each one's expected weight as it was, so
+// weighted totals stay unbiased however many runs there are, and whenever the budget ends one.
+// Taking the lightest first thins new months down to the density of the old ones.
+import random { Rng }
+import ./conditions { Conditions }
+import ./ledger { Ledger, Merge }
+import ./spans { Protection }
+
+pub fn propose(book: Ledger, budget: Int, seed: Int) -> List<Merge> {
+  protection = Protection(book.periods)
+  var groups = Map<Conditions?, List<Size>>(), size: i128 = 0
+  for at, entry in book.entries {
+    // One that waits for a tide reading isn't charged to the budget. Otherwise a late export of
+    // readings would squeeze the rest of the sample, which can't be undone.
+    if entry.is_in_draw(protection) {
+      groups.get_or_insert(entry.conditions, []).push(at)
+      size += entry.recording.size
+    } else if entry.fate is :kept and protection.covers(entry.recording.span) {
+      size += entry.recording.size
+    }
+  }
+
+  var rng = random.new(seed), pools = List<Pool>(), merges = List<Merge>()
+  for _, group in groups { pools.push(Pool(book, group, edit rng)) }
+  while size > budget {
+    fullest = pools.find_max_by(pool => pool.count) else break
+    merge = pools[fullest].merge_lightest(edit rng) else break
+    size -= book.entries[merge.loser].recording.size
+    merges.push(merge)
+  }
+
+  merges
+}
+
+// The recordings of one combination, linked in order of time. `count` have not lost yet.
+type Pool { members: List<Member>, pairs: Heap<Pair>, count: Int }
+data Member { entry: Size, weight: Int, previous: Int?, next: Int? }
+
+// Without the random `tiebreak`, early recordings would be thinned harder than late ones.
+data Pair { weight: Int, tiebreak: u64, earlier: Int, later: Int }
+
+fn is_lighter(a: Pair, b: Pair) -> Bool { (a.weight, a.tiebreak) < (b.weight, b.tiebreak) }
+
+fn Pool.new(book: Ledger, group: [Size], edit rng: Rng) -> Pool {
+  var pool = Pool { members: [], pairs: Heap(), count: group.size }
+  for at, entry in group.sorted_by(entry => book.entries[entry].recording.span.start) {
+    pool.members.push(Member {
+      entry,
+      weight: book.entries[entry].weight,
+      previous: none,
+      next: none,
+    })
+
+    if at > 0 { pool.link(at - 1, at, edit rng) }
+  }
+
+  pool
+}
+
+fn Pool.link(edit self, earlier: Int, later: Int, edit rng: Rng) {
+  @members[earlier].next = later
+  @members[later].previous = earlier
+  weight = @members[earlier].weight + @members[later].weight
+  @pairs.push(Pair { weight, tiebreak: rng.next(), earlier, later }, is_lighter)
+}
+
+// A pair stays in the heap after one of its members has been in another merge.
+fn Pool.is_current(self, pair: Pair) -> Bool {
+  (earlier, later) = (@members[pair.earlier].weight, @members[pair.later].weight)
+  earlier > 0 and later > 0 and earlier + later == pair.weight
+}
+
+// Returns none if only one recording is left.
+fn Pool.merge_lightest(edit self, edit rng: Rng) -> Merge? {
+  var pair = try @pairs.pop(is_lighter)
+  while not @is_current(pair) { pair = try @pairs.pop(is_lighter) }
+
+  earlier_wins = rng.below(pair.weight) < @members[pair.earlier].weight
+  (winner, loser) = if earlier_wins {
+    (pair.earlier, pair.later)
+  } else {
+    (pair.later, pair.earlier)
+  }
+
+  (previous, next) = (@members[pair.earlier].previous, @members[pair.later].next)
+  @members[winner] = Member { entry: @members[winner].entry, weight: pair.weight, previous, next }
+  @members[loser].weight = 0
+  @count -= 1
+  if previous is some(neighbor) { @link(neighbor, winner, edit rng) }
+  if next is some(neighbor) { @link(winner, neighbor, edit rng) }
+  Merge { loser: @members[loser].entry, winner: @members[winner].entry }
+}

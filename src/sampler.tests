@@ -1,0 +1,86 @@
+import ./samples { calm, hour, ledger_of, record, rough, weights }
+
+fn thin(edit book: Ledger, budget: Int, seed: Int = 1) {
+  _ = book.thin(propose(book, budget, seed))
+}
+
+fn hours(count: Size, found: Conditions?) -> List<Conditions?> { List.filled(count, found) }
+
+fn kept(book: Ledger, found: Conditions?) -> Int {
+  book.entries.count(entry => entry.fate is :kept and entry.conditions == found)
+}
+
+test "rare conditions keep as many as common ones, or all that they have" {
+  var book = ledger_of(hours(200, calm) + hours(8, rough))
+  thin(edit book, 300)
+  expect kept(book, calm) == 22 and kept(book, rough) == 8
+  thin(edit book, 100)
+  expect kept(book, calm) == 5 and kept(book, rough) == 5
+}
+
+test "a budget of nothing leaves what's protected, and one more of each combination" {
+  var book = ledger_of(hours(5, calm) + hours(5, rough))
+  book.protect([hour(0), hour(1)])
+  thin(edit book, 0)
+  expect weights(book).filter(weight => weight > 0) == [1, 1, 3, 5]
+}
+
+test "recordings with no tide reading stay, and don't squeeze the others" {
+  var book = ledger_of(hours(20, calm) + hours(50, none))
+  thin(edit book, 100)
+  expect kept(book, calm) == 10 and kept(book, none) == 50
+}
+
+test "a new month is thinned to the density of an old one" {
+  var book = ledger_of(hours(700, calm))
+  thin(edit book, 1000)
+  for _ in 0..700 { record(edit book, calm) }
+  thin(edit book, 1000, seed: each(2..6))
+  expect 45 <= weights(book)[..700].count(weight => weight > 0) <= 55
+  expect weights(book).all(weight => weight == 0 or 4 <= weight <= 28)
+}
+
+// FLAC makes loud recordings larger, so a draw that favored small files would make the bay quieter.
+test "over two runs, every recording's weight averages one, whatever its size or age" {
+  trials = 4000
+  var totals = List.filled(12, 0)
+  for trial in 0..trials {
+    var book = Ledger()
+    for size in [1, 9, 1, 1, 9, 9, 1] { record(edit book, calm, size) }
+    thin(edit book, 15, seed: 2 * trial)
+    for size in [9, 1, 9, 1, 1] { record(edit book, calm, size) }
+    thin(edit book, 15, seed: 2 * trial + 1)
+    for at, weight in weights(book) { totals[at] += weight }
+  }
+
+  // That's about four standard errors.
+  expect totals.all(total => (total - trials).abs() < trials * 12 / 100)
+}
+
+data Hour { size: u8, is_rough: Bool, is_protected: Bool }
+
+test "any series of runs meets its budgets, and removes no more than it must" (
+  runs: List<(List<Hour>, u8)>,
+) {
+  var book = Ledger()
+  for seed, (new_hours, quarter) in runs {
+    for new in new_hours {
+      if new.is_protected { book.protect([hour(book.entries.size)]) }
+      record(edit book, if new.is_rough { rough } else { calm }, new.size)
+    }
+
+    budget = Int(quarter) * 4
+    merges = propose(book, budget, seed)
+    _ = book.thin(merges)
+    survivors = book.entries.filter(entry => entry.fate is :kept)
+    size = survivors.sum(entry => Int(entry.recording.size))
+    if merges.last() is some(last) {
+      expect size + book.entries[last.loser].recording.size > budget
+    }
+
+    if size > budget {
+      sampled = survivors.filter(entry => not book.periods.has(entry.recording.span))
+      expect sampled.group_by(entry => entry.conditions).all((_, group) => group.size == 1)
+    }
+  }
+}
