@@ -13,6 +13,8 @@ const shapes = [
 const separators = ascii_set("T_-.: ")
 const digits = ascii_set("0123456789")
 
+pub fn file_name(path: Str) -> Str { path.cut_last('/').1 else path }
+
 pub fn is_sound(name: Str) -> Bool {
   (_, some(extension)) = name.cut_last('.') else return false
   extension.equals_no_case_ascii("wav") or extension.equals_no_case_ascii("flac")

@@ -1,0 +1,59 @@
+// Finds the recordings in an archive. It only reads, and follows no link.
+import io
+import ./headers
+import ./ledger { Recording }
+import ./names
+import ./spans
+
+pub data Skipped { path: Text, reason: Text }
+pub data Survey { recordings: List<Recording> = [], skipped: List<Skipped> = [] }
+
+table Unusable  | reason: Str {
+  no_start      | "its name has no clear UTC time, such as 20260314T101500Z"
+  no_length     | "its header doesn't give a length"
+  being_written | "it's still being written"
+  not_a_file    | "it isn't a regular file"
+}
+
+// Hidden names are passed over, since they're snapshots, trash and copies in progress.
+pub fn scan(archive: io.Folder) -> Survey {
+  var survey = Survey {}
+  entries = archive.walk(
+    enter: path => not is_hidden(path),
+    on_failure: (path, e) => survey.skipped.push(Skipped { path, reason: e.unquoted() }),
+  )
+  for entry in take entries {
+    path = entry.name
+    if is_hidden(path) or entry.stat.kind is :folder { continue }
+    if not names.is_sound(path) and entry.stat.kind is not :link { continue }
+    recording = examine(archive, entry) catch e {
+      reason: Text = match e {
+        Unusable(why) => why.reason
+        io.Error(cause) => cause.unquoted()
+      }
+
+      survey.skipped.push(Skipped { path, reason })
+      continue
+    }
+
+    survey.recordings.push(recording)
+  }
+
+  survey
+}
+
+fn is_hidden(path: Str) -> Bool { names.file_name(path).starts_with(".") }
+
+fn examine(archive: io.Folder, entry: io.Entry) -> Recording {
+  path = entry.name
+  if entry.stat.kind is not :file { fail Unusable.not_a_file }
+  start = names.start_time(names.file_name(path)) else fail Unusable.no_start
+  if archive.is_open_for_writing(path) == true { fail Unusable.being_written }
+
+  file = archive.open(path)
+  stat = file.stat()
+  size = Size.of(stat.size) else fail file.error(:too_large)
+  length =
+    headers.length(size, (at, count) => file.read_exact(at, count)) else fail Unusable.no_length
+  Recording { path, span: spans.Span { start, end: start + length }, size, modified: stat.modified }
+}

@@ -1,0 +1,50 @@
+import file_details
+import system { FakeDisk }
+import ./samples { span, wav }
+
+with Fs, Disk, FileInfo, FileControl = FakeDisk.new()
+
+const name = "20260314T101500Z.wav"
+
+fn scan_bay() -> Survey { scan(io.Folder.open_to_read("bay")) }
+
+test "recordings are found at any depth, and hidden and other files are passed over" {
+  for path in ["2026/03/{name}", ".snapshot/{name}", "._{name}", "{name}.bak"] {
+    Fs.files["bay/" + path] = wav(60)
+  }
+
+  survey = scan_bay()
+  expect survey.skipped.is_empty()
+  expect survey.recordings.map(found => (found.path, found.span, Int(found.size)))
+    == [("2026/03/{name}", span("2026-03-14T10:15:00Z", 1m), 104)]
+}
+
+test "what can't be placed in time, and any link, is reported" {
+  Fs.files["bay/calibration.wav"] = wav(60)
+  Fs.files["bay/{name}"] = []
+  Fs.files["elsewhere/{name}"] = wav(60)
+  file_details.make_symlink("../elsewhere", "bay/link")
+  expect scan_bay() == Survey {
+    skipped: [
+      Skipped { path: name, reason: Unusable.no_length.reason },
+      Skipped { path: "calibration.wav", reason: Unusable.no_start.reason },
+      Skipped { path: "link", reason: Unusable.not_a_file.reason },
+    ],
+  }
+}
+
+test "a file that a recorder has open is left for a later run" {
+  Fs.files["bay/{name}"] = wav(60)
+  recorder = io.open_to_write("bay/{name}")
+  expect scan_bay().skipped == [Skipped { path: name, reason: Unusable.being_written.reason }]
+  recorder.close()
+  expect scan_bay().recordings.size == 1
+}
+
+test "a folder that can't be read is reported, and the rest is still found" {
+  Fs.files["bay/lost+found/{name}"] = wav(60)
+  Fs.files["bay/{name}"] = wav(60)
+  file_details.chmod("bay/lost+found", 0)
+  survey = scan_bay()
+  expect survey.recordings.size == 1 and survey.skipped.map(each => each.path) == ["lost+found"]
+}
