@@ -32,6 +32,15 @@ pub fn Ledger.add(edit self, take recording: Recording) {
   @entries.push(Entry { recording, conditions: none, weight: 1, fate: :kept })
 }
 
+// Notes that a recording which is already counted is on the disk, and what it's like now.
+pub fn Ledger.find_again(edit self, at: Size, take recording: Recording) {
+  require at < @entries.size
+  claim @entries.size == old @entries.size
+  claim every i, was in old @entries { @entries[i].weight == was.weight }
+
+  @entries[at] = Entry { ..@entries[at], recording, fate: :kept }
+}
+
 // Conditions are set once, since the recordings that a survivor stands for can't be classed again.
 pub fn Ledger.classify(edit self, at: Size, conditions: Conditions) {
   require at < @entries.size and @entries[at].conditions is none
