@@ -127,3 +127,7 @@ fn Ledger.merge(edit self, merge: Merge, protection: Protection) {
 pub fn Entry.is_in_draw(self, protection: Protection) -> Bool {
   @weight > 0 and @conditions is not none and not protection.covers(@recording.span)
 }
+
+pub fn Ledger.kept_bytes(self) -> Int {
+  @entries.sum(entry => if entry.fate is :kept { entry.recording.size } else { 0 })
+}

@@ -1,0 +1,79 @@
+// Works out a run from its inputs and the archive, without changing anything.
+import io
+import printf
+import system
+import ./events
+import ./intake
+import ./ledger { Ledger }
+import ./options { Options }
+import ./report
+import ./sampler
+import ./sheets { BadSheet }
+import ./spans { Span }
+import ./survey
+import ./tides { Tides }
+
+pub data BadInput { message: Text }
+
+// The ledger as it will be, and the positions in it of the recordings to remove.
+pub type Plan { pub readonly book: Ledger, pub readonly doomed: List<Size>, new_count: Int }
+  claim every at in @doomed { @book.may_remove(at) }
+
+pub fn warn(message: Str) { Log.line("fairsample: {system.unquoted_line(message)}") }
+
+pub fn prepare(archive: io.Folder, given: Options) -> Plan {
+  (periods, readings) = read_inputs(given) catch io.Error(e) {
+    fail BadInput { message: e.unquoted() }
+  }
+
+  var book = Ledger()
+  book.protect(periods)
+  new_count = take_stock(edit book, archive)
+  intake.classify(edit book, readings, given.max_gap)
+
+  // This seed is the same for a plan and its run, and is new after every run that drew from it.
+  seed = book.entries.count(entry => entry.weight == 0)
+  doomed = book.thin(sampler.propose(book, given.budget.bytes, seed))
+  Plan { book, doomed, new_count }
+}
+
+fn read_inputs(given: Options) -> (List<Span>, Tides) {
+  periods = events.protected_periods(
+    io.read_text(given.events.path()),
+    given.margin,
+  ) catch BadSheet(e) {
+    fail bad_sheet("{given.events}", e)
+  }
+
+  readings = Tides.parse(io.read_text(given.tides.path()), given.flood_bearing) catch BadSheet(e) {
+    fail bad_sheet("{given.tides}", e)
+  }
+
+  (periods, readings)
+}
+
+fn bad_sheet(name: Str, e: BadSheet) -> BadInput {
+  BadInput { message: "{name}: line {e.line}: {e.reason}" }
+}
+
+// Returns how many recordings are new.
+fn take_stock(edit book: Ledger, archive: io.Folder) -> Int {
+  found = survey.scan(archive)
+  for skipped in found.skipped { warn("left alone: {skipped.path}: {skipped.reason}") }
+  intake.take_in(edit book, found.recordings).new_count
+}
+
+pub fn Plan.describe(self, lists_files: Bool) -> Text {
+  var text = "", freed = 0
+  for at in @doomed {
+    recording = @book.entries[at].recording
+    freed += recording.size
+    if lists_files {
+      text.add("remove {printf.replace_control_chars(recording.path)}\n")
+    }
+  }
+
+  text.add(report.summary(@book))
+  text.add("{@new_count.with_commas()} new, {@doomed.size.with_commas()} to remove")
+  text + " ({report.size_text(freed)})\n"
+}
