@@ -1,4 +1,5 @@
 // The account of every recording that the archive has ever had. Weights change only here.
+import bytes { Bytes }
 import system { FileTime }
 import ./conditions { Conditions }
 import ./spans { Protection, Span, overlaps_any }
@@ -22,6 +23,8 @@ pub type Ledger { pub readonly entries: List<Entry>, pub readonly periods: List<
   // The weights add up to the number originally recorded, and only survivors have any.
   claim @entries.sum(entry => entry.weight) == @entries.size
   claim every entry in @entries { entry.fate is :kept or entry.weight == 0 }
+
+pub Ledger is Bytes { is_saved = true }
 
 pub fn Ledger.new() -> Ledger { Ledger { entries: [], periods: [] } }
 

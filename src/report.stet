@@ -1,8 +1,10 @@
 // What a ledger looks like to people and to their analysis scripts.
+import csv
 import printf
+import system
 import unicode
 import ./conditions { Conditions, Direction, Season, Strength }
-import ./ledger { Entry, Ledger }
+import ./ledger { Entry, Ledger, Recording }
 import ./spans { Protection }
 
 pub fn size_text(bytes: Int) -> Text { printf.format_size(bytes, :decimal) }
@@ -59,3 +61,32 @@ pub fn summary(book: Ledger) -> Text {
   rows.push(label + total.cells())
   unicode.format_table(rows, [:left, :left, :left, :right, :right, :right, :right, :right])
 }
+
+// A row for each survivor, in order of time. A path has the file's own bytes, UTF-8 or not.
+pub fn weights_csv(book: Ledger) -> List<u8> {
+  protection = Protection(book.periods)
+  var survivors = book.entries.filter(entry => entry.fate is :kept)
+  survivors.sort_by_int(entry => entry.recording.span.start.micros())
+
+  var out = csv.Writer.for_programs(',', line_ending: :lf)
+  out.write_row(weights_columns)
+  for entry in survivors {
+    Recording { path, span, size, .. } = entry.recording
+    seconds = (span.end - span.start).float_seconds()
+    cells: List<Text> = [
+      path,
+      "{entry.weight}",
+      "{protection.covers(span)}",
+      "{span.start}",
+      "{seconds}",
+      "{size}",
+    ]
+    out.write_row(cells + condition_cells(entry.conditions))
+  }
+
+  system.raw_name_bytes(out.take_text())
+}
+
+const weights_columns: List<Text> = [
+  "path", "weight", "protected", "start", "seconds", "bytes", "season", "direction", "strength",
+]

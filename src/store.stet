@@ -1,0 +1,44 @@
+// The two files that are kept at the top of an archive.
+import bytes
+import io
+import sha256
+import ./ledger { Ledger }
+import ./report
+
+pub const ledger_name = "fairsample.ledger"
+pub const weights_name = "weights.csv"
+const checksum_size = 32
+
+pub table Unusable | message: Str {
+  damaged          | "fairsample.ledger is damaged or is from a newer version: restore it from a backup"
+  orphaned         | "there's a weights.csv but no fairsample.ledger: restore the ledger, or rename weights.csv if this archive was never thinned"
+}
+
+// Only an archive with no sign of an earlier run gets an empty ledger. Starting afresh on a thinned
+// one would take its survivors for all that was recorded.
+pub fn load(archive: io.Folder) -> Ledger {
+  saved = archive.read(ledger_name) catch io.Error { reason: :missing, .. } {
+    if archive.exists(weights_name) { fail Unusable.orphaned }
+    return Ledger()
+  }
+
+  unseal(saved) else fail Unusable.damaged
+}
+
+// The ledger goes first and decides. The weights are a view of it, which any later run writes
+// again.
+pub fn save(archive: io.Folder, book: Ledger) {
+  archive.save(ledger_name, seal(book))
+  archive.save(weights_name, report.weights_csv(book))
+}
+
+fn seal(book: Ledger) -> List<u8> {
+  body = bytes.encode(book)
+  concat([sha256.sha256(body), body])
+}
+
+fn unseal(saved: [u8]) -> Ledger? {
+  body = try saved.slice(checksum_size, saved.size)
+  if not saved.starts_with(sha256.sha256(body)) { return none }
+  bytes.try_decode<Ledger>(body)
+}

@@ -1,0 +1,45 @@
+import system { FakeDisk }
+import ./ledger { Merge, Recording }
+import ./samples { calm, hour, ledger_of, recording }
+
+with Fs, Disk, FileInfo, FileControl = FakeDisk.new()
+
+fn thinned() -> Ledger {
+  var book = ledger_of([calm, calm, calm])
+  book.add(Recording { ..recording(-1), path: "a, b.wav" })
+  book.protect([hour(2)])
+  _ = book.thin([Merge { loser: 0, winner: 1 }])
+  book
+}
+
+test "a ledger reads back, and the weights list its survivors" {
+  archive = io.Folder.open_or_create("bay")
+  expect load(archive) == Ledger()
+  save(archive, thinned())
+  expect load(archive) == thinned()
+  expect archive.read_text(weights_name).lines() == [
+    "path,weight,protected,start,seconds,bytes,season,direction,strength",
+    "\"a, b.wav\",1,false,2025-12-31T23:00:00.000Z,300,10,unknown,unknown,unknown",
+    "a/1.wav,2,false,2026-01-01T01:00:00.000Z,300,10,winter,ebb,slack",
+    "a/2.wav,1,true,2026-01-01T02:00:00.000Z,300,10,winter,ebb,slack",
+  ]
+}
+
+test "any changed or lost byte is noticed" {
+  var saved = seal(thinned())
+  for at in 0..saved.size {
+    expect unseal(saved[..at]) is none
+    saved[at] ^= 1
+    expect unseal(saved) is none
+    saved[at] ^= 1
+  }
+}
+
+test "a thinned archive without its ledger isn't taken for a new one" {
+  archive = io.Folder.open_or_create("bay")
+  save(archive, thinned())
+  archive.save(ledger_name, "")
+  expect load(archive) fails Unusable.damaged
+  archive.remove(ledger_name)
+  expect load(archive) fails Unusable.orphaned
+}
