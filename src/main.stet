@@ -3,8 +3,26 @@ import cli
 import io
 import ./ledger { Ledger }
 import ./options { Command, Options }
-import ./planning { BadInput, warn }
+import ./planning { BadInput, SurvivorsMissing, warn }
+import ./removal
 import ./report { size_text }
+import ./store
+
+// A file is removed only once a ledger is saved in which it has no weight and isn't protected.
+claim before io.Folder.remove(_, path, _) {
+  last store.save(_, book) returned _ and any at in 0..book.entries.size {
+    book.may_remove(at) and book.entries[at].recording.path == path
+  }
+}
+
+claim never uses files except [
+  files.read,
+  io.Folder.open_to_edit,
+  io.Folder.lock,
+  io.Folder.sync_all,
+  io.Folder.remove,
+  store.save,
+]
 
 table Exit    | code: u8 {
   done        | 0
@@ -13,11 +31,38 @@ table Exit    | code: u8 {
   over_budget | 3
 }
 
+// A run can last for hours, so a second one gives up, and doesn't queue behind it.
+const lock_wait = 1s
+
 fn plan(path: Path, given: Options) -> Exit {
+  claim never uses files except [files.read, io.Folder.lock]
+
   archive = io.Folder.open_to_read(path)
+  _lock = archive.lock(wait: lock_wait, shared: true)
   planned = planning.prepare(archive, given)
   io.write_stdout(planned.describe(given.list))
   verdict(planned.book, given.budget.bytes)
+}
+
+fn thin(path: Path, given: Options) -> Exit {
+  archive = io.Folder.open_to_edit(path)
+  _lock = archive.lock(wait: lock_wait)
+  planned = planning.prepare(archive, given)
+  io.write_stdout(planned.describe(given.list))
+
+  failures = removal.carry_out(archive, planned)
+  io.write_stdout("{(planned.doomed.size - failures).with_commas()} removed\n")
+  exit = verdict(planned.book, given.budget.bytes)
+  if failures > 0 { :failed } else { exit }
+}
+
+fn status(path: Path) -> Exit {
+  claim never uses files except [files.read, io.Folder.lock]
+
+  archive = io.Folder.open_to_read(path)
+  _lock = archive.lock(wait: lock_wait, shared: true)
+  io.write_stdout(report.summary(store.load(archive)))
+  :done
 }
 
 // Warns of whatever needs the operator's attention.
@@ -38,6 +83,8 @@ fn verdict(book: Ledger, budget: Int) -> Exit {
 fn run(command: Command) -> Exit {
   match command {
     :plan(archive, given) => plan(archive.path(), given)
+    :thin(archive, given) => thin(archive.path(), given)
+    :status(archive) => status(archive.path())
   }
 }
 
@@ -51,6 +98,8 @@ fn main() -> u8 {
   exit = run(command) catch e {
     match e {
       BadInput(bad) => stop(:bad_input, bad.message)
+      SurvivorsMissing(_) => stop(:failed, "survivors are missing, so nothing was changed")
+      store.Unusable(why) => stop(:failed, why.message)
       io.Error(cause) => stop(:failed, cause.unquoted())
     }
   }

@@ -1,5 +1,9 @@
 // These tests run the real main on a simulated machine.
-import server/scenarios { CommandResult, main_host, read_file_bytes, run_command, write_file }
+import csv
+import server/scenarios {
+  CommandResult, check_all_or_nothing, check_concurrent, main_host, read_file, read_file_bytes,
+  remove_file, run_command, write_file,
+}
 import ./samples { wav }
 
 const inputs = "--tides tides.csv --events events.csv"
@@ -80,5 +84,97 @@ test "a wrong option or input is refused" with scenarios {
       exit_code: 2,
       stderr: "fairsample: events.csv: line 1: there's no column named start\n",
     }
+  })
+}
+
+fn thin_to(budget: Str) -> CommandResult { run_command("thin bay {inputs} --budget {budget}") }
+
+data Row { path: Text, weight: Int }
+Row is csv.Csv
+
+// Checks that weights.csv lists exactly the recordings on the disk, and returns their total weight.
+fn total_weight() -> Int {
+  rows = csv.decode<Row>(read_file("bay/weights.csv") else panic("there are no weights"), ',')
+  expect rows.map(row => "bay/" + row.path).sorted()
+    == all_files().keys().filter(name => name.ends_with(".wav")).sorted()
+  rows.sum(row => row.weight)
+}
+
+test "a run removes what its plan listed, and a second run changes nothing" with scenarios {
+  with_bay(() => {
+    planned = run_command("plan bay {inputs} --budget 300B --list").stdout
+    expect thin_to("300B --list") == CommandResult { stdout: "{planned}3 removed\n" }
+    for hour in 0..6 {
+      expect planned.contains("remove {path(1, hour).trim_prefix("bay/")}\n")
+        != hours_left(1).has(hour)
+    }
+
+    expect total_weight() == 6 and hours_left(1).has(1)
+    expect run_command("status bay") == CommandResult { stdout: "{january_table}\n" }
+    before = all_files()
+    expect thin_to("300B").stdout.ends_with("0 new, 0 to remove (0 B)\n0 removed\n")
+    expect all_files() == before
+  })
+}
+
+test "a later run needs only the new month's readings and events" with scenarios {
+  with_bay(() => {
+    expect thin_to("400B").exit_code == 0
+    record_month(2)
+    write_file("events.csv", "start,end\n")
+    expect thin_to("400B").exit_code == 0 and total_weight() == 12
+    record_month(7)
+    expect thin_to("0B").exit_code == 3 and total_weight() == 18
+    expect hours_left(1).has(1)
+    expect hours_left(1).size + hours_left(2).size == 3 and hours_left(7).size == 2
+  })
+}
+
+test "a month is kept whole until its readings arrive" with scenarios {
+  with_bay(() => {
+    for hour in 0..6 { write_file(path(7, hour), wav(56)) }
+    result = thin_to("600B")
+    expect result.exit_code == 3 and result.stderr.contains("no tide reading for 6 recordings")
+    expect hours_left(1).size == 6 and hours_left(7).size == 6 and total_weight() == 12
+    record_month(7)
+    expect thin_to("600B").exit_code == 0 and total_weight() == 12
+  })
+}
+
+test "a missing survivor stops the run" with scenarios {
+  with_bay(() => {
+    expect thin_to("500B").exit_code == 0
+    remove_file(path(1, 1))
+    before = all_files()
+    result = thin_to("300B")
+    expect result.exit_code == 1 and result.stderr.contains("missing: 1/20260101T010000Z.wav")
+    expect all_files() == before
+  })
+}
+
+table Concurrent | arguments: Str {
+  tight          | "thin bay --tides tides.csv --events events.csv --budget 300B"
+  loose          | "thin bay --tides tides.csv --events events.csv --budget 500B"
+  plan           | "plan bay --tides tides.csv --events events.csv --budget 400B"
+  status         | "status bay"
+}
+
+test "two commands at once act as if one ran after the other" (
+  first: Concurrent,
+  second: Concurrent,
+) with scenarios {
+  with_bay(() => check_concurrent(first.arguments, second.arguments, busy: ["it's busy"]))
+}
+
+test "whatever fails, the ledger is the old one or the new one, and a rerun finishes"
+    with scenarios {
+  set_time_limit(120s)
+  with_bay(() => {
+    if each(false, true) {
+      expect thin_to("400B").exit_code == 0
+      record_month(2)
+    }
+
+    check_all_or_nothing("thin bay {inputs} --budget 400B", reads: ["status bay"])
   })
 }

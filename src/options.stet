@@ -7,6 +7,8 @@ import ./events { Margin }
 // Thins a tree of underwater recordings to a budget, keeping events and a balanced sample of tides.
 pub type Command =
   | plan(archive: cli.File, Options)  // show what would be kept, and change nothing
+  | thin(archive: cli.File, Options)  // remove the rest, and write weights.csv
+  | status(archive: cli.File)         // show what the last run kept
 
 pub data Options {
   tides: cli.File,          // CSV with the columns time, speed (m/s) and direction

@@ -10,10 +10,12 @@ import ./report
 import ./sampler
 import ./sheets { BadSheet }
 import ./spans { Span }
+import ./store
 import ./survey
 import ./tides { Tides }
 
 pub data BadInput { message: Text }
+pub data SurvivorsMissing {}
 
 // The ledger as it will be, and the positions in it of the recordings to remove.
 pub type Plan { pub readonly book: Ledger, pub readonly doomed: List<Size>, new_count: Int }
@@ -26,7 +28,7 @@ pub fn prepare(archive: io.Folder, given: Options) -> Plan {
     fail BadInput { message: e.unquoted() }
   }
 
-  var book = Ledger()
+  var book = store.load(archive)
   book.protect(periods)
   new_count = take_stock(edit book, archive)
   intake.classify(edit book, readings, given.max_gap)
@@ -60,7 +62,15 @@ fn bad_sheet(name: Str, e: BadSheet) -> BadInput {
 fn take_stock(edit book: Ledger, archive: io.Folder) -> Int {
   found = survey.scan(archive)
   for skipped in found.skipped { warn("left alone: {skipped.path}: {skipped.reason}") }
-  intake.take_in(edit book, found.recordings).new_count
+
+  taken = intake.take_in(edit book, found.recordings)
+  for path in taken.strays {
+    warn("left alone: {path}: an earlier run has already counted this path")
+  }
+
+  for at in taken.missing { warn("missing: {book.entries[at].recording.path}") }
+  if not taken.missing.is_empty() { fail SurvivorsMissing {} }
+  taken.new_count
 }
 
 pub fn Plan.describe(self, lists_files: Bool) -> Text {

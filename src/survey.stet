@@ -20,7 +20,7 @@ pub fn scan(archive: io.Folder) -> Survey {
   var survey = Survey {}
   entries = archive.walk(
     enter: path => not is_hidden(path),
-    on_failure: (path, e) => survey.skipped.push(Skipped { path, reason: e.unquoted() }),
+    on_failure: (path, e) => survey.skipped.push(Skipped { path, reason: excuse(e) }),
   )
   for entry in take entries {
     path = entry.name
@@ -29,7 +29,7 @@ pub fn scan(archive: io.Folder) -> Survey {
     recording = examine(archive, entry) catch e {
       reason: Text = match e {
         Unusable(why) => why.reason
-        io.Error(cause) => cause.unquoted()
+        io.Error(cause) => excuse(cause)
       }
 
       survey.skipped.push(Skipped { path, reason })
@@ -40,6 +40,12 @@ pub fn scan(archive: io.Folder) -> Survey {
   }
 
   survey
+}
+
+// A file that's private or has just gone is passed over, but a failing disk stops the run.
+fn excuse(e: io.Error) -> Text {
+  if e.reason is not :denied | :missing { fail e }
+  e.unquoted()
 }
 
 fn is_hidden(path: Str) -> Bool { names.file_name(path).starts_with(".") }

@@ -48,3 +48,9 @@ test "a folder that can't be read is reported, and the rest is still found" {
   survey = scan_bay()
   expect survey.recordings.size == 1 and survey.skipped.map(each => each.path) == ["lost+found"]
 }
+
+test "a failing disk stops the scan" {
+  Fs.files["bay/{name}"] = wav(60)
+  Disk.read_at.answer_next(:failed(:other))
+  expect scan_bay() fails io.Error { reason: :other, .. }
+}

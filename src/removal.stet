@@ -1,0 +1,51 @@
+// Carries out a plan. Nothing else changes the archive.
+import io
+import ./ledger { Recording }
+import ./planning { Plan, warn }
+import ./store
+
+// Returns how many recordings couldn't be removed. If it's stopped at any point, the ledger is the
+// old one with all of its survivors, or the new one, whose removals the next run finishes.
+pub fn carry_out(archive: io.Folder, plan: Plan) -> Int {
+  // A survivor that was only just copied in has to outlast a power cut before it stands for others.
+  survivors =
+    plan.book.entries.filter(entry => entry.fate is :kept).map(entry => entry.recording.path)
+  archive.sync_all(survivors + folders_above(survivors))
+  store.save(archive, plan.book)
+
+  var removed = List<Text>()
+  for at in plan.doomed {
+    recording = plan.book.entries[at].recording
+    remove_if_unchanged(archive, recording) catch e {
+      warn("not removed: {e.unquoted()}")
+      continue
+    }
+
+    removed.push(recording.path)
+  }
+
+  archive.sync_all(folders_above(removed))
+  plan.doomed.size - removed.size
+}
+
+// A scan can take hours, in which a file may have been replaced or added to.
+fn remove_if_unchanged(archive: io.Folder, recording: Recording) {
+  now = archive.stat(recording.path) else return
+  if now.kind is not :file or now.size != recording.size or now.modified != recording.modified {
+    fail archive.error(recording.path, :changed)
+  }
+
+  archive.remove(recording.path, durable: false)
+}
+
+fn folders_above(paths: [Text]) -> List<Text> {
+  var folders = Set<Text>()
+  folders.add("")
+  for path in paths {
+    for at, byte in path.bytes {
+      if byte == '/' { folders.add(path[..at]) }
+    }
+  }
+
+  folders.keys()
+}
