@@ -33,7 +33,7 @@ test "one that's back and is now protected stays, with no weight" {
 test "another file at a removed one's path is left alone" {
   var book = thinned()
   expect take_in(edit book, files([1, 3]) + [recording(0, size: 11)])
-    == Intake { strays: ["a/0.wav"] }
+    == Intake { strays: [Stray { path: "a/0.wav", counted_as: "a/0.wav" }] }
   expect book == thinned()
 }
 
@@ -47,4 +47,25 @@ test "late readings class what was waiting, and nothing else" {
   readings = "time,speed,direction\n2026-01-01T00:00:00Z,4,flood\n2026-01-01T01:00:00Z,4,flood"
   classify(edit book, Tides.parse(readings, none), 30m)
   expect book.entries.map(entry => entry.conditions) == [calm, rough, none]
+}
+
+fn elsewhere(number: Int) -> Recording { Recording { ..recording(number), path: "b/{number}.wav" } }
+
+test "a survivor that's moved takes its weight along" {
+  var book = thinned()
+  expect take_in(edit book, [elsewhere(1), recording(3)]) == Intake {}
+  expect book.entries[1].recording.path == "b/1.wav" and weights(book) == [0, 3, 0, 1]
+}
+
+test "a copy in another folder isn't counted, whether its original was kept or removed" {
+  var book = thinned()
+  number = each(0, 1)
+  expect take_in(edit book, [elsewhere(number), recording(1), recording(3)])
+    == Intake { strays: [Stray { path: "b/{number}.wav", counted_as: "a/{number}.wav" }] }
+  expect book == thinned()
+}
+
+test "of two new copies, one is counted" {
+  var book = Ledger()
+  expect take_in(edit book, [recording(0), elsewhere(0)]).new_count == 1
 }

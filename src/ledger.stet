@@ -4,8 +4,13 @@ import system { FileTime }
 import ./conditions { Conditions }
 import ./spans { Protection, Span, overlaps_any }
 
-// The path is relative to the archive.
-pub data Recording { path: Text, span: Span, size: Size, modified: FileTime }
+pub data Recording {
+  path: Text,  // relative to the archive
+  span: Span,
+  size: Size,
+  modified: FileTime,
+  fingerprint: u64,  // the same after it's moved or copied to another folder
+}
 
 pub type Fate = kept | removed
 

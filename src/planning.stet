@@ -64,8 +64,8 @@ fn take_stock(edit book: Ledger, archive: io.Folder) -> Int {
   for skipped in found.skipped { warn("left alone: {skipped.path}: {skipped.reason}") }
 
   taken = intake.take_in(edit book, found.recordings)
-  for path in taken.strays {
-    warn("left alone: {path}: an earlier run has already counted this path")
+  for stray in taken.strays {
+    warn("left alone: {stray.path}: it's already counted, as {stray.counted_as}")
   }
 
   for at in taken.missing { warn("missing: {book.entries[at].recording.path}") }

@@ -34,7 +34,13 @@ pub fn hour(number: Int) -> Span {
 }
 
 pub fn recording(number: Int, size: Size = 10) -> Recording {
-  Recording { path: "a/{number}.wav", span: hour(number), size, modified: FileTime.from_seconds(0) }
+  Recording {
+    path: "a/{number}.wav",
+    span: hour(number),
+    size,
+    modified: FileTime.from_seconds(0),
+    fingerprint: u64.wrap(number),
+  }
 }
 
 // Adds a recording of the next hour.

@@ -1,5 +1,7 @@
 // Finds the recordings in an archive. It only reads, and follows no link.
 import io
+import sha256
+import system
 import ./headers
 import ./ledger { Recording }
 import ./names
@@ -61,5 +63,20 @@ fn examine(archive: io.Folder, entry: io.Entry) -> Recording {
   size = Size.of(stat.size) else fail file.error(:too_large)
   length =
     headers.length(size, (at, count) => file.read_exact(at, count)) else fail Unusable.no_length
-  Recording { path, span: spans.Span { start, end: start + length }, size, modified: stat.modified }
+  Recording {
+    path,
+    span: spans.Span { start, end: start + length },
+    size,
+    modified: stat.modified,
+    fingerprint: fingerprint(file, names.file_name(path), stat),
+  }
+}
+
+// The sea never sounds the same twice, so one block of it tells two hydrophones' files apart. Two
+// dead channels do sound the same, so for those the time of writing has to do.
+fn fingerprint(file: io.File, name: Str, stat: system.Stat) -> u64 {
+  middle = stat.size / 2
+  sound = file.read_exact(middle, min(4096, stat.size - middle)) else fail file.error(:changed)
+  written: Text = if sound.all(byte => byte == sound[0]) { "{stat.modified}" } else { "" }
+  sha256.sha256(concat(["{name}/{stat.size}/{written}/", sound])).load_le64(0)
 }

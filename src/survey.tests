@@ -54,3 +54,14 @@ test "a failing disk stops the scan" {
   Disk.read_at.answer_next(:failed(:other))
   expect scan_bay() fails io.Error { reason: :other, .. }
 }
+
+test "a copy has its original's fingerprint, and another hydrophone's file doesn't" {
+  for (folder, sample) in [("north", u8(1)), ("north copy", u8(1)), ("south", u8(2))] {
+    var sound = wav(600)
+    sound[400] = sample
+    Fs.files["bay/{folder}/{name}"] = sound
+  }
+
+  prints = scan_bay().recordings.map(found => found.fingerprint)
+  expect prints[0] == prints[1] and prints[0] != prints[2]
+}
