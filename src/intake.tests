@@ -69,3 +69,10 @@ test "of two new copies, one is counted" {
   var book = Ledger()
   expect take_in(edit book, [recording(0), elsewhere(0)]).new_count == 1
 }
+
+test "after a combination's last survivor is written off, nothing of it that returns is removed" {
+  var book = thinned()
+  book.write_off(1, heir: 3)
+  expect take_in(edit book, files([0, 1, 3])).strays.size == 2
+  expect book.thin([]) == []
+}

@@ -12,7 +12,7 @@ pub data Recording {
   fingerprint: u64,  // the same after it's moved or copied to another folder
 }
 
-pub type Fate = kept | removed
+pub type Fate = kept | removed | lost
 
 pub data Entry {
   recording: Recording,
@@ -47,6 +47,14 @@ pub fn Ledger.find_again(edit self, at: Size, take recording: Recording) {
   claim every i, was in old @entries { @entries[i].weight == was.weight }
 
   @entries[at] = Entry { ..@entries[at], recording, fate: :kept }
+}
+
+pub fn Ledger.write_off(edit self, lost: Size, heir: Size) {
+  require lost < @entries.size and heir < @entries.size and lost != heir
+  require @entries[heir].fate is :kept
+
+  @entries[heir].weight += @entries[lost].weight
+  @entries[lost] = Entry { ..@entries[lost], weight: 0, fate: :lost }
 }
 
 // Conditions are set once, since the recordings that a survivor stands for can't be classed again.

@@ -2,6 +2,7 @@
 import cli
 import io
 import ./ledger { Ledger }
+import ./losses
 import ./options { Command, Options }
 import ./planning { BadInput, SurvivorsMissing, warn }
 import ./removal
@@ -98,7 +99,9 @@ fn main() -> u8 {
   exit = run(command) catch e {
     match e {
       BadInput(bad) => stop(:bad_input, bad.message)
-      SurvivorsMissing(_) => stop(:failed, "survivors are missing, so nothing was changed")
+      SurvivorsMissing(_) =>
+        stop(:failed, "survivors are missing: put them back, or pass --write-off-missing")
+      losses.NoHeir(_) => stop(:failed, "no recording is left to take the missing weights")
       store.Unusable(why) => stop(:failed, why.message)
       io.Error(cause) => stop(:failed, cause.unquoted())
     }

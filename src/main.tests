@@ -141,7 +141,7 @@ test "a month is kept whole until its readings arrive" with scenarios {
   })
 }
 
-test "a missing survivor stops the run" with scenarios {
+test "a missing survivor stops the run until it's written off" with scenarios {
   with_bay(() => {
     expect thin_to("500B").exit_code == 0
     remove_file(path(1, 1))
@@ -149,6 +149,8 @@ test "a missing survivor stops the run" with scenarios {
     result = thin_to("300B")
     expect result.exit_code == 1 and result.stderr.contains("missing: 1/20260101T010000Z.wav")
     expect all_files() == before
+    expect thin_to("300B --write-off-missing").exit_code == 0 and total_weight() == 6
+    expect thin_to("300B").stderr == ""
   })
 }
 

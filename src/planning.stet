@@ -5,6 +5,7 @@ import system
 import ./events
 import ./intake
 import ./ledger { Ledger }
+import ./losses
 import ./options { Options }
 import ./report
 import ./sampler
@@ -30,13 +31,17 @@ pub fn prepare(archive: io.Folder, given: Options) -> Plan {
 
   var book = store.load(archive)
   book.protect(periods)
-  new_count = take_stock(edit book, archive)
+  taken = take_stock(edit book, archive)
   intake.classify(edit book, readings, given.max_gap)
+  if not taken.missing.is_empty() {
+    if not given.write_off_missing { fail SurvivorsMissing {} }
+    losses.write_off(edit book, taken.missing)
+  }
 
   // This seed is the same for a plan and its run, and is new after every run that drew from it.
   seed = book.entries.count(entry => entry.weight == 0)
   doomed = book.thin(sampler.propose(book, given.budget.bytes, seed))
-  Plan { book, doomed, new_count }
+  Plan { book, doomed, new_count: taken.new_count }
 }
 
 fn read_inputs(given: Options) -> (List<Span>, Tides) {
@@ -58,8 +63,7 @@ fn bad_sheet(name: Str, e: BadSheet) -> BadInput {
   BadInput { message: "{name}: line {e.line}: {e.reason}" }
 }
 
-// Returns how many recordings are new.
-fn take_stock(edit book: Ledger, archive: io.Folder) -> Int {
+fn take_stock(edit book: Ledger, archive: io.Folder) -> intake.Intake {
   found = survey.scan(archive)
   for skipped in found.skipped { warn("left alone: {skipped.path}: {skipped.reason}") }
 
@@ -69,8 +73,7 @@ fn take_stock(edit book: Ledger, archive: io.Folder) -> Int {
   }
 
   for at in taken.missing { warn("missing: {book.entries[at].recording.path}") }
-  if not taken.missing.is_empty() { fail SurvivorsMissing {} }
-  taken.new_count
+  taken
 }
 
 pub fn Plan.describe(self, lists_files: Bool) -> Text {
