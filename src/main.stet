@@ -40,6 +40,7 @@ fn plan(path: Path, given: Options) -> Exit {
 
   archive = io.Folder.open_to_read(path)
   _lock = archive.lock(wait: lock_wait, shared: true)
+  store.refuse_inner_folder(path, archive)
   planned = planning.prepare(archive, given)
   io.write_stdout(planned.describe(given.list))
   verdict(planned.book, given.budget.bytes)
@@ -48,6 +49,7 @@ fn plan(path: Path, given: Options) -> Exit {
 fn thin(path: Path, given: Options) -> Exit {
   archive = io.Folder.open_to_edit(path)
   _lock = archive.lock(wait: lock_wait)
+  store.refuse_inner_folder(path, archive)
   planned = planning.prepare(archive, given)
   io.write_stdout(planned.describe(given.list))
 
@@ -62,6 +64,7 @@ fn status(path: Path) -> Exit {
 
   archive = io.Folder.open_to_read(path)
   _lock = archive.lock(wait: lock_wait, shared: true)
+  store.refuse_inner_folder(path, archive)
   io.write_stdout(report.summary(store.load(archive)))
   :done
 }
@@ -103,6 +106,8 @@ fn main() -> u8 {
         stop(:failed, "survivors are missing: put them back, or pass --write-off-missing")
       losses.NoHeir(_) => stop(:failed, "no recording is left to take the missing weights")
       store.Unusable(why) => stop(:failed, why.message)
+      store.Nested(nested) =>
+        stop(:failed, "one archive can't be inside another: see {nested.other_ledger}")
       io.Error(cause) => stop(:failed, cause.unquoted())
     }
   }

@@ -154,6 +154,20 @@ test "a missing survivor stops the run until it's written off" with scenarios {
   })
 }
 
+test "a folder inside a thinned archive or above it isn't taken for a new archive" with scenarios {
+  with_bay(() => {
+    expect thin_to("500B").exit_code == 0
+    before = all_files()
+    (folder, other) = each(("bay/1", "bay/1/.."), (".", "bay"))
+    expect run_command("thin {folder} {inputs} --budget 0B") == CommandResult {
+      exit_code: 1,
+      stderr: "fairsample: one archive can't be inside another: see {other}/fairsample.ledger\n",
+    }
+
+    expect all_files() == before
+  })
+}
+
 table Concurrent | arguments: Str {
   tight          | "thin bay --tides tides.csv --events events.csv --budget 300B"
   loose          | "thin bay --tides tides.csv --events events.csv --budget 500B"

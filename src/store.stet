@@ -1,5 +1,6 @@
 // The two files that are kept at the top of an archive.
 import bytes
+import file_details
 import io
 import sha256
 import ./ledger { Ledger }
@@ -12,6 +13,20 @@ const checksum_size = 32
 pub table Unusable | message: Str {
   damaged          | "fairsample.ledger is damaged or is from a newer version: restore it from a backup"
   orphaned         | "there's a weights.csv but no fairsample.ledger: restore the ledger, or rename weights.csv if this archive was never thinned"
+}
+
+// Two ledgers over the same recordings would each take the other's thinning for the whole record,
+// and wouldn't know the other's protected periods.
+pub data Nested { other_ledger: Text }
+
+// Fails if `path`, which is open and locked as `archive`, is a folder inside another archive.
+pub fn refuse_inner_folder(path: Path, archive: io.Folder) {
+  if archive.exists(ledger_name) { return }
+  above = file_details.find_upward(path, [ledger_name]) catch file_details.UntrustedOwner(e) {
+    fail Nested { other_ledger: e.path }
+  }
+
+  if above is some(found) { fail Nested { other_ledger: "{found.path}" } }
 }
 
 // Only an archive with no sign of an earlier run gets an empty ledger. Starting afresh on a thinned

@@ -6,6 +6,7 @@ import ./headers
 import ./ledger { Recording }
 import ./names
 import ./spans
+import ./store
 
 pub data Skipped { path: Text, reason: Text }
 pub data Survey { recordings: List<Recording> = [], skipped: List<Skipped> = [] }
@@ -27,6 +28,10 @@ pub fn scan(archive: io.Folder) -> Survey {
   for entry in take entries {
     path = entry.name
     if is_hidden(path) or entry.stat.kind is :folder { continue }
+    if path.ends_with("/{store.ledger_name}") {
+      fail store.Nested { other_ledger: archive.name_of(path) }
+    }
+
     if not names.is_sound(path) and entry.stat.kind is not :link { continue }
     recording = examine(archive, entry) catch e {
       reason: Text = match e {
