@@ -74,6 +74,8 @@ pub fn Ledger.protect(edit self, periods: [Span]) {
   @periods = known.keys()
 }
 
+pub fn Ledger.forget_periods(edit self) { @periods.clear() }
+
 spec fn weight_of(entries: [Entry], conditions: Conditions?) -> Int {
   entries.sum(entry => if entry.conditions == conditions { entry.weight } else { 0 })
 }

@@ -168,6 +168,28 @@ test "a folder inside a thinned archive or above it isn't taken for a new archiv
   })
 }
 
+test "a mistyped event protects until it's forgotten" with scenarios {
+  with_bay(() => {
+    write_file("events.csv", "start,end\n2026-01-01T00:00:00Z,2062-01-01T00:10:00Z\n")
+    expect thin_to("300B").exit_code == 3 and hours_left(1).size == 6
+    write_file("events.csv", "start,end\n2026-01-01T00:00:00Z,2026-01-01T00:10:00Z\n")
+    expect thin_to("300B").exit_code == 3 and hours_left(1).size == 6
+    expect thin_to("300B --forget-events").exit_code == 0
+    expect hours_left(1).size == 3 and hours_left(1).has(0)
+  })
+}
+
+test "a late event is warned of, and protects what's restored from a backup" with scenarios {
+  with_bay(() => {
+    expect thin_to("300B").exit_code == 0
+    write_file("events.csv", "start,end\n2026-01-01T00:00:00Z,2026-01-02T00:00:00Z\n")
+    expect thin_to("300B").stderr
+      == "fairsample: new events come too late for 3 recordings that an earlier run removed\n"
+    record_month(1)
+    expect thin_to("300B").exit_code == 3 and hours_left(1).size == 6 and total_weight() == 6
+  })
+}
+
 table Concurrent | arguments: Str {
   tight          | "thin bay --tides tides.csv --events events.csv --budget 300B"
   loose          | "thin bay --tides tides.csv --events events.csv --budget 500B"

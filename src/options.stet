@@ -17,6 +17,7 @@ pub data Options {
   margin: Margin = 30m,     // the time to protect before and after each event
   flood_bearing: Bearing?,  // the direction of the flood, if the readings give degrees
   max_gap: Margin = 30m,    // how far a tide reading may be from the middle of a recording
+  forget_events: Bool,      // stop protecting earlier runs' events, unless they're given again
   write_off_missing: Bool,  // hand the weights of lost survivors to their neighbors
   list: Bool,               // name each recording that goes
 }

@@ -10,7 +10,7 @@ import ./options { Options }
 import ./report
 import ./sampler
 import ./sheets { BadSheet }
-import ./spans { Span }
+import ./spans { Protection, Span }
 import ./store
 import ./survey
 import ./tides { Tides }
@@ -25,13 +25,25 @@ pub type Plan { pub readonly book: Ledger, pub readonly doomed: List<Size>, new_
 pub fn warn(message: Str) { Log.line("fairsample: {system.unquoted_line(message)}") }
 
 pub fn prepare(archive: io.Folder, given: Options) -> Plan {
+  // The plan protects this run's events, and earlier runs' too unless it's told to forget them.
+  claim if succeeds {
+    last events.protected_periods returned periods and protects_all(result.book, periods)
+  }
+
+  claim if succeeds and not given.forget_events {
+    last store.load returned saved and protects_all(result.book, saved.periods)
+  }
+
   (periods, readings) = read_inputs(given) catch io.Error(e) {
     fail BadInput { message: e.unquoted() }
   }
 
   var book = store.load(archive)
+  earlier = Protection(book.periods)
+  if given.forget_events { book.forget_periods() }
   book.protect(periods)
   taken = take_stock(edit book, archive)
+  warn_of_late_events(book, earlier)
   intake.classify(edit book, readings, given.max_gap)
   if not taken.missing.is_empty() {
     if not given.write_off_missing { fail SurvivorsMissing {} }
@@ -42,6 +54,10 @@ pub fn prepare(archive: io.Folder, given: Options) -> Plan {
   seed = book.entries.count(entry => entry.weight == 0)
   doomed = book.thin(sampler.propose(book, given.budget.bytes, seed))
   Plan { book, doomed, new_count: taken.new_count }
+}
+
+spec fn protects_all(book: Ledger, periods: [Span]) -> Bool {
+  every period in periods { book.periods.has(period) }
 }
 
 fn read_inputs(given: Options) -> (List<Span>, Tides) {
@@ -74,6 +90,20 @@ fn take_stock(edit book: Ledger, archive: io.Folder) -> intake.Intake {
 
   for at in taken.missing { warn("missing: {book.entries[at].recording.path}") }
   taken
+}
+
+fn warn_of_late_events(book: Ledger, earlier: Protection) {
+  now = Protection(book.periods)
+  count = book.entries.count(entry => {
+    span = entry.recording.span
+    entry.fate is :removed and now.covers(span) and not earlier.covers(span)
+  })
+
+  if count > 0 {
+    warn(
+      "new events come too late for {count.with_noun("recording", "recordings")} that an earlier run removed"
+    )
+  }
 }
 
 pub fn Plan.describe(self, lists_files: Bool) -> Text {
