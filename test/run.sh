@@ -1,5 +1,6 @@
 #!/bin/sh
-# Tests the output and exit codes of the built program, $PROGRAM. It runs in an empty folder.
+# Tries the built program, $PROGRAM, on what only a real system has: links, pipes, odd names, locks
+# and files that are still open. It runs in an empty folder.
 set -eu
 
 # Runs a command, saves what it prints in the files out and err, and checks its exit code.
@@ -18,13 +19,48 @@ expect_text() {
   grep -qF -- "$2" "$1" || { echo "expected '$2' in $1, but got: $(cat "$1")"; exit 1; }
 }
 
-mkdir bay
-echo time,speed,direction > tides.csv
-echo start,end > events.csv
-expect_exit 0 "$PROGRAM" plan bay --tides tides.csv --events events.csv --budget 1GB
-expect_text out '0 new, 0 to remove'
+thin() {
+  "$PROGRAM" thin "$1" --tides tides.csv --events events.csv --budget "$2"
+}
 
-expect_exit 2 "$PROGRAM" plan bay --tides missing.csv --events events.csv --budget 1GB
+python3 "$(dirname "$0")/bay.py" . 2026-01
+days=bay/2026/01
+
+# Of January's 1,488 recordings, one day's 48 are behind a link, and one is still being written.
+mv $days/02 outside
+ln -s "$PWD/outside" $days/02
+open_file=$days/31/fundy_20260131T233000Z.wav
+exec 3>> $open_file
+mkfifo bay/20260101T000100Z.wav
+echo 'Moored at berth D.' > bay/notes.txt
+odd_folder=$(printf 'caf\351')
+mv $days/03 "bay/$odd_folder"
+
+expect_exit 1 flock bay "$PROGRAM" thin bay --tides tides.csv --events events.csv --budget 0B
+expect_text err busy
+test ! -e bay/fairsample.ledger
+
+expect_exit 3 thin bay 0B
+expect_text out '1,439 new'
+expect_text err 'still being written'
+test "$(ls outside | wc -l)" = 48
+test -f $open_file -a -p bay/20260101T000100Z.wav -a -f bay/notes.txt
+LC_ALL=C grep -q "^$odd_folder/" bay/weights.csv
+
+# The archive can be moved, rearranged and named through a link.
+exec 3>&-
+mv bay moved
+mv moved/2026 moved/old
+ln -s moved link
+expect_exit 0 thin link/ 1TB
+expect_text out '1 new, 0 to remove'
+test "$(LC_ALL=C awk -F, 'NR > 1 { sum += $2 } END { print sum }' moved/weights.csv)" = 1440
+
+expect_exit 1 thin moved/old 0B
+expect_text err "inside another"
+
+rm tides.csv
+expect_exit 2 thin moved 0B
 expect_text err 'no such file or folder'
 
 expect_exit 0 "$PROGRAM" --help
