@@ -43,6 +43,13 @@ pub fn load(archive: io.Folder) -> Ledger {
 // The ledger goes first and decides. The weights are a view of it, which any later run writes
 // again.
 pub fn save(archive: io.Folder, book: Ledger) {
+  claim never uses files except [io.Folder.save]
+  claim before io.Folder.save(_, name, _, _, durable) {
+    durable and (name == ledger_name or name == weights_name)
+  }
+
+  claim if succeeds { io.Folder.save(path: ledger_name) returned _ }
+
   archive.save(ledger_name, seal(book))
   archive.save(weights_name, report.weights_csv(book))
 }
