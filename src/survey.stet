@@ -14,7 +14,7 @@ pub data Survey { recordings: List<Recording> = [], skipped: List<Skipped> = [] 
 table Unusable  | reason: Str {
   no_start      | "its name has no clear UTC time, such as 20260314T101500Z"
   no_length     | "its header doesn't give a length"
-  being_written | "it's still being written"
+  being_written | "it's still being written, or only just was"
   not_a_file    | "it isn't a regular file"
 }
 
@@ -61,7 +61,8 @@ fn examine(archive: io.Folder, entry: io.Entry) -> Recording {
   path = entry.name
   if entry.stat.kind is not :file { fail Unusable.not_a_file }
   start = names.start_time(names.file_name(path)) else fail Unusable.no_start
-  if archive.is_open_for_writing(path) == true { fail Unusable.being_written }
+  age = Clock.now() - entry.stat.modified.moment()
+  if may_be_unfinished(archive.is_open_for_writing(path), age) { fail Unusable.being_written }
 
   file = archive.open(path)
   stat = file.stat()
@@ -76,6 +77,9 @@ fn examine(archive: io.Folder, entry: io.Entry) -> Recording {
     fingerprint: fingerprint(file, names.file_name(path), stat),
   }
 }
+
+// Linux can't tell whether another user's file is open, or one on a network disk.
+fn may_be_unfinished(is_open: Bool?, age: Duration) -> Bool { is_open else (age.abs() < 10m) }
 
 // The sea never sounds the same twice, so one block of it tells two hydrophones' files apart. Two
 // dead channels do sound the same, so for those the time of writing has to do.

@@ -41,6 +41,9 @@ test "a file that a recorder has open is left for a later run" {
   expect scan_bay().recordings.size == 1
 }
 
+expect may_be_unfinished(none, 9m) and not may_be_unfinished(none, 10m)
+expect may_be_unfinished(true, 24h) and not may_be_unfinished(false, 0s)
+
 test "a folder that can't be read is reported, and the rest is still found" {
   Fs.files["bay/lost+found/{name}"] = wav(60)
   Fs.files["bay/{name}"] = wav(60)
