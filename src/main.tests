@@ -1,5 +1,6 @@
 // These tests run the real main on a simulated machine.
 import csv
+import file_details
 import server/scenarios {
   CommandResult, check_all_or_nothing, check_concurrent, main_host, read_file, read_file_bytes,
   remove_file, run_command, write_file,
@@ -188,6 +189,28 @@ test "a late event is warned of, and protects what's restored from a backup" wit
     record_month(1)
     expect thin_to("300B").exit_code == 3 and hours_left(1).size == 6 and total_weight() == 6
   })
+}
+
+test "nothing is removed if there's no room for the ledger" with scenarios {
+  with_bay(() => {
+    main_host().edit_disk(disk => disk.free_bytes = 0)
+    expect thin_to("300B").exit_code == 1 and hours_left(1).size == 6
+  })
+}
+
+test "a removal that's denied fails the run, and the next run finishes it" with scenarios {
+  with_bay(() => {
+    set_mode("bay/1", 0o555)
+    result = thin_to("300B")
+    expect result.exit_code == 1 and result.stderr.count("not removed") == 3
+    set_mode("bay/1", 0o755)
+    expect thin_to("300B").stdout.ends_with("0 new, 3 to remove (300 B)\n3 removed\n")
+    expect total_weight() == 6
+  })
+}
+
+fn set_mode(folder: Path, mode: Int) {
+  main_host().run_function(() => file_details.chmod(folder, mode) catch _ { panic("chmod failed") })
 }
 
 table Concurrent | arguments: Str {
