@@ -15,3 +15,31 @@ SPEC.md is a short brief. These are the guesses that the owner should confirm be
 5. The draw is fair: on average, every recording ends up with a weight of one, whatever its size or age.
 6. Nothing is removed until its weight is safely on disk, so a crash or a power cut loses no count.
 7. Only recordings are removed, and a plan changes nothing.
+
+## Other rules
+The budget
+- It counts the file sizes of protected and sampled recordings. Other files in the tree don't count.
+- A combination with unprotected recordings keeps one of those too, since an event can't stand for ordinary times.
+- The draw never favors small files, even where that would meet a tight budget.
+- A recording with no tide reading is kept, under "unknown", until one arrives. Unless it's protected, nothing is removed to make room for it, but it does count toward exit code 3.
+
+Tides and events
+- A recording takes its conditions from the reading nearest its middle, within `--max-gap`, and keeps them even if that reading is corrected later.
+- A blank or NaN speed or direction is a gap. A speed over 15 m/s is refused, as are two readings that give one time different conditions.
+- A recording that only touches a protected period overlaps it.
+- A survivor that becomes protected later keeps the weight that it had.
+- An event has to be given before its month is thinned. A late one gets a warning, and protects what's left.
+
+Files
+- Hidden names and files other than .wav and .flac are ignored, and emptied folders stay.
+- These are left alone and uncounted, with a warning but no change of exit code: links, what the user may not read, sound files with no clear start or length, and files that are open for writing. Where Linux can't tell that, it's those changed in the last ten minutes. Any other read error stops the run.
+- A time followed by what may be a zone, such as -0400, isn't a clear start. Nor is one with a two-digit year.
+- A WAV file whose header has stale sizes is taken to be sound to its end.
+- A file that changes between the scan and its removal stays, and the run exits with 1.
+
+Later runs
+- A recording is known by its path, or else by its name, its size and a block of its sound. If that block is silent, its modification time has to match too.
+- A moved survivor keeps its weight. A second copy is left alone, uncounted, with a warning.
+- A removed recording that's back at its path, with its old modification time, is removed again. If it's protected by then, it stays with a weight of 0, since another stands for it. Any other file at that path is left alone.
+- A missing survivor stops the run. `--write-off-missing` gives its weight to the nearest survivor in time with the same conditions, or with any if none is left.
+- A run is refused if the ledger is damaged, if there's a weights.csv without one, if a folder above or below has its own, or if another run holds the lock (an flock on the top folder).
