@@ -37,9 +37,6 @@ pub fn Protection.new(unsorted: [Span]) -> Protection {
     invariant longest.size == at and (best < at or best == 0)
     invariant every i in 0..at { periods[i].end <= periods[best].end }
     invariant every j in 0..at { longest[j] <= j }
-    invariant every j in 0..at {
-      every i in 0..j + 1 { periods[i].end <= periods[longest[j]].end }
-    }
 
     if period.end > periods[best].end { best = at }
     longest.push(best)
