@@ -1,4 +1,4 @@
-import ./samples { wav }
+import ./samples { flac, wav }
 
 fn length_of(file: [u8]) -> Duration? {
   length(file.size, (at, count) => copy try file.slice(at, at + count))
@@ -6,11 +6,6 @@ fn length_of(file: [u8]) -> Duration? {
 
 fn with_true_size(file: [u8]) -> List<u8> {
   concat([file[..4], u32(file.size - 8).le_bytes(), file[8..]])
-}
-
-fn flac(rate: u64, samples: u64) -> List<u8> {
-  word = (rate << 44) | (23 << 36) | samples
-  concat(["fLaC", [0x80, 0, 0, 34], List.filled(10, u8(0)), word.be_bytes()])
 }
 
 expect length_of(wav(300)) == 5m

@@ -5,7 +5,7 @@ import server/scenarios {
   CommandResult, check_all_or_nothing, check_concurrent, main_host, read_file, read_file_bytes,
   remove_file, run_command, write_file,
 }
-import ./samples { wav }
+import ./samples { sea_flac, sea_wav, wav }
 
 const inputs = "--tides tides.csv --events events.csv"
 
@@ -93,12 +93,15 @@ fn thin_to(budget: Str) -> CommandResult { run_command("thin bay {inputs} --budg
 data Row { path: Text, weight: Int }
 Row is csv.Csv
 
+fn rows() -> List<Row> {
+  csv.decode<Row>(read_file("bay/weights.csv") else panic("there are no weights"), ',')
+}
+
 // Checks that weights.csv lists exactly the recordings on the disk, and returns their total weight.
 fn total_weight() -> Int {
-  rows = csv.decode<Row>(read_file("bay/weights.csv") else panic("there are no weights"), ',')
-  expect rows.map(row => "bay/" + row.path).sorted()
+  expect rows().map(row => "bay/" + row.path).sorted()
     == all_files().keys().filter(name => name.ends_with(".wav")).sorted()
-  rows.sum(row => row.weight)
+  rows().sum(row => row.weight)
 }
 
 test "a run removes what its plan listed, and a second run changes nothing" with scenarios {
@@ -237,5 +240,143 @@ test "whatever fails, the ledger is the old one or the new one, and a rerun fini
     }
 
     check_all_or_nothing("thin bay {inputs} --budget 400B", reads: ["status bay"])
+  })
+}
+
+// The remaining tests are of what people do to the files between runs.
+
+fn stamp(hour: Int) -> Text { "20260101T{hour.zero_pad(2)}0000Z" }
+fn hourly(hour: Int) -> Text { "a/h_{stamp(hour)}" }
+
+// Starts with this many hourly recordings in one folder, all of a weak flood, and no events.
+fn with_hours(count: Int, scene: fn()) {
+  scenarios.run(main, autostart: false, () => {
+    var readings = "time,speed,direction\n"
+    for hour in 0..12 {
+      readings.add("2026-01-01T{hour.zero_pad(2)}:00:00Z,1.0,flood\n")
+    }
+
+    write_file("tides.csv", readings)
+    write_file("events.csv", "start,end\n")
+    for hour in 0..count { write_file("bay/{hourly(hour)}.wav", sea_wav(hour)) }
+    scene()
+  })
+}
+
+// Thins 12 recordings to 3, and returns each survivor's hour and weight.
+fn three_survivors() -> List<(Int, Int)> {
+  expect thin_to("300B").exit_code == 0 and rows().size == 3 and total_weight() == 12
+  var survivors = List<(Int, Int)>()
+  for hour in 0..12 {
+    row = rows().first_where(row => row.path == "{hourly(hour)}.wav") else continue
+    survivors.push((hour, row.weight))
+  }
+
+  survivors
+}
+
+// Plans and then thins, checks that they agree and count nothing new, and returns the warnings.
+fn recount(budget: Str) -> Text {
+  planned = run_command("plan bay {inputs} --budget {budget}")
+  expect planned.exit_code == 0 and planned.stdout.ends_with("\n0 new, 0 to remove (0 B)\n")
+  expect thin_to(budget) == CommandResult { ..planned, stdout: "{planned.stdout}0 removed\n" }
+  planned.stderr
+}
+
+fn left_alone(file: Str, counted_as: Str) -> Text {
+  "fairsample: left alone: {file}: it's already counted, as {counted_as}\n"
+}
+
+// The table for recordings that are all of a weak flood and unprotected.
+fn weak_flood(recorded: Int, kept: Int, bytes: Int) -> Text {
+  counts = "{recorded}     {kept}          0       {recorded}  {bytes} B"
+  """
+    season  direction  strength  recorded  kept  protected  weight   size
+    winter  flood      weak             {counts}
+    total                               {counts}
+
+    """
+}
+
+test "a FLAC beside its WAV is a second copy" with scenarios {
+  with_hours(3, () => {
+    expect thin_to("1kB")
+      == CommandResult { stdout: "{weak_flood(3, 3, 300)}3 new, 0 to remove (0 B)\n0 removed\n" }
+    write_file("bay/{hourly(0)}.flac", sea_flac(0))
+    write_file("bay/{hourly(1)}.FLAC", sea_flac(1))
+    expect thin_to("1kB") == CommandResult {
+      stdout: "{weak_flood(3, 3, 300)}0 new, 0 to remove (0 B)\n0 removed\n",
+      stderr: left_alone("{hourly(0)}.flac", "{hourly(0)}.wav")
+        + left_alone("{hourly(1)}.FLAC", "{hourly(1)}.wav"),
+    }
+  })
+}
+
+test "the FLAC of a removed recording is left alone" with scenarios {
+  with_hours(3, () => {
+    expect thin_to("100B")
+      == CommandResult { stdout: "{weak_flood(3, 1, 100)}3 new, 2 to remove (200 B)\n2 removed\n" }
+    for hour in 0..3 { write_file("bay/{hourly(hour)}.flac", sea_flac(hour)) }
+    before = all_files().keys()
+    result = thin_to("100B")
+    expect result.stdout == "{weak_flood(3, 1, 100)}0 new, 0 to remove (0 B)\n0 removed\n"
+    expect result.exit_code == 0 and result.stderr.count("left alone") == 3
+    expect all_files().keys().sorted() == before.sorted()
+  })
+}
+
+test "if both forms are new, the FLAC is counted" with scenarios {
+  with_hours(0, () => {
+    write_file("bay/{hourly(0)}.WAV", sea_wav(0))
+    write_file("bay/{hourly(0)}.flac", sea_flac(0))
+    write_file("bay/{hourly(1)}.wav", sea_wav(1))
+    expect run_command("plan bay {inputs} --budget 1kB") == CommandResult {
+      stdout: "{weak_flood(2, 2, 160)}2 new, 0 to remove (0 B)\n",
+      stderr: left_alone("{hourly(0)}.WAV", "{hourly(0)}.flac"),
+    }
+  })
+}
+
+test "two hydrophones' recordings with one start count as two" with scenarios {
+  with_hours(0, () => {
+    write_file("bay/north/{stamp(0)}.wav", sea_wav(0))
+    write_file("bay/south/{stamp(0)}.flac", sea_flac(1))
+    write_file("bay/a/ch1_{stamp(1)}.wav", sea_wav(2))
+    write_file("bay/a/ch2_{stamp(1)}.flac", sea_flac(3))
+    expect thin_to("1kB")
+      == CommandResult { stdout: "{weak_flood(4, 4, 320)}4 new, 0 to remove (0 B)\n0 removed\n" }
+  })
+}
+
+test "a survivor's other form takes its place, and the budget goes by its size" with scenarios {
+  with_hours(12, () => {
+    survivors = three_survivors()
+    for (hour, _) in survivors {
+      write_file("bay/{hourly(hour)}.flac", sea_flac(hour))
+      remove_file("bay/{hourly(hour)}.wav")
+    }
+
+    expect recount("180B") == ""
+    expect rows() == survivors.map(((hour, weight)) => Row { path: "{hourly(hour)}.flac", weight })
+    for (hour, _) in survivors {
+      write_file("bay/{hourly(hour)}.wav", sea_wav(hour))
+      remove_file("bay/{hourly(hour)}.flac")
+    }
+
+    expect recount("300B") == ""
+    expect rows() == survivors.map(((hour, weight)) => Row { path: "{hourly(hour)}.wav", weight })
+  })
+}
+
+test "a survivor stays protected even if its other form ends sooner" with scenarios {
+  with_hours(3, () => {
+    write_file("events.csv", "start,end\n2026-01-01T00:30:55Z,\n")
+    expect thin_to("1kB").exit_code == 0
+    write_file("bay/{hourly(0)}.flac", sea_flac(0, seconds: 50))
+    remove_file("bay/{hourly(0)}.wav")
+    for _ in 0..2 {
+      expect recount("1kB") == ""
+      expect (read_file("bay/weights.csv") else "").contains("{hourly(0)}.flac,1,true,")
+    }
   })
 }

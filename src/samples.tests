@@ -1,4 +1,5 @@
 // Values that the tests of several modules use.
+import random
 import system { FileTime }
 import time
 import ./conditions { Conditions }
@@ -22,6 +23,24 @@ pub fn wav(seconds: u16) -> List<u8> {
     u32(seconds).le_bytes(),
     List.filled(seconds, u8(128)),
   ])
+}
+
+// The same 56 seconds of sea, as 100 bytes of WAV or 60 of FLAC. Each seed sounds different.
+pub fn sea_wav(seed: Int) -> List<u8> { concat([wav(56)[..44], noise(seed, 56)]) }
+
+pub fn sea_flac(seed: Int, seconds: u64 = 56) -> List<u8> {
+  concat([flac(1, seconds), noise(seed, 34)])
+}
+
+fn noise(seed: Int, size: Size) -> List<u8> {
+  var rng = random.new(seed)
+  List.filled_by(size, _ => u8(rng.below(256)))
+}
+
+// Just the start of a FLAC file, which gives its length.
+pub fn flac(rate: u64, samples: u64) -> List<u8> {
+  word = (rate << 44) | (23 << 36) | samples
+  concat(["fLaC", [0x80, 0, 0, 34], List.filled(10, u8(0)), word.be_bytes()])
 }
 
 pub const calm = Conditions { season: :winter, direction: :ebb, strength: :slack }
