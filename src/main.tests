@@ -380,3 +380,96 @@ test "a survivor stays protected even if its other form ends sooner" with scenar
     }
   })
 }
+
+// Three hydrophones, told apart by folder or by name, each recorded two hours.
+const hydrophones = ["north/", "south/", "north/deep_"]
+const truly_recorded = 6
+
+// A file, and which of the recordings it truly is.
+data Held { recording: Int, shelf: Int = 0, is_flac: Bool = false }
+
+fn Held.path(self) -> Text {
+  ending = if @is_flac { "flac" } else { "wav" }
+  "{@shelf}/{hydrophones[@recording % 3]}{stamp(@recording / 3)}.{ending}"
+}
+
+fn Held.write(self) {
+  write_file("bay/{@path()}", if @is_flac { sea_flac(@recording) } else { sea_wav(@recording) })
+}
+
+type Chore =
+  | convert             // to the other form, beside the first
+  | convert_and_delete  // the same, for a survivor, and the first is then deleted
+  | copy_elsewhere
+  | move
+  | restore  // as it first was, from a backup
+  | delete_spare
+  | thin_harder
+
+// Each chore comes with a number that picks its file. They all work on two of the recordings, so
+// that one often follows another on the same files.
+type Chores = List<(Chore, u8)> where it.size <= 12
+
+// Returns the file that the chore adds, and whether it deletes the one that it starts from.
+fn Chore.effect(self, file: Held, files: [Held], free_shelf: Int) -> (Held?, Bool) {
+  converted = Held { ..file, is_flac: not file.is_flac }
+  elsewhere = Held { ..file, shelf: free_shelf }
+  match self {
+    :convert => (converted, false)
+    :convert_and_delete => (converted, rows().any(row => row.path == file.path()))
+    :copy_elsewhere => (elsewhere, false)
+    :move => (elsewhere, true)
+    :restore => (Held { recording: file.recording }, false)
+    :delete_spare => (none, files.count(other => other.recording == file.recording) > 1)
+    :thin_harder => (none, false)
+  }
+}
+
+// What weights.csv gives each recording. It may list only files that exist, and one for each.
+fn weights_by_recording(files: [Held]) -> Map<Int, Int> {
+  var weights = Map<Int, Int>()
+  for row in rows() {
+    file = files.first_where(file => file.path() == row.path) else panic("no file is {row.path}")
+    expect not weights.has(file.recording)
+    weights[file.recording] = row.weight
+  }
+
+  weights
+}
+
+fn do_chores(chores: Chores) {
+  var files = List.filled_by(truly_recorded, recording => Held { recording })
+  for file in files { file.write() }
+  expect thin_to("500B").exit_code == 0
+  for step, (chore, pick) in chores {
+    files.retain(file => read_file_bytes("bay/{file.path()}") is not none)
+    before = weights_by_recording(files)
+    in_reach = files.filter(file => file.recording < 2)
+    if in_reach.is_empty() { return }
+    file = in_reach[Int(pick) % in_reach.size]
+    (added, deletes) = chore.effect(file, files, free_shelf: step + 1)
+    if added is some(new) {
+      new.write()
+      _ = files.push_unique(new)
+    }
+
+    if deletes {
+      remove_file("bay/{file.path()}")
+      files.retain(other => other != file)
+    }
+
+    if chore is :thin_harder {
+      expect thin_to("{max(before.size - 1, 1)}00B").exit_code == 0
+    } else {
+      _ = recount("1kB")
+      expect weights_by_recording(files) == before
+    }
+
+    expect weights_by_recording(files).values().sum() == truly_recorded
+  }
+}
+
+test "no chore changes a weight or the number recorded" (chores: Chores) with scenarios {
+  set_time_limit(120s)
+  with_hours(0, () => do_chores(chores))
+}
