@@ -15,6 +15,7 @@ SPEC.md is a short brief. These are the guesses that the owner should confirm be
 5. The draw is fair: on average, every recording ends up with a weight of one, whatever its size or age.
 6. Nothing is removed until its weight is safely on disk, so a crash or a power cut loses no count.
 7. Only recordings are removed, and a plan changes nothing.
+8. Compressing a survivor in its folder never changes its weight or the number recorded.
 
 ## Other rules
 The budget
@@ -38,8 +39,9 @@ Files
 - A file that changes between the scan and its removal stays, and the run exits with 1.
 
 Later runs
-- A recording is known by its path, or else by its name, its size and a block of its sound. If that block is silent, its modification time has to match too.
-- A moved survivor keeps its weight. A second copy is left alone, uncounted, with a warning.
-- A removed recording that's back at its path, with its old modification time, is removed again. If it's protected by then, it stays with a weight of 0, since another stands for it. Any other file at that path is left alone.
+- Of a survivor's files, the one at its path is counted, or else its other form there, or else one that has moved. A file that's left alone as unreadable or unfinished counts as gone.
+- When the other form takes a survivor's place, the recording keeps the longer of the two lengths.
+- Two forms that an earlier version counted separately stay two recordings. If one is deleted while both are survivors, it's missing.
+- A removed recording that's back at its path, with its old modification time, is removed again. If it's protected by then, it stays with a weight of 0, since another stands for it. Any other file at that path, or its other form, is left alone and uncounted, or if it's protected stays with a weight of 0.
 - A missing survivor stops the run. `--write-off-missing` gives its weight to the nearest survivor in time with the same conditions, or with any if none is left.
 - A run is refused if the ledger is damaged, if there's a weights.csv without one, if a folder above or below has its own, or if another run holds the lock (an flock on the top folder).

@@ -41,6 +41,17 @@ Both files go at the top of the tree.
 The exit code is 0 if all went well, 1 for a failure, 2 for a wrong option or input file, and 3 if the
 run finished but what has to be kept is over the budget.
 
+## Moving and compressing
+Each recording is counted once. A survivor keeps its weight, conditions and protection when it's:
+- **Compressed, or turned back into WAV, in its folder.** Files in one folder whose names differ only
+  in the ending, .wav or .flac in capitals or not, are one recording. When the counted file has gone,
+  the other takes its place in weights.csv and the budget. If both are new, the FLAC is counted.
+- **Moved.** It's known by its name, its size and a block of its sound. If that block is silent, its
+  modification time has to match too.
+
+Any further file of a counted recording, even of a removed one, is a second copy. It's left alone,
+outside the count and the budget, with a warning.
+
 ## How it samples
 While the tree is too large, it takes the combination of conditions that has the most recordings, and
 there the two neighbors in time that weigh least together. One is drawn, with odds in proportion to
@@ -55,6 +66,8 @@ Ten years of five-minute recordings (a million sparse files) took 35 s to plan a
   protected period. A plan's periods include all that were read from the events and, without
   `--forget-events`, all of the earlier ledger's.
 - In the ledger, the survivors' whole-number weights always add up to the number of recordings counted.
+- Matching the files to the ledger changes no recording's weight or conditions, and one that's found at
+  another path loses no protection by it. Which files match is only tested.
 - Thinning leaves each combination of conditions its whole weight, and at least one recording. Each
   step of the draw is checked as it's applied, and one that would break this, or touch a protected
   recording, stops the run before anything changes.
@@ -62,7 +75,7 @@ Ten years of five-minute recordings (a million sparse files) took 35 s to plan a
 
 ## What's only tested
 - Reading names, headers, events and tide readings, and so which times and conditions go in the ledger.
-- That each recording is counted once, even after a move, a copy or a restore, and that the saved
-  ledger and weights.csv match the disk.
+- That each recording is counted once, even after a move, a copy, a restore or compression, and that
+  the saved ledger and weights.csv match the disk.
 - That the budget is met, and that the draw is balanced and unbiased.
 - Kills, power cuts, failing disks and two runs at once, in simulation.

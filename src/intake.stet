@@ -1,5 +1,6 @@
 // Brings the ledger up to date with what's on the disk.
 import ./conditions { Conditions }
+import ./identity
 import ./ledger { Ledger, Recording }
 import ./spans { Protection }
 import ./tides { Tides }
@@ -10,54 +11,91 @@ pub data Intake {
   strays: List<Stray> = [],
 }
 
-// A file that has the path or the sound of a counted recording, and isn't safe to remove.
+// A file of a counted recording that doesn't stand for it, and isn't safe to remove.
 pub data Stray { path: Text, counted_as: Text }
 
 pub fn take_in(edit book: Ledger, found: [Recording]) -> Intake {
-  var by_path = Map<Text, Size>(), by_sound = Map<u64, Size>(), represented = Set<Conditions?>()
-  for at, entry in book.entries {
-    by_path[entry.recording.path] = at
-    by_sound[entry.recording.fingerprint] = at
+  // Whatever has been done to the files, a counted recording keeps its weight and conditions.
+  claim book.entries.size == old book.entries.size + result.new_count and result.new_count >= 0
+  claim every at, was in old book.entries {
+    book.entries[at].weight == was.weight and book.entries[at].conditions == was.conditions
+  }
+
+  // One whose place is taken by a file at another path keeps all of its span, and so its
+  // protection.
+  claim book.periods == old book.periods
+  claim every at, was in old book.entries { keeps_span(was.recording, book.entries[at].recording) }
+
+  positions = identity.positions(book, found)
+  chosen = choose_files(book, found, positions)
+  var intake = Intake {}
+  for file, at in positions {
+    invariant every i, was in old book.entries { book.entries[i].recording == was.recording }
+
+    if at == book.entries.size {
+      book.add(found[chosen[at] else panic("this recording has a file")])
+      intake.new_count += 1
+    }
+
+    book.remember(at, found[file])
+  }
+
+  var represented = Set<Conditions?>()
+  for entry in book.entries {
     if entry.weight > 0 { represented.add(entry.conditions) }
   }
 
-  // A file that's still at its own path comes before any copy of it.
-  var is_found = List.filled(book.entries.size, false)
-  for recording in found {
-    if by_path.get(recording.path) is some(at) { is_found[at] = true }
-  }
-
   protection = Protection(book.periods)
-  var intake = Intake {}
-  for recording in found {
-    at = by_path.get(recording.path) else by_sound.get(recording.fingerprint) else {
-      by_sound[recording.fingerprint] = book.entries.size
-      book.add(recording)
-      is_found.push(true)
-      intake.new_count += 1
-      continue
+  for at in 0..book.entries.size - intake.new_count {
+    invariant every i, was in old book.entries {
+      now = book.entries[i].recording
+      keeps_span(was.recording, now) and (i < at or now == was.recording)
     }
 
     entry = book.entries[at]
-    is_copy = is_found[at] and entry.recording.path != recording.path
+    file = chosen[at] else {
+      if entry.fate is :kept { intake.missing.push(at) }
+      continue
+    }
 
     // A removed recording is still here after a crash, or is back after a restore. Its weight has
     // been handed on, so it returns with none, and goes again unless it's protected by now.
-    is_spare =
-      entry.fate is :removed and entry.recording == recording and represented.has(entry.conditions)
-    if not is_copy and (entry.fate is :kept or is_spare or protection.covers(recording.span)) {
+    recording = found[file]
+    is_spare = entry.fate is :removed
+      and entry.recording.found_as(recording) == entry.recording
+      and represented.has(entry.conditions)
+    if entry.fate is :kept or is_spare or protection.covers(recording.span) {
       book.find_again(at, recording)
-      is_found[at] = true
-    } else {
-      intake.strays.push(Stray { path: recording.path, counted_as: entry.recording.path })
     }
   }
 
-  for at, entry in book.entries {
-    if entry.fate is :kept and not is_found[at] { intake.missing.push(at) }
+  for file, at in positions {
+    (path, entry) = (found[file].path, book.entries[at])
+    if entry.fate is not :kept or entry.recording.path != path {
+      intake.strays.push(Stray { path, counted_as: entry.recording.path })
+    }
   }
 
   intake
+}
+
+spec fn keeps_span(was: Recording, now: Recording) -> Bool {
+  now.path == was.path or (now.span.start <= was.span.start and was.span.end <= now.span.end)
+}
+
+// Returns the file that's to stand for each position, if it has any.
+fn choose_files(book: Ledger, found: [Recording], positions: [Size]) -> List<Size?> {
+  var chosen: List<Size?> = List.filled(book.entries.size + found.size, none)
+  for file, at in positions {
+    if chosen[at] is some(rival) {
+      counted = book.entries.get(at)?.recording
+      if identity.rank(found[rival], counted) <= identity.rank(found[file], counted) { continue }
+    }
+
+    chosen[at] = file
+  }
+
+  chosen
 }
 
 // Gives conditions to the recordings that have none yet.

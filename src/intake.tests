@@ -1,5 +1,5 @@
 import ./ledger { Merge }
-import ./samples { calm, hour, ledger_of, recording, rough, weights }
+import ./samples { calm, hour, ledger_of, recording, rough, span, weights }
 
 // Hour 1 stands for the first three hours, and hour 3 for itself.
 fn thinned() -> Ledger {
@@ -75,4 +75,71 @@ test "after a combination's last survivor is written off, nothing of it that ret
   book.write_off(1, heir: 3)
   expect take_in(edit book, files([0, 1, 3])).strays.size == 2
   expect book.thin([]) == []
+}
+
+fn compressed(number: Int, folder: Str = "a") -> Recording {
+  Recording {
+    ..recording(number, size: 6),
+    path: "{folder}/{number}.flac",
+    fingerprint: u64.wrap(100 + number),
+  }
+}
+
+test "a removed recording's other form stays, with no weight, if it's now protected" {
+  var book = thinned()
+  book.protect([hour(0)])
+  expect take_in(edit book, [compressed(0)] + files([1, 3])) == Intake {}
+  expect book.thin([]) == [] and weights(book) == [0, 3, 0, 1]
+  expect book.entries[0].fate == :kept and book.entries[0].recording == compressed(0)
+}
+
+test "a shorter form that outlasts its removal goes again" {
+  var book = ledger_of([calm, calm])
+  shorter = Recording { ..compressed(0), span: span("2026-01-01T00:00:00Z", 4m) }
+  expect take_in(edit book, [shorter, recording(1)]) == Intake {}
+  expect book.thin([Merge { loser: 0, winner: 1 }]) == [0]
+  expect take_in(edit book, [shorter, recording(1)]) == Intake {} and book.thin([]) == [0]
+}
+
+test "a longer form is protected by an event that only it reaches" {
+  var book = ledger_of([calm])
+  book.protect([span("2026-01-01T00:06:00Z", 0s)])
+  _ = take_in(edit book, [Recording { ..compressed(0), span: span("2026-01-01T00:00:00Z", 6m) }])
+  expect Protection(book.periods).covers(book.entries[0].recording.span)
+}
+
+test "both forms are one recording when they move together, or are new along with a copy" {
+  var book = thinned()
+  expect take_in(edit book, [compressed(1, "b"), elsewhere(1), recording(3)])
+    == Intake { strays: [Stray { path: "b/1.flac", counted_as: "b/1.wav" }] }
+  book = Ledger()
+  expect take_in(edit book, [recording(0), compressed(0, "b"), elsewhere(0)]).new_count == 1
+  expect book.entries[0].recording == compressed(0, "b")
+}
+
+test "a copy of a survivor's WAV is still a copy after the survivor is compressed" {
+  var book = thinned()
+  for _ in 0..2 {
+    expect take_in(edit book, [compressed(1), recording(3), elsewhere(1)])
+      == Intake { strays: [Stray { path: "b/1.wav", counted_as: "a/1.flac" }] }
+  }
+}
+
+test "another hydrophone may use a folder that a survivor has left" {
+  var book = thinned()
+  expect take_in(edit book, [recording(3), elsewhere(1)]) == Intake {}
+  expect take_in(edit book, [compressed(1), recording(3), elsewhere(1)]) == Intake { new_count: 1 }
+}
+
+test "a ledger that counted both forms keeps its counts, and its survivor can be compressed" {
+  var book = ledger_of([calm])
+  book.add(compressed(0))
+  book.classify(1, calm)
+  expect take_in(edit book, [compressed(0), recording(0)]) == Intake {} and weights(book) == [1, 1]
+  expect take_in(edit book, [compressed(0)]) == Intake { missing: [0] }
+  _ = book.thin([Merge { loser: 1, winner: 0 }])
+  for _ in 0..2 {
+    expect take_in(edit book, [compressed(0)]) == Intake {} and book.thin([]) == []
+    expect book.entries[0].recording == compressed(0) and weights(book) == [2, 0]
+  }
 }

@@ -12,6 +12,14 @@ pub data Recording {
   fingerprint: u64,  // the same after it's moved or copied to another folder
 }
 
+// The recording as it is once `file` stands for it. Another form may end a little sooner, which
+// mustn't cost it its protection, so its span shrinks only if its own file is rewritten.
+pub fn Recording.found_as(self, file: Recording) -> Recording {
+  if file.path == @path and file.fingerprint != @fingerprint { return file }
+  span = Span { start: min(@span.start, file.span.start), end: max(@span.end, file.span.end) }
+  Recording { ..file, span }
+}
+
 pub type Fate = kept | removed | lost
 
 pub data Entry {
@@ -19,7 +27,10 @@ pub data Entry {
   conditions: Conditions?,  // none until there's a tide reading for it
   weight: Size,             // how many original recordings it stands for
   fate: Fate,
+  aliases: List<Recording> = [],  // its other files, past and present, that have other fingerprints
 }
+
+pub fn Entry.files(self) -> List<Recording> { [@recording] + @aliases }
 
 // One survivor takes over another's weight. Both are positions in the ledger.
 pub data Merge { loser: Size, winner: Size }
@@ -41,12 +52,25 @@ pub fn Ledger.add(edit self, take recording: Recording) {
 }
 
 // Notes that a recording which is already counted is on the disk, and what it's like now.
-pub fn Ledger.find_again(edit self, at: Size, take recording: Recording) {
+pub fn Ledger.find_again(edit self, at: Size, file: Recording) {
   require at < @entries.size
   claim @entries.size == old @entries.size
   claim every i, was in old @entries { @entries[i].weight == was.weight }
 
-  @entries[at] = Entry { ..@entries[at], recording, fate: :kept }
+  was = @entries[at].recording
+  @entries[at].recording = was.found_as(file)
+  @entries[at].fate = :kept
+  @entries[at].aliases.retain(alias => alias.fingerprint != file.fingerprint)
+  @remember(at, was)
+}
+
+// Notes that a file is of this recording, so that it's known wherever it turns up later.
+pub fn Ledger.remember(edit self, at: Size, file: Recording) {
+  require at < @entries.size
+
+  if file.path == @entries[at].recording.path { return }
+  if @entries[at].files().any(seen => seen.fingerprint == file.fingerprint) { return }
+  @entries[at].aliases.push(file)
 }
 
 pub fn Ledger.write_off(edit self, lost: Size, heir: Size) {
@@ -54,7 +78,8 @@ pub fn Ledger.write_off(edit self, lost: Size, heir: Size) {
   require @entries[heir].fate is :kept
 
   @entries[heir].weight += @entries[lost].weight
-  @entries[lost] = Entry { ..@entries[lost], weight: 0, fate: :lost }
+  @entries[lost].weight = 0
+  @entries[lost].fate = :lost
 }
 
 // Conditions are set once, since the recordings that a survivor stands for can't be classed again.

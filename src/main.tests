@@ -1,4 +1,5 @@
 // These tests run the real main on a simulated machine.
+import codec
 import csv
 import file_details
 import server/scenarios {
@@ -378,6 +379,26 @@ test "a survivor stays protected even if its other form ends sooner" with scenar
       expect recount("1kB") == ""
       expect (read_file("bay/weights.csv") else "").contains("{hourly(0)}.flac,1,true,")
     }
+  })
+}
+
+// The first version wrote this when it thinned three hours down to hour 2.
+const first_ledger = """
+  bzUDkxZMlAWSEa71U5itNvf99RvoFe/UM7+0+N61AzaCjg6r7WCjBPwddUlXUBnOhcCrscl33vz69/6CJB/0YR4A
+  vnZJSEcGHgBAIEZIRwZYGGEvaF8yMDI2MDEwMVQwMDAwMDBaLndhdmIbtVJAaxtWv9MCGGQfalbl6pHiQXbALMCD
+  Bxg6Rcr4wDzZwLemwHXDAIXAq7HJd978+vf+giQf9GEeAGIKIElHBh4A5LMcSUcGWBhhL2hfMjAyNjAxMDFUMDEw
+  MDAwWi53YXZiG7VSQGsb21bUAhhkH9amnvxXG1kewCzAgwcYOkXK+MA82cC3psB1wwCFwKuxyXfe/Pr3/oIkH/Rh
+  HgAGnvZJRwYeAIhH80lHBlgYYS9oXzIwMjYwMTAxVDAyMDAwMFoud2F2Yhu1UkBrG3qp1AIYZB8Aql/D8Txud8A4
+  r4MHGDpFyvjAPNnAt6bAdcMD
+  """
+
+test "a survivor in the first version's ledger is still known" with scenarios {
+  with_hours(0, () => {
+    write_file("bay/fairsample.ledger", codec.from_base64(first_ledger) else panic("it's mistyped"))
+    original = concat([wav(56)[..44], "hour 2 ".repeat(8)])
+    path = each("{hourly(2)}.wav", "b/h_{stamp(2)}.wav", "{hourly(2)}.flac")
+    write_file("bay/{path}", if path.ends_with(".wav") { original } else { sea_flac(2) })
+    expect recount("1kB") == "" and rows() == [Row { path, weight: 3 }]
   })
 }
 

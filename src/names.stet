@@ -20,6 +20,11 @@ pub fn is_sound(name: Str) -> Bool {
   extension.equals_no_case_ascii("wav") or extension.equals_no_case_ascii("flac")
 }
 
+pub fn is_flac(path: Str) -> Bool { (path.cut_last('.').1 else "").equals_no_case_ascii("flac") }
+
+// The two forms of a recording have this much of their paths in common.
+pub fn without_ending(path: Str) -> Str { path.cut_last('.').0 }
+
 // Returns the first date and time in the name, as UTC.
 pub fn start_time(name: Str) -> Moment? {
   bytes = name.bytes
