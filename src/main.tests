@@ -2,6 +2,7 @@
 import codec
 import csv
 import file_details
+import io
 import server/scenarios {
   CommandResult, check_all_or_nothing, check_concurrent, main_host, read_file, read_file_bytes,
   remove_file, run_command, write_file,
@@ -382,6 +383,66 @@ test "a survivor stays protected even if its other form ends sooner" with scenar
   })
 }
 
+// This keeps the file's modification time, as mv does.
+fn rename(from: Str, to: Str) {
+  bay: Path = "bay"
+  main_host().run_function(() => {
+    io.Folder.open_to_edit(bay).rename(from, to) catch _ { panic("a rename failed") }
+  })
+}
+
+test "a renamed survivor keeps its weight, even if it's moved as well" with scenarios {
+  with_hours(12, () => {
+    survivors = three_survivors()
+    prefix = each("a/site1_", "site1_h_")
+    for (hour, _) in survivors { rename("{hourly(hour)}.wav", "{prefix}{stamp(hour)}.wav") }
+    expect recount("300B") == ""
+    expect rows()
+      == survivors.map(((hour, weight)) => Row { path: "{prefix}{stamp(hour)}.wav", weight })
+  })
+}
+
+fn channel(name: Str) -> Text { "a/{name}_{stamp(0)}.wav" }
+
+// Thins three channels with one start to two, and returns the survivors.
+fn two_of_three_channels(sound: fn(Int) -> List<u8>) -> List<Row> {
+  for number in 0..3 { write_file("bay/{channel("ch{number}")}", sound(number)) }
+  expect thin_to("200B").stdout.ends_with("3 new, 1 to remove (100 B)\n1 removed\n")
+  rows()
+}
+
+test "survivors that swap names take their weights along" with scenarios {
+  with_hours(0, () => {
+    [first, second] = two_of_three_channels(number => sea_wav(number)) else panic("two survive")
+    rename(first.path, "spare")
+    rename(second.path, first.path)
+    rename("spare", second.path)
+    expect recount("200B") == ""
+    expect rows() == [Row { ..first, path: second.path }, Row { ..second, path: first.path }]
+  })
+}
+
+test "dead channels that sound alike each keep their own weight when they're renamed"
+    with scenarios {
+  with_hours(0, () => {
+    sound = each(wav(56), sea_wav(0))
+    before = two_of_three_channels(_ => sound)
+    after = before.map(row => Row { ..row, path: row.path.replace("a/", "a/site{row.weight}_") })
+    for at, row in before { rename(row.path, after[at].path) }
+    expect recount("200B") == "" and rows() == after
+  })
+}
+
+test "a silent channel that arrives late is counted, whether its twin was kept or removed"
+    with scenarios {
+  with_hours(0, () => {
+    write_file("bay/a/.late", wav(56))
+    _ = two_of_three_channels(_ => wav(56))
+    rename("a/.late", channel("ch3"))
+    expect thin_to("1kB").stderr == "" and total_weight() == 4
+  })
+}
+
 // The first version wrote this when it thinned three hours down to hour 2.
 const first_ledger = """
   bzUDkxZMlAWSEa71U5itNvf99RvoFe/UM7+0+N61AzaCjg6r7WCjBPwddUlXUBnOhcCrscl33vz69/6CJB/0YR4A
@@ -396,7 +457,8 @@ test "a survivor in the first version's ledger is still known" with scenarios {
   with_hours(0, () => {
     write_file("bay/fairsample.ledger", codec.from_base64(first_ledger) else panic("it's mistyped"))
     original = concat([wav(56)[..44], "hour 2 ".repeat(8)])
-    path = each("{hourly(2)}.wav", "b/h_{stamp(2)}.wav", "{hourly(2)}.flac")
+    path =
+      each("{hourly(2)}.wav", "b/h_{stamp(2)}.wav", "{hourly(2)}.flac", "b/site1_{stamp(2)}.wav")
     write_file("bay/{path}", if path.ends_with(".wav") { original } else { sea_flac(2) })
     expect recount("1kB") == "" and rows() == [Row { path, weight: 3 }]
   })
