@@ -469,11 +469,11 @@ const hydrophones = ["north/", "south/", "north/deep_"]
 const truly_recorded = 6
 
 // A file, and which of the recordings it truly is.
-data Held { recording: Int, shelf: Int = 0, is_flac: Bool = false }
+data Held { recording: Int, shelf: Int = 0, site: Text = "", is_flac: Bool = false }
 
 fn Held.path(self) -> Text {
   ending = if @is_flac { "flac" } else { "wav" }
-  "{@shelf}/{hydrophones[@recording % 3]}{stamp(@recording / 3)}.{ending}"
+  "{@shelf}/{hydrophones[@recording % 3]}{@site}{stamp(@recording / 3)}.{ending}"
 }
 
 fn Held.write(self) {
@@ -485,6 +485,9 @@ type Chore =
   | convert_and_delete  // the same, for a survivor, and the first is then deleted
   | copy_elsewhere
   | move
+  | rename
+  | rename_and_move
+  | copy_under_new_name
   | restore  // as it first was, from a backup
   | delete_spare
   | thin_harder
@@ -494,14 +497,18 @@ type Chore =
 type Chores = List<(Chore, u8)> where it.size <= 12
 
 // Returns the file that the chore adds, and whether it deletes the one that it starts from.
-fn Chore.effect(self, file: Held, files: [Held], free_shelf: Int) -> (Held?, Bool) {
+fn Chore.effect(self, file: Held, files: [Held], unused: Int) -> (Held?, Bool) {
   converted = Held { ..file, is_flac: not file.is_flac }
-  elsewhere = Held { ..file, shelf: free_shelf }
+  elsewhere = Held { ..file, shelf: unused }
+  renamed = Held { ..file, site: "site{unused}_" }
   match self {
     :convert => (converted, false)
     :convert_and_delete => (converted, rows().any(row => row.path == file.path()))
     :copy_elsewhere => (elsewhere, false)
     :move => (elsewhere, true)
+    :rename => (renamed, true)
+    :rename_and_move => (Held { ..renamed, shelf: unused }, true)
+    :copy_under_new_name => (renamed, false)
     :restore => (Held { recording: file.recording }, false)
     :delete_spare => (none, files.count(other => other.recording == file.recording) > 1)
     :thin_harder => (none, false)
@@ -530,7 +537,7 @@ fn do_chores(chores: Chores) {
     in_reach = files.filter(file => file.recording < 2)
     if in_reach.is_empty() { return }
     file = in_reach[Int(pick) % in_reach.size]
-    (added, deletes) = chore.effect(file, files, free_shelf: step + 1)
+    (added, deletes) = chore.effect(file, files, unused: step + 1)
     if added is some(new) {
       new.write()
       _ = files.push_unique(new)
