@@ -6,6 +6,7 @@ SPEC.md is a short brief. These are the guesses that the owner should confirm be
 - **Do the tide readings measure the current?** They're taken to give its speed and direction, and not the water's height.
 - **Does "balanced" mean equal numbers?** Each combination of conditions keeps the same number of recordings, as far as it has them. The weights restore the true proportions.
 - **Are these the right classes?** Strength changes at 0.5, 1.5, 2.5 and 3.5 m/s. Direction is flood or ebb. Winter is December to February, and so on, whatever the year.
+- **Is the same sound under another name a copy?** If the start and size match too, and the first file was counted in an earlier run, it's taken for one, unless it's silent. Two such files that are new together count as two, as dead channels must.
 
 ## Rules that must always hold
 1. A recording that overlaps a protected period is never removed, even if the budget can't be met.
@@ -15,7 +16,7 @@ SPEC.md is a short brief. These are the guesses that the owner should confirm be
 5. The draw is fair: on average, every recording ends up with a weight of one, whatever its size or age.
 6. Nothing is removed until its weight is safely on disk, so a crash or a power cut loses no count.
 7. Only recordings are removed, and a plan changes nothing.
-8. Compressing a survivor in its folder never changes its weight or the number recorded.
+8. Compressing a survivor in its folder, or renaming it, never changes its weight or the number recorded.
 
 ## Other rules
 The budget
@@ -39,7 +40,7 @@ Files
 - A file that changes between the scan and its removal stays, and the run exits with 1.
 
 Later runs
-- Of a survivor's files, the one at its path is counted, or else its other form there, or else one that has moved. A file that's left alone as unreadable or unfinished counts as gone.
+- Of a survivor's files, the one at its path is counted, or else its other form there, or else one that's been moved or renamed. A file that's left alone as unreadable or unfinished counts as gone.
 - When the other form takes a survivor's place, the recording keeps the longer of the two lengths.
 - Two forms that an earlier version counted separately stay two recordings. If one is deleted while both are survivors, it's missing.
 - A removed recording that's back at its path, with its old modification time, is removed again. If it's protected by then, it stays with a weight of 0, since another stands for it. Any other file at that path, or its other form, is left alone and uncounted, or if it's protected stays with a weight of 0.

@@ -41,16 +41,20 @@ Both files go at the top of the tree.
 The exit code is 0 if all went well, 1 for a failure, 2 for a wrong option or input file, and 3 if the
 run finished but what has to be kept is over the budget.
 
-## Moving and compressing
+## Compressing, moving and renaming
 Each recording is counted once. A survivor keeps its weight, conditions and protection when it's:
 - **Compressed, or turned back into WAV, in its folder.** Files in one folder whose names differ only
   in the ending, .wav or .flac in capitals or not, are one recording. When the counted file has gone,
   the other takes its place in weights.csv and the budget. If both are new, the FLAC is counted.
-- **Moved.** It's known by its name, its size and a block of its sound. If that block is silent, its
-  modification time has to match too.
+- **Moved, renamed, or both.** It's known by the start in its name, its size and a block of its
+  sound. If that block is silent, its modification time has to match too.
 
 Any further file of a counted recording, even of a removed one, is a second copy. It's left alone,
 outside the count and the budget, with a warning.
+
+Two hydrophones' recordings with one start, in different folders or under different names, count as
+two. Since dead channels sound alike, so do files that differ only in name, if they're silent or if
+they're new in the same run.
 
 ## How it samples
 While the tree is too large, it takes the combination of conditions that has the most recordings, and
@@ -75,7 +79,7 @@ Ten years of five-minute recordings (a million sparse files) took 35 s to plan a
 
 ## What's only tested
 - Reading names, headers, events and tide readings, and so which times and conditions go in the ledger.
-- That each recording is counted once, even after a move, a copy, a restore or compression, and that
-  the saved ledger and weights.csv match the disk.
+- That each recording is counted once, even after it's compressed, renamed, moved, copied or restored,
+  and that the saved ledger and weights.csv match the disk.
 - That the budget is met, and that the draw is balanced and unbiased.
 - Kills, power cuts, failing disks and two runs at once, in simulation.

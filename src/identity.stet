@@ -2,11 +2,12 @@
 import graph { UnionFind }
 import ./ledger { Ledger, Recording }
 import ./names
+import ./renames { OtherPrints }
 
 // Returns each file's position in the ledger. New recordings are numbered on from its end, in the
 // order of their first files.
-pub fn positions(book: Ledger, found: [Recording]) -> List<Size> {
-  known = recognize(book, found)
+pub fn positions(book: Ledger, found: [Recording], other_prints: OtherPrints) -> List<Size> {
+  known = recognize(book, found, other_prints)
   family = families(found)
   var by_family: List<Size?> = List.filled(found.size, none)
   for file, position in known {
@@ -32,16 +33,18 @@ pub fn rank(file: Recording, counted: Recording?) -> (Int, Bool) {
 }
 
 // How alike two paths are, from most to least.
-type Closeness = same_path | other_form | same_name | unrelated
+type Closeness = same_path | other_form | same_name | prefixed | unrelated
 
 fn closeness(path: Str, counted: Str) -> Closeness {
   if path == counted { return :same_path }
   if names.without_ending(path) == names.without_ending(counted) { return :other_form }
-  if names.file_name(path) == names.file_name(counted) { :same_name } else { :unrelated }
+  (name, old_name) = (names.file_name(path), names.file_name(counted))
+  if name == old_name { return :same_name }
+  if name.ends_with(old_name) { :prefixed } else { :unrelated }
 }
 
 // Returns the position of each file that the ledger knows by its path or its sound.
-fn recognize(book: Ledger, found: [Recording]) -> List<Size?> {
+fn recognize(book: Ledger, found: [Recording], other_prints: OtherPrints) -> List<Size?> {
   var known = unchanged_survivors(book, found)
   var has_file = List.filled(book.entries.size, false)
   for position in known {
@@ -50,7 +53,7 @@ fn recognize(book: Ledger, found: [Recording]) -> List<Size?> {
 
   // A file can fit several entries, since dead channels sound alike, and an old ledger may have
   // counted both forms. So each survivor gets a file of its own first.
-  clues = clues_for(book, found, known)
+  clues = clues_for(book, found, other_prints, known)
   for clue in clues {
     if known[clue.file] is not none or has_file[clue.at] { continue }
     if book.entries[clue.at].fate is not :kept { continue }
@@ -80,7 +83,12 @@ fn unchanged_survivors(book: Ledger, found: [Recording]) -> List<Size?> {
 data Clue { file: Size, at: Size, sounds_alike: Bool, closeness: Closeness }
 
 // Returns the clues to the files that aren't `known` yet, best first.
-fn clues_for(book: Ledger, found: [Recording], known: [Size?]) -> List<Clue> {
+fn clues_for(
+  book: Ledger,
+  found: [Recording],
+  other_prints: OtherPrints,
+  known: [Size?],
+) -> List<Clue> {
   var starts = Set<Moment>()
   for file, recording in found {
     if known[file] is none { starts.add(recording.span.start) }
@@ -96,7 +104,8 @@ fn clues_for(book: Ledger, found: [Recording], known: [Size?]) -> List<Clue> {
   var clues = List<Clue>()
   for file, recording in found {
     if known[file] is not none { continue }
-    alike = by_sound.get(recording.fingerprint) else []
+    prints = [recording.fingerprint] + (other_prints.get(file) else [])
+    alike = prints.flat_map(print => copy (by_sound.get(print) else []))
     for at in alike + (by_stem.get(names.without_ending(recording.path)) else []) {
       closeness = closeness(recording.path, book.entries[at].recording.path)
       clues.push(Clue { file, at, sounds_alike: alike.has(at), closeness })

@@ -2,6 +2,7 @@
 import ./conditions { Conditions }
 import ./identity
 import ./ledger { Ledger, Recording }
+import ./renames { OtherPrints }
 import ./spans { Protection }
 import ./tides { Tides }
 
@@ -14,7 +15,7 @@ pub data Intake {
 // A file of a counted recording that doesn't stand for it, and isn't safe to remove.
 pub data Stray { path: Text, counted_as: Text }
 
-pub fn take_in(edit book: Ledger, found: [Recording]) -> Intake {
+pub fn take_in(edit book: Ledger, found: [Recording], other_prints: OtherPrints = Map()) -> Intake {
   // Whatever has been done to the files, a counted recording keeps its weight and conditions.
   claim book.entries.size == old book.entries.size + result.new_count and result.new_count >= 0
   claim every at, was in old book.entries {
@@ -26,7 +27,7 @@ pub fn take_in(edit book: Ledger, found: [Recording]) -> Intake {
   claim book.periods == old book.periods
   claim every at, was in old book.entries { keeps_span(was.recording, book.entries[at].recording) }
 
-  positions = identity.positions(book, found)
+  positions = identity.positions(book, found, other_prints)
   chosen = choose_files(book, found, positions)
   var intake = Intake {}
   for file, at in positions {

@@ -7,6 +7,7 @@ import ./intake
 import ./ledger { Ledger }
 import ./losses
 import ./options { Options }
+import ./renames
 import ./report
 import ./sampler
 import ./sheets { BadSheet }
@@ -83,7 +84,8 @@ fn take_stock(edit book: Ledger, archive: io.Folder) -> intake.Intake {
   found = survey.scan(archive)
   for skipped in found.skipped { warn("left alone: {skipped.path}: {skipped.reason}") }
 
-  taken = intake.take_in(edit book, found.recordings)
+  other_prints = renames.other_prints(archive, book, found.recordings)
+  taken = intake.take_in(edit book, found.recordings, other_prints)
   for stray in taken.strays {
     warn("left alone: {stray.path}: it's already counted, as {stray.counted_as}")
   }

@@ -1,7 +1,7 @@
 // Finds the recordings in an archive. It only reads, and follows no link.
 import io
 import sha256
-import system
+import system { FileTime }
 import ./headers
 import ./ledger { Recording }
 import ./names
@@ -74,18 +74,32 @@ fn examine(archive: io.Folder, entry: io.Entry) -> Recording {
     span: spans.Span { start, end: start + length },
     size,
     modified: stat.modified,
-    fingerprint: fingerprint(file, names.file_name(path), stat),
+    fingerprint: Sample(file, size, stat.modified).fingerprint(names.file_name(path)),
   }
 }
 
 // Linux can't tell whether another user's file is open, or one on a network disk.
 fn may_be_unfinished(is_open: Bool?, age: Duration) -> Bool { is_open else (age.abs() < 10m) }
 
+// A block from the middle of a file, and the rest of what tells it from others.
+pub type Sample { sound: List<u8>, size: Size, modified: FileTime }
+
+fn Sample.new(file: io.File, size: Size, modified: FileTime) -> Sample {
+  middle = size / 2
+  sound = file.read_exact(middle, min(4096, size - middle)) else fail file.error(:changed)
+  Sample { sound, size, modified }
+}
+
+pub fn resample(archive: io.Folder, found: Recording) -> Sample {
+  Sample(archive.open(found.path), found.size, found.modified)
+}
+
+pub fn Sample.is_silent(self) -> Bool { @sound.all(byte => byte == @sound[0]) }
+
 // The sea never sounds the same twice, so one block of it tells two hydrophones' files apart. Two
-// dead channels do sound the same, so for those the time of writing has to do.
-fn fingerprint(file: io.File, name: Str, stat: system.Stat) -> u64 {
-  middle = stat.size / 2
-  sound = file.read_exact(middle, min(4096, stat.size - middle)) else fail file.error(:changed)
-  written: Text = if sound.all(byte => byte == sound[0]) { "{stat.modified}" } else { "" }
-  sha256.sha256(concat(["{name}/{stat.size}/{written}/", sound])).load_le64(0)
+// dead channels do sound the same, so for those the name or the time of writing has to do. Ledgers
+// keep these numbers, so the recipe can't change.
+pub fn Sample.fingerprint(self, name: Str) -> u64 {
+  written: Text = if @is_silent() { "{@modified}" } else { "" }
+  sha256.sha256(concat(["{name}/{@size}/{written}/", @sound])).load_le64(0)
 }
