@@ -443,6 +443,49 @@ test "a silent channel that arrives late is counted, whether its twin was kept o
   })
 }
 
+// Thins 12 recordings to 3, compresses one of those into the folder b, and returns its hour.
+fn compress_elsewhere() -> Int {
+  (hour, _) = three_survivors()[each(0..3)]
+  write_file("bay/b/h_{stamp(hour)}.flac", sea_flac(hour))
+  remove_file("bay/{hourly(hour)}.wav")
+  hour
+}
+
+test "a survivor isn't written off while a new file has its start" with scenarios {
+  with_hours(12, () => {
+    hour = compress_elsewhere()
+    before = all_files()
+    for command in ["plan", "thin"] {
+      expect run_command("{command} bay {inputs} --budget 300B").exit_code == 1
+      expect run_command("{command} bay {inputs} --budget 300B --write-off-missing")
+        == CommandResult {
+          exit_code: 1,
+          stderr: """
+            fairsample: missing: {hourly(hour)}.wav
+            fairsample: b/h_{stamp(hour)}.flac is new, but has the same start as the missing {hourly(hour)}.wav
+            fairsample: nothing was written off: give the new file the survivor's folder and name, apart from its ending, or, if it's a different recording, keep it out of the tree for this one run
+
+            """,
+        }
+    }
+
+    expect all_files() == before
+    rename("b/h_{stamp(hour)}.flac", "{hourly(hour)}.flac")
+    expect recount("300B --write-off-missing") == "" and rows().sum(row => row.weight) == 12
+  })
+}
+
+test "a different recording that's kept out for the write-off is counted afterward" with scenarios {
+  with_hours(12, () => {
+    name = "h_{stamp(compress_elsewhere())}.flac"
+    rename("b/{name}", ".{name}")
+    write_file("bay/{hourly(12)}.wav", sea_wav(12))  // Another start is no obstacle.
+    expect thin_to("1kB --write-off-missing").exit_code == 0 and total_weight() == 13
+    rename(".{name}", "b/{name}")
+    expect thin_to("1kB").exit_code == 0 and rows().sum(row => row.weight) == 14
+  })
+}
+
 // The first version wrote this when it thinned three hours down to hour 2.
 const first_ledger = """
   bzUDkxZMlAWSEa71U5itNvf99RvoFe/UM7+0+N61AzaCjg6r7WCjBPwddUlXUBnOhcCrscl33vz69/6CJB/0YR4A
