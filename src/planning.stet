@@ -35,6 +35,10 @@ pub fn prepare(archive: io.Folder, given: Options) -> Plan {
     last store.load returned saved and protects_all(result.book, saved.periods)
   }
 
+  claim if succeeds {
+    last store.load returned saved and recounts_none(saved, result.book)
+  }
+
   (periods, readings) = read_inputs(given) catch io.Error(e) {
     fail BadInput { message: e.unquoted() }
   }
@@ -59,6 +63,17 @@ pub fn prepare(archive: io.Folder, given: Options) -> Plan {
 
 spec fn protects_all(book: Ledger, periods: [Span]) -> Bool {
   every period in periods { book.periods.has(period) }
+}
+
+// No survivor has been written off while a recording with its start was added.
+spec fn recounts_none(saved: Ledger, book: Ledger) -> Bool {
+  saved.entries.size <= book.entries.size and every at, was in saved.entries {
+    if was.fate is :kept and book.entries[at].fate is :lost {
+      every new in saved.entries.size..book.entries.size {
+        book.entries[new].recording.span.start != book.entries[at].recording.span.start
+      }
+    }
+  }
 }
 
 fn read_inputs(given: Options) -> (List<Span>, Tides) {
