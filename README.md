@@ -56,6 +56,17 @@ Two hydrophones' recordings with one start, in different folders or under differ
 two. Since dead channels sound alike, so do files that differ only in name, if they're silent or if
 they're new in the same run.
 
+**Where that stops.** A WAV's sound is never compared with a FLAC's. So compress a file where it is,
+and run `thin` before you move or rename the result. Otherwise:
+- If the WAV is still there, or was removed by thinning, the FLAC is counted as a new recording.
+- If the WAV was a survivor and has gone, it's missing, and the run stops. So does
+  `--write-off-missing`, while any new file has a missing survivor's start. Give that file the
+  survivor's folder and name, apart from its ending. If it's a different recording, keep it out of the
+  tree for that one run.
+
+A file whose name gets another start is a new recording. Counts that an earlier version inflated stay
+as they are.
+
 ## How it samples
 While the tree is too large, it takes the combination of conditions that has the most recordings, and
 there the two neighbors in time that weigh least together. One is drawn, with odds in proportion to
@@ -72,6 +83,7 @@ Ten years of five-minute recordings (a million sparse files) took 35 s to plan a
 - In the ledger, the survivors' whole-number weights always add up to the number of recordings counted.
 - Matching the files to the ledger changes no recording's weight or conditions, and one that's found at
   another path loses no protection by it. Which files match is only tested.
+- No run both writes off a survivor and counts a new recording with the same start.
 - Thinning leaves each combination of conditions its whole weight, and at least one recording. Each
   step of the draw is checked as it's applied, and one that would break this, or touch a protected
   recording, stops the run before anything changes.

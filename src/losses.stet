@@ -5,9 +5,39 @@ import ./spans { Protection }
 
 pub data NoHeir {}
 
+// A new file that may be a missing survivor, since it has its start. Both are ledger positions.
+pub data Lookalike { new: Size, missing: Size }
+
+// The ledger's entries from `first_new` on are the new ones.
+pub fn lookalikes(book: Ledger, missing: [Size], first_new: Size) -> List<Lookalike> {
+  claim if result.is_empty() {
+    every new in first_new..book.entries.size {
+      every at in missing {
+        book.entries[new].recording.span.start != book.entries[at].recording.span.start
+      }
+    }
+  }
+
+  by_start = missing.group_by(at => book.entries[at].recording.span.start)
+  var found = List<Lookalike>()
+  for new in first_new..book.entries.size {
+    alike = by_start.get(book.entries[new].recording.span.start) else continue
+    for at in alike { found.push(Lookalike { new, missing: at }) }
+  }
+
+  found
+}
+
 // The heir is the survivor that's nearest in time, from the first of these that has any: the
 // sampled ones with the same conditions, all with the same conditions, and all.
 pub fn write_off(edit book: Ledger, missing: [Size]) {
+  // Only the missing are lost.
+  claim book.entries.size == old book.entries.size
+  claim every at, was in old book.entries {
+    book.entries[at].recording == was.recording
+      and (book.entries[at].fate == was.fate or missing.has(at))
+  }
+
   gone = Set.of(missing)
   protection = Protection(book.periods)
   var present = List<Candidate>()

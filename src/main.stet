@@ -4,7 +4,7 @@ import io
 import ./ledger { Ledger }
 import ./losses
 import ./options { Command, Options }
-import ./planning { BadInput, SurvivorsMissing, warn }
+import ./planning { BadInput, MayCountTwice, SurvivorsMissing, warn }
 import ./removal
 import ./report { size_text }
 import ./store
@@ -104,6 +104,10 @@ fn main() -> u8 {
       BadInput(bad) => stop(:bad_input, bad.message)
       SurvivorsMissing(_) =>
         stop(:failed, "survivors are missing: put them back, or pass --write-off-missing")
+      MayCountTwice(_) => stop(
+        :failed,
+        "nothing was written off: give the new file the survivor's folder and name, apart from its ending, or, if it's a different recording, keep it out of the tree for this one run",
+      )
       losses.NoHeir(_) => stop(:failed, "no recording is left to take the missing weights")
       store.Unusable(why) => stop(:failed, why.message)
       store.Nested(nested) =>

@@ -18,6 +18,7 @@ import ./tides { Tides }
 
 pub data BadInput { message: Text }
 pub data SurvivorsMissing {}
+pub data MayCountTwice {}
 
 // The ledger as it will be, and the positions in it of the recordings to remove.
 pub type Plan { pub readonly book: Ledger, pub readonly doomed: List<Size>, new_count: Int }
@@ -52,6 +53,7 @@ pub fn prepare(archive: io.Folder, given: Options) -> Plan {
   intake.classify(edit book, readings, given.max_gap)
   if not taken.missing.is_empty() {
     if not given.write_off_missing { fail SurvivorsMissing {} }
+    refuse_lookalikes(book, taken)
     losses.write_off(edit book, taken.missing)
   }
 
@@ -107,6 +109,18 @@ fn take_stock(edit book: Ledger, archive: io.Folder) -> intake.Intake {
 
   for at in taken.missing { warn("missing: {book.entries[at].recording.path}") }
   taken
+}
+
+// Writing off a survivor that's really here as a new file would count it twice, for good.
+fn refuse_lookalikes(book: Ledger, taken: intake.Intake) {
+  pairs = losses.lookalikes(book, taken.missing, first_new: book.entries.size - taken.new_count)
+  for pair in pairs {
+    new = book.entries[pair.new].recording.path
+    missing = book.entries[pair.missing].recording.path
+    warn("{new} is new, but has the same start as the missing {missing}")
+  }
+
+  if not pairs.is_empty() { fail MayCountTwice {} }
 }
 
 fn warn_of_late_events(book: Ledger, earlier: Protection) {
