@@ -16,11 +16,13 @@ pub fn positions(book: Ledger, found: [Recording], other_prints: OtherPrints) ->
 
   var all = List<Size>(), next = book.entries.size
   for file, position in known {
-    all.push(position else by_family[family[file]] else {
-      by_family[family[file]] = next
+    at = position else by_family[family[file]] else next
+    if at == next {
+      by_family[family[file]] = at
       next += 1
-      next - 1
-    })
+    }
+
+    all.push(at)
   }
 
   all

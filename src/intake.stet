@@ -22,12 +22,12 @@ pub fn take_in(edit book: Ledger, found: [Recording], other_prints: OtherPrints 
     book.entries[at].weight == was.weight and book.entries[at].conditions == was.conditions
   }
 
+  // Nothing is written off here.
   claim every at, was in old book.entries {
     was.fate is :lost or book.entries[at].fate is not :lost
   }
 
-  // One whose place is taken by a file at another path keeps all of its span, and so its
-  // protection.
+  // A recording that's found at another path keeps all of its span, and so its protection.
   claim book.periods == old book.periods
   claim every at, was in old book.entries { keeps_span(was.recording, book.entries[at].recording) }
 
