@@ -36,7 +36,8 @@ Both files go at the top of the tree.
   column to estimate it over all that was recorded.
 - **fairsample.ledger** remembers every recording and protected period. Keep it with the tree, and back
   it up. It's saved before anything is removed, so a run needs up to 250 bytes free for each
-  recording ever made. After a crash, run `thin` again.
+  recording ever made, and about 110 more for each of its other names or forms. After a crash, run
+  `thin` again.
 
 The exit code is 0 if all went well, 1 for a failure, 2 for a wrong option or input file, and 3 if the
 run finished but what has to be kept is over the budget.
@@ -74,7 +75,7 @@ its weight, and takes both weights. So rare conditions keep as many recordings a
 months are thinned to the density of old ones, and weighted totals stay unbiased from run to run.
 
 Ten years of five-minute recordings (a million sparse files) took 35 s to plan and 100 s to thin, in
-400 MB of memory.
+400 MB of memory. With every file renamed, that was 42 s and 100 s, in 800 MB.
 
 ## What's proved
 - A file is removed only after a ledger has been saved in which it has no weight and overlaps no
