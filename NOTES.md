@@ -45,5 +45,6 @@ Later runs
 - When the other form takes a survivor's place, the recording keeps the longer of the two lengths.
 - Two forms that an earlier version counted separately stay two recordings. If one is deleted while both are survivors, it's missing.
 - A removed recording that's back at its path, with its old modification time, is removed again. If it's protected by then, it stays with a weight of 0, since another stands for it. Any other file at that path, or its other form, is left alone and uncounted, or if it's protected stays with a weight of 0.
+- A survivor with a weight of 0 is removed once it's no longer protected, unless it's the last of its combination or has no tide reading yet.
 - A missing survivor stops the run. `--write-off-missing` gives its weight to the nearest survivor in time with the same conditions, or with any if none is left.
 - A run is refused if the ledger is damaged, if there's a weights.csv without one, if a folder above or below has its own, or if another run holds the lock (an flock on the top folder).

@@ -121,7 +121,7 @@ pub fn Ledger.thin(edit self, merges: [Merge]) -> List<Size> {
   }
 
   claim every was in old @entries {
-    if was.weight > 0 {
+    if was.fate is :kept {
       any now in @entries { now.fate is :kept and now.conditions == was.conditions }
     }
   }
@@ -138,21 +138,59 @@ pub fn Ledger.thin(edit self, merges: [Merge]) -> List<Size> {
   // allow(slow-guard): the loop in the guard is a binary search.
   for merge in merges { @merge(merge, protection) }
 
-  var doomed = List<Size>()
-  for at in 0..@entries.size {
-    entry = @entries[at]
-    if entry.fate is :kept and entry.weight == 0 and not protection.covers(entry.recording.span) {
-      @entries[at].fate = :removed
-      doomed.push(at)
+  doomed = @spares(protection)
+  for at in doomed { @entries[at].fate = :removed }
+  prove every at, was in old @entries { doomed.has(at) or @entries[at].fate == was.fate }
+  prove every at, was in old @entries { @entries[at].conditions == was.conditions }
+  doomed
+}
+
+// Returns the positions of the survivors that nothing needs. A write-off can leave a combination
+// with no weight at all, and then its first survivor stays.
+pub fn Ledger.spares(self, protection: Protection) -> List<Size> {
+  claim every at in result {
+    at < @entries.size and @entries[at].fate is :kept and not @entries[at].must_stay(protection)
+  }
+
+  claim every at in result {
+    any other in 0..@entries.size {
+      @entries[other].fate is :kept
+        and @entries[other].conditions == @entries[at].conditions
+        and not result.has(other)
     }
   }
 
-  doomed
+  var staying = Map<Conditions?, Size>()
+  for at, entry in @entries {
+    if entry.fate is :kept and entry.must_stay(protection) { staying[entry.conditions] = at }
+  }
+
+  var spares = List<Size>()
+  for at, entry in @entries {
+    invariant every spare in spares { spare < at and staying.has(@entries[spare].conditions) }
+    invariant every conditions, i in staying {
+      i < @entries.size
+        and @entries[i].fate is :kept
+        and @entries[i].conditions == conditions
+        and not spares.has(i)
+        and (i < at or @entries[i].must_stay(protection))
+    }
+
+    if entry.fate is not :kept or entry.must_stay(protection) { continue }
+    if staying.has(entry.conditions) { spares.push(at) } else { staying[entry.conditions] = at }
+  }
+
+  spares
+}
+
+fn Entry.must_stay(self, protection: Protection) -> Bool {
+  @weight > 0 or @conditions is none or protection.covers(@recording.span)
 }
 
 pub spec fn Ledger.may_remove(self, at: Int) -> Bool {
   0 <= at < @entries.size
     and @entries[at].fate is :removed
+    and @entries[at].conditions is not none
     and not overlaps_any(@entries[at].recording.span, @periods)
 }
 

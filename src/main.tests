@@ -196,6 +196,22 @@ test "a late event is warned of, and protects what's restored from a backup" wit
   })
 }
 
+test "a combination's last recording stays when its event is forgotten, though it has no weight"
+    with scenarios {
+  with_bay(() => {
+    write_file("events.csv", "start,end\n2026-01-01T05:00:00Z,\n")
+    expect thin_to("1kB").exit_code == 0
+    for hour in [4, 5] { remove_file(path(1, hour)) }
+    expect thin_to("1kB --write-off-missing").exit_code == 0
+    write_file(path(1, 5), wav(56))
+    expect thin_to("1kB").exit_code == 0 and rows().last()?.weight == 0
+
+    write_file("events.csv", "start,end\n")
+    expect thin_to("1kB --forget-events").exit_code == 0
+    expect hours_left(1) == [0, 1, 2, 3, 5] and total_weight() == 6
+  })
+}
+
 test "nothing is removed if there's no room for the ledger" with scenarios {
   with_bay(() => {
     main_host().edit_disk(disk => disk.free_bytes = 0)

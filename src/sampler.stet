@@ -14,15 +14,17 @@ pub fn propose(book: Ledger, budget: Int, seed: Int) -> List<Merge> {
   protection = Protection(book.periods)
   var groups = Map<Conditions?, List<Size>>(), size: i128 = 0
   for at, entry in book.entries {
+    if entry.fate is not :kept { continue }
+    if entry.is_in_draw(protection) { groups.get_or_insert(entry.conditions, []).push(at) }
+
     // One that waits for a tide reading isn't charged to the budget. Otherwise a late export of
     // readings would squeeze the rest of the sample, which can't be undone.
-    if entry.is_in_draw(protection) {
-      groups.get_or_insert(entry.conditions, []).push(at)
-      size += entry.recording.size
-    } else if entry.fate is :kept and protection.covers(entry.recording.span) {
+    if entry.conditions is not none or protection.covers(entry.recording.span) {
       size += entry.recording.size
     }
   }
+
+  for at in book.spares(protection) { size -= book.entries[at].recording.size }
 
   var rng = random.new(seed), pools = List<Pool>(), merges = List<Merge>()
   for _, group in groups { pools.push(Pool(book, group, edit rng)) }

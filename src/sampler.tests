@@ -1,4 +1,4 @@
-import ./samples { calm, hour, ledger_of, record, rough, weights }
+import ./samples { calm, hour, ledger_of, record, recording, rough, weights }
 
 fn thin(edit book: Ledger, budget: Int, seed: Int = 1) {
   _ = book.thin(propose(book, budget, seed))
@@ -29,6 +29,17 @@ test "recordings with no tide reading stay, and don't squeeze the others" {
   var book = ledger_of(hours(20, calm) + hours(50, none))
   thin(edit book, 100)
   expect kept(book, calm) == 10 and kept(book, none) == 50
+}
+
+test "of recordings with no weight, only those that have to stay are charged to the budget" {
+  var book = ledger_of(hours(6, calm) + hours(3, rough) + hours(2, none))
+  for at in 5..11 {
+    book.write_off(at, heir: 0)
+    book.find_again(at, recording(at))
+  }
+
+  thin(edit book, 40)
+  expect kept(book, calm) == 3 and kept(book, rough) == 1 and kept(book, none) == 2
 }
 
 test "a new month is thinned to the density of an old one" {
