@@ -7,6 +7,7 @@ SPEC.md is a short brief. These are the guesses that the owner should confirm be
 - **Does "balanced" mean equal numbers?** Each combination of conditions keeps the same number of recordings, as far as it has them. The weights restore the true proportions.
 - **Are these the right classes?** Strength changes at 0.5, 1.5, 2.5 and 3.5 m/s. Direction is flood or ebb. Winter is December to February, and so on, whatever the year.
 - **Is the same sound under another name a copy?** If the start and size match too, and the first file was counted in an earlier run, it's taken for one, unless it's silent. Two such files that are new together count as two, as dead channels must.
+- **Is other sound at a known file's path the same recording?** It's taken for a rewrite, as by a tag editor, and is never counted. So run `thin` after moving one hydrophone's files away, before another's take the same paths.
 
 ## Rules that must always hold
 1. A recording that overlaps a protected period is never removed, even if the budget can't be met.

@@ -51,7 +51,8 @@ Each recording is counted once. A survivor keeps its weight, conditions and prot
   sound. If that block is silent, its modification time has to match too.
 
 Any further file of a counted recording, even of a removed one, is a second copy. It's left alone,
-outside the count and the budget, with a warning.
+outside the count and the budget, with a warning. Once a run has seen a file, it can be rewritten or
+compressed where it is and still be the same recording, and so is a backup of what it was before.
 
 Two hydrophones' recordings with one start, in different folders or under different names, count as
 two. Since dead channels sound alike, so do files that differ only in name, if they're silent or if

@@ -100,6 +100,10 @@ fn clues_for(
   for at, entry in book.entries {
     if not starts.has(entry.recording.span.start) { continue }
     by_stem.get_or_insert(names.without_ending(entry.recording.path), []).push(at)
+    for path in entry.copies {
+      by_stem.get_or_insert(names.without_ending(path), []).push(at)
+    }
+
     for seen in entry.files() { by_sound.get_or_insert(seen.fingerprint, []).push(at) }
   }
 

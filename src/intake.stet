@@ -74,10 +74,12 @@ pub fn take_in(edit book: Ledger, found: [Recording], other_prints: OtherPrints 
     }
   }
 
+  book.forget_copies()
   for file, at in positions {
     (path, entry) = (found[file].path, book.entries[at])
     if entry.fate is not :kept or entry.recording.path != path {
       intake.strays.push(Stray { path, counted_as: entry.recording.path })
+      book.note_copy(at, path)
     }
   }
 

@@ -62,6 +62,8 @@ test "a copy in another folder isn't counted, whether its original was kept or r
   number = each(0, 1)
   expect take_in(edit book, [elsewhere(number), recording(1), recording(3)])
     == Intake { strays: [Stray { path: "b/{number}.wav", counted_as: "a/{number}.wav" }] }
+  expect book.entries[number].copies == ["b/{number}.wav"]
+  book.forget_copies()
   expect book == thinned()
 }
 

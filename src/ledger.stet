@@ -28,6 +28,7 @@ pub data Entry {
   weight: Size,             // how many original recordings it stands for
   fate: Fate,
   aliases: List<Recording> = [],  // its other files, past and present, that have other fingerprints
+  copies: List<Text> = [],        // where the latest run found its second copies
 }
 
 pub fn Entry.files(self) -> List<Recording> { [@recording] + @aliases }
@@ -68,9 +69,20 @@ pub fn Ledger.find_again(edit self, at: Size, file: Recording) {
 pub fn Ledger.remember(edit self, at: Size, file: Recording) {
   require at < @entries.size
 
-  if file.path == @entries[at].recording.path { return }
   if @entries[at].files().any(seen => seen.fingerprint == file.fingerprint) { return }
   @entries[at].aliases.push(file)
+}
+
+// Notes where a second copy is, so that it's still known if it's rewritten or compressed there.
+pub fn Ledger.note_copy(edit self, at: Size, path: Str) {
+  require at < @entries.size
+
+  if path != @entries[at].recording.path { @entries[at].copies.push(path) }
+}
+
+// A path that a copy has left is free for another hydrophone, so each run notes them afresh.
+pub fn Ledger.forget_copies(edit self) {
+  for edit entry in @entries { entry.copies.clear() }
 }
 
 pub fn Ledger.write_off(edit self, lost: Size, heir: Size) {

@@ -418,6 +418,55 @@ test "a renamed survivor keeps its weight, even if it's moved as well" with scen
   })
 }
 
+test "a backup is still a copy after its original is rewritten in place" with scenarios {
+  with_hours(1, () => {
+    expect thin_to("1kB").exit_code == 0
+    write_file("bay/b/h_{stamp(0)}.wav", sea_wav(0))
+    write_file("bay/{hourly(0)}.wav", sea_wav(100))
+    for _ in 0..2 {
+      expect recount("1kB") == left_alone("b/h_{stamp(0)}.wav", "{hourly(0)}.wav")
+    }
+  })
+}
+
+test "a file that's left alone at a removed one's path is still a copy when it's moved"
+    with scenarios {
+  with_hours(2, () => {
+    expect thin_to("100B").exit_code == 0
+    removed = if rows()[0].path == "{hourly(0)}.wav" { 1 } else { 0 }
+    (first_path, next_path) = ("{hourly(removed)}.wav", "h_{stamp(removed)}.wav")
+    write_file("bay/{first_path}", sea_wav(100))
+    expect recount("1kB") == left_alone(first_path, first_path)
+    rename(first_path, next_path)
+    expect recount("1kB") == left_alone(next_path, first_path)
+  })
+}
+
+test "a second copy is still one after it's rewritten or compressed where it is" with scenarios {
+  with_hours(1, () => {
+    backup = "b/h_{stamp(0)}"
+    write_file("bay/{backup}.wav", sea_wav(0))
+    expect thin_to("1kB").exit_code == 0
+    remove_file("bay/{backup}.wav")
+    (ending, sound) = each(("wav", sea_wav(100)), ("flac", sea_flac(0)))
+    write_file("bay/{backup}.{ending}", sound)
+    expect recount("1kB") == left_alone("{backup}.{ending}", "{hourly(0)}.wav")
+  })
+}
+
+test "another hydrophone may use a path once a run has seen that it's free" with scenarios {
+  with_hours(1, () => {
+    (original, backup) = ("{hourly(0)}.wav", "b/h_{stamp(0)}.wav")
+    write_file("bay/{backup}", sea_wav(0))
+    expect thin_to("1kB").exit_code == 0
+    remove_file("bay/{backup}")
+    rename(original, "a/site1_{stamp(0)}.wav")
+    expect recount("1kB") == ""
+    write_file("bay/{each(original, backup)}", sea_wav(100))
+    expect thin_to("1kB").stderr == "" and total_weight() == 2
+  })
+}
+
 fn channel(name: Str) -> Text { "a/{name}_{stamp(0)}.wav" }
 
 // Thins three channels with one start to two, and returns the survivors.
@@ -528,7 +577,13 @@ const hydrophones = ["north/", "south/", "north/deep_"]
 const truly_recorded = 6
 
 // A file, and which of the recordings it truly is.
-data Held { recording: Int, shelf: Int = 0, site: Text = "", is_flac: Bool = false }
+data Held {
+  recording: Int,
+  shelf: Int = 0,
+  site: Text = "",
+  is_flac: Bool = false,
+  edition: Int = 0,
+}
 
 fn Held.path(self) -> Text {
   ending = if @is_flac { "flac" } else { "wav" }
@@ -536,18 +591,20 @@ fn Held.path(self) -> Text {
 }
 
 fn Held.write(self) {
-  write_file("bay/{@path()}", if @is_flac { sea_flac(@recording) } else { sea_wav(@recording) })
+  sound = @edition * truly_recorded + @recording
+  write_file("bay/{@path()}", if @is_flac { sea_flac(sound) } else { sea_wav(sound) })
 }
 
 type Chore =
   | convert             // to the other form, beside the first
-  | convert_and_delete  // the same, for a survivor, and the first is then deleted
+  | convert_and_delete  // the same, and the first is then deleted
   | copy_elsewhere
   | move
   | rename
   | rename_and_move
   | copy_under_new_name
   | restore  // as it first was, from a backup
+  | rewrite  // in place, as a tag editor does
   | delete_spare
   | thin_harder
 
@@ -562,13 +619,14 @@ fn Chore.effect(self, file: Held, files: [Held], unused: Int) -> (Held?, Bool) {
   renamed = Held { ..file, site: "site{unused}_" }
   match self {
     :convert => (converted, false)
-    :convert_and_delete => (converted, rows().any(row => row.path == file.path()))
+    :convert_and_delete => (converted, true)
     :copy_elsewhere => (elsewhere, false)
     :move => (elsewhere, true)
     :rename => (renamed, true)
     :rename_and_move => (Held { ..renamed, shelf: unused }, true)
     :copy_under_new_name => (renamed, false)
     :restore => (Held { recording: file.recording }, false)
+    :rewrite => (Held { ..file, edition: unused }, false)
     :delete_spare => (none, files.count(other => other.recording == file.recording) > 1)
     :thin_harder => (none, false)
   }
@@ -599,7 +657,8 @@ fn do_chores(chores: Chores) {
     (added, deletes) = chore.effect(file, files, unused: step + 1)
     if added is some(new) {
       new.write()
-      _ = files.push_unique(new)
+      files.retain(other => other.path() != new.path())
+      files.push(new)
     }
 
     if deletes {
