@@ -1,12 +1,14 @@
 // fairsample thins a tree of underwater recordings to a budget. README.md says how to use it.
 import cli
 import io
+import ./events
 import ./ledger { Ledger }
 import ./losses
 import ./options { Command, Options }
 import ./planning { BadInput, MayCountTwice, SurvivorsMissing, warn }
 import ./removal
 import ./report { size_text }
+import ./rules
 import ./store
 
 // A file is removed only once a ledger is saved in which it has no weight and isn't protected.
@@ -24,6 +26,9 @@ claim never uses files except [
   io.Folder.remove,
   store.save,
 ]
+
+// So the claims on `thin` cover every ledger that's ever saved.
+claim never uses store.save except [thin]
 
 table Exit    | code: u8 {
   done        | 0
@@ -47,6 +52,28 @@ fn plan(path: Path, given: Options) -> Exit {
 }
 
 fn thin(path: Path, given: Options) -> Exit {
+  // The saved ledger protects the periods that were read from --events, with the --margin.
+  claim before store.save(_, now) {
+    last events.protected_periods returned periods and rules.protects_all(now, periods)
+  }
+
+  claim before events.protected_periods(text, margin) {
+    margin == given.margin
+      and last io.read_text(file) returned contents
+      and file == given.events.path()
+      and text == contents
+  }
+
+  // It protects those of earlier runs too, unless it's told to forget them.
+  claim before store.save(_, now) {
+    given.forget_events or (last store.load returned was and rules.protects_all(now, was.periods))
+  }
+
+  // No survivor is written off while a recording with its start is counted.
+  claim before store.save(_, now) {
+    last store.load returned was and rules.recounts_none(was, now)
+  }
+
   archive = io.Folder.open_to_edit(path)
   _lock = archive.lock(wait: lock_wait)
   store.refuse_inner_folder(path, archive)

@@ -9,6 +9,7 @@ import ./losses
 import ./options { Options }
 import ./renames
 import ./report
+import ./rules
 import ./sampler
 import ./sheets { BadSheet }
 import ./spans { Protection, Span }
@@ -29,15 +30,15 @@ pub fn warn(message: Str) { Log.line("fairsample: {system.unquoted_line(message)
 pub fn prepare(archive: io.Folder, given: Options) -> Plan {
   // The plan protects this run's events, and earlier runs' too unless it's told to forget them.
   claim if succeeds {
-    last events.protected_periods returned periods and protects_all(result.book, periods)
+    last events.protected_periods returned periods and rules.protects_all(result.book, periods)
   }
 
   claim if succeeds and not given.forget_events {
-    last store.load returned saved and protects_all(result.book, saved.periods)
+    last store.load returned saved and rules.protects_all(result.book, saved.periods)
   }
 
   claim if succeeds {
-    last store.load returned saved and recounts_none(saved, result.book)
+    last store.load returned saved and rules.recounts_none(saved, result.book)
   }
 
   (periods, readings) = read_inputs(given) catch io.Error(e) {
@@ -61,21 +62,6 @@ pub fn prepare(archive: io.Folder, given: Options) -> Plan {
   seed = book.entries.count(entry => entry.weight == 0)
   doomed = book.thin(sampler.propose(book, given.budget.bytes, seed))
   Plan { book, doomed, new_count: taken.new_count }
-}
-
-spec fn protects_all(book: Ledger, periods: [Span]) -> Bool {
-  every period in periods { book.periods.has(period) }
-}
-
-// No survivor has been written off while a recording with its start was added.
-spec fn recounts_none(saved: Ledger, book: Ledger) -> Bool {
-  saved.entries.size <= book.entries.size and every at, was in saved.entries {
-    if was.fate is :kept and book.entries[at].fate is :lost {
-      every new in saved.entries.size..book.entries.size {
-        book.entries[new].recording.span.start != book.entries[at].recording.span.start
-      }
-    }
-  }
 }
 
 fn read_inputs(given: Options) -> (List<Span>, Tides) {

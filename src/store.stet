@@ -32,6 +32,13 @@ pub fn refuse_inner_folder(path: Path, archive: io.Folder) {
 // Only an archive with no sign of an earlier run gets an empty ledger. Starting afresh on a thinned
 // one would take its survivors for all that was recorded.
 pub fn load(archive: io.Folder) -> Ledger {
+  claim if succeeds {
+    (last io.Folder.read(path: ledger_name) returned saved and unseal(saved) == result)
+      or (io.Folder.read(path: ledger_name) failed io.Error { reason: :missing, .. }
+        and io.Folder.exists(path: weights_name) returned false
+        and result == Ledger())
+  }
+
   saved = archive.read(ledger_name) catch io.Error { reason: :missing, .. } {
     if archive.exists(weights_name) { fail Unusable.orphaned }
     return Ledger()
@@ -46,6 +53,11 @@ pub fn save(archive: io.Folder, book: Ledger) {
   claim never uses files except [io.Folder.save]
   claim before io.Folder.save(_, name, _, _, durable) {
     durable and (name == ledger_name or name == weights_name)
+  }
+
+  // That `unseal` undoes `seal` is only tested, since Stet has no round trip for a FileTime.
+  claim before io.Folder.save(_, name, contents) {
+    if name == ledger_name { contents == seal(book) }
   }
 
   claim if succeeds { io.Folder.save(path: ledger_name) returned _ }

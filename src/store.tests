@@ -1,6 +1,8 @@
-import system { FakeDisk }
+import system { FakeDisk, FileTime }
+import ./conditions { Conditions }
 import ./ledger { Merge, Recording }
 import ./samples { calm, hour, ledger_of, recording }
+import ./spans { Span }
 
 with Fs, Disk, FileInfo, FileControl = FakeDisk.new()
 
@@ -23,6 +25,26 @@ test "a ledger reads back, and the weights list its survivors" {
     "a/1.wav,2,false,2026-01-01T01:00:00.000Z,300,10,winter,ebb,slack",
     "a/2.wav,1,true,2026-01-01T02:00:00.000Z,300,10,winter,ebb,slack",
   ]
+}
+
+test "every part of a ledger reads back" (
+  name: List<u8>,
+  span: Span,
+  size: Size,
+  nanos: Int,
+  fingerprint: u64,
+  conditions: Conditions,
+) {
+  path = system.decode_file_name(name)
+  file = Recording { path, span, size, modified: FileTime.from_nanos(nanos), fingerprint }
+  var book = thinned()
+  book.add(file)
+  book.classify(4, conditions)
+  book.write_off(3, heir: 4)
+  book.remember(0, file)
+  book.note_copy(0, path)
+  book.protect([span])
+  expect unseal(seal(book)) == book
 }
 
 test "any changed or lost byte is noticed" {
