@@ -1,8 +1,9 @@
 // Brings the ledger up to date with what's on the disk.
 import ./conditions { Conditions }
 import ./identity
-import ./ledger { Ledger, Recording }
+import ./ledger { Entry, Ledger, Recording }
 import ./renames { OtherPrints }
+import ./rules
 import ./spans { Protection }
 import ./tides { Tides }
 
@@ -31,18 +32,71 @@ pub fn take_in(edit book: Ledger, found: [Recording], other_prints: OtherPrints 
   claim book.periods == old book.periods
   claim every at, was in old book.entries { keeps_span(was.recording, book.entries[at].recording) }
 
+  // Each survivor that isn't reported missing has a file of its own.
+  claim every at, entry in book.entries {
+    if entry.fate is :kept and not result.missing.has(at) {
+      rules.was_found(entry.recording, found)
+    }
+  }
+
+  claim if rules.has_distinct_paths(found) { rules.share_no_path(book.entries, result.missing) }
+
   positions = identity.positions(book, found, other_prints)
   chosen = choose_files(book, found, positions)
-  var intake = Intake {}
-  for file, at in positions {
-    invariant every i, was in old book.entries { book.entries[i].recording == was.recording }
+  first_new = book.entries.size
+  count_new(edit book, found, positions, chosen)
+  missing = find_counted(edit book, found, chosen, first_new)
+  strays = note_strays(edit book, found, positions)
+  prove every at, entry in book.entries {
+    if entry.fate is :kept and not missing.has(at) { is_chosen(entry.recording, found, chosen[at]) }
+  }
 
+  Intake { new_count: book.entries.size - first_new, missing, strays }
+}
+
+spec fn is_chosen(recording: Recording, found: [Recording], choice: Size?) -> Bool {
+  choice is some(file) and file < found.size and rules.describes(recording, found[file])
+}
+
+// Adds an entry for each new recording, and remembers the sound of every file.
+fn count_new(edit book: Ledger, found: [Recording], positions: [Size], chosen: [Size?]) {
+  claim book.periods == old book.periods and book.entries.size >= old book.entries.size
+  claim every at, was in old book.entries { is_counted_alike(was, book.entries[at]) }
+  claim every at in old book.entries.size..book.entries.size {
+    at < chosen.size and is_chosen(book.entries[at].recording, found, chosen[at])
+  }
+
+  for file, at in positions {
     if at == book.entries.size {
       book.add(found[chosen[at] else panic("this recording has a file")])
-      intake.new_count += 1
     }
 
     book.remember(at, found[file])
+  }
+}
+
+// Gives the entries before `first_new` their files, and returns the survivors that have none.
+fn find_counted(
+  edit book: Ledger,
+  found: [Recording],
+  chosen: [Size?],
+  first_new: Size,
+) -> List<Size> {
+  require first_new <= book.entries.size and first_new <= chosen.size
+  claim book.periods == old book.periods and book.entries.size == old book.entries.size
+  claim every at in first_new..book.entries.size { book.entries[at] == (old book.entries)[at] }
+  claim every at, was in old book.entries {
+    now = book.entries[at]
+    now.weight == was.weight
+      and now.conditions == was.conditions
+      and (now.fate == was.fate or now.fate is :kept)
+      and keeps_span(was.recording, now.recording)
+  }
+
+  claim every at in 0..first_new {
+    if book.entries[at].fate is :kept and not result.has(at) {
+      is_chosen(book.entries[at].recording, found, chosen[at])
+    }
   }
 
   var represented = Set<Conditions?>()
@@ -51,15 +105,13 @@ pub fn take_in(edit book: Ledger, found: [Recording], other_prints: OtherPrints 
   }
 
   protection = Protection(book.periods)
-  for at in 0..book.entries.size - intake.new_count {
-    invariant every i, was in old book.entries {
-      now = book.entries[i].recording
-      keeps_span(was.recording, now) and (i < at or now == was.recording)
-    }
+  var missing = List<Size>()
+  for at in 0..first_new {
+    invariant every i in at..book.entries.size { book.entries[i] == (old book.entries)[i] }
 
     entry = book.entries[at]
     file = chosen[at] else {
-      if entry.fate is :kept { intake.missing.push(at) }
+      if entry.fate is :kept { missing.push(at) }
       continue
     }
 
@@ -74,16 +126,32 @@ pub fn take_in(edit book: Ledger, found: [Recording], other_prints: OtherPrints 
     }
   }
 
+  missing
+}
+
+fn note_strays(edit book: Ledger, found: [Recording], positions: [Size]) -> List<Stray> {
+  claim book.periods == old book.periods and book.entries.size == old book.entries.size
+  claim every at, was in old book.entries { is_counted_alike(was, book.entries[at]) }
+
   book.forget_copies()
+  var strays = List<Stray>()
   for file, at in positions {
     (path, entry) = (found[file].path, book.entries[at])
     if entry.fate is not :kept or entry.recording.path != path {
-      intake.strays.push(Stray { path, counted_as: entry.recording.path })
+      strays.push(Stray { path, counted_as: entry.recording.path })
       book.note_copy(at, path)
     }
   }
 
-  intake
+  strays
+}
+
+// They differ only in what's known of their other files.
+spec fn is_counted_alike(was: Entry, now: Entry) -> Bool {
+  now.recording == was.recording
+    and now.conditions == was.conditions
+    and now.weight == was.weight
+    and now.fate == was.fate
 }
 
 spec fn keeps_span(was: Recording, now: Recording) -> Bool {
@@ -92,6 +160,10 @@ spec fn keeps_span(was: Recording, now: Recording) -> Bool {
 
 // Returns the file that's to stand for each position, if it has any.
 fn choose_files(book: Ledger, found: [Recording], positions: [Size]) -> List<Size?> {
+  claim every at, choice in result {
+    if choice is some(file) { file < positions.size and positions[file] == at }
+  }
+
   var chosen: List<Size?> = List.filled(book.entries.size + found.size, none)
   for file, at in positions {
     if chosen[at] is some(rival) {
@@ -107,6 +179,12 @@ fn choose_files(book: Ledger, found: [Recording], positions: [Size]) -> List<Siz
 
 // Gives conditions to the recordings that have none yet.
 pub fn classify(edit book: Ledger, readings: Tides, max_gap: Duration) {
+  claim book.periods == old book.periods and book.entries.size == old book.entries.size
+  claim every at, was in old book.entries {
+    now = book.entries[at]
+    now == Entry { ..was, conditions: was.conditions else now.conditions }
+  }
+
   for at in 0..book.entries.size {
     if book.entries[at].conditions is not none { continue }
     found = readings.conditions_during(book.entries[at].recording.span, max_gap) else continue

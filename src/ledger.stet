@@ -142,7 +142,10 @@ pub fn Ledger.thin(edit self, merges: [Merge]) -> List<Size> {
     @entries[at].recording == was.recording and @entries[at].conditions == was.conditions
   }
 
-  claim every at, was in old @entries { (@entries[at].fate is :lost) == (was.fate is :lost) }
+  claim every at, was in old @entries {
+    if result.has(at) { was.fate is :kept } else { @entries[at].fate == was.fate }
+  }
+
   claim every at in result { @may_remove(at) }
 
   protection = Protection(@periods)

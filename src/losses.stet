@@ -38,6 +38,10 @@ pub fn write_off(edit book: Ledger, missing: [Size]) {
       and (book.entries[at].fate == was.fate or missing.has(at))
   }
 
+  claim if succeeds {
+    every at in missing { at < book.entries.size and book.entries[at].fate is :lost }
+  }
+
   gone = Set.of(missing)
   protection = Protection(book.periods)
   var present = List<Candidate>()

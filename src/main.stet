@@ -10,12 +10,26 @@ import ./removal
 import ./report { size_text }
 import ./rules
 import ./store
+import ./survey
 
 // A file is removed only once a ledger is saved in which it has no weight and isn't protected.
 claim before io.Folder.remove(_, path, _) {
   last store.save(_, book) returned _ and any at in 0..book.entries.size {
     book.may_remove(at) and book.entries[at].recording.path == path
   }
+}
+
+// Two entries can have one path, as when a survivor is renamed to where a removed recording was.
+claim before io.Folder.remove(_, path, _) {
+  last store.save(_, book) returned _ and rules.has_no_survivor_at(book, path)
+}
+
+// Whatever the ledger takes it for, the scan found a recording there, outside every protected
+// period.
+claim before io.Folder.remove(_, path, _) {
+  last store.save(_, book) returned _
+    and last survey.scan returned found
+    and rules.is_unprotected_recording(path, found.recordings, book.periods)
 }
 
 claim never uses files except [
@@ -67,6 +81,11 @@ fn thin(path: Path, given: Options) -> Exit {
   // It protects those of earlier runs too, unless it's told to forget them.
   claim before store.save(_, now) {
     given.forget_events or (last store.load returned was and rules.protects_all(now, was.periods))
+  }
+
+  // Each survivor is a file that the scan found, and no two are the same file.
+  claim before store.save(_, now) {
+    last survey.scan returned found and rules.gives_each_survivor_a_file(now, found.recordings)
   }
 
   // No survivor is written off while a recording with its start is counted.

@@ -487,6 +487,21 @@ test "survivors that swap names take their weights along" with scenarios {
   })
 }
 
+test "a survivor that's renamed to a removed recording's path stays" with scenarios {
+  with_hours(0, () => {
+    [first, second] = two_of_three_channels(number => sea_wav(number)) else panic("two survive")
+    freed = ["ch0", "ch1", "ch2"].map(channel)
+        .first_where(path => read_file_bytes("bay/{path}") is none)
+      else panic("one was removed")
+    write_file("events.csv", each("start,end\n", "start,end\n2026-01-01T00:00:00Z,\n"))
+    rename(first.path, freed)
+    for _ in 0..2 {
+      _ = recount("200B")
+      expect rows() == [Row { ..first, path: freed }, second] and total_weight() == 3
+    }
+  })
+}
+
 test "dead channels that sound alike each keep their own weight when they're renamed"
     with scenarios {
   with_hours(0, () => {

@@ -4,7 +4,7 @@ import printf
 import system
 import ./events
 import ./intake
-import ./ledger { Ledger }
+import ./ledger { Ledger, Recording }
 import ./losses
 import ./options { Options }
 import ./renames
@@ -24,6 +24,9 @@ pub data MayCountTwice {}
 // The ledger as it will be, and the positions in it of the recordings to remove.
 pub type Plan { pub readonly book: Ledger, pub readonly doomed: List<Size>, new_count: Int }
   claim every at in @doomed { @book.may_remove(at) }
+  claim every at in @doomed {
+    at < @book.entries.size and rules.has_no_survivor_at(@book, @book.entries[at].recording.path)
+  }
 
 pub fn warn(message: Str) { Log.line("fairsample: {system.unquoted_line(message)}") }
 
@@ -34,11 +37,20 @@ pub fn prepare(archive: io.Folder, given: Options) -> Plan {
   }
 
   claim if succeeds and not given.forget_events {
-    last store.load returned saved and rules.protects_all(result.book, saved.periods)
+    last store.load returned was and rules.protects_all(result.book, was.periods)
   }
 
   claim if succeeds {
-    last store.load returned saved and rules.recounts_none(saved, result.book)
+    last store.load returned was and rules.recounts_none(was, result.book)
+  }
+
+  claim if succeeds {
+    last survey.scan returned found
+      and rules.gives_each_survivor_a_file(result.book, found.recordings)
+  }
+
+  claim if succeeds {
+    last survey.scan returned found and result.removes_only_unprotected(found.recordings)
   }
 
   (periods, readings) = read_inputs(given) catch io.Error(e) {
@@ -46,22 +58,78 @@ pub fn prepare(archive: io.Folder, given: Options) -> Plan {
   }
 
   var book = store.load(archive)
+  spec loaded = book
   earlier = Protection(book.periods)
   if given.forget_events { book.forget_periods() }
   book.protect(periods)
-  taken = take_stock(edit book, archive)
+
+  found = survey.scan(archive)
+  for skipped in found.skipped { warn("left alone: {skipped.path}: {skipped.reason}") }
+
+  other_prints = renames.other_prints(archive, book, found.recordings)
+  taken = intake.take_in(edit book, found.recordings, other_prints)
+  warn_of_intake(book, taken)
   warn_of_late_events(book, earlier)
   intake.classify(edit book, readings, given.max_gap)
-  if not taken.missing.is_empty() {
-    if not given.write_off_missing { fail SurvivorsMissing {} }
-    refuse_lookalikes(book, taken)
-    losses.write_off(edit book, taken.missing)
+  settle_missing(edit book, taken, given.write_off_missing)
+  prove rules.gives_each_survivor_a_file(book, found.recordings)
+  prove rules.recounts_none(loaded, book)
+  draw(book, given.budget.bytes, taken.new_count)
+}
+
+// Writes off the missing survivors, or stops the run.
+fn settle_missing(edit book: Ledger, taken: intake.Intake, may_write_off: Bool) {
+  claim book.periods == old book.periods and book.entries.size == old book.entries.size
+  claim if succeeds {
+    every at, was in old book.entries {
+      book.entries[at].recording == was.recording
+        and book.entries[at].fate == if taken.missing.has(at) { :lost } else { was.fate }
+    }
+  }
+
+  claim if succeeds {
+    every new in book.entries.size - taken.new_count..book.entries.size {
+      every at in taken.missing {
+        book.entries[new].recording.span.start != book.entries[at].recording.span.start
+      }
+    }
+  }
+
+  if taken.missing.is_empty() { return }
+  if not may_write_off { fail SurvivorsMissing {} }
+  refuse_lookalikes(book, taken)
+  losses.write_off(edit book, taken.missing)
+}
+
+fn draw(take book: Ledger, budget: Int, new_count: Int) -> Plan {
+  proved require rules.share_no_path(book.entries, [])
+  claim result.book.periods == old book.periods
+  claim every was: Ledger {
+    if rules.recounts_none(was, old book) { rules.recounts_none(was, result.book) }
+  }
+
+  claim every found: List<Recording> {
+    if rules.gives_each_survivor_a_file(old book, found) {
+      rules.gives_each_survivor_a_file(result.book, found)
+    }
+  }
+
+  claim every found: List<Recording> {
+    if rules.has_distinct_paths(found) and rules.gives_each_survivor_a_file(old book, found) {
+      result.removes_only_unprotected(found)
+    }
   }
 
   // This seed is the same for a plan and its run, and is new after every run that drew from it.
   seed = book.entries.count(entry => entry.weight == 0)
-  doomed = book.thin(sampler.propose(book, given.budget.bytes, seed))
-  Plan { book, doomed, new_count: taken.new_count }
+  doomed = book.thin(sampler.propose(book, budget, seed))
+  Plan { book, doomed, new_count }
+}
+
+pub spec fn Plan.removes_only_unprotected(self, found: [Recording]) -> Bool {
+  every at in @doomed {
+    rules.is_unprotected_recording(@book.entries[at].recording.path, found, @book.periods)
+  }
 }
 
 fn read_inputs(given: Options) -> (List<Span>, Tides) {
@@ -83,18 +151,12 @@ fn bad_sheet(name: Str, e: BadSheet) -> BadInput {
   BadInput { message: "{name}: line {e.line}: {e.reason}" }
 }
 
-fn take_stock(edit book: Ledger, archive: io.Folder) -> intake.Intake {
-  found = survey.scan(archive)
-  for skipped in found.skipped { warn("left alone: {skipped.path}: {skipped.reason}") }
-
-  other_prints = renames.other_prints(archive, book, found.recordings)
-  taken = intake.take_in(edit book, found.recordings, other_prints)
+fn warn_of_intake(book: Ledger, taken: intake.Intake) {
   for stray in taken.strays {
     warn("left alone: {stray.path}: it's already counted, as {stray.counted_as}")
   }
 
   for at in taken.missing { warn("missing: {book.entries[at].recording.path}") }
-  taken
 }
 
 // Writing off a survivor that's really here as a new file would count it twice, for good.

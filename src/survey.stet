@@ -5,6 +5,7 @@ import system { FileTime }
 import ./headers
 import ./ledger { Recording }
 import ./names
+import ./rules
 import ./spans
 import ./store
 
@@ -20,12 +21,20 @@ table Unusable  | reason: Str {
 
 // Hidden names are passed over, since they're snapshots, trash and copies in progress.
 pub fn scan(archive: io.Folder) -> Survey {
+  claim if succeeds { rules.has_distinct_paths(result.recordings) }
+
   var survey = Survey {}
   entries = archive.walk(
     enter: path => not is_hidden(path),
     on_failure: (path, e) => survey.skipped.push(Skipped { path, reason: excuse(e) }),
   )
-  for entry in take entries {
+
+  // A folder that changes as it's listed can give one name twice.
+  var seen = Set<Str>()
+  for entry in entries {
+    invariant rules.has_distinct_paths(survey.recordings)
+    invariant every recording in survey.recordings { seen.has(recording.path) }
+
     path = entry.name
     if is_hidden(path) or entry.stat.kind is :folder { continue }
     if path.ends_with("/{store.ledger_name}") {
@@ -43,7 +52,7 @@ pub fn scan(archive: io.Folder) -> Survey {
       continue
     }
 
-    survey.recordings.push(recording)
+    if seen.add(path) { survey.recordings.push(recording) }
   }
 
   survey
