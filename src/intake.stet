@@ -23,10 +23,14 @@ pub fn take_in(edit book: Ledger, found: [Recording], other_prints: OtherPrints 
     book.entries[at].weight == was.weight and book.entries[at].conditions == was.conditions
   }
 
-  // Nothing is written off here.
+  claim every at in old book.entries.size..book.entries.size { book.entries[at].weight == 1 }
+
+  // Nothing is removed or written off here, and only a survivor can be missing.
   claim every at, was in old book.entries {
-    was.fate is :lost or book.entries[at].fate is not :lost
+    book.entries[at].fate == was.fate or book.entries[at].fate is :kept
   }
+
+  claim every at in result.missing { (old book.entries).get(at)?.fate == :kept }
 
   // A recording that's found at another path keeps all of its span, and so its protection.
   claim book.periods == old book.periods
@@ -63,7 +67,9 @@ fn count_new(edit book: Ledger, found: [Recording], positions: [Size], chosen: [
   claim book.periods == old book.periods and book.entries.size >= old book.entries.size
   claim every at, was in old book.entries { is_counted_alike(was, book.entries[at]) }
   claim every at in old book.entries.size..book.entries.size {
-    at < chosen.size and is_chosen(book.entries[at].recording, found, chosen[at])
+    book.entries[at].weight == 1
+      and at < chosen.size
+      and is_chosen(book.entries[at].recording, found, chosen[at])
   }
 
   for file, at in positions {
@@ -93,6 +99,7 @@ fn find_counted(
       and keeps_span(was.recording, now.recording)
   }
 
+  claim every at in result { at < first_new and (old book.entries)[at].fate is :kept }
   claim every at in 0..first_new {
     if book.entries[at].fate is :kept and not result.has(at) {
       is_chosen(book.entries[at].recording, found, chosen[at])

@@ -88,6 +88,13 @@ pub fn Ledger.forget_copies(edit self) {
 pub fn Ledger.write_off(edit self, lost: Size, heir: Size) {
   require lost < @entries.size and heir < @entries.size and lost != heir
   require @entries[heir].fate is :kept
+  claim every conditions: Conditions? {
+    (giver, taker) = (old @entries[lost], old @entries[heir])
+    weight_of(@entries, conditions)
+      == weight_of(old @entries, conditions)
+        + (if taker.conditions == conditions { giver.weight } else { 0 })
+        - (if giver.conditions == conditions { giver.weight } else { 0 })
+  }
 
   @entries[heir].weight += @entries[lost].weight
   @entries[lost].weight = 0
@@ -113,8 +120,12 @@ pub fn Ledger.protect(edit self, periods: [Span]) {
 
 pub fn Ledger.forget_periods(edit self) { @periods.clear() }
 
-spec fn weight_of(entries: [Entry], conditions: Conditions?) -> Int {
+pub spec fn weight_of(entries: [Entry], conditions: Conditions?) -> Int {
   entries.sum(entry => if entry.conditions == conditions { entry.weight } else { 0 })
+}
+
+pub spec fn has_survivor(entries: [Entry], conditions: Conditions?) -> Bool {
+  any entry in entries { entry.fate is :kept and entry.conditions == conditions }
 }
 
 // Applies the merges, and returns the positions of the recordings that are to be removed. It trusts
@@ -122,9 +133,9 @@ spec fn weight_of(entries: [Entry], conditions: Conditions?) -> Int {
 pub fn Ledger.thin(edit self, merges: [Merge]) -> List<Size> {
   claim @periods == old @periods and @entries.size == old @entries.size
 
-  // A protected recording is left exactly as it was.
+  // A protected recording is left exactly as it was, and so is one with no tide reading.
   claim every at, was in old @entries {
-    if overlaps_any(was.recording.span, @periods) { @entries[at] == was }
+    if overlaps_any(was.recording.span, @periods) or was.conditions is none { @entries[at] == was }
   }
 
   // Each combination of conditions keeps its whole weight, and a recording to carry it.
@@ -133,9 +144,7 @@ pub fn Ledger.thin(edit self, merges: [Merge]) -> List<Size> {
   }
 
   claim every was in old @entries {
-    if was.fate is :kept {
-      any now in @entries { now.fate is :kept and now.conditions == was.conditions }
-    }
+    if was.fate is :kept { has_survivor(@entries, was.conditions) }
   }
 
   claim every at, was in old @entries {

@@ -1,6 +1,6 @@
 // Hands on the weights of survivors that someone else removed, or that a bad disk took.
 import ./conditions { Conditions }
-import ./ledger { Ledger }
+import ./ledger { Ledger, has_survivor, weight_of }
 import ./spans { Protection }
 
 pub data NoHeir {}
@@ -28,18 +28,102 @@ pub fn lookalikes(book: Ledger, missing: [Size], first_new: Size) -> List<Lookal
   found
 }
 
-// The heir is the survivor that's nearest in time, from the first of these that has any: the
-// sampled ones with the same conditions, all with the same conditions, and all.
 pub fn write_off(edit book: Ledger, missing: [Size]) {
   // Only the missing are lost.
   claim book.entries.size == old book.entries.size
   claim every at, was in old book.entries {
     book.entries[at].recording == was.recording
+      and book.entries[at].conditions == was.conditions
       and (book.entries[at].fate == was.fate or missing.has(at))
   }
 
   claim if succeeds {
     every at in missing { at < book.entries.size and book.entries[at].fate is :lost }
+  }
+
+  // A weight leaves its combination only if that has no survivor left.
+  claim if succeeds {
+    every conditions: Conditions? {
+      if has_survivor(book.entries, conditions) {
+        weight_of(book.entries, conditions) >= weight_of(old book.entries, conditions)
+      }
+    }
+  }
+
+  claim if succeeds
+      and every at in missing { has_survivor(book.entries, book.entries[at].conditions) } {
+    every conditions: Conditions? {
+      weight_of(book.entries, conditions) == weight_of(old book.entries, conditions)
+    }
+  }
+
+  spec before = book
+  heirs = choose_heirs(book, missing)
+  for i, at in missing {
+    invariant every j, was in before.entries { book.entries[j].conditions == was.conditions }
+    invariant every conditions: Conditions? {
+      if has_heir(before, missing, conditions) {
+        weight_of(book.entries, conditions) >= weight_of(before.entries, conditions)
+      }
+    }
+
+    invariant if every j in missing { has_heir(before, missing, before.entries[j].conditions) } {
+      every conditions: Conditions? {
+        weight_of(book.entries, conditions) == weight_of(before.entries, conditions)
+      }
+    }
+
+    book.write_off(at, heirs[i])
+  }
+
+  prove every at in missing { book.entries[at].fate is :lost }
+  prove every conditions: Conditions? {
+    if has_survivor(book.entries, conditions) { has_heir(before, missing, conditions) }
+  }
+}
+
+// The heir is the survivor that's nearest in time, from the first of these that has any: the
+// sampled ones with the same conditions, all with the same conditions, and all.
+fn choose_heirs(book: Ledger, missing: [Size]) -> List<Size> {
+  claim if succeeds {
+    result.size == missing.size
+      and every i, at in missing { is_fit_heir(book, missing, at, result[i]) }
+  }
+
+  present = candidates(book, missing)
+  groups = present.group_by(candidate => (candidate.conditions, candidate.is_sampled))
+  prove every key, group in groups {
+    every candidate in group { candidate.conditions == key.0 and present.has(candidate) }
+  }
+
+  var heirs = List<Size>()
+  for i, at in missing {
+    invariant heirs.size == i
+      and every j in 0..i { is_fit_heir(book, missing, missing[j], heirs[j]) }
+
+    lost = book.entries[at]
+    start = lost.recording.span.start
+    alike = groups.get((lost.conditions, true)) else groups.get((lost.conditions, false))
+    prove if has_heir(book, missing, lost.conditions) { alike is not none }
+    heir = if alike is some(group) { nearest(group, start) } else { nearest(present, start) }
+    prove is_fit_heir(book, missing, at, heir)
+    heirs.push(heir)
+  }
+
+  heirs
+}
+
+// Returns the survivors that aren't missing, in order of time.
+fn candidates(book: Ledger, missing: [Size]) -> List<Candidate> {
+  claim every candidate in result {
+    candidate.at < book.entries.size
+      and book.entries[candidate.at].conditions == candidate.conditions
+  }
+
+  claim every at, entry in book.entries {
+    if entry.fate is :kept and not missing.has(at) {
+      any candidate in result { candidate.at == at }
+    }
   }
 
   gone = Set.of(missing)
@@ -56,19 +140,29 @@ pub fn write_off(edit book: Ledger, missing: [Size]) {
   }
 
   present.sort_by(candidate => candidate.start)
-  groups = present.group_by(candidate => (candidate.conditions, candidate.is_sampled))
-  for at in missing {
-    lost = book.entries[at]
-    start = lost.recording.span.start
-    alike = groups.get((lost.conditions, true)) else groups.get((lost.conditions, false))
-    heir = if alike is some(group) { nearest(group, start) } else { nearest(present, start) }
-    book.write_off(at, heir)
+  present
+}
+
+spec fn is_fit_heir(book: Ledger, missing: [Size], lost: Size, heir: Size) -> Bool {
+  entry = book.entries.get(lost) else return false
+  if has_heir(book, missing, entry.conditions) {
+    heir < book.entries.size and book.entries[heir].conditions == entry.conditions
+  }
+}
+
+spec fn has_heir(book: Ledger, missing: [Size], conditions: Conditions?) -> Bool {
+  any at, entry in book.entries {
+    entry.fate is :kept and entry.conditions == conditions and not missing.has(at)
   }
 }
 
 data Candidate { at: Size, start: Moment, conditions: Conditions?, is_sampled: Bool }
 
 fn nearest(in_order: [Candidate], start: Moment) -> Size {
+  claim if succeeds {
+    any candidate in in_order { candidate.at == result }
+  }
+
   later = in_order.partition_point(candidate => candidate.start <= start)
   neighbors = in_order[max(later - 1, 0)..min(later + 1, in_order.size)]
   neighbors.min_by(candidate => (candidate.start - start).abs())?.at else fail NoHeir {}

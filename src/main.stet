@@ -83,6 +83,15 @@ fn thin(path: Path, given: Options) -> Exit {
     given.forget_events or (last store.load returned was and rules.protects_all(now, was.periods))
   }
 
+  // From the loaded ledger to the saved one, each combination keeps its weight and a recording.
+  claim before store.save(_, now) {
+    last store.load returned was
+      and rules.keeps_conditions(was, now)
+      and rules.keeps_combinations(was, now)
+      and rules.keeps_weights(was, now)
+      and (given.write_off_missing or rules.writes_off_none(was, now))
+  }
+
   // Each survivor is a file that the scan found, and no two are the same file.
   claim before store.save(_, now) {
     last survey.scan returned found and rules.gives_each_survivor_a_file(now, found.recordings)

@@ -1,10 +1,13 @@
 // Works out a run from its inputs and the archive, without changing anything.
+part proofs/planning
+
 import io
 import printf
 import system
+import ./conditions { Conditions }
 import ./events
 import ./intake
-import ./ledger { Ledger, Recording }
+import ./ledger { Ledger, Recording, has_survivor, weight_of }
 import ./losses
 import ./options { Options }
 import ./renames
@@ -45,6 +48,14 @@ pub fn prepare(archive: io.Folder, given: Options) -> Plan {
   }
 
   claim if succeeds {
+    last store.load returned was
+      and rules.keeps_conditions(was, result.book)
+      and rules.keeps_combinations(was, result.book)
+      and rules.keeps_weights(was, result.book)
+      and (given.write_off_missing or rules.writes_off_none(was, result.book))
+  }
+
+  claim if succeeds {
     last survey.scan returned found
       and rules.gives_each_survivor_a_file(result.book, found.recordings)
   }
@@ -71,6 +82,7 @@ pub fn prepare(archive: io.Folder, given: Options) -> Plan {
   warn_of_intake(book, taken)
   warn_of_late_events(book, earlier)
   intake.classify(edit book, readings, given.max_gap)
+  prove is_taken_in(loaded, book, taken.missing)
   settle_missing(edit book, taken, given.write_off_missing)
   prove rules.gives_each_survivor_a_file(book, found.recordings)
   prove rules.recounts_none(loaded, book)
@@ -95,10 +107,23 @@ fn settle_missing(edit book: Ledger, taken: intake.Intake, may_write_off: Bool) 
     }
   }
 
-  if taken.missing.is_empty() { return }
-  if not may_write_off { fail SurvivorsMissing {} }
-  refuse_lookalikes(book, taken)
-  losses.write_off(edit book, taken.missing)
+  claim every was: Ledger {
+    if succeeds and is_taken_in(was, old book, taken.missing) {
+      keeps_sample(was, book) and (may_write_off or rules.writes_off_none(was, book))
+    }
+  }
+
+  if not taken.missing.is_empty() {
+    if not may_write_off { fail SurvivorsMissing {} }
+    refuse_lookalikes(book, taken)
+    losses.write_off(edit book, taken.missing)
+  }
+
+  prove every was: Ledger {
+    if is_taken_in(was, old book, taken.missing) { keeps_sample(was, book) }
+  } by {
+    write_off_keeps_sample(was, old book, book, taken.missing)
+  }
 }
 
 fn draw(take book: Ledger, budget: Int, new_count: Int) -> Plan {
@@ -106,6 +131,14 @@ fn draw(take book: Ledger, budget: Int, new_count: Int) -> Plan {
   claim result.book.periods == old book.periods
   claim every was: Ledger {
     if rules.recounts_none(was, old book) { rules.recounts_none(was, result.book) }
+  }
+
+  claim every was: Ledger {
+    if keeps_sample(was, old book) { keeps_sample(was, result.book) }
+  }
+
+  claim every was: Ledger {
+    if rules.writes_off_none(was, old book) { rules.writes_off_none(was, result.book) }
   }
 
   claim every found: List<Recording> {
@@ -123,6 +156,12 @@ fn draw(take book: Ledger, budget: Int, new_count: Int) -> Plan {
   // This seed is the same for a plan and its run, and is new after every run that drew from it.
   seed = book.entries.count(entry => entry.weight == 0)
   doomed = book.thin(sampler.propose(book, budget, seed))
+  prove every was: Ledger {
+    if keeps_sample(was, old book) { keeps_sample(was, book) }
+  } by {
+    thinning_keeps_sample(was, old book, book)
+  }
+
   Plan { book, doomed, new_count }
 }
 

@@ -1,6 +1,7 @@
 // The terms in which the claims about a whole run are stated. None of this is ever run, and it
 // shares nothing with the code that it judges. `was` is the ledger as loaded, and `now` as saved.
-import ./ledger { Entry, Ledger, Recording }
+import ./conditions { Conditions }
+import ./ledger { Entry, Ledger, Recording, has_survivor, weight_of }
 import ./spans { Span, overlaps_any }
 
 pub spec fn protects_all(now: Ledger, periods: [Span]) -> Bool {
@@ -14,6 +15,59 @@ pub spec fn recounts_none(was: Ledger, now: Ledger) -> Bool {
       every new in was.entries.size..now.entries.size {
         now.entries[new].recording.span.start != now.entries[at].recording.span.start
       }
+    }
+  }
+}
+
+pub spec fn writes_off_none(was: Ledger, now: Ledger) -> Bool {
+  every at, entry in now.entries {
+    if entry.fate is :lost { was.entries.get(at)?.fate == :lost }
+  }
+}
+
+// No recording is dropped from the ledger, or is classed a second time.
+pub spec fn keeps_conditions(was: Ledger, now: Ledger) -> Bool {
+  was.entries.size <= now.entries.size and every at, entry in was.entries {
+    entry.conditions is none or now.entries[at].conditions == entry.conditions
+  }
+}
+
+// It came to the run as a survivor, or as a new recording.
+pub spec fn took_part(was: Ledger, at: Int) -> Bool {
+  (was.entries.get(at)?.fate else :kept) is :kept
+}
+
+// Each recording that took part, unless it's written off, leaves a survivor with its conditions.
+pub spec fn keeps_combinations(was: Ledger, now: Ledger) -> Bool {
+  every at, entry in now.entries {
+    if took_part(was, at) and entry.fate is not :lost {
+      has_survivor(now.entries, entry.conditions)
+    }
+  }
+}
+
+// The weight that the recordings which now have these conditions brought to the run.
+pub spec fn weight_due(was: Ledger, now: Ledger, conditions: Conditions?) -> Int {
+  range_list(0, now.entries.size).sum(at => share_due(was, now, conditions, at))
+}
+
+pub spec fn share_due(was: Ledger, now: Ledger, conditions: Conditions?, at: Int) -> Int {
+  entry = now.entries.get(at) else return 0
+  if entry.conditions == conditions { was.entries.get(at)?.weight else 1 } else { 0 }
+}
+
+// A combination with a survivor never loses weight. It gains some only if another has none left.
+pub spec fn keeps_weights(was: Ledger, now: Ledger) -> Bool {
+  all_survive = every at, entry in now.entries {
+    if took_part(was, at) { has_survivor(now.entries, entry.conditions) }
+  }
+
+  every conditions: Conditions? {
+    (weight, due) = (weight_of(now.entries, conditions), weight_due(was, now, conditions))
+    if all_survive {
+      weight == due
+    } else {
+      weight >= due or not has_survivor(now.entries, conditions)
     }
   }
 }

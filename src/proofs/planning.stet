@@ -1,0 +1,90 @@
+// Why the steps of a run, one after another, keep each combination's weight and a recording.
+part of planning
+
+spec fn keeps_sample(was: Ledger, now: Ledger) -> Bool {
+  rules.keeps_conditions(was, now)
+    and rules.keeps_combinations(was, now)
+    and rules.keeps_weights(was, now)
+}
+
+// The files have been matched and classed, and no weight has moved yet.
+spec fn is_taken_in(was: Ledger, now: Ledger, missing: [Size]) -> Bool {
+  rules.keeps_conditions(was, now)
+    and rules.writes_off_none(was, now)
+    and (every at in missing { at < was.entries.size and rules.took_part(was, at) })
+    and every at, entry in now.entries {
+      entry.weight == (was.entries.get(at)?.weight else 1)
+        and (entry.fate is :kept or not rules.took_part(was, at))
+    }
+}
+
+proof fn weight_starts_as_due(was: Ledger, now: Ledger, conditions: Conditions?) {
+  require every at, entry in now.entries { entry.weight == (was.entries.get(at)?.weight else 1) }
+  claim weight_of(now.entries, conditions) == rules.weight_due(was, now, conditions)
+}
+
+proof fn due_weight_stays(was: Ledger, before: Ledger, after: Ledger, conditions: Conditions?) {
+  require has_same_conditions(before, after)
+  claim rules.weight_due(was, after, conditions) == rules.weight_due(was, before, conditions)
+}
+
+spec fn has_same_conditions(before: Ledger, after: Ledger) -> Bool {
+  after.entries.size == before.entries.size
+    and every at, entry in before.entries { after.entries[at].conditions == entry.conditions }
+}
+
+proof fn write_off_keeps_sample(was: Ledger, before: Ledger, after: Ledger, missing: [Size]) {
+  require is_taken_in(was, before, missing), has_same_conditions(before, after)
+  require every at, entry in before.entries {
+    after.entries[at].fate == entry.fate or after.entries[at].fate is :lost
+  }
+
+  require every conditions: Conditions? {
+    if has_survivor(after.entries, conditions) {
+      weight_of(after.entries, conditions) >= weight_of(before.entries, conditions)
+    }
+  }
+
+  require if every at in missing { has_survivor(after.entries, after.entries[at].conditions) } {
+    every conditions: Conditions? {
+      weight_of(after.entries, conditions) == weight_of(before.entries, conditions)
+    }
+  }
+
+  claim keeps_sample(was, after)
+
+  prove every conditions: Conditions? {
+    weight_of(before.entries, conditions) == rules.weight_due(was, after, conditions)
+  } by {
+    weight_starts_as_due(was, before, conditions)
+    due_weight_stays(was, before, after, conditions)
+  }
+}
+
+proof fn thinning_keeps_sample(was: Ledger, before: Ledger, after: Ledger) {
+  require keeps_sample(was, before), has_same_conditions(before, after)
+  require every at, entry in before.entries {
+    after.entries[at].fate == entry.fate
+      or (entry.fate is :kept and after.entries[at].fate is :removed)
+  }
+
+  require every entry in before.entries {
+    if entry.fate is :kept { has_survivor(after.entries, entry.conditions) }
+  }
+
+  require every conditions: Conditions? {
+    weight_of(after.entries, conditions) == weight_of(before.entries, conditions)
+  }
+
+  claim keeps_sample(was, after)
+
+  prove every conditions: Conditions? {
+    has_survivor(after.entries, conditions) == has_survivor(before.entries, conditions)
+  }
+
+  prove every conditions: Conditions? {
+    rules.weight_due(was, after, conditions) == rules.weight_due(was, before, conditions)
+  } by {
+    due_weight_stays(was, before, after, conditions)
+  }
+}
