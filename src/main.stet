@@ -92,6 +92,12 @@ fn thin(path: Path, given: Options) -> Exit {
       and (given.write_off_missing or rules.writes_off_none(was, now))
   }
 
+  // An empty ledger is exact, so this holds of any archive until its first write-off.
+  claim before store.save(_, now) {
+    last store.load returned was
+      and if rules.is_exact(was) and rules.writes_off_none(was, now) { rules.is_exact(now) }
+  }
+
   // Each survivor is a file that the scan found, and no two are the same file.
   claim before store.save(_, now) {
     last survey.scan returned found and rules.gives_each_survivor_a_file(now, found.recordings)

@@ -56,6 +56,13 @@ pub fn prepare(archive: io.Folder, given: Options) -> Plan {
   }
 
   claim if succeeds {
+    last store.load returned was
+      and if rules.is_exact(was) and rules.writes_off_none(was, result.book) {
+        rules.is_exact(result.book)
+      }
+  }
+
+  claim if succeeds {
     last survey.scan returned found
       and rules.gives_each_survivor_a_file(result.book, found.recordings)
   }
@@ -86,7 +93,9 @@ pub fn prepare(archive: io.Folder, given: Options) -> Plan {
   settle_missing(edit book, taken, given.write_off_missing)
   prove rules.gives_each_survivor_a_file(book, found.recordings)
   prove rules.recounts_none(loaded, book)
-  draw(book, given.budget.bytes, taken.new_count)
+  plan = draw(book, given.budget.bytes, taken.new_count)
+  proof stays_exact(loaded, plan.book)
+  plan
 }
 
 // Writes off the missing survivors, or stops the run.

@@ -72,6 +72,19 @@ pub spec fn keeps_weights(was: Ledger, now: Ledger) -> Bool {
   }
 }
 
+// Each observed combination has a survivor, and weighs exactly the number recorded under it.
+pub spec fn is_exact(book: Ledger) -> Bool {
+  every entry in book.entries {
+    has_survivor(book.entries, entry.conditions)
+      and weight_of(book.entries, entry.conditions) == recorded(book, entry.conditions)
+      and (entry.conditions is not none or entry.weight == 1)
+  }
+}
+
+pub spec fn recorded(book: Ledger, conditions: Conditions?) -> Int {
+  book.entries.count(entry => entry.conditions == conditions)
+}
+
 // The ledger has the file as the scan found it, though it may give it a longer span.
 pub spec fn describes(recording: Recording, file: Recording) -> Bool {
   recording.path == file.path

@@ -5,6 +5,13 @@ spec fn keeps_sample(was: Ledger, now: Ledger) -> Bool {
   rules.keeps_conditions(was, now)
     and rules.keeps_combinations(was, now)
     and rules.keeps_weights(was, now)
+    and (not rules.writes_off_none(was, now) or leaves_unclassed(was, now))
+}
+
+spec fn leaves_unclassed(was: Ledger, now: Ledger) -> Bool {
+  every at, entry in now.entries {
+    if entry.conditions is none { entry.weight == (was.entries.get(at)?.weight else 1) }
+  }
 }
 
 // The files have been matched and classed, and no weight has moved yet.
@@ -36,9 +43,10 @@ spec fn has_same_conditions(before: Ledger, after: Ledger) -> Bool {
 proof fn write_off_keeps_sample(was: Ledger, before: Ledger, after: Ledger, missing: [Size]) {
   require is_taken_in(was, before, missing), has_same_conditions(before, after)
   require every at, entry in before.entries {
-    after.entries[at].fate == entry.fate or after.entries[at].fate is :lost
+    after.entries[at].fate == if missing.has(at) { :lost } else { entry.fate }
   }
 
+  require if missing.is_empty() { after == before }
   require every conditions: Conditions? {
     if has_survivor(after.entries, conditions) {
       weight_of(after.entries, conditions) >= weight_of(before.entries, conditions)
@@ -68,6 +76,10 @@ proof fn thinning_keeps_sample(was: Ledger, before: Ledger, after: Ledger) {
       or (entry.fate is :kept and after.entries[at].fate is :removed)
   }
 
+  require every at, entry in before.entries {
+    if entry.conditions is none { after.entries[at].weight == entry.weight }
+  }
+
   require every entry in before.entries {
     if entry.fate is :kept { has_survivor(after.entries, entry.conditions) }
   }
@@ -87,4 +99,39 @@ proof fn thinning_keeps_sample(was: Ledger, before: Ledger, after: Ledger) {
   } by {
     due_weight_stays(was, before, after, conditions)
   }
+}
+
+proof fn stays_exact(was: Ledger, now: Ledger) {
+  require keeps_sample(was, now)
+  claim if rules.is_exact(was) and rules.writes_off_none(was, now) { rules.is_exact(now) }
+
+  if rules.is_exact(was) and rules.writes_off_none(was, now) {
+    prove every conditions: Conditions? {
+      weight_of(now.entries, conditions) == rules.recorded(now, conditions)
+    } by {
+      due_weight_is_recorded(was, now, conditions)
+    }
+  }
+}
+
+proof fn due_weight_is_recorded(was: Ledger, now: Ledger, conditions: Conditions?) {
+  require rules.is_exact(was), rules.keeps_conditions(was, now)
+  claim rules.weight_due(was, now, conditions) == rules.recorded(now, conditions)
+
+  prove weight_of(was.entries, conditions) == rules.recorded(was, conditions)
+
+  surplus_is_old(was, now, conditions, now.entries.size)
+}
+
+// Among the first `n` entries, only those that were already classed weigh more or less than one.
+proof fn surplus_is_old(was: Ledger, now: Ledger, conditions: Conditions?, n: Int) {
+  require 0 <= n <= now.entries.size, rules.keeps_conditions(was, now)
+  require every entry in was.entries { entry.conditions is not none or entry.weight == 1 }
+
+  spec earlier = was.entries[..min(n, was.entries.size)]
+  claim range_list(0, n).sum(at => rules.share_due(was, now, conditions, at))
+      - now.entries[..n].count(entry => entry.conditions == conditions)
+    == weight_of(earlier, conditions) - earlier.count(entry => entry.conditions == conditions)
+
+  if n > 0 { surplus_is_old(was, now, conditions, n - 1) }
 }
