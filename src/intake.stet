@@ -45,6 +45,8 @@ pub fn take_in(edit book: Ledger, found: [Recording], other_prints: OtherPrints 
 
   claim if rules.has_distinct_paths(found) { rules.share_no_path(book.entries, result.missing) }
 
+  claim rules.counts_only_unknown(old book, book, found, other_prints)
+
   positions = identity.positions(book, found, other_prints)
   chosen = choose_files(book, found, positions)
   first_new = book.entries.size
@@ -69,7 +71,8 @@ fn count_new(edit book: Ledger, found: [Recording], positions: [Size], chosen: [
   claim every at in old book.entries.size..book.entries.size {
     book.entries[at].weight == 1
       and at < chosen.size
-      and is_chosen(book.entries[at].recording, found, chosen[at])
+      and chosen[at] is some(file)
+      and found.get(file) == book.entries[at].recording
   }
 
   for file, at in positions {

@@ -7,6 +7,7 @@ import ./losses
 import ./options { Command, Options }
 import ./planning { BadInput, MayCountTwice, SurvivorsMissing, warn }
 import ./removal
+import ./renames
 import ./report { size_text }
 import ./rules
 import ./store
@@ -101,6 +102,14 @@ fn thin(path: Path, given: Options) -> Exit {
   // Each survivor is a file that the scan found, and no two are the same file.
   claim before store.save(_, now) {
     last survey.scan returned found and rules.gives_each_survivor_a_file(now, found.recordings)
+  }
+
+  // A file whose path or sound the ledger knows is never counted as new.
+  claim before store.save(_, now) {
+    last store.load returned was
+      and last survey.scan returned found
+      and last renames.other_prints returned prints
+      and rules.counts_only_unknown(was, now, found.recordings, prints)
   }
 
   // No survivor is written off while a recording with its start is counted.

@@ -71,6 +71,13 @@ pub fn prepare(archive: io.Folder, given: Options) -> Plan {
     last survey.scan returned found and result.removes_only_unprotected(found.recordings)
   }
 
+  claim if succeeds {
+    last store.load returned was
+      and last survey.scan returned found
+      and last renames.other_prints returned prints
+      and rules.counts_only_unknown(was, result.book, found.recordings, prints)
+  }
+
   (periods, readings) = read_inputs(given) catch io.Error(e) {
     fail BadInput { message: e.unquoted() }
   }
@@ -138,6 +145,8 @@ fn settle_missing(edit book: Ledger, taken: intake.Intake, may_write_off: Bool) 
 fn draw(take book: Ledger, budget: Int, new_count: Int) -> Plan {
   proved require rules.share_no_path(book.entries, [])
   claim result.book.periods == old book.periods
+    and result.book.entries.size == old book.entries.size
+  claim every at, was in old book.entries { result.book.entries[at].recording == was.recording }
   claim every was: Ledger {
     if rules.recounts_none(was, old book) { rules.recounts_none(was, result.book) }
   }

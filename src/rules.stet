@@ -1,7 +1,9 @@
-// The terms in which the claims about a whole run are stated. None of this is ever run, and it
-// shares nothing with the code that it judges. `was` is the ledger as loaded, and `now` as saved.
+// The terms in which the claims about a whole run are stated. None of this is ever run.
+// `was` is the ledger as loaded, and `now` as saved.
 import ./conditions { Conditions }
 import ./ledger { Entry, Ledger, Recording, has_survivor, weight_of }
+import ./names
+import ./renames { OtherPrints }
 import ./spans { Span, overlaps_any }
 
 pub spec fn protects_all(now: Ledger, periods: [Span]) -> Bool {
@@ -83,6 +85,43 @@ pub spec fn is_exact(book: Ledger) -> Bool {
 
 pub spec fn recorded(book: Ledger, conditions: Conditions?) -> Int {
   book.entries.count(entry => entry.conditions == conditions)
+}
+
+pub spec fn has_sound(entry: Entry, fingerprint: u64) -> Bool {
+  entry.recording.fingerprint == fingerprint
+    or any alias in entry.aliases { alias.fingerprint == fingerprint }
+}
+
+// The ending doesn't matter, so a WAV's path is its FLAC's too.
+pub spec fn has_path(entry: Entry, path: Str) -> Bool {
+  stem = names.without_ending(path)
+  names.without_ending(entry.recording.path) == stem
+    or any other in entry.copies { names.without_ending(other) == stem }
+}
+
+// `renamed` has the fingerprints that the file would have under other names.
+pub spec fn knows(entry: Entry, file: Recording, renamed: [u64]) -> Bool {
+  entry.recording.span.start == file.span.start
+    and (has_path(entry, file.path)
+      or has_sound(entry, file.fingerprint)
+      or any print in renamed { has_sound(entry, print) })
+}
+
+pub spec fn is_known(book: Ledger, file: Recording, renamed: [u64]) -> Bool {
+  any entry in book.entries { knows(entry, file, renamed) }
+}
+
+pub spec fn counts_only_unknown(
+  was: Ledger,
+  now: Ledger,
+  found: [Recording],
+  other_prints: OtherPrints,
+) -> Bool {
+  every new in was.entries.size..now.entries.size {
+    any at, file in found {
+      now.entries[new].recording == file and not is_known(was, file, other_prints.get(at) else [])
+    }
+  }
 }
 
 // The ledger has the file as the scan found it, though it may give it a longer span.
