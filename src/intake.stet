@@ -1,7 +1,7 @@
 // Brings the ledger up to date with what's on the disk.
 import ./conditions { Conditions }
 import ./identity
-import ./ledger { Entry, Ledger, Recording }
+import ./ledger { Entry, Ledger, Recording, has_sound }
 import ./renames { OtherPrints }
 import ./rules
 import ./spans { Protection }
@@ -46,6 +46,7 @@ pub fn take_in(edit book: Ledger, found: [Recording], other_prints: OtherPrints 
   claim if rules.has_distinct_paths(found) { rules.share_no_path(book.entries, result.missing) }
 
   claim rules.counts_only_unknown(old book, book, found, other_prints)
+  claim rules.forgets_no_sound(old book, book) and rules.has_every_sound(book, found)
 
   positions = identity.positions(book, found, other_prints)
   chosen = choose_files(book, found, positions)
@@ -73,6 +74,13 @@ fn count_new(edit book: Ledger, found: [Recording], positions: [Size], chosen: [
       and at < chosen.size
       and chosen[at] is some(file)
       and found.get(file) == book.entries[at].recording
+  }
+
+  claim rules.forgets_no_sound(old book, book)
+  claim every file, at in positions {
+    at < book.entries.size
+      and file < found.size
+      and has_sound(book.entries[at], found[file].fingerprint)
   }
 
   for file, at in positions {
@@ -109,6 +117,8 @@ fn find_counted(
     }
   }
 
+  claim rules.forgets_no_sound(old book, book)
+
   var represented = Set<Conditions?>()
   for entry in book.entries {
     if entry.weight > 0 { represented.add(entry.conditions) }
@@ -142,6 +152,7 @@ fn find_counted(
 fn note_strays(edit book: Ledger, found: [Recording], positions: [Size]) -> List<Stray> {
   claim book.periods == old book.periods and book.entries.size == old book.entries.size
   claim every at, was in old book.entries { is_counted_alike(was, book.entries[at]) }
+  claim rules.forgets_no_sound(old book, book)
 
   book.forget_copies()
   var strays = List<Stray>()

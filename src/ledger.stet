@@ -33,6 +33,16 @@ pub data Entry {
 
 pub fn Entry.files(self) -> List<Recording> { [@recording] + @aliases }
 
+// It differs from what it was only in its weight and its fate.
+pub spec fn Entry.is_reweighted(self, was: Entry) -> Bool {
+  self == Entry { ..was, weight: @weight, fate: @fate }
+}
+
+pub spec fn has_sound(entry: Entry, fingerprint: u64) -> Bool {
+  entry.recording.fingerprint == fingerprint
+    or any alias in entry.aliases { alias.fingerprint == fingerprint }
+}
+
 // One survivor takes over another's weight. Both are positions in the ledger.
 pub data Merge { loser: Size, winner: Size }
 
@@ -57,6 +67,11 @@ pub fn Ledger.find_again(edit self, at: Size, file: Recording) {
   require at < @entries.size
   claim @entries.size == old @entries.size
   claim every i, was in old @entries { @entries[i].weight == was.weight }
+  claim every i, was in old @entries {
+    every print: u64 {
+      if has_sound(was, print) { has_sound(@entries[i], print) }
+    }
+  }
 
   was = @entries[at].recording
   @entries[at].recording = was.found_as(file)
@@ -68,6 +83,7 @@ pub fn Ledger.find_again(edit self, at: Size, file: Recording) {
 // Notes that a file is of this recording, so that it's known wherever it turns up later.
 pub fn Ledger.remember(edit self, at: Size, file: Recording) {
   require at < @entries.size
+  claim has_sound(@entries[at], file.fingerprint)
 
   if @entries[at].files().any(seen => seen.fingerprint == file.fingerprint) { return }
   @entries[at].aliases.push(file)
@@ -147,9 +163,7 @@ pub fn Ledger.thin(edit self, merges: [Merge]) -> List<Size> {
     if was.fate is :kept { has_survivor(@entries, was.conditions) }
   }
 
-  claim every at, was in old @entries {
-    @entries[at].recording == was.recording and @entries[at].conditions == was.conditions
-  }
+  claim every at, was in old @entries { @entries[at].is_reweighted(was) }
 
   claim every at, was in old @entries {
     if result.has(at) { was.fate is :kept } else { @entries[at].fate == was.fate }

@@ -32,9 +32,7 @@ pub fn write_off(edit book: Ledger, missing: [Size]) {
   // Only the missing are lost.
   claim book.entries.size == old book.entries.size
   claim every at, was in old book.entries {
-    book.entries[at].recording == was.recording
-      and book.entries[at].conditions == was.conditions
-      and (book.entries[at].fate == was.fate or missing.has(at))
+    book.entries[at].is_reweighted(was) and (book.entries[at].fate == was.fate or missing.has(at))
   }
 
   claim if succeeds {

@@ -112,6 +112,14 @@ fn thin(path: Path, given: Options) -> Exit {
       and rules.counts_only_unknown(was, now, found.recordings, prints)
   }
 
+  // A sound that any run has found is known from then on.
+  claim before store.save(_, now) {
+    last store.load returned was
+      and last survey.scan returned found
+      and rules.forgets_no_sound(was, now)
+      and rules.has_every_sound(now, found.recordings)
+  }
+
   // No survivor is written off while a recording with its start is counted.
   claim before store.save(_, now) {
     last store.load returned was and rules.recounts_none(was, now)

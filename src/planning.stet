@@ -76,6 +76,8 @@ pub fn prepare(archive: io.Folder, given: Options) -> Plan {
       and last survey.scan returned found
       and last renames.other_prints returned prints
       and rules.counts_only_unknown(was, result.book, found.recordings, prints)
+      and rules.forgets_no_sound(was, result.book)
+      and rules.has_every_sound(result.book, found.recordings)
   }
 
   (periods, readings) = read_inputs(given) catch io.Error(e) {
@@ -110,7 +112,7 @@ fn settle_missing(edit book: Ledger, taken: intake.Intake, may_write_off: Bool) 
   claim book.periods == old book.periods and book.entries.size == old book.entries.size
   claim if succeeds {
     every at, was in old book.entries {
-      book.entries[at].recording == was.recording
+      book.entries[at].is_reweighted(was)
         and book.entries[at].fate == if taken.missing.has(at) { :lost } else { was.fate }
     }
   }
@@ -146,7 +148,7 @@ fn draw(take book: Ledger, budget: Int, new_count: Int) -> Plan {
   proved require rules.share_no_path(book.entries, [])
   claim result.book.periods == old book.periods
     and result.book.entries.size == old book.entries.size
-  claim every at, was in old book.entries { result.book.entries[at].recording == was.recording }
+  claim every at, was in old book.entries { result.book.entries[at].is_reweighted(was) }
   claim every was: Ledger {
     if rules.recounts_none(was, old book) { rules.recounts_none(was, result.book) }
   }

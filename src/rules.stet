@@ -1,7 +1,7 @@
 // The terms in which the claims about a whole run are stated. None of this is ever run.
 // `was` is the ledger as loaded, and `now` as saved.
 import ./conditions { Conditions }
-import ./ledger { Entry, Ledger, Recording, has_survivor, weight_of }
+import ./ledger { Entry, Ledger, Recording, has_sound, has_survivor, weight_of }
 import ./names
 import ./renames { OtherPrints }
 import ./spans { Span, overlaps_any }
@@ -87,11 +87,6 @@ pub spec fn recorded(book: Ledger, conditions: Conditions?) -> Int {
   book.entries.count(entry => entry.conditions == conditions)
 }
 
-pub spec fn has_sound(entry: Entry, fingerprint: u64) -> Bool {
-  entry.recording.fingerprint == fingerprint
-    or any alias in entry.aliases { alias.fingerprint == fingerprint }
-}
-
 // The ending doesn't matter, so a WAV's path is its FLAC's too.
 pub spec fn has_path(entry: Entry, path: Str) -> Bool {
   stem = names.without_ending(path)
@@ -121,6 +116,20 @@ pub spec fn counts_only_unknown(
     any at, file in found {
       now.entries[new].recording == file and not is_known(was, file, other_prints.get(at) else [])
     }
+  }
+}
+
+pub spec fn forgets_no_sound(was: Ledger, now: Ledger) -> Bool {
+  was.entries.size <= now.entries.size and every at, entry in was.entries {
+    every print: u64 {
+      if has_sound(entry, print) { has_sound(now.entries[at], print) }
+    }
+  }
+}
+
+pub spec fn has_every_sound(now: Ledger, found: [Recording]) -> Bool {
+  every file in found {
+    any entry in now.entries { has_sound(entry, file.fingerprint) }
   }
 }
 
