@@ -5,6 +5,7 @@ import system
 import unicode
 import ./conditions { Conditions, Direction, Season, Strength }
 import ./ledger { Entry, Ledger, Recording }
+import ./rules
 import ./spans { Protection }
 
 pub fn size_text(bytes: Int) -> Text { printf.format_size(bytes, :decimal) }
@@ -62,29 +63,83 @@ pub fn summary(book: Ledger) -> Text {
   unicode.format_table(rows, [:left, :left, :left, :right, :right, :right, :right, :right])
 }
 
-// A row for each survivor, in order of time. A path has the file's own bytes, UTF-8 or not.
+// A path has the file's own bytes, UTF-8 or not.
 pub fn weights_csv(book: Ledger) -> List<u8> {
-  protection = Protection(book.periods)
-  var survivors = book.entries.filter(entry => entry.fate is :kept)
-  survivors.sort_by_int(entry => entry.recording.span.start.micros())
+  // This ties the bytes that are saved to the claims on `weights_text`.
+  claim result == system.raw_name_bytes(weights_text(book))
 
+  system.raw_name_bytes(weights_text(book))
+}
+
+fn weights_text(book: Ledger) -> Text {
+  // A CSV reader finds the headings, a true row for each survivor, and nothing else.
+  spec sheet = csv.table_of(result, ',')
+  claim csv.is_table(result, ',', system.no_limit)
+  claim sheet.size == 1 + survivors(book).size
+    and rules.is_weights_heading(sheet[0])
+    and every at, entry in survivors(book) {
+      rules.is_weights_row(sheet[1 + at], entry, book.periods)
+    }
+
+  protection = Protection(book.periods)
+  listed = survivors(book)
   var out = csv.Writer.for_programs(',', line_ending: :lf)
   out.write_row(weights_columns)
-  for entry in survivors {
-    Recording { path, span, size, .. } = entry.recording
-    seconds = (span.end - span.start).float_seconds()
-    cells: List<Text> = [
-      path,
-      "{entry.weight}",
-      "{protection.covers(span)}",
-      "{span.start}",
-      "{seconds}",
-      "{size}",
-    ]
-    out.write_row(cells + condition_cells(entry.conditions))
+  spec var written: List<List<Text>> = [weights_columns]
+  proof csv.written_table_grows(out.pending_text(), "", written, 0, out)
+  for at, entry in listed {
+    invariant written.size == 1 + at and written[0] == weights_columns
+    invariant every i in 0..at {
+      rules.is_weights_row(written[1 + i].map(cell => cell.bytes), listed[i], book.periods)
+    }
+
+    invariant out.separator_byte() == ',' and not out.escapes_formulas()
+    invariant csv.is_written_table(out.pending_text(), written, ',', false)
+
+    row = weights_row(entry, protection)
+    spec before = out.pending_text()
+    out.write_row(row)
+    proof row_extends_table(before, written, row, out)
+    spec written += [row]
   }
 
-  system.raw_name_bytes(out.take_text())
+  proof csv.written_table_reads_back(out.pending_text(), written, ',', false)
+  out.take_text()
+}
+
+proof fn row_extends_table(before: [u8], rows: [List<Text>], row: List<Text>, out: csv.Writer) {
+  require out.separator_byte() == ',', not out.escapes_formulas()
+  require csv.is_written_table(before, rows, ',', false),
+    csv.appends_row(out.pending_text(), before, row, out)
+  claim csv.is_written_table(out.pending_text(), rows + [row], ',', false)
+
+  csv.written_table_grows(out.pending_text(), before, rows + [row], rows.size, out)
+}
+
+// In order of time.
+fn survivors(book: Ledger) -> List<Entry> {
+  claim is_permutation(result, book.entries.filter(entry => entry.fate is :kept))
+  claim result.sum(entry => entry.weight) == book.entries.size
+
+  var kept = book.entries.filter(entry => entry.fate is :kept)
+  kept.sort_by_int(entry => entry.recording.span.start.micros())
+  kept
+}
+
+fn weights_row(entry: Entry, protection: Protection) -> List<Text> {
+  claim rules.is_weights_row(result.map(cell => cell.bytes), entry, protection.periods)
+
+  Recording { path, span, size, .. } = entry.recording
+  seconds = (span.end - span.start).float_seconds()
+  cells: List<Text> = [
+    path,
+    "{entry.weight}",
+    "{protection.covers(span)}",
+    "{span.start}",
+    "{seconds}",
+    "{size}",
+  ]
+  cells + condition_cells(entry.conditions)
 }
 
 const weights_columns: List<Text> = [

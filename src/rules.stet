@@ -180,3 +180,26 @@ pub spec fn is_unprotected_recording(path: Str, found: [Recording], periods: [Sp
     if file.path == path { not overlaps_any(file.span, periods) }
   }
 }
+
+pub spec fn is_weights_heading(cells: [List<u8>]) -> Bool {
+  cells == [
+    "path", "weight", "protected", "start", "seconds", "bytes", "season", "direction", "strength",
+  ]
+}
+
+// How the start and the length are written is left to the tests.
+pub spec fn is_weights_row(cells: [List<u8>], entry: Entry, periods: [Span]) -> Bool {
+  opaque
+  [path, weight, protected, _, _, size, season, direction, strength] = cells else return false
+  path == entry.recording.path
+    and weight == signed_decimal(entry.weight)
+    and protected == (if overlaps_any(entry.recording.span, periods) { "true" } else { "false" })
+    and size == signed_decimal(entry.recording.size)
+    and if entry.conditions is some(known) {
+      season == known.season.name
+        and direction == known.direction.name
+        and strength == known.strength.name
+    } else {
+      season == "unknown" and direction == "unknown" and strength == "unknown"
+    }
+}

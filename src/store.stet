@@ -60,7 +60,15 @@ pub fn save(archive: io.Folder, book: Ledger) {
     if name == ledger_name { contents == seal(book) }
   }
 
+  // The weights are those of this ledger, and are never ahead of it.
+  claim before io.Folder.save(_, name, contents) {
+    if name == weights_name {
+      contents == report.weights_csv(book) and io.Folder.save(path: ledger_name) returned _
+    }
+  }
+
   claim if succeeds { io.Folder.save(path: ledger_name) returned _ }
+  claim if succeeds { io.Folder.save(path: weights_name) returned _ }
 
   archive.save(ledger_name, seal(book))
   archive.save(weights_name, report.weights_csv(book))

@@ -1,3 +1,4 @@
+import csv
 import system { FakeDisk, FileTime }
 import ./conditions { Conditions }
 import ./ledger { Merge, Recording }
@@ -25,6 +26,15 @@ test "a ledger reads back, and the weights list its survivors" {
     "a/1.wav,2,false,2026-01-01T01:00:00.000Z,300,10,winter,ebb,slack",
     "a/2.wav,1,true,2026-01-01T02:00:00.000Z,300,10,winter,ebb,slack",
   ]
+}
+
+test "the weights give an odd path, and fractions of a second, as they are" {
+  path = each("a \"b\".wav", "a\nb.wav", "=1+1.wav", " a.wav")
+  var book = Ledger()
+  book.add(Recording { ..recording(0), path, span: samples.span("2026-01-01T00:00:00.25Z", 1.5s) })
+  sheet = csv.rows(report.weights_csv(book).utf8_lossy(), ',')
+  expect sheet.size == 2
+    and sheet[1][..5] == [path, "1", "false", "2026-01-01T00:00:00.250Z", "1.5"]
 }
 
 test "every part of a ledger reads back" (
