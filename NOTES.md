@@ -24,6 +24,7 @@ SPEC.md is a short brief. These are the guesses that the owner should confirm be
 The budget
 - It counts the file sizes of protected and sampled recordings. Other files in the tree don't count.
 - A combination with unprotected recordings keeps one of those too, since an event can't stand for ordinary times.
+- The same files and ledger give the same draw. Any change to a counted file's name, size or sampled sound, or to a silent one's modification time, gives another, so plan again after one.
 - The draw never favors small files, even where that would meet a tight budget.
 - A recording with no tide reading is kept, under "unknown", until one arrives. Unless it's protected, nothing is removed to make room for it, but it does count toward exit code 3.
 

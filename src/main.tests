@@ -95,8 +95,8 @@ fn thin_to(budget: Str) -> CommandResult { run_command("thin bay {inputs} --budg
 data Row { path: Text, weight: Int }
 Row is csv.Csv
 
-fn rows() -> List<Row> {
-  csv.decode<Row>(read_file("bay/weights.csv") else panic("there are no weights"), ',')
+fn rows(archive: Str = "bay") -> List<Row> {
+  csv.decode<Row>(read_file("{archive}/weights.csv") else panic("there are no weights"), ',')
 }
 
 // Checks that weights.csv lists exactly the recordings on the disk, and returns their total weight.
@@ -258,6 +258,33 @@ test "whatever fails, the ledger is the old one or the new one, and a rerun fini
     }
 
     check_all_or_nothing("thin bay {inputs} --budget 400B", reads: ["status bay"])
+  })
+}
+
+// Each site has the same schedule, names and tides, and only its sound is its own.
+test "over many sites, each hour's weight averages one, after a first run and a second"
+    with scenarios {
+  set_time_limit(120s)
+  with_hours(0, () => {
+    sites = 200
+    for hours in [3, 5] {
+      var totals = List.filled(hours, 0)
+      for site in 0..sites {
+        for hour in (if hours == 3 { 0 } else { 3 })..hours {
+          write_file("site{site}/{hourly(hour)}.wav", sea_wav(site * 5 + hour))
+        }
+
+        expect run_command("thin site{site} {inputs} --budget 200B").exit_code == 0
+        for row in rows("site{site}") {
+          for hour in 0..hours {
+            if row.path == "{hourly(hour)}.wav" { totals[hour] += row.weight }
+          }
+        }
+      }
+
+      // That's about four standard errors.
+      expect totals.filter(total => (total - sites).abs() >= sites * 4 / 10) == []
+    }
   })
 }
 

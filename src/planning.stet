@@ -173,9 +173,7 @@ fn draw(take book: Ledger, budget: Int, new_count: Int) -> Plan {
     }
   }
 
-  // This seed is the same for a plan and its run, and is new after every run that drew from it.
-  seed = book.entries.count(entry => entry.weight == 0)
-  doomed = book.thin(sampler.propose(book, budget, seed))
+  doomed = book.thin(sampler.propose(book, budget, sampler.seed_of(book)))
   prove every was: Ledger {
     if keeps_sample(was, old book) { keeps_sample(was, book) }
   } by {

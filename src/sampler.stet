@@ -10,7 +10,15 @@ import ./conditions { Conditions }
 import ./ledger { Ledger, Merge }
 import ./spans { Protection }
 
-pub fn propose(book: Ledger, budget: Int, seed: Int) -> List<Merge> {
+// It's the same for a plan and its run. The count makes it new after every run that drew from it,
+// and without the sound, every archive with the same schedule would keep the same hours.
+pub fn seed_of(book: Ledger) -> u64 {
+  var seed = u64(book.entries.count(entry => entry.weight == 0))
+  for entry in book.entries { seed +%= entry.recording.fingerprint }
+  seed
+}
+
+pub fn propose(book: Ledger, budget: Int, seed: u64) -> List<Merge> {
   protection = Protection(book.periods)
   var groups = Map<Conditions?, List<Size>>(), size: i128 = 0
   for at, entry in book.entries {

@@ -1,7 +1,7 @@
 import ./samples { calm, hour, ledger_of, record, recording, rough, weights }
 
 fn thin(edit book: Ledger, budget: Int, seed: Int = 1) {
-  _ = book.thin(propose(book, budget, seed))
+  _ = book.thin(propose(book, budget, u64(seed)))
 }
 
 fn hours(count: Size, found: Conditions?) -> List<Conditions?> { List.filled(count, found) }
@@ -81,7 +81,7 @@ test "any series of runs meets its budgets, and removes no more than it must" (
     }
 
     budget = Int(quarter) * 4
-    merges = propose(book, budget, seed)
+    merges = propose(book, budget, u64(seed))
     _ = book.thin(merges)
     survivors = book.entries.filter(entry => entry.fate is :kept)
     size = survivors.sum(entry => Int(entry.recording.size))

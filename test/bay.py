@@ -24,11 +24,14 @@ def current(time):
     return 3.4 * math.sin(math.tau * hours / 12.4206) + 0.9 * math.sin(math.tau * hours / 12)
 
 
-def write_recording(path):
+def write_recording(path, start):
     os.makedirs(os.path.dirname(path), exist_ok=True)
     with open(path, "wb") as file:
         file.write(HEADER)
         file.truncate(len(HEADER) + SOUND_BYTES)
+
+    # A silent file is known by its modification time, so this makes the draw repeatable.
+    os.utime(path, ((start + LENGTH).timestamp(),) * 2)
 
 
 def record(folder, months, every=timedelta(minutes=30)):
@@ -38,7 +41,7 @@ def record(folder, months, every=timedelta(minutes=30)):
         time = datetime.strptime(month, "%Y-%m").replace(tzinfo=timezone.utc)
         while f"{time:%Y-%m}" == month:
             path = f"{time:%Y/%m/%d/fundy_%Y%m%dT%H%M%SZ}.wav"
-            write_recording(f"{folder}/bay/{path}")
+            write_recording(f"{folder}/bay/{path}", time)
             starts[path] = time
             time += every
 

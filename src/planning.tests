@@ -1,0 +1,37 @@
+import random { Rng }
+import ./samples { calm, recording, rough, weights }
+
+// Adds a recording of each size, with a sound of its own. Every third is in rough water.
+fn record_sizes(edit book: Ledger, sizes: [Size], edit sea: Rng) {
+  for size in sizes {
+    at = book.entries.size
+    book.add(Recording { ..recording(at, size), fingerprint: sea.next() })
+    book.classify(at, if at % 3 == 0 { rough } else { calm })
+  }
+}
+
+// The runs with no new files would be biased if they drew from the seed of the run before.
+test "with the seeds that runs really use, every recording's weight averages one" {
+  archives = 6000
+  var totals = List.filled(12, 0), sea = random.new(1)
+  for _ in 0..archives {
+    var book = Ledger()
+    record_sizes(edit book, [2, 3, 2, 2, 3, 3, 2, 3], edit sea)
+    for budget in [18, 15, 12, 9] { book = draw(book, budget, new_count: 0).book }
+    record_sizes(edit book, [3, 2, 3, 2], edit sea)
+    for budget in [15, 12] { book = draw(book, budget, new_count: 0).book }
+    for at, weight in weights(book) { totals[at] += weight }
+  }
+
+  // That's about four standard errors.
+  expect totals.filter(total => (total - archives).abs() >= archives * 9 / 100) == []
+}
+
+test "a run that drew never leaves its seed to the next" {
+  var book = Ledger(), sea = random.new(1), seeds = Set<u64>()
+  record_sizes(edit book, List.filled(12, 1), edit sea)
+  for budget in reverse 2..12 {
+    expect seeds.add(sampler.seed_of(book))
+    book = draw(book, budget, new_count: 0).book
+  }
+}
