@@ -33,6 +33,13 @@ claim before io.Folder.remove(_, path, _) {
     and rules.is_unprotected_recording(path, found.recordings, book.periods)
 }
 
+// A survivor that was only just copied in has to outlast a power cut before it stands for others.
+claim before store.save(_, book) {
+  last io.Folder.sync_all(_, paths) returned _ and every entry in book.entries {
+    if entry.fate is :kept { rules.has_file_and_folders(paths, entry.recording.path) }
+  }
+}
+
 claim never uses files except [
   files.read,
   io.Folder.open_to_edit,

@@ -2,12 +2,17 @@
 import io
 import ./ledger { Recording }
 import ./planning { Plan, warn }
+import ./rules
 import ./store
 
 // Returns how many recordings couldn't be removed. If it's stopped at any point, the ledger is the
 // old one with all of its survivors, or the new one, whose removals the next run finishes.
 pub fn carry_out(archive: io.Folder, plan: Plan) -> Int {
-  // A survivor that was only just copied in has to outlast a power cut before it stands for others.
+  // A power cut after the run brings nothing back.
+  claim if succeeds {
+    after io.Folder.remove returned _ { io.Folder.sync_all returned _ }
+  }
+
   survivors =
     plan.book.entries.filter(entry => entry.fate is :kept).map(entry => entry.recording.path)
   archive.sync_all(survivors + folders_above(survivors))
@@ -39,10 +44,28 @@ fn remove_if_unchanged(archive: io.Folder, recording: Recording) {
 }
 
 fn folders_above(paths: [Text]) -> List<Text> {
+  claim every path in paths {
+    every folder: Text {
+      if rules.is_above(folder, path) { result.has(folder) }
+    }
+  }
+
   var folders = Set<Text>()
   folders.add("")
-  for path in paths {
+  for i, path in paths {
+    invariant every done in paths[..i] {
+      every folder: Text {
+        if rules.is_above(folder, done) { folders.has(folder) }
+      }
+    }
+
+    spec earlier = folders
     for at, byte in path.bytes {
+      invariant every folder in earlier { folders.has(folder) }
+      invariant every folder: Text {
+        if rules.is_above(folder, path) and folder.size < at { folders.has(folder) }
+      }
+
       if byte == '/' { folders.add(path[..at]) }
     }
   }

@@ -203,3 +203,14 @@ pub spec fn is_weights_row(cells: [List<u8>], entry: Entry, periods: [Span]) -> 
       season == "unknown" and direction == "unknown" and strength == "unknown"
     }
 }
+
+pub spec fn has_file_and_folders(paths: [Text], file: Str) -> Bool {
+  paths.has(file) and every folder: Text {
+    if is_above(folder, file) { paths.has(folder) }
+  }
+}
+
+// The archive's own folder is "".
+pub spec fn is_above(folder: Str, file: Str) -> Bool {
+  folder == "" or (file.starts_with(folder) and file.get(folder.size) == '/')
+}
