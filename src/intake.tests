@@ -145,3 +145,19 @@ test "a ledger that counted both forms keeps its counts, and its survivor can be
     expect book.entries[0].recording == compressed(0) and weights(book) == [2, 0]
   }
 }
+
+test "dead channels that swap places in the scan's order are told apart by their names" {
+  var book = Ledger()
+  for number, name in ["left.wav", "right.wav"] {
+    book.add(Recording { ..recording(0), path: name, fingerprint: u64(number) })
+  }
+
+  found = [
+    Recording { ..recording(0), path: "a_right.wav", fingerprint: 2 },
+    Recording { ..recording(0), path: "b_left.wav", fingerprint: 3 },
+  ]
+  var either = OtherPrints()
+  for file in 0..2 { either[file] = [0, 1] }
+  expect take_in(edit book, found, either) == Intake {}
+  expect book.entries.map(entry => entry.recording.path) == ["b_left.wav", "a_right.wav"]
+}

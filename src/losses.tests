@@ -1,4 +1,4 @@
-import ./samples { calm, hour, ledger_of, rough, weights }
+import ./samples { calm, hour, ledger_of, recording, rough, weights }
 
 test "the weight goes to the nearest sampled survivor of the same conditions" {
   var book = ledger_of([calm, calm, rough, calm, calm, calm])
@@ -15,4 +15,11 @@ test "or else to a protected one, or else to any" {
   write_off(edit book, [0])
   expect weights(book) == [0, 3, 0]
   expect write_off(edit book, [1]) fails NoHeir {}
+}
+
+test "nearest goes by time, on either side, whatever order they were counted in" {
+  var book = Ledger()
+  for number in [9, 5, 1, 4, 0, 2] { book.add(recording(number)) }
+  write_off(edit book, [3, 5])
+  expect weights(book) == [1, 2, 2, 0, 1, 0]
 }

@@ -147,6 +147,43 @@ test "a month is kept whole until its readings arrive" with scenarios {
   })
 }
 
+test "--max-gap, --flood-bearing and --margin each reach their own rule" with scenarios {
+  with_bay(() => {
+    write_file("tides.csv", "time,speed,direction\n2026-01-01T00:00:00Z,3,80\n")
+    expect thin_to("1kB") == CommandResult {
+      exit_code: 2,
+      stderr: "fairsample: tides.csv: line 2: a direction in degrees needs --flood-bearing\n",
+    }
+
+    expect thin_to("1kB --max-gap 210m --flood-bearing 60 --margin 1h").stdout == """
+      season   direction  strength  recorded  kept  protected  weight   size
+      winter   flood      strong           4     4          2       4  400 B
+      unknown  unknown    unknown          2     2          0       2  200 B
+      total                                6     6          2       6  600 B
+      6 new, 0 to remove (0 B)
+      0 removed
+
+      """
+  })
+}
+
+test "a run fails, and changes nothing, if the ledger is unusable or nothing survives"
+    with scenarios {
+  with_bay(() => {
+    expect thin_to("500B").exit_code == 0
+    message = each("is damaged", "but no fairsample.ledger", "no recording is left")
+    match message {
+      "is damaged" => write_file("bay/fairsample.ledger", "")
+      "but no fairsample.ledger" => remove_file("bay/fairsample.ledger")
+      else => for hour in hours_left(1) { remove_file(path(1, hour)) }
+    }
+
+    before = all_files()
+    result = thin_to("0B --write-off-missing")
+    expect result.exit_code == 1 and result.stderr.contains(message) and all_files() == before
+  })
+}
+
 test "a missing survivor stops the run until it's written off" with scenarios {
   with_bay(() => {
     expect thin_to("500B").exit_code == 0
@@ -209,6 +246,7 @@ test "a combination's last recording stays when its event is forgotten, though i
     write_file("events.csv", "start,end\n")
     expect thin_to("1kB --forget-events").exit_code == 0
     expect hours_left(1) == [0, 1, 2, 3, 5] and total_weight() == 6
+    expect (read_file("bay/weights.csv") else "").contains("T050000Z.wav,0,false,")
   })
 }
 

@@ -51,6 +51,17 @@ test "a new month is thinned to the density of an old one" {
   expect weights(book).all(weight => weight == 0 or 4 <= weight <= 28)
 }
 
+test "neighbors go by time, whatever order they were counted in" {
+  var book = Ledger()
+  for at, number in [0, 2, 1] {
+    book.add(recording(number))
+    book.classify(at, calm)
+  }
+
+  [merge] = propose(book, 20, u64(each(0..10))) else panic("one has to go")
+  expect merge.loser == 2 or merge.winner == 2
+}
+
 // FLAC makes loud recordings larger, so a draw that favored small files would make the bay quieter.
 test "over two runs, every recording's weight averages one, whatever its size or age" {
   trials = 4000

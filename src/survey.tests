@@ -1,5 +1,5 @@
 import file_details
-import system { FakeDisk }
+import system { FakeDisk, FileTime }
 import ./samples { span, wav }
 
 with Fs, Disk, FileInfo, FileControl = FakeDisk.new()
@@ -67,4 +67,15 @@ test "a copy has its original's fingerprint, and another hydrophone's file doesn
 
   prints = scan_bay().recordings.map(found => found.fingerprint)
   expect prints[0] == prints[1] and prints[0] != prints[2]
+}
+
+// Ledgers keep these numbers. With another recipe, every moved file or copy would be new to them.
+test "the fingerprints of a long file and of a silent one never change" {
+  Fs.files["bay/sea/{name}"] =
+    concat([wav(20_000)[..44], List.filled_by(20_000, at => u8(at % 251))])
+  Fs.files["bay/silence/{name}"] = wav(20_000)
+  written = FileTime.from_seconds(1_800_000_000, 5)
+  file_details.set_times("bay/silence/{name}", written, written)
+  expect scan_bay().recordings.map(found => found.fingerprint)
+    == [0xaec_a468_9e16_fac9, 0x8e9_d4b4_e332_f56f]
 }
