@@ -73,7 +73,6 @@ fn recognize(book: Ledger, found: [Recording], other_prints: OtherPrints) -> Lis
   clues = clues_for(book, found, other_prints, known)
   spec unchanged = known
   for clue in clues {
-    invariant known.size == found.size
     invariant every file, position in unchanged { position is none or known[file] is not none }
 
     if known[clue.file] is not none or has_file[clue.at] { continue }
@@ -83,7 +82,6 @@ fn recognize(book: Ledger, found: [Recording], other_prints: OtherPrints) -> Lis
   }
 
   for i, clue in clues {
-    invariant known.size == found.size
     invariant every file, position in unchanged { position is none or known[file] is not none }
     invariant every j in 0..i {
       clues[j].file < known.size and known[clues[j].file] is not none
@@ -148,12 +146,7 @@ fn clues_for(
     }
 
     if known[file] is not none { continue }
-    more = index.clues(book, file, recording, other_prints.get(file) else [])
-    prove if rules.is_known(book, recording, other_prints.get(file) else []) {
-      more.size > 0 and more[0].file == file
-    }
-
-    clues.append(more)
+    clues.append(index.clues(book, file, recording, other_prints.get(file) else []))
   }
 
   clues.sort_by(clue => (not clue.sounds_alike, Int(clue.closeness)))

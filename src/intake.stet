@@ -45,6 +45,7 @@ pub fn take_in(edit book: Ledger, found: [Recording], other_prints: OtherPrints 
 
   claim if rules.has_distinct_paths(found) { rules.share_no_path(book.entries, result.missing) }
 
+  // A known file is never new, and every file is known afterward.
   claim rules.counts_only_unknown(old book, book, found, other_prints)
   claim rules.forgets_no_sound(old book, book) and rules.has_every_sound(book, found)
 
@@ -54,9 +55,6 @@ pub fn take_in(edit book: Ledger, found: [Recording], other_prints: OtherPrints 
   count_new(edit book, found, positions, chosen)
   missing = find_counted(edit book, found, chosen, first_new)
   strays = note_strays(edit book, found, positions)
-  prove every at, entry in book.entries {
-    if entry.fate is :kept and not missing.has(at) { is_chosen(entry.recording, found, chosen[at]) }
-  }
 
   Intake { new_count: book.entries.size - first_new, missing, strays }
 }

@@ -178,8 +178,6 @@ pub fn Ledger.thin(edit self, merges: [Merge]) -> List<Size> {
 
   doomed = @spares(protection)
   for at in doomed { @entries[at].fate = :removed }
-  prove every at, was in old @entries { doomed.has(at) or @entries[at].fate == was.fate }
-  prove every at, was in old @entries { @entries[at].conditions == was.conditions }
   doomed
 }
 

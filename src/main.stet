@@ -106,7 +106,7 @@ fn thin(path: Path, given: Options) -> Exit {
       and if rules.is_exact(was) and rules.writes_off_none(was, now) { rules.is_exact(now) }
   }
 
-  // Each survivor is a file that the scan found, and no two are the same file.
+  // Each survivor is a file that the scan found, and no two have the same path.
   claim before store.save(_, now) {
     last survey.scan returned found and rules.gives_each_survivor_a_file(now, found.recordings)
   }

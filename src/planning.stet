@@ -34,7 +34,7 @@ pub type Plan { pub readonly book: Ledger, pub readonly doomed: List<Size>, new_
 pub fn warn(message: Str) { Log.line("fairsample: {system.unquoted_line(message)}") }
 
 pub fn prepare(archive: io.Folder, given: Options) -> Plan {
-  // The plan protects this run's events, and earlier runs' too unless it's told to forget them.
+  // main.stet claims the same of the ledger that's saved, and says there what each one means.
   claim if succeeds {
     last events.protected_periods returned periods and rules.protects_all(result.book, periods)
   }

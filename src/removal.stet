@@ -59,13 +59,7 @@ fn folders_above(paths: [Text]) -> List<Text> {
       }
     }
 
-    spec earlier = folders
     for at, byte in path.bytes {
-      invariant every folder in earlier { folders.has(folder) }
-      invariant every folder: Text {
-        if rules.is_above(folder, path) and folder.size < at { folders.has(folder) }
-      }
-
       if byte == '/' { folders.add(path[..at]) }
     }
   }

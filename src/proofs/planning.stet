@@ -118,8 +118,6 @@ proof fn due_weight_is_recorded(was: Ledger, now: Ledger, conditions: Conditions
   require rules.is_exact(was), rules.keeps_conditions(was, now)
   claim rules.weight_due(was, now, conditions) == rules.recorded(now, conditions)
 
-  prove weight_of(was.entries, conditions) == rules.recorded(was, conditions)
-
   surplus_is_old(was, now, conditions, now.entries.size)
 }
 
