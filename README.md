@@ -36,8 +36,8 @@ Both files go at the top of the tree.
   column to estimate it over all that was recorded.
 - **fairsample.ledger** remembers every recording and protected period. Keep it with the tree, and back
   it up. It's saved before anything is removed, so a run needs up to 250 bytes free for each
-  recording ever made, and about 110 more for each of its other names or forms. After a crash, run
-  `thin` again.
+  recording ever made, and about 110 more for each of its other names, forms, rewrites or copies.
+  After a crash, run `thin` again.
 
 The exit code is 0 if all went well, 1 for a failure, 2 for a wrong option or input file, and 3 if the
 run finished but what has to be kept is over the budget.
@@ -74,26 +74,62 @@ While the tree is too large, it takes the combination of conditions that has the
 there the two neighbors in time that weigh least together. One is drawn, with odds in proportion to
 its weight, and takes both weights. So rare conditions keep as many recordings as common ones, new
 months are thinned to the density of old ones, and weighted totals stay unbiased from run to run.
+The draw's seed comes from the recordings, so a plan matches its run, but two sites with one schedule
+don't keep the same hours.
 
 Ten years of five-minute recordings (a million sparse files) took 35 s to plan and 100 s to thin, in
-400 MB of memory. With every file renamed, that was 42 s and 100 s, in 800 MB.
+400 MB of memory, or 500 MB if all are kept. With every file renamed, that was 42 s and 100 s, in 800 MB.
 
 ## What's proved
-- A file is removed only after a ledger has been saved in which it has no weight and overlaps no
-  protected period. A plan's periods include all that were read from the events and, without
-  `--forget-events`, all of the earlier ledger's.
-- In the ledger, the survivors' whole-number weights always add up to the number of recordings counted.
-- Matching the files to the ledger changes no recording's weight or conditions, and one that's found at
-  another path loses no protection by it. Which files match is only tested.
-- No run both writes off a survivor and counts a new recording with the same start.
-- Thinning leaves each combination of conditions its whole weight, and at least one recording. Each
-  step of the draw is checked as it's applied, and one that would break this, or touch a protected
-  recording, stops the run before anything changes.
+These hold of every run, from the ledger that it loads to the one that it saves. Most of the claims
+are in src/main.stet, in terms that src/rules.stet defines.
+
+**Removal**
+- A file is removed only if the scan found a recording there that overlaps no protected period, and
+  only after a ledger has been saved in which it has no weight and no survivor has its path.
+- That ledger's periods include all that were read from `--events` and, without `--forget-events`, all
+  of the earlier ledger's.
+- Every survivor, and the folders above it in the tree, are synced before the ledger is saved.
 - `plan` and `status` change no file, and `thin` saves only the two above.
+
+**Weights**
+- The survivors' whole-number weights always add up to the number of recordings counted.
+- Until a survivor is written off, which takes `--write-off-missing`, each observed combination of
+  conditions has a survivor, and weighs exactly the number of recordings counted under it.
+- Even with write-offs, a run leaves a combination a survivor unless it writes off all that it had.
+  Only then does weight pass from one combination to another. No recording's conditions change once
+  they're set.
+- Each survivor is a file that the scan found, at a path of its own.
+- weights.csv is saved after the ledger. Read as CSV, it has one row for each survivor and no others,
+  with the ledger's path, weight, protection, size and conditions.
+
+**Counting once**
+- A file is never counted as new if a recording with its start has its path, in either form, or its
+  fingerprint (its name, size and a block of its sound). The paths are the recording's own, and those
+  that the ledger has for its second copies.
+- The saved ledger has the fingerprint of every recording and copy that the scan found, and all that
+  the earlier ledger had.
+- Matching the files to the ledger changes no recording's weight or conditions, and one that's found at
+  another path loses no protection by it.
+- No run both writes off a survivor and counts a new recording with the same start.
+
+**Where the proofs stop.** They take the disk to be as the scan found it, and the inputs to be as they
+were read. They say what a run may save and remove, and not that it finishes or removes anything.
+
+## What's checked as it runs
+- Each step of the draw. One that would move weight between combinations, or touch a protected
+  recording, stops the run before anything changes. The proofs rely on this check, and not on the draw.
+- That a loaded ledger has the right checksum, and weights that add up.
+- That a file still has the size and modification time that the scan found, just before it's removed.
+  One that's swapped during the run for another with both the same isn't noticed.
 
 ## What's only tested
 - Reading names, headers, events and tide readings, and so which times and conditions go in the ledger.
-- That each recording is counted once, even after it's compressed, renamed, moved, copied or restored,
-  and that the saved ledger and weights.csv match the disk.
-- That the budget is met, and that the draw is balanced and unbiased.
+- Taking fingerprints, also under a file's earlier names, noting where the second copies are, and which
+  recording a known file is matched to. So it's only tested that a new recording is counted, that
+  copies which are new together count once, and that a survivor on the disk isn't taken for missing.
+- That the ledger's bytes read back as the same ledger. In weights.csv, the start, the length, the order
+  of the rows, and paths that aren't UTF-8.
+- That the budget is met, and that the draw is balanced and unbiased, with the seeds that runs really use.
+- What's printed, and the exit codes.
 - Kills, power cuts, failing disks and two runs at once, in simulation.
