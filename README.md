@@ -115,6 +115,8 @@ are in src/main.stet, in terms that src/rules.stet defines.
 
 **Where the proofs stop.** They take the disk to be as the scan found it, and the inputs to be as they
 were read. They say what a run may save and remove, and not that it finishes or removes anything.
+That each combination's weight is exact is carried from one ledger to the next, so for a ledger from an
+earlier version it holds if it held then.
 
 ## What's checked as it runs
 - Each step of the draw. One that would move weight between combinations, or touch a protected
