@@ -1,3 +1,4 @@
+import codec
 import ./samples { flac, wav }
 
 fn length_of(file: [u8]) -> Duration? {
@@ -11,6 +12,15 @@ fn with_true_size(file: [u8]) -> List<u8> {
 expect length_of(wav(300)) == 5m
 expect length_of(flac(512_000, 512_000 * 36_000)) == 10h
 expect length_of(flac(3, 1)) == 333_334us
+
+// The first is example 1 of RFC 9639, and Python's wave module wrote the second.
+const real_flac = "664c6143800000221000100000000f00000f0ac442f0000000013e84b41807dc690307586a3dad1a2e0ffff869180000bf0358fd03128baa9a"
+const real_wav = "524946463c00000057415645666d74201000000001000200401f000080bb0000060018006461746118000000000102030405060708090a0b0c0d0e0f1011121314151617"
+
+test "files that other programs wrote have their true lengths" {
+  (hex, expected) = each((real_flac, 23us), (real_wav, 500us))
+  expect length_of(codec.from_hex(hex) else panic("it's mistyped")) == expected
+}
 
 test "notes before or after the sound aren't sound" {
   file = wav(60)
