@@ -326,6 +326,16 @@ test "over many sites, each hour's weight averages one, after a first run and a 
   })
 }
 
+test "a recording is protected to the end of its sound, though its header stops short"
+    with scenarios {
+  with_hours(1, () => {
+    // Only the size of the whole is right, as when a tag editor has saved a file that was cut off.
+    write_file("bay/{hourly(1)}.wav", concat([wav(56)[..40], u32(2).le_bytes(), wav(56)[44..]]))
+    write_file("events.csv", "start,end\n2026-01-01T01:30:50Z,\n")
+    expect thin_to("0B").exit_code == 3 and rows().size == 2
+  })
+}
+
 // The remaining tests are of what people do to the files between runs.
 
 fn stamp(hour: Int) -> Text { "20260101T{hour.zero_pad(2)}0000Z" }
