@@ -36,6 +36,15 @@ test "a header with stale sizes gives way to the file's size" {
   expect length_of(concat(["RF64", [255, 255, 255, 255], wav(60)[8..]])) == 1m
 }
 
+// The length is odd, since the byte after an odd size could only be taken for padding.
+test "whatever its two sizes say, a file that ends in sound lasts to its end" {
+  whole = u32(each(0, 36, 96, 97, 98, 0xffff_ffff))
+  declared = u32(each(0..64))
+  sound = List.filled(61, u8(each(0, 65, 255)))
+  header = concat(["RIFF", whole.le_bytes(), wav(0)[8..40], declared.le_bytes()])
+  expect length_of(header + sound) == 61s
+}
+
 test "a file with no known length has none" {
   expect length_of(wav(0)) is none
   expect length_of(wav(60)[..each(0..45)]) is none
