@@ -39,7 +39,7 @@ Files
 - Hidden names and files other than .wav and .flac are ignored, and emptied folders stay.
 - These are left alone and uncounted, with a warning but no change of exit code: links, what the user may not read, sound files with no clear start or length, and files that are open for writing. Where Linux can't tell that, it's those changed in the last ten minutes. Any other read error stops the run.
 - A time followed by what may be a zone, such as -0400, isn't a clear start. Nor is one with a two-digit year.
-- A WAV file whose header has stale sizes is taken to be sound to its end.
+- A WAV file is taken to be sound to its end if its header has stale sizes, or if anything but whole chunks follows the sound that it declares.
 - A file that changes between the scan and its removal stays, and the run exits with 1.
 
 Later runs

@@ -10,22 +10,46 @@ pub fn length<E>(file_size: Size, read: fn(Int, Int) -> List<u8>? fails E) -> Du
 
   // A recorder that lost power leaves stale sizes in the header. Trusting those could hide that the
   // sound runs on into an event, so then it's taken to fill the rest of the file, as in RF64.
-  has_true_sizes = Int(try head.le32(4)) + 8 == file_size
+  has_true_size = Int(try head.le32(4)) + 8 == file_size
   var at = 12, bytes_per_second = 0
   loop {
     chunk = try read(at, 8)
-    if not chunk[..4].all(byte => byte is ' '..='~') { return none }
-    declared = Int(try chunk.le32(4))
+    declared = try chunk_size(chunk)
     at += 8
     if chunk.starts_with("fmt ") { bytes_per_second = try byte_rate(try read(at, 16)) }
     if chunk.starts_with("data") {
       rest = file_size - at
-      sound = if has_true_sizes and 0 < declared <= rest { declared } else { rest }
-      return duration(sound, bytes_per_second)
+      is_true = has_true_size
+        and 0 < declared <= rest
+        and has_only_chunks(at + declared.round_up(2), file_size, read)
+      return duration(if is_true { declared } else { rest }, bytes_per_second)
     }
 
     at += declared.round_up(2)
   }
+}
+
+// Returns none if these eight bytes don't begin a chunk.
+fn chunk_size(chunk: [u8]) -> Int? {
+  if not chunk[..4].all(byte => byte is ' '..='~') { return none }
+  Int(try chunk.le32(4))
+}
+
+// Whether the file has only whole chunks from `start` on, such as tags, and so no more sound.
+fn has_only_chunks<E>(
+  start: Int,
+  file_size: Size,
+  read: fn(Int, Int) -> List<u8>? fails E,
+) -> Bool {
+  var at = start
+  while at < file_size {
+    chunk = read(at, 8) else return false
+    size = chunk_size(chunk) else return false
+    if size > file_size - at - 8 { return false }
+    at += 8 + size.round_up(2)
+  }
+
+  true
 }
 
 // Only an uncompressed format has a steady rate: PCM, floats, A-law, mu-law and extensible.
