@@ -336,6 +336,17 @@ test "a recording is protected to the end of its sound, though its header stops 
   })
 }
 
+test "a recording that's named in local time isn't taken for one of another hour" with scenarios {
+  with_hours(0, () => {
+    local = [1, 2].map(hour => "bay/20260101T0{hour}0000-04.wav")
+    for seed, path in local { write_file(path, sea_wav(seed)) }
+    write_file("events.csv", "start,end\n2026-01-01T01:00:00-04:00,2026-01-01T02:00:00-04:00\n")
+    result = thin_to("0B")
+    expect local.all(path => read_file_bytes(path) is not none)
+    expect result.exit_code == 0 and result.stderr.count("no clear UTC time") == 2
+  })
+}
+
 // The remaining tests are of what people do to the files between runs.
 
 fn stamp(hour: Int) -> Text { "20260101T{hour.zero_pad(2)}0000Z" }
