@@ -36,6 +36,25 @@ test "a doubtful name has no time" {
   expect start_time(name) is none
 }
 
+test "a time that's marked as local has no start, however the mark is written" {
+  stamp = each("20260314T101500", "2026-03-14 10.15.00", "20260314T101500-20260314T102000")
+  fraction = each("", ".25", ",25", "_250")
+  gap = each("", " ", "_", "-", ".")
+  zone = if each(true, false) {
+    "{each("", "UTC", "gmt")}{each("+", "-")}{each("04", "0330", "03:30", "03-30")}"
+  } else {
+    "{each("UTC-4", "GMT+1", "AST", "ADT", "nst", "EDT", "CEST", "AM", "pm", "local")}"
+  }
+
+  expect start_time("{stamp}{fraction}{gap}{zone}{each("", "_ch1")}.wav") is none
+}
+
+test "a counter, a channel or a site isn't taken for a zone, and a Z settles a doubt" {
+  ending =
+    each("_01", "_0400", "-1", "-001", "_ch-01", "_UTC", "_east", "_AMAR", "_AM2", "Z-01", "Z_PM")
+  expect start_time("20260314T101500{ending}.wav") == at("2026-03-14T10:15:00Z")
+}
+
 test "no ending moves a time by a second" (ending: Text) {
   if start_time("20260314T101500.{ending}") is some(start) {
     expect 0s <= start - at("2026-03-14T10:15:00Z") <= 1s
