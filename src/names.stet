@@ -12,6 +12,13 @@ const shapes = [
 
 const separators = ascii_set("T_-.: ")
 const digits = ascii_set("0123456789")
+const letters_and_digits = ascii_set_where(c => c is 'a'..='z' | 'A'..='Z' | '0'..='9')
+
+// A twelve-hour clock, and the zones of Canada and western Europe.
+const local_words = [
+  "am", "pm", "local", "nst", "ndt", "ast", "adt", "est", "edt", "cst", "cdt", "mst", "mdt", "pst",
+  "pdt", "bst", "cet", "cest",
+]
 
 pub fn file_name(path: Str) -> Str { path.cut_last('/').1 else path }
 
@@ -33,7 +40,8 @@ pub fn start_time(name: Str) -> Moment? {
     for shape in shapes {
       if not starts_with_shape(bytes[at..], shape) { continue }
       start = moment_of(bytes[at..at + shape.size].filter(byte => byte.is_digit())) else continue
-      return with_ending(start, bytes[at + shape.size..])
+      ending = bytes[at + shape.size..]
+      return if may_be_local(ending) { none } else { with_fraction(start, ending) }
     }
   }
 
@@ -57,15 +65,40 @@ fn moment_of(stamp: [u8]) -> Moment? {
   date.at(try time.TimeOfDay.of(hour, minute, second))
 }
 
-// A fraction of a second counts if a Z shows that it is one. An ending such as -0400 could be a
-// time zone or a counter, and a wrong guess would protect the wrong hours, so that gives none.
-fn with_ending(start: Moment, ending: [u8]) -> Moment? {
+// A fraction of a second counts if a Z shows that it is one.
+fn with_fraction(start: Moment, ending: [u8]) -> Moment? {
   fraction_end = if ending.starts_with(".") { ending.skip(1, digits) } else { 0 }
-  rest = ending[fraction_end..]
-  if rest is ['+' | '-', ..] {
-    if ["####", "##_##"].any(shape => starts_with_shape(rest[1..], shape)) { return none }
+  if fraction_end < 2 or not ending[fraction_end..].starts_with("Z") { return start }
+  start + try Duration.from_float_seconds(try concat(["0", ending[..fraction_end]]).to_float())
+}
+
+// An ending such as -04 could be a time zone or a counter, and a wrong guess would protect the
+// wrong hours.
+fn may_be_local(ending: [u8]) -> Bool {
+  rest = after_fraction(after_end_time(ending))
+  for at in 0..=rest.skip(0, separators) {
+    if starts_with_zone(rest[at..]) { return true }
   }
 
-  if fraction_end < 2 or not rest.starts_with("Z") { return start }
-  start + try Duration.from_float_seconds(try concat(["0", ending[..fraction_end]]).to_float())
+  false
+}
+
+fn after_end_time(ending: [u8]) -> [u8] {
+  rest = ending[ending.skip(0, separators)..]
+  shape = shapes.first_where(shape => starts_with_shape(rest, shape)) else return ending
+  rest[shape.size..]
+}
+
+fn after_fraction(ending: [u8]) -> [u8] {
+  if ending is not ['.' | ',' | '_', ..] { return ending }
+  end = ending.skip(1, digits)
+  if ending[0] == '_' and end < "_250".size { ending } else { ending[end..] }
+}
+
+fn starts_with_zone(text: [u8]) -> Bool {
+  if text is ['+' | '-', ..] { return text[1..].skip(0, digits) is 2 | 4 }
+  end = text.skip(0, letters_and_digits)
+  word = text[..end].lower_ascii()
+  if word == "utc" or word == "gmt" { return text[end..] is ['+' | '-', '0'..='9', ..] }
+  local_words.any(local => word == local)
 }
