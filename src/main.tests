@@ -540,6 +540,19 @@ test "a second copy is still one after it's rewritten or compressed where it is"
   })
 }
 
+test "a file isn't counted again because a run came while it was being rewritten" with scenarios {
+  with_hours(1, () => {
+    paths = ["bay/{hourly(0)}.wav", "bay/b/h_{stamp(0)}.wav"]
+    write_file(paths[1], sea_wav(0))
+    expect thin_to("1kB").exit_code == 0
+    path = paths[each(0, 1)]
+    write_file(path, "")
+    _ = recount("1kB")
+    write_file(path, sea_wav(100))
+    expect recount("1kB").contains("already counted") and rows().size == 1
+  })
+}
+
 test "another hydrophone may use a path once a run has seen that it's free" with scenarios {
   with_hours(1, () => {
     (original, backup) = ("{hourly(0)}.wav", "b/h_{stamp(0)}.wav")
