@@ -722,9 +722,10 @@ type Chore =
   | delete_spare
   | thin_harder
 
-// Each chore comes with a number that picks its file. They all work on two of the recordings, so
-// that one often follows another on the same files.
-type Chores = List<(Chore, u8)> where it.size <= 12
+// Each chore comes with a number that picks its file, and says whether a run comes while it's still
+// writing. They all work on two of the recordings, so that one often follows another on the same
+// files.
+type Chores = List<(Chore, u8, Bool)> where it.size <= 12
 
 // Returns the file that the chore adds, and whether it deletes the one that it starts from.
 fn Chore.effect(self, file: Held, files: [Held], unused: Int) -> (Held?, Bool) {
@@ -758,11 +759,21 @@ fn weights_by_recording(files: [Held]) -> Map<Int, Int> {
   weights
 }
 
+// The run stops if that's a survivor's only file.
+fn thin_while_writing(unfinished: Held, files: [Held], weights: Map<Int, Int>) {
+  write_file("bay/{unfinished.path()}", "")
+  is_missing = weights.has(unfinished.recording)
+    and files.all(
+      file => file.recording != unfinished.recording or file.path() == unfinished.path()
+    )
+  expect thin_to("1kB").exit_code == if is_missing { 1 } else { 0 }
+}
+
 fn do_chores(chores: Chores) {
   var files = List.filled_by(truly_recorded, recording => Held { recording })
   for file in files { file.write() }
   expect thin_to("500B").exit_code == 0
-  for step, (chore, pick) in chores {
+  for step, (chore, pick, is_slow) in chores {
     files.retain(file => read_file_bytes("bay/{file.path()}") is not none)
     before = weights_by_recording(files)
     in_reach = files.filter(file => file.recording < 2)
@@ -770,6 +781,7 @@ fn do_chores(chores: Chores) {
     file = in_reach[Int(pick) % in_reach.size]
     (added, deletes) = chore.effect(file, files, unused: step + 1)
     if added is some(new) {
+      if is_slow { thin_while_writing(new, files, before) }
       new.write()
       files.retain(other => other.path() != new.path())
       files.push(new)
