@@ -6,6 +6,7 @@ import ./renames { OtherPrints }
 import ./rules
 import ./spans { Protection }
 import ./tides { Tides }
+import ./unread { Unread }
 
 pub data Intake {
   new_count: Int = 0,
@@ -16,7 +17,12 @@ pub data Intake {
 // A file of a counted recording that doesn't stand for it, and isn't safe to remove.
 pub data Stray { path: Text, counted_as: Text }
 
-pub fn take_in(edit book: Ledger, found: [Recording], other_prints: OtherPrints = Map()) -> Intake {
+pub fn take_in(
+  edit book: Ledger,
+  found: [Recording],
+  other_prints: OtherPrints = Map(),
+  left_alone: Unread = Unread([]),
+) -> Intake {
   // Whatever has been done to the files, a counted recording keeps its weight and conditions.
   claim book.entries.size == old book.entries.size + result.new_count and result.new_count >= 0
   claim every at, was in old book.entries {
@@ -51,10 +57,11 @@ pub fn take_in(edit book: Ledger, found: [Recording], other_prints: OtherPrints 
 
   positions = identity.positions(book, found, other_prints)
   chosen = choose_files(book, found, positions)
+  hidden = hidden_files(book, left_alone)
   first_new = book.entries.size
   count_new(edit book, found, positions, chosen)
   missing = find_counted(edit book, found, chosen, first_new)
-  strays = note_strays(edit book, found, positions)
+  strays = note_strays(edit book, found, positions, hidden)
 
   Intake { new_count: book.entries.size - first_new, missing, strays }
 }
@@ -147,12 +154,32 @@ fn find_counted(
   missing
 }
 
-fn note_strays(edit book: Ledger, found: [Recording], positions: [Size]) -> List<Stray> {
+// Returns the ledger's paths that the scan couldn't look at, each with its entry's position.
+fn hidden_files(book: Ledger, left_alone: Unread) -> List<(Size, Text)> {
+  var hidden = List<(Size, Text)>()
+  for at, entry in book.entries {
+    for path in entry.paths() {
+      if left_alone.hides(path) { hidden.push((at, path)) }
+    }
+  }
+
+  hidden
+}
+
+// A hidden file may be in the middle of a rewrite, after which only its path will tell what it is.
+fn note_strays(
+  edit book: Ledger,
+  found: [Recording],
+  positions: [Size],
+  hidden: [(Size, Text)],
+) -> List<Stray> {
   claim book.periods == old book.periods and book.entries.size == old book.entries.size
   claim every at, was in old book.entries { is_counted_alike(was, book.entries[at]) }
   claim rules.forgets_no_sound(old book, book)
 
   book.forget_copies()
+  for (at, path) in hidden { book.note_copy(at, path) }
+
   var strays = List<Stray>()
   for file, at in positions {
     (path, entry) = (found[file].path, book.entries[at])

@@ -28,10 +28,11 @@ pub data Entry {
   weight: Size,             // how many original recordings it stands for
   fate: Fate,
   aliases: List<Recording> = [],  // its other files, past and present, that have other fingerprints
-  copies: List<Text> = [],        // where the latest run found its second copies
+  copies: List<Text> = [],        // where its second copies were at the latest run
 }
 
 pub fn Entry.files(self) -> List<Recording> { [@recording] + @aliases }
+pub fn Entry.paths(self) -> List<Text> { [@recording.path] + @copies }
 
 // It differs from what it was only in its weight and its fate.
 pub spec fn Entry.is_reweighted(self, was: Entry) -> Bool {
@@ -93,7 +94,7 @@ pub fn Ledger.remember(edit self, at: Size, file: Recording) {
 pub fn Ledger.note_copy(edit self, at: Size, path: Str) {
   require at < @entries.size
 
-  if path != @entries[at].recording.path { @entries[at].copies.push(path) }
+  if path != @entries[at].recording.path { @entries[at].copies.push_unique(path) }
 }
 
 // A path that a copy has left is free for another hydrophone, so each run notes them afresh.

@@ -19,6 +19,7 @@ import ./spans { Protection, Span }
 import ./store
 import ./survey
 import ./tides { Tides }
+import ./unread { Unread }
 
 pub data BadInput { message: Text }
 pub data SurvivorsMissing {}
@@ -94,7 +95,8 @@ pub fn prepare(archive: io.Folder, given: Options) -> Plan {
   for skipped in found.skipped { warn("left alone: {skipped.path}: {skipped.reason}") }
 
   other_prints = renames.other_prints(archive, book, found.recordings)
-  taken = intake.take_in(edit book, found.recordings, other_prints)
+  left_alone = Unread(found.skipped)
+  taken = intake.take_in(edit book, found.recordings, other_prints, left_alone)
   warn_of_intake(book, taken)
   warn_of_late_events(book, earlier)
   intake.classify(edit book, readings, given.max_gap)
