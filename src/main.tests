@@ -665,6 +665,47 @@ test "a different recording that's kept out for the write-off is counted afterwa
   })
 }
 
+test "a survivor isn't written off while its FLAC is unfinished" with scenarios {
+  with_hours(12, () => {
+    (hour, weight) = three_survivors()[0]
+    flac = each("{hourly(hour)}.flac", "b/h_{stamp(hour)}.flac")
+    write_file("bay/{flac}", "")
+    remove_file("bay/{hourly(hour)}.wav")
+    before = all_files()
+    expect thin_to("300B --write-off-missing") == CommandResult {
+      exit_code: 1,
+      stderr: """
+        fairsample: left alone: {flac}: its header doesn't give a length
+        fairsample: missing: {hourly(hour)}.wav
+        fairsample: the missing {hourly(hour)}.wav may be among what was left alone
+        fairsample: nothing was written off: run again when what was left alone is finished and readable, or, if it's of no use, keep it out of the tree for this one run
+
+        """,
+    }
+
+    expect all_files() == before
+    remove_file("bay/{flac}")
+    write_file("bay/{hourly(hour)}.flac", sea_flac(hour))
+    expect recount("300B") == "" and rows()[0].weight == weight
+  })
+}
+
+test "survivors in a folder that can't be read aren't written off" with scenarios {
+  with_bay(() => {
+    record_month(7)
+    expect thin_to("2kB").exit_code == 0
+    set_mode("bay/7", 0)
+    result = thin_to("2kB --write-off-missing")
+    expect result.exit_code == 1 and result.stderr.count("may be among what was left alone") == 6
+
+    // Another recording's unfinished file is no obstacle.
+    set_mode("bay/7", 0o755)
+    write_file(path(7, 6), "")
+    remove_file(path(7, 0))
+    expect thin_to("2kB --write-off-missing").exit_code == 0 and rows().size == 11
+  })
+}
+
 // The first version wrote this when it thinned three hours down to hour 2.
 const first_ledger = """
   bzUDkxZMlAWSEa71U5itNvf99RvoFe/UM7+0+N61AzaCjg6r7WCjBPwddUlXUBnOhcCrscl33vz69/6CJB/0YR4A
