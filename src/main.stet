@@ -132,6 +132,13 @@ fn thin(path: Path, given: Options) -> Exit {
     last store.load returned was and rules.recounts_none(was, now)
   }
 
+  // Nor is one that may only have been left alone.
+  claim before store.save(_, now) {
+    last store.load returned was
+      and last survey.scan returned found
+      and rules.writes_off_none_of(found.skipped, was, now)
+  }
+
   archive = io.Folder.open_to_edit(path)
   _lock = archive.lock(wait: lock_wait)
   store.refuse_inner_folder(path, archive)

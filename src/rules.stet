@@ -5,6 +5,7 @@ import ./ledger { Entry, Ledger, Recording, has_sound, has_survivor, weight_of }
 import ./names
 import ./renames { OtherPrints }
 import ./spans { Span, overlaps_any }
+import ./survey { Skipped }
 
 pub spec fn protects_all(now: Ledger, periods: [Span]) -> Bool {
   every period in periods { now.periods.has(period) }
@@ -18,6 +19,23 @@ pub spec fn recounts_none(was: Ledger, now: Ledger) -> Bool {
         now.entries[new].recording.span.start != now.entries[at].recording.span.start
       }
     }
+  }
+}
+
+// No survivor has been written off that may be among what the scan left alone.
+pub spec fn writes_off_none_of(skipped: [Skipped], was: Ledger, now: Ledger) -> Bool {
+  was.entries.size <= now.entries.size and every at, entry in was.entries {
+    if entry.fate is :kept and now.entries[at].fate is :lost {
+      not may_be_among(now.entries[at].recording, skipped)
+    }
+  }
+}
+
+pub spec fn may_be_among(recording: Recording, skipped: [Skipped]) -> Bool {
+  any item in skipped {
+    item.path == recording.path
+      or is_above(item.path, recording.path)
+      or names.start_time(names.file_name(item.path)) == recording.span.start
   }
 }
 
