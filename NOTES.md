@@ -18,7 +18,7 @@ SPEC.md is a short brief. These are the guesses that the owner should confirm be
 6. Nothing is removed until its weight is safely on disk, so a crash or a power cut loses no count.
 7. Only recordings are removed, and a plan changes nothing.
 8. Compressing a survivor in its folder, or renaming it, never changes its weight or the number recorded.
-9. A missing survivor is never written off while a new file with its start is counted in the same run.
+9. A missing survivor is never written off while a new file with its start is counted in the same run, or while it may be among what the scan left alone.
 
 ## Other rules
 The budget

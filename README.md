@@ -66,6 +66,10 @@ and run `thin` before you move or rename the result. Otherwise:
   survivor's folder and name, apart from its ending. If it's a different recording, keep it out of the
   tree for that one run.
 
+A survivor that's unfinished or unreadable is reported missing too. `--write-off-missing` refuses while
+a file with its start, or a folder that it was in, is left alone. If that's beyond repair, take it out
+of the tree first.
+
 A file whose name gets another start is a new recording. Counts that an earlier version inflated stay
 as they are.
 
@@ -112,6 +116,7 @@ are in src/main.stet, in terms that src/rules.stet defines.
 - Matching the files to the ledger changes no recording's weight or conditions, and one that's found at
   another path loses no protection by it.
 - No run both writes off a survivor and counts a new recording with the same start.
+- No run writes off a survivor if the scan left alone its file, a folder above it or a file with its start.
 
 **Where the proofs stop.** They take the disk to be as the scan found it, and the inputs to be as they
 were read. They say what a run may save and remove, and not that it finishes or removes anything.

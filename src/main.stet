@@ -5,7 +5,7 @@ import ./events
 import ./ledger { Ledger }
 import ./losses
 import ./options { Command, Options }
-import ./planning { BadInput, MayCountTwice, SurvivorsMissing, warn }
+import ./planning { BadInput, MayCountTwice, MayStillBeThere, SurvivorsMissing, warn }
 import ./removal
 import ./renames
 import ./report { size_text }
@@ -199,6 +199,10 @@ fn main() -> u8 {
       MayCountTwice(_) => stop(
         :failed,
         "nothing was written off: give the new file the survivor's folder and name, apart from its ending, or, if it's a different recording, keep it out of the tree for this one run",
+      )
+      MayStillBeThere(_) => stop(
+        :failed,
+        "nothing was written off: run again when what was left alone is finished and readable, or, if it's of no use, keep it out of the tree for this one run",
       )
       losses.NoHeir(_) => stop(:failed, "no recording is left to take the missing weights")
       store.Unusable(why) => stop(:failed, why.message)

@@ -24,6 +24,7 @@ import ./unread { Unread }
 pub data BadInput { message: Text }
 pub data SurvivorsMissing {}
 pub data MayCountTwice {}
+pub data MayStillBeThere {}
 
 // The ledger as it will be, and the positions in it of the recordings to remove.
 pub type Plan { pub readonly book: Ledger, pub readonly doomed: List<Size>, new_count: Int }
@@ -46,6 +47,12 @@ pub fn prepare(archive: io.Folder, given: Options) -> Plan {
 
   claim if succeeds {
     last store.load returned was and rules.recounts_none(was, result.book)
+  }
+
+  claim if succeeds {
+    last store.load returned was
+      and last survey.scan returned found
+      and rules.writes_off_none_of(found.skipped, was, result.book)
   }
 
   claim if succeeds {
@@ -101,7 +108,7 @@ pub fn prepare(archive: io.Folder, given: Options) -> Plan {
   warn_of_late_events(book, earlier)
   intake.classify(edit book, readings, given.max_gap)
   prove is_taken_in(loaded, book, taken.missing)
-  settle_missing(edit book, taken, given.write_off_missing)
+  settle_missing(edit book, taken, left_alone, given.write_off_missing)
   prove rules.gives_each_survivor_a_file(book, found.recordings)
   prove rules.recounts_none(loaded, book)
   plan = draw(book, given.budget.bytes, taken.new_count)
@@ -110,7 +117,12 @@ pub fn prepare(archive: io.Folder, given: Options) -> Plan {
 }
 
 // Writes off the missing survivors, or stops the run.
-fn settle_missing(edit book: Ledger, taken: intake.Intake, may_write_off: Bool) {
+fn settle_missing(
+  edit book: Ledger,
+  taken: intake.Intake,
+  left_alone: Unread,
+  may_write_off: Bool,
+) {
   claim book.periods == old book.periods and book.entries.size == old book.entries.size
   claim if succeeds {
     every at, was in old book.entries {
@@ -127,6 +139,12 @@ fn settle_missing(edit book: Ledger, taken: intake.Intake, may_write_off: Bool) 
     }
   }
 
+  claim if succeeds {
+    every at in taken.missing {
+      not rules.may_be_among(book.entries[at].recording, left_alone.skipped)
+    }
+  }
+
   claim every was: Ledger {
     if succeeds and is_taken_in(was, old book, taken.missing) {
       keeps_sample(was, book) and (may_write_off or rules.writes_off_none(was, book))
@@ -135,6 +153,7 @@ fn settle_missing(edit book: Ledger, taken: intake.Intake, may_write_off: Bool) 
 
   if not taken.missing.is_empty() {
     if not may_write_off { fail SurvivorsMissing {} }
+    refuse_unread(book, taken.missing, left_alone)
     refuse_lookalikes(book, taken)
     losses.write_off(edit book, taken.missing)
   }
@@ -216,6 +235,16 @@ fn warn_of_intake(book: Ledger, taken: intake.Intake) {
   }
 
   for at in taken.missing { warn("missing: {book.entries[at].recording.path}") }
+}
+
+// A write-off can't be undone, even if the survivor can be read again a minute later.
+fn refuse_unread(book: Ledger, missing: [Size], left_alone: Unread) {
+  doubtful = missing.filter(at => left_alone.may_have(book.entries[at]))
+  for at in doubtful {
+    warn("the missing {book.entries[at].recording.path} may be among what was left alone")
+  }
+
+  if not doubtful.is_empty() { fail MayStillBeThere {} }
 }
 
 // Writing off a survivor that's really here as a new file would count it twice, for good.

@@ -1,26 +1,52 @@
 // What a scan left alone. A counted file that wasn't found may still be there.
+import ./ledger { Entry }
 import ./names
+import ./rules
 import ./survey { Skipped }
 
-pub type Unread { paths: Set<Text>, stems: Set<Text> }
-
-pub fn Unread.new(skipped: [Skipped]) -> Unread {
-  var unread = Unread { paths: Set(), stems: Set() }
-  for item in skipped {
-    unread.paths.add(item.path)
-    unread.stems.add(names.without_ending(item.path))
+pub type Unread {
+  pub readonly skipped: List<Skipped>,
+  paths: Set<Text>,
+  stems: Set<Text>,
+  starts: Set<Moment?>,
+}
+  claim every item in @skipped {
+    @paths.has(item.path) and @starts.has(names.start_time(names.file_name(item.path)))
   }
 
-  unread
+pub fn Unread.new(skipped: [Skipped]) -> Unread {
+  claim result.skipped == skipped
+
+  var paths = Set<Text>(), stems = Set<Text>(), starts = Set<Moment?>()
+  for item in skipped {
+    paths.add(item.path)
+    stems.add(names.without_ending(item.path))
+    starts.add(names.start_time(names.file_name(item.path)))
+  }
+
+  Unread { skipped, paths, stems, starts }
 }
 
 // Whether the scan left alone this file, its other form or a folder above it.
 pub fn Unread.hides(self, path: Str) -> Bool {
+  claim every item in @skipped {
+    if item.path == path or rules.is_above(item.path, path) { result }
+  }
+
   for at, byte in path.bytes {
     if byte == '/' and @paths.has(path[..at]) { return true }
   }
 
-  @stems.has(names.without_ending(path))
+  @paths.has("") or @paths.has(path) or @stems.has(names.without_ending(path))
+}
+
+// A file with its start counts wherever it is, since the recording may have been moved as well.
+pub fn Unread.may_have(self, entry: Entry) -> Bool {
+  claim if rules.may_be_among(entry.recording, @skipped) { result }
+
+  @starts.has(entry.recording.span.start)
+    or @hides(entry.recording.path)
+    or entry.copies.any(path => @hides(path))
 }
 
 test "a file hides both of its forms, and a folder hides all that's in it" {
