@@ -1,5 +1,9 @@
 import random { Rng }
-import ./samples { calm, recording, rough, weights }
+import system { FakeDisk }
+import ./removal
+import ./samples { calm, recording, rough, sea_wav, weights }
+
+with Fs, Disk, FileInfo, FileControl = FakeDisk.new()
 
 // Adds a recording of each size, with a sound of its own. Every third is in rough water.
 fn record_sizes(edit book: Ledger, sizes: [Size], edit sea: Rng) {
@@ -34,4 +38,29 @@ test "a run that drew never leaves its seed to the next" {
     expect seeds.add(sampler.seed_of(book))
     book = draw(book, budget, new_count: 0).book
   }
+}
+
+// The remaining tests are of what happens to the files between a plan and its removals.
+
+// Plans to thin two channels to one. Returns the paths of the one that stays and the one that goes.
+fn plan_two_channels(archive: io.Folder) -> (Plan, Text, Text) {
+  for number in 0..2 {
+    archive.save("ch{number}_20260101T000000Z.wav", sea_wav(number))
+  }
+
+  var book = Ledger()
+  _ = intake.take_in(edit book, survey.scan(archive).recordings)
+  for at in 0..2 { book.classify(at, calm) }
+  paths = book.entries.map(entry => copy entry.recording.path)
+  plan = draw(book, budget: 0, new_count: 2)
+  loser = plan.doomed[0]
+  (plan, paths[1 - loser], paths[loser])
+}
+
+test "nothing is removed in favor of a survivor that has gone or been emptied since the scan" {
+  archive = io.Folder.open_or_create("bay")
+  (plan, survivor, doomed) = plan_two_channels(archive)
+  if each(true, false) { archive.remove(survivor) } else { archive.save(survivor, "") }
+  expect removal.carry_out(archive, plan) fails io.Error { reason: :changed, .. }
+  expect archive.exists(doomed) and not archive.exists(store.ledger_name)
 }
