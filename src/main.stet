@@ -40,6 +40,13 @@ claim before store.save(_, book) {
   }
 }
 
+// A scan can take hours, and a sync of nothing succeeds, so each survivor is looked at again.
+claim before store.save(_, book) {
+  every entry in book.entries {
+    if entry.fate is :kept { rules.was_seen_again(entry.recording) }
+  }
+}
+
 claim never uses files except [
   files.read,
   io.Folder.open_to_edit,

@@ -1,5 +1,6 @@
 // The terms in which the claims about a whole run are stated. None of this is ever run.
 // `was` is the ledger as loaded, and `now` as saved.
+import io
 import ./conditions { Conditions }
 import ./ledger { Entry, Ledger, Recording, has_sound, has_survivor, weight_of }
 import ./names
@@ -163,6 +164,16 @@ pub spec fn describes(recording: Recording, file: Recording) -> Bool {
 
 pub spec fn was_found(recording: Recording, found: [Recording]) -> Bool {
   any file in found { describes(recording, file) }
+}
+
+// The disk has been asked about its path, and had a file of its size and time there.
+pub spec fn was_seen_again(recording: Recording) -> Bool {
+  any io.Folder.stat(_, path) returned some(now) {
+    path == recording.path
+      and now.kind is :file
+      and now.size == recording.size
+      and now.modified == recording.modified
+  }
 }
 
 pub spec fn has_distinct_paths(found: [Recording]) -> Bool {
