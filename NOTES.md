@@ -41,6 +41,7 @@ Files
 - A time followed by what may be a zone isn't a clear start: a sign and two or four digits (even a counter, such as -01), UTC-4, AM, PM, "local", or a Canadian or western European zone, such as ADT. A Z straight after the time says that it's UTC. Nor is a time with a two-digit year a clear start.
 - A WAV file is taken to be sound to its end if its header has stale sizes, or if anything but whole chunks follows the sound that it declares.
 - A file that changes between the scan and its removal stays, and the run exits with 1.
+- A survivor that goes, or changes its size or time, between the scan and the save stops the run with 1, before anything has changed.
 
 Later runs
 - Of a survivor's files, the one at its path is counted, or else its other form there, or else one that's been moved or renamed. A file that's left alone as unreadable or unfinished can't be the counted one, but its path stays that recording's.

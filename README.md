@@ -93,7 +93,8 @@ are in src/main.stet, in terms that src/rules.stet defines.
   only after a ledger has been saved in which it has no weight and no survivor has its path.
 - That ledger's periods include all that were read from `--events` and, without `--forget-events`, all
   of the earlier ledger's.
-- Every survivor, and the folders above it in the tree, are synced before the ledger is saved.
+- Every survivor, and the folders above it in the tree, are synced before the ledger is saved. By then
+  each has also been looked up again, and had the size and modification time that the scan found.
 - `plan` and `status` change no file, and `thin` saves only the two above.
 
 **Weights**

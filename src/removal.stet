@@ -1,6 +1,6 @@
 // Carries out a plan. Nothing else changes the archive.
 import io
-import ./ledger { Recording }
+import ./ledger { Ledger, Recording }
 import ./planning { Plan, warn }
 import ./rules
 import ./store
@@ -16,6 +16,7 @@ pub fn carry_out(archive: io.Folder, plan: Plan) -> Int {
   survivors =
     plan.book.entries.filter(entry => entry.fate is :kept).map(entry => entry.recording.path)
   archive.sync_all(survivors + folders_above(survivors))
+  check_survivors(archive, plan.book)
   store.save(archive, plan.book)
 
   var removed = List<Text>()
@@ -33,12 +34,29 @@ pub fn carry_out(archive: io.Folder, plan: Plan) -> Int {
   plan.doomed.size - removed.size
 }
 
+// One that has gone or changed since the scan may not be fit to stand for those that are removed.
+fn check_survivors(archive: io.Folder, book: Ledger) {
+  claim if succeeds {
+    every entry in book.entries {
+      if entry.fate is :kept { rules.was_seen_again(entry.recording) }
+    }
+  }
+
+  for entry in book.entries {
+    if entry.fate is not :kept { continue }
+    if archive.stat(entry.recording.path) is some(now) and fits(now, entry.recording) { continue }
+    fail archive.error(entry.recording.path, :changed)
+  }
+}
+
+fn fits(now: io.Stat, recording: Recording) -> Bool {
+  now.kind is :file and now.size == recording.size and now.modified == recording.modified
+}
+
 // A scan can take hours, in which a file may have been replaced or added to.
 fn remove_if_unchanged(archive: io.Folder, recording: Recording) {
   now = archive.stat(recording.path) else return
-  if now.kind is not :file or now.size != recording.size or now.modified != recording.modified {
-    fail archive.error(recording.path, :changed)
-  }
+  if not fits(now, recording) { fail archive.error(recording.path, :changed) }
 
   archive.remove(recording.path, durable: false)
 }
