@@ -1,5 +1,6 @@
+import file_details
 import random { Rng }
-import system { FakeDisk }
+import system { FakeDisk, FileTime }
 import ./removal
 import ./samples { calm, recording, rough, sea_wav, weights }
 
@@ -42,10 +43,15 @@ test "a run that drew never leaves its seed to the next" {
 
 // The remaining tests are of what happens to the files between a plan and its removals.
 
+fn write_with_same_time(name: Str, contents: [u8]) {
+  io.save("bay/{name}", contents)
+  file_details.set_times("bay/{name}", FileTime.from_seconds(0), FileTime.from_seconds(0))
+}
+
 // Plans to thin two channels to one. Returns the paths of the one that stays and the one that goes.
 fn plan_two_channels(archive: io.Folder) -> (Plan, Text, Text) {
   for number in 0..2 {
-    archive.save("ch{number}_20260101T000000Z.wav", sea_wav(number))
+    write_with_same_time("ch{number}_20260101T000000Z.wav", sea_wav(number))
   }
 
   var book = Ledger()
@@ -63,4 +69,13 @@ test "nothing is removed in favor of a survivor that has gone or been emptied si
   if each(true, false) { archive.remove(survivor) } else { archive.save(survivor, "") }
   expect removal.carry_out(archive, plan) fails io.Error { reason: :changed, .. }
   expect archive.exists(doomed) and not archive.exists(store.ledger_name)
+}
+
+test "a survivor stays if it swaps names with a channel that's about to go" {
+  archive = io.Folder.open_or_create("bay")
+  (plan, survivor, doomed) = plan_two_channels(archive)
+  archive.rename(survivor, "spare")
+  archive.rename(doomed, survivor)
+  archive.rename("spare", doomed)
+  expect removal.carry_out(archive, plan) == 1 and archive.exists(doomed)
 }
