@@ -51,7 +51,9 @@ fn write_with_same_time(name: Str, contents: [u8]) {
 // Plans to thin two channels to one. Returns the paths of the one that stays and the one that goes.
 fn plan_two_channels(archive: io.Folder) -> (Plan, Text, Text) {
   for number in 0..2 {
-    write_with_same_time("ch{number}_20260101T000000Z.wav", sea_wav(number))
+    var contents = sea_wav(number)
+    contents[24] = 2  // This is the sample rate, which a test can then lower.
+    write_with_same_time("ch{number}_20260101T000000Z.wav", contents)
   }
 
   var book = Ledger()
@@ -77,5 +79,27 @@ test "a survivor stays if it swaps names with a channel that's about to go" {
   archive.rename(survivor, "spare")
   archive.rename(doomed, survivor)
   archive.rename("spare", doomed)
+  expect removal.carry_out(archive, plan) == 1 and archive.exists(doomed)
+}
+
+test "a file goes only if a new scan would find the same sound, and no more of it" {
+  archive = io.Folder.open_or_create("bay")
+  (plan, _, doomed) = plan_two_channels(archive)
+  planned = plan.book.entries[plan.doomed[0]].recording
+  var contents = archive.read(doomed)
+  contents[each(0..100)] ^= 3
+  write_with_same_time(doomed, contents)
+  may_go = survey.scan(archive).recordings.any(file => {
+    file.fingerprint == planned.fingerprint and file.span.end <= planned.span.end
+  })
+
+  expect removal.carry_out(archive, plan) == if may_go { 0 } else { 1 }
+  expect archive.exists(doomed) != may_go
+}
+
+test "a file stays if it's been opened for writing since the scan" {
+  archive = io.Folder.open_or_create("bay")
+  (plan, _, doomed) = plan_two_channels(archive)
+  _editor = io.open_to_write("bay/{doomed}")
   expect removal.carry_out(archive, plan) == 1 and archive.exists(doomed)
 }
