@@ -128,8 +128,8 @@ earlier version it holds if it held then.
 - Each step of the draw. One that would move weight between combinations, or touch a protected
   recording, stops the run before anything changes. The proofs rely on this check, and not on the draw.
 - That a loaded ledger has the right checksum, and weights that add up.
-- That a file still has the size and modification time that the scan found, just before it's removed.
-  One that's swapped during the run for another with both the same isn't noticed.
+- That a file still has the size, modification time and fingerprint that the scan found, lasts no longer
+  and isn't being written, just before it's removed.
 
 ## What's only tested
 - Reading names, headers, events and tide readings, and so which times and conditions go in the ledger.

@@ -4,6 +4,7 @@ import ./ledger { Ledger, Recording }
 import ./planning { Plan, warn }
 import ./rules
 import ./store
+import ./survey
 
 // Returns how many recordings couldn't be removed. If it's stopped at any point, the ledger is the
 // old one with all of its survivors, or the new one, whose removals the next run finishes.
@@ -53,10 +54,13 @@ fn fits(now: io.Stat, recording: Recording) -> Bool {
   now.kind is :file and now.size == recording.size and now.modified == recording.modified
 }
 
-// A scan can take hours, in which a file may have been replaced or added to.
+// A scan can take hours, in which a file may have been replaced or added to. Its size and time
+// aren't enough to go by, since one recorder's channels can share both.
 fn remove_if_unchanged(archive: io.Folder, recording: Recording) {
   now = archive.stat(recording.path) else return
-  if not fits(now, recording) { fail archive.error(recording.path, :changed) }
+  if not fits(now, recording) or not survey.has_same_sound(archive, recording, now) {
+    fail archive.error(recording.path, :changed)
+  }
 
   archive.remove(recording.path, durable: false)
 }

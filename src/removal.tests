@@ -1,17 +1,21 @@
 import file_details
 import system { FakeDisk, FileTime }
-import ./samples { recording }
+import ./samples { recording, sea_wav }
 
 with Fs, Disk, FileInfo, FileControl = FakeDisk.new()
 
 test "a file is removed only if it's as the scan found it" {
-  (size, seconds) = (each(10, 11), each(0, 1))
-  Fs.files["bay/a/0.wav"] = List.filled(size, u8(0))
-  file_details.set_times("bay/a/0.wav", FileTime.from_seconds(seconds), FileTime.from_seconds(0))
-
+  name = "20260101T000000Z.wav"
+  Fs.files["bay/" + name] = sea_wav(0)
+  file_details.set_times("bay/{name}", FileTime.from_seconds(0), FileTime.from_seconds(0))
   archive = io.Folder.open_to_edit("bay")
-  remove_if_unchanged(archive, recording(0, size: 10)) catch e { expect e.reason == :changed }
-  expect archive.exists("a/0.wav") == (size != 10 or seconds != 0)
+  scanned = survey.scan(archive).recordings[0]
+
+  (added, seconds) = (each("", "x"), each(0, 1))
+  Fs.files["bay/" + name] = concat([sea_wav(0), added])
+  file_details.set_times("bay/{name}", FileTime.from_seconds(seconds), FileTime.from_seconds(0))
+  remove_if_unchanged(archive, scanned) catch e { expect e.reason == :changed }
+  expect archive.exists(name) == (added != "" or seconds != 0)
 }
 
 test "a link that has taken a recording's place stays, even with its size and time" {

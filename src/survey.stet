@@ -42,7 +42,7 @@ pub fn scan(archive: io.Folder) -> Survey {
     }
 
     if not names.is_sound(path) and entry.stat.kind is not :link { continue }
-    recording = examine(archive, entry) catch e {
+    recording = examine(archive, path, entry.stat) catch e {
       reason: Text = match e {
         Unusable(why) => why.reason
         io.Error(cause) => excuse(cause)
@@ -66,11 +66,16 @@ fn excuse(e: io.Error) -> Text {
 
 fn is_hidden(path: Str) -> Bool { names.file_name(path).starts_with(".") }
 
-fn examine(archive: io.Folder, entry: io.Entry) -> Recording {
-  path = entry.name
-  if entry.stat.kind is not :file { fail Unusable.not_a_file }
+// Whether a new scan would find the same sound at its path, and no more of it.
+pub fn has_same_sound(archive: io.Folder, recording: Recording, listed: io.Stat) -> Bool {
+  now = examine(archive, recording.path, listed) catch Unusable(_) { return false }
+  now.fingerprint == recording.fingerprint and now.span.end <= recording.span.end
+}
+
+fn examine(archive: io.Folder, path: Str, listed: io.Stat) -> Recording {
+  if listed.kind is not :file { fail Unusable.not_a_file }
   start = names.start_time(names.file_name(path)) else fail Unusable.no_start
-  age = Clock.now() - entry.stat.modified.moment()
+  age = Clock.now() - listed.modified.moment()
   if may_be_unfinished(archive.is_open_for_writing(path), age) { fail Unusable.being_written }
 
   file = archive.open(path)
