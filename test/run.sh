@@ -40,6 +40,11 @@ expect_exit 1 flock bay "$PROGRAM" thin bay --tides tides.csv --events events.cs
 expect_text err busy
 test ! -e bay/fairsample.ledger
 
+# While a first run has the whole tree, a folder inside it isn't free to be thinned.
+expect_exit 1 flock bay "$PROGRAM" thin $days --tides tides.csv --events events.csv --budget 0B
+expect_text err busy
+test ! -e $days/fairsample.ledger
+
 expect_exit 3 thin bay 0B
 expect_text out '1,439 new'
 expect_text err 'still being written'
