@@ -286,6 +286,23 @@ test "two commands at once act as if one ran after the other" (
   with_bay(() => check_concurrent(first.arguments, second.arguments, busy: ["it's busy"]))
 }
 
+test "first runs at once, on a tree and on its folders, act as if one ran after the other"
+    with scenarios {
+  set_time_limit(120s)
+  with_hours(0, () => {
+    for hour in 0..4 {
+      write_file("bay/{hour / 2}/{hourly(hour)}.wav", sea_wav(hour))
+    }
+
+    (first, second) = each(("bay", "bay/0/a"), ("bay/0/a", "bay"), ("bay/0", "bay/1"))
+    check_concurrent(
+      "thin {first} {inputs} --budget 100B",
+      "thin {second} {inputs} --budget 100B",
+      busy: if second == "bay/1" { [] } else { ["it's busy"] },
+    )
+  })
+}
+
 test "whatever fails, the ledger is the old one or the new one, and a rerun finishes"
     with scenarios {
   set_time_limit(120s)
