@@ -50,4 +50,5 @@ Later runs
 - A removed recording that's back at its path, with its old modification time, is removed again. If it's protected by then, it stays with a weight of 0, since another stands for it. Any other file at that path, or its other form, is left alone and uncounted, or if it's protected stays with a weight of 0.
 - A survivor with a weight of 0 is removed once it's no longer protected, unless it's the last of its combination or has no tide reading yet.
 - A missing survivor stops the run. `--write-off-missing` gives its weight to the nearest survivor in time with the same conditions, or with any if none is left.
-- A run is refused if the ledger is damaged, if there's a weights.csv without one, if a folder above or below has its own, or if another run holds the lock (an flock on the top folder).
+- A run is refused if the ledger is damaged, if there's a weights.csv without one, if a folder below has its own, or if another run holds the lock (an flock on the top folder).
+- A first run is also refused if a folder above has a ledger, and a first `thin` if one is locked exclusively. It can't see a lock on a folder that the user may not list.

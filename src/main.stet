@@ -148,6 +148,7 @@ fn thin(path: Path, given: Options) -> Exit {
 
   archive = io.Folder.open_to_edit(path)
   _lock = archive.lock(wait: lock_wait)
+  _locks_above = store.lock_folders_above(path, archive, lock_wait)
   store.refuse_inner_folder(path, archive)
   planned = planning.prepare(archive, given)
   io.write_stdout(planned.describe(given.list))

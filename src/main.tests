@@ -268,6 +268,13 @@ test "a removal that's denied fails the run, and the next run finishes it" with 
   })
 }
 
+test "a first run doesn't have to be able to list the folders above it" with scenarios {
+  with_bay(() => {
+    set_mode("bay", 0o111)
+    expect run_command("thin bay/1 {inputs} --budget 300B").exit_code == 0
+  })
+}
+
 fn set_mode(folder: Path, mode: Int) {
   main_host().run_function(() => file_details.chmod(folder, mode) catch _ { panic("chmod failed") })
 }

@@ -19,6 +19,24 @@ pub table Unusable | message: Str {
 // and wouldn't know the other's protected periods.
 pub data Nested { other_ledger: Text }
 
+// Until it has a ledger, only these locks keep a run on a folder above from thinning the same
+// files. They're shared, so archives side by side can be thinned at once.
+pub fn lock_folders_above(path: Path, archive: io.Folder, wait: Duration) -> List<io.Lock> {
+  var locks = List<io.Lock>(), folder = path
+  if archive.exists(ledger_name) { return locks }
+  while not io.is_same_file(folder, "{folder}/..") {
+    folder = "{folder}/.."
+    lock = io.Folder.open_to_read(folder)
+        .lock(wait, shared: true) catch io.Error { reason: :denied, .. } {
+      continue
+    }
+
+    locks.push(lock)
+  }
+
+  locks
+}
+
 // Fails if `path`, which is open and locked as `archive`, is a folder inside another archive.
 pub fn refuse_inner_folder(path: Path, archive: io.Folder) {
   if archive.exists(ledger_name) { return }
