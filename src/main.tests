@@ -730,6 +730,48 @@ test "survivors in a folder that can't be read aren't written off" with scenario
   })
 }
 
+fn back_up_ledger() -> List<u8> {
+  read_file_bytes("bay/fairsample.ledger") else panic("there's no ledger")
+}
+
+test "an old ledger doesn't take a month that was thinned since for a complete one" with scenarios {
+  with_bay(() => {
+    expect thin_to("300B").exit_code == 0
+    backup = back_up_ledger()
+    record_month(7)
+    expect thin_to("500B").exit_code == 0 and total_weight() == 12
+    write_file("bay/fairsample.ledger", backup)
+    before = all_files()
+    command = each("thin bay {inputs} --budget 1kB", "plan bay {inputs} --budget 1kB", "status bay")
+    expect run_command(command) == CommandResult {
+      exit_code: 1,
+      stderr: "fairsample: fairsample.ledger has fewer recordings than weights.csv stands for: restore the latest ledger\n",
+    }
+
+    expect all_files() == before
+  })
+}
+
+test "the events that an old ledger lacks have to be given again or forgotten" with scenarios {
+  with_hours(3, () => {
+    expect thin_to("1kB").exit_code == 0
+    backup = back_up_ledger()
+    events = "start,end\n2026-01-01T01:30:56Z,\n"
+    write_file("events.csv", events)
+    expect thin_to("1kB").exit_code == 0
+    write_file("bay/fairsample.ledger", backup)
+    write_file("events.csv", "start,end\n")
+    result = thin_to("200B")
+    expect result.exit_code == 1 and result.stderr.contains("give those events again")
+    if each(true, false) {
+      write_file("events.csv", events)
+      expect thin_to("200B").exit_code == 0 and total_weight() == 3
+    } else {
+      expect thin_to("100B --forget-events").exit_code == 0 and total_weight() == 3
+    }
+  })
+}
+
 // The first version wrote this when it thinned three hours down to hour 2.
 const first_ledger = """
   bzUDkxZMlAWSEa71U5itNvf99RvoFe/UM7+0+N61AzaCjg6r7WCjBPwddUlXUBnOhcCrscl33vz69/6CJB/0YR4A
