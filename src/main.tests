@@ -772,6 +772,58 @@ test "the events that an old ledger lacks have to be given again or forgotten" w
   })
 }
 
+// A run, and what's new for it.
+data Visit { new_hours: NewHours, has_event: Bool, is_tight: Bool }
+type NewHours = Int where 0 <= it <= 3
+type Visits = List<Visit> where 1 <= it.size <= 3
+
+fn protected_rows() -> Int { (read_file("bay/weights.csv") else "").count(",true,") }
+
+test "with either file from any earlier run, a run is refused or loses no count and no protection" (
+  visits: Visits,
+  pick: u8,
+  restores_ledger: Bool,
+) with scenarios {
+  set_time_limit(120s)
+  with_hours(3, () => {
+    file = if restores_ledger { "bay/fairsample.ledger" } else { "bay/weights.csv" }
+    expect thin_to("1kB").exit_code == 0
+    var backups = List<List<u8>>(), hours = 3
+    for visit in visits {
+      backups.push(read_file_bytes(file) else panic("a run wrote it"))
+      for hour in hours..hours + visit.new_hours {
+        write_file("bay/{hourly(hour)}.wav", sea_wav(hour))
+      }
+
+      hours += visit.new_hours
+      event: Text = if visit.has_event { "{samples.hour(hours - 1).start},\n" } else { "" }
+      write_file("events.csv", "start,end\n{event}")
+      expect thin_to(if visit.is_tight { "400B" } else { "2kB" }).exit_code == 0
+    }
+
+    protected = protected_rows()
+    write_file(file, backups[Int(pick) % backups.size])
+    write_file("events.csv", "start,end\n")
+    before = all_files()
+    if thin_to("0B").exit_code == 1 {
+      expect restores_ledger and all_files() == before
+    } else {
+      expect total_weight() == hours and protected_rows() == protected
+    }
+  })
+}
+
+test "a weights.csv that has been spoiled is written again" with scenarios {
+  with_hours(3, () => {
+    expect thin_to("1kB").exit_code == 0
+    write_file(
+      "bay/weights.csv",
+      each("", "path;weight\n", "weight,protected,start,seconds\nx,true,,\n"),
+    )
+    expect recount("1kB") == "" and total_weight() == 3
+  })
+}
+
 // The first version wrote this when it thinned three hours down to hour 2.
 const first_ledger = """
   bzUDkxZMlAWSEa71U5itNvf99RvoFe/UM7+0+N61AzaCjg6r7WCjBPwddUlXUBnOhcCrscl33vz69/6CJB/0YR4A
