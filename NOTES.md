@@ -52,3 +52,4 @@ Later runs
 - A missing survivor stops the run. `--write-off-missing` gives its weight to the nearest survivor in time with the same conditions, or with any if none is left.
 - A run is refused if the ledger is damaged, if there's a weights.csv without one, if a folder below has its own, or if another run holds the lock (an flock on the top folder).
 - A first run is also refused if a folder above has a ledger, and a first `thin` if one is locked exclusively. It can't see a lock on a folder that the user may not list.
+- A ledger with fewer recordings than weights.csv stands for is refused, even by `status`. To go on without a later one, rename weights.csv: the survivors that the ledger lacks then count as one each. A weights.csv that's been edited beyond reading is just written again.

@@ -35,9 +35,9 @@ Both files go at the top of the tree.
 - **weights.csv** has each survivor's path, weight, time and conditions. Weight a measurement by that
   column to estimate it over all that was recorded.
 - **fairsample.ledger** remembers every recording and protected period. Keep it with the tree, and back
-  it up. It's saved before anything is removed, so a run needs up to 250 bytes free for each
-  recording ever made, and about 110 more for each of its other names, forms, rewrites or copies.
-  After a crash, run `thin` again.
+  it up after every `thin`, since an older one won't do. It's saved before anything is removed, so a
+  run needs up to 250 bytes free for each recording ever made, and about 110 more for each of its other
+  names, forms, rewrites or copies. After a crash, run `thin` again.
 
 The exit code is 0 if all went well, 1 for a failure, 2 for a wrong option or input file, and 3 if the
 run finished but what has to be kept is over the budget.
@@ -128,6 +128,8 @@ earlier version it holds if it held then.
 - Each step of the draw. One that would move weight between combinations, or touch a protected
   recording, stops the run before anything changes. The proofs rely on this check, and not on the draw.
 - That a loaded ledger has the right checksum, and weights that add up.
+- That it has as many recordings as weights.csv stands for and, with the events that are given, protects
+  all that weights.csv does. If both files are restored from one old backup, that isn't noticed.
 - That a file still has the size, modification time and fingerprint that the scan found, lasts no longer
   and isn't being written, just before it's removed.
 

@@ -9,6 +9,7 @@ import ./planning { BadInput, MayCountTwice, MayStillBeThere, SurvivorsMissing, 
 import ./removal
 import ./renames
 import ./report { size_text }
+import ./restores { LastRun }
 import ./rules
 import ./store
 import ./survey
@@ -165,7 +166,9 @@ fn status(path: Path) -> Exit {
   archive = io.Folder.open_to_read(path)
   _lock = archive.lock(wait: lock_wait, shared: true)
   store.refuse_inner_folder(path, archive)
-  io.write_stdout(report.summary(store.load(archive)))
+  book = store.load(archive)
+  LastRun.read(archive).check_recordings(book)
+  io.write_stdout(report.summary(book))
   :done
 }
 
@@ -214,6 +217,7 @@ fn main() -> u8 {
       )
       losses.NoHeir(_) => stop(:failed, "no recording is left to take the missing weights")
       store.Unusable(why) => stop(:failed, why.message)
+      restores.Outdated(why) => stop(:failed, why.message)
       store.Nested(nested) =>
         stop(:failed, "one archive can't be inside another: see {nested.other_ledger}")
       io.Error(cause) => stop(:failed, cause.unquoted())

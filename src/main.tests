@@ -765,7 +765,7 @@ test "the events that an old ledger lacks have to be given again or forgotten" w
     expect result.exit_code == 1 and result.stderr.contains("give those events again")
     if each(true, false) {
       write_file("events.csv", events)
-      expect thin_to("200B").exit_code == 0 and total_weight() == 3
+      expect thin_to("200B").exit_code == 3 and protected_rows() == 2 and total_weight() == 3
     } else {
       expect thin_to("100B --forget-events").exit_code == 0 and total_weight() == 3
     }

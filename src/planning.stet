@@ -12,6 +12,7 @@ import ./losses
 import ./options { Options }
 import ./renames
 import ./report
+import ./restores { LastRun }
 import ./rules
 import ./sampler
 import ./sheets { BadSheet }
@@ -97,6 +98,7 @@ pub fn prepare(archive: io.Folder, given: Options) -> Plan {
   earlier = Protection(book.periods)
   if given.forget_events { book.forget_periods() }
   book.protect(periods)
+  refuse_old_ledger(archive, book, given.forget_events)
 
   found = survey.scan(archive)
   for skipped in found.skipped { warn("left alone: {skipped.path}: {skipped.reason}") }
@@ -227,6 +229,12 @@ fn read_inputs(given: Options) -> (List<Span>, Tides) {
 
 fn bad_sheet(name: Str, e: BadSheet) -> BadInput {
   BadInput { message: "{name}: line {e.line}: {e.reason}" }
+}
+
+fn refuse_old_ledger(archive: io.Folder, book: Ledger, forgets_events: Bool) {
+  last = LastRun.read(archive)
+  last.check_recordings(book)
+  if not forgets_events { last.check_events(book) }
 }
 
 fn warn_of_intake(book: Ledger, taken: intake.Intake) {

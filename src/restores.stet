@@ -1,0 +1,47 @@
+// Notices a ledger that was restored from too old a backup. A run saves its ledger first, so
+// weights.csv never knows more than the latest one does.
+import io
+import time
+import ./ledger { Ledger }
+import ./sheets { BadSheet }
+import ./spans { Protection, Span }
+import ./store
+
+pub table Outdated | message: Str {
+  lacks_recordings | "fairsample.ledger has fewer recordings than weights.csv stands for: restore the latest ledger"
+  lacks_events     | "weights.csv has protected recordings that fairsample.ledger has no event for: restore the latest ledger, give those events again, or pass --forget-events"
+}
+
+// What weights.csv says of the run that wrote it.
+pub type LastRun { recorded: i128 = 0, protected: List<Span> = [] }
+
+pub fn LastRun.read(archive: io.Folder) -> LastRun {
+  var last = LastRun {}
+  saved = archive.read(store.weights_name) catch io.Error { reason: :missing, .. } { return last }
+
+  // A spreadsheet may have saved it in another form. What can't be read shows nothing either way.
+  sheets.each_row(saved.utf8_lossy(), ["weight", "protected", "start", "seconds"], cells => {
+    last.recorded += cells[0].to_int() else 0
+    if cells[1].equals_no_case_ascii("true") and span_of(cells[2], cells[3]) is some(span) {
+      last.protected.push(span)
+    }
+  }) catch BadSheet(_) {}
+
+  last
+}
+
+fn span_of(start_cell: Str, seconds_cell: Str) -> Span? {
+  start = try time.parse(start_cell)
+  length = try Duration.from_float_seconds(try seconds_cell.to_float())
+  if length < 0s { none } else { Span { start, end: start + length } }
+}
+
+// The survivors of the months that it lacks would be taken for all that was recorded in them.
+pub fn LastRun.check_recordings(self, book: Ledger) {
+  if book.entries.size < @recorded { fail Outdated.lacks_recordings }
+}
+
+pub fn LastRun.check_events(self, book: Ledger) {
+  protection = Protection(book.periods)
+  if not @protected.all(span => protection.covers(span)) { fail Outdated.lacks_events }
+}
