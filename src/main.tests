@@ -646,6 +646,21 @@ test "a silent channel that arrives late is counted, whether its twin was kept o
   })
 }
 
+// A channel that gives the same few bytes over and over.
+fn stuck_wav(frame: [u8]) -> List<u8> {
+  concat([wav(200)[..44], List.filled_by(200, at => frame[at % frame.size])])
+}
+
+test "two hydrophones that are stuck at one 16-bit level count as two" with scenarios {
+  with_hours(0, () => {
+    for folder in ["north", "south"] {
+      write_file("bay/{folder}/{stamp(0)}.wav", stuck_wav([0xff, 0x7f]))
+    }
+
+    expect thin_to("1kB").stderr == "" and total_weight() == 2
+  })
+}
+
 // Thins 12 recordings to 3, compresses one of those into the folder b, and returns its hour.
 fn compress_elsewhere() -> Int {
   (hour, _) = three_survivors()[each(0..3)]
