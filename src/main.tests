@@ -661,6 +661,23 @@ test "two hydrophones that are stuck at one 16-bit level count as two" with scen
   })
 }
 
+// One sample of each channel, up to eight channels of 32 bits.
+type Frame = List<u8> where 1 <= it.size <= 32
+
+test "dead channels count once each, whatever they're stuck at and whenever they arrive" (
+  frame: Frame,
+) with scenarios {
+  with_hours(0, () => {
+    for hydrophone in hydrophones {
+      write_file("bay/{hydrophone}{stamp(0)}.wav", stuck_wav(frame))
+      expect thin_to("1kB").stderr == ""
+    }
+
+    rename("north/{stamp(0)}.wav", "site1_{stamp(0)}.wav")
+    expect recount("1kB") == "" and total_weight() == 3
+  })
+}
+
 // Thins 12 recordings to 3, compresses one of those into the folder b, and returns its hour.
 fn compress_elsewhere() -> Int {
   (hour, _) = three_survivors()[each(0..3)]
