@@ -48,7 +48,7 @@ Each recording is counted once. A survivor keeps its weight, conditions and prot
   in the ending, .wav or .flac in capitals or not, are one recording. When the counted file has gone,
   the other takes its place in weights.csv and the budget. If both are new, the FLAC is counted.
 - **Moved, renamed, or both.** It's known by the start in its name, its size and a block of its
-  sound. If that block is silent, its modification time has to match too.
+  sound. If that block is silent or stuck at one level, its modification time has to match too.
 
 Any further file of a counted recording, even of a removed one, is a second copy. It's left alone,
 outside the count and the budget, with a warning. Once a run has seen a file, it can be rewritten or

@@ -877,6 +877,22 @@ test "a survivor in the first version's ledger is still known" with scenarios {
   })
 }
 
+// A version that took a steady level for sound wrote this, of one such file at hour 0.
+const stuck_ledger = """
+  tHTi4uST0nKlWy2Dv/cOVt8jKANaGAddUhBQtXZB/ZCCjg6r7WChBvwddUlXUCRw38IZzoXAq7HJd978+vf+giQf
+  9GEeAAIMUkhHBh4AQCBGSEcGWBhhL2hfMjAyNjAxMDFUMDAwMDAwWi53YXZiGxV8QGsb/qjxIRj0H2SEEBdY37KA
+  wDivgwcYOkXK+MA82cC3psB1w2BgAQ==
+  """
+
+test "a stuck channel in an older ledger is still known" with scenarios {
+  with_hours(0, () => {
+    write_file("bay/fairsample.ledger", codec.from_base64(stuck_ledger) else panic("it's mistyped"))
+    path = each("{hourly(0)}.wav", "b/h_{stamp(0)}.wav", "b/site1_{stamp(0)}.wav")
+    write_file("bay/{path}", stuck_wav([0xff, 0x7f]))
+    expect recount("1kB") == "" and rows() == [Row { path, weight: 1 }]
+  })
+}
+
 // Three hydrophones, told apart by folder or by name, each recorded two hours.
 const hydrophones = ["north/", "south/", "north/deep_"]
 const truly_recorded = 6

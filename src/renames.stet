@@ -35,12 +35,17 @@ pub fn other_prints(archive: io.Folder, book: Ledger, found: [Recording]) -> Oth
   for at, file in found {
     if survivors.has(file.fingerprint) { continue }
     candidates = doubtful.get(outline(file)) else continue
-    if candidates.all.all(name => name == names.file_name(file.path)) { continue }
+    if candidates.all.is_empty() { continue }
+
+    sample = survey.resample(archive, file)
+    var possible = candidates.all.map(name => sample.undated_fingerprint(name))
 
     // Two dead channels can be alike in all but name, so silence is no sign of a copy.
-    sample = survey.resample(archive, file)
-    possible = if sample.is_silent() { candidates.displaced } else { candidates.all }
-    prints[at] = possible.map(name => sample.fingerprint(name))
+    if sample.is_silent() {
+      possible.append(candidates.displaced.map(name => sample.fingerprint(name)))
+    }
+
+    prints[at] = possible
   }
 
   prints

@@ -108,12 +108,27 @@ pub fn resample(archive: io.Folder, found: Recording) -> Sample {
   Sample(archive.open(found.path), found.size, found.modified)
 }
 
-pub fn Sample.is_silent(self) -> Bool { @sound.all(byte => byte == @sound[0]) }
+const max_frame_size = 32  // eight channels of 32 bits
+
+// A dead channel stays at one level, which may take several bytes to write.
+pub fn Sample.is_silent(self) -> Bool {
+  for frame in 1..=min(max_frame_size, @sound.size / 2) {
+    if @sound.starts_with(@sound[frame..]) { return true }
+  }
+
+  false
+}
 
 // The sea never sounds the same twice, so one block of it tells two hydrophones' files apart. Two
-// dead channels do sound the same, so for those the name or the time of writing has to do. Ledgers
-// keep these numbers, so the recipe can't change.
+// dead channels do sound the same, so for those the name or the time of writing has to do.
 pub fn Sample.fingerprint(self, name: Str) -> u64 {
-  written: Text = if @is_silent() { "{@modified}" } else { "" }
+  if @is_silent() { @digest(name, written: "{@modified}") } else { @undated_fingerprint(name) }
+}
+
+// An older ledger has this for silence too, unless all of its bytes are the same.
+pub fn Sample.undated_fingerprint(self, name: Str) -> u64 { @digest(name, written: "") }
+
+// Ledgers keep these numbers, so the recipe can't change.
+fn Sample.digest(self, name: Str, written: Str) -> u64 {
   sha256.sha256(concat(["{name}/{@size}/{written}/", @sound])).load_le64(0)
 }
