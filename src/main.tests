@@ -509,6 +509,15 @@ test "a survivor stays protected even if its other form ends sooner" with scenar
   })
 }
 
+test "a new recording is protected by an event that only its WAV reaches" with scenarios {
+  with_hours(2, () => {
+    write_file("events.csv", "start,end\n2026-01-01T01:30:55Z,\n")
+    write_file("bay/{hourly(1)}.flac", sea_flac(1, seconds: 50))
+    expect thin_to("0B").exit_code == 3
+    expect rows().map(row => row.path) == ["{hourly(0)}.wav", "{hourly(1)}.flac"]
+  })
+}
+
 // This keeps the file's modification time, as mv does.
 fn rename(from: Str, to: Str) {
   bay: Path = "bay"
