@@ -110,6 +110,20 @@ test "a longer form is protected by an event that only it reaches" {
   expect Protection(book.periods).covers(book.entries[0].recording.span)
 }
 
+test "a recording is protected if any of its files is, whichever is counted and came first" {
+  forms = [recording(0), compressed(0), compressed(0, "b"), elsewhere(0)]
+  longest = each(0..4)
+  var found = copy forms
+  found[longest].span = span("2026-01-01T00:00:00Z", 6m)
+  found[longest].fingerprint = 999
+
+  var book = Ledger()
+  book.protect([span("2026-01-01T00:06:00Z", 0s)])
+  if each(true, false) { _ = take_in(edit book, [forms[each(0..4)]]) }
+  _ = take_in(edit book, found)
+  expect book.entries.size == 1 and Protection(book.periods).covers(book.entries[0].recording.span)
+}
+
 test "both forms are one recording when they move together, or are new along with a copy" {
   var book = thinned()
   expect take_in(edit book, [compressed(1, "b"), elsewhere(1), recording(3)])
