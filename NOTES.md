@@ -45,7 +45,7 @@ Files
 
 Later runs
 - Of a survivor's files, the one at its path is counted, or else its other form there, or else one that's been moved or renamed. A file that's left alone as unreadable or unfinished can't be the counted one, but its path stays that recording's.
-- When the other form takes a survivor's place, the recording keeps the longer of the two lengths.
+- A survivor lasts as long as the longest of its files, and keeps that length when another form takes its place.
 - Two forms that an earlier version counted separately stay two recordings. If one is deleted while both are survivors, it's missing.
 - A removed recording that's back at its path, with its old modification time, is removed again. If it's protected by then, it stays with a weight of 0, since another stands for it. Any other file at that path, or its other form, is left alone and uncounted, or if it's protected stays with a weight of 0.
 - A survivor with a weight of 0 is removed once it's no longer protected, unless it's the last of its combination or has no tide reading yet.

@@ -61,6 +61,7 @@ pub fn take_in(
   first_new = book.entries.size
   count_new(edit book, found, positions, chosen)
   missing = find_counted(edit book, found, chosen, first_new)
+  fit_longest_files(edit book, found, positions)
   strays = note_strays(edit book, found, positions, hidden)
 
   Intake { new_count: book.entries.size - first_new, missing, strays }
@@ -152,6 +153,20 @@ fn find_counted(
   }
 
   missing
+}
+
+// A survivor is protected if any of its files reaches an event, and not just the counted one.
+fn fit_longest_files(edit book: Ledger, found: [Recording], positions: [Size]) {
+  claim book.periods == old book.periods and book.entries.size == old book.entries.size
+  claim every at, was in old book.entries {
+    now = book.entries[at]
+    now == Entry { ..was, recording: now.recording }
+      and rules.is_lengthened(now.recording, was.recording)
+  }
+
+  for file, at in positions {
+    if book.entries[at].fate is :kept { book.lengthen(at, found[file].span.end) }
+  }
 }
 
 // Returns the ledger's paths that the scan couldn't look at, each with its entry's position.

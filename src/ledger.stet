@@ -81,6 +81,13 @@ pub fn Ledger.find_again(edit self, at: Size, file: Recording) {
   @remember(at, was)
 }
 
+pub fn Ledger.lengthen(edit self, at: Size, end: Moment) {
+  require at < @entries.size
+
+  span = @entries[at].recording.span
+  @entries[at].recording.span = Span { start: span.start, end: max(span.end, end) }
+}
+
 // Notes that a file is of this recording, so that it's known wherever it turns up later.
 pub fn Ledger.remember(edit self, at: Size, file: Recording) {
   require at < @entries.size

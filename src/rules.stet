@@ -125,6 +125,11 @@ pub spec fn is_known(book: Ledger, file: Recording, renamed: [u64]) -> Bool {
   any entry in book.entries { knows(entry, file, renamed) }
 }
 
+// It's the same as `file`, except that it may end later.
+pub spec fn is_lengthened(recording: Recording, file: Recording) -> Bool {
+  describes(recording, file) and recording.span.start == file.span.start
+}
+
 pub spec fn counts_only_unknown(
   was: Ledger,
   now: Ledger,
@@ -133,7 +138,8 @@ pub spec fn counts_only_unknown(
 ) -> Bool {
   every new in was.entries.size..now.entries.size {
     any at, file in found {
-      now.entries[new].recording == file and not is_known(was, file, other_prints.get(at) else [])
+      is_lengthened(now.entries[new].recording, file)
+        and not is_known(was, file, other_prints.get(at) else [])
     }
   }
 }
