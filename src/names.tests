@@ -31,6 +31,7 @@ test "a doubtful name has no time" {
     "120260314T101500.wav",
     "20260314T1015001.wav",
     "20260314T101500-0400.wav",
+    "20260314T101500-0400_01_02_192000.wav",
     "20260314T101500.5+01:00.wav",
   )
   expect start_time(name) is none
