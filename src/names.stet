@@ -37,12 +37,19 @@ pub fn start_time(name: Str) -> Moment? {
   bytes = name.bytes
   for at in 0..bytes.size {
     if at > 0 and bytes[at - 1].is_digit() { continue }
-    for shape in shapes {
-      if not starts_with_shape(bytes[at..], shape) { continue }
-      start = moment_of(bytes[at..at + shape.size].filter(byte => byte.is_digit())) else continue
-      ending = bytes[at + shape.size..]
-      return if may_be_local(ending) { none } else { with_fraction(start, ending) }
-    }
+    (start, ending) = cut_time(bytes[at..]) else continue
+    return if may_be_local(ending) { none } else { with_fraction(start, ending) }
+  }
+
+  none
+}
+
+// Returns the date and time that the text starts with, and what follows them.
+fn cut_time(text: [u8]) -> (Moment, [u8])? {
+  for shape in shapes {
+    if not starts_with_shape(text, shape) { continue }
+    moment = moment_of(text[..shape.size].filter(byte => byte.is_digit())) else continue
+    return (moment, text[shape.size..])
   }
 
   none
@@ -84,11 +91,11 @@ fn may_be_local(ending: [u8]) -> Bool {
 }
 
 fn after_end_time(ending: [u8]) -> [u8] {
-  rest = ending[ending.skip(0, separators)..]
-  shape = shapes.first_where(shape => starts_with_shape(rest, shape)) else return ending
-  rest[shape.size..]
+  (_, rest) = cut_time(ending[ending.skip(0, separators)..]) else return ending
+  rest
 }
 
+// After an underscore, one or two digits are more likely a channel or an hour.
 fn after_fraction(ending: [u8]) -> [u8] {
   if ending is not ['.' | ',' | '_', ..] { return ending }
   end = ending.skip(1, digits)
