@@ -57,12 +57,12 @@ pub fn take_in(
 
   positions = identity.positions(book, found, other_prints)
   chosen = choose_files(book, found, positions)
-  hidden = hidden_files(book, left_alone)
+  unseen = unread_paths(book, left_alone)
   first_new = book.entries.size
   count_new(edit book, found, positions, chosen)
   missing = find_counted(edit book, found, chosen, first_new)
   fit_longest_files(edit book, found, positions)
-  strays = note_strays(edit book, found, positions, hidden)
+  strays = note_strays(edit book, found, positions, unseen)
 
   Intake { new_count: book.entries.size - first_new, missing, strays }
 }
@@ -170,30 +170,30 @@ fn fit_longest_files(edit book: Ledger, found: [Recording], positions: [Size]) {
 }
 
 // Returns the ledger's paths that the scan couldn't look at, each with its entry's position.
-fn hidden_files(book: Ledger, left_alone: Unread) -> List<(Size, Text)> {
-  var hidden = List<(Size, Text)>()
+fn unread_paths(book: Ledger, left_alone: Unread) -> List<(Size, Text)> {
+  var unseen = List<(Size, Text)>()
   for at, entry in book.entries {
     for path in entry.paths() {
-      if left_alone.hides(path) { hidden.push((at, path)) }
+      if left_alone.hides(path) { unseen.push((at, path)) }
     }
   }
 
-  hidden
+  unseen
 }
 
-// A hidden file may be in the middle of a rewrite, after which only its path will tell what it is.
+// An unread file may be in the middle of a rewrite, after which only its path will tell what it is.
 fn note_strays(
   edit book: Ledger,
   found: [Recording],
   positions: [Size],
-  hidden: [(Size, Text)],
+  unseen: [(Size, Text)],
 ) -> List<Stray> {
   claim book.periods == old book.periods and book.entries.size == old book.entries.size
   claim every at, was in old book.entries { is_counted_alike(was, book.entries[at]) }
   claim rules.forgets_no_sound(old book, book)
 
   book.forget_copies()
-  for (at, path) in hidden { book.note_copy(at, path) }
+  for (at, path) in unseen { book.note_copy(at, path) }
 
   var strays = List<Stray>()
   for file, at in positions {
