@@ -7,7 +7,10 @@ SPEC.md is a short brief. These are the guesses that the owner should confirm be
 - **Does "balanced" mean equal numbers?** Each combination of conditions keeps the same number of recordings, as far as it has them. The weights restore the true proportions.
 - **Are these the right classes?** Strength changes at 0.5, 1.5, 2.5 and 3.5 m/s. Direction is flood or ebb. Winter is December to February, and so on, whatever the year.
 - **Is the same sound under another name a copy?** If the start and size match too, and the first file was counted in an earlier run, it's taken for one, unless it's silent. Two such files that are new together count as two, as dead channels must.
-- **Is other sound at a known file's path the same recording?** It's taken for a rewrite, as by a tag editor, and is never counted. So run `thin` after moving one hydrophone's files away, before another's take the same paths.
+- **Is other sound at a known file's path the same recording?** It's taken for a rewrite, as by a tag editor, and is never counted. A removed recording's path stays known for good, so each hydrophone needs its own folder or names. Counting such a file would count a retagged one twice.
+- **Is the same FLAC in two folders a copy?** It's taken for one. FLAC isn't decoded, so two dead hydrophones' FLACs with one name count as one. Going by modification times would count any copy that didn't keep its time.
+- **Should a written-off survivor come back if its file does?** Unless it's protected, it's left alone and stays out of weights.csv, even if its combination has nothing else. It could be listed with a weight of 0, or the ledger could note where its weight went.
+- **Should a weights.csv in a folder above or below stop a run?** Only a ledger there does. So if that ledger is deleted, or survivors are moved to another archive, they're counted as all that was recorded. Stopping would also refuse a tree that just has a copy of the weights in it.
 
 ## Rules that must always hold
 1. A recording that overlaps a protected period is never removed, even if the budget can't be met.
@@ -45,7 +48,7 @@ Files
 
 Later runs
 - Of a survivor's files, the one at its path is counted, or else its other form there, or else one that's been moved or renamed. A file that's left alone as unreadable or unfinished can't be the counted one, but its path stays that recording's.
-- A survivor lasts as long as the longest of its files, and keeps that length when another form takes its place.
+- A survivor lasts as long as the longest of its files, and keeps that length when another form takes its place. If it's cut short in place and has no other file, it goes by its new length, and may lose its protection.
 - Two forms that an earlier version counted separately stay two recordings. If one is deleted while both are survivors, it's missing.
 - A removed recording that's back at its path, with its old modification time, is removed again. If it's protected by then, it stays with a weight of 0, since another stands for it. Any other file at that path, or its other form, is left alone and uncounted, or if it's protected stays with a weight of 0.
 - A survivor with a weight of 0 is removed once it's no longer protected, unless it's the last of its combination or has no tide reading yet.

@@ -22,7 +22,9 @@ would go. `fairsample thin --help` has every option.
 
 ## What it reads
 - **Recordings** are WAV or FLAC files at any depth, with their start in UTC in the name, as in
-  `fundy_20260314T101500Z.wav` or `2026-03-14_10-15-00.flac`. The header gives the length.
+  `fundy_20260314T101500Z.wav` or `2026-03-14_10-15-00.flac`. The header gives the length. A name
+  that may be in local time, such as `20260314T101500-04.wav`, is left alone. If that's only a counter,
+  put a Z after the time.
 - **`--tides`** is a CSV with the columns `time,speed,direction`, as in `2026-03-14T10:15:00Z,3.1,flood`.
   Speeds are in m/s. A direction is `flood` or `ebb`, or degrees if you give `--flood-bearing`.
 - **`--events`** is a CSV with the columns `start,end`. A blank end means an instant. Each event is
@@ -56,7 +58,8 @@ compressed where it is and still be the same recording, and so is a backup of wh
 
 Two hydrophones' recordings with one start, in different folders or under different names, count as
 two. Since dead channels sound alike, so do files that differ only in name, if they're silent or if
-they're new in the same run.
+they're new in the same run. Silence is only recognized in a WAV, so give hydrophones that write FLAC
+their own names.
 
 **Where that stops.** A WAV's sound is never compared with a FLAC's. So compress a file where it is,
 and run `thin` before you move or rename the result. Otherwise:
@@ -81,8 +84,8 @@ months are thinned to the density of old ones, and weighted totals stay unbiased
 The draw's seed comes from the recordings, so a plan matches its run, but two sites with one schedule
 don't keep the same hours.
 
-Ten years of five-minute recordings (a million sparse files) took 35 s to plan and 100 s to thin, in
-400 MB of memory, or 500 MB if all are kept. With every file renamed, that was 42 s and 100 s, in 800 MB.
+Ten years of five-minute recordings (a million sparse files) took 35 s to plan and 200 s to thin, in
+400 MB of memory, or 530 MB if all are kept. With every file renamed, a plan took 42 s, in 800 MB.
 
 ## What's proved
 These hold of every run, from the ledger that it loads to the one that it saves. Most of the claims
@@ -138,6 +141,7 @@ earlier version it holds if it held then.
 - Taking fingerprints, also under a file's earlier names, noting where the second copies are, and which
   recording a known file is matched to. So it's only tested that a new recording is counted, that
   copies which are new together count once, and that a survivor on the disk isn't taken for missing.
+- That a recording is protected by an event that only its second copy reaches.
 - That the ledger's bytes read back as the same ledger. In weights.csv, the start, the length, the order
   of the rows, and paths that aren't UTF-8.
 - That the budget is met, and that the draw is balanced and unbiased, with the seeds that runs really use.
