@@ -1,15 +1,6 @@
 # Notes
 
 ## Open questions
-SPEC.md is a short brief. These are the guesses that the owner should confirm before a first real run.
-- **Are the recorders' clocks on UTC?** A recording's start is read from its file name, as UTC. Local time there would protect the wrong recordings.
-- **Do the tide readings measure the current?** They're taken to give its speed and direction, and not the water's height.
-- **Does "balanced" mean equal numbers?** Each combination of conditions keeps the same number of recordings, as far as it has them. The weights restore the true proportions.
-- **Are these the right classes?** Strength changes at 0.5, 1.5, 2.5 and 3.5 m/s. Direction is flood or ebb. Winter is December to February, and so on, whatever the year.
-- **Is the same sound under another name a copy?** If the start and size match too, and the first file was counted in an earlier run, it's taken for one, unless it's silent. Two such files that are new together count as two, as dead channels must.
-- **Is other sound at a known file's path the same recording?** It's taken for a rewrite, as by a tag editor, and is never counted. A removed recording's path stays known for good, so each hydrophone needs its own folder or names. Counting such a file would count a retagged one twice.
-- **Is the same FLAC in two folders a copy?** It's taken for one. FLAC isn't decoded, so two dead hydrophones' FLACs with one name count as one. Going by modification times would count any copy that didn't keep its time.
-- **Should a written-off survivor come back if its file does?** Unless it's protected, it's left alone and stays out of weights.csv, even if its combination has nothing else. It could be listed with a weight of 0, or the ledger could note where its weight went.
 - **Should a weights.csv in a folder above or below stop a run?** Only a ledger there does. So if that ledger is deleted, or survivors are moved to another archive, they're counted as all that was recorded. Stopping would also refuse a tree that just has a copy of the weights in it.
 
 ## Rules that must always hold
@@ -25,13 +16,16 @@ SPEC.md is a short brief. These are the guesses that the owner should confirm be
 
 ## Other rules
 The budget
-- It counts the file sizes of protected and sampled recordings. Other files in the tree don't count.
+- "Balanced" means equal numbers. Each combination of conditions keeps the same number of recordings, as far as it has them, and the weights restore the true proportions.
+- The budget counts the file sizes of protected and sampled recordings. Other files in the tree don't count.
 - A combination with unprotected recordings keeps one of those too, since an event can't stand for ordinary times.
 - The same files and ledger give the same draw. Any change to a counted file's name, size or sampled sound, or to a silent one's modification time, gives another, so plan again after one.
 - The draw never favors small files, even where that would meet a tight budget.
 - A recording with no tide reading is kept, under "unknown", until one arrives. Unless it's protected, nothing is removed to make room for it, but it does count toward exit code 3.
 
 Tides and events
+- The tide readings give the current's speed and direction, and not the water's height.
+- Strength changes at 0.5, 1.5, 2.5 and 3.5 m/s. Direction is flood or ebb. Winter is December to February, and so on, whatever the year.
 - A recording takes its conditions from the reading nearest its middle, within `--max-gap`, and keeps them even if that reading is corrected later.
 - A blank or NaN speed or direction is a gap. A speed over 15 m/s is refused, as are two readings that give one time different conditions.
 - A recording that only touches a protected period overlaps it.
@@ -39,6 +33,7 @@ Tides and events
 - An event has to be given before its month is thinned. A late one gets a warning, and protects what's left.
 
 Files
+- The recorders' clocks are on UTC. A recording's start is read from its file name, as UTC.
 - Hidden names and files other than .wav and .flac are ignored, and emptied folders stay.
 - These are left alone and uncounted, with a warning but no change of exit code: links, what the user may not read, sound files with no clear start or length, and files that are open for writing. Where Linux can't tell that, it's those changed in the last ten minutes. Any other read error stops the run.
 - A time followed by what may be a zone isn't a clear start: a sign and two or four digits (even a counter, such as -01), UTC-4, AM, PM, "local", or a Canadian or western European zone, such as ADT. A Z straight after the time says that it's UTC. Nor is a time with a two-digit year a clear start.
@@ -47,12 +42,16 @@ Files
 - A survivor that goes, or changes its size or time, between the scan and the save stops the run with 1, before anything has changed.
 
 Later runs
+- The same sound under another name is a copy if its start and size match too, and the first file was counted in an earlier run, unless it's silent. Two such files that are new together count as two, as dead channels must.
+- Other sound at a known file's path is a rewrite, as by a tag editor, and is never counted. A removed recording's path stays known for good, so each hydrophone needs its own folder or names.
+- The same FLAC in two folders is a copy. FLAC isn't decoded, so two dead hydrophones' FLACs with one name count as one.
 - Of a survivor's files, the one at its path is counted, or else its other form there, or else one that's been moved or renamed. A file that's left alone as unreadable or unfinished can't be the counted one, but its path stays that recording's.
 - A survivor lasts as long as the longest of its files, and keeps that length when another form takes its place. If it's cut short in place and has no other file, it goes by its new length, and may lose its protection.
 - Two forms that an earlier version counted separately stay two recordings. If one is deleted while both are survivors, it's missing.
 - A removed recording that's back at its path, with its old modification time, is removed again. If it's protected by then, it stays with a weight of 0, since another stands for it. Any other file at that path, or its other form, is left alone and uncounted, or if it's protected stays with a weight of 0.
 - A survivor with a weight of 0 is removed once it's no longer protected, unless it's the last of its combination or has no tide reading yet.
 - A missing survivor stops the run. `--write-off-missing` gives its weight to the nearest survivor in time with the same conditions, or with any if none is left.
+- A write-off is final. If the survivor's file returns, it's left alone and stays out of weights.csv, even if its combination has nothing else. If it's protected, it stays with a weight of 0.
 - A run is refused if the ledger is damaged, if there's a weights.csv without one, if a folder below has its own, or if another run holds the lock (an flock on the top folder).
 - A first run is also refused if a folder above has a ledger, and a first `thin` if one is locked exclusively. It can't see a lock on a folder that the user may not list.
 - A ledger with fewer recordings than weights.csv stands for is refused, even by `status`. To go on without a later one, rename weights.csv: the survivors that the ledger lacks then count as one each. A weights.csv that's been edited beyond reading is just written again.
