@@ -865,6 +865,33 @@ test "a weights.csv that has been spoiled is written again" with scenarios {
   })
 }
 
+fn listed_elsewhere(sheet: Str, file: Str) -> CommandResult {
+  CommandResult {
+    exit_code: 1,
+    stderr: "fairsample: {sheet} lists {file}, which this run would count as new: restore the ledger beside that weights.csv and thin its folder as its own archive, or rename that weights.csv if each file should count as one\n",
+  }
+}
+
+test "a thinned folder isn't taken for all that was recorded once its ledger has gone"
+    with scenarios {
+  with_hours(12, () => {
+    (thinned, top) = each(("bay/a", "bay"), ("bay", "bay/a"))
+    expect run_command("thin {thinned} {inputs} --budget 200B").exit_code == 0
+    remove_file("{thinned}/fairsample.ledger")
+    first = "{thinned}/{rows(thinned)[0].path}"
+    sheet = if top == "bay" { "bay/a/weights.csv" } else { "bay/a/../weights.csv" }
+    before = all_files()
+    for command in ["plan", "thin"] {
+      expect run_command("{command} {top} {inputs} --budget 1kB") == listed_elsewhere(sheet, first)
+    }
+
+    expect all_files() == before
+    rename("{thinned}/weights.csv".trim_prefix("bay/"), "old weights.csv")
+    expect run_command("thin {top} {inputs} --budget 1kB")
+      == CommandResult { stdout: "{weak_flood(2, 2, 200)}2 new, 0 to remove (0 B)\n0 removed\n" }
+  })
+}
+
 // The first version wrote this when it thinned three hours down to hour 2.
 const first_ledger = """
   bzUDkxZMlAWSEa71U5itNvf99RvoFe/UM7+0+N61AzaCjg6r7WCjBPwddUlXUBnOhcCrscl33vz69/6CJB/0YR4A
