@@ -7,6 +7,7 @@ import server/scenarios {
   CommandResult, check_all_or_nothing, check_concurrent, main_host, read_file, read_file_bytes,
   remove_file, run_command, write_file,
 }
+import system
 import ./samples { sea_flac, sea_wav, wav }
 
 const inputs = "--tides tides.csv --events events.csv"
@@ -890,6 +891,61 @@ test "a thinned folder isn't taken for all that was recorded once its ledger has
     expect run_command("thin {top} {inputs} --budget 1kB")
       == CommandResult { stdout: "{weak_flood(2, 2, 200)}2 new, 0 to remove (0 B)\n0 removed\n" }
   })
+}
+
+const nested_folders = ["bay", "bay/1", "bay/1/2", "bay/1/2/3"]
+type Depth = Int where 0 <= it <= 3
+
+// Ways to begin a file's name that a reader of weights.csv could get wrong.
+table NameStart | bytes: [u8] {
+  plain         | "h_"
+  space         | " "
+  comma         | "a,b"
+  quote         | "\"a\""
+  line_break    | "a\r\nb"
+  not_utf8      | ['c', 'a', 'f', 0xe9]
+}
+
+// What has become of a thinned folder's survivors.
+type Afterward = untouched | compressed | in_both_forms | backed_up
+
+test "wherever a run starts, it never counts what a thinned folder's weights still stand for" (
+  thinned: Depth,
+  top: Depth,
+  start: NameStart,
+  afterward: Afterward,
+  top_has_ledger: Bool,
+) with scenarios {
+  set_time_limit(120s)
+  with_hours(0, () => {
+    name = "{system.decode_file_name(start.bytes)}{stamp(0)}"
+    stem = "bay/1/2/3/{name}"
+    write_file("{stem}.wav", sea_wav(0))
+    expect run_command("thin {nested_folders[thinned]} {inputs} --budget 1kB").exit_code == 0
+    remove_file("{nested_folders[thinned]}/fairsample.ledger")
+    if top < thinned and top_has_ledger {
+      write_file("{nested_folders[top]}/fairsample.ledger", empty_ledger())
+    }
+
+    if afterward is :compressed | :in_both_forms { write_file("{stem}.FLAC", sea_flac(0)) }
+    if afterward is :compressed { remove_file("{stem}.wav") }
+    if afterward is :backed_up { write_file("{nested_folders[top]}/0/{name}.wav", sea_wav(0)) }
+
+    before = all_files()
+    result = run_command("thin {nested_folders[top]} {inputs} --budget 1kB")
+    expect result.exit_code == 1 and result.stdout == "" and all_files() == before
+    expect result.stderr.contains("weights.csv")
+
+    remove_file("{nested_folders[thinned]}/weights.csv")
+    expect run_command("plan {nested_folders[top]} {inputs} --budget 1kB").stdout
+      .contains("\n1 new")
+  })
+}
+
+fn empty_ledger() -> List<u8> {
+  write_file("empty/notes.txt", "")
+  expect run_command("thin empty {inputs} --budget 1kB").exit_code == 0
+  read_file_bytes("empty/fairsample.ledger") else panic("a run wrote it")
 }
 
 // The first version wrote this when it thinned three hours down to hour 2.
