@@ -1,8 +1,5 @@
 # Notes
 
-## Open questions
-- **Should a weights.csv in a folder above or below stop a run?** Only a ledger there does. So if that ledger is deleted, or survivors are moved to another archive, they're counted as all that was recorded. Stopping would also refuse a tree that just has a copy of the weights in it.
-
 ## Rules that must always hold
 1. A recording that overlaps a protected period is never removed, even if the budget can't be met.
 2. Every observed combination of conditions keeps at least one recording.
@@ -13,6 +10,7 @@
 7. Only recordings are removed, and a plan changes nothing.
 8. Compressing a survivor in its folder, or renaming it, never changes its weight or the number recorded.
 9. A missing survivor is never written off while a new file with its start is counted in the same run, or while it may be among what the scan left alone.
+10. A file that another weights.csv lists is never counted as new, within the bounds that README.md gives.
 
 ## Other rules
 The budget
@@ -54,4 +52,6 @@ Later runs
 - A write-off is final. If the survivor's file returns, it's left alone and stays out of weights.csv, even if its combination has nothing else. If it's protected, it stays with a weight of 0.
 - A run is refused if the ledger is damaged, if there's a weights.csv without one, if a folder below has its own, or if another run holds the lock (an flock on the top folder).
 - A first run is also refused if a folder above has a ledger, and a first `thin` if one is locked exclusively. It can't see a lock on a folder that the user may not list.
+- Another weights.csv stops a run if it lists any file of a new recording, even one that would be left alone as its second copy.
+- Such a weights.csv is read as comma-separated, with headings in any case. A row that isn't valid CSV is passed over, and the rest still count. Its paths may be absolute or have `..` in them, but no link in one is followed, and a weights.csv that's a link isn't a regular file.
 - A ledger with fewer recordings than weights.csv stands for is refused, even by `status`. To go on without a later one, rename weights.csv: the survivors that the ledger lacks then count as one each. A weights.csv that's been edited beyond reading is just written again.

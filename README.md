@@ -76,6 +76,20 @@ of the tree first.
 A file whose name gets another start is a new recording. Counts that an earlier version inflated stay
 as they are.
 
+## If a ledger is lost
+`plan` and `thin` stop, with exit code 1, if a weights.csv other than the tree's own lists a file that
+they would count as new. They look in every folder that's scanned and, on a first run, in every folder
+above the top. A listed path is taken from the folder of that weights.csv, and matches WAV or FLAC.
+Restore the ledger beside it and thin that folder as its own archive. Or, if each file should count as
+one, rename that weights.csv.
+
+A weights.csv stops nothing if it lists no such file, lacks a `path` or a `weight` column, isn't a
+regular file or may not be read. So a copy in a reports folder is fine.
+
+**Survivors that are moved to another archive without their weights.csv can't be recognized,** and
+count there as one each. The same goes for survivors with no ledger that are no longer at the paths
+that their weights.csv gives.
+
 ## How it samples
 While the tree is too large, it takes the combination of conditions that has the most recordings, and
 there the two neighbors in time that weigh least together. One is drawn, with odds in proportion to
@@ -115,6 +129,8 @@ are in src/main.stet, in terms that src/rules.stet defines.
 - A file is never counted as new if a recording with its start has its path, in either form, or its
   fingerprint (its name, size and a block of its sound). The paths are the recording's own, and those
   that the ledger has for its second copies.
+- Nor is it if it, or a second copy of it, is at a path that was read from another weights.csv, in either
+  form. Finding and reading those files is only tested.
 - The saved ledger has the fingerprint of every recording and copy that the scan found, and all that
   the earlier ledger had.
 - Matching the files to the ledger changes no recording's weight or conditions, and one that's found at

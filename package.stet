@@ -2,6 +2,6 @@ stet 55 sha384:26ddffcae810c9e652173bd82c143449b901fbec22662ef3d37be99e9c436ea6b
 
 // All that this program may access. If its code needs more, stet check says what to add.
 limits src/main.stet
-  // It reads more than its arguments only to look for a ledger in the folders above the archive.
+  // It reads more than its arguments only to look for a ledger or a weights.csv above the archive.
   may read anything
   may edit $1

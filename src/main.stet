@@ -3,9 +3,12 @@ import cli
 import io
 import ./events
 import ./ledger { Ledger }
+import ./listings
 import ./losses
 import ./options { Command, Options }
-import ./planning { BadInput, MayCountTwice, MayStillBeThere, SurvivorsMissing, warn }
+import ./planning {
+  BadInput, ListedElsewhere, MayCountTwice, MayStillBeThere, SurvivorsMissing, warn,
+}
 import ./removal
 import ./renames
 import ./report { size_text }
@@ -76,7 +79,7 @@ fn plan(path: Path, given: Options) -> Exit {
   archive = io.Folder.open_to_read(path)
   _lock = archive.lock(wait: lock_wait, shared: true)
   store.refuse_inner_folder(path, archive)
-  planned = planning.prepare(archive, given)
+  planned = planning.prepare(path, archive, given)
   io.write_stdout(planned.describe(given.list))
   verdict(planned.book, given.budget.bytes)
 }
@@ -127,6 +130,13 @@ fn thin(path: Path, given: Options) -> Exit {
       and rules.counts_only_unknown(was, now, found.recordings, prints)
   }
 
+  // Nor is one that another weights.csv lists.
+  claim before store.save(_, now) {
+    last store.load returned was
+      and last listings.read returned listed
+      and rules.counts_none_of(listed, was, now)
+  }
+
   // A sound that any run has found is known from then on.
   claim before store.save(_, now) {
     last store.load returned was
@@ -151,7 +161,7 @@ fn thin(path: Path, given: Options) -> Exit {
   _lock = archive.lock(wait: lock_wait)
   _locks_above = store.lock_folders_above(path, archive, lock_wait)
   store.refuse_inner_folder(path, archive)
-  planned = planning.prepare(archive, given)
+  planned = planning.prepare(path, archive, given)
   io.write_stdout(planned.describe(given.list))
 
   failures = removal.carry_out(archive, planned)
@@ -214,6 +224,10 @@ fn main() -> u8 {
       MayStillBeThere(_) => stop(
         :failed,
         "nothing was written off: run again when what was left alone is finished and readable, or, if it's of no use, keep it out of the tree for this one run",
+      )
+      ListedElsewhere(listed) => stop(
+        :failed,
+        "{listed.sheet} lists {listed.file}, which this run would count as new: restore the ledger beside that weights.csv and thin its folder as its own archive, or rename that weights.csv if each file should count as one",
       )
       losses.NoHeir(_) => stop(:failed, "no recording is left to take the missing weights")
       store.Unusable(why) => stop(:failed, why.message)

@@ -948,6 +948,54 @@ fn empty_ledger() -> List<u8> {
   read_file_bytes("empty/fairsample.ledger") else panic("a run wrote it")
 }
 
+const listing_hour_0 = "path,weight\nbay/a/h_20260101T000000Z.wav,10\nh_20260101T000000Z.wav,2\n"
+
+test "a weights.csv that's copied elsewhere, or is about something else, stops nothing"
+    with scenarios {
+  with_hours(3, () => {
+    write_file("bay/reports/weights.csv", "path,weight\n{hourly(0)}.wav,1\n")
+    write_file("bay/a/weights.csv", "mooring,kg\nnorth,340\n")
+    write_file("bay/.old/weights.csv", "path,weight\n../{hourly(0)}.wav,1\n")
+    expect thin_to("1kB")
+      == CommandResult { stdout: "{weak_flood(3, 3, 300)}3 new, 0 to remove (0 B)\n0 removed\n" }
+  })
+}
+
+test "a weights.csv that isn't a regular file, or may not be read, stops nothing" with scenarios {
+  with_hours(1, () => {
+    sheet: Path = if each(true, false) { "weights.csv" } else { "bay/a/weights.csv" }
+    write_file("{sheet}", listing_hour_0)
+    expect thin_to("1kB").exit_code == 1
+    match each("private", "folder", "link") {
+      "private" => set_mode(sheet, 0)
+      "folder" => {
+        remove_file("{sheet}")
+        write_file("{sheet}/weights.txt", listing_hour_0)
+      }
+      else => main_host().run_function(() => {
+        io.rename(sheet, "{sheet}.old") catch _ { panic("a rename failed") }
+        file_details.make_symlink("weights.csv.old", sheet) catch _ { panic("a link failed") }
+      })
+    }
+
+    expect thin_to("1kB").exit_code == 0 and total_weight() == 1
+  })
+}
+
+test "a later run is stopped by a listed file that's new, and not by one that's counted"
+    with scenarios {
+  with_hours(3, () => {
+    expect thin_to("1kB").exit_code == 0
+    write_file("bay/a/weights.csv", listing_hour_0)
+    write_file("bay/{hourly(3)}.wav", sea_wav(3))
+    expect thin_to("1kB").exit_code == 0 and total_weight() == 4
+
+    write_file("bay/old/b/h_{stamp(4)}.flac", sea_flac(4))
+    write_file("bay/old/weights.csv", "path,weight\nb/h_{stamp(4)}.wav,7\n")
+    expect thin_to("1kB") == listed_elsewhere("bay/old/weights.csv", "bay/old/b/h_{stamp(4)}.flac")
+  })
+}
+
 // The first version wrote this when it thinned three hours down to hour 2.
 const first_ledger = """
   bzUDkxZMlAWSEa71U5itNvf99RvoFe/UM7+0+N61AzaCjg6r7WCjBPwddUlXUBnOhcCrscl33vz69/6CJB/0YR4A

@@ -8,6 +8,7 @@ import ./conditions { Conditions }
 import ./events
 import ./intake
 import ./ledger { Ledger, Recording, has_survivor, weight_of }
+import ./listings { Listed }
 import ./losses
 import ./options { Options }
 import ./renames
@@ -26,6 +27,7 @@ pub data BadInput { message: Text }
 pub data SurvivorsMissing {}
 pub data MayCountTwice {}
 pub data MayStillBeThere {}
+pub data ListedElsewhere { sheet: Text, file: Text }
 
 // The ledger as it will be, and the positions in it of the recordings to remove.
 pub type Plan { pub readonly book: Ledger, pub readonly doomed: List<Size>, new_count: Int }
@@ -36,7 +38,7 @@ pub type Plan { pub readonly book: Ledger, pub readonly doomed: List<Size>, new_
 
 pub fn warn(message: Str) { Log.line("fairsample: {system.unquoted_line(message)}") }
 
-pub fn prepare(archive: io.Folder, given: Options) -> Plan {
+pub fn prepare(path: Path, archive: io.Folder, given: Options) -> Plan {
   // main.stet claims the same of the ledger that's saved, and says there what each one means.
   claim if succeeds {
     last events.protected_periods returned periods and rules.protects_all(result.book, periods)
@@ -89,6 +91,12 @@ pub fn prepare(archive: io.Folder, given: Options) -> Plan {
       and rules.has_every_sound(result.book, found.recordings)
   }
 
+  claim if succeeds {
+    last store.load returned was
+      and last listings.read returned listed
+      and rules.counts_none_of(listed, was, result.book)
+  }
+
   (periods, readings) = read_inputs(given) catch io.Error(e) {
     fail BadInput { message: e.unquoted() }
   }
@@ -106,6 +114,8 @@ pub fn prepare(archive: io.Folder, given: Options) -> Plan {
   other_prints = renames.other_prints(archive, book, found.recordings)
   left_alone = Unread(found.skipped)
   taken = intake.take_in(edit book, found.recordings, other_prints, left_alone)
+  listed = listings.read(path, archive, found.other_weights)
+  refuse_listed(archive, book, first_new: book.entries.size - taken.new_count, listed)
   warn_of_intake(book, taken)
   warn_of_late_events(book, earlier)
   intake.classify(edit book, readings, given.max_gap)
@@ -235,6 +245,20 @@ fn refuse_old_ledger(archive: io.Folder, book: Ledger, forgets_events: Bool) {
   last = LastRun.read(archive)
   last.check_recordings(book)
   if not forgets_events { last.check_events(book) }
+}
+
+// A new recording's second copies are looked up too, since a backup may be the file that's counted.
+fn refuse_listed(archive: io.Folder, book: Ledger, first_new: Size, listed: Listed) {
+  claim if succeeds {
+    every new in first_new..book.entries.size { not rules.is_listed(book.entries[new], listed) }
+  }
+
+  for new in first_new..book.entries.size {
+    for path in book.entries[new].paths() {
+      sheet = listed.sheet_for(path) else continue
+      fail ListedElsewhere { sheet, file: archive.name_of(path) }
+    }
+  }
 }
 
 fn warn_of_intake(book: Ledger, taken: intake.Intake) {

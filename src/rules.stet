@@ -3,6 +3,7 @@
 import io
 import ./conditions { Conditions }
 import ./ledger { Entry, Ledger, Recording, has_sound, has_survivor, weight_of }
+import ./listings { Listed }
 import ./names
 import ./renames { OtherPrints }
 import ./spans { Span, overlaps_any }
@@ -142,6 +143,16 @@ pub spec fn counts_only_unknown(
         and not is_known(was, file, other_prints.get(at) else [])
     }
   }
+}
+
+// Its file or one of its second copies is listed, in either form.
+pub spec fn is_listed(entry: Entry, listed: Listed) -> Bool {
+  listed.by_stem.has(names.without_ending(entry.recording.path))
+    or any other in entry.copies { listed.by_stem.has(names.without_ending(other)) }
+}
+
+pub spec fn counts_none_of(listed: Listed, was: Ledger, now: Ledger) -> Bool {
+  every new in was.entries.size..now.entries.size { not is_listed(now.entries[new], listed) }
 }
 
 pub spec fn forgets_no_sound(was: Ledger, now: Ledger) -> Bool {

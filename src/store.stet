@@ -19,13 +19,23 @@ pub table Unusable | message: Str {
 // and wouldn't know the other's protected periods.
 pub data Nested { other_ledger: Text }
 
+// Nearest first, and up to the root. They're above where the folder really is, if `path` has links.
+pub fn folders_above(path: Path) -> List<Path> {
+  var above = List<Path>(), folder = path
+  while not io.is_same_file(folder, "{folder}/..") {
+    folder = "{folder}/.."
+    above.push(folder)
+  }
+
+  above
+}
+
 // Until it has a ledger, only these locks keep a run on a folder above from thinning the same
 // files. They're shared, so archives side by side can be thinned at once.
 pub fn lock_folders_above(path: Path, archive: io.Folder, wait: Duration) -> List<io.Lock> {
-  var locks = List<io.Lock>(), folder = path
+  var locks = List<io.Lock>()
   if archive.exists(ledger_name) { return locks }
-  while not io.is_same_file(folder, "{folder}/..") {
-    folder = "{folder}/.."
+  for folder in folders_above(path) {
     lock = io.Folder.open_to_read(folder)
         .lock(wait, shared: true) catch io.Error { reason: :denied, .. } {
       continue

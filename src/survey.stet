@@ -10,7 +10,12 @@ import ./spans
 import ./store
 
 pub data Skipped { path: Text, reason: Text }
-pub data Survey { recordings: List<Recording> = [], skipped: List<Skipped> = [] }
+
+pub data Survey {
+  recordings: List<Recording> = [],
+  skipped: List<Skipped> = [],
+  other_weights: List<Text> = [],  // the paths of the weights.csv files below the top
+}
 
 table Unusable  | reason: Str {
   no_start      | "its name has no clear UTC time, such as 20260314T101500Z"
@@ -39,6 +44,10 @@ pub fn scan(archive: io.Folder) -> Survey {
     if is_hidden(path) or entry.stat.kind is :folder { continue }
     if path.ends_with("/{store.ledger_name}") {
       fail store.Nested { other_ledger: archive.name_of(path) }
+    }
+
+    if path.ends_with("/{store.weights_name}") and entry.stat.kind is :file {
+      survey.other_weights.push(path)
     }
 
     if not names.is_sound(path) and entry.stat.kind is not :link { continue }

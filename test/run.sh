@@ -64,8 +64,26 @@ test "$(LC_ALL=C awk -F, 'NR > 1 { sum += $2 } END { print sum }' moved/weights.
 expect_exit 1 thin moved/old 0B
 expect_text err "inside another"
 
+# Without the ledger, its weights.csv stops a run on a folder inside it or on one above.
+mkdir site
+mv moved site/
+mv site/moved/fairsample.ledger lost.ledger
+ln -s "site/moved/$odd_folder" odd_link
+for top in site site/moved/old/01 odd_link; do
+  expect_exit 1 thin $top 0B
+  expect_text err "weights.csv lists $top/"
+  test ! -s out -a ! -e $top/fairsample.ledger
+done
+
+# A pipe of that name isn't waited on.
+rm site/moved/weights.csv
+mkfifo site/moved/weights.csv
+for top in site site/moved/old; do
+  expect_exit 0 "$PROGRAM" plan $top --tides tides.csv --events events.csv --budget 1TB
+done
+
 rm tides.csv
-expect_exit 2 thin moved 0B
+expect_exit 2 thin site 0B
 expect_text err 'no such file or folder'
 
 expect_exit 0 "$PROGRAM" --help
