@@ -124,6 +124,15 @@ test "a recording is protected if any of its files is, whichever is counted and 
   expect book.entries.size == 1 and Protection(book.periods).covers(book.entries[0].recording.span)
 }
 
+test "a survivor gets back the length that an earlier version took from it" {
+  var book = Ledger()
+  cut = Recording { ..recording(0), span: span("2026-01-01T00:00:00Z", 1m), fingerprint: 999 }
+  book.add(cut)
+  book.remember(0, recording(0))
+  _ = take_in(edit book, [Recording { ..cut, fingerprint: each(999, 998, 0) }])
+  expect book.entries[0].recording.span == hour(0)
+}
+
 test "both forms are one recording when they move together, or are new along with a copy" {
   var book = thinned()
   expect take_in(edit book, [compressed(1, "b"), elsewhere(1), recording(3)])

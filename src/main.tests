@@ -510,6 +510,29 @@ test "a survivor stays protected even if its other form ends sooner" with scenar
   })
 }
 
+test "a protected survivor stays after it's cut short, and the budget goes by its new size"
+    with scenarios {
+  with_hours(3, () => {
+    write_file("events.csv", "start,end\n2026-01-01T01:00:50Z,\n")
+    expect thin_to("1kB --margin 0s").exit_code == 0
+    write_file("bay/{hourly(1)}.wav", sea_wav(1)[..60])
+    expect thin_to("160B --margin 0s") == CommandResult {
+      stdout: """
+        season  direction  strength  recorded  kept  protected  weight   size
+        winter  flood      weak             3     2          1       3  160 B
+        total                               3     2          1       3  160 B
+        0 new, 1 to remove (100 B)
+        1 removed
+
+        """,
+    }
+
+    expect (read_file("bay/weights.csv") else "").contains(
+      "{hourly(1)}.wav,1,true,2026-01-01T01:00:00.000Z,56,60,"
+    )
+  })
+}
+
 test "a new recording is protected by an event that only its WAV reaches" with scenarios {
   with_hours(2, () => {
     write_file("events.csv", "start,end\n2026-01-01T01:30:55Z,\n")
