@@ -38,9 +38,9 @@ pub fn take_in(
 
   claim every at in result.missing { (old book.entries).get(at)?.fate == :kept }
 
-  // A recording that's found at another path keeps all of its span, and so its protection.
+  // A recording keeps all of its span, and so its protection.
   claim book.periods == old book.periods
-  claim every at, was in old book.entries { keeps_span(was.recording, book.entries[at].recording) }
+  claim rules.shortens_none(old book, book)
 
   // Each survivor that isn't reported missing has a file of its own.
   claim every at, entry in book.entries {
@@ -113,7 +113,7 @@ fn find_counted(
     now.weight == was.weight
       and now.conditions == was.conditions
       and (now.fate == was.fate or now.fate is :kept)
-      and keeps_span(was.recording, now.recording)
+      and rules.includes(now.recording.span, was.recording.span)
   }
 
   claim every at in result { at < first_new and (old book.entries)[at].fate is :kept }
@@ -213,10 +213,6 @@ spec fn is_counted_alike(was: Entry, now: Entry) -> Bool {
     and now.conditions == was.conditions
     and now.weight == was.weight
     and now.fate == was.fate
-}
-
-spec fn keeps_span(was: Recording, now: Recording) -> Bool {
-  now.path == was.path or (now.span.start <= was.span.start and was.span.end <= now.span.end)
 }
 
 // Returns the file that's to stand for each position, if it has any.

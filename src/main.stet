@@ -102,6 +102,16 @@ fn thin(path: Path, given: Options) -> Exit {
     given.forget_events or (last store.load returned was and rules.protects_all(now, was.periods))
   }
 
+  // Whatever is done to its file, a recording never gets shorter.
+  claim before store.save(_, now) {
+    last store.load returned was and rules.shortens_none(was, now)
+  }
+
+  // A survivor that was once protected is never removed, and is still protected for the next run.
+  claim before store.save(_, now) {
+    given.forget_events or (last store.load returned was and rules.keeps_protected(was, now))
+  }
+
   // From the loaded ledger to the saved one, each combination keeps its weight and a recording.
   claim before store.save(_, now) {
     last store.load returned was

@@ -533,6 +533,38 @@ test "a protected survivor stays after it's cut short, and the budget goes by it
   })
 }
 
+// A survivor's file is replaced by one of another length, in either form.
+data Rewrite { seconds: Seconds, is_flac: Bool }
+type Seconds = Int where 20 <= it <= 90
+type Rewrites = List<Rewrite> where it.size <= 4
+
+test "weights.csv has a survivor's longest length and its present size, however it's rewritten" (
+  rewrites: Rewrites,
+) with scenarios {
+  set_time_limit(120s)
+  with_hours(2, () => {
+    write_file("events.csv", "start,end\n2026-01-01T01:00:50Z,\n")
+    expect thin_to("1kB --margin 0s").exit_code == 0
+    var longest = 56, file = "{hourly(1)}.wav"
+    for rewrite in rewrites {
+      remove_file("bay/{file}")
+      file = "{hourly(1)}.{if rewrite.is_flac { "flac" } else { "wav" }}"
+      contents = if rewrite.is_flac {
+        sea_flac(1, u64(rewrite.seconds))
+      } else {
+        wav(u16(rewrite.seconds))
+      }
+
+      write_file("bay/{file}", contents)
+      longest = max(longest, rewrite.seconds)
+      expect thin_to("0B --margin 0s").exit_code == 3
+      expect (read_file("bay/weights.csv") else "").contains(
+        "{file},1,true,2026-01-01T01:00:00.000Z,{longest},{contents.size},"
+      )
+    }
+  })
+}
+
 test "a new recording is protected by an event that only its WAV reaches" with scenarios {
   with_hours(2, () => {
     write_file("events.csv", "start,end\n2026-01-01T01:30:55Z,\n")

@@ -17,7 +17,7 @@ import ./restores { LastRun }
 import ./rules
 import ./sampler
 import ./sheets { BadSheet }
-import ./spans { Protection, Span }
+import ./spans { Protection, Span, overlaps_any }
 import ./store
 import ./survey
 import ./tides { Tides }
@@ -46,6 +46,14 @@ pub fn prepare(path: Path, archive: io.Folder, given: Options) -> Plan {
 
   claim if succeeds and not given.forget_events {
     last store.load returned was and rules.protects_all(result.book, was.periods)
+  }
+
+  claim if succeeds {
+    last store.load returned was and rules.shortens_none(was, result.book)
+  }
+
+  claim if succeeds and not given.forget_events {
+    last store.load returned was and rules.keeps_protected(was, result.book)
   }
 
   claim if succeeds {
@@ -182,6 +190,10 @@ fn draw(take book: Ledger, budget: Int, new_count: Int) -> Plan {
   claim result.book.periods == old book.periods
     and result.book.entries.size == old book.entries.size
   claim every at, was in old book.entries { result.book.entries[at].is_reweighted(was) }
+  claim every at, was in old book.entries {
+    if overlaps_any(was.recording.span, old book.periods) { result.book.entries[at] == was }
+  }
+
   claim every was: Ledger {
     if rules.recounts_none(was, old book) { rules.recounts_none(was, result.book) }
   }

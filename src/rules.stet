@@ -13,6 +13,27 @@ pub spec fn protects_all(now: Ledger, periods: [Span]) -> Bool {
   every period in periods { now.periods.has(period) }
 }
 
+// No recording's span has shrunk.
+pub spec fn shortens_none(was: Ledger, now: Ledger) -> Bool {
+  was.entries.size <= now.entries.size and every at, entry in was.entries {
+    includes(now.entries[at].recording.span, entry.recording.span)
+  }
+}
+
+pub spec fn includes(outer: Span, inner: Span) -> Bool {
+  outer.start <= inner.start and inner.end <= outer.end
+}
+
+// Each survivor that was protected still is, and hasn't been removed.
+pub spec fn keeps_protected(was: Ledger, now: Ledger) -> Bool {
+  was.entries.size <= now.entries.size and every at, entry in was.entries {
+    if entry.fate is :kept and overlaps_any(entry.recording.span, was.periods) {
+      now.entries[at].fate is not :removed
+        and overlaps_any(now.entries[at].recording.span, now.periods)
+    }
+  }
+}
+
 // No survivor has been written off while a recording with its start was added.
 pub spec fn recounts_none(was: Ledger, now: Ledger) -> Bool {
   was.entries.size <= now.entries.size and every at, entry in was.entries {
