@@ -11,6 +11,7 @@
 8. Compressing a survivor in its folder, or renaming it, never changes its weight or the number recorded.
 9. A missing survivor is never written off while a new file with its start is counted in the same run, or while it may be among what the scan left alone.
 10. A file that another weights.csv lists is never counted as new, within the bounds that README.md gives.
+11. Without `--forget-events`, a survivor that was once protected is never removed, however its file is rewritten.
 
 ## Other rules
 The budget
@@ -44,7 +45,7 @@ Later runs
 - Other sound at a known file's path is a rewrite, as by a tag editor, and is never counted. A removed recording's path stays known for good, so each hydrophone needs its own folder or names.
 - The same FLAC in two folders is a copy. FLAC isn't decoded, so two dead hydrophones' FLACs with one name count as one.
 - Of a survivor's files, the one at its path is counted, or else its other form there, or else one that's been moved or renamed. A file that's left alone as unreadable or unfinished can't be the counted one, but its path stays that recording's.
-- A survivor lasts as long as the longest of its files, and keeps that length when another form takes its place. If it's cut short in place and has no other file, it goes by its new length, and may lose its protection.
+- A survivor's longest length may come from any of its files, even a second copy, or from one that an earlier version saw. A plan, or a run that stops before its save, remembers no length.
 - Two forms that an earlier version counted separately stay two recordings. If one is deleted while both are survivors, it's missing.
 - A removed recording that's back at its path, with its old modification time, is removed again. If it's protected by then, it stays with a weight of 0, since another stands for it. Any other file at that path, or its other form, is left alone and uncounted, or if it's protected stays with a weight of 0.
 - A survivor with a weight of 0 is removed once it's no longer protected, unless it's the last of its combination or has no tide reading yet.

@@ -56,6 +56,10 @@ Any further file of a counted recording, even of a removed one, is a second copy
 outside the count and the budget, with a warning. Once a run has seen a file, it can be rewritten or
 compressed where it is and still be the same recording, and so is a backup of what it was before.
 
+A survivor keeps the longest length that any `thin` has found for it, however its file is rewritten or
+cut short. That length decides its protection, and is its `seconds` in weights.csv. Its `bytes`, and
+what it takes of the budget, are those of the file as it is now.
+
 Two hydrophones' recordings with one start, in different folders or under different names, count as
 two. Since dead channels sound alike, so do files that differ only in name, if they're silent or if
 they're new in the same run. Silence is only recognized in a WAV, so give hydrophones that write FLAC
@@ -110,6 +114,8 @@ are in src/main.stet, in terms that src/rules.stet defines.
   only after a ledger has been saved in which it has no weight and no survivor has its path.
 - That ledger's periods include all that were read from `--events` and, without `--forget-events`, all
   of the earlier ledger's.
+- No recording gets shorter from one ledger to the next. Without `--forget-events`, a survivor that's
+  protected in one is protected in the next, and isn't marked for removal, whatever was done to its file.
 - Every survivor, and the folders above it in the tree, are synced before the ledger is saved. By then
   each has also been looked up again, and had the size and modification time that the scan found.
 - `plan` and `status` change no file, and `thin` saves only the two above.
@@ -133,8 +139,7 @@ are in src/main.stet, in terms that src/rules.stet defines.
   form. Finding and reading those files is only tested.
 - The saved ledger has the fingerprint of every recording and copy that the scan found, and all that
   the earlier ledger had.
-- Matching the files to the ledger changes no recording's weight or conditions, and one that's found at
-  another path loses no protection by it.
+- Matching the files to the ledger changes no recording's weight or conditions.
 - No run both writes off a survivor and counts a new recording with the same start.
 - No run writes off a survivor if the scan left alone its file, a folder above it or a file with its start.
 
@@ -157,7 +162,8 @@ earlier version it holds if it held then.
 - Taking fingerprints, also under a file's earlier names, noting where the second copies are, and which
   recording a known file is matched to. So it's only tested that a new recording is counted, that
   copies which are new together count once, and that a survivor on the disk isn't taken for missing.
-- That a recording is protected by an event that only its second copy reaches.
+- That a recording is protected by an event that only its second copy reaches, and that a survivor gets
+  back a length that an earlier version took from it.
 - That the ledger's bytes read back as the same ledger. In weights.csv, the start, the length, the order
   of the rows, and paths that aren't UTF-8.
 - That the budget is met, and that the draw is balanced and unbiased, with the seeds that runs really use.

@@ -149,6 +149,7 @@ fn find_counted(
       and represented.has(entry.conditions)
     if entry.fate is :kept or is_spare or protection.covers(recording.span) {
       book.find_again(at, recording)
+      prove is_chosen(book.entries[at].recording, found, chosen[at])
     }
   }
 

@@ -12,10 +12,9 @@ pub data Recording {
   fingerprint: u64,  // the same after it's moved or copied to another folder
 }
 
-// The recording as it is once `file` stands for it. Another form may end a little sooner, which
-// mustn't cost it its protection, so its span shrinks only if its own file is rewritten.
+// The recording as it is once `file` stands for it. Another form or a rewrite may end sooner, which
+// mustn't cost it its protection, so its span never shrinks.
 pub fn Recording.found_as(self, file: Recording) -> Recording {
-  if file.path == @path and file.fingerprint != @fingerprint { return file }
   span = Span { start: min(@span.start, file.span.start), end: max(@span.end, file.span.end) }
   Recording { ..file, span }
 }
@@ -77,6 +76,9 @@ pub fn Ledger.find_again(edit self, at: Size, file: Recording) {
   was = @entries[at].recording
   @entries[at].recording = was.found_as(file)
   @entries[at].fate = :kept
+
+  // In an older ledger, only an alias has the length of a survivor that was cut short.
+  if @entries[at].aliases.map(alias => alias.span.end).max() is some(end) { @lengthen(at, end) }
   @entries[at].aliases.retain(alias => alias.fingerprint != file.fingerprint)
   @remember(at, was)
 }
