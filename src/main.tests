@@ -416,6 +416,10 @@ fn left_alone(file: Str, counted_as: Str) -> Text {
   "fairsample: left alone: {file}: it's already counted, as {counted_as}\n"
 }
 
+fn not_counted(file: Str, because: Str) -> Text {
+  "fairsample: left alone: {file}: the recording at that path was {because}, and this file isn't counted\n"
+}
+
 // The table for recordings that are all of a weak flood and unprotected.
 fn weak_flood(recorded: Int, kept: Int, bytes: Int) -> Text {
   counts = "{recorded}     {kept}          0       {recorded}  {bytes} B"
@@ -611,9 +615,20 @@ test "a file that's left alone at a removed one's path is still a copy when it's
     removed = if rows()[0].path == "{hourly(0)}.wav" { 1 } else { 0 }
     (first_path, next_path) = ("{hourly(removed)}.wav", "h_{stamp(removed)}.wav")
     write_file("bay/{first_path}", sea_wav(100))
-    expect recount("1kB") == left_alone(first_path, first_path)
+    expect recount("1kB") == not_counted(first_path, "removed earlier")
     rename(first_path, next_path)
     expect recount("1kB") == left_alone(next_path, first_path)
+  })
+}
+
+test "a written-off survivor that returns isn't called a copy of itself" with scenarios {
+  with_hours(2, () => {
+    expect thin_to("1kB").exit_code == 0
+    remove_file("bay/{hourly(0)}.wav")
+    expect thin_to("1kB --write-off-missing").exit_code == 0
+    write_file("bay/{hourly(0)}.wav", sea_wav(0))
+    expect recount("1kB") == not_counted("{hourly(0)}.wav", "written off")
+    expect rows() == [Row { path: "{hourly(1)}.wav", weight: 2 }]
   })
 }
 
