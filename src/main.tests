@@ -632,6 +632,37 @@ test "a written-off survivor that returns isn't called a copy of itself" with sc
   })
 }
 
+test "a warning says what's true of a file, whatever became of its recording and wherever it is"
+    with scenarios {
+  with_hours(2, () => {
+    fate = each("kept", "removed earlier", "written off")
+    expect thin_to(if fate == "removed earlier" { "100B" } else { "1kB" }).exit_code == 0
+    hour = if rows()[0].path == "{hourly(0)}.wav" { 1 } else { 0 }
+    counted = "{hourly(hour)}.wav"
+    if fate == "written off" {
+      remove_file("bay/{counted}")
+      expect thin_to("1kB --write-off-missing").exit_code == 0
+    }
+
+    (file, contents) = each(
+      (counted, sea_wav(100)),
+      ("{hourly(hour)}.flac", sea_flac(hour)),
+      ("b/h_{stamp(hour)}.wav", sea_wav(hour)),
+    )
+    write_file("bay/{file}", contents)
+    expect recount("1kB")
+      == if file != counted {
+        left_alone(file, counted)
+      } else if fate == "kept" {
+        ""
+      } else {
+        not_counted(file, fate)
+      }
+
+    expect read_file_bytes("bay/{file}") == contents
+  })
+}
+
 test "a second copy is still one after it's rewritten or compressed where it is" with scenarios {
   with_hours(1, () => {
     backup = "b/h_{stamp(0)}"
