@@ -15,7 +15,10 @@ pub data Intake {
 }
 
 // A file of a counted recording that doesn't stand for it, and isn't safe to remove.
-pub data Stray { path: Text, counted_as: Text }
+pub data Stray { path: Text, reason: Reason }
+
+// The last two are of a file at the recording's own path, which may be the only one that's left.
+pub type Reason = counted_as(Text) | written_off | removed_earlier
 
 pub fn take_in(
   edit book: Ledger,
@@ -199,10 +202,15 @@ fn note_strays(
   var strays = List<Stray>()
   for file, at in positions {
     (path, entry) = (found[file].path, book.entries[at])
-    if entry.fate is not :kept or entry.recording.path != path {
-      strays.push(Stray { path, counted_as: entry.recording.path })
-      book.note_copy(at, path)
+    reason: Reason = match entry.fate {
+      _ if entry.recording.path != path => :counted_as(entry.recording.path)
+      :lost => :written_off
+      :removed => :removed_earlier
+      :kept => continue
     }
+
+    strays.push(Stray { path, reason })
+    book.note_copy(at, path)
   }
 
   strays

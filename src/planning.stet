@@ -275,7 +275,14 @@ fn refuse_listed(archive: io.Folder, book: Ledger, first_new: Size, listed: List
 
 fn warn_of_intake(book: Ledger, taken: intake.Intake) {
   for stray in taken.strays {
-    warn("left alone: {stray.path}: it's already counted, as {stray.counted_as}")
+    reason: Text = match stray.reason {
+      :counted_as(path) => "it's already counted, as {path}"
+      :written_off => "the recording at that path was written off, and this file isn't counted"
+      :removed_earlier =>
+        "the recording at that path was removed earlier, and this file isn't counted"
+    }
+
+    warn("left alone: {stray.path}: {reason}")
   }
 
   for at in taken.missing { warn("missing: {book.entries[at].recording.path}") }
