@@ -135,8 +135,8 @@ are in src/main.stet, in terms that src/rules.stet defines.
 - A file is never counted as new if a recording with its start has its path, in either form, or its
   fingerprint (its name, size and a block of its sound). The paths are the recording's own, and those
   that the ledger has for its second copies.
-- Nor is it if it, or a second copy of it, is at a path that was read from another weights.csv, in either
-  form. Finding and reading those files is only tested.
+- No new recording, or second copy of one, is at a path that was read from another weights.csv, in either
+  form. Finding and reading those weights.csv files is only tested.
 - The saved ledger has the fingerprint of every recording and copy that the scan found, and all that
   the earlier ledger had.
 - Matching the files to the ledger changes no recording's weight or conditions.
@@ -154,6 +154,7 @@ earlier version it holds if it held then.
 - That a loaded ledger has the right checksum, and weights that add up.
 - That it has as many recordings as weights.csv stands for and, with the events that are given, protects
   all that weights.csv does. If both files are restored from one old backup, that isn't noticed.
+  Nor is an old ledger that lacks only the length of a survivor which has since grown and been cut again.
 - That a file still has the size, modification time and fingerprint that the scan found, lasts no longer
   and isn't being written, just before it's removed.
 
