@@ -137,6 +137,11 @@ fn find_counted(
   var missing = List<Size>()
   for at in 0..first_new {
     invariant every i in at..book.entries.size { book.entries[i] == (old book.entries)[i] }
+    invariant every i in 0..at {
+      if book.entries[i].fate is :kept and not missing.has(i) {
+        is_chosen(book.entries[i].recording, found, chosen[i])
+      }
+    }
 
     entry = book.entries[at]
     file = chosen[at] else {
@@ -152,7 +157,6 @@ fn find_counted(
       and represented.has(entry.conditions)
     if entry.fate is :kept or is_spare or protection.covers(recording.span) {
       book.find_again(at, recording)
-      prove is_chosen(book.entries[at].recording, found, chosen[at])
     }
   }
 
