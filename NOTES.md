@@ -1,9 +1,11 @@
 # Notes
 
 ## Rules that must always hold
-1. A recording that overlaps a protected period is never removed, even if the budget can't be met.
-2. Every observed combination of conditions keeps at least one recording.
-3. The survivors' whole-number weights add up exactly to the number originally recorded.
+An archive without stations counts as one station here, which every period protects.
+
+1. A recording that overlaps a period which protects its station is never removed, even if the budget can't be met.
+2. Unless its survivors are written off, every combination of conditions observed at a station keeps a recording from that station.
+3. Each station's whole-number weights add up exactly to the number originally recorded there, after any runs, moves and write-offs.
 4. A month that was thinned is never taken for a complete one, and no recording is counted twice.
 5. The draw is fair: on average, every recording ends up with a weight of one, whatever its size or age.
 6. Nothing is removed until its weight is safely on disk, so a crash or a power cut loses no count.
@@ -12,10 +14,11 @@
 9. A missing survivor is never written off while a new file with its start is counted in the same run, or while it may be among what the scan left alone.
 10. A file that another weights.csv lists is never counted as new, within the bounds that README.md gives.
 11. Without `--forget-events`, a survivor that was once protected is never removed, however its file is rewritten.
+12. A recording never changes its station, and an archive that has stations has them for good.
 
 ## Other rules
 The budget
-- "Balanced" means equal numbers. Each combination of conditions keeps the same number of recordings, as far as it has them, and the weights restore the true proportions.
+- "Balanced" means equal numbers. Each combination of a station and its conditions keeps the same number of recordings, as far as it has them, and the weights restore the true proportions.
 - The budget counts the file sizes of protected and sampled recordings. Other files in the tree don't count.
 - A combination with unprotected recordings keeps one of those too, since an event can't stand for ordinary times.
 - The same files and ledger give the same draw. Any change to a counted file's name, size or sampled sound, or to a silent one's modification time, gives another, so plan again after one.
@@ -25,11 +28,19 @@ The budget
 Tides and events
 - The tide readings give the current's speed and direction, and not the water's height.
 - Strength changes at 0.5, 1.5, 2.5 and 3.5 m/s. Direction is flood or ebb. Winter is December to February, and so on, whatever the year.
-- A recording takes its conditions from the reading nearest its middle, within `--max-gap`, and keeps them even if that reading is corrected later.
-- A blank or NaN speed or direction is a gap. A speed over 15 m/s is refused, as are two readings that give one time different conditions.
+- A recording takes its conditions from the reading nearest its middle, within `--max-gap` (its station's own, or failing that a shared one), and keeps them even if that reading is corrected later.
+- A blank or NaN speed or direction is a gap. A speed over 15 m/s is refused, as are two readings that give one time different conditions, unless the archive has stations and their `station` cells differ.
 - A recording that only touches a protected period overlaps it.
 - A survivor that becomes protected later keeps the weight that it had.
 - An event has to be given before its month is thinned. A late one gets a warning, and protects what's left.
+
+Stations
+- A station's folder is any folder directly under the top, even an empty or unreadable one, but not a link, a hidden one or `(pooled)`.
+- A new recording takes the name of the station's folder that holds all of its files, or else the run stops. Files that are left alone, and those of counted recordings, may be anywhere.
+- What was counted before the archive had stations is in `(pooled)`, which every period protects. Tides and events may name `(pooled)` once it has recordings. They then apply to it alone.
+- A `station` cell is trimmed like any other, so a folder whose name begins or ends with a space can't be named. The name is checked even in a row of tides that's a gap.
+- A remembered period keeps its station, even if that name could no longer be given. Giving an event again with another station, or with none, adds to its protection. Only `--forget-events` narrows it.
+- `plan` and `thin` refuse a ledger from before the archive had stations if weights.csv has a row in `(pooled)`, unless `--stations` is given again.
 
 Files
 - The recorders' clocks are on UTC. A recording's start is read from its file name, as UTC.
@@ -49,7 +60,7 @@ Later runs
 - Two forms that an earlier version counted separately stay two recordings. If one is deleted while both are survivors, it's missing.
 - A removed recording that's back at its path, with its old modification time, is removed again. If it's protected by then, it stays with a weight of 0, since another stands for it. Any other file at that path, or its other form, is left alone and uncounted, or if it's protected stays with a weight of 0.
 - A survivor with a weight of 0 is removed once it's no longer protected, unless it's the last of its combination or has no tide reading yet.
-- A missing survivor stops the run. `--write-off-missing` gives its weight to the nearest survivor in time with the same conditions, or with any if none is left.
+- A missing survivor stops the run. `--write-off-missing` gives its weight to its station's nearest survivor in time with the same conditions, or with any if none is left. If the station has no survivor, the run stops.
 - A write-off is final. If the survivor's file returns, it's left alone and stays out of weights.csv, even if its combination has nothing else. If it's protected, it stays with a weight of 0.
 - A run is refused if the ledger is damaged, if there's a weights.csv without one, if a folder below has its own, or if another run holds the lock (an flock on the top folder).
 - A first run is also refused if a folder above has a ledger, and a first `thin` if one is locked exclusively. It can't see a lock on a folder that the user may not list.
