@@ -34,11 +34,12 @@ pub fn propose(book: Ledger, budget: Int, seed: u64) -> List<Merge> {
 
   for at in book.spares(protection) { size -= book.entries[at].recording.size }
 
-  var rng = random.new(seed), pools = List<Pool>(), merges = List<Merge>()
-  for _, group in groups { pools.push(Pool(book, group, edit rng)) }
+  var rng = random.new(seed), pools = Heap<Pool>(), merges = List<Merge>()
+  for _, group in groups { pools.push(Pool(book, group, edit rng), is_fuller) }
   while size > budget {
-    fullest = pools.find_max_by(pool => pool.count) else break
-    merge = pools[fullest].merge_lightest(edit rng) else break
+    var fullest = pools.pop(is_fuller) else break
+    merge = fullest.merge_lightest(edit rng) else break
+    pools.push(fullest, is_fuller)
     size -= book.entries[merge.loser].recording.size
     merges.push(merge)
   }
@@ -47,16 +48,17 @@ pub fn propose(book: Ledger, budget: Int, seed: u64) -> List<Merge> {
 }
 
 // The recordings of one combination, linked in order of time. `count` have not lost yet.
-type Pool { members: List<Member>, pairs: Heap<Pair>, count: Int }
+type Pool { members: List<Member>, pairs: Heap<Pair>, count: Int, first_entry: Size }
 data Member { entry: Size, weight: Int, previous: Int?, next: Int? }
 
 // Without the random `tiebreak`, early recordings would be thinned harder than late ones.
 data Pair { weight: Int, tiebreak: u64, earlier: Int, later: Int }
 
+fn is_fuller(a: Pool, b: Pool) -> Bool { (-a.count, a.first_entry) < (-b.count, b.first_entry) }
 fn is_lighter(a: Pair, b: Pair) -> Bool { (a.weight, a.tiebreak) < (b.weight, b.tiebreak) }
 
 fn Pool.new(book: Ledger, group: [Size], edit rng: Rng) -> Pool {
-  var pool = Pool { members: [], pairs: Heap(), count: group.size }
+  var pool = Pool { members: [], pairs: Heap(), count: group.size, first_entry: group[0] }
   for at, entry in group.sorted_by(entry => book.entries[entry].recording.span.start) {
     pool.members.push(Member {
       entry,

@@ -18,6 +18,12 @@ test "rare conditions keep as many as common ones, or all that they have" {
   expect kept(book, calm) == 5 and kept(book, rough) == 5
 }
 
+test "of combinations that are equally full, the one that was counted first is thinned first" {
+  book = ledger_of(hours(3, calm) + hours(4, rough))
+  losers = propose(book, 0, 1).map(merge => book.entries[merge.loser].conditions)
+  expect losers == [rough, calm, rough, calm, rough]
+}
+
 test "a budget of nothing leaves what's protected, and one more of each combination" {
   var book = ledger_of(hours(5, calm) + hours(5, rough))
   book.protect([hour(0), hour(1)])
