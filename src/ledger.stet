@@ -3,6 +3,7 @@ import bytes { Bytes }
 import system { FileTime }
 import ./conditions { Conditions }
 import ./spans { Protection, Span, overlaps_any }
+import ./stations { Station, pooled }
 
 pub data Recording {
   path: Text,  // relative to the archive
@@ -28,6 +29,7 @@ pub data Entry {
   fate: Fate,
   aliases: List<Recording> = [],  // its other files, past and present, that have other fingerprints
   copies: List<Text> = [],        // where its second copies were at the latest run
+  station: Station = pooled,      // where it was counted, wherever it's moved
 }
 
 pub fn Entry.files(self) -> List<Recording> { [@recording] + @aliases }
@@ -46,7 +48,11 @@ pub spec fn has_sound(entry: Entry, fingerprint: u64) -> Bool {
 // One survivor takes over another's weight. Both are positions in the ledger.
 pub data Merge { loser: Size, winner: Size }
 
-pub type Ledger { pub readonly entries: List<Entry>, pub readonly periods: List<Span> }
+pub type Ledger {
+  pub readonly entries: List<Entry>,
+  pub readonly periods: List<Span>,
+  pub readonly has_stations: Bool = false,
+}
   // The weights add up to the number originally recorded, and only survivors have any.
   claim @entries.sum(entry => entry.weight) == @entries.size
   claim every entry in @entries { entry.fate is :kept or entry.weight == 0 }
@@ -55,11 +61,21 @@ pub Ledger is Bytes { is_saved = true }
 
 pub fn Ledger.new() -> Ledger { Ledger { entries: [], periods: [] } }
 
+// What's been counted so far stays pooled.
+pub fn Ledger.start_stations(edit self) { @has_stations = true }
+
 // Counts a recording that has never been seen before.
 pub fn Ledger.add(edit self, take recording: Recording) {
   claim @entries[..old @entries.size] == old @entries and @entries.size == old @entries.size + 1
 
-  @entries.push(Entry { recording, conditions: none, weight: 1, fate: :kept })
+  // A run that adds one outside every station's folder is refused before it saves.
+  station: Station = if @has_stations {
+    stations.holding(recording.path) else pooled
+  } else {
+    pooled
+  }
+
+  @entries.push(Entry { recording, conditions: none, weight: 1, fate: :kept, station })
 }
 
 // Notes that a recording which is already counted is on the disk, and what it's like now.

@@ -7,7 +7,7 @@ import ./listings
 import ./losses
 import ./options { Command, Options }
 import ./planning {
-  BadInput, ListedElsewhere, MayCountTwice, MayStillBeThere, SurvivorsMissing, warn,
+  BadInput, ListedElsewhere, MayCountTwice, MayStillBeThere, Misplaced, SurvivorsMissing, warn,
 }
 import ./removal
 import ./renames
@@ -238,6 +238,10 @@ fn main() -> u8 {
       ListedElsewhere(listed) => stop(
         :failed,
         "{listed.sheet} lists {listed.file}, which this run would count as new: restore the ledger beside that weights.csv and thin its folder as its own archive, or rename that weights.csv if each file should count as one",
+      )
+      Misplaced(_) => stop(
+        :failed,
+        "each new recording needs a station: keep all of its files in one folder at the top of the archive, other than (pooled)",
       )
       losses.NoHeir(_) => stop(:failed, "no recording is left to take the missing weights")
       store.Unusable(why) => stop(:failed, why.message)

@@ -372,7 +372,7 @@ test "a recording that's named in local time isn't taken for one of another hour
   })
 }
 
-// The remaining tests are of what people do to the files between runs.
+// The next tests are of what people do to the files between runs.
 
 fn stamp(hour: Int) -> Text { "20260101T{hour.zero_pad(2)}0000Z" }
 fn hourly(hour: Int) -> Text { "a/h_{stamp(hour)}" }
@@ -1254,4 +1254,108 @@ fn do_chores(chores: Chores) {
 test "no chore changes a weight or the number recorded" (chores: Chores) with scenarios {
   set_time_limit(120s)
   with_hours(0, () => do_chores(chores))
+}
+
+// The remaining tests are of stations.
+
+fn at_station(folder: Str, hour: Int) -> Text { "{folder}/h_{stamp(hour)}.wav" }
+
+// Each folder's name and hour give a sound of their own.
+fn record_at(folder: Str, hours: [Int]) {
+  for hour in hours {
+    write_file(
+      "bay/{at_station(folder, hour)}",
+      sea_wav(folder.bytes.sum(byte => Int(byte)) * 24 + hour),
+    )
+  }
+}
+
+data StationRow { path: Text, weight: Int, protected: Bool, station: Text }
+StationRow is csv.Csv
+
+fn station_rows() -> List<StationRow> {
+  csv.decode<StationRow>(read_file("bay/weights.csv") else panic("there are no weights"), ',')
+}
+
+// What each station's weights add up to in weights.csv, as in "a 2, b 3".
+fn station_weights() -> Text {
+  station_rows()
+    .group_by(row => copy row.station)
+    .map((station, group) => "{station} {group.sum(row => row.weight)}")
+    .sorted()
+    .join(", ")
+}
+
+// Checks that a plan and a run both stop, print nothing and change nothing, and returns why.
+fn refusal(options: Str, exit_code: Int) -> Text {
+  before = all_files()
+  result = thin_to(options)
+  expect result.exit_code == exit_code and result.stdout == "" and all_files() == before
+  expect run_command("plan bay {inputs} --budget {options}") == result
+  result.stderr
+}
+
+test "an archive has stations once a thin has saved with them, and its past is pooled"
+    with scenarios {
+  with_hours(0, () => {
+    record_at("turbine", [0, 1])
+    expect run_command("plan bay {inputs} --budget 1kB --stations").exit_code == 0
+    expect thin_to("100B").exit_code == 0
+    before = (read_file("bay/weights.csv") else "").lines().map(line => copy line)
+    expect thin_to("1kB --stations").exit_code == 0
+    expect read_file("bay/weights.csv") == "{before[0]},station\n{before[1]},(pooled)\n"
+
+    record_at("turbine/2026/01", [2])
+    expect thin_to("1kB").exit_code == 0 and station_weights() == "(pooled) 2, turbine 1"
+  })
+}
+
+test "a recording keeps its station wherever it's moved or copied" with scenarios {
+  with_hours(0, () => {
+    record_at("turbine", [0, 1])
+    record_at("reference", [2])
+    write_file("bay/(pooled)/notes.txt", "")
+    expect thin_to("1kB --stations").exit_code == 0
+    (from, to) = (at_station("turbine", 0), "{each("", "reference/", "(pooled)/")}h_{stamp(0)}.wav")
+    if each(true, false) { rename(from, to) } else { copy_file(from, to) }
+    _ = recount("1kB")
+    expect station_weights() == "reference 1, turbine 2"
+  })
+}
+
+fn copy_file(from: Str, to: Str) {
+  write_file("bay/{to}", read_file_bytes("bay/{from}") else panic("there's no {from}"))
+}
+
+test "a renamed folder is a new station for new recordings only" with scenarios {
+  with_hours(0, () => {
+    record_at("turbine", [0, 1])
+    expect thin_to("1kB --stations").exit_code == 0
+    rename("turbine", "berth")
+    record_at("berth", [2])
+    expect thin_to("1kB").exit_code == 0 and station_weights() == "berth 1, turbine 2"
+  })
+}
+
+test "a new recording stops the run unless all of its files are in one station's folder"
+    with scenarios {
+  with_hours(0, () => {
+    record_at("turbine", [1])
+    folders: List<Text> = each([""], ["(pooled)/a/"], ["", "turbine/"], ["a/", "b/c/", "b/"])
+    files = folders.map(folder => "{folder}h_{stamp(0)}.wav")
+    for file in files { write_file("bay/{file}", sea_wav(0)) }
+    expect refusal("0B --stations", exit_code: 1) == """
+      fairsample: new, but not in one station's folder: {files.join(" and ")}
+      fairsample: each new recording needs a station: keep all of its files in one folder at the top of the archive, other than (pooled)
+
+      """
+  })
+}
+
+test "a new recording may have several files at its station" with scenarios {
+  with_hours(0, () => {
+    record_at("turbine", [0])
+    copy_file(at_station("turbine", 0), at_station("turbine/backup", 0))
+    expect thin_to("1kB --stations").exit_code == 0 and station_weights() == "turbine 1"
+  })
 }

@@ -19,6 +19,7 @@ pub data Options {
   max_gap: Margin = 30m,    // how far a tide reading may be from the middle of a recording
   forget_events: Bool,      // stop protecting earlier runs' events, unless they're given again
   write_off_missing: Bool,  // hand the weights of lost survivors to their neighbors
+  stations: Bool,           // from now on, sample each folder at the top as a station of its own
   list: Bool,               // name each recording that goes
 }
 

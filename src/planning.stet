@@ -18,6 +18,7 @@ import ./rules
 import ./sampler
 import ./sheets { BadSheet }
 import ./spans { Protection, Span, overlaps_any }
+import ./stations
 import ./store
 import ./survey
 import ./tides { Tides }
@@ -26,6 +27,7 @@ import ./unread { Unread }
 pub data BadInput { message: Text }
 pub data SurvivorsMissing {}
 pub data MayCountTwice {}
+pub data Misplaced {}
 pub data MayStillBeThere {}
 pub data ListedElsewhere { sheet: Text, file: Text }
 
@@ -111,6 +113,7 @@ pub fn prepare(path: Path, archive: io.Folder, given: Options) -> Plan {
 
   var book = store.load(archive)
   spec loaded = book
+  if given.stations { book.start_stations() }
   earlier = Protection(book.periods)
   if given.forget_events { book.forget_periods() }
   book.protect(periods)
@@ -123,7 +126,9 @@ pub fn prepare(path: Path, archive: io.Folder, given: Options) -> Plan {
   left_alone = Unread(found.skipped)
   taken = intake.take_in(edit book, found.recordings, other_prints, left_alone)
   listed = listings.read(path, archive, found.other_weights)
-  refuse_listed(archive, book, first_new: book.entries.size - taken.new_count, listed)
+  first_new = book.entries.size - taken.new_count
+  refuse_listed(archive, book, first_new, listed)
+  if book.has_stations { refuse_misplaced(book, first_new) }
   warn_of_intake(book, taken)
   warn_of_late_events(book, earlier)
   intake.classify(edit book, readings, given.max_gap)
@@ -271,6 +276,20 @@ fn refuse_listed(archive: io.Folder, book: Ledger, first_new: Size, listed: List
       fail ListedElsewhere { sheet, file: archive.name_of(path) }
     }
   }
+}
+
+// A recording's station can't be changed later, so all of its files have to agree on one.
+fn refuse_misplaced(book: Ledger, first_new: Size) {
+  var is_refused = false
+  for new in first_new..book.entries.size {
+    entry = book.entries[new]
+    paths = entry.paths()
+    if paths.all(path => stations.holding(path) == entry.station) { continue }
+    warn("new, but not in one station's folder: {paths.join(" and ")}")
+    is_refused = true
+  }
+
+  if is_refused { fail Misplaced {} }
 }
 
 fn warn_of_intake(book: Ledger, taken: intake.Intake) {

@@ -76,27 +76,33 @@ fn weights_text(book: Ledger) -> Text {
   spec sheet = csv.table_of(result, ',')
   claim csv.is_table(result, ',', system.no_limit)
   claim sheet.size == 1 + survivors(book).size
-    and rules.is_weights_heading(sheet[0])
+    and rules.is_weights_heading(sheet[0], book.has_stations)
     and every at, entry in survivors(book) {
-      rules.is_weights_row(sheet[1 + at], entry, book.periods)
+      rules.is_weights_row(sheet[1 + at], entry, book.periods, book.has_stations)
     }
 
   protection = Protection(book.periods)
   listed = survivors(book)
   var out = csv.Writer.for_programs(',', line_ending: :lf)
-  out.write_row(weights_columns)
-  spec var written: List<List<Text>> = [weights_columns]
+  headings = weights_headings(book.has_stations)
+  out.write_row(headings)
+  spec var written: List<List<Text>> = [headings]
   proof csv.written_table_grows(out.pending_text(), "", written, 0, out)
   for at, entry in listed {
-    invariant written.size == 1 + at and written[0] == weights_columns
+    invariant written.size == 1 + at and written[0] == headings
     invariant every i in 0..at {
-      rules.is_weights_row(written[1 + i].map(cell => cell.bytes), listed[i], book.periods)
+      rules.is_weights_row(
+        written[1 + i].map(cell => cell.bytes),
+        listed[i],
+        book.periods,
+        book.has_stations,
+      )
     }
 
     invariant out.separator_byte() == ',' and not out.escapes_formulas()
     invariant csv.is_written_table(out.pending_text(), written, ',', false)
 
-    row = weights_row(entry, protection)
+    row = weights_row(entry, protection, book.has_stations)
     spec before = out.pending_text()
     out.write_row(row)
     proof row_extends_table(before, written, row, out)
@@ -126,12 +132,17 @@ fn survivors(book: Ledger) -> List<Entry> {
   kept
 }
 
-fn weights_row(entry: Entry, protection: Protection) -> List<Text> {
-  claim rules.is_weights_row(result.map(cell => cell.bytes), entry, protection.periods)
+fn weights_row(entry: Entry, protection: Protection, has_stations: Bool) -> List<Text> {
+  claim rules.is_weights_row(
+    result.map(cell => cell.bytes),
+    entry,
+    protection.periods,
+    has_stations,
+  )
 
   Recording { path, span, size, .. } = entry.recording
   seconds = (span.end - span.start).float_seconds()
-  cells: List<Text> = [
+  var cells: List<Text> = [
     path,
     "{entry.weight}",
     "{protection.covers(span)}",
@@ -139,9 +150,15 @@ fn weights_row(entry: Entry, protection: Protection) -> List<Text> {
     "{seconds}",
     "{size}",
   ]
-  cells + condition_cells(entry.conditions)
+  cells.append(condition_cells(entry.conditions))
+  if has_stations { cells.push(entry.station) }
+  cells
 }
 
-const weights_columns: List<Text> = [
-  "path", "weight", "protected", "start", "seconds", "bytes", "season", "direction", "strength",
-]
+fn weights_headings(has_stations: Bool) -> List<Text> {
+  var headings: List<Text> = [
+    "path", "weight", "protected", "start", "seconds", "bytes", "season", "direction", "strength",
+  ]
+  if has_stations { headings.push("station") }
+  headings
+}

@@ -248,17 +248,29 @@ pub spec fn is_unprotected_recording(path: Str, found: [Recording], periods: [Sp
   }
 }
 
-pub spec fn is_weights_heading(cells: [List<u8>]) -> Bool {
-  cells == [
-    "path", "weight", "protected", "start", "seconds", "bytes", "season", "direction", "strength",
-  ]
+pub spec fn is_weights_heading(cells: [List<u8>], has_stations: Bool) -> Bool {
+  has_station_cell(cells, has_stations, "station")
+    and cells[..9] == [
+      "path", "weight", "protected", "start", "seconds", "bytes", "season", "direction", "strength",
+    ]
+}
+
+// With stations a row has a tenth cell, and without them it has nine.
+pub spec fn has_station_cell(cells: [List<u8>], has_stations: Bool, name: Str) -> Bool {
+  if has_stations { cells.size == 10 and cells[9] == name } else { cells.size == 9 }
 }
 
 // How the start and the length are written is left to the tests.
-pub spec fn is_weights_row(cells: [List<u8>], entry: Entry, periods: [Span]) -> Bool {
+pub spec fn is_weights_row(
+  cells: [List<u8>],
+  entry: Entry,
+  periods: [Span],
+  has_stations: Bool,
+) -> Bool {
   opaque
-  [path, weight, protected, _, _, size, season, direction, strength] = cells else return false
+  [path, weight, protected, _, _, size, season, direction, strength, ..] = cells else return false
   path == entry.recording.path
+    and has_station_cell(cells, has_stations, entry.station)
     and weight == signed_decimal(entry.weight)
     and protected == (if overlaps_any(entry.recording.span, periods) { "true" } else { "false" })
     and size == signed_decimal(entry.recording.size)

@@ -49,6 +49,8 @@ test "every part of a ledger reads back" (
   file = Recording { path, span, size, modified: FileTime.from_nanos(nanos), fingerprint }
   var book = thinned()
   book.add(file)
+  book.start_stations()
+  book.add(Recording { ..file, path: "{path}/1.wav" })
   book.classify(4, conditions)
   book.write_off(3, heir: 4)
   book.remember(0, file)
