@@ -1359,3 +1359,45 @@ test "a new recording may have several files at its station" with scenarios {
     expect thin_to("1kB --stations").exit_code == 0 and station_weights() == "turbine 1"
   })
 }
+
+test "the table has each station's rows and sums, in order of their names' bytes" with scenarios {
+  with_hours(0, () => {
+    for folder in ["é", "a-b", "a", "Z", system.decode_file_name([0x80, '\n'])] {
+      record_at(folder, [0])
+    }
+
+    record_at("a", [20])
+    expect thin_to("1kB --stations").exit_code == 0
+    expect run_command("status bay").stdout == """
+      station  season   direction  strength  recorded  kept  protected  weight   size
+      Z        winter   flood      weak             1     1          0       1  100 B
+      Z        total                                1     1          0       1  100 B
+      a        winter   flood      weak             1     1          0       1  100 B
+      a        unknown  unknown    unknown          1     1          0       1  100 B
+      a        total                                2     2          0       2  200 B
+      a-b      winter   flood      weak             1     1          0       1  100 B
+      a-b      total                                1     1          0       1  100 B
+      ��       winter   flood      weak             1     1          0       1  100 B
+      ��       total                                1     1          0       1  100 B
+      é        winter   flood      weak             1     1          0       1  100 B
+      é        total                                1     1          0       1  100 B
+      total                                         6     6          0       6  600 B
+
+      """
+  })
+}
+
+test "an empty archive's table has only its total" with scenarios {
+  with_hours(0, () => {
+    write_file("bay/turbine/notes.txt", "")
+    expect run_command("status bay").stdout.lines() == [
+      "season  direction  strength  recorded  kept  protected  weight  size",
+      "total                               0     0          0       0   0 B",
+    ]
+    expect thin_to("1kB --stations").exit_code == 0
+    expect run_command("status bay").stdout.lines() == [
+      "station  season  direction  strength  recorded  kept  protected  weight  size",
+      "total                                        0     0          0       0   0 B",
+    ]
+  })
+}

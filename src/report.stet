@@ -7,6 +7,7 @@ import ./conditions { Conditions, Direction, Season, Strength }
 import ./ledger { Entry, Ledger, Recording }
 import ./rules
 import ./spans { Protection }
+import ./stations { Station, pooled }
 
 pub fn size_text(bytes: Int) -> Text { printf.format_size(bytes, :decimal) }
 
@@ -42,25 +43,52 @@ fn combinations() -> List<Conditions?> {
   all
 }
 
-// A table with a row for each observed combination of conditions.
+data StationTally { by_conditions: Map<Conditions?, Tally> = Map(), total: Tally = Tally {} }
+
+fn StationTally.rows(self) -> List<List<Text>> {
+  var rows = List<List<Text>>()
+  for found in combinations() {
+    if @by_conditions.get(found) is some(tally) {
+      rows.push(condition_cells(found) + tally.cells())
+    }
+  }
+
+  rows.push(prefixed(["total", "", ""], @total.cells()))
+  rows
+}
+
+fn prefixed(labels: List<Text>, cells: List<Text>) -> List<Text> { labels + cells }
+
+// A table with a row for each observed combination of conditions, at each station.
 pub fn summary(book: Ledger) -> Text {
   protection = Protection(book.periods)
-  var tallies = Map<Conditions?, Tally>(), total = Tally {}
+  var tallies = Map<Station, StationTally>(), total = Tally {}
   for entry in book.entries {
-    tallies.get_or_insert(entry.conditions, Tally {}).add(entry, protection)
+    edit station = tallies.get_or_insert(entry.station, StationTally {})
+    station.by_conditions.get_or_insert(entry.conditions, Tally {}).add(entry, protection)
+    station.total.add(entry, protection)
     total.add(entry, protection)
   }
 
-  var rows: List<List<Text>> = [
-    ["season", "direction", "strength", "recorded", "kept", "protected", "weight", "size"],
+  headings: List<Text> = [
+    "season", "direction", "strength", "recorded", "kept", "protected", "weight", "size",
   ]
-  for found in combinations() {
-    if tallies.get(found) is some(tally) { rows.push(condition_cells(found) + tally.cells()) }
+  alignments: List<unicode.Align> = [:left, :left, :left, :right, :right, :right, :right, :right]
+  if not book.has_stations {
+    return unicode.format_table(
+      [headings] + (tallies.get(pooled) else StationTally {}).rows(),
+      alignments,
+    )
   }
 
-  label: List<Text> = ["total", "", ""]
-  rows.push(label + total.cells())
-  unicode.format_table(rows, [:left, :left, :left, :right, :right, :right, :right, :right])
+  var rows: List<List<Text>> = [prefixed(["station"], headings)]
+  for station in tallies.entry_list().sorted_by(station => system.raw_name_bytes(station.key)) {
+    name = printf.replace_control_chars(station.key)
+    for row in station.value.rows() { rows.push(prefixed([name], row)) }
+  }
+
+  rows.push(prefixed(["total", "", "", ""], total.cells()))
+  unicode.format_table(rows, [:left] + alignments)
 }
 
 // A path has the file's own bytes, UTF-8 or not.
