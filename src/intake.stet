@@ -1,7 +1,6 @@
 // Brings the ledger up to date with what's on the disk.
-import ./conditions { Conditions }
 import ./identity
-import ./ledger { Entry, Ledger, Recording, has_sound }
+import ./ledger { Combination, Entry, Ledger, Recording, has_sound }
 import ./renames { OtherPrints }
 import ./rules
 import ./spans { Protection }
@@ -26,10 +25,10 @@ pub fn take_in(
   other_prints: OtherPrints = Map(),
   left_alone: Unread = Unread([]),
 ) -> Intake {
-  // Whatever has been done to the files, a counted recording keeps its weight and conditions.
+  // Whatever has been done to the files, a counted recording keeps its weight and combination.
   claim book.entries.size == old book.entries.size + result.new_count and result.new_count >= 0
   claim every at, was in old book.entries {
-    book.entries[at].weight == was.weight and book.entries[at].conditions == was.conditions
+    book.entries[at].weight == was.weight and book.entries[at].combination() == was.combination()
   }
 
   claim every at in old book.entries.size..book.entries.size { book.entries[at].weight == 1 }
@@ -114,7 +113,7 @@ fn find_counted(
   claim every at, was in old book.entries {
     now = book.entries[at]
     now.weight == was.weight
-      and now.conditions == was.conditions
+      and now.combination() == was.combination()
       and (now.fate == was.fate or now.fate is :kept)
       and rules.includes(now.recording.span, was.recording.span)
   }
@@ -128,9 +127,9 @@ fn find_counted(
 
   claim rules.forgets_no_sound(old book, book)
 
-  var represented = Set<Conditions?>()
+  var represented = Set<Combination>()
   for entry in book.entries {
-    if entry.weight > 0 { represented.add(entry.conditions) }
+    if entry.weight > 0 { represented.add(entry.combination()) }
   }
 
   protection = Protection(book.periods)
@@ -154,7 +153,7 @@ fn find_counted(
     recording = found[file]
     is_spare = entry.fate is :removed
       and entry.recording.found_as(recording) == entry.recording
-      and represented.has(entry.conditions)
+      and represented.has(entry.combination())
     if entry.fate is :kept or is_spare or protection.covers(recording.span) {
       book.find_again(at, recording)
     }
@@ -223,7 +222,7 @@ fn note_strays(
 // They differ only in what's known of their other files.
 spec fn is_counted_alike(was: Entry, now: Entry) -> Bool {
   now.recording == was.recording
-    and now.conditions == was.conditions
+    and now.combination() == was.combination()
     and now.weight == was.weight
     and now.fate == was.fate
 }

@@ -1,5 +1,5 @@
 import ./ledger { Merge }
-import ./samples { calm, hour, ledger_of, recording, rough, span, weights }
+import ./samples { calm, hour, ledger_of, recording, rough, span, stations_of, weights }
 
 // Hour 1 stands for the first three hours, and hour 3 for itself.
 fn thinned() -> Ledger {
@@ -76,6 +76,14 @@ test "after a combination's last survivor is written off, nothing of it that ret
   var book = thinned()
   book.write_off(1, heir: 3)
   expect take_in(edit book, files([0, 1, 3])).strays.size == 2
+  expect book.thin([]) == []
+}
+
+test "nor is it removed because another station has a survivor with its conditions" {
+  var book = stations_of([("a", calm), ("a", calm), ("a", rough), ("b", calm)])
+  _ = book.thin([Merge { loser: 0, winner: 1 }])
+  book.write_off(1, heir: 2)
+  expect take_in(edit book, files([0, 2]) + [elsewhere(3)]).strays.size == 1
   expect book.thin([]) == []
 }
 

@@ -32,6 +32,13 @@ pub data Entry {
   station: Station = pooled,      // where it was counted, wherever it's moved
 }
 
+// The sample is balanced over these, and the draw never moves weight from one to another.
+pub data Combination { station: Station, conditions: Conditions? }
+
+pub fn Entry.combination(self) -> Combination {
+  Combination { station: @station, conditions: @conditions }
+}
+
 pub fn Entry.files(self) -> List<Recording> { [@recording] + @aliases }
 pub fn Entry.paths(self) -> List<Text> { [@recording.path] + @copies }
 
@@ -129,13 +136,13 @@ pub fn Ledger.forget_copies(edit self) {
 
 pub fn Ledger.write_off(edit self, lost: Size, heir: Size) {
   require lost < @entries.size and heir < @entries.size and lost != heir
-  require @entries[heir].fate is :kept
-  claim every conditions: Conditions? {
+  require @entries[heir].fate is :kept and @entries[heir].station == @entries[lost].station
+  claim every combination: Combination {
     (giver, taker) = (old @entries[lost], old @entries[heir])
-    weight_of(@entries, conditions)
-      == weight_of(old @entries, conditions)
-        + (if taker.conditions == conditions { giver.weight } else { 0 })
-        - (if giver.conditions == conditions { giver.weight } else { 0 })
+    weight_of(@entries, combination)
+      == weight_of(old @entries, combination)
+        + (if taker.combination() == combination { giver.weight } else { 0 })
+        - (if giver.combination() == combination { giver.weight } else { 0 })
   }
 
   @entries[heir].weight += @entries[lost].weight
@@ -162,12 +169,12 @@ pub fn Ledger.protect(edit self, periods: [Span]) {
 
 pub fn Ledger.forget_periods(edit self) { @periods.clear() }
 
-pub spec fn weight_of(entries: [Entry], conditions: Conditions?) -> Int {
-  entries.sum(entry => if entry.conditions == conditions { entry.weight } else { 0 })
+pub spec fn weight_of(entries: [Entry], combination: Combination) -> Int {
+  entries.sum(entry => if entry.combination() == combination { entry.weight } else { 0 })
 }
 
-pub spec fn has_survivor(entries: [Entry], conditions: Conditions?) -> Bool {
-  any entry in entries { entry.fate is :kept and entry.conditions == conditions }
+pub spec fn has_survivor(entries: [Entry], combination: Combination) -> Bool {
+  any entry in entries { entry.fate is :kept and entry.combination() == combination }
 }
 
 // Applies the merges, and returns the positions of the recordings that are to be removed. It trusts
@@ -180,13 +187,13 @@ pub fn Ledger.thin(edit self, merges: [Merge]) -> List<Size> {
     if overlaps_any(was.recording.span, @periods) or was.conditions is none { @entries[at] == was }
   }
 
-  // Each combination of conditions keeps its whole weight, and a recording to carry it.
-  claim every conditions: Conditions? {
-    weight_of(@entries, conditions) == weight_of(old @entries, conditions)
+  // Each combination keeps its whole weight, and a recording to carry it.
+  claim every combination: Combination {
+    weight_of(@entries, combination) == weight_of(old @entries, combination)
   }
 
   claim every was in old @entries {
-    if was.fate is :kept { has_survivor(@entries, was.conditions) }
+    if was.fate is :kept { has_survivor(@entries, was.combination()) }
   }
 
   claim every at, was in old @entries { @entries[at].is_reweighted(was) }
@@ -217,29 +224,33 @@ pub fn Ledger.spares(self, protection: Protection) -> List<Size> {
   claim every at in result {
     any other in 0..@entries.size {
       @entries[other].fate is :kept
-        and @entries[other].conditions == @entries[at].conditions
+        and @entries[other].combination() == @entries[at].combination()
         and not result.has(other)
     }
   }
 
-  var staying = Map<Conditions?, Size>()
+  var staying = Map<Combination, Size>()
   for at, entry in @entries {
-    if entry.fate is :kept and entry.must_stay(protection) { staying[entry.conditions] = at }
+    if entry.fate is :kept and entry.must_stay(protection) { staying[entry.combination()] = at }
   }
 
   var spares = List<Size>()
   for at, entry in @entries {
-    invariant every spare in spares { spare < at and staying.has(@entries[spare].conditions) }
-    invariant every conditions, i in staying {
+    invariant every spare in spares { spare < at and staying.has(@entries[spare].combination()) }
+    invariant every combination, i in staying {
       i < @entries.size
         and @entries[i].fate is :kept
-        and @entries[i].conditions == conditions
+        and @entries[i].combination() == combination
         and not spares.has(i)
         and (i < at or @entries[i].must_stay(protection))
     }
 
     if entry.fate is not :kept or entry.must_stay(protection) { continue }
-    if staying.has(entry.conditions) { spares.push(at) } else { staying[entry.conditions] = at }
+    if staying.has(entry.combination()) {
+      spares.push(at)
+    } else {
+      staying[entry.combination()] = at
+    }
   }
 
   spares
@@ -261,7 +272,7 @@ fn Ledger.merge(edit self, merge: Merge, protection: Protection) {
   require merge.loser != merge.winner
   require @entries[merge.loser].is_in_draw(protection)
   require @entries[merge.winner].is_in_draw(protection)
-  require @entries[merge.loser].conditions == @entries[merge.winner].conditions
+  require @entries[merge.loser].combination() == @entries[merge.winner].combination()
 
   @entries[merge.winner].weight += @entries[merge.loser].weight
   @entries[merge.loser].weight = 0

@@ -1,6 +1,6 @@
 import sim
 import tasks
-import ./samples { calm, hour, ledger_of, record, rough, weights }
+import ./samples { calm, hour, ledger_of, record, rough, stations_of, weights }
 
 test "a weight is carried from one thinning to the next" {
   var book = ledger_of([calm, calm, rough])
@@ -19,6 +19,19 @@ test "a merge that would break a rule is stopped" {
   expect tasks.isolated(() => {
     var trial = copy book
     trial.thin([merge])
+  }) fails tasks.StopReport { .. }
+}
+
+test "neither a merge nor a write-off may cross stations" {
+  sim.allow_panics(1)
+  is_merge = each(true, false)
+  expect tasks.isolated(() => {
+    var book = stations_of([("a", calm), ("b", calm)])
+    if is_merge {
+      _ = book.thin([Merge { loser: 0, winner: 1 }])
+    } else {
+      book.write_off(0, heir: 1)
+    }
   }) fails tasks.StopReport { .. }
 }
 

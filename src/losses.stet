@@ -1,9 +1,10 @@
 // Hands on the weights of survivors that someone else removed, or that a bad disk took.
-import ./conditions { Conditions }
-import ./ledger { Ledger, has_survivor, weight_of }
+import ./ledger { Combination, Ledger, has_survivor, weight_of }
 import ./spans { Protection }
+import ./stations { Station }
 
 pub data NoHeir {}
+pub data StationsLost { names: List<Station> }
 
 // A new file that may be a missing survivor, since it has its start. Both are ledger positions.
 pub data Lookalike { new: Size, missing: Size }
@@ -41,17 +42,17 @@ pub fn write_off(edit book: Ledger, missing: [Size]) {
 
   // A weight leaves its combination only if that has no survivor left.
   claim if succeeds {
-    every conditions: Conditions? {
-      if has_survivor(book.entries, conditions) {
-        weight_of(book.entries, conditions) >= weight_of(old book.entries, conditions)
+    every combination: Combination {
+      if has_survivor(book.entries, combination) {
+        weight_of(book.entries, combination) >= weight_of(old book.entries, combination)
       }
     }
   }
 
   claim if succeeds
-      and every at in missing { has_survivor(book.entries, book.entries[at].conditions) } {
-    every conditions: Conditions? {
-      weight_of(book.entries, conditions) == weight_of(old book.entries, conditions)
+      and every at in missing { has_survivor(book.entries, book.entries[at].combination()) } {
+    every combination: Combination {
+      weight_of(book.entries, combination) == weight_of(old book.entries, combination)
     }
   }
 
@@ -59,15 +60,15 @@ pub fn write_off(edit book: Ledger, missing: [Size]) {
   heirs = choose_heirs(book, missing)
   for i, at in missing {
     invariant every j, was in before.entries { book.entries[j].conditions == was.conditions }
-    invariant every conditions: Conditions? {
-      if has_heir(before, missing, conditions) {
-        weight_of(book.entries, conditions) >= weight_of(before.entries, conditions)
+    invariant every combination: Combination {
+      if has_heir(before, missing, combination) {
+        weight_of(book.entries, combination) >= weight_of(before.entries, combination)
       }
     }
 
-    invariant if every j in missing { has_heir(before, missing, before.entries[j].conditions) } {
-      every conditions: Conditions? {
-        weight_of(book.entries, conditions) == weight_of(before.entries, conditions)
+    invariant if every j in missing { has_heir(before, missing, before.entries[j].combination()) } {
+      every combination: Combination {
+        weight_of(book.entries, combination) == weight_of(before.entries, combination)
       }
     }
 
@@ -75,13 +76,24 @@ pub fn write_off(edit book: Ledger, missing: [Size]) {
   }
 
   prove every at in missing { book.entries[at].fate is :lost }
-  prove every conditions: Conditions? {
-    if has_survivor(book.entries, conditions) { has_heir(before, missing, conditions) }
+  prove every combination: Combination {
+    if has_survivor(book.entries, combination) { has_heir(before, missing, combination) }
   }
 }
 
-// The heir is the survivor that's nearest in time, from the first of these that has any: the
-// sampled ones with the same conditions, all with the same conditions, and all.
+// Weight never passes between stations, so each needs a survivor of its own.
+pub fn refuse_lost_stations(book: Ledger, missing: [Size]) {
+  gone = Set.of(missing)
+  var lost = Set.of(missing.map(at => copy book.entries[at].station))
+  for at, entry in book.entries {
+    if entry.fate is :kept and not gone.has(at) { _ = lost.swap_remove(entry.station) }
+  }
+
+  if not lost.is_empty() { fail StationsLost { names: lost.keys().sorted() } }
+}
+
+// The heir is the station's survivor that's nearest in time, from the first of these that has any:
+// the sampled ones with the same conditions, all with the same conditions, and all.
 fn choose_heirs(book: Ledger, missing: [Size]) -> List<Size> {
   claim if succeeds {
     result.size == missing.size
@@ -89,9 +101,10 @@ fn choose_heirs(book: Ledger, missing: [Size]) -> List<Size> {
   }
 
   present = candidates(book, missing)
-  groups = present.group_by(candidate => (candidate.conditions, candidate.is_sampled))
+  by_station = present.group_by(candidate => candidate.combination.station)
+  groups = present.group_by(candidate => (candidate.combination, candidate.is_sampled))
   prove every key, group in groups {
-    every candidate in group { candidate.conditions == key.0 and present.has(candidate) }
+    every candidate in group { candidate.combination == key.0 and present.has(candidate) }
   }
 
   var heirs = List<Size>()
@@ -101,9 +114,14 @@ fn choose_heirs(book: Ledger, missing: [Size]) -> List<Size> {
 
     lost = book.entries[at]
     start = lost.recording.span.start
-    alike = groups.get((lost.conditions, true)) else groups.get((lost.conditions, false))
-    prove if has_heir(book, missing, lost.conditions) { alike is not none }
-    heir = if alike is some(group) { nearest(group, start) } else { nearest(present, start) }
+    alike = groups.get((lost.combination(), true)) else groups.get((lost.combination(), false))
+    prove if has_heir(book, missing, lost.combination()) { alike is not none }
+    heir = if alike is some(group) {
+      nearest(group, start)
+    } else {
+      nearest(by_station.get(lost.station) else [], start)
+    }
+
     prove is_fit_heir(book, missing, at, heir)
     heirs.push(heir)
   }
@@ -115,7 +133,7 @@ fn choose_heirs(book: Ledger, missing: [Size]) -> List<Size> {
 fn candidates(book: Ledger, missing: [Size]) -> List<Candidate> {
   claim every candidate in result {
     candidate.at < book.entries.size
-      and book.entries[candidate.at].conditions == candidate.conditions
+      and book.entries[candidate.at].combination() == candidate.combination
   }
 
   claim every at, entry in book.entries {
@@ -132,7 +150,7 @@ fn candidates(book: Ledger, missing: [Size]) -> List<Candidate> {
     present.push(Candidate {
       at,
       start: entry.recording.span.start,
-      conditions: entry.conditions,
+      combination: entry.combination(),
       is_sampled: entry.is_in_draw(protection),
     })
   }
@@ -143,18 +161,18 @@ fn candidates(book: Ledger, missing: [Size]) -> List<Candidate> {
 
 spec fn is_fit_heir(book: Ledger, missing: [Size], lost: Size, heir: Size) -> Bool {
   entry = book.entries.get(lost) else return false
-  if has_heir(book, missing, entry.conditions) {
+  if has_heir(book, missing, entry.combination()) {
     heir < book.entries.size and book.entries[heir].conditions == entry.conditions
   }
 }
 
-spec fn has_heir(book: Ledger, missing: [Size], conditions: Conditions?) -> Bool {
+spec fn has_heir(book: Ledger, missing: [Size], combination: Combination) -> Bool {
   any at, entry in book.entries {
-    entry.fate is :kept and entry.conditions == conditions and not missing.has(at)
+    entry.fate is :kept and entry.combination() == combination and not missing.has(at)
   }
 }
 
-data Candidate { at: Size, start: Moment, conditions: Conditions?, is_sampled: Bool }
+data Candidate { at: Size, start: Moment, combination: Combination, is_sampled: Bool }
 
 fn nearest(in_order: [Candidate], start: Moment) -> Size {
   claim if succeeds {

@@ -244,6 +244,8 @@ fn main() -> u8 {
         "each new recording needs a station: keep all of its files in one folder at the top of the archive, other than (pooled)",
       )
       losses.NoHeir(_) => stop(:failed, "no recording is left to take the missing weights")
+      losses.StationsLost(lost) =>
+        stop(:failed, "no recording is left to take the missing weights at {lost.names.join(", ")}")
       store.Unusable(why) => stop(:failed, why.message)
       restores.Outdated(why) => stop(:failed, why.message)
       store.Nested(nested) =>

@@ -1401,3 +1401,23 @@ test "an empty archive's table has only its total" with scenarios {
     ]
   })
 }
+
+test "a write-off that would leave stations with no survivor stops, and names them" with scenarios {
+  with_hours(1, () => {
+    expect thin_to("1kB").exit_code == 0
+    for folder in ["turbine", "reference"] { record_at(folder, [1]) }
+    expect thin_to("1kB --stations").exit_code == 0
+    remove_file("bay/{at_station("turbine", 1)}")
+    message = "fairsample: no recording is left to take the missing weights at"
+    expect refusal("1kB --write-off-missing", exit_code: 1).ends_with("{message} turbine\n")
+    remove_file("bay/{hourly(0)}.wav")
+    expect refusal("1kB --write-off-missing", exit_code: 1)
+      .ends_with("{message} (pooled), turbine\n")
+
+    // One that's restored will do, and so will a new one.
+    write_file("bay/{hourly(0)}.wav", sea_wav(0))
+    record_at("turbine", [2])
+    expect thin_to("1kB --write-off-missing").exit_code == 0
+    expect station_weights() == "(pooled) 1, reference 1, turbine 2"
+  })
+}

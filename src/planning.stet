@@ -4,10 +4,9 @@ part proofs/planning
 import io
 import printf
 import system
-import ./conditions { Conditions }
 import ./events
 import ./intake
-import ./ledger { Ledger, Recording, has_survivor, weight_of }
+import ./ledger { Combination, Ledger, Recording, has_survivor, weight_of }
 import ./listings { Listed }
 import ./losses
 import ./options { Options }
@@ -180,6 +179,7 @@ fn settle_missing(
     if not may_write_off { fail SurvivorsMissing {} }
     refuse_unread(book, taken.missing, left_alone)
     refuse_lookalikes(book, taken)
+    if book.has_stations { losses.refuse_lost_stations(book, taken.missing) }
     losses.write_off(edit book, taken.missing)
   }
 

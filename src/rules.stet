@@ -1,8 +1,7 @@
 // The terms in which the claims about a whole run are stated. None of this is ever run.
 // `was` is the ledger as loaded, and `now` as saved.
 import io
-import ./conditions { Conditions }
-import ./ledger { Entry, Ledger, Recording, has_sound, has_survivor, weight_of }
+import ./ledger { Combination, Entry, Ledger, Recording, has_sound, has_survivor, weight_of }
 import ./listings { Listed }
 import ./names
 import ./renames { OtherPrints }
@@ -68,10 +67,11 @@ pub spec fn writes_off_none(was: Ledger, now: Ledger) -> Bool {
   }
 }
 
-// No recording is dropped from the ledger, or is classed a second time.
+// No recording is dropped from the ledger, changes its station or is classed a second time.
 pub spec fn keeps_conditions(was: Ledger, now: Ledger) -> Bool {
   was.entries.size <= now.entries.size and every at, entry in was.entries {
-    entry.conditions is none or now.entries[at].conditions == entry.conditions
+    now.entries[at].station == entry.station
+      and (entry.conditions is none or now.entries[at].conditions == entry.conditions)
   }
 }
 
@@ -80,37 +80,37 @@ pub spec fn took_part(was: Ledger, at: Int) -> Bool {
   (was.entries.get(at)?.fate else :kept) is :kept
 }
 
-// Each recording that took part, unless it's written off, leaves a survivor with its conditions.
+// Each recording that took part, unless it's written off, leaves a survivor in its combination.
 pub spec fn keeps_combinations(was: Ledger, now: Ledger) -> Bool {
   every at, entry in now.entries {
     if took_part(was, at) and entry.fate is not :lost {
-      has_survivor(now.entries, entry.conditions)
+      has_survivor(now.entries, entry.combination())
     }
   }
 }
 
-// The weight that the recordings which now have these conditions brought to the run.
-pub spec fn weight_due(was: Ledger, now: Ledger, conditions: Conditions?) -> Int {
-  range_list(0, now.entries.size).sum(at => share_due(was, now, conditions, at))
+// The weight that the recordings which are now in this combination brought to the run.
+pub spec fn weight_due(was: Ledger, now: Ledger, combination: Combination) -> Int {
+  range_list(0, now.entries.size).sum(at => share_due(was, now, combination, at))
 }
 
-pub spec fn share_due(was: Ledger, now: Ledger, conditions: Conditions?, at: Int) -> Int {
+pub spec fn share_due(was: Ledger, now: Ledger, combination: Combination, at: Int) -> Int {
   entry = now.entries.get(at) else return 0
-  if entry.conditions == conditions { was.entries.get(at)?.weight else 1 } else { 0 }
+  if entry.combination() == combination { was.entries.get(at)?.weight else 1 } else { 0 }
 }
 
 // A combination with a survivor never loses weight. It gains some only if another has none left.
 pub spec fn keeps_weights(was: Ledger, now: Ledger) -> Bool {
   all_survive = every at, entry in now.entries {
-    if took_part(was, at) { has_survivor(now.entries, entry.conditions) }
+    if took_part(was, at) { has_survivor(now.entries, entry.combination()) }
   }
 
-  every conditions: Conditions? {
-    (weight, due) = (weight_of(now.entries, conditions), weight_due(was, now, conditions))
+  every combination: Combination {
+    (weight, due) = (weight_of(now.entries, combination), weight_due(was, now, combination))
     if all_survive {
       weight == due
     } else {
-      weight >= due or not has_survivor(now.entries, conditions)
+      weight >= due or not has_survivor(now.entries, combination)
     }
   }
 }
@@ -118,14 +118,14 @@ pub spec fn keeps_weights(was: Ledger, now: Ledger) -> Bool {
 // Each observed combination has a survivor, and weighs exactly the number recorded under it.
 pub spec fn is_exact(book: Ledger) -> Bool {
   every entry in book.entries {
-    has_survivor(book.entries, entry.conditions)
-      and weight_of(book.entries, entry.conditions) == recorded(book, entry.conditions)
+    has_survivor(book.entries, entry.combination())
+      and weight_of(book.entries, entry.combination()) == recorded(book, entry.combination())
       and (entry.conditions is not none or entry.weight == 1)
   }
 }
 
-pub spec fn recorded(book: Ledger, conditions: Conditions?) -> Int {
-  book.entries.count(entry => entry.conditions == conditions)
+pub spec fn recorded(book: Ledger, combination: Combination) -> Int {
+  book.entries.count(entry => entry.combination() == combination)
 }
 
 // The ending doesn't matter, so a WAV's path is its FLAC's too.

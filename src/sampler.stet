@@ -1,13 +1,12 @@
 // Chooses which recordings go. It only proposes merges, and the ledger checks each one.
 //
-// While the archive is too large, it takes the combination of conditions with the most recordings,
+// While the archive is too large, it takes the station and conditions with the most recordings,
 // and there the two neighbors in time that weigh least together. One of them wins both weights,
 // with odds in proportion to its own. A fair bet leaves each one's expected weight as it was, so
 // weighted totals stay unbiased however many runs there are, and whenever the budget ends one.
 // Taking the lightest first thins new months down to the density of the old ones.
 import random { Rng }
-import ./conditions { Conditions }
-import ./ledger { Ledger, Merge }
+import ./ledger { Combination, Ledger, Merge }
 import ./spans { Protection }
 
 // It's the same for a plan and its run. The count makes it new after every run that drew from it,
@@ -20,10 +19,10 @@ pub fn seed_of(book: Ledger) -> u64 {
 
 pub fn propose(book: Ledger, budget: Int, seed: u64) -> List<Merge> {
   protection = Protection(book.periods)
-  var groups = Map<Conditions?, List<Size>>(), size: i128 = 0
+  var groups = Map<Combination, List<Size>>(), size: i128 = 0
   for at, entry in book.entries {
     if entry.fate is not :kept { continue }
-    if entry.is_in_draw(protection) { groups.get_or_insert(entry.conditions, []).push(at) }
+    if entry.is_in_draw(protection) { groups.get_or_insert(entry.combination(), []).push(at) }
 
     // One that waits for a tide reading isn't charged to the budget. Otherwise a late export of
     // readings would squeeze the rest of the sample, which can't be undone.

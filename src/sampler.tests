@@ -1,3 +1,4 @@
+import ./conditions { Conditions }
 import ./samples { calm, hour, ledger_of, record, recording, rough, weights }
 
 fn thin(edit book: Ledger, budget: Int, seed: Int = 1) {
@@ -16,6 +17,19 @@ test "rare conditions keep as many as common ones, or all that they have" {
   expect kept(book, calm) == 22 and kept(book, rough) == 8
   thin(edit book, 100)
   expect kept(book, calm) == 5 and kept(book, rough) == 5
+}
+
+test "a small station keeps as many of each combination as a large one" {
+  var book = Ledger()
+  book.start_stations()
+  for (folder, found, count) in [("a", calm, 200), ("a", rough, 30), ("b", calm, 8)] {
+    for _ in 0..count { record(edit book, found, folder: folder) }
+  }
+
+  thin(edit book, 150)
+  groups = book.entries.filter(entry => entry.fate is :kept).group_by(entry => entry.combination())
+  expect groups.map((_, group) => (group.size, group.sum(entry => Int(entry.weight))))
+    == [(5, 200), (5, 30), (5, 8)]
 }
 
 test "of combinations that are equally full, the one that was counted first is thinned first" {

@@ -63,15 +63,23 @@ pub fn recording(number: Int, size: Size = 10) -> Recording {
 }
 
 // Adds a recording of the next hour.
-pub fn record(edit book: Ledger, found: Conditions?, size: Size = 10) {
+pub fn record(edit book: Ledger, found: Conditions?, size: Size = 10, folder: Str = "a") {
   number = book.entries.size
-  book.add(recording(number, size))
+  book.add(Recording { ..recording(number, size), path: "{folder}/{number}.wav" })
   if found is some(known) { book.classify(number, known) }
 }
 
 pub fn ledger_of(hours: [Conditions?]) -> Ledger {
   var book = Ledger()
   for found in hours { record(edit book, found) }
+  book
+}
+
+// Each hour has a station and its conditions.
+pub fn stations_of(hours: [(Str, Conditions)]) -> Ledger {
+  var book = Ledger()
+  book.start_stations()
+  for (folder, found) in hours { record(edit book, found, folder: folder) }
   book
 }
 

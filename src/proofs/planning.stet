@@ -25,52 +25,52 @@ spec fn is_taken_in(was: Ledger, now: Ledger, missing: [Size]) -> Bool {
     }
 }
 
-proof fn weight_starts_as_due(was: Ledger, now: Ledger, conditions: Conditions?) {
+proof fn weight_starts_as_due(was: Ledger, now: Ledger, combination: Combination) {
   require every at, entry in now.entries { entry.weight == (was.entries.get(at)?.weight else 1) }
-  claim weight_of(now.entries, conditions) == rules.weight_due(was, now, conditions)
+  claim weight_of(now.entries, combination) == rules.weight_due(was, now, combination)
 }
 
-proof fn due_weight_stays(was: Ledger, before: Ledger, after: Ledger, conditions: Conditions?) {
-  require has_same_conditions(before, after)
-  claim rules.weight_due(was, after, conditions) == rules.weight_due(was, before, conditions)
+proof fn due_weight_stays(was: Ledger, before: Ledger, after: Ledger, combination: Combination) {
+  require has_same_combinations(before, after)
+  claim rules.weight_due(was, after, combination) == rules.weight_due(was, before, combination)
 }
 
-spec fn has_same_conditions(before: Ledger, after: Ledger) -> Bool {
+spec fn has_same_combinations(before: Ledger, after: Ledger) -> Bool {
   after.entries.size == before.entries.size
-    and every at, entry in before.entries { after.entries[at].conditions == entry.conditions }
+    and every at, entry in before.entries { after.entries[at].combination() == entry.combination() }
 }
 
 proof fn write_off_keeps_sample(was: Ledger, before: Ledger, after: Ledger, missing: [Size]) {
-  require is_taken_in(was, before, missing), has_same_conditions(before, after)
+  require is_taken_in(was, before, missing), has_same_combinations(before, after)
   require every at, entry in before.entries {
     after.entries[at].fate == if missing.has(at) { :lost } else { entry.fate }
   }
 
   require if missing.is_empty() { after == before }
-  require every conditions: Conditions? {
-    if has_survivor(after.entries, conditions) {
-      weight_of(after.entries, conditions) >= weight_of(before.entries, conditions)
+  require every combination: Combination {
+    if has_survivor(after.entries, combination) {
+      weight_of(after.entries, combination) >= weight_of(before.entries, combination)
     }
   }
 
-  require if every at in missing { has_survivor(after.entries, after.entries[at].conditions) } {
-    every conditions: Conditions? {
-      weight_of(after.entries, conditions) == weight_of(before.entries, conditions)
+  require if every at in missing { has_survivor(after.entries, after.entries[at].combination()) } {
+    every combination: Combination {
+      weight_of(after.entries, combination) == weight_of(before.entries, combination)
     }
   }
 
   claim keeps_sample(was, after)
 
-  prove every conditions: Conditions? {
-    weight_of(before.entries, conditions) == rules.weight_due(was, after, conditions)
+  prove every combination: Combination {
+    weight_of(before.entries, combination) == rules.weight_due(was, after, combination)
   } by {
-    weight_starts_as_due(was, before, conditions)
-    due_weight_stays(was, before, after, conditions)
+    weight_starts_as_due(was, before, combination)
+    due_weight_stays(was, before, after, combination)
   }
 }
 
 proof fn thinning_keeps_sample(was: Ledger, before: Ledger, after: Ledger) {
-  require keeps_sample(was, before), has_same_conditions(before, after)
+  require keeps_sample(was, before), has_same_combinations(before, after)
   require every at, entry in before.entries {
     after.entries[at].fate == entry.fate
       or (entry.fate is :kept and after.entries[at].fate is :removed)
@@ -81,23 +81,23 @@ proof fn thinning_keeps_sample(was: Ledger, before: Ledger, after: Ledger) {
   }
 
   require every entry in before.entries {
-    if entry.fate is :kept { has_survivor(after.entries, entry.conditions) }
+    if entry.fate is :kept { has_survivor(after.entries, entry.combination()) }
   }
 
-  require every conditions: Conditions? {
-    weight_of(after.entries, conditions) == weight_of(before.entries, conditions)
+  require every combination: Combination {
+    weight_of(after.entries, combination) == weight_of(before.entries, combination)
   }
 
   claim keeps_sample(was, after)
 
-  prove every conditions: Conditions? {
-    has_survivor(after.entries, conditions) == has_survivor(before.entries, conditions)
+  prove every combination: Combination {
+    has_survivor(after.entries, combination) == has_survivor(before.entries, combination)
   }
 
-  prove every conditions: Conditions? {
-    rules.weight_due(was, after, conditions) == rules.weight_due(was, before, conditions)
+  prove every combination: Combination {
+    rules.weight_due(was, after, combination) == rules.weight_due(was, before, combination)
   } by {
-    due_weight_stays(was, before, after, conditions)
+    due_weight_stays(was, before, after, combination)
   }
 }
 
@@ -106,30 +106,30 @@ proof fn stays_exact(was: Ledger, now: Ledger) {
   claim if rules.is_exact(was) and rules.writes_off_none(was, now) { rules.is_exact(now) }
 
   if rules.is_exact(was) and rules.writes_off_none(was, now) {
-    prove every conditions: Conditions? {
-      weight_of(now.entries, conditions) == rules.recorded(now, conditions)
+    prove every combination: Combination {
+      weight_of(now.entries, combination) == rules.recorded(now, combination)
     } by {
-      due_weight_is_recorded(was, now, conditions)
+      due_weight_is_recorded(was, now, combination)
     }
   }
 }
 
-proof fn due_weight_is_recorded(was: Ledger, now: Ledger, conditions: Conditions?) {
+proof fn due_weight_is_recorded(was: Ledger, now: Ledger, combination: Combination) {
   require rules.is_exact(was), rules.keeps_conditions(was, now)
-  claim rules.weight_due(was, now, conditions) == rules.recorded(now, conditions)
+  claim rules.weight_due(was, now, combination) == rules.recorded(now, combination)
 
-  surplus_is_old(was, now, conditions, now.entries.size)
+  surplus_is_old(was, now, combination, now.entries.size)
 }
 
 // Among the first `n` entries, only those that were already classed weigh more or less than one.
-proof fn surplus_is_old(was: Ledger, now: Ledger, conditions: Conditions?, n: Int) {
+proof fn surplus_is_old(was: Ledger, now: Ledger, combination: Combination, n: Int) {
   require 0 <= n <= now.entries.size, rules.keeps_conditions(was, now)
   require every entry in was.entries { entry.conditions is not none or entry.weight == 1 }
 
   spec earlier = was.entries[..min(n, was.entries.size)]
-  claim range_list(0, n).sum(at => rules.share_due(was, now, conditions, at))
-      - now.entries[..n].count(entry => entry.conditions == conditions)
-    == weight_of(earlier, conditions) - earlier.count(entry => entry.conditions == conditions)
+  claim range_list(0, n).sum(at => rules.share_due(was, now, combination, at))
+      - now.entries[..n].count(entry => entry.combination() == combination)
+    == weight_of(earlier, combination) - earlier.count(entry => entry.combination() == combination)
 
-  if n > 0 { surplus_is_old(was, now, conditions, n - 1) }
+  if n > 0 { surplus_is_old(was, now, combination, n - 1) }
 }
