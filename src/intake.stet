@@ -255,8 +255,9 @@ pub fn classify(edit book: Ledger, readings: Tides, max_gap: Duration) {
   }
 
   for at in 0..book.entries.size {
-    if book.entries[at].conditions is not none { continue }
-    found = readings.conditions_during(book.entries[at].recording.span, max_gap) else continue
+    entry = book.entries[at]
+    if entry.conditions is not none { continue }
+    found = readings.conditions_during(entry.recording.span, entry.station, max_gap) else continue
     book.classify(at, found)
   }
 }

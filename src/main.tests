@@ -1421,3 +1421,17 @@ test "a write-off that would leave stations with no survivor stops, and names th
     expect station_weights() == "(pooled) 1, reference 1, turbine 2"
   })
 }
+
+test "a wrong input is reported before a damaged ledger, and a station's name isn't one"
+    with scenarios {
+  with_hours(1, () => {
+    write_file("bay/fairsample.ledger", "")
+    write_file(
+      "tides.csv",
+      "time,speed,direction,station\n2026-01-01T00:00:00Z,1,ebb,a\n2026-01-01T00:00:00Z,3,ebb,b\n",
+    )
+    expect refusal("1kB", exit_code: 1).contains("is damaged")
+    write_file("events.csv", "when\n")
+    expect refusal("1kB", exit_code: 2).contains("no column named start")
+  })
+}

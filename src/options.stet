@@ -11,16 +11,16 @@ pub type Command =
   | status(archive: cli.File)         // show what the last run kept
 
 pub data Options {
-  tides: cli.File,          // CSV with the columns time, speed (m/s) and direction
-  events: cli.File,         // CSV with the columns start and end
-  budget: Budget,           // the most that the recordings may take, such as 500GB or 2TiB
-  margin: Margin = 30m,     // the time to protect before and after each event
+  tides: cli.File,  // CSV with the columns time, speed (m/s), direction and optionally station
+  events: cli.File,  // CSV with the columns start and end
+  budget: Budget,  // the most that the recordings may take, such as 500GB or 2TiB
+  margin: Margin = 30m,  // the time to protect before and after each event
   flood_bearing: Bearing?,  // the direction of the flood, if the readings give degrees
-  max_gap: Margin = 30m,    // how far a tide reading may be from the middle of a recording
-  forget_events: Bool,      // stop protecting earlier runs' events, unless they're given again
+  max_gap: Margin = 30m,  // how far a tide reading may be from the middle of a recording
+  forget_events: Bool,  // stop protecting earlier runs' events, unless they're given again
   write_off_missing: Bool,  // hand the weights of lost survivors to their neighbors
-  stations: Bool,           // from now on, sample each folder at the top as a station of its own
-  list: Bool,               // name each recording that goes
+  stations: Bool,  // from now on, sample each folder at the top as a station of its own
+  list: Bool,  // name each recording that goes
 }
 
 pub Command is cli.Cli

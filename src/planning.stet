@@ -17,7 +17,7 @@ import ./rules
 import ./sampler
 import ./sheets { BadSheet }
 import ./spans { Protection, Span, overlaps_any }
-import ./stations
+import ./stations { Roster }
 import ./store
 import ./survey
 import ./tides { Tides }
@@ -106,13 +106,15 @@ pub fn prepare(path: Path, archive: io.Folder, given: Options) -> Plan {
       and rules.counts_none_of(listed, was, result.book)
   }
 
-  (periods, readings) = read_inputs(given) catch io.Error(e) {
-    fail BadInput { message: e.unquoted() }
+  // The ledger decides how the inputs are read, but a fault in them is still the first to report.
+  var book = store.load(archive) catch e {
+    _ = read_inputs(given, :unchecked)
+    fail e
   }
 
-  var book = store.load(archive)
   spec loaded = book
   if given.stations { book.start_stations() }
+  (periods, readings) = read_inputs(given, roster_of(archive, book))
   earlier = Protection(book.periods)
   if given.forget_events { book.forget_periods() }
   book.protect(periods)
@@ -239,19 +241,34 @@ pub spec fn Plan.removes_only_unprotected(self, found: [Recording]) -> Bool {
   }
 }
 
-fn read_inputs(given: Options) -> (List<Span>, Tides) {
+fn roster_of(archive: io.Folder, book: Ledger) -> Roster {
+  if not book.has_stations { return :ignored }
+  var names = survey.station_folders(archive)
+  for entry in book.entries { names.add(entry.station) }
+  :only(names)
+}
+
+fn read_inputs(given: Options, roster: Roster) -> (List<Span>, Tides) {
   periods = events.protected_periods(
-    io.read_text(given.events.path()),
+    read_sheet(given.events.path()),
     given.margin,
   ) catch BadSheet(e) {
     fail bad_sheet("{given.events}", e)
   }
 
-  readings = Tides.parse(io.read_text(given.tides.path()), given.flood_bearing) catch BadSheet(e) {
+  readings = Tides.parse(
+    read_sheet(given.tides.path()),
+    given.flood_bearing,
+    roster,
+  ) catch BadSheet(e) {
     fail bad_sheet("{given.tides}", e)
   }
 
   (periods, readings)
+}
+
+fn read_sheet(file: Path) -> Text {
+  io.read_text(file) catch e { fail BadInput { message: e.unquoted() } }
 }
 
 fn bad_sheet(name: Str, e: BadSheet) -> BadInput {

@@ -6,8 +6,9 @@ pub data BadRow { reason: Text }
 pub data BadSheet { line: Int, reason: Text }
 
 // Calls `handle` with each row's cells, trimmed and in the order of `columns`. Every one of those
-// columns has to be there, so that a misspelled heading isn't taken for a column of blanks.
-pub fn each_row(text: Str, columns: [Str], handle: fn([Text]) fails BadRow) {
+// columns has to be there, so that a misspelled heading isn't taken for a column of blanks. The
+// cells of the `optional` columns follow, and are blank if there's no such column.
+pub fn each_row(text: Str, columns: [Str], handle: fn([Text]) fails BadRow, optional: [Str] = []) {
   var reader = csv.named_reader(text, ',') catch e { fail malformed(e) }
   reader.rename_columns(name => name.trim().lower_ascii()) catch e { fail malformed(e) }
   positions = columns.map(column => {
@@ -15,8 +16,13 @@ pub fn each_row(text: Str, columns: [Str], handle: fn([Text]) fails BadRow) {
       else fail BadSheet { line: 1, reason: "there's no column named {column}" }
   })
 
+  optional_positions = optional.map(column => reader.names.find_where(name => name == column))
   while reader.next() catch e { fail malformed(e) } {
-    cells: List<Text> = positions.map(at => copy reader.row[at].trim())
+    var cells: List<Text> = positions.map(at => copy reader.row[at].trim())
+    for position in optional_positions {
+      cells.push(if position is some(at) { reader.row[at].trim() } else { "" })
+    }
+
     handle(cells) catch e { fail BadSheet { line: reader.line, reason: e.reason } }
   }
 }

@@ -7,6 +7,7 @@ import ./ledger { Recording }
 import ./names
 import ./rules
 import ./spans
+import ./stations { Station, pooled }
 import ./store
 
 pub data Skipped { path: Text, reason: Text }
@@ -65,6 +66,18 @@ pub fn scan(archive: io.Folder) -> Survey {
   }
 
   survey
+}
+
+// Returns the stations that have a folder, even an empty one.
+pub fn station_folders(archive: io.Folder) -> Set<Station> {
+  var folders = Set<Station>()
+  for entry in archive.list() {
+    if entry.stat.kind is :folder and not is_hidden(entry.name) and entry.name != pooled {
+      folders.add(entry.name)
+    }
+  }
+
+  folders
 }
 
 // A file that's private or has just gone is passed over, but a failing disk stops the run.

@@ -3,31 +3,44 @@ import time
 import ./conditions { Bearing, Conditions, Direction, Speed }
 import ./sheets { BadRow }
 import ./spans { Span }
+import ./stations { Roster, Station }
 
 data Reading { at: Moment, conditions: Conditions }
 
-pub type Tides { readings: List<Reading> }  // They're in order of time.
+// Each list is in order of time. The readings under none are shared by every station.
+pub type Tides { by_station: Map<Station?, List<Reading>> }
 
 // The rows may be in any order and may repeat, as they do when exports are joined.
-pub fn Tides.parse(text: Str, flood: Bearing?) -> Tides {
-  var by_time = Map<Moment, Conditions>()
-  sheets.each_row(text, ["time", "speed", "direction"], cells => {
-    at = sheets.moment(cells[0])
-    if is_gap(cells[1]) or is_gap(cells[2]) { return }
-    found = Conditions {
-      season: conditions.season_of(time.date(at).month),
-      direction: parse_direction(cells[2], flood),
-      strength: conditions.strength_of(parse_speed(cells[1])),
-    }
+pub fn Tides.parse(text: Str, flood: Bearing?, roster: Roster = :ignored) -> Tides {
+  var rows = Map<Station?, Map<Moment, Conditions>>()
+  sheets.each_row(
+    text,
+    ["time", "speed", "direction"],
+    cells => {
+      at = sheets.moment(cells[0])
+      station = roster.station_in(cells[3])
+      if is_gap(cells[1]) or is_gap(cells[2]) { return }
+      found = Conditions {
+        season: conditions.season_of(time.date(at).month),
+        direction: parse_direction(cells[2], flood),
+        strength: conditions.strength_of(parse_speed(cells[1])),
+      }
 
-    if by_time.get_or_insert(at, found) != found {
-      fail BadRow { reason: "an earlier row gives other conditions for the same time" }
-    }
-  })
+      if rows.get_or_insert(station, Map()).get_or_insert(at, found) != found {
+        fail BadRow { reason: "an earlier row gives other conditions for the same time" }
+      }
+    },
+    optional: ["station"],
+  )
 
-  var readings = by_time.map((at, found) => Reading { at, conditions: found })
-  readings.sort_by_int(reading => reading.at.micros())
-  Tides { readings }
+  var by_station = Map<Station?, List<Reading>>()
+  for station, by_time in rows {
+    var readings = by_time.map((at, found) => Reading { at, conditions: found })
+    readings.sort_by_int(reading => reading.at.micros())
+    by_station[station] = readings
+  }
+
+  Tides { by_station }
 }
 
 fn is_gap(cell: Str) -> Bool { cell.is_empty() or cell.equals_no_case_ascii("nan") }
@@ -47,12 +60,18 @@ fn parse_direction(cell: Str, flood: Bearing?) -> Direction {
     else fail BadRow { reason: "\"{cell}\" isn't flood, ebb or degrees from 0 to 360" }
 }
 
+// A station's own reading comes first, even if a shared one is nearer.
+pub fn Tides.conditions_during(self, span: Span, station: Str, max_gap: Duration) -> Conditions? {
+  nearest_conditions(@by_station.get(station) else [], span, max_gap)
+    else nearest_conditions(@by_station.get(none) else [], span, max_gap)
+}
+
 // Goes by the reading that's nearest to the middle of the span, or by the earlier of two. Returns
 // none if that's more than `max_gap` away.
-pub fn Tides.conditions_during(self, span: Span, max_gap: Duration) -> Conditions? {
+fn nearest_conditions(readings: [Reading], span: Span, max_gap: Duration) -> Conditions? {
   middle = span.middle()
-  later = @readings.partition_point(reading => reading.at <= middle)
-  neighbors = @readings[max(later - 1, 0)..min(later + 1, @readings.size)]
+  later = readings.partition_point(reading => reading.at <= middle)
+  neighbors = readings[max(later - 1, 0)..min(later + 1, readings.size)]
   nearest = try neighbors.min_by(reading => (reading.at - middle).abs())
   if (nearest.at - middle).abs() <= max_gap { nearest.conditions } else { none }
 }
