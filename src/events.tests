@@ -8,7 +8,7 @@ test "the margin goes on both sides of an event or an instant" {
     turbine start, 2026-03-14T08:00:00-04:00 ,2026-03-14T13:00:00Z
     """
   expect protected_periods(text, 30m)
-    == [span("2026-03-14T09:30:00Z", 1h), span("2026-03-14T11:30:00Z", 2h)]
+    == samples.everywhere([span("2026-03-14T09:30:00Z", 1h), span("2026-03-14T11:30:00Z", 2h)])
 }
 
 test "a list may have no events, but not no headings" {
@@ -33,5 +33,5 @@ test "an event that can't be read is never skipped" {
 
 test "an event may last until the end of the calendar" {
   periods = protected_periods("start,end\n2026-01-01T00:00:00Z,9999-12-31T23:59:59Z\n", 1h)
-  expect spans.Protection(periods).covers(span("2500-01-01T00:00:00Z", 5m))
+  expect protection.Protection(periods).covers(span("2500-01-01T00:00:00Z", 5m), "a")
 }

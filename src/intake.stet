@@ -3,7 +3,7 @@ import ./identity
 import ./ledger { Combination, Entry, Ledger, Recording, has_sound }
 import ./renames { OtherPrints }
 import ./rules
-import ./spans { Protection }
+import ./protection { Protection }
 import ./tides { Tides }
 import ./unread { Unread }
 
@@ -154,7 +154,7 @@ fn find_counted(
     is_spare = entry.fate is :removed
       and entry.recording.found_as(recording) == entry.recording
       and represented.has(entry.combination())
-    if entry.fate is :kept or is_spare or protection.covers(recording.span) {
+    if entry.fate is :kept or is_spare or protection.covers(recording.span, entry.station) {
       book.find_again(at, recording)
     }
   }

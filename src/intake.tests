@@ -25,7 +25,7 @@ test "a removed recording that's back isn't counted twice, and goes again" {
 
 test "one that's back and is now protected stays, with no weight" {
   var book = thinned()
-  book.protect([hour(0)])
+  book.protect(samples.everywhere([hour(0)]))
   expect take_in(edit book, files([1, 3]) + [recording(0, size: each(10, 11))]) == Intake {}
   expect book.thin([]) == [] and book.entries[0].fate == :kept and weights(book) == [0, 3, 0, 1]
 }
@@ -97,7 +97,7 @@ fn compressed(number: Int, folder: Str = "a") -> Recording {
 
 test "a removed recording's other form stays, with no weight, if it's now protected" {
   var book = thinned()
-  book.protect([hour(0)])
+  book.protect(samples.everywhere([hour(0)]))
   expect take_in(edit book, [compressed(0)] + files([1, 3])) == Intake {}
   expect book.thin([]) == [] and weights(book) == [0, 3, 0, 1]
   expect book.entries[0].fate == :kept and book.entries[0].recording == compressed(0)
@@ -113,9 +113,9 @@ test "a shorter form that outlasts its removal goes again" {
 
 test "a longer form is protected by an event that only it reaches" {
   var book = ledger_of([calm])
-  book.protect([span("2026-01-01T00:06:00Z", 0s)])
+  book.protect(samples.everywhere([span("2026-01-01T00:06:00Z", 0s)]))
   _ = take_in(edit book, [Recording { ..compressed(0), span: span("2026-01-01T00:00:00Z", 6m) }])
-  expect Protection(book.periods).covers(book.entries[0].recording.span)
+  expect Protection(book.periods).covers(book.entries[0].recording.span, book.entries[0].station)
 }
 
 test "a recording is protected if any of its files is, whichever is counted and came first" {
@@ -126,10 +126,11 @@ test "a recording is protected if any of its files is, whichever is counted and 
   found[longest].fingerprint = 999
 
   var book = Ledger()
-  book.protect([span("2026-01-01T00:06:00Z", 0s)])
+  book.protect(samples.everywhere([span("2026-01-01T00:06:00Z", 0s)]))
   if each(true, false) { _ = take_in(edit book, [forms[each(0..4)]]) }
   _ = take_in(edit book, found)
-  expect book.entries.size == 1 and Protection(book.periods).covers(book.entries[0].recording.span)
+  expect book.entries.size == 1
+    and Protection(book.periods).covers(book.entries[0].recording.span, book.entries[0].station)
 }
 
 test "a survivor gets back the length that an earlier version took from it" {

@@ -2,7 +2,8 @@
 import bytes { Bytes }
 import system { FileTime }
 import ./conditions { Conditions }
-import ./spans { Protection, Span, overlaps_any }
+import ./protection { Period, Protection, is_protected }
+import ./spans { Span }
 import ./stations { Station, pooled }
 
 pub data Recording {
@@ -57,7 +58,7 @@ pub data Merge { loser: Size, winner: Size }
 
 pub type Ledger {
   pub readonly entries: List<Entry>,
-  pub readonly periods: List<Span>,
+  pub readonly periods: List<Period>,
   pub readonly has_stations: Bool = false,
 }
   // The weights add up to the number originally recorded, and only survivors have any.
@@ -158,7 +159,7 @@ pub fn Ledger.classify(edit self, at: Size, conditions: Conditions) {
 }
 
 // Periods are remembered, so a later list of events needn't repeat the earlier ones.
-pub fn Ledger.protect(edit self, periods: [Span]) {
+pub fn Ledger.protect(edit self, periods: [Period]) {
   claim every period in old @periods { @periods.has(period) }
   claim every period in periods { @periods.has(period) }
 
@@ -184,7 +185,9 @@ pub fn Ledger.thin(edit self, merges: [Merge]) -> List<Size> {
 
   // A protected recording is left exactly as it was, and so is one with no tide reading.
   claim every at, was in old @entries {
-    if overlaps_any(was.recording.span, @periods) or was.conditions is none { @entries[at] == was }
+    if is_protected(was.recording.span, was.station, @periods) or was.conditions is none {
+      @entries[at] == was
+    }
   }
 
   // Each combination keeps its whole weight, and a recording to carry it.
@@ -257,14 +260,14 @@ pub fn Ledger.spares(self, protection: Protection) -> List<Size> {
 }
 
 fn Entry.must_stay(self, protection: Protection) -> Bool {
-  @weight > 0 or @conditions is none or protection.covers(@recording.span)
+  @weight > 0 or @conditions is none or protection.covers(@recording.span, @station)
 }
 
 pub spec fn Ledger.may_remove(self, at: Int) -> Bool {
   0 <= at < @entries.size
     and @entries[at].fate is :removed
     and @entries[at].conditions is not none
-    and not overlaps_any(@entries[at].recording.span, @periods)
+    and not is_protected(@entries[at].recording.span, @entries[at].station, @periods)
 }
 
 fn Ledger.merge(edit self, merge: Merge, protection: Protection) {
@@ -280,7 +283,7 @@ fn Ledger.merge(edit self, merge: Merge, protection: Protection) {
 
 // A protected recording wasn't picked by chance, so it mustn't stand for others.
 pub fn Entry.is_in_draw(self, protection: Protection) -> Bool {
-  @weight > 0 and @conditions is not none and not protection.covers(@recording.span)
+  @weight > 0 and @conditions is not none and not protection.covers(@recording.span, @station)
 }
 
 pub fn Ledger.kept_bytes(self) -> Int {

@@ -13,7 +13,7 @@ test "a weight is carried from one thinning to the next" {
 test "a merge that would break a rule is stopped" {
   sim.allow_panics(1)
   var book = ledger_of([calm, calm, calm, rough, none, none])
-  book.protect([hour(2)])
+  book.protect(samples.everywhere([hour(2)]))
   _ = book.thin([Merge { loser: 0, winner: 1 }])
   merge = Merge { loser: each(0..7), winner: each(0..7) }
   expect tasks.isolated(() => {
@@ -37,7 +37,7 @@ test "neither a merge nor a write-off may cross stations" {
 
 test "a period that's given again is remembered once" {
   var book = Ledger()
-  book.protect([hour(1), hour(2)])
-  book.protect([hour(2), hour(3)])
-  expect book.periods == [hour(1), hour(2), hour(3)]
+  book.protect(samples.everywhere([hour(1), hour(2)]))
+  book.protect(samples.everywhere([hour(2), hour(3)]))
+  expect book.periods == samples.everywhere([hour(1), hour(2), hour(3)])
 }

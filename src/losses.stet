@@ -1,6 +1,6 @@
 // Hands on the weights of survivors that someone else removed, or that a bad disk took.
 import ./ledger { Combination, Ledger, has_survivor, weight_of }
-import ./spans { Protection }
+import ./protection { Protection }
 import ./stations { Station }
 
 pub data NoHeir {}

@@ -2,14 +2,14 @@ import ./samples { calm, hour, ledger_of, recording, rough, stations_of, weights
 
 test "the weight goes to the nearest sampled survivor of the same conditions" {
   var book = ledger_of([calm, calm, rough, calm, calm, calm])
-  book.protect([hour(3)])
+  book.protect(samples.everywhere([hour(3)]))
   write_off(edit book, [4, 5])
   expect weights(book) == [1, 3, 1, 1, 0, 0] and book.entries[4].fate == :lost
 }
 
 test "or else to a protected one, or else to any" {
   var book = ledger_of([calm, rough, calm])
-  book.protect([hour(0)])
+  book.protect(samples.everywhere([hour(0)]))
   write_off(edit book, [2])
   expect weights(book) == [2, 1, 0]
   write_off(edit book, [0])

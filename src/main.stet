@@ -29,12 +29,16 @@ claim before io.Folder.remove(_, path, _) {
   last store.save(_, book) returned _ and rules.has_no_survivor_at(book, path)
 }
 
-// Whatever the ledger takes it for, the scan found a recording there, outside every protected
-// period.
+// Whatever time the ledger has for it, the scan found a recording there, outside every period that
+// protects its station.
 claim before io.Folder.remove(_, path, _) {
   last store.save(_, book) returned _
     and last survey.scan returned found
-    and rules.is_unprotected_recording(path, found.recordings, book.periods)
+    and any entry in book.entries {
+      entry.fate is :removed
+        and entry.recording.path == path
+        and rules.is_unprotected_recording(path, entry.station, found.recordings, book.periods)
+    }
 }
 
 // A survivor that was only just copied in has to outlast a power cut before it stands for others.

@@ -1435,3 +1435,120 @@ test "a wrong input is reported before a damaged ledger, and a station's name is
     expect refusal("1kB", exit_code: 2).contains("no column named start")
   })
 }
+
+fn write_event(hour: Int, station: Str) {
+  write_file("events.csv", "start,end, Station\n{samples.hour(hour).start},, {station}\n")
+}
+
+fn protected_stations() -> List<Text> {
+  station_rows().filter(row => row.protected).map(row => copy row.station).sorted()
+}
+
+test "an event protects its station and the pooled past, until it's forgotten" with scenarios {
+  with_hours(1, () => {
+    expect thin_to("1kB").exit_code == 0
+    for folder in ["turbine", "reference"] { record_at(folder, [0]) }
+    (named, protected) = each(
+      ("turbine", "(pooled) turbine"),
+      ("", "(pooled) reference turbine"),
+      ("(pooled)", "(pooled)"),
+    )
+    write_event(0, named)
+    expect thin_to("1kB --stations").exit_code == 0 and protected_stations().join(" ") == protected
+
+    write_file("events.csv", "start,end\n")
+    rename("turbine", "reference/old")
+    expect recount("1kB") == "" and protected_stations().join(" ") == protected
+    expect recount("1kB --forget-events") == "" and protected_stations() == []
+  })
+}
+
+test "a period from before the archive had stations protects them all, whatever it named"
+    with scenarios {
+  with_hours(0, () => {
+    record_at("turbine", [1])
+    write_event(0, each("turbine", "nowhere"))
+    expect thin_to("1kB").exit_code == 0
+    record_at("reference", [0])
+    write_event(0, "turbine")
+    expect thin_to("1kB --stations").exit_code == 0 and protected_stations() == ["reference"]
+  })
+}
+
+test "a name has to be a station's folder, or a station with recordings" with scenarios {
+  with_hours(0, () => {
+    record_at("turbine/deep", [0])
+    expect thin_to("1kB --stations").exit_code == 0
+    rename("turbine", "berth")
+    for file in ["notes", ".old/notes", "(pooled)/notes", "empty/notes"] {
+      write_file("bay/{file}", "")
+    }
+
+    remove_file("bay/empty/notes")
+    for name in ["Turbine", "deep", "berth/", "notes", ".old", "(pooled)"] {
+      write_event(0, name)
+      expect refusal("1kB", exit_code: 2)
+        == "fairsample: events.csv: line 2: there's no station named \"{name}\"\n"
+    }
+
+    for name in ["empty", "berth", "turbine"] {
+      write_event(0, name)
+      expect recount("1kB") == "" and protected_stations().has("turbine") == (name == "turbine")
+    }
+  })
+}
+
+test "a late event is warned of, and keeps what's restored, only at its station" with scenarios {
+  with_hours(0, () => {
+    record_at("turbine", [0, 1, 2])
+    record_at("reference", [0, 1, 2, 3])
+    expect thin_to("200B --stations").exit_code == 0
+    write_event(0, "turbine")
+    expect recount("200B --margin 5h")
+      == "fairsample: new events come too late for 2 recordings that an earlier run removed\n"
+    record_at("turbine", [0, 1, 2])
+    record_at("reference", [0, 1, 2, 3])
+    expect recount("1kB").count("left alone: reference/") == 3
+    expect station_rows().size == 4 and protected_stations() == ["turbine", "turbine", "turbine"]
+
+    write_event(0, "")
+    expect recount("1kB --margin 5h") == "" and protected_stations().size == 7
+  })
+}
+
+test "an old ledger that lacks a station's event is refused, though another station has one then"
+    with scenarios {
+  with_hours(0, () => {
+    for folder in ["turbine", "reference"] { record_at(folder, [0]) }
+    write_event(0, "reference")
+    expect thin_to("1kB --stations").exit_code == 0
+    backup = back_up_ledger()
+    write_event(0, "turbine")
+    expect recount("1kB") == ""
+    write_file("bay/fairsample.ledger", backup)
+    write_event(0, "reference")
+    expect refusal("1kB", exit_code: 1).contains("give those events again")
+    write_event(0, "turbine")
+    expect recount("1kB") == ""
+  })
+}
+
+// The last version without stations wrote this, of one file at hour 0 and events at hours 0 and 2.
+const ledger_with_events = """
+  kZU3y+Ejk5Rm2s+IH25RKSDJCYwwB3WohXRXteQTaNGCjg6r7aICJB/0YR4AEmqxSEcGHgBu1tpHRwYeAFqRXkpH
+  Bh4Atv2HSUcGoQb8HXVJV1AkcN/CGc6FwKuxyXfe/Pr3/oIkH/RhHgC+dklIRwYeAEAgRkhHBlgYYS9oXzIwMjYw
+  MTAxVDAwMDAwMFoud2F2YhuLvEBrGw4uYRcYZB8KEnFIoYVnF8A4r4MHGDpFyvjAPNnAt6bAdcNgYAE=
+  """
+
+test "an earlier version's recordings are pooled, and its periods protect every station"
+    with scenarios {
+  with_hours(1, () => {
+    write_file(
+      "bay/fairsample.ledger",
+      codec.from_base64(ledger_with_events) else panic("it's mistyped"),
+    )
+    record_at("turbine", [1, 2])
+    expect thin_to("1kB --stations").exit_code == 0 and station_weights() == "(pooled) 1, turbine 2"
+    expect station_rows().map(row => row.protected) == [true, false, true]
+  })
+}

@@ -12,7 +12,7 @@ pub type Command =
 
 pub data Options {
   tides: cli.File,  // CSV with the columns time, speed (m/s), direction and optionally station
-  events: cli.File,  // CSV with the columns start and end
+  events: cli.File,  // CSV with the columns start, end and optionally station
   budget: Budget,  // the most that the recordings may take, such as 500GB or 2TiB
   margin: Margin = 30m,  // the time to protect before and after each event
   flood_bearing: Bearing?,  // the direction of the flood, if the readings give degrees

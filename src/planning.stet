@@ -16,7 +16,7 @@ import ./restores { LastRun }
 import ./rules
 import ./sampler
 import ./sheets { BadSheet }
-import ./spans { Protection, Span, overlaps_any }
+import ./protection { Period, Protection, is_protected }
 import ./stations { Roster }
 import ./store
 import ./survey
@@ -198,7 +198,9 @@ fn draw(take book: Ledger, budget: Int, new_count: Int) -> Plan {
     and result.book.entries.size == old book.entries.size
   claim every at, was in old book.entries { result.book.entries[at].is_reweighted(was) }
   claim every at, was in old book.entries {
-    if overlaps_any(was.recording.span, old book.periods) { result.book.entries[at] == was }
+    if is_protected(was.recording.span, was.station, old book.periods) {
+      result.book.entries[at] == was
+    }
   }
 
   claim every was: Ledger {
@@ -237,7 +239,12 @@ fn draw(take book: Ledger, budget: Int, new_count: Int) -> Plan {
 
 pub spec fn Plan.removes_only_unprotected(self, found: [Recording]) -> Bool {
   every at in @doomed {
-    rules.is_unprotected_recording(@book.entries[at].recording.path, found, @book.periods)
+    rules.is_unprotected_recording(
+      @book.entries[at].recording.path,
+      @book.entries[at].station,
+      found,
+      @book.periods,
+    )
   }
 }
 
@@ -248,10 +255,11 @@ fn roster_of(archive: io.Folder, book: Ledger) -> Roster {
   :only(names)
 }
 
-fn read_inputs(given: Options, roster: Roster) -> (List<Span>, Tides) {
+fn read_inputs(given: Options, roster: Roster) -> (List<Period>, Tides) {
   periods = events.protected_periods(
     read_sheet(given.events.path()),
     given.margin,
+    roster,
   ) catch BadSheet(e) {
     fail bad_sheet("{given.events}", e)
   }
@@ -350,7 +358,9 @@ fn warn_of_late_events(book: Ledger, earlier: Protection) {
   now = Protection(book.periods)
   count = book.entries.count(entry => {
     span = entry.recording.span
-    entry.fate is :removed and now.covers(span) and not earlier.covers(span)
+    entry.fate is :removed
+      and now.covers(span, entry.station)
+      and not earlier.covers(span, entry.station)
   })
 
   if count > 0 {

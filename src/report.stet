@@ -6,7 +6,7 @@ import unicode
 import ./conditions { Conditions, Direction, Season, Strength }
 import ./ledger { Entry, Ledger, Recording }
 import ./rules
-import ./spans { Protection }
+import ./protection { Protection }
 import ./stations { Station, pooled }
 
 pub fn size_text(bytes: Int) -> Text { printf.format_size(bytes, :decimal) }
@@ -19,7 +19,7 @@ fn Tally.add(edit self, entry: Entry, protection: Protection) {
   @kept += 1
   @weight += entry.weight
   @bytes += entry.recording.size
-  if protection.covers(entry.recording.span) { @protected += 1 }
+  if protection.covers(entry.recording.span, entry.station) { @protected += 1 }
 }
 
 fn Tally.cells(self) -> List<Text> {
@@ -173,7 +173,7 @@ fn weights_row(entry: Entry, protection: Protection, has_stations: Bool) -> List
   var cells: List<Text> = [
     path,
     "{entry.weight}",
-    "{protection.covers(span)}",
+    "{protection.covers(span, entry.station)}",
     "{span.start}",
     "{seconds}",
     "{size}",

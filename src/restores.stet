@@ -4,7 +4,9 @@ import io
 import time
 import ./ledger { Ledger }
 import ./sheets { BadSheet }
-import ./spans { Protection, Span }
+import ./protection { Protection }
+import ./spans { Span }
+import ./stations { Station, pooled }
 import ./store
 
 pub table Outdated | message: Str {
@@ -13,19 +15,25 @@ pub table Outdated | message: Str {
 }
 
 // What weights.csv says of the run that wrote it.
-pub type LastRun { recorded: i128 = 0, protected: List<Span> = [] }
+pub type LastRun { recorded: i128 = 0, protected: List<(Span, Station)> = [] }
 
 pub fn LastRun.read(archive: io.Folder) -> LastRun {
   var last = LastRun {}
   saved = archive.read(store.weights_name) catch io.Error { reason: :missing, .. } { return last }
 
   // A spreadsheet may have saved it in another form. What can't be read shows nothing either way.
-  sheets.each_row(saved.utf8_lossy(), ["weight", "protected", "start", "seconds"], cells => {
-    last.recorded += cells[0].to_int() else 0
-    if cells[1].equals_no_case_ascii("true") and span_of(cells[2], cells[3]) is some(span) {
-      last.protected.push(span)
-    }
-  }) catch BadSheet(_) {}
+  sheets.each_row(
+    saved.utf8_lossy(),
+    ["weight", "protected", "start", "seconds"],
+    cells => {
+      station: Station = if cells[4].is_empty() { pooled } else { cells[4] }
+      last.recorded += cells[0].to_int() else 0
+      if cells[1].equals_no_case_ascii("true") and span_of(cells[2], cells[3]) is some(span) {
+        last.protected.push((span, station))
+      }
+    },
+    optional: ["station"],
+  ) catch BadSheet(_) {}
 
   last
 }
@@ -43,5 +51,7 @@ pub fn LastRun.check_recordings(self, book: Ledger) {
 
 pub fn LastRun.check_events(self, book: Ledger) {
   protection = Protection(book.periods)
-  if not @protected.all(span => protection.covers(span)) { fail Outdated.lacks_events }
+  if not @protected.all(((span, station)) => protection.covers(span, station)) {
+    fail Outdated.lacks_events
+  }
 }

@@ -5,10 +5,11 @@ import ./ledger { Combination, Entry, Ledger, Recording, has_sound, has_survivor
 import ./listings { Listed }
 import ./names
 import ./renames { OtherPrints }
-import ./spans { Span, overlaps_any }
+import ./protection { Period, is_protected }
+import ./spans { Span }
 import ./survey { Skipped }
 
-pub spec fn protects_all(now: Ledger, periods: [Span]) -> Bool {
+pub spec fn protects_all(now: Ledger, periods: [Period]) -> Bool {
   every period in periods { now.periods.has(period) }
 }
 
@@ -26,9 +27,9 @@ pub spec fn includes(outer: Span, inner: Span) -> Bool {
 // Each survivor that was protected still is, and hasn't been removed.
 pub spec fn keeps_protected(was: Ledger, now: Ledger) -> Bool {
   was.entries.size <= now.entries.size and every at, entry in was.entries {
-    if entry.fate is :kept and overlaps_any(entry.recording.span, was.periods) {
+    if entry.fate is :kept and is_protected(entry.recording.span, entry.station, was.periods) {
       now.entries[at].fate is not :removed
-        and overlaps_any(now.entries[at].recording.span, now.periods)
+        and is_protected(now.entries[at].recording.span, now.entries[at].station, now.periods)
     }
   }
 }
@@ -241,10 +242,15 @@ pub spec fn has_no_survivor_at(now: Ledger, path: Str) -> Bool {
   every entry in now.entries { entry.fate is not :kept or entry.recording.path != path }
 }
 
-// This goes by the file's own name and header, whichever entry it was matched to.
-pub spec fn is_unprotected_recording(path: Str, found: [Recording], periods: [Span]) -> Bool {
+// Its time goes by the file's own name and header, whichever entry it was matched to.
+pub spec fn is_unprotected_recording(
+  path: Str,
+  station: Str,
+  found: [Recording],
+  periods: [Period],
+) -> Bool {
   (any file in found { file.path == path }) and every file in found {
-    if file.path == path { not overlaps_any(file.span, periods) }
+    if file.path == path { not is_protected(file.span, station, periods) }
   }
 }
 
@@ -264,7 +270,7 @@ pub spec fn has_station_cell(cells: [List<u8>], has_stations: Bool, name: Str) -
 pub spec fn is_weights_row(
   cells: [List<u8>],
   entry: Entry,
-  periods: [Span],
+  periods: [Period],
   has_stations: Bool,
 ) -> Bool {
   opaque
@@ -272,7 +278,8 @@ pub spec fn is_weights_row(
   path == entry.recording.path
     and has_station_cell(cells, has_stations, entry.station)
     and weight == signed_decimal(entry.weight)
-    and protected == (if overlaps_any(entry.recording.span, periods) { "true" } else { "false" })
+    and protected
+      == (if is_protected(entry.recording.span, entry.station, periods) { "true" } else { "false" })
     and size == signed_decimal(entry.recording.size)
     and if entry.conditions is some(known) {
       season == known.season.name

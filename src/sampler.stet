@@ -7,7 +7,7 @@
 // Taking the lightest first thins new months down to the density of the old ones.
 import random { Rng }
 import ./ledger { Combination, Ledger, Merge }
-import ./spans { Protection }
+import ./protection { Protection }
 
 // It's the same for a plan and its run. The count makes it new after every run that drew from it,
 // and without the sound, every archive with the same schedule would keep the same hours.
@@ -26,7 +26,7 @@ pub fn propose(book: Ledger, budget: Int, seed: u64) -> List<Merge> {
 
     // One that waits for a tide reading isn't charged to the budget. Otherwise a late export of
     // readings would squeeze the rest of the sample, which can't be undone.
-    if entry.conditions is not none or protection.covers(entry.recording.span) {
+    if entry.conditions is not none or protection.covers(entry.recording.span, entry.station) {
       size += entry.recording.size
     }
   }

@@ -40,7 +40,7 @@ test "of combinations that are equally full, the one that was counted first is t
 
 test "a budget of nothing leaves what's protected, and one more of each combination" {
   var book = ledger_of(hours(5, calm) + hours(5, rough))
-  book.protect([hour(0), hour(1)])
+  book.protect(samples.everywhere([hour(0), hour(1)]))
   thin(edit book, 0)
   expect weights(book).filter(weight => weight > 0) == [1, 1, 3, 5]
 }
@@ -107,7 +107,7 @@ test "any series of runs meets its budgets, and removes no more than it must" (
   var book = Ledger()
   for seed, (new_hours, quarter) in runs {
     for new in new_hours {
-      if new.is_protected { book.protect([hour(book.entries.size)]) }
+      if new.is_protected { book.protect(samples.everywhere([hour(book.entries.size)])) }
       record(edit book, if new.is_rough { rough } else { calm }, new.size)
     }
 
@@ -121,7 +121,9 @@ test "any series of runs meets its budgets, and removes no more than it must" (
     }
 
     if size > budget {
-      sampled = survivors.filter(entry => not book.periods.has(entry.recording.span))
+      sampled = survivors.filter(
+        entry => not book.periods.any(period => period.span == entry.recording.span)
+      )
       expect sampled.group_by(entry => entry.conditions).all((_, group) => group.size == 1)
     }
   }

@@ -4,6 +4,7 @@ import system { FileTime }
 import time
 import ./conditions { Conditions }
 import ./ledger { Ledger, Recording }
+import ./protection { Period }
 import ./spans { Span }
 
 pub fn at(text: Str) -> Moment { time.parse(text) else panic("a test has a mistyped time") }
@@ -11,6 +12,9 @@ pub fn at(text: Str) -> Moment { time.parse(text) else panic("a test has a misty
 pub fn span(start: Str, length: Duration) -> Span {
   Span { start: at(start), end: at(start) + length }
 }
+
+// Periods that protect every station.
+pub fn everywhere(times: [Span]) -> List<Period> { times.map(time => Period { span: time }) }
 
 // A WAV file with one 8-bit sample a second, so that it has 44 + `seconds` bytes.
 pub fn wav(seconds: u16) -> List<u8> {

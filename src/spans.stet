@@ -14,7 +14,7 @@ pub spec fn overlaps_any(span: Span, periods: [Span]) -> Bool {
 
 // An index of protected periods. A click detector can log an event every few minutes, which is too
 // many to compare with every recording.
-pub type Protection {
+pub type SpanIndex {
   pub readonly periods: List<Span>,  // in order of their starts
   longest: List<Size>,               // which of the periods up to each one ends last
 }
@@ -27,7 +27,7 @@ pub type Protection {
     every i in 0..j + 1 { @periods[i].end <= @periods[@longest[j]].end }
   }
 
-pub fn Protection.new(unsorted: [Span]) -> Protection {
+pub fn SpanIndex.new(unsorted: [Span]) -> SpanIndex {
   claim every period in unsorted { result.periods.has(period) }
   claim every period in result.periods { unsorted.has(period) }
 
@@ -42,10 +42,10 @@ pub fn Protection.new(unsorted: [Span]) -> Protection {
     longest.push(best)
   }
 
-  Protection { periods, longest }
+  SpanIndex { periods, longest }
 }
 
-pub fn Protection.covers(self, span: Span) -> Bool {
+pub fn SpanIndex.covers(self, span: Span) -> Bool {
   claim result == overlaps_any(span, @periods)
 
   started = @periods.partition_point(period => period.start <= span.end)

@@ -2,6 +2,7 @@ import csv
 import system { FakeDisk, FileTime }
 import ./conditions { Conditions }
 import ./ledger { Merge, Recording }
+import ./protection { Period }
 import ./samples { calm, hour, ledger_of, recording }
 import ./spans { Span }
 
@@ -10,7 +11,7 @@ with Fs, Disk, FileInfo, FileControl = FakeDisk.new()
 fn thinned() -> Ledger {
   var book = ledger_of([calm, calm, calm])
   book.add(Recording { ..recording(-1), path: "a, b.wav" })
-  book.protect([hour(2)])
+  book.protect(samples.everywhere([hour(2)]))
   _ = book.thin([Merge { loser: 0, winner: 1 }])
   book
 }
@@ -55,7 +56,8 @@ test "every part of a ledger reads back" (
   book.write_off(3, heir: 4)
   book.remember(0, file)
   book.note_copy(0, path)
-  book.protect([span])
+  book.protect(samples.everywhere([span]))
+  book.protect([Period { span, station: path }])
   expect unseal(seal(book)) == book
 }
 
