@@ -1552,3 +1552,25 @@ test "an earlier version's recordings are pooled, and its periods protect every 
     expect station_rows().map(row => row.protected) == [true, false, true]
   })
 }
+
+test "a ledger from before the archive had stations doesn't take them away" with scenarios {
+  with_hours(1, () => {
+    expect thin_to("1kB").exit_code == 0
+    backup = back_up_ledger()
+    expect recount("1kB --stations") == ""
+    write_file("bay/fairsample.ledger", backup)
+    record_at("turbine", [1])
+    expect refusal("1kB", exit_code: 1).contains("or pass --stations")
+    expect thin_to("1kB --stations").exit_code == 0 and station_weights() == "(pooled) 1, turbine 1"
+  })
+}
+
+test "without stations, a station column that's added to weights.csv is ignored" with scenarios {
+  with_hours(1, () => {
+    write_event(0, "")
+    expect thin_to("1kB").exit_code == 0
+    saved = read_file("bay/weights.csv") else panic("a run wrote it")
+    write_file("bay/weights.csv", "{saved.lines()[0]},station\n{saved.lines()[1]},turbine\n")
+    expect recount("1kB") == "" and read_file("bay/weights.csv") == saved
+  })
+}

@@ -286,6 +286,7 @@ fn bad_sheet(name: Str, e: BadSheet) -> BadInput {
 fn refuse_old_ledger(archive: io.Folder, book: Ledger, forgets_events: Bool) {
   last = LastRun.read(archive)
   last.check_recordings(book)
+  last.check_stations(book)
   if not forgets_events { last.check_events(book) }
 }
 

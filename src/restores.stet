@@ -12,10 +12,15 @@ import ./store
 pub table Outdated | message: Str {
   lacks_recordings | "fairsample.ledger has fewer recordings than weights.csv stands for: restore the latest ledger"
   lacks_events     | "weights.csv has protected recordings that fairsample.ledger has no event for: restore the latest ledger, give those events again, or pass --forget-events"
+  lacks_stations   | "weights.csv has stations, but fairsample.ledger has none: restore the latest ledger, or pass --stations"
 }
 
 // What weights.csv says of the run that wrote it.
-pub type LastRun { recorded: i128 = 0, protected: List<(Span, Station)> = [] }
+pub type LastRun {
+  recorded: i128 = 0,
+  protected: List<(Span, Station)> = [],
+  names_pooled: Bool = false,
+}
 
 pub fn LastRun.read(archive: io.Folder) -> LastRun {
   var last = LastRun {}
@@ -27,6 +32,7 @@ pub fn LastRun.read(archive: io.Folder) -> LastRun {
     ["weight", "protected", "start", "seconds"],
     cells => {
       station: Station = if cells[4].is_empty() { pooled } else { cells[4] }
+      if cells[4] == pooled { last.names_pooled = true }
       last.recorded += cells[0].to_int() else 0
       if cells[1].equals_no_case_ascii("true") and span_of(cells[2], cells[3]) is some(span) {
         last.protected.push((span, station))
@@ -47,6 +53,12 @@ fn span_of(start_cell: Str, seconds_cell: Str) -> Span? {
 // The survivors of the months that it lacks would be taken for all that was recorded in them.
 pub fn LastRun.check_recordings(self, book: Ledger) {
   if book.entries.size < @recorded { fail Outdated.lacks_recordings }
+}
+
+// New recordings would be pooled for good. A row of any other station either fails the check above,
+// or is in a column that someone added by hand.
+pub fn LastRun.check_stations(self, book: Ledger) {
+  if @names_pooled and not book.has_stations { fail Outdated.lacks_stations }
 }
 
 pub fn LastRun.check_events(self, book: Ledger) {
