@@ -8,6 +8,7 @@ import server/scenarios {
   remove_file, run_command, write_file,
 }
 import system
+import ./names
 import ./samples { sea_flac, sea_wav, wav }
 
 const inputs = "--tides tides.csv --events events.csv"
@@ -283,6 +284,7 @@ fn set_mode(folder: Path, mode: Int) {
 table Concurrent | arguments: Str {
   tight          | "thin bay --tides tides.csv --events events.csv --budget 300B"
   loose          | "thin bay --tides tides.csv --events events.csv --budget 500B"
+  stations       | "thin bay --tides tides.csv --events events.csv --budget 400B --stations"
   plan           | "plan bay --tides tides.csv --events events.csv --budget 400B"
   status         | "status bay"
 }
@@ -321,6 +323,16 @@ test "whatever fails, the ledger is the old one or the new one, and a rerun fini
     }
 
     check_all_or_nothing("thin bay {inputs} --budget 400B", reads: ["status bay"])
+  })
+}
+
+test "whatever fails as an archive gets stations, it has them or not, and a rerun finishes"
+    with scenarios {
+  set_time_limit(120s)
+  with_bay(() => {
+    expect thin_to("400B").exit_code == 0
+    record_month(2)
+    check_all_or_nothing("thin bay {inputs} --budget 500B --stations", reads: ["status bay"])
   })
 }
 
@@ -1572,5 +1584,217 @@ test "without stations, a station column that's added to weights.csv is ignored"
     saved = read_file("bay/weights.csv") else panic("a run wrote it")
     write_file("bay/weights.csv", "{saved.lines()[0]},station\n{saved.lines()[1]},turbine\n")
     expect recount("1kB") == "" and read_file("bay/weights.csv") == saved
+  })
+}
+
+test "two stations are thinned together, and again with an event at one" with scenarios {
+  with_hours(0, () => {
+    record_at("turbine/2026/01", [0, 1])
+    record_at("turbine", [2, 3])
+    record_at("reference", [0, 1])
+    first = thin_to("100B --stations")
+    expect first.exit_code == 3 and first.stderr.contains("budget")
+    expect first.stdout == """
+      station    season  direction  strength  recorded  kept  protected  weight   size
+      reference  winter  flood      weak             2     1          0       2  100 B
+      reference  total                               2     1          0       2  100 B
+      turbine    winter  flood      weak             4     1          0       4  100 B
+      turbine    total                               4     1          0       4  100 B
+      total                                          6     2          0       6  200 B
+      6 new, 4 to remove (400 B)
+      4 removed
+
+      """
+
+    record_at("turbine", [4, 5, 6])
+    record_at("reference", [4])
+    write_event(4, "turbine")
+    summary = """
+      station    season  direction  strength  recorded  kept  protected  weight   size
+      reference  winter  flood      weak             3     1          0       3  100 B
+      reference  total                               3     1          0       3  100 B
+      turbine    winter  flood      weak             7     2          1       7  200 B
+      turbine    total                               7     2          1       7  200 B
+      total                                         10     3          1      10  300 B
+
+      """
+    expect thin_to("300B")
+      == CommandResult { stdout: "{summary}4 new, 3 to remove (300 B)\n3 removed\n" }
+    expect run_command("status bay") == CommandResult { stdout: summary }
+  })
+}
+
+test "each station takes its own readings, or else the shared ones" with scenarios {
+  with_hours(0, () => {
+    for folder in ["turbine", "reference"] { record_at(folder, [0, 1, 2]) }
+    write_event(1, "")
+    readings = """
+      time,speed,direction,station
+      2026-01-01T00:00:00Z,3.0,flood,
+      2026-01-01T00:20:00Z,0.2,ebb,reference
+      2026-01-01T01:00:00Z,1.0,flood,
+      2026-01-01T01:00:00Z,3.0,flood,turbine
+      2026-01-01T02:00:00Z,2.0,ebb,turbine
+      """
+    write_file("tides.csv", readings)
+    result = run_command("plan bay {inputs} --budget 1kB --stations")
+    expect result.exit_code == 0 and result.stderr.contains("no tide reading for 1 recording")
+    expect result.stdout == """
+      station    season   direction  strength  recorded  kept  protected  weight   size
+      reference  winter   flood      weak             1     1          1       1  100 B
+      reference  winter   ebb        slack            1     1          0       1  100 B
+      reference  unknown  unknown    unknown          1     1          0       1  100 B
+      reference  total                                3     3          1       3  300 B
+      turbine    winter   flood      strong           2     2          1       2  200 B
+      turbine    winter   ebb        moderate         1     1          0       1  100 B
+      turbine    total                                3     3          1       3  300 B
+      total                                           6     6          2       6  600 B
+      6 new, 0 to remove (0 B)
+
+      """
+
+    write_file("tides.csv", readings.replace("reference", "ref"))
+    expect refusal("1kB --stations", exit_code: 2)
+      == "fairsample: tides.csv: line 3: there's no station named \"ref\"\n"
+  })
+}
+
+test "a pooled past is thinned beside the stations that follow it" with scenarios {
+  with_hours(0, () => {
+    for folder in ["turbine", "reference"] { record_at(folder, [0, 1, 2]) }
+    write_event(0, "turbine")
+    before = """
+      season  direction  strength  recorded  kept  protected  weight   size
+      winter  flood      weak             6     6          2       6  600 B
+      total                               6     6          2       6  600 B
+      6 new, 0 to remove (0 B)
+      0 removed
+
+      """
+    expect thin_to("1kB") == CommandResult { stdout: before }
+
+    for folder in ["turbine", "reference"] { record_at(folder, [3, 4]) }
+    write_event(1, "reference")
+    after = """
+      station    season  direction  strength  recorded  kept  protected  weight   size
+      (pooled)   winter  flood      weak             6     5          4       6  500 B
+      (pooled)   total                               6     5          4       6  500 B
+      reference  winter  flood      weak             2     1          0       2  100 B
+      reference  total                               2     1          0       2  100 B
+      turbine    winter  flood      weak             2     1          0       2  100 B
+      turbine    total                               2     1          0       2  100 B
+      total                                         10     7          4      10  700 B
+      4 new, 3 to remove (300 B)
+      3 removed
+
+      """
+    expect thin_to("700B --stations") == CommandResult { stdout: after }
+  })
+}
+
+// What happens between two runs. A number picks a survivor.
+type Happening =
+  | recorded(Site)
+  | event(Site?, EarlyHour)
+  | moved(u8, Site)
+  | lost(u8)
+  | stations_started
+
+type Site = north | south
+type EarlyHour = Int where 0 <= it <= 3
+type History = List<(Happening, Bool)> where it.size <= 8  // with whether the run's budget is tight
+
+// What a recording truly is, and where its file was last put.
+data Truth { station: Text, hour: Int, path: Text }
+
+fn Truth.is_on_disk(self) -> Bool { read_file_bytes("bay/{@path}") is not none }
+
+// The slow model of an archive. Even hours have one tide, and odd ones another.
+data Model { has_stations: Bool, recordings: List<Truth> = [], events: List<(Site?, Int)> = [] }
+
+fn Model.protects(self, recording: Truth) -> Bool {
+  @events.any(((site, hour)) => {
+    hour == recording.hour
+      and (site is none or site?.name == recording.station or recording.station == "(pooled)")
+  })
+}
+
+fn Model.apply(edit self, happening: Happening) {
+  on_disk = List.filled_by(@recordings.size, at => at).filter(at => @recordings[at].is_on_disk())
+  match happening {
+    :recorded(site) => for hour in 0..4 {
+      path = "{site.name}/n{@recordings.size}x_{stamp(hour)}.wav"
+      write_file("bay/{path}", sea_wav(@recordings.size))
+      @recordings.push(Truth {
+        station: if @has_stations { site.name } else { "(pooled)" },
+        hour,
+        path,
+      })
+    }
+    :event(site, hour) => {
+      write_event(hour, site?.name else "")
+      @events.push((if @has_stations { site } else { none }, hour))
+    }
+    :moved(pick, site) => {
+      edit recording = @recordings[on_disk[Int(pick) % on_disk.size]]
+      path = "{site.name}/{names.file_name(recording.path)}"
+      rename(recording.path, path)
+      recording.path = path
+    }
+    :lost(pick) => remove_file("bay/{@recordings[on_disk[Int(pick) % on_disk.size]].path}")
+    :stations_started => @has_stations = true
+  }
+}
+
+// Returns false if a station is wholly lost, so that no run can go on.
+fn Model.check_run(self, budget: Str) -> Bool {
+  options = "{budget} --write-off-missing{if @has_stations { " --stations" } else { "" }}"
+  before = @recordings.filter(recording => recording.is_on_disk())
+  if @recordings.any(recording => before.all(other => other.station != recording.station)) {
+    expect refusal(options, exit_code: 1).contains("no recording is left")
+    return false
+  }
+
+  expect thin_to(options).exit_code == if budget == "0B" { 3 } else { 0 }
+  after = before.filter(recording => recording.is_on_disk())
+  for recording in before {
+    expect after.has(recording) or not @protects(recording)
+    expect after.any(
+      other => other.station == recording.station and other.hour % 2 == recording.hour % 2
+    )
+  }
+
+  if budget == "0B" {
+    sampled = after.filter(recording => not @protects(recording))
+    expect Set.of(sampled.map(one => (copy one.station, one.hour % 2))).size == sampled.size
+  }
+
+  if not @has_stations { return true }
+  listed = station_rows()
+  expect listed.map(row => (copy row.path, copy row.station, row.protected)).sorted()
+    == after.map(one => (copy one.path, copy one.station, @protects(one))).sorted()
+  for station, group in @recordings.group_by(recording => copy recording.station) {
+    expect listed.filter(row => row.station == station).sum(row => row.weight) == group.size
+  }
+
+  true
+}
+
+test "after any runs, moves and write-offs, each station has its weight, conditions and events" (
+  has_stations: Bool,
+  history: History,
+) with scenarios {
+  set_time_limit(120s)
+  with_hours(0, () => {
+    readings = [0, 1, 2, 3].map(hour => "{samples.hour(hour).start},{hour % 2},ebb\n")
+    write_file("tides.csv", "time,speed,direction\n{readings.join("")}")
+    var model = Model { has_stations }
+    for site in Site.all { model.apply(:recorded(site)) }
+    expect model.check_run("1MB")
+    for (happening, is_tight) in history {
+      write_file("events.csv", "start,end\n")
+      model.apply(happening)
+      if not model.check_run(if is_tight { "0B" } else { "1MB" }) { return }
+    }
   })
 }
