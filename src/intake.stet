@@ -1,9 +1,10 @@
 // Brings the ledger up to date with what's on the disk.
 import ./identity
 import ./ledger { Combination, Entry, Ledger, Recording, has_sound }
+import ./protection { Protection }
 import ./renames { OtherPrints }
 import ./rules
-import ./protection { Protection }
+import ./stations { pooled }
 import ./tides { Tides }
 import ./unread { Unread }
 
@@ -32,6 +33,12 @@ pub fn take_in(
   }
 
   claim every at in old book.entries.size..book.entries.size { book.entries[at].weight == 1 }
+
+  claim every at in old book.entries.size..book.entries.size {
+    book.has_stations or book.entries[at].station == pooled
+  }
+
+  claim book.has_stations == old book.has_stations
 
   // Nothing is removed or written off here, and only a survivor can be missing.
   claim every at, was in old book.entries {
@@ -79,6 +86,7 @@ fn count_new(edit book: Ledger, found: [Recording], positions: [Size], chosen: [
   claim every at, was in old book.entries { is_counted_alike(was, book.entries[at]) }
   claim every at in old book.entries.size..book.entries.size {
     book.entries[at].weight == 1
+      and (book.has_stations or book.entries[at].station == pooled)
       and at < chosen.size
       and chosen[at] is some(file)
       and found.get(file) == book.entries[at].recording
@@ -248,6 +256,7 @@ fn choose_files(book: Ledger, found: [Recording], positions: [Size]) -> List<Siz
 
 // Gives conditions to the recordings that have none yet.
 pub fn classify(edit book: Ledger, readings: Tides, max_gap: Duration) {
+  claim book.has_stations == old book.has_stations
   claim book.periods == old book.periods and book.entries.size == old book.entries.size
   claim every at, was in old book.entries {
     now = book.entries[at]

@@ -146,6 +146,10 @@ pub fn Ledger.write_off(edit self, lost: Size, heir: Size) {
         - (if giver.combination() == combination { giver.weight } else { 0 })
   }
 
+  claim every station: Station {
+    surplus_at(@entries, station) == surplus_at(old @entries, station)
+  }
+
   @entries[heir].weight += @entries[lost].weight
   @entries[lost].weight = 0
   @entries[lost].fate = :lost
@@ -174,6 +178,11 @@ pub spec fn weight_of(entries: [Entry], combination: Combination) -> Int {
   entries.sum(entry => if entry.combination() == combination { entry.weight } else { 0 })
 }
 
+// How much more a station weighs than the number recorded there.
+pub spec fn surplus_at(entries: [Entry], station: Str) -> Int {
+  entries.sum(entry => if entry.station == station { entry.weight - 1 } else { 0 })
+}
+
 pub spec fn has_survivor(entries: [Entry], combination: Combination) -> Bool {
   any entry in entries { entry.fate is :kept and entry.combination() == combination }
 }
@@ -197,6 +206,10 @@ pub fn Ledger.thin(edit self, merges: [Merge]) -> List<Size> {
 
   claim every was in old @entries {
     if was.fate is :kept { has_survivor(@entries, was.combination()) }
+  }
+
+  claim every station: Station {
+    surplus_at(@entries, station) == surplus_at(old @entries, station)
   }
 
   claim every at, was in old @entries { @entries[at].is_reweighted(was) }

@@ -1,5 +1,5 @@
 // Hands on the weights of survivors that someone else removed, or that a bad disk took.
-import ./ledger { Combination, Ledger, has_survivor, weight_of }
+import ./ledger { Combination, Ledger, has_survivor, surplus_at, weight_of }
 import ./protection { Protection }
 import ./stations { Station }
 
@@ -54,6 +54,11 @@ pub fn write_off(edit book: Ledger, missing: [Size]) {
     every combination: Combination {
       weight_of(book.entries, combination) == weight_of(old book.entries, combination)
     }
+  }
+
+  // It never leaves its station.
+  claim every station: Station {
+    surplus_at(book.entries, station) == surplus_at(old book.entries, station)
   }
 
   spec before = book

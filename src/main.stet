@@ -131,6 +131,18 @@ fn thin(path: Path, given: Options) -> Exit {
       and if rules.is_exact(was) and rules.writes_off_none(was, now) { rules.is_exact(now) }
   }
 
+  // Even with write-offs, weight never passes between stations.
+  claim before store.save(_, now) {
+    last store.load returned was and if rules.stations_add_up(was) { rules.stations_add_up(now) }
+  }
+
+  // An archive gets stations when it's asked to, for good, and a new recording's is its folder.
+  claim before store.save(_, now) {
+    last store.load returned was
+      and now.has_stations == (was.has_stations or given.stations)
+      and rules.places_all_new(was, now)
+  }
+
   // Each survivor is a file that the scan found, and no two have the same path.
   claim before store.save(_, now) {
     last survey.scan returned found and rules.gives_each_survivor_a_file(now, found.recordings)

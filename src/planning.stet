@@ -6,18 +6,18 @@ import printf
 import system
 import ./events
 import ./intake
-import ./ledger { Combination, Ledger, Recording, has_survivor, weight_of }
+import ./ledger { Combination, Ledger, Recording, has_survivor, surplus_at, weight_of }
 import ./listings { Listed }
 import ./losses
 import ./options { Options }
+import ./protection { Period, Protection, is_protected }
 import ./renames
 import ./report
 import ./restores { LastRun }
 import ./rules
 import ./sampler
 import ./sheets { BadSheet }
-import ./protection { Period, Protection, is_protected }
-import ./stations { Roster }
+import ./stations { Roster, Station }
 import ./store
 import ./survey
 import ./tides { Tides }
@@ -106,6 +106,17 @@ pub fn prepare(path: Path, archive: io.Folder, given: Options) -> Plan {
       and rules.counts_none_of(listed, was, result.book)
   }
 
+  claim if succeeds {
+    last store.load returned was
+      and if rules.stations_add_up(was) { rules.stations_add_up(result.book) }
+  }
+
+  claim if succeeds {
+    last store.load returned was
+      and result.book.has_stations == (was.has_stations or given.stations)
+      and rules.places_all_new(was, result.book)
+  }
+
   // The ledger decides how the inputs are read, but a fault in them is still the first to report.
   var book = store.load(archive) catch e {
     _ = read_inputs(given, :unchecked)
@@ -118,6 +129,7 @@ pub fn prepare(path: Path, archive: io.Folder, given: Options) -> Plan {
   earlier = Protection(book.periods)
   if given.forget_events { book.forget_periods() }
   book.protect(periods)
+  prove book.has_stations == (loaded.has_stations or given.stations)
   refuse_old_ledger(archive, book, given.forget_events)
 
   found = survey.scan(archive)
@@ -134,6 +146,9 @@ pub fn prepare(path: Path, archive: io.Folder, given: Options) -> Plan {
   warn_of_late_events(book, earlier)
   intake.classify(edit book, readings, given.max_gap)
   prove is_taken_in(loaded, book, taken.missing)
+  proof intake_adds_up(loaded, book, taken.missing)
+  prove book.has_stations == (loaded.has_stations or given.stations)
+  prove rules.places_all_new(loaded, book)
   settle_missing(edit book, taken, left_alone, given.write_off_missing)
   prove rules.gives_each_survivor_a_file(book, found.recordings)
   prove rules.recounts_none(loaded, book)
@@ -176,6 +191,9 @@ fn settle_missing(
       keeps_sample(was, book) and (may_write_off or rules.writes_off_none(was, book))
     }
   }
+
+  claim book.has_stations == old book.has_stations
+  claim if rules.stations_add_up(old book) { rules.stations_add_up(book) }
 
   if not taken.missing.is_empty() {
     if not may_write_off { fail SurvivorsMissing {} }
@@ -226,6 +244,9 @@ fn draw(take book: Ledger, budget: Int, new_count: Int) -> Plan {
       result.removes_only_unprotected(found)
     }
   }
+
+  claim result.book.has_stations == old book.has_stations
+  claim if rules.stations_add_up(old book) { rules.stations_add_up(result.book) }
 
   doomed = book.thin(sampler.propose(book, budget, sampler.seed_of(book)))
   prove every was: Ledger {
@@ -306,6 +327,10 @@ fn refuse_listed(archive: io.Folder, book: Ledger, first_new: Size, listed: List
 
 // A recording's station can't be changed later, so all of its files have to agree on one.
 fn refuse_misplaced(book: Ledger, first_new: Size) {
+  claim if succeeds {
+    every new in first_new..book.entries.size { rules.is_at_its_station(book.entries[new]) }
+  }
+
   var is_refused = false
   for new in first_new..book.entries.size {
     entry = book.entries[new]

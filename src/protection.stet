@@ -24,12 +24,35 @@ pub type Protection {
   all: SpanIndex,
   by_station: Map<Station?, SpanIndex>,
 }
+  claim every period in @periods { @all.periods.has(period.span) }
+  claim every span in @all.periods {
+    any period in @periods { period.span == span }
+  }
+  claim every period in @periods {
+    @by_station.get(period.station) is some(index) and index.periods.has(period.span)
+  }
+  claim every station, index in @by_station {
+    every span in index.periods {
+      any period in @periods { period.span == span and period.station == station }
+    }
+  }
 
 pub fn Protection.new(periods: [Period]) -> Protection {
   claim result.periods == periods
 
+  groups = periods.group_by(period => period.station)
+  prove every period in periods {
+    groups.get(period.station) is some(group) and group.has(period)
+  }
+
   var by_station = Map<Station?, SpanIndex>()
-  for station, group in periods.group_by(period => period.station) {
+  for station, group in groups {
+    invariant every key, members in groups {
+      _rest.has(key)
+        or (by_station.get(key) is some(index)
+          and every period in members { index.periods.has(period.span) })
+    }
+
     by_station[station] = SpanIndex(group.map(period => period.span))
   }
 

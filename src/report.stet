@@ -5,8 +5,8 @@ import system
 import unicode
 import ./conditions { Conditions, Direction, Season, Strength }
 import ./ledger { Entry, Ledger, Recording }
-import ./rules
 import ./protection { Protection }
+import ./rules
 import ./stations { Station, pooled }
 
 pub fn size_text(bytes: Int) -> Text { printf.format_size(bytes, :decimal) }

@@ -3,8 +3,8 @@
 import io
 import time
 import ./ledger { Ledger }
-import ./sheets { BadSheet }
 import ./protection { Protection }
+import ./sheets { BadSheet }
 import ./spans { Span }
 import ./stations { Station, pooled }
 import ./store

@@ -1,12 +1,15 @@
 // The terms in which the claims about a whole run are stated. None of this is ever run.
 // `was` is the ledger as loaded, and `now` as saved.
 import io
-import ./ledger { Combination, Entry, Ledger, Recording, has_sound, has_survivor, weight_of }
+import ./ledger {
+  Combination, Entry, Ledger, Recording, has_sound, has_survivor, surplus_at, weight_of,
+}
 import ./listings { Listed }
 import ./names
-import ./renames { OtherPrints }
 import ./protection { Period, is_protected }
+import ./renames { OtherPrints }
 import ./spans { Span }
+import ./stations { Station }
 import ./survey { Skipped }
 
 pub spec fn protects_all(now: Ledger, periods: [Period]) -> Bool {
@@ -127,6 +130,38 @@ pub spec fn is_exact(book: Ledger) -> Bool {
 
 pub spec fn recorded(book: Ledger, combination: Combination) -> Int {
   book.entries.count(entry => entry.combination() == combination)
+}
+
+// Each station's weights add up exactly to the number recorded there.
+pub spec fn stations_add_up(book: Ledger) -> Bool {
+  every station: Station { surplus_at(book.entries, station) == 0 }
+}
+
+// This covers an empty ledger, and any from before there were stations.
+pub proof fn pooled_ledger_adds_up(book: Ledger) {
+  require every entry in book.entries { entry.station == "(pooled)" }
+  claim stations_add_up(book)
+}
+
+// All of its files are in the folder, directly under the top, that has its station's name.
+pub spec fn is_at_its_station(entry: Entry) -> Bool {
+  entry.station != "(pooled)"
+    and is_top_folder(entry.station, entry.recording.path)
+    and every other in entry.copies { is_top_folder(entry.station, other) }
+}
+
+pub spec fn is_top_folder(folder: Str, file: Str) -> Bool {
+  file.starts_with(folder) and file.get(folder.size) == '/' and not folder.has('/')
+}
+
+pub spec fn places_all_new(was: Ledger, now: Ledger) -> Bool {
+  every new in was.entries.size..now.entries.size {
+    if now.has_stations {
+      is_at_its_station(now.entries[new])
+    } else {
+      now.entries[new].station == "(pooled)"
+    }
+  }
 }
 
 // The ending doesn't matter, so a WAV's path is its FLAC's too.
