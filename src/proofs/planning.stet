@@ -28,26 +28,6 @@ spec fn is_taken_in(was: Ledger, now: Ledger, missing: [Size]) -> Bool {
 proof fn intake_adds_up(was: Ledger, now: Ledger, missing: [Size]) {
   require is_taken_in(was, now, missing)
   claim if rules.stations_add_up(was) { rules.stations_add_up(now) }
-
-  prove every station: Station {
-    surplus_at(now.entries, station) == surplus_at(was.entries, station)
-  } by {
-    intake_adds_no_surplus(was, now, station, now.entries.size)
-  }
-}
-
-proof fn intake_adds_no_surplus(was: Ledger, now: Ledger, station: Str, n: Int) {
-  require 0 <= n <= now.entries.size, rules.keeps_conditions(was, now)
-  require every at, entry in now.entries { entry.weight == (was.entries.get(at)?.weight else 1) }
-  claim surplus_at(now.entries[..n], station)
-    == surplus_at(was.entries[..min(n, was.entries.size)], station)
-
-  if n > 0 { intake_adds_no_surplus(was, now, station, n - 1) }
-}
-
-proof fn weight_starts_as_due(was: Ledger, now: Ledger, combination: Combination) {
-  require every at, entry in now.entries { entry.weight == (was.entries.get(at)?.weight else 1) }
-  claim weight_of(now.entries, combination) == rules.weight_due(was, now, combination)
 }
 
 proof fn due_weight_stays(was: Ledger, before: Ledger, after: Ledger, combination: Combination) {
@@ -83,9 +63,6 @@ proof fn write_off_keeps_sample(was: Ledger, before: Ledger, after: Ledger, miss
 
   prove every combination: Combination {
     weight_of(before.entries, combination) == rules.weight_due(was, after, combination)
-  } by {
-    weight_starts_as_due(was, before, combination)
-    due_weight_stays(was, before, after, combination)
   }
 }
 
