@@ -34,16 +34,21 @@ def write_recording(path, start):
     os.utime(path, ((start + LENGTH).timestamp(),) * 2)
 
 
-def record(folder, months, every=timedelta(minutes=30)):
-    """Adds to FOLDER/bay, and replaces the two CSVs. Returns each path's start, and the events."""
-    starts = {}
+def times(months, every):
     for month in months:
         time = datetime.strptime(month, "%Y-%m").replace(tzinfo=timezone.utc)
         while f"{time:%Y-%m}" == month:
-            path = f"{time:%Y/%m/%d/fundy_%Y%m%dT%H%M%SZ}.wav"
-            write_recording(f"{folder}/bay/{path}", time)
-            starts[path] = time
+            yield time
             time += every
+
+
+def record(folder, months, every=timedelta(minutes=30)):
+    """Adds to FOLDER/bay, and replaces the two CSVs. Returns each path's start, and the events."""
+    starts = {}
+    for time in times(months, every):
+        path = f"{time:%Y/%m/%d/fundy_%Y%m%dT%H%M%SZ}.wav"
+        write_recording(f"{folder}/bay/{path}", time)
+        starts[path] = time
 
     with open(f"{folder}/tides.csv", "w") as file:
         file.write("time,speed,direction\n")
