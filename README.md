@@ -36,13 +36,50 @@ A later run needs only the new months' readings and events.
 Both files go at the top of the tree.
 - **weights.csv** has each survivor's path, weight, time and conditions. Weight a measurement by that
   column to estimate it over all that was recorded.
-- **fairsample.ledger** remembers every recording and protected period. Keep it with the tree, and back
-  it up after every `thin`, since an older one won't do. It's saved before anything is removed, so a
-  run needs up to 250 bytes free for each recording ever made, and about 110 more for each of its other
-  names, forms, rewrites or copies. After a crash, run `thin` again.
+- **fairsample.ledger** remembers every recording and protected period. Keep it with the tree, and
+  back it up after every `thin`, since an older one won't do. It's saved before anything is removed,
+  so a run needs up to 250 bytes free for each recording ever made, twice its station's name on top of
+  that, and about 110 more for each of its other names, forms, rewrites or copies. After a crash, run
+  `thin` again.
 
 The exit code is 0 if all went well, 1 for a failure, 2 for a wrong option or input file, and 3 if the
 run finished but what has to be kept is over the budget.
+
+## Stations
+With `--stations`, each folder at the top of the tree is a station, with a fair sample of its own. There's
+still one budget, which is balanced over each station's conditions, and weight never passes between
+stations. Once a `thin` has saved with the option, the archive has stations for good. Still in tmp/,
+this thins a turbine and a reference site together:
+
+    python3 ../test/sites.py . 2026-01 2026-02
+    ./fairsample thin sites --tides tides.csv --events events.csv --budget 10GB --stations
+    python3 ../test/sites.py . 2026-03
+    ./fairsample thin sites --tides tides.csv --events events.csv --budget 10GB
+
+The table gains a first column, `station`, and a row of sums for each. weights.csv gains it as its last.
+
+A new recording's station is the top folder that holds it, at any depth, and it keeps that wherever it's
+moved. If it has a file in no station's folder, or files in two, the run stops with 1 and names them.
+
+Tides and events may have a `station` column, which an archive without stations ignores. A blank cell
+means every station.
+- A recording takes its own station's nearest reading within `--max-gap`, or failing that the nearest
+  shared one. It never takes another station's.
+- An event that names a station protects that station's recordings and the pooled ones, in later runs too.
+- A name has to match, capitals included, a station's folder or a station that has had recordings
+  counted. Otherwise the run stops with 2.
+
+**Where that stops.**
+- **A renamed folder** starts a new station, for new recordings only, and the two can't be joined. Events
+  and readings under the new name don't reach the older recordings, though they're in that folder, and
+  remembered events under the old name don't reach the new ones. If in doubt, give a row for each name.
+- **A pooled past** can't be split. All that was counted before the archive had stations is in one,
+  `(pooled)`, whose weights stand for all the hydrophones together, so don't compare sites by it. A folder
+  of that name is no station's. Periods from that time protect every station.
+- **A station that's wholly lost** can't be written off, since no other may take its weight. Every `plan`
+  and `thin` stops with 1 until it has a survivor again. Restore one, or put a new recording in a folder
+  of its name, and then pass `--write-off-missing`. What's there then stands for all that the station
+  recorded, whatever the conditions. `(pooled)` gets no new recordings, so it needs one restored.
 
 ## Compressing, moving and renaming
 Each recording is counted once. A survivor keeps its weight, conditions and protection when it's:
@@ -104,14 +141,18 @@ don't keep the same hours.
 
 Ten years of five-minute recordings (a million sparse files) took 35 s to plan and 200 s to thin, in
 400 MB of memory, or 530 MB if all are kept. With every file renamed, a plan took 42 s, in 800 MB.
+That was before the ledger had a station for each recording, which takes 6 to 17% more memory. A million
+over twenty stations take about as long as a million without.
 
 ## What's proved
 These hold of every run, from the ledger that it loads to the one that it saves. Most of the claims
-are in src/main.stet, in terms that src/rules.stet defines.
+are in src/main.stet, in terms that src/rules.stet defines. A combination is a station and its conditions
+together. Without stations, every recording is in `(pooled)`, which every period protects.
 
 **Removal**
-- A file is removed only if the scan found a recording there that overlaps no protected period, and
-  only after a ledger has been saved in which it has no weight and no survivor has its path.
+- A file is removed only if the scan found a recording there that overlaps no period which protects
+  its station, and only after a ledger has been saved in which it has no weight and no survivor has
+  its path.
 - That ledger's periods include all that were read from `--events` and, without `--forget-events`, all
   of the earlier ledger's.
 - No recording gets shorter from one ledger to the next. Without `--forget-events`, a survivor that's
@@ -122,14 +163,20 @@ are in src/main.stet, in terms that src/rules.stet defines.
 
 **Weights**
 - The survivors' whole-number weights always add up to the number of recordings counted.
-- Until a survivor is written off, which takes `--write-off-missing`, each observed combination of
-  conditions has a survivor, and weighs exactly the number of recordings counted under it.
+- Each station's weights add up to the number counted there, even with write-offs.
+- Until a survivor is written off, which takes `--write-off-missing`, each observed combination
+  has a survivor, and weighs exactly the number of recordings counted under it.
 - Even with write-offs, a run leaves a combination a survivor unless it writes off all that it had.
   Only then does weight pass from one combination to another. No recording's conditions change once
   they're set.
 - Each survivor is a file that the scan found, at a path of its own.
 - weights.csv is saved after the ledger. Read as CSV, it has one row for each survivor and no others,
-  with the ledger's path, weight, protection, size and conditions.
+  with the ledger's path, weight, protection, size and conditions, and its station if the archive has them.
+
+**Stations**
+- An archive has stations just if it had them already, or `--stations` is given.
+- Then every path that the ledger has for a new recording is in the top folder of its station's name,
+  which isn't `(pooled)`. No recording's station ever changes.
 
 **Counting once**
 - A file is never counted as new if a recording with its start has its path, in either form, or its
@@ -139,27 +186,31 @@ are in src/main.stet, in terms that src/rules.stet defines.
   form. Finding and reading those weights.csv files is only tested.
 - The saved ledger has the fingerprint of every recording and copy that the scan found, and all that
   the earlier ledger had.
-- Matching the files to the ledger changes no recording's weight or conditions.
+- Matching the files to the ledger changes no recording's weight, station or conditions.
 - No run both writes off a survivor and counts a new recording with the same start.
 - No run writes off a survivor if the scan left alone its file, a folder above it or a file with its start.
 
 **Where the proofs stop.** They take the disk to be as the scan found it, and the inputs to be as they
 were read. They say what a run may save and remove, and not that it finishes or removes anything.
 That each combination's weight is exact is carried from one ledger to the next, so for a ledger from an
-earlier version it holds if it held then.
+earlier version it holds if it held then. Each station's is carried too, and is proved of any ledger
+that's all pooled.
 
 ## What's checked as it runs
 - Each step of the draw. One that would move weight between combinations, or touch a protected
   recording, stops the run before anything changes. The proofs rely on this check, and not on the draw.
+- That a write-off's heir is a survivor of the same station. The proofs rely on this check too.
 - That a loaded ledger has the right checksum, and weights that add up.
 - That it has as many recordings as weights.csv stands for and, with the events that are given, protects
   all that weights.csv does. If both files are restored from one old backup, that isn't noticed.
   Nor is an old ledger that lacks only the length of a survivor which has since grown and been cut again.
+- That the archive has stations, if weights.csv has a row in `(pooled)`.
 - That a file still has the size, modification time and fingerprint that the scan found, lasts no longer
   and isn't being written, just before it's removed.
 
 ## What's only tested
 - Reading names, headers, events and tide readings, and so which times and conditions go in the ledger.
+  That includes which station an event or a reading is for, and the check of its name.
 - Taking fingerprints, also under a file's earlier names, noting where the second copies are, and which
   recording a known file is matched to. So it's only tested that a new recording is counted, that
   copies which are new together count once, and that a survivor on the disk isn't taken for missing.
