@@ -37,6 +37,9 @@ pub data Entry {
 pub data Combination { station: Station, conditions: Conditions? }
 
 pub fn Entry.combination(self) -> Combination {
+  // The claims about combinations use this too, and would all still hold if it left out a part.
+  claim result.station == @station and result.conditions == @conditions
+
   Combination { station: @station, conditions: @conditions }
 }
 
