@@ -152,6 +152,9 @@ pub fn prepare(path: Path, archive: io.Folder, given: Options) -> Plan {
   settle_missing(edit book, taken, left_alone, given.write_off_missing)
   prove rules.gives_each_survivor_a_file(book, found.recordings)
   prove rules.recounts_none(loaded, book)
+
+  // Without this step, the proof needs the longer search.
+  prove rules.writes_off_none_of(found.skipped, loaded, book)
   plan = draw(book, given.budget.bytes, taken.new_count)
   proof stays_exact(loaded, plan.book)
   plan
