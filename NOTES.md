@@ -15,15 +15,23 @@ An archive without stations counts as one station here, which every period prote
 10. A file that another weights.csv lists is never counted as new, within the bounds that README.md gives.
 11. Without `--forget-events`, a survivor that was once protected is never removed, however its file is rewritten.
 12. A recording never changes its station, and an archive that has stations has them for good.
+13. If the archive fits `--budget` once the caps are applied, a station that was within the cap loses nothing to the draw.
+14. A cap that no station is over changes nothing: the run keeps the same recordings, with the same weights, as one without `--station-budget`.
 
 ## Other rules
 The budget
-- "Balanced" means equal numbers. Each combination of a station and its conditions keeps the same number of recordings, as far as it has them, and the weights restore the true proportions.
+- "Balanced" means equal numbers. Each combination of a station and its conditions keeps the same number of recordings, as far as it has them and its station's cap allows, and the weights restore the true proportions.
 - The budget counts the file sizes of protected and sampled recordings. Other files in the tree don't count.
 - A combination with unprotected recordings keeps one of those too, since an event can't stand for ordinary times.
 - The same files and ledger give the same draw. Any change to a counted file's name, size or sampled sound, or to a silent one's modification time, gives another, so plan again after one.
 - The draw never favors small files, even where that would meet a tight budget.
-- A recording with no tide reading is kept, under "unknown", until one arrives. Unless it's protected, nothing is removed to make room for it, but it does count toward exit code 3.
+- A recording with no tide reading is kept, under "unknown", until one arrives. Unless it's protected, nothing is removed to make room for it, under the budget or under its station's cap, but it does count toward exit code 3.
+
+The cap (`--station-budget`)
+- A station's size is the one in its `total` row, wherever its files are now. Exactly at the cap is within it, and `(pooled)` has no cap.
+- Each station that's over is thinned first, among its own recordings and only until it's within. The draw then goes on over the whole archive, capped stations included, until it fits `--budget`.
+- Rules 1 and 2 outrank the cap. A station that can't meet it is thinned as far as they allow, and the run finishes with 3. Each station that's over gets a warning, in the table's order, before any about the budget.
+- Without stations, the option stops the run with 2, before the tides and events are read. The ledger decides whether there are stations, so one that can't be loaded is reported instead.
 
 Tides and events
 - The tide readings give the current's speed and direction, and not the water's height.
