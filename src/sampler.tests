@@ -128,3 +128,17 @@ test "any series of runs meets its budgets, and removes no more than it must" (
     }
   }
 }
+
+// The version before there were caps gave these weights.
+test "the draw for the budget keeps the recordings that it always has" {
+  var book = Ledger()
+  book.start_stations()
+  for at in 0..30 {
+    found = if at % 5 == 0 { rough } else { calm }
+    record(edit book, found, size: 5 + at % 7, folder: ["a", "b", "a", "(pooled)"][at % 4])
+  }
+
+  thin(edit book, 100)
+  expect weights(book)
+    == [1, 0, 0, 2, 4, 1, 0, 0, 0, 0, 0, 0, 0, 4, 0, 1, 0, 0, 0, 0, 2, 2, 0, 0, 8, 1, 0, 4, 0, 0]
+}
