@@ -5,9 +5,12 @@
 // with odds in proportion to its own. A fair bet leaves each one's expected weight as it was, so
 // weighted totals stay unbiased however many runs there are, and whenever the budget ends one.
 // Taking the lightest first thins new months down to the density of the old ones.
+//
+// Before that, each station that's over the cap is thinned in the same way, by itself.
 import random { Rng }
 import ./ledger { Combination, Ledger, Merge }
 import ./protection { Protection }
+import ./stations { Station }
 
 // It's the same for a plan and its run. The count makes it new after every run that drew from it,
 // and without the sound, every archive with the same schedule would keep the same hours.
@@ -17,33 +20,59 @@ pub fn seed_of(book: Ledger) -> u64 {
   seed
 }
 
-pub fn propose(book: Ledger, budget: Int, seed: u64) -> List<Merge> {
+// `cap` is the most that any one station may keep.
+pub fn propose(book: Ledger, budget: Int, seed: u64, cap: Int? = none) -> List<Merge> {
   protection = Protection(book.periods)
-  var groups = Map<Combination, List<Size>>(), size: i128 = 0
+  var groups = Map<Combination, List<Size>>(), sizes = Map<Station, i128>()
   for at, entry in book.entries {
     if entry.fate is not :kept { continue }
     if entry.is_in_draw(protection) { groups.get_or_insert(entry.combination(), []).push(at) }
 
-    // One that waits for a tide reading isn't charged to the budget. Otherwise a late export of
-    // readings would squeeze the rest of the sample, which can't be undone.
+    // One that waits for a tide reading isn't charged to the budget or the cap. Otherwise a late
+    // export of readings would squeeze the rest of the sample, which can't be undone.
     if entry.conditions is not none or protection.covers(entry.recording.span, entry.station) {
-      size += entry.recording.size
+      sizes.get_or_insert(entry.station, 0) += entry.recording.size
     }
   }
 
-  for at in book.spares(protection) { size -= book.entries[at].recording.size }
-
-  var rng = random.new(seed), pools = Heap<Pool>(), merges = List<Merge>()
-  for _, group in groups { pools.push(Pool(book, group, edit rng), is_fuller) }
-  while size > budget {
-    var fullest = pools.pop(is_fuller) else break
-    merge = fullest.merge_lightest(edit rng) else break
-    pools.push(fullest, is_fuller)
-    size -= book.entries[merge.loser].recording.size
-    merges.push(merge)
+  for at in book.spares(protection) {
+    sizes[book.entries[at].station] -= book.entries[at].recording.size
   }
 
-  merges
+  var draw = Draw { rng: random.new(seed), merges: [] }, by_station = Map<Station, Heap<Pool>>()
+  for combination, group in groups {
+    pool = Pool(book, group, edit draw.rng)
+    by_station.get_or_insert(combination.station, Heap()).push(pool, is_fuller)
+  }
+
+  var size = sizes.values().sum(), all = Heap<Pool>()
+  for station, edit pools in by_station {
+    if stations.cap_of(station, cap) is some(most) {
+      size -= draw.free(book, edit pools, sizes[station] - most)
+    }
+
+    while pools.pop(is_fuller) is some(pool) { all.push(pool, is_fuller) }
+  }
+
+  _ = draw.free(book, edit all, size - budget)
+  draw.merges
+}
+
+// A run's bets all come from one `rng`, since a number that was used twice would bias the second.
+type Draw { rng: Rng, merges: List<Merge> }
+
+// Thins the pools until `excess` bytes are freed, or each has one recording. Returns how many are.
+fn Draw.free(edit self, book: Ledger, edit pools: Heap<Pool>, excess: i128) -> i128 {
+  var freed: i128 = 0
+  while freed < excess {
+    var fullest = pools.pop(is_fuller) else break
+    merge = fullest.merge_lightest(edit @rng) else break
+    pools.push(fullest, is_fuller)
+    freed += book.entries[merge.loser].recording.size
+    @merges.push(merge)
+  }
+
+  freed
 }
 
 // The recordings of one combination, linked in order of time. `count` have not lost yet.

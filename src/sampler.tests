@@ -1,8 +1,8 @@
 import ./conditions { Conditions }
 import ./samples { calm, hour, ledger_of, record, recording, rough, weights }
 
-fn thin(edit book: Ledger, budget: Int, seed: Int = 1) {
-  _ = book.thin(propose(book, budget, u64(seed)))
+fn thin(edit book: Ledger, budget: Int, seed: Int = 1, cap: Int? = none) {
+  _ = book.thin(propose(book, budget, u64(seed), cap))
 }
 
 fn hours(count: Size, found: Conditions?) -> List<Conditions?> { List.filled(count, found) }
@@ -141,4 +141,62 @@ test "the draw for the budget keeps the recordings that it always has" {
   thin(edit book, 100)
   expect weights(book)
     == [1, 0, 0, 2, 4, 1, 0, 0, 0, 0, 0, 0, 0, 4, 0, 1, 0, 0, 0, 0, 2, 2, 0, 0, 8, 1, 0, 4, 0, 0]
+}
+
+// Each row has a station, its conditions and how many recordings of 10 bytes it has.
+fn archive_of(rows: [(Str, Conditions?, Int)]) -> Ledger {
+  var book = Ledger()
+  book.start_stations()
+  for (folder, found, count) in rows {
+    for _ in 0..count { record(edit book, found, folder: folder) }
+  }
+
+  book
+}
+
+fn kept_at(book: Ledger, station: Str) -> Int {
+  book.entries.count(entry => entry.fate is :kept and entry.station == station)
+}
+
+test "a station is thinned only until it's within the cap, and the pooled past has none" {
+  var book = archive_of([("a", calm, 20), ("a", rough, 2), ("b", calm, 6), ("(pooled)", calm, 9)])
+  thin(edit book, 1000, cap: each(60, 69))
+  expect kept_at(book, "a") == 6 and kept(book, rough) == 2
+  expect kept_at(book, "b") == 6 and kept_at(book, "(pooled)") == 9
+}
+
+test "the room that a capped station gives up goes to the others" {
+  (cap, shares) = each((none, (8, 4)), (60, (6, 6)))
+  var book = archive_of([("a", calm, 20), ("a", rough, 20), ("b", calm, 20)])
+  thin(edit book, 120, cap: cap)
+  expect (kept_at(book, "a"), kept_at(book, "b")) == shares
+}
+
+test "a capped station is thinned further for the budget" {
+  var book = archive_of([("a", calm, 20), ("b", calm, 5)])
+  thin(edit book, 60, cap: 80)
+  expect kept_at(book, "a") == 3 and kept_at(book, "b") == 3
+}
+
+test "a station that can't meet the cap costs the others nothing" {
+  var book = archive_of([("a", calm, 9), ("a", rough, 3), ("b", calm, 3)])
+  book.protect(samples.everywhere([hour(0), hour(1), hour(2)]))
+  thin(edit book, 80, cap: 30)
+  expect weights(book).filter(weight => weight > 0) == [1, 1, 1, 6, 3, 1, 1, 1]
+}
+
+test "a recording with no tide reading is charged to the cap only if it's protected" {
+  var book = archive_of([("a", none, 5), ("a", calm, 9)])
+  book.protect(samples.everywhere([hour(0)]))
+  thin(edit book, 1000, cap: 40)
+  expect kept(book, none) == 5 and kept(book, calm) == 3
+}
+
+test "a recording that's back with no weight isn't charged to its station's cap" {
+  var book = archive_of([("a", calm, 9), ("b", calm, 4)])
+  thin(edit book, 1000, cap: 40)
+  before = weights(book)
+  for at in 0..9 { book.find_again(at, recording(at)) }
+  thin(edit book, 1000, seed: 2, cap: 40)
+  expect weights(book) == before and kept_at(book, "a") == 4
 }
