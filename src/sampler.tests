@@ -200,3 +200,132 @@ test "a recording that's back with no weight isn't charged to its station's cap"
   thin(edit book, 1000, seed: 2, cap: 40)
   expect weights(book) == before and kept_at(book, "a") == 4
 }
+
+test "under a cap and then the budget, every recording's weight averages one" {
+  trials = 4000
+  var totals = List.filled(14, 0)
+  for trial in 0..trials {
+    var book = archive_of([])
+    for size in [1, 9, 1, 9, 9, 1] { record(edit book, calm, size, "a") }
+    for size in [9, 1, 1, 9] { record(edit book, calm, size, "b") }
+    thin(edit book, 30, seed: 2 * trial, cap: 20)
+    for size in [9, 1, 9, 1] { record(edit book, calm, size, "b") }
+    thin(edit book, 30, seed: 2 * trial + 1, cap: 20)
+    for at, weight in weights(book) { totals[at] += weight }
+  }
+
+  // That's about four standard errors.
+  expect totals.filter(total => (total - trials).abs() >= trials * 12 / 100) == []
+}
+
+table Site | folder: Str {
+  north    | "north"
+  south    | "south"
+  past     | "(pooled)"
+}
+
+type Kind = calm | rough | protected | waiting | waiting_and_protected
+type Bytes = Int where 0 <= it <= 20
+type Count = Int where 1 <= it <= 6
+
+// Some recordings in a row that are all alike.
+data Batch { site: Site, kind: Kind, size: Bytes, count: Count }
+type Batches = List<Batch> where it.size <= 8
+
+fn record_batches(edit book: Ledger, batches: [Batch]) {
+  for batch in batches {
+    found: Conditions? = match batch.kind {
+      :calm | :protected => calm
+      :rough => rough
+      :waiting | :waiting_and_protected => none
+    }
+
+    for _ in 0..batch.count {
+      if batch.kind is :protected | :waiting_and_protected {
+        book.protect(samples.everywhere([hour(book.entries.size)]))
+      }
+
+      record(edit book, found, batch.size, batch.site.folder)
+    }
+  }
+}
+
+// The slow model of a draw. It follows which recordings are left, and counts afresh at each step.
+data Left { station: Text, conditions: Conditions?, size: Int, is_protected: Bool, at: Int }
+
+fn left_in(book: Ledger) -> List<Left> {
+  var left = List<Left>()
+  for at, entry in book.entries {
+    is_protected = book.periods.any(period => period.span == entry.recording.span)
+    if entry.fate is not :kept or (entry.conditions is none and not is_protected) { continue }
+    size = entry.recording.size
+    left.push(Left { station: entry.station, conditions: entry.conditions, size, is_protected, at })
+  }
+
+  left
+}
+
+// Returns the positions of those that may go next, if these recordings have to fit in `room`.
+fn next_losers(left: [Left], room: Int) -> List<Int> {
+  if left.sum(one => one.size) <= room { return [] }
+  groups = left
+    .filter(one => not one.is_protected)
+    .group_by(one => (copy one.station, one.conditions))
+    .values()
+  most = max(groups.map(group => Int(group.size)).max() else 0, 2)
+  groups.filter(group => group.size == most).flat_map(group => group.map(one => one.at))
+}
+
+fn model_losers(left: [Left], budget: Int, cap: Int) -> List<Int> {
+  for_caps = ["north", "south"].flat_map(name => {
+    next_losers(left.filter(one => one.station == name), cap)
+  })
+
+  if for_caps.is_empty() { next_losers(left, budget) } else { for_caps }
+}
+
+test "in any series of runs, each step of the draw is one that the caps or the budget call for" (
+  runs: List<(Batches, u8, u8)>,
+) {
+  var book = archive_of([])
+  for seed, (batches, budget, cap) in runs {
+    record_batches(edit book, batches)
+    var left = left_in(book)
+    merges = propose(book, Int(budget) * 2, u64(seed), Int(cap))
+    for merge in merges {
+      expect model_losers(left, Int(budget) * 2, cap).has(merge.loser)
+      left.retain(one => one.at != merge.loser)
+    }
+
+    expect model_losers(left, Int(budget) * 2, cap) == []
+    _ = book.thin(merges)
+    expect left_in(book) == left
+  }
+}
+
+fn size_at(book: Ledger, station: Str) -> Int {
+  survivors = book.entries.filter(entry => entry.fate is :kept and entry.station == station)
+  survivors.sum(entry => Int(entry.recording.size))
+}
+
+test "a cap that no station is over changes nothing" (batches: Batches, budget: u8, seed: u64) {
+  var book = archive_of([])
+  record_batches(edit book, batches)
+  cap = max(size_at(book, "north"), size_at(book, "south"))
+  expect propose(book, budget, seed, cap) == propose(book, budget, seed)
+}
+
+test "if the caps are enough for the budget, a station that was within them loses nothing" (
+  batches: Batches,
+  cap: u8,
+  seed: u64,
+) {
+  var book = archive_of([])
+  record_batches(edit book, batches)
+  var capped = copy book
+  _ = capped.thin(propose(book, Int.max_value(), seed, Int(cap)))
+  for merge in propose(book, capped.kept_bytes(), seed, Int(cap)) {
+    station = book.entries[merge.loser].station
+    expect station != "(pooled)" and size_at(book, station) > cap
+  }
+}
