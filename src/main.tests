@@ -78,6 +78,9 @@ test "a wrong option or input is refused" with scenarios {
       "--budget 300",
       "--budget 1GB --margin=-5m",
       "--budget 1GB --flood-bearing 400",
+      "--budget 1GB --stations --station-budget 300",
+      "--budget 1GB --stations --station-budget=-1GB",
+      "--stations --station-budget 1GB",
     ] {
       expect run_command("plan bay {inputs} {wrong}").exit_code == 2
     }
@@ -1268,7 +1271,7 @@ test "no chore changes a weight or the number recorded" (chores: Chores) with sc
   with_hours(0, () => do_chores(chores))
 }
 
-// The remaining tests are of stations.
+// The next tests are of stations.
 
 fn at_station(folder: Str, hour: Int) -> Text { "{folder}/h_{stamp(hour)}.wav" }
 
@@ -1796,5 +1799,146 @@ test "after any runs, moves and write-offs, each station has its weight, conditi
       model.apply(happening)
       if not model.check_run(if is_tight { "0B" } else { "1MB" }) { return }
     }
+  })
+}
+
+// The remaining tests are of the cap on each station's size.
+
+// Starts with no recordings. The tide is a weak flood from hour 0, a strong one from 8, and a weak
+// ebb from 12 to 15.
+fn with_three_tides(scene: fn()) {
+  with_hours(0, () => {
+    var readings = "time,speed,direction\n"
+    for hour in 0..16 {
+      tide = if hour < 8 { "1.0,flood" } else if hour < 12 { "3.0,flood" } else { "1.0,ebb" }
+      readings.add("{samples.hour(hour).start},{tide}\n")
+    }
+
+    write_file("tides.csv", readings)
+    scene()
+  })
+}
+
+fn hours_in(first: Int, end: Int) -> List<Int> { List.filled_by(end - first, at => first + at) }
+
+test "a station is thinned to the cap, for that run only" with scenarios {
+  with_three_tides(() => {
+    record_at("turbine", hours_in(0, 6))
+    record_at("reference", [0, 1])
+    first = """
+      station    season  direction  strength  recorded  kept  protected  weight   size
+      reference  winter  flood      weak             2     2          0       2  200 B
+      reference  total                               2     2          0       2  200 B
+      turbine    winter  flood      weak             6     3          0       6  300 B
+      turbine    total                               6     3          0       6  300 B
+      total                                          8     5          0       8  500 B
+      8 new, 3 to remove (300 B)
+      3 removed
+
+      """
+    expect thin_to("10kB --stations --station-budget 350B") == CommandResult { stdout: first }
+    expect recount("10kB --station-budget 350B") == ""
+
+    record_at("turbine", [6, 7])
+    second = """
+      station    season  direction  strength  recorded  kept  protected  weight   size
+      reference  winter  flood      weak             2     2          0       2  200 B
+      reference  total                               2     2          0       2  200 B
+      turbine    winter  flood      weak             8     5          0       8  500 B
+      turbine    total                               8     5          0       8  500 B
+      total                                         10     7          0      10  700 B
+      2 new, 0 to remove (0 B)
+
+      """
+    expect run_command("plan bay {inputs} --budget 10kB") == CommandResult { stdout: second }
+  })
+}
+
+test "a station that's exactly at the cap is within it" with scenarios {
+  with_three_tides(() => {
+    record_at("turbine", hours_in(0, 6) + [12, 13])
+    record_at("reference", hours_in(0, 4))
+    planned = """
+      station    season  direction  strength  recorded  kept  protected  weight   size
+      reference  winter  flood      weak             4     4          0       4  400 B
+      reference  total                               4     4          0       4  400 B
+      turbine    winter  flood      weak             6     2          0       6  200 B
+      turbine    winter  ebb        weak             2     2          0       2  200 B
+      turbine    total                               8     4          0       8  400 B
+      total                                         12     8          0      12  800 B
+      12 new, 4 to remove (400 B)
+
+      """
+    expect run_command("plan bay {inputs} --budget 10kB --stations --station-budget 400B")
+      == CommandResult { stdout: planned }
+  })
+}
+
+test "the caps come before the budget, and a run removes what its plan listed" with scenarios {
+  with_three_tides(() => {
+    record_at("turbine", hours_in(4, 16))
+    record_at("reference", hours_in(0, 6))
+    summary = """
+      station    season  direction  strength  recorded  kept  protected  weight    size
+      reference  winter  flood      weak             6     4          0       6   400 B
+      reference  total                               6     4          0       6   400 B
+      turbine    winter  flood      weak             4     2          0       4   200 B
+      turbine    winter  flood      strong           4     2          0       4   200 B
+      turbine    winter  ebb        weak             4     2          0       4   200 B
+      turbine    total                              12     6          0      12   600 B
+      total                                         18    10          0      18  1.0 kB
+      18 new, 8 to remove (800 B)
+
+      """
+    options = "1kB --stations --station-budget 600B --list"
+    planned = run_command("plan bay {inputs} --budget {options}").stdout
+    before = all_files().keys()
+    expect thin_to(options) == CommandResult { stdout: "{planned}8 removed\n" }
+    gone = before.filter(name => not all_files().has(name))
+    expect planned
+      == gone.map(name => "remove {name.trim_prefix("bay/")}\n").sorted().join("") + summary
+    expect total_weight() == 18
+  })
+}
+
+test "the cap needs stations, and the pooled past has none" with scenarios {
+  with_three_tides(() => {
+    for folder in ["turbine", "reference"] { record_at(folder, [0, 1]) }
+    message = "fairsample: --station-budget needs --stations, since this archive has none\n"
+    expect refusal("10kB --station-budget 200B", exit_code: 2) == message
+    expect thin_to("10kB")
+      == CommandResult { stdout: "{weak_flood(4, 4, 400)}4 new, 0 to remove (0 B)\n0 removed\n" }
+    expect refusal("10kB --station-budget 200B", exit_code: 2) == message
+
+    record_at("turbine", [2, 3, 4])
+    after = """
+      station   season  direction  strength  recorded  kept  protected  weight   size
+      (pooled)  winter  flood      weak             4     4          0       4  400 B
+      (pooled)  total                               4     4          0       4  400 B
+      turbine   winter  flood      weak             3     2          0       3  200 B
+      turbine   total                               3     2          0       3  200 B
+      total                                         7     6          0       7  600 B
+      3 new, 1 to remove (100 B)
+      1 removed
+
+      """
+    expect thin_to("10kB --stations --station-budget 200B") == CommandResult { stdout: after }
+  })
+}
+
+test "a forgotten --stations is reported before the readings that only clash without it"
+    with scenarios {
+  with_hours(1, () => {
+    write_file(
+      "tides.csv",
+      "time,speed,direction,station\n2026-01-01T00:00:00Z,1,ebb,a\n2026-01-01T00:00:00Z,3,ebb,\n",
+    )
+    expect refusal("1kB --station-budget 1kB", exit_code: 2).contains("needs --stations")
+  })
+}
+
+test "the help has the cap" with scenarios {
+  with_hours(0, () => {
+    expect run_command("{each("plan", "thin")} --help").stdout.contains("--station-budget SIZE")
   })
 }

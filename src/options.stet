@@ -14,6 +14,7 @@ pub data Options {
   tides: cli.File,  // CSV with the columns time, speed (m/s), direction and optionally station
   events: cli.File,  // CSV with the columns start, end and optionally station
   budget: Budget,  // the most that the recordings may take, such as 500GB or 2TiB
+  station_budget: Budget?,  // the most that any one station may keep, in this run
   margin: Margin = 30m,  // the time to protect before and after each event
   flood_bearing: Bearing?,  // the direction of the flood, if the readings give degrees
   max_gap: Margin = 30m,  // how far a tide reading may be from the middle of a recording
@@ -29,6 +30,7 @@ pub Options is cli.Cli {
   tides as "--tides FILE",
   events as "--events FILE",
   budget as "--budget SIZE",
+  station_budget as "--station-budget SIZE",
   flood_bearing as "--flood-bearing DEGREES"
 }
 

@@ -125,6 +125,10 @@ pub fn prepare(path: Path, archive: io.Folder, given: Options) -> Plan {
 
   spec loaded = book
   if given.stations { book.start_stations() }
+  if given.station_budget is not none and not book.has_stations {
+    fail BadInput { message: "--station-budget needs --stations, since this archive has none" }
+  }
+
   (periods, readings) = read_inputs(given, roster_of(archive, book))
   earlier = Protection(book.periods)
   if given.forget_events { book.forget_periods() }
@@ -155,7 +159,7 @@ pub fn prepare(path: Path, archive: io.Folder, given: Options) -> Plan {
 
   // Without this step, the proof needs the longer search.
   prove rules.writes_off_none_of(found.skipped, loaded, book)
-  plan = draw(book, given.budget.bytes, taken.new_count)
+  plan = draw(book, given.budget.bytes, taken.new_count, given.station_budget?.bytes)
   proof stays_exact(loaded, plan.book)
   plan
 }
@@ -213,7 +217,7 @@ fn settle_missing(
   }
 }
 
-fn draw(take book: Ledger, budget: Int, new_count: Int) -> Plan {
+fn draw(take book: Ledger, budget: Int, new_count: Int, cap: Int? = none) -> Plan {
   proved require rules.share_no_path(book.entries, [])
   claim result.book.periods == old book.periods
     and result.book.entries.size == old book.entries.size
@@ -251,7 +255,7 @@ fn draw(take book: Ledger, budget: Int, new_count: Int) -> Plan {
   claim result.book.has_stations == old book.has_stations
   claim if rules.stations_add_up(old book) { rules.stations_add_up(result.book) }
 
-  doomed = book.thin(sampler.propose(book, budget, sampler.seed_of(book)))
+  doomed = book.thin(sampler.propose(book, budget, sampler.seed_of(book), cap))
   prove every was: Ledger {
     if keeps_sample(was, old book) { keeps_sample(was, book) }
   } by {
