@@ -305,3 +305,14 @@ pub fn Entry.is_in_draw(self, protection: Protection) -> Bool {
 pub fn Ledger.kept_bytes(self) -> Int {
   @entries.sum(entry => if entry.fate is :kept { entry.recording.size } else { 0 })
 }
+
+pub fn Ledger.kept_bytes_by_station(self) -> Map<Station, Int> {
+  var sizes = Map<Station, Int>()
+  for entry in @entries {
+    if entry.fate is :kept {
+      sizes.get_or_insert(entry.station, 0) += entry.recording.size
+    }
+  }
+
+  sizes
+}

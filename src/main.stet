@@ -1,6 +1,7 @@
 // fairsample thins a tree of underwater recordings to a budget. README.md says how to use it.
 import cli
 import io
+import system
 import ./events
 import ./ledger { Ledger }
 import ./listings
@@ -14,6 +15,7 @@ import ./renames
 import ./report { size_text }
 import ./restores { LastRun }
 import ./rules
+import ./stations { Station }
 import ./store
 import ./survey
 
@@ -85,7 +87,7 @@ fn plan(path: Path, given: Options) -> Exit {
   store.refuse_inner_folder(path, archive)
   planned = planning.prepare(path, archive, given)
   io.write_stdout(planned.describe(given.list))
-  verdict(planned.book, given.budget.bytes)
+  verdict(planned.book, given)
 }
 
 fn thin(path: Path, given: Options) -> Exit {
@@ -192,7 +194,7 @@ fn thin(path: Path, given: Options) -> Exit {
 
   failures = removal.carry_out(archive, planned)
   io.write_stdout("{(planned.doomed.size - failures).with_commas()} removed\n")
-  exit = verdict(planned.book, given.budget.bytes)
+  exit = verdict(planned.book, given)
   if failures > 0 { :failed } else { exit }
 }
 
@@ -209,7 +211,7 @@ fn status(path: Path) -> Exit {
 }
 
 // Warns of whatever needs the operator's attention.
-fn verdict(book: Ledger, budget: Int) -> Exit {
+fn verdict(book: Ledger, given: Options) -> Exit {
   waiting = book.entries.count(entry => entry.fate is :kept and entry.conditions is none)
   if waiting > 0 {
     warn(
@@ -217,10 +219,29 @@ fn verdict(book: Ledger, budget: Int) -> Exit {
     )
   }
 
-  excess = book.kept_bytes() - budget
-  if excess <= 0 { return :done }
-  warn("what has to be kept is {size_text(excess)} over the budget")
-  :over_budget
+  fits_caps = check_caps(book, given.station_budget?.bytes)
+  excess = book.kept_bytes() - given.budget.bytes
+  if excess > 0 {
+    warn("what has to be kept is {size_text(excess)} over the budget")
+  }
+
+  if fits_caps and excess <= 0 { :done } else { :over_budget }
+}
+
+// Warns of each station that's over the cap, in the table's order. Returns true if none is.
+fn check_caps(book: Ledger, cap: Int?) -> Bool {
+  var over = List<(Station, Int)>()
+  for station, size in book.kept_bytes_by_station() {
+    if stations.cap_of(station, cap) is some(most) and size > most {
+      over.push((station, size - most))
+    }
+  }
+
+  for (station, excess) in over.sorted_by(((station, _)) => system.raw_name_bytes(station)) {
+    warn("what has to be kept at {station} is {size_text(excess)} over the station budget")
+  }
+
+  over.is_empty()
 }
 
 fn run(command: Command) -> Exit {

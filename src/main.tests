@@ -1942,3 +1942,67 @@ test "the help has the cap" with scenarios {
     expect run_command("{each("plan", "thin")} --help").stdout.contains("--station-budget SIZE")
   })
 }
+
+fn over_cap(station: Str, excess: Str) -> Text {
+  "fairsample: what has to be kept at {station} is {excess} over the station budget\n"
+}
+
+test "recordings with no tide reading don't squeeze their station, but can put it over the cap"
+    with scenarios {
+  with_three_tides(() => {
+    record_at("turbine", [0, 1, 2, 3, 20, 21])
+    record_at("reference", [0, 1])
+    stdout = """
+      station    season   direction  strength  recorded  kept  protected  weight   size
+      reference  winter   flood      weak             2     2          0       2  200 B
+      reference  total                                2     2          0       2  200 B
+      turbine    winter   flood      weak             4     3          0       4  300 B
+      turbine    unknown  unknown    unknown          2     2          0       2  200 B
+      turbine    total                                6     5          0       6  500 B
+      total                                           8     7          0       8  700 B
+      8 new, 1 to remove (100 B)
+
+      """
+    waiting = "fairsample: no tide reading for 2 recordings, which can't be thinned yet\n"
+    planned = CommandResult { exit_code: 3, stdout, stderr: waiting + over_cap("turbine", "200 B") }
+    options = "10kB --stations --station-budget 300B"
+    expect run_command("plan bay {inputs} --budget {options}") == planned
+    expect thin_to(options) == CommandResult { ..planned, stdout: "{stdout}1 removed\n" }
+    expect total_weight() == 8
+  })
+}
+
+test "each station that can't meet the cap is named, and keeps its events and conditions"
+    with scenarios {
+  with_three_tides(() => {
+    record_at("a-b", [0, 1, 2, 8, 9])
+    record_at("a", [0, 1, 8, 9])
+    record_at("c", [0, 1])
+    write_event(0, "a-b")
+    (budget, warning) =
+      each(("600B", ""), ("590B", "fairsample: what has to be kept is 10 B over the budget\n"))
+    result = thin_to("{budget} --stations --station-budget 199B")
+    expect result.exit_code == 3 and result.stdout.ends_with("\n5 removed\n")
+    expect result.stderr == over_cap("a", "1 B") + over_cap("a-b", "101 B") + warning
+    expect protected_stations() == ["a-b"] and station_weights() == "a 4, a-b 5, c 2"
+  })
+}
+
+test "the cap goes by a recording's station and not its folder, and leaves out second copies"
+    with scenarios {
+  with_hours(0, () => {
+    for folder in ["turbine", "reference"] { record_at(folder, [0, 1]) }
+    expect thin_to("1kB --stations").exit_code == 0
+    rename("turbine", "reference/old")
+    copy_file(at_station("reference", 0), at_station("reference/backup", 0))
+    expect recount("1kB --station-budget 200B")
+      == left_alone(at_station("reference/backup", 0), at_station("reference", 0))
+  })
+}
+
+test "a station's name can't put control characters in the warning" with scenarios {
+  with_hours(0, () => {
+    record_at(system.decode_file_name([0x80, '\n']), [0])
+    expect thin_to("1kB --stations --station-budget 0B").stderr == over_cap(`\x{80}\x0a`, "100 B")
+  })
+}
