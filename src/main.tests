@@ -288,6 +288,7 @@ table Concurrent | arguments: Str {
   tight          | "thin bay --tides tides.csv --events events.csv --budget 300B"
   loose          | "thin bay --tides tides.csv --events events.csv --budget 500B"
   stations       | "thin bay --tides tides.csv --events events.csv --budget 400B --stations"
+  capped         | "thin bay --tides tides.csv --events events.csv --budget 1kB --stations --station-budget 300B"
   plan           | "plan bay --tides tides.csv --events events.csv --budget 400B"
   status         | "status bay"
 }
@@ -2004,5 +2005,80 @@ test "a station's name can't put control characters in the warning" with scenari
   with_hours(0, () => {
     record_at(system.decode_file_name([0x80, '\n']), [0])
     expect thin_to("1kB --stations --station-budget 0B").stderr == over_cap(`\x{80}\x0a`, "100 B")
+  })
+}
+
+test "whatever fails under a cap, the ledger is the old one or the new one, and a rerun finishes"
+    with scenarios {
+  set_time_limit(120s)
+  with_hours(0, () => {
+    record_at("turbine", [0, 1, 2, 3])
+    record_at("reference", [0, 1])
+    check_all_or_nothing("thin bay {inputs} --budget 1kB --stations --station-budget 200B", reads: [
+      "status bay",
+    ])
+  })
+}
+
+// Goes by the files on the disk, which all have 100 bytes.
+fn Model.size_at(self, station: Str) -> Int {
+  100 * @recordings.count(one => one.station == station and one.is_on_disk())
+}
+
+// What's protected, and one more of each tide.
+fn Model.least_at(self, station: Str) -> Int {
+  own = @recordings.filter(one => one.station == station and one.is_on_disk())
+  sampled = own.filter(one => not @protects(one))
+  100 * (own.size - sampled.size + Set.of(sampled.map(one => one.hour % 2)).size)
+}
+
+// The budget is loose, so only the cap takes anything.
+fn Model.check_capped_run(self, cap: Int) {
+  var sizes: List<(Text, Int)> = [("(pooled)", @size_at("(pooled)"))], warnings = ""
+  for site in Site.all {
+    size = min(@size_at(site.name), max(cap, @least_at(site.name)))
+    sizes.push((site.name, size))
+    if size > cap { warnings.add(over_cap(site.name, size_text(size - cap))) }
+  }
+
+  protected = @recordings.filter(one => one.is_on_disk() and @protects(one))
+  result = thin_to("1MB --stations --write-off-missing --station-budget {cap}B")
+  expect result.exit_code == if warnings.is_empty() { 0 } else { 3 }
+  expect result.stderr.ends_with(warnings) and result.stderr.count("budget") == warnings.count("\n")
+  expect protected.all(one => one.is_on_disk())
+  for (station, size) in sizes {
+    expect @size_at(station) == size
+    expect station_rows().filter(row => row.station == station).sum(row => row.weight)
+      == @recordings.count(one => one.station == station)
+  }
+}
+
+type Hundreds = Int where 0 <= it <= 8
+type CappedHistory = List<(Happening, Hundreds)> where it.size <= 6  // with the run's cap
+
+test "after any runs, moves and write-offs, a station has all that its cap allows" (
+  history: CappedHistory,
+) with scenarios {
+  set_time_limit(120s)
+  with_hours(0, () => {
+    readings = [0, 1, 2, 3].map(hour => "{samples.hour(hour).start},{hour % 2},ebb\n")
+    write_file("tides.csv", "time,speed,direction\n{readings.join("")}")
+    var model = Model { has_stations: false }
+    model.apply(:recorded(:north))
+    expect model.check_run("1MB")
+    model.apply(:stations_started)
+    for site in Site.all { model.apply(:recorded(site)) }
+    model.check_capped_run(400)
+    for (happening, hundreds) in history {
+      write_file("events.csv", "start,end\n")
+      model.apply(happening)
+      if model.recordings.any(one => model.size_at(one.station) == 0) {
+        expect refusal("1MB --write-off-missing --station-budget 0B", exit_code: 1)
+          .contains("no recording is left")
+        return
+      }
+
+      model.check_capped_run(100 * hundreds)
+    }
   })
 }

@@ -55,6 +55,26 @@ for first, options in (1, "--budget 30GB --stations"), (7, "--budget 30GB"):
     fullest = max(sampled.values())
     assert all(sampled[recorded[path]] >= fullest - 1 for path in recorded.keys() - survivors)
 
+
+def survivors_at(station):
+    return set(glob.glob(f"sites/{station}/**/*.wav", recursive=True))
+
+
+def size_of(station):
+    return sum(map(os.path.getsize, survivors_at(station)))
+
+
+# The turbine has the events, so it's the larger. A cap between the two thins it alone.
+reference, cap = survivors_at("reference"), size_of("reference")
+assert size_of("turbine") > cap
+assert thin(f"--budget 30GB --station-budget {cap}B") == 0
+assert size_of("turbine") == cap and survivors_at("reference") == reference
+
+# Its events and one more recording of each combination don't fit in 1 GB, and stay all the same.
+assert thin("--budget 30GB --station-budget 1GB") == 3
+assert {f"sites/{path}" for path in protected} <= survivors_at("turbine")
+assert {recorded[path.removeprefix("sites/")] for path in survivors_at("*")} == set(recorded.values())
+
 # A link isn't followed, so an event that named one would protect nothing.
 os.symlink("turbine", "sites/berth")
 with open("events.csv", "a") as file:
