@@ -306,7 +306,19 @@ pub fn Ledger.kept_bytes(self) -> Int {
   @entries.sum(entry => if entry.fate is :kept { entry.recording.size } else { 0 })
 }
 
-pub fn Ledger.kept_bytes_by_station(self) -> Map<Station, Int> {
+// Returns the stations that are over the cap, and by how many bytes. The pooled past holds several
+// hydrophones, so it has no cap.
+pub fn Ledger.excess_by_station(self, cap: Int?) -> Map<Station, Int> {
+  var over = Map<Station, Int>()
+  most = cap else return over
+  for station, size in @kept_bytes_by_station() {
+    if station != pooled and size > most { over[station] = size - most }
+  }
+
+  over
+}
+
+fn Ledger.kept_bytes_by_station(self) -> Map<Station, Int> {
   var sizes = Map<Station, Int>()
   for entry in @entries {
     if entry.fate is :kept {

@@ -15,7 +15,6 @@ import ./renames
 import ./report { size_text }
 import ./restores { LastRun }
 import ./rules
-import ./stations { Station }
 import ./store
 import ./survey
 
@@ -219,29 +218,17 @@ fn verdict(book: Ledger, given: Options) -> Exit {
     )
   }
 
-  fits_caps = check_caps(book, given.station_budget?.bytes)
+  over = book.excess_by_station(given.station_budget?.bytes)
+  for station in over.keys().sorted_by(station => system.raw_name_bytes(station)) {
+    warn("what has to be kept at {station} is {size_text(over[station])} over the station budget")
+  }
+
   excess = book.kept_bytes() - given.budget.bytes
   if excess > 0 {
     warn("what has to be kept is {size_text(excess)} over the budget")
   }
 
-  if fits_caps and excess <= 0 { :done } else { :over_budget }
-}
-
-// Warns of each station that's over the cap, in the table's order. Returns true if none is.
-fn check_caps(book: Ledger, cap: Int?) -> Bool {
-  var over = List<(Station, Int)>()
-  for station, size in book.kept_bytes_by_station() {
-    if stations.cap_of(station, cap) is some(most) and size > most {
-      over.push((station, size - most))
-    }
-  }
-
-  for (station, excess) in over.sorted_by(((station, _)) => system.raw_name_bytes(station)) {
-    warn("what has to be kept at {station} is {size_text(excess)} over the station budget")
-  }
-
-  over.is_empty()
+  if over.is_empty() and excess <= 0 { :done } else { :over_budget }
 }
 
 fn run(command: Command) -> Exit {

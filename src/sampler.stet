@@ -22,57 +22,81 @@ pub fn seed_of(book: Ledger) -> u64 {
 
 // `cap` is the most that any one station may keep.
 pub fn propose(book: Ledger, budget: Int, seed: u64, cap: Int? = none) -> List<Merge> {
-  protection = Protection(book.periods)
-  var groups = Map<Combination, List<Size>>(), sizes = Map<Station, i128>()
-  for at, entry in book.entries {
-    if entry.fate is not :kept { continue }
-    if entry.is_in_draw(protection) { groups.get_or_insert(entry.combination(), []).push(at) }
-
-    // One that waits for a tide reading isn't charged to the budget or the cap. Otherwise a late
-    // export of readings would squeeze the rest of the sample, which can't be undone.
-    if entry.conditions is not none or protection.covers(entry.recording.span, entry.station) {
-      sizes.get_or_insert(entry.station, 0) += entry.recording.size
-    }
-  }
-
-  for at in book.spares(protection) {
-    sizes[book.entries[at].station] -= book.entries[at].recording.size
-  }
-
-  var draw = Draw { rng: random.new(seed), merges: [] }, by_station = Map<Station, Heap<Pool>>()
-  for combination, group in groups {
-    pool = Pool(book, group, edit draw.rng)
-    by_station.get_or_insert(combination.station, Heap()).push(pool, is_fuller)
-  }
-
-  var size = sizes.values().sum(), all = Heap<Pool>()
-  for station, edit pools in by_station {
-    if stations.cap_of(station, cap) is some(most) {
-      size -= draw.free(book, edit pools, sizes[station] - most)
-    }
-
-    while pools.pop(is_fuller) is some(pool) { all.push(pool, is_fuller) }
-  }
-
-  _ = draw.free(book, edit all, size - budget)
-  draw.merges
+  apply_caps(book, book.excess_by_station(cap), seed).finish(book, budget)
 }
 
-// A run's bets all come from one `rng`, since a number that was used twice would bias the second.
-type Draw { rng: Rng, merges: List<Merge> }
+// A draw that's under way. All of its bets come from one `rng`, since a number that was used twice
+// would bias the second. `size` is what's still charged to the budget.
+type Draw { rng: Rng, size: i128, pools: Heap<Pool> = Heap(), merges: List<Merge> = [] }
 
-// Thins the pools until `excess` bytes are freed, or each has one recording. Returns how many are.
-fn Draw.free(edit self, book: Ledger, edit pools: Heap<Pool>, excess: i128) -> i128 {
-  var freed: i128 = 0
-  while freed < excess {
+// `over` has the stations that are over the cap, and by how much.
+fn apply_caps(book: Ledger, over: Map<Station, Int>, seed: u64) -> Draw {
+  protection = Protection(book.periods)
+  uncharged = uncharged_bytes(book, protection)
+  var draw = Draw { rng: random.new(seed), size: book.kept_bytes() - uncharged.values().sum() }
+  var by_station = pools_by_station(book, protection, edit draw.rng)
+  for station, edit pools in by_station {
+    if over.get(station) is some(excess) {
+      draw.free(book, edit pools, excess - (uncharged.get(station) else 0))
+    }
+
+    while pools.pop(is_fuller) is some(pool) { draw.pools.push(pool, is_fuller) }
+  }
+
+  draw
+}
+
+fn Draw.finish(take self, book: Ledger, budget: Int) -> List<Merge> {
+  var pools = replace(edit @pools, Heap())
+  @free(book, edit pools, @size - budget)
+  @merges
+}
+
+// Thins the pools until `excess` bytes are freed, or each has one recording.
+fn Draw.free(edit self, book: Ledger, edit pools: Heap<Pool>, excess: i128) {
+  target = @size - excess
+  while @size > target {
     var fullest = pools.pop(is_fuller) else break
     merge = fullest.merge_lightest(edit @rng) else break
     pools.push(fullest, is_fuller)
-    freed += book.entries[merge.loser].recording.size
+    @size -= book.entries[merge.loser].recording.size
     @merges.push(merge)
   }
+}
 
-  freed
+// Nothing is removed to make room for a survivor that goes anyway, or that waits for a tide
+// reading. Otherwise a late export of readings would squeeze the rest, which can't be undone.
+fn uncharged_bytes(book: Ledger, protection: Protection) -> Map<Station, i128> {
+  var sizes = Map<Station, i128>()
+  for entry in book.entries {
+    if entry.fate is not :kept or entry.conditions is not none { continue }
+    if protection.covers(entry.recording.span, entry.station) { continue }
+    sizes.get_or_insert(entry.station, 0) += entry.recording.size
+  }
+
+  for at in book.spares(protection) {
+    sizes.get_or_insert(book.entries[at].station, 0) += book.entries[at].recording.size
+  }
+
+  sizes
+}
+
+fn pools_by_station(
+  book: Ledger,
+  protection: Protection,
+  edit rng: Rng,
+) -> Map<Station, Heap<Pool>> {
+  var groups = Map<Combination, List<Size>>()
+  for at, entry in book.entries {
+    if entry.is_in_draw(protection) { groups.get_or_insert(entry.combination(), []).push(at) }
+  }
+
+  var pools = Map<Station, Heap<Pool>>()
+  for combination, group in groups {
+    pools.get_or_insert(combination.station, Heap()).push(Pool(book, group, edit rng), is_fuller)
+  }
+
+  pools
 }
 
 // The recordings of one combination, linked in order of time. `count` have not lost yet.

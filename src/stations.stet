@@ -12,11 +12,6 @@ pub fn holding(path: Str) -> Str? {
   if folder == pooled { none } else { folder }
 }
 
-// The pooled past holds several hydrophones, so the cap isn't for it.
-pub fn cap_of(station: Str, cap: Int?) -> Int? {
-  if station == pooled { none } else { cap }
-}
-
 // The names that the `station` column of the tides or the events may have.
 pub type Roster =
   | ignored  // The archive has no stations.
