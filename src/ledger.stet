@@ -186,6 +186,19 @@ pub spec fn surplus_at(entries: [Entry], station: Str) -> Int {
   entries.sum(entry => if entry.station == station { entry.weight - 1 } else { 0 })
 }
 
+// The bytes that a station's survivors take.
+pub spec fn size_at(entries: [Entry], station: Str) -> Int {
+  entries.sum(entry => if entry.fate is :kept and entry.station == station {
+    entry.recording.size
+  } else {
+    0
+  })
+}
+
+pub spec fn is_over(entries: [Entry], station: Str, cap: Int?) -> Bool {
+  cap is some(most) and station != "(pooled)" and size_at(entries, station) > most
+}
+
 pub spec fn has_survivor(entries: [Entry], combination: Combination) -> Bool {
   any entry in entries { entry.fate is :kept and entry.combination() == combination }
 }
@@ -309,6 +322,10 @@ pub fn Ledger.kept_bytes(self) -> Int {
 // Returns the stations that are over the cap, and by how many bytes. The pooled past holds several
 // hydrophones, so it has no cap.
 pub fn Ledger.excess_by_station(self, cap: Int?) -> Map<Station, Int> {
+  require (cap else 0) >= 0
+  claim every station: Station { result.has(station) == is_over(@entries, station, cap) }
+  claim every station, excess in result { size_at(@entries, station) - excess == cap }
+
   var over = Map<Station, Int>()
   most = cap else return over
   for station, size in @kept_bytes_by_station() {
@@ -319,8 +336,14 @@ pub fn Ledger.excess_by_station(self, cap: Int?) -> Map<Station, Int> {
 }
 
 fn Ledger.kept_bytes_by_station(self) -> Map<Station, Int> {
+  claim every station: Station { (result.get(station) else 0) == size_at(@entries, station) }
+
   var sizes = Map<Station, Int>()
-  for entry in @entries {
+  for at, entry in @entries {
+    invariant every station: Station {
+      (sizes.get(station) else 0) == size_at(@entries[..at], station)
+    }
+
     if entry.fate is :kept {
       sizes.get_or_insert(entry.station, 0) += entry.recording.size
     }

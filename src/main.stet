@@ -144,6 +144,15 @@ fn thin(path: Path, given: Options) -> Exit {
       and rules.places_all_new(was, now)
   }
 
+  // A run with a cap saves nothing unless the archive has stations.
+  claim before store.save(_, now) { given.station_budget is none or now.has_stations }
+
+  // It ends with 0 only if what it saved fits the budget, and each station the cap.
+  claim if succeeds and result is :done {
+    last store.save(_, now) returned _
+      and rules.fits(now, given.budget.bytes, given.station_budget?.bytes)
+  }
+
   // Each survivor is a file that the scan found, and no two have the same path.
   claim before store.save(_, now) {
     last survey.scan returned found and rules.gives_each_survivor_a_file(now, found.recordings)
@@ -211,6 +220,13 @@ fn status(path: Path) -> Exit {
 
 // Warns of whatever needs the operator's attention.
 fn verdict(book: Ledger, given: Options) -> Exit {
+  claim result
+    == if rules.fits(book, given.budget.bytes, given.station_budget?.bytes) {
+      :done
+    } else {
+      :over_budget
+    }
+
   waiting = book.entries.count(entry => entry.fate is :kept and entry.conditions is none)
   if waiting > 0 {
     warn(

@@ -117,6 +117,8 @@ pub fn prepare(path: Path, archive: io.Folder, given: Options) -> Plan {
       and rules.places_all_new(was, result.book)
   }
 
+  claim if succeeds and given.station_budget is not none { result.book.has_stations }
+
   // The ledger decides how the inputs are read, but a fault in them is still the first to report.
   var book = store.load(archive) catch e {
     _ = read_inputs(given, :unchecked)

@@ -2,7 +2,7 @@
 // `was` is the ledger as loaded, and `now` as saved.
 import io
 import ./ledger {
-  Combination, Entry, Ledger, Recording, has_sound, has_survivor, surplus_at, weight_of,
+  Combination, Entry, Ledger, Recording, has_sound, has_survivor, is_over, surplus_at, weight_of,
 }
 import ./listings { Listed }
 import ./names
@@ -141,6 +141,15 @@ pub spec fn stations_add_up(book: Ledger) -> Bool {
 pub proof fn pooled_ledger_adds_up(book: Ledger) {
   require every entry in book.entries { entry.station == "(pooled)" }
   claim stations_add_up(book)
+}
+
+pub spec fn fits(book: Ledger, budget: Int, cap: Int?) -> Bool {
+  book.entries.sum(entry => if entry.fate is :kept { entry.recording.size } else { 0 }) <= budget
+    and fits_cap(book, cap)
+}
+
+pub spec fn fits_cap(book: Ledger, cap: Int?) -> Bool {
+  every station: Station { not is_over(book.entries, station, cap) }
 }
 
 // All of its files are in the folder, directly under the top, that has its station's name.
