@@ -7,8 +7,10 @@
 // Taking the lightest first thins new months down to the density of the old ones.
 //
 // Before that, each station that's over the cap is thinned in the same way, by itself.
+part proofs/sampler
+
 import random { Rng }
-import ./ledger { Combination, Ledger, Merge }
+import ./ledger { Combination, Ledger, Merge, is_over }
 import ./protection { Protection }
 import ./stations { Station }
 
@@ -22,6 +24,14 @@ pub fn seed_of(book: Ledger) -> u64 {
 
 // `cap` is the most that any one station may keep.
 pub fn propose(book: Ledger, budget: Int, seed: u64, cap: Int? = none) -> List<Merge> {
+  // If the archive fits the budget once the caps are applied, only those that were over lose any.
+  spec capped = apply_caps(book, book.excess_by_station(cap), seed)
+  claim if book.kept_bytes() - freed(book, capped.merges) <= budget {
+    every merge in result {
+      is_over(book.entries, book.entries[merge.loser].station, cap)
+    }
+  }
+
   apply_caps(book, book.excess_by_station(cap), seed).finish(book, budget)
 }
 
@@ -31,11 +41,21 @@ type Draw { rng: Rng, size: i128, pools: Heap<Pool> = Heap(), merges: List<Merge
 
 // `over` has the stations that are over the cap, and by how much.
 fn apply_caps(book: Ledger, over: Map<Station, Int>, seed: u64) -> Draw {
+  claim result.size <= book.kept_bytes() - freed(book, result.merges)
+  claim every merge in result.merges {
+    merge.loser < book.entries.size and over.has(book.entries[merge.loser].station)
+  }
+
   protection = Protection(book.periods)
   uncharged = uncharged_bytes(book, protection)
   var draw = Draw { rng: random.new(seed), size: book.kept_bytes() - uncharged.values().sum() }
-  var by_station = pools_by_station(book, protection, edit draw.rng)
-  for station, edit pools in by_station {
+  by_station = pools_by_station(book, protection, edit draw.rng)
+  for station, own in take by_station {
+    invariant every merge in draw.merges {
+      merge.loser < book.entries.size and over.has(book.entries[merge.loser].station)
+    }
+
+    var pools = own
     if over.get(station) is some(excess) {
       draw.free(book, edit pools, excess - (uncharged.get(station) else 0))
     }
@@ -47,6 +67,8 @@ fn apply_caps(book: Ledger, over: Map<Station, Int>, seed: u64) -> Draw {
 }
 
 fn Draw.finish(take self, book: Ledger, budget: Int) -> List<Merge> {
+  claim if old @size <= budget { result == old @merges }
+
   var pools = replace(edit @pools, Heap())
   @free(book, edit pools, @size - budget)
   @merges
@@ -54,8 +76,26 @@ fn Draw.finish(take self, book: Ledger, budget: Int) -> List<Merge> {
 
 // Thins the pools until `excess` bytes are freed, or each has one recording.
 fn Draw.free(edit self, book: Ledger, edit pools: Heap<Pool>, excess: i128) {
+  claim if excess <= 0 { @merges == old @merges }
+  claim @size + freed(book, @merges) == old @size + freed(book, old @merges)
+  claim every station: Station {
+    if are_at(book, (old pools).items(), station) {
+      every merge in @merges {
+        (old @merges).has(merge) or is_at(book, merge.loser, station)
+      }
+    }
+  }
+
   target = @size - excess
   while @size > target {
+    invariant every station: Station {
+      if are_at(book, (old pools).items(), station) {
+        are_at(book, pools.items(), station) and every merge in @merges {
+          (old @merges).has(merge) or is_at(book, merge.loser, station)
+        }
+      }
+    }
+
     var fullest = pools.pop(is_fuller) else break
     merge = fullest.merge_lightest(edit @rng) else break
     pools.push(fullest, is_fuller)
@@ -67,6 +107,8 @@ fn Draw.free(edit self, book: Ledger, edit pools: Heap<Pool>, excess: i128) {
 // Nothing is removed to make room for a survivor that goes anyway, or that waits for a tide
 // reading. Otherwise a late export of readings would squeeze the rest, which can't be undone.
 fn uncharged_bytes(book: Ledger, protection: Protection) -> Map<Station, i128> {
+  claim result.values().sum() >= 0
+
   var sizes = Map<Station, i128>()
   for entry in book.entries {
     if entry.fate is not :kept or entry.conditions is not none { continue }
@@ -86,13 +128,21 @@ fn pools_by_station(
   protection: Protection,
   edit rng: Rng,
 ) -> Map<Station, Heap<Pool>> {
+  claim every station, pools in result { are_at(book, pools.items(), station) }
+
   var groups = Map<Combination, List<Size>>()
   for at, entry in book.entries {
+    invariant every combination, group in groups {
+      every member in group { is_at(book, member, combination.station) }
+    }
+
     if entry.is_in_draw(protection) { groups.get_or_insert(entry.combination(), []).push(at) }
   }
 
   var pools = Map<Station, Heap<Pool>>()
   for combination, group in groups {
+    invariant every station, own in pools { are_at(book, own.items(), station) }
+
     pools.get_or_insert(combination.station, Heap()).push(Pool(book, group, edit rng), is_fuller)
   }
 
@@ -110,6 +160,8 @@ fn is_fuller(a: Pool, b: Pool) -> Bool { (-a.count, a.first_entry) < (-b.count, 
 fn is_lighter(a: Pair, b: Pair) -> Bool { (a.weight, a.tiebreak) < (b.weight, b.tiebreak) }
 
 fn Pool.new(book: Ledger, group: [Size], edit rng: Rng) -> Pool {
+  claim every member in result.members { group.has(member.entry) }
+
   var pool = Pool { members: [], pairs: Heap(), count: group.size, first_entry: group[0] }
   for at, entry in group.sorted_by(entry => book.entries[entry].recording.span.start) {
     pool.members.push(Member {
@@ -140,6 +192,12 @@ fn Pool.is_current(self, pair: Pair) -> Bool {
 
 // Returns none if only one recording is left.
 fn Pool.merge_lightest(edit self, edit rng: Rng) -> Merge? {
+  claim @members.size == old @members.size
+    and every at, member in @members { member.entry == (old @members)[at].entry }
+  claim if result is some(merge) {
+    any member in old @members { member.entry == merge.loser }
+  }
+
   var pair = try @pairs.pop(is_lighter)
   while not @is_current(pair) { pair = try @pairs.pop(is_lighter) }
 
