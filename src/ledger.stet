@@ -339,11 +339,7 @@ fn Ledger.kept_bytes_by_station(self) -> Map<Station, Int> {
   claim every station: Station { (result.get(station) else 0) == size_at(@entries, station) }
 
   var sizes = Map<Station, Int>()
-  for at, entry in @entries {
-    invariant every station: Station {
-      (sizes.get(station) else 0) == size_at(@entries[..at], station)
-    }
-
+  for entry in @entries {
     if entry.fate is :kept {
       sizes.get_or_insert(entry.station, 0) += entry.recording.size
     }

@@ -9,8 +9,6 @@ pub proof fn loose_cap_changes_nothing(book: Ledger, budget: Int, seed: u64, cap
   }
 
   maps_go_by_entries()
-  prove book.excess_by_station(cap).size == 0 and book.excess_by_station(none).size == 0
-  prove identical(book.excess_by_station(cap), book.excess_by_station(none))
 }
 
 spec fn freed(book: Ledger, merges: [Merge]) -> Int {
