@@ -43,7 +43,7 @@ Both files go at the top of the tree.
   `thin` again.
 
 The exit code is 0 if all went well, 1 for a failure, 2 for a wrong option or input file, and 3 if the
-run finished but what has to be kept is over the budget.
+run finished but what has to be kept is over the budget, or a station is over its cap.
 
 ## Stations
 With `--stations`, each folder at the top of the tree is a station, with a fair sample of its own. There's
@@ -80,6 +80,23 @@ means every station.
   and `thin` stops with 1 until it has a survivor again. Restore one, or put a new recording in a folder
   of its name, and then pass `--write-off-missing`. What's there then stands for all that the station
   recorded, whatever the conditions. `(pooled)` gets no new recordings, so it needs one restored.
+
+## A cap for each station
+`--station-budget SIZE` is the most that any one station may keep, as when each goes on a drive of its own.
+It's written like `--budget`, which is still required, and applies to that run only. It needs an archive
+with stations, or `--stations`. Otherwise the run stops with 2.
+
+    ./fairsample plan sites --tides tides.csv --events events.csv --budget 10GB --station-budget 5GB
+
+Each station that's over the cap is first thinned by itself, only until it's within. Then the whole archive
+is thinned to `--budget`, so the room that a capped station gives up goes to the others.
+- A station's size is the one in its `total` row, and exactly the cap is within it. That's its survivors
+  in weights.csv, and not its folder, which may also hold second copies, other files and other stations'
+  recordings. `(pooled)` has no cap.
+- What's protected stays, as does one more recording of each combination. So do recordings that wait for a
+  tide reading, and nothing is removed to make room for those unless they're protected.
+- If a station ends up over the cap, the run finishes, says by how much, and exits with 3. If its protected
+  recordings alone are over, its sample is by then down to one of each combination, so `plan` first.
 
 ## Compressing, moving and renaming
 Each recording is counted once. A survivor keeps its weight, conditions and protection when it's:
@@ -137,7 +154,7 @@ there the two neighbors in time that weigh least together. One is drawn, with od
 its weight, and takes both weights. So rare conditions keep as many recordings as common ones, new
 months are thinned to the density of old ones, and weighted totals stay unbiased from run to run.
 The draw's seed comes from the recordings, so a plan matches its run, but two sites with one schedule
-don't keep the same hours.
+don't keep the same hours. A cap is met by the same draw, among that station's combinations.
 
 Ten years of five-minute recordings (a million sparse files) took 35 s to plan and 200 s to thin, in
 400 MB of memory, or 530 MB if all are kept. With every file renamed, a plan took 42 s, in 800 MB.
@@ -177,6 +194,16 @@ together. Without stations, every recording is in `(pooled)`, which every period
 - An archive has stations just if it had them already, or `--stations` is given.
 - Then every path that the ledger has for a new recording is in the top folder of its station's name,
   which isn't `(pooled)`. No recording's station ever changes.
+
+**The budget and the cap**
+- `thin` exits with 0 only if the survivors in the ledger that it saved fit `--budget` and, at each station
+  but `(pooled)`, `--station-budget`. With that option it saves nothing unless the archive has stations.
+- If the archive fits the budget after the draw for the caps, the draw picks nothing to remove from a station
+  that was within the cap, or from `(pooled)`.
+- With a cap that no station is over, the draw makes just the choices that it makes with none.
+
+The last two are proved of the draw's choices, and not of a whole run. That a run gives the draw its cap,
+and carries out just those choices, is only tested.
 
 **Counting once**
 - A file is never counted as new if a recording with its start has its path, in either form, or its
@@ -218,6 +245,8 @@ that's all pooled.
   back a length that an earlier version took from it.
 - That the ledger's bytes read back as the same ledger. In weights.csv, the start, the length, the order
   of the rows, and paths that aren't UTF-8.
-- That the budget is met, and that the draw is balanced and unbiased, with the seeds that runs really use.
-- What's printed, and the exit codes.
+- That the draw meets the budget and the caps where it can, and removes no more than it has to.
+- That the draw is balanced and unbiased, with the seeds that runs really use, and that without a cap it
+  keeps what the version before caps did.
+- What's printed, and the exit codes, apart from the rule above.
 - Kills, power cuts, failing disks and two runs at once, in simulation.

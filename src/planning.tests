@@ -32,6 +32,25 @@ test "with the seeds that runs really use, every recording's weight averages one
   expect totals.filter(total => (total - archives).abs() >= archives * 9 / 100) == []
 }
 
+test "with those seeds and a cap, every recording's weight still averages one" {
+  archives = 6000
+  var totals = List.filled(12, 0), sea = random.new(2)
+  for _ in 0..archives {
+    var book = Ledger()
+    book.start_stations()
+    record_sizes(edit book, [2, 3, 2, 2, 3, 3, 2, 3], edit sea)
+    for (budget, cap) in [(99, 18), (12, 15), (99, 9)] {
+      book = draw(book, budget, new_count: 0, cap: cap).book
+    }
+
+    record_sizes(edit book, [3, 2, 3, 2], edit sea)
+    book = draw(book, 12, new_count: 0, cap: 15).book
+    for at, weight in weights(book) { totals[at] += weight }
+  }
+
+  expect totals.filter(total => (total - archives).abs() >= archives * 9 / 100) == []
+}
+
 test "a run that drew never leaves its seed to the next" {
   var book = Ledger(), sea = random.new(1), seeds = Set<u64>()
   record_sizes(edit book, List.filled(12, 1), edit sea)
