@@ -162,66 +162,74 @@ That was before the ledger had a station for each recording, which takes 6 to 17
 over twenty stations take about as long as a million without.
 
 ## What's proved
-These hold of every run, from the ledger that it loads to the one that it saves. Most of the claims
-are in src/main.stet, in terms that src/rules.stet defines. A combination is a station and its conditions
-together. Without stations, every recording is in `(pooled)`, which every period protects.
+These hold of every run, from the ledger that it loads to the one that it saves. A *period* is an event
+with its margin, and a *combination* is a station and its conditions together. Without stations, every
+recording is in `(pooled)`, which every period protects. Most of the claims are in src/main.stet, in terms
+that src/rules.stet defines.
+
+**The proofs begin once the options, the CSVs and the files' names and headers have been read.** If one of
+those is misread, a recording that should be protected can be deleted. REVIEWS.md has two such cases: only
+the last `--events` counts if it's given twice, and some names in local time are taken for UTC.
 
 **Removal**
-- A file is removed only if the scan found a recording there that overlaps no period which protects
-  its station, and only after a ledger has been saved in which it has no weight and no survivor has
-  its path.
-- That ledger's periods include all that were read from `--events` and, without `--forget-events`, all
+- Only recordings that the scan found are removed, and never one that overlaps a period which protects
+  its station.
+- A file is removed only after a ledger has been saved in which it has no weight and isn't a survivor.
+- That ledger has every period that was read from the events file and, without `--forget-events`, all
   of the earlier ledger's.
 - No recording gets shorter from one ledger to the next. Without `--forget-events`, a survivor that's
   protected in one is protected in the next, and isn't marked for removal, whatever was done to its file.
-- Every survivor, and the folders above it in the tree, are synced before the ledger is saved. By then
-  each has also been looked up again, and had the size and modification time that the scan found.
-- `plan` and `status` change no file, and `thin` saves only the two above.
+- Before the ledger is saved, every survivor is synced to the disk with its folders, and is seen to still
+  have the size and modification time that the scan found.
+- `plan` and `status` change no file, and `thin` saves only the ledger and weights.csv.
 
 **Weights**
 - The survivors' whole-number weights always add up to the number of recordings counted.
 - Each station's weights add up to the number counted there, even with write-offs.
 - Until a survivor is written off, which takes `--write-off-missing`, each observed combination
   has a survivor, and weighs exactly the number of recordings counted under it.
-- Even with write-offs, a run leaves a combination a survivor unless it writes off all that it had.
-  Only then does weight pass from one combination to another. No recording's conditions change once
-  they're set.
+- Once a recording has conditions, they never change. Until then it's under "unknown".
+- Apart from that, a combination loses its last survivor, or gives weight to another, only if all of its
+  survivors are written off.
 - Each survivor is a file that the scan found, at a path of its own.
 - weights.csv is saved after the ledger. Read as CSV, it has one row for each survivor and no others,
   with the ledger's path, weight, protection, size and conditions, and its station if the archive has them.
 
 **Stations**
-- An archive has stations just if it had them already, or `--stations` is given.
-- Then every path that the ledger has for a new recording is in the top folder of its station's name,
-  which isn't `(pooled)`. No recording's station ever changes.
+- An archive gets stations when `--stations` is given, and only then, and keeps them for good.
+- With stations, a new recording is never pooled. Its file, and the second copies that are noted for it,
+  are in its station's folder.
+- No recording's station ever changes.
 
 **The budget and the cap**
-- `thin` exits with 0 only if the survivors in the ledger that it saved fit `--budget` and, at each station
-  but `(pooled)`, `--station-budget`. With that option it saves nothing unless the archive has stations.
-- If the archive fits the budget after the draw for the caps, the draw picks nothing to remove from a station
-  that was within the cap, or from `(pooled)`.
-- With a cap that no station is over, the draw makes just the choices that it makes with none.
+- `thin` ends in success only if the survivors fit `--budget`, and no station but `(pooled)` is over
+  `--station-budget`. Second copies and files that are left alone don't count, so the folders may hold more.
+- With `--station-budget`, nothing is saved unless the archive has stations.
+- If the archive fits the budget once the caps are applied, the draw picks nothing to remove from a station
+  that was within the cap, or from `(pooled)`. For this proof, files that an interrupted run has yet to remove
+  still count toward both sizes.
+- With a cap that no station is over, the draw makes the same choices as with no cap.
 
 The last two are proved of the draw's choices, and not of a whole run. That a run gives the draw its cap,
 and carries out just those choices, is only tested.
 
 **Counting once**
-- A file is never counted as new if a recording with its start has its path, in either form, or its
-  fingerprint (its name, size and a block of its sound). The paths are the recording's own, and those
-  that the ledger has for its second copies.
-- No new recording, or second copy of one, is at a path that was read from another weights.csv, in either
-  form. Finding and reading those weights.csv files is only tested.
+- A file is never counted as new if the earlier ledger has a recording with the same start, and the same
+  path or fingerprint (its name, size and a block of its sound). The paths of second copies count too.
+- No new recording, or second copy of one, is at a path that another weights.csv lists. Finding and reading
+  those weights.csv files is only tested.
 - The saved ledger has the fingerprint of every recording and copy that the scan found, and all that
   the earlier ledger had.
 - Matching the files to the ledger changes no recording's weight, station or conditions.
 - No run both writes off a survivor and counts a new recording with the same start.
 - No run writes off a survivor if the scan left alone its file, a folder above it or a file with its start.
 
-**Where the proofs stop.** They take the disk to be as the scan found it, and the inputs to be as they
-were read. They say what a run may save and remove, and not that it finishes or removes anything.
-That each combination's weight is exact is carried from one ledger to the next, so for a ledger from an
-earlier version it holds if it held then. Each station's is carried too, and is proved of any ledger
-that's all pooled.
+That a compressed, moved or renamed file is known again also depends on matching a WAV's path to its FLAC's,
+and on taking fingerprints. Both are only tested.
+
+**Where the proofs stop.** They take the disk to be as the scan found it. They say what a run may save and
+remove, and not that it finishes or removes anything. They show that a run keeps each combination's and each
+station's weights exact, and not that an earlier version's ledger had them right.
 
 ## What's checked as it runs
 - Each step of the draw. One that would move weight between combinations, or touch a protected
@@ -236,8 +244,9 @@ that's all pooled.
   and isn't being written, just before it's removed.
 
 ## What's only tested
-- Reading names, headers, events and tide readings, and so which times and conditions go in the ledger.
-  That includes which station an event or a reading is for, and the check of its name.
+- Reading the options, names, headers, events and tide readings, and so which sizes a run aims for, and which
+  times and conditions go in the ledger. That includes adding the margin, which station an event or a reading
+  is for, and the check of that station's name.
 - Taking fingerprints, also under a file's earlier names, noting where the second copies are, and which
   recording a known file is matched to. So it's only tested that a new recording is counted, that
   copies which are new together count once, and that a survivor on the disk isn't taken for missing.
@@ -248,5 +257,5 @@ that's all pooled.
 - That the draw meets the budget and the caps where it can, and removes no more than it has to.
 - That the draw is balanced and unbiased, with the seeds that runs really use, and that without a cap it
   keeps what the version before caps did.
-- What's printed, and the exit codes, apart from the rule above.
+- What's printed, and which exit code each outcome gets.
 - Kills, power cuts, failing disks and two runs at once, in simulation.
