@@ -1803,7 +1803,7 @@ test "after any runs, moves and write-offs, each station has its weight, conditi
   })
 }
 
-// The remaining tests are of the cap on each station's size.
+// The next tests are of the cap on each station's size.
 
 // Starts with no recordings. The tide is a weak flood from hour 0, a strong one from 8, and a weak
 // ebb from 12 to 15.
@@ -2080,5 +2080,34 @@ test "after any runs, moves and write-offs, a station has all that its cap allow
 
       model.check_capped_run(100 * hundreds)
     }
+  })
+}
+
+// The next tests are of inputs that could be misread, so that the wrong recordings are protected.
+
+fn hours_on_disk() -> List<Int> {
+  hours_in(0, 12).filter(hour => read_file_bytes("bay/{hourly(hour)}.wav") is not none)
+}
+
+test "both of two events files count" with scenarios {
+  with_hours(6, () => {
+    write_file("events.csv", "start,end\n2026-01-01T01:00:01Z,\n")
+    write_file("more.csv", "note,end,start\nseal,,2026-01-01T03:00:01Z\n")
+    stdout = """
+      season  direction  strength  recorded  kept  protected  weight   size
+      winter  flood      weak             6     3          2       6  300 B
+      total                               6     3          2       6  300 B
+      6 new, 3 to remove (300 B)
+      3 removed
+
+      """
+    expect thin_to("300B --events more.csv") == CommandResult { stdout }
+    expect hours_on_disk().has(1) and hours_on_disk().has(3)
+  })
+}
+
+test "a second budget is refused" with scenarios {
+  with_hours(3, () => {
+    expect refusal("1kB --budget 100B", exit_code: 2).contains("--budget was given twice")
   })
 }
