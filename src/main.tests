@@ -2111,3 +2111,58 @@ test "a second budget is refused" with scenarios {
     expect refusal("1kB --budget 100B", exit_code: 2).contains("--budget was given twice")
   })
 }
+
+// Each observer has a file, with the hours of some events.
+type Sightings = List<EarlyHour> where it.size <= 3
+type Observers = List<Sightings> where 1 <= it.size <= 3
+
+test "every event in every file protects its recording, or the run changes nothing" (
+  observers: Observers,
+  spoiled: u8?,
+) with scenarios {
+  with_hours(6, () => {
+    var options = ""
+    for number, hours in observers {
+      lines = hours.map(hour => "{samples.hour(hour).start},\n")
+      write_file("{number}.csv", "start,end\n{lines.join("")}")
+      options.add(" --events {number}.csv")
+    }
+
+    command = "thin bay --tides tides.csv --budget 0B{options}"
+    if spoiled is some(pick) {
+      file = "{Int(pick) % observers.size}.csv"
+      write_file(file, "when\n")
+      before = all_files()
+      expect run_command(command) == CommandResult {
+        exit_code: 2,
+        stderr: "fairsample: {file}: line 1: there's no column named start\n",
+      }
+
+      expect all_files() == before
+    } else {
+      sighted = Set.of(observers.flat_map(hours => copy hours))
+      expect run_command(command).exit_code == 3
+      expect sighted.all(hour => hours_on_disk().has(hour)) and protected_rows() == sighted.size
+    }
+  })
+}
+
+// It goes by the help, so it covers the options that are added later.
+test "an option may be given twice only if it's --events or takes no value" with scenarios {
+  with_hours(3, () => {
+    values =
+      Map.of_pairs([("FILE", "events.csv"), ("SIZE", "1kB"), ("TIME", "5m"), ("DEGREES", "9")])
+    lines = run_command("thin --help").stdout.lines().map(line => copy line.trim())
+    usages = lines.filter(line => line.starts_with("--")).map(line => copy line.cut_text("  ").0)
+    expect usages.has("--budget SIZE") and usages.has("--list")
+    for usage in usages {
+      (name, placeholder) = usage.cut(' ')
+      option: Text = if placeholder is some(word) { "{name} {values[word]}" } else { name }
+      if placeholder is none or name == "--events" {
+        expect thin_to("1kB {option} {option}").exit_code == 0
+      } else {
+        expect refusal("1kB {option} {option}", exit_code: 2).contains("{name} was given twice")
+      }
+    }
+  })
+}
