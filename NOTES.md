@@ -17,8 +17,12 @@ An archive without stations counts as one station here, which every period prote
 12. A recording never changes its station, and an archive that has stations has them for good.
 13. If the archive fits `--budget` once the caps are applied, a station that was within the cap loses nothing to the draw.
 14. A cap that no station is over changes nothing: the run keeps the same recordings, with the same weights, as one without `--station-budget`.
+15. Every event in every events file that's given protects its recordings, or the run stops before it changes anything.
 
 ## Other rules
+The command line
+- An option that takes a value, other than `--events`, stops the run with 2 if it's given twice, even with the same value. One that takes none may be repeated.
+
 The budget
 - "Balanced" means equal numbers. Each combination of a station and its conditions keeps the same number of recordings, as far as it has them and its station's cap allows, and the weights restore the true proportions.
 - The budget counts the file sizes of protected and sampled recordings. Other files in the tree don't count.

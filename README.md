@@ -28,7 +28,8 @@ would go. `fairsample thin --help` has every option.
 - **`--tides`** is a CSV with the columns `time,speed,direction`, as in `2026-03-14T10:15:00Z,3.1,flood`.
   Speeds are in m/s. A direction is `flood` or `ebb`, or degrees if you give `--flood-bearing`.
 - **`--events`** is a CSV with the columns `start,end`. A blank end means an instant. Each event is
-  protected, with a `--margin` of 30 minutes on either side.
+  protected, with a `--margin` of 30 minutes on either side. Give the option once for each file, and
+  they all count. Any other option that takes a value stops the run with 2 if it's given twice.
 
 A later run needs only the new months' readings and events.
 

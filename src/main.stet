@@ -2,7 +2,6 @@
 import cli
 import io
 import system
-import ./events
 import ./ledger { Ledger }
 import ./listings
 import ./losses
@@ -90,16 +89,9 @@ fn plan(path: Path, given: Options) -> Exit {
 }
 
 fn thin(path: Path, given: Options) -> Exit {
-  // The saved ledger protects the periods that were read from --events, with the --margin.
+  // Each --events file was read, and the saved ledger protects its periods, with the --margin.
   claim before store.save(_, now) {
-    last events.protected_periods returned periods and rules.protects_all(now, periods)
-  }
-
-  claim before events.protected_periods(text, margin) {
-    margin == given.margin
-      and last io.read_text(file) returned contents
-      and file == given.events.path()
-      and text == contents
+    every file in given.events { rules.has_events_of(file.path(), given.margin, now.periods) }
   }
 
   // It protects those of earlier runs too, unless it's told to forget them.
@@ -261,7 +253,7 @@ fn stop(exit: Exit, message: Str) -> Exit {
 }
 
 fn main() -> u8 {
-  command = cli.read<Command>("fairsample") catch e { return cli.report(e) }
+  command = cli.read<Command>("fairsample", reject_repeats: true) catch e { return cli.report(e) }
   exit = run(command) catch e {
     match e {
       BadInput(bad) => stop(:bad_input, bad.message)

@@ -42,7 +42,9 @@ pub fn warn(message: Str) { Log.line("fairsample: {system.unquoted_line(message)
 pub fn prepare(path: Path, archive: io.Folder, given: Options) -> Plan {
   // main.stet claims the same of the ledger that's saved, and says there what each one means.
   claim if succeeds {
-    last events.protected_periods returned periods and rules.protects_all(result.book, periods)
+    every file in given.events {
+      rules.has_events_of(file.path(), given.margin, result.book.periods)
+    }
   }
 
   claim if succeeds and not given.forget_events {
@@ -286,12 +288,25 @@ fn roster_of(archive: io.Folder, book: Ledger) -> Roster {
 }
 
 fn read_inputs(given: Options, roster: Roster) -> (List<Period>, Tides) {
-  periods = events.protected_periods(
-    read_sheet(given.events.path()),
-    given.margin,
-    roster,
-  ) catch BadSheet(e) {
-    fail bad_sheet("{given.events}", e)
+  claim if succeeds {
+    every file in given.events { rules.has_events_of(file.path(), given.margin, result.0) }
+  }
+
+  var periods = List<Period>()
+  for at, file in given.events {
+    invariant every done in given.events[..at] {
+      rules.has_events_of(done.path(), given.margin, periods)
+    }
+
+    more = events.protected_periods(
+      read_sheet(file.path()),
+      given.margin,
+      roster,
+    ) catch BadSheet(e) {
+      fail bad_sheet("{file}", e)
+    }
+
+    periods.append(more)
   }
 
   readings = Tides.parse(

@@ -1,6 +1,7 @@
 // The terms in which the claims about a whole run are stated. None of this is ever run.
 // `was` is the ledger as loaded, and `now` as saved.
 import io
+import ./events
 import ./ledger {
   Combination, Entry, Ledger, Recording, has_sound, has_survivor, is_over, surplus_at, weight_of,
 }
@@ -14,6 +15,15 @@ import ./survey { Skipped }
 
 pub spec fn protects_all(now: Ledger, periods: [Period]) -> Bool {
   every period in periods { now.periods.has(period) }
+}
+
+// The file has been read, and every period that its text gave with this margin is among `periods`.
+pub spec fn has_events_of(file: Path, margin: Duration, periods: [Period]) -> Bool {
+  any io.read_text(path) returned contents {
+    path == file and any events.protected_periods(text, used) returned found {
+      text == contents and used == margin and every period in found { periods.has(period) }
+    }
+  }
 }
 
 // No recording's span has shrunk.
