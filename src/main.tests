@@ -2166,3 +2166,61 @@ test "an option may be given twice only if it's --events or takes no value" with
     }
   })
 }
+
+// Plans with a recording under each name, and checks that just the doubtful ones are left alone.
+fn check_names(clear: [Str], doubtful: [Str]) {
+  for seed, name in clear { write_file("bay/a/{name}", sea_wav(seed)) }
+  for seed, name in doubtful { write_file("bay/a/{name}", sea_wav(100 + seed)) }
+  count = clear.size
+  expect run_command("plan bay {inputs} --budget 10kB") == CommandResult {
+    stdout: "{weak_flood(count, count, 100 * count)}{count} new, 0 to remove (0 B)\n",
+    stderr: doubtful.map(name => no_clear_time("a/{name}")).sorted().join(""),
+  }
+}
+
+fn no_clear_time(file: Str) -> Text {
+  "fairsample: left alone: {file}: its name has no clear UTC time, such as 20260314T101500Z\n"
+}
+
+test "a name is left alone wherever it says that it's in local time" with scenarios {
+  with_hours(
+    0,
+    () => check_names(
+      clear: [
+        "h_20260101T000000Z_AST.wav",
+        "west_20260101_010000_ch1.wav",
+        "h_20260101_020000_UTC.wav",
+        "AM_20260101_030000_coast.wav",
+      ],
+      doubtful: [
+        "h_20260101_040000(UTC-4).wav",
+        "h_20260101_050000 (AST).wav",
+        "h_20260101_060000_ch1_adt.wav",
+        "h_20260101_070000_localtime.wav",
+        "2026-01-01 08.00.00 p.m..wav",
+        "ADT_20260101_090000.wav",
+        "h_20260101_100000 UTC -4.wav",
+        "h_20260101_110000_GMT_-0400.wav",
+      ],
+    ),
+  )
+}
+
+test "a name with two times more than a day apart is left alone" with scenarios {
+  with_hours(
+    0,
+    () => check_names(
+      clear: [
+        "h_20260101T000000Z_20260101T000004Z.wav",
+        "h_20260101T010000Z_20260102T010000Z.wav",
+        "20251201_h_20260101T020000Z.wav",
+      ],
+      doubtful: [
+        "dep20251201T000000Z_20260101T040000Z.wav",
+        "20251201_101234_20260101T050000Z.wav",
+        "h_20260101T060000Z_20260102T060001Z.wav",
+        "h_20260101T070000Z_dep20251201T000000Z.wav",
+      ],
+    ),
+  )
+}
