@@ -61,3 +61,76 @@ test "no ending moves a time by a second" (ending: Text) {
     expect 0s <= start - at("2026-03-14T10:15:00Z") <= 1s
   }
 }
+
+// Where in a name something shows that its time is local.
+type Telling = anywhere | after_the_time | nowhere
+
+table Piece      | text: Str     | tells: Telling {
+  atlantic       | "AST"         | :anywhere
+  newfoundland   | "ndt"         | :anywhere
+  european       | "Cest"        | :anywhere
+  local          | "Local"       | :anywhere
+  localtime      | "LocalTime"   | :anywhere
+  morning        | "AM"          | :after_the_time
+  evening        | "pm"          | :after_the_time
+  dotted_morning | "a.m."        | :after_the_time
+  dotted_evening | "P.M."        | :after_the_time
+  behind         | "UTC-4"       | :after_the_time
+  ahead          | "gmt+01:00"   | :after_the_time
+  spaced         | "UTC -4"      | :after_the_time
+  underscored    | "GMT_-0400"   | :after_the_time
+  universal      | "UTC"         | :nowhere
+  unsigned       | "UTC_4"       | :nowhere
+  longer_word    | "autc-4"      | :nowhere
+  west           | "WEST"        | :nowhere
+  coast          | "coast"       | :nowhere
+  locality       | "locality"    | :nowhere
+  recorder       | "AMAR"        | :nowhere
+  camera         | "cam.m."      | :nowhere
+  accented       | "Sud-Estérel" | :nowhere
+  channel        | "ch1"         | :nowhere
+}
+
+table Gap    | text: Str {
+  underscore | "_"
+  space      | " "
+  dash       | "-"
+  dot        | "."
+  bracket    | ") ("
+  digit      | "_7"
+  not_ascii  | "–"
+}
+
+type Pieces = List<(Piece, Gap)> where it.size <= 2
+
+test "a name has its start unless it says that it's local, and has no Z" (
+  leading: Pieces,
+  trailing: Pieces,
+) {
+  (fraction, z) = (each("", ".900", ",900", "_900"), each("", "Z"))
+  name = leading.map(((piece, gap)) => "{gap.text}{piece.text}").join("")
+    + "_20260314T101500{fraction}{z}"
+    + trailing.map(((piece, gap)) => "{gap.text}{piece.text}").join("")
+    + ".wav"
+  is_local = leading.any(((piece, _)) => piece.tells is :anywhere)
+    or trailing.any(((piece, _)) => piece.tells is not :nowhere)
+  start = at("2026-03-14T10:15:00Z") + if "{fraction}{z}" == ".900Z" { 900ms } else { 0s }
+  expect start_time(name) == if is_local and z == "" { none } else { start }
+}
+
+// So many half days from the same moment, give or take a second.
+data Offset { half_days: HalfDays, seconds: Nudge }
+type HalfDays = Int where -2 <= it <= 2
+type Nudge = Int where -1 <= it <= 1
+type Offsets = List<Offset> where 1 <= it.size <= 3
+
+test "the first of a name's times is its start, unless any two are more than a day apart" (
+  offsets: Offsets,
+) {
+  times = offsets.map(one => at("2026-03-01T00:00:00Z") + 12h * one.half_days + 1s * one.seconds)
+  (z, joint) = (each("", "Z"), each("_", "_to_", " (dep"))
+  stamps = times.map(moment => "{moment}".replace("-", "").replace(":", "").replace(".000Z", z))
+  name = stamps.join(joint) + ".wav"
+  is_spread = times.any(one => times.any(other => one - other > 24h))
+  expect start_time(name) == if is_spread { none } else { times[0] }
+}
