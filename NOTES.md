@@ -59,6 +59,7 @@ Files
 - Hidden names and files other than .wav and .flac are ignored, and emptied folders stay.
 - These are left alone and uncounted, with a warning but no change of exit code: links, what the user may not read, sound files with no clear start or length, and files that are open for writing. Where Linux can't tell that, it's those changed in the last ten minutes. Any other read error stops the run.
 - A time followed by what may be a zone isn't a clear start: a sign and two or four digits (even a counter, such as -01), UTC-4, AM, PM, "local", or a Canadian or western European zone, such as ADT. A Z straight after the time says that it's UTC. Nor is a time with a two-digit year a clear start.
+- In README.md's rules for names, "the time" is the first one, so a Z after only an end time settles nothing. The Z is a capital, and may follow a fraction in any of the forms `.900`, `,900` and `_900`. Accented letters are letters, and digits aren't, so `AM2` has the word AM. Folders' names aren't looked at.
 - A WAV file is taken to be sound to its end if its header has stale sizes, or if anything but whole chunks follows the sound that it declares.
 - A file that changes between the scan and its removal stays, and the run exits with 1.
 - A survivor that goes, or changes its size or time, between the scan and the save stops the run with 1, before anything has changed.

@@ -23,8 +23,7 @@ would go. `fairsample thin --help` has every option.
 ## What it reads
 - **Recordings** are WAV or FLAC files at any depth, with their start in UTC in the name, as in
   `fundy_20260314T101500Z.wav` or `2026-03-14_10-15-00.flac`. The header gives the length. A name
-  that may be in local time, such as `20260314T101500-04.wav`, is left alone. If that's only a counter,
-  put a Z after the time.
+  with no clear start is left alone (see [Names](#names)).
 - **`--tides`** is a CSV with the columns `time,speed,direction`, as in `2026-03-14T10:15:00Z,3.1,flood`.
   Speeds are in m/s. A direction is `flood` or `ebb`, or degrees if you give `--flood-bearing`.
 - **`--events`** is a CSV with the columns `start,end`. A blank end means an instant. Each event is
@@ -32,6 +31,35 @@ would go. `fairsample thin --help` has every option.
   they all count. Any other option that takes a value stops the run with 2 if it's given twice.
 
 A later run needs only the new months' readings and events.
+
+## Names
+These are left alone, uncounted and with a warning, since a wrong start would protect the wrong hours.
+A word is a whole run of letters, in any case.
+- A name with two times more than 24 hours apart, such as `dep20251201T000000Z_20260101T040000Z.wav`.
+- Unless a Z follows the time or its fraction, a name that may be in local time. That's one with:
+  - anywhere in it, the word local, localtime, NST, NDT, AST, ADT, EST, EDT, CST, CDT, MST, MDT, PST, PDT,
+    BST, CET or CEST.
+  - anywhere after the time, AM, PM, a.m. or p.m., or UTC or GMT and then a signed number, perhaps after
+    a space or an underscore.
+  - straight after the time, a sign and two or four digits, as in `20260314T101500-04.wav`. If that's only
+    a counter, put a Z after the time.
+
+**Where that stops.**
+- Other zones are read as UTC, such as WEST, IST, HNA, a bare `-4`, or `UTC-4` before the time.
+- The first of two times within 24 hours is the start, whatever it really is.
+- A fraction of a second counts only in the form `.900Z`. With `_900Z`, `,900Z` or `.900`, the start is the
+  whole second, so keep a `--margin` of a second or more.
+
+**If an earlier run kept a file with such a name,** it's now missing. Runs stop until it's renamed, and it
+can't be written off while it's in the tree. To keep its weight, rename it with `mv` so that it has **the
+`start` that weights.csv gives it, even if that's wrong,** and no far-off second time:
+
+    mv 'h_20260101_020000(UTC-4).wav' 'h_20260101_020000Z(UTC-4).wav'
+    mv dep20251201T000000Z_20260101T040000Z.wav dep20251201T000000Z_20260101_04h00m00.wav
+
+Run `thin` before you compress or edit it. It keeps that start and the conditions that went with it, so to
+protect it, give an event at that start. Under its true start it would be a new recording with a weight of
+one, and the survivor would still be missing. Files that were never counted should get their true start.
 
 ## What it writes
 Both files go at the top of the tree.

@@ -2224,3 +2224,57 @@ test "a name with two times more than a day apart is left alone" with scenarios 
     ),
   )
 }
+
+// The last version to read such names wrote this. It thinned hours 1 and 2, named with (UTC-4),
+// down to hour 1, and took the date of a deployment for the start of hour 4.
+const misread_ledger = """
+  cQHj+idiiblu5/FHdSCU8ML9wHyz7nbUsp5iIIMzw/mD4QCODqvtAGCjB/wddUlXUCRwxILfwhnOhcCrscl33vz6
+  9/6CJB/0YR4AHmKs2EQGHgCgC6nYRAZYKmEvZGVwMjAyNTEyMDFUMDAwMDAwWl8yMDI2MDEwMVQwNDAwMDBaLndh
+  dmIbcgRBaxu6ZQEqGGQfPLduJLM0d3/AOK+DBxg6Rcr4wPwWwLemwHXDYEgocG9vbGVkKWABhcCrscl33vz69/6C
+  JB/0YR4AYgogSUcGHgDksxxJRwZYHmEvaF8yMDI2MDEwMV8wMTAwMDAoVVRDLTQpLndhdmIbcgRBaxuQgv8pGGQf
+  2Ubm3mEOsi7AOK+DBxg6Rcr4wDzZwLemwHXDYEgocG9vbGVkKWAChcCrscl33vz69/6CJB/0YR4ABp72SUcGHgCI
+  R/NJRwZYHmEvaF8yMDI2MDEwMV8wMjAwMDAoVVRDLTQpLndhdmIbcgRBaxux6wAqGGQft2vLJe7vK4rALMCDBxg6
+  Rcr4wDzZwLemwHXDYEgocG9vbGVkKWAA
+  """
+
+const misread_survivors = [
+  "dep20251201T000000Z_20260101T040000Z.wav", "h_20260101_010000(UTC-4).wav",
+]
+
+fn with_misread_survivors(scene: fn()) {
+  with_hours(0, () => {
+    write_file(
+      "bay/fairsample.ledger",
+      codec.from_base64(misread_ledger) else panic("it's mistyped"),
+    )
+    for at, hour in [4, 1] {
+      sound = List.filled_by(56, second => u8(hour + second))
+      write_file("bay/a/{misread_survivors[at]}", concat([wav(56)[..44], sound]))
+    }
+
+    scene()
+  })
+}
+
+test "a survivor whose name is now left alone is missing until it's renamed as README.md says"
+    with scenarios {
+  with_misread_survivors(() => {
+    warnings = refusal("1kB", exit_code: 1)
+    renamed = ["a/dep20251201T000000Z_20260101_04h00m00.wav", "a/h_20260101_010000Z(UTC-4).wav"]
+    for at, name in misread_survivors {
+      expect warnings.contains(no_clear_time("a/{name}")) and warnings.contains("missing: a/{name}")
+      rename("a/{name}", renamed[at])
+    }
+
+    expect recount("1kB") == ""
+    expect rows() == [Row { path: renamed[0], weight: 1 }, Row { path: renamed[1], weight: 2 }]
+  })
+}
+
+test "such a survivor isn't written off, even if it's been moved" with scenarios {
+  with_misread_survivors(() => {
+    write_file("bay/{hourly(6)}.wav", sea_wav(6))
+    if each(false, true) { rename("a", "b") }
+    expect refusal("1kB --write-off-missing", exit_code: 1).count("may be among what was left") == 2
+  })
+}

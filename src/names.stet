@@ -1,5 +1,6 @@
 // What a file's name says: whether it's sound, and when it started.
 import time
+import unicode
 
 // In these, # is a digit and _ is a separator.
 const shapes = [
@@ -14,9 +15,9 @@ const separators = ascii_set("T_-.: ")
 const digits = ascii_set("0123456789")
 const letters_and_digits = ascii_set_where(c => c is 'a'..='z' | 'A'..='Z' | '0'..='9')
 
-// A twelve-hour clock, and the zones of Canada and western Europe.
-const local_words = [
-  "am", "pm", "local", "nst", "ndt", "ast", "adt", "est", "edt", "cst", "cdt", "mst", "mdt", "pst",
+// The zones of Canada and western Europe, apart from those that are ordinary words, such as WEST.
+const zone_words = [
+  "local", "localtime", "nst", "ndt", "ast", "adt", "est", "edt", "cst", "cdt", "mst", "mdt", "pst",
   "pdt", "bst", "cet", "cest",
 ]
 
@@ -32,16 +33,45 @@ pub fn is_flac(path: Str) -> Bool { (path.cut_last('.').1 else "").equals_no_cas
 // The two forms of a recording have this much of their paths in common.
 pub fn without_ending(path: Str) -> Str { path.cut_last('.').0 }
 
-// Returns the first date and time in the name, as UTC.
+// Returns the first date and time in the name, as UTC, unless the rest casts doubt on it.
 pub fn start_time(name: Str) -> Moment? {
+  claim result is none or result == apparent_start(name)
+
+  stamps = stamps_in(name)
+  first = try stamps.first()
+  if is_spread_out(stamps) or says_local(name, first.ending) { return none }
+  first.unless_local()
+}
+
+// The same, but it only looks at what directly follows that time. Earlier versions went by this, so
+// a ledger may have a survivor with this start under a name that's now left alone.
+pub fn apparent_start(name: Str) -> Moment? { (try stamps_in(name).first()).unless_local() }
+
+// A date and time in a name, and all that follows its whole seconds.
+data Stamp { moment: Moment, ending: Str }
+
+fn Stamp.unless_local(self) -> Moment? {
+  if may_be_local(@ending) { none } else { @moment }
+}
+
+fn stamps_in(name: Str) -> List<Stamp> {
+  var stamps = List<Stamp>()
   bytes = name.bytes
   for at in 0..bytes.size {
     if at > 0 and bytes[at - 1].is_digit() { continue }
-    (start, ending) = cut_time(bytes[at..]) else continue
-    return if may_be_local(ending) { none } else { with_fraction(start, ending) }
+    (whole, ending) = cut_time(bytes[at..]) else continue
+    stamps.push(Stamp {
+      moment: with_fraction(whole, ending),
+      ending: name.last_bytes(ending.size),
+    })
   }
 
-  none
+  stamps
+}
+
+// Times that are close are taken for a start and an end. Others may be a deployment's, say.
+fn is_spread_out(stamps: [Stamp]) -> Bool {
+  stamps.any(one => stamps.any(other => one.moment - other.moment > 24h))
 }
 
 // Returns the date and time that the text starts with, and what follows them.
@@ -73,10 +103,11 @@ fn moment_of(stamp: [u8]) -> Moment? {
 }
 
 // A fraction of a second counts if a Z shows that it is one.
-fn with_fraction(start: Moment, ending: [u8]) -> Moment? {
+fn with_fraction(start: Moment, ending: [u8]) -> Moment {
   fraction_end = if ending.starts_with(".") { ending.skip(1, digits) } else { 0 }
   if fraction_end < 2 or not ending[fraction_end..].starts_with("Z") { return start }
-  start + try Duration.from_float_seconds(try concat(["0", ending[..fraction_end]]).to_float())
+  seconds = concat(["0", ending[..fraction_end]]).to_float() else panic("it's a point and digits")
+  start + (Duration.from_float_seconds(seconds) else panic("it's at most a second"))
 }
 
 // An ending such as -04 could be a time zone or a counter, and a wrong guess would protect the
@@ -107,5 +138,41 @@ fn starts_with_zone(text: [u8]) -> Bool {
   end = text.skip(0, letters_and_digits)
   word = text[..end].lower_ascii()
   if word == "utc" or word == "gmt" { return text[end..] is ['+' | '-', '0'..='9', ..] }
-  local_words.any(local => word == local)
+  word == "am" or word == "pm" or zone_words.any(zone => word == zone)
+}
+
+// Whether a word of the name marks as local the time that `ending` follows. Before the time, AM or
+// UTC-4 is more likely a recorder's name or the start of a date.
+fn says_local(name: Str, ending: Str) -> Bool {
+  if has_z(ending) { return false }
+  has_word(name, (word, _) => zone_words.any(zone => word == zone))
+    or has_word(ending, (word, rest) => is_half_day(word, rest) or is_offset(word, rest))
+}
+
+// An end time may have as many digits as a fraction, but a Z after it says nothing of the start.
+fn has_z(ending: [u8]) -> Bool {
+  after_end_time(ending) == ending and after_fraction(ending).starts_with("Z")
+}
+
+fn is_half_day(word: Str, rest: Str) -> Bool {
+  word is "am" | "pm" or (word is "a" | "p" and rest.starts_with(".m."))
+}
+
+fn is_offset(word: Str, rest: Str) -> Bool {
+  number = if rest.bytes is [' ' | '_', ..] { rest.bytes[1..] } else { rest.bytes }
+  word is "utc" | "gmt" and number is ['+' | '-', '0'..='9', ..]
+}
+
+// `matches` gets each whole run of letters and what follows it, in lower case.
+fn has_word(text: Str, matches: fn(Str, Str) -> Bool) -> Bool {
+  lowered = text.lower_ascii()
+  var rest: Str = lowered
+  while not rest.is_empty() {
+    (_, from_word) = unicode.split_prefix_where(rest, c => not unicode.is_letter(c))
+    (word, after) = unicode.split_prefix_where(from_word, unicode.is_letter)
+    if matches(word, after) { return true }
+    rest = after
+  }
+
+  false
 }

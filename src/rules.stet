@@ -71,7 +71,7 @@ pub spec fn may_be_among(recording: Recording, skipped: [Skipped]) -> Bool {
   any item in skipped {
     item.path == recording.path
       or is_above(item.path, recording.path)
-      or names.start_time(names.file_name(item.path)) == recording.span.start
+      or names.apparent_start(names.file_name(item.path)) == recording.span.start
   }
 }
 

@@ -11,7 +11,7 @@ pub type Unread {
   starts: Set<Moment?>,
 }
   claim every item in @skipped {
-    @paths.has(item.path) and @starts.has(names.start_time(names.file_name(item.path)))
+    @paths.has(item.path) and @starts.has(names.apparent_start(names.file_name(item.path)))
   }
 
 pub fn Unread.new(skipped: [Skipped]) -> Unread {
@@ -21,7 +21,7 @@ pub fn Unread.new(skipped: [Skipped]) -> Unread {
   for item in skipped {
     paths.add(item.path)
     stems.add(names.without_ending(item.path))
-    starts.add(names.start_time(names.file_name(item.path)))
+    starts.add(names.apparent_start(names.file_name(item.path)))
   }
 
   Unread { skipped, paths, stems, starts }
