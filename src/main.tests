@@ -2278,3 +2278,39 @@ test "such a survivor isn't written off, even if it's been moved" with scenarios
     expect refusal("1kB --write-off-missing", exit_code: 1).count("may be among what was left") == 2
   })
 }
+
+test "ditto marks stop the run, and other notes over several lines don't" with scenarios {
+  with_hours(6, () => {
+    dittos = """
+      start,end,note
+      2026-01-01T01:00:01Z,,porpoise
+      2026-01-01T03:00:01Z,,"
+      2026-01-01T05:00:01Z,,"
+
+      """
+    write_file("events.csv", dittos)
+    expect refusal("400B", exit_code: 2).starts_with("fairsample: events.csv: line 4: ")
+
+    notes = dittos
+      .replace("\"", "\"\"\"\"")
+      .replace("porpoise", "\"porpoise,\nlast heard at 2026-01-01T02:00:01Z, faintly\"")
+    write_file("events.csv", notes)
+    stdout = """
+      season  direction  strength  recorded  kept  protected  weight   size
+      winter  flood      weak             6     4          3       6  400 B
+      total                               6     4          3       6  400 B
+      6 new, 2 to remove (200 B)
+      2 removed
+
+      """
+    expect thin_to("400B") == CommandResult { stdout }
+  })
+}
+
+test "ditto marks in the tides stop the run too" with scenarios {
+  with_hours(2, () => {
+    readings = [0, 1].map(hour => "\",{samples.hour(hour).start},1,ebb\n")
+    write_file("tides.csv", "note,time,speed,direction\n{readings.join("")}")
+    expect refusal("1kB", exit_code: 2).starts_with("fairsample: tides.csv: line 3: ")
+  })
+}
