@@ -1,5 +1,8 @@
 # Notes
 
+## Open questions
+- Should a note over several lines be accepted in a column before `start` or `time`? Its last line begins inside quotes and can have the row's own time in that column, so it's refused, just as ditto marks there are.
+
 ## Rules that must always hold
 An archive without stations counts as one station here, which every period protects.
 

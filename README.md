@@ -32,6 +32,12 @@ would go. `fairsample thin --help` has every option.
 
 A later run needs only the new months' readings and events.
 
+Other columns, such as notes, are ignored. But a lone `"`, as for a ditto mark, opens a cell that takes in
+the rows below it. So if a line begins inside a quoted cell and, split at its commas, has a time in the
+`start` column (`time` in the tides), the run stops with 2 and names that line. Write a ditto mark as `""""`.
+Other notes may run over several lines. Put those in the last column, or the row's own time may be taken
+for a hidden one.
+
 ## Names
 These are left alone, uncounted and with a warning, since a wrong start would protect the wrong hours.
 A word is a whole run of letters, in any case.

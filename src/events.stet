@@ -20,6 +20,7 @@ pub fn protected_periods(text: Str, margin: Margin, roster: Roster = :ignored) -
       periods.push(Period { span, station: roster.station_in(cells[2]) })
     },
     optional: ["station"],
+    time_column: "start",
   )
 
   periods

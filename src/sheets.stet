@@ -1,5 +1,6 @@
 // What the two CSV inputs have in common: named columns, times, and errors that give a line.
 import csv
+import system
 import time
 
 pub data BadRow { reason: Text }
@@ -7,14 +8,25 @@ pub data BadSheet { line: Int, reason: Text }
 
 // Calls `handle` with each row's cells, trimmed and in the order of `columns`. Every one of those
 // columns has to be there, so that a misspelled heading isn't taken for a column of blanks. The
-// cells of the `optional` columns follow, and are blank if there's no such column.
-pub fn each_row(text: Str, columns: [Str], handle: fn([Text]) fails BadRow, optional: [Str] = []) {
+// cells of the `optional` columns follow, and are blank if there's no such column. If there's a
+// `time_column`, a line with a time there mustn't be part of another row's cell.
+pub fn each_row(
+  text: Str,
+  columns: [Str],
+  handle: fn([Text]) fails BadRow,
+  optional: [Str] = [],
+  time_column: Str? = none,
+) {
   var reader = csv.named_reader(text, ',') catch e { fail malformed(e) }
   reader.rename_columns(name => name.trim().lower_ascii()) catch e { fail malformed(e) }
   positions = columns.map(column => {
     reader.names.find_where(name => name == column)
       else fail BadSheet { line: 1, reason: "there's no column named {column}" }
   })
+
+  if reader.names.find_where(name => name == time_column) is some(at) {
+    refuse_hidden_rows(text, at)
+  }
 
   optional_positions = optional.map(column => reader.names.find_where(name => name == column))
   while reader.next() catch e { fail malformed(e) } {
@@ -24,6 +36,25 @@ pub fn each_row(text: Str, columns: [Str], handle: fn([Text]) fails BadRow, opti
     }
 
     handle(cells) catch e { fail BadSheet { line: reader.line, reason: e.reason } }
+  }
+}
+
+// A lone quote on each of two rows is valid CSV for one cell, which takes in the rows between them.
+fn refuse_hidden_rows(text: Str, time_position: Size) {
+  if not text.has('"') { return }
+  var rows = csv.line_reader(',')
+  rows.max_row_bytes = system.no_limit
+  for index, line in text.lines() {
+    if rows.is_mid_row()
+        and line.split(',').get(time_position) is some(cell)
+        and time.parse(cell.trim()) is not none {
+      fail BadSheet {
+        line: index + 1,
+        reason: "this looks like a row, but it begins inside quotes from line {rows.line}, as after a ditto mark",
+      }
+    }
+
+    if rows.add_line(line) is :invalid(_) { return }  // `each_row` goes on to say why.
   }
 }
 

@@ -62,3 +62,38 @@ test "whatever the notes, every tide reading is read or the sheet is refused" (
     expect readings.conditions_during(hour(number), "a", 5m) is not none
   }
 }
+
+test "the first hidden row is named, whatever else its quotes do to the sheet" {
+  (first, second) = (hour(0).start, hour(1).start)
+  text = each(
+    "start,end,note\n\n{first},,\"\n {second} ,,seal\n{second},,\"\n",
+    "start,end,note\n\n{first},,\"\n{second},,\"\n{second},,\"\n",
+    "start,end,note\n\n{first},,\"\n{second},,never closed\n",
+    "start,end,note\n\n{first},\",\n{second},\",\n",
+    "\u{feff}\"start\",end,note\n\n{first},,\"\n{second},,\"a quoted note\"",
+  )
+  expect events.protected_periods(text, 0s) fails BadSheet {
+    line: 4,
+    reason: "this looks like a row, but it begins inside quotes from line 3, as after a ditto mark",
+  }
+}
+
+test "a row can't hide in a heading, and a stray quote inside a cell hides none" {
+  row = "{hour(0).start},,5\"\n"
+  text = each("start,end,\"\n{row}", "start,end,note\n{row}{row}")
+  expect events.protected_periods(text, 0s) fails BadSheet { line: 2, .. }
+}
+
+test "a note's later lines may have a time in another column, or among words" {
+  time = hour(1).start
+  note = each("\nx,{time},", "\n{time} or so,", "\n\n{time}")
+  expect events.protected_periods("start,end,note\n{hour(0).start},,\"{note}\"\n", 0s).size == 1
+}
+
+test "no valid note keeps the rows below it from being checked" {
+  note = each("a\r\r\nb", "a\rb", "\r", "a\n\u{feff}b", "\n\n", "a".repeat(2 << 20))
+  dittos = "{hour(1).start},,\"\n".repeat(2)
+  text = "start,end,note\n{hour(0).start},,\"{note}\"\n{dittos}"
+  line = 4 + note.count("\n")
+  expect events.protected_periods(text, 0s) fails BadSheet { line: line, .. }
+}

@@ -31,6 +31,7 @@ pub fn Tides.parse(text: Str, flood: Bearing?, roster: Roster = :ignored) -> Tid
       }
     },
     optional: ["station"],
+    time_column: "time",
   )
 
   var by_station = Map<Station?, List<Reading>>()
