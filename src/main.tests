@@ -2314,3 +2314,17 @@ test "ditto marks in the tides stop the run too" with scenarios {
     expect refusal("1kB", exit_code: 2).starts_with("fairsample: tides.csv: line 3: ")
   })
 }
+
+test "a FLAC that keeps its WAV's ending is a second copy" with scenarios {
+  with_hours(5, () => {
+    expect thin_to("200B")
+      == CommandResult { stdout: "{weak_flood(5, 2, 200)}5 new, 3 to remove (300 B)\n3 removed\n" }
+    for hour, ending in ["wav.flac", "wav.flac", "wav.flac", "WAV.flac", "wav.FLAC"] {
+      write_file("bay/{hourly(hour)}.{ending}", sea_flac(hour))
+    }
+
+    result = thin_to("200B")
+    expect result.stdout == "{weak_flood(5, 2, 200)}0 new, 0 to remove (0 B)\n0 removed\n"
+    expect result.exit_code == 0 and result.stderr.count("left alone") == 5
+  })
+}
