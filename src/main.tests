@@ -2328,3 +2328,39 @@ test "a FLAC that keeps its WAV's ending is a second copy" with scenarios {
     expect result.exit_code == 0 and result.stderr.count("left alone") == 5
   })
 }
+
+table Ending | text: Str | is_flac: Bool {
+  wav        | ".wav"    | false
+  loud_wav   | ".WAV"    | false
+  flac       | ".flac"   | true
+  mixed_flac | ".Flac"   | true
+}
+
+// A conversion gives the new file these endings, and may delete the last one.
+data Conversion { endings: Endings, deletes: Bool }
+type Endings = List<Ending> where 1 <= it.size <= 3
+type Conversions = List<Conversion> where it.size <= 3
+
+test "converting recordings in their folder changes no count, whatever endings they get" (
+  conversions: Conversions,
+) with scenarios {
+  set_time_limit(120s)
+  with_hours(2, () => {
+    expect thin_to("100B").exit_code == 0
+    var last = ".wav"
+    for conversion in conversions {
+      ending = conversion.endings.map(one => one.text).join("")
+      is_flac = conversion.endings.last()?.is_flac == true
+      for hour in 0..2 {
+        stem = "bay/{hourly(hour)}"
+        if conversion.deletes and all_files().has("{stem}{last}") { remove_file("{stem}{last}") }
+        write_file("{stem}{ending}", if is_flac { sea_flac(hour) } else { sea_wav(hour) })
+      }
+
+      last = ending
+      _ = recount("1kB")
+      [survivor] = rows() else panic("one recording was kept")
+      expect survivor.weight == 2 and all_files().has("bay/{survivor.path}")
+    }
+  })
+}
