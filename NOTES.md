@@ -13,7 +13,7 @@ An archive without stations counts as one station here, which every period prote
 5. The draw is fair: on average, every recording ends up with a weight of one, whatever its size or age.
 6. Nothing is removed until its weight is safely on disk, so a crash or a power cut loses no count.
 7. Only recordings are removed, and a plan changes nothing.
-8. Compressing a survivor in its folder, or renaming it, never changes its weight or the number recorded.
+8. Compressing a recording in its folder, or renaming a survivor, never changes a weight or the number recorded.
 9. A missing survivor is never written off while a new file with its start is counted in the same run, or while it may be among what the scan left alone.
 10. A file that another weights.csv lists is never counted as new, within the bounds that README.md gives.
 11. Without `--forget-events`, a survivor that was once protected is never removed, however its file is rewritten.

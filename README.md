@@ -136,8 +136,9 @@ is thinned to `--budget`, so the room that a capped station gives up goes to the
 ## Compressing, moving and renaming
 Each recording is counted once. A survivor keeps its weight, conditions and protection when it's:
 - **Compressed, or turned back into WAV, in its folder.** Files in one folder whose names differ only
-  in the ending, .wav or .flac in capitals or not, are one recording. When the counted file has gone,
-  the other takes its place in weights.csv and the budget. If both are new, the FLAC is counted.
+  in their .wav and .flac endings, in capitals or not and however many are stacked, are one recording.
+  A file is in the form that its last ending says, so `x.wav.flac` is the FLAC of `x.wav`. When the counted
+  file has gone, another takes its place in weights.csv and the budget. If both are new, the FLAC is counted.
 - **Moved, renamed, or both.** It's known by the start in its name, its size and a block of its
   sound. If that block is silent or stuck at one level, its modification time has to match too.
 

@@ -166,15 +166,16 @@ test "another hydrophone may use a folder that a survivor has left" {
 }
 
 test "a ledger that counted both forms keeps its counts, and its survivor can be compressed" {
+  flac = Recording { ..compressed(0), path: each("a/0.flac", "a/0.wav.flac") }
   var book = ledger_of([calm])
-  book.add(compressed(0))
+  book.add(flac)
   book.classify(1, calm)
-  expect take_in(edit book, [compressed(0), recording(0)]) == Intake {} and weights(book) == [1, 1]
-  expect take_in(edit book, [compressed(0)]) == Intake { missing: [0] }
+  expect take_in(edit book, [flac, recording(0)]) == Intake {} and weights(book) == [1, 1]
+  expect take_in(edit book, [flac]) == Intake { missing: [0] }
   _ = book.thin([Merge { loser: 1, winner: 0 }])
   for _ in 0..2 {
-    expect take_in(edit book, [compressed(0)]) == Intake {} and book.thin([]) == []
-    expect book.entries[0].recording == compressed(0) and weights(book) == [2, 0]
+    expect take_in(edit book, [flac]) == Intake {} and book.thin([]) == []
+    expect book.entries[0].recording == flac and weights(book) == [2, 0]
   }
 }
 

@@ -16,6 +16,7 @@ test "a listed path is taken from its sheet's folder" {
   cells = [
     "1.wav",
     "b/2.FLAC",
+    "b/2.wav.flac",
     "./3.wav",
     "../c//4.wav",
     "{io.real_path("site/bay")}/5.wav",

@@ -2364,3 +2364,14 @@ test "converting recordings in their folder changes no count, whatever endings t
     }
   })
 }
+
+test "of new files with stacked endings, the one that ends in .flac is counted" with scenarios {
+  with_hours(1, () => {
+    (flac, decoded) = ("{hourly(0)}.wav.flac", "{hourly(0)}.flac.wav")
+    write_file("bay/{flac}", sea_flac(0))
+    write_file("bay/{decoded}", sea_wav(0))
+    result = thin_to("1kB")
+    expect result.stderr == left_alone(decoded, flac) + left_alone("{hourly(0)}.wav", flac)
+    expect result.exit_code == 0 and rows() == [Row { path: flac, weight: 1 }]
+  })
+}

@@ -30,8 +30,13 @@ pub fn is_sound(name: Str) -> Bool {
 
 pub fn is_flac(path: Str) -> Bool { (path.cut_last('.').1 else "").equals_no_case_ascii("flac") }
 
-// The two forms of a recording have this much of their paths in common.
-pub fn without_ending(path: Str) -> Str { path.cut_last('.').0 }
+// The forms of a recording have this much of their paths in common. Endings may be stacked, as in
+// x.wav.flac.
+pub fn without_ending(path: Str) -> Str {
+  var stem = path
+  while is_sound(stem) { stem = stem.cut_last('.').0 }
+  stem
+}
 
 // Returns the first date and time in the name, as UTC, unless the rest casts doubt on it.
 pub fn start_time(name: Str) -> Moment? {

@@ -5,6 +5,12 @@ expect is_sound("a.wav")
   and not is_sound("a.wav.md5")
   and not is_sound("wav")
 
+test "only .wav and .flac endings are taken off, and the last one gives the form" {
+  stem = each("a/x", "a/x.1", "a.wav/x", "x.wav.old", "x.flac2", "xwav")
+  expect without_ending(stem + each("", ".wav", ".wav.flac", ".FLAC.Wav.wav")) == stem
+  expect is_flac("{stem}.wav.flac") and not is_flac("{stem}.flac.wav")
+}
+
 test "the usual ways to put a time in a name" {
   name = each(
     "20260314T101500Z.wav",

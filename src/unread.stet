@@ -51,6 +51,6 @@ pub fn Unread.may_have(self, entry: Entry) -> Bool {
 
 test "a file hides both of its forms, and a folder hides all that's in it" {
   unread = Unread(["a/1.wav", "b/c"].map(path => Skipped { path, reason: "" }))
-  expect unread.hides(each("a/1.wav", "a/1.FLAC", "b/c/1.wav", "b/c/d/1.wav"))
+  expect unread.hides(each("a/1.wav", "a/1.FLAC", "a/1.wav.flac", "b/c/1.wav", "b/c/d/1.wav"))
   expect not unread.hides(each("a/11.wav", "1.wav", "b/1.wav", "b/cd/1.wav"))
 }
