@@ -2375,3 +2375,25 @@ test "of new files with stacked endings, the one that ends in .flac is counted" 
     expect result.exit_code == 0 and rows() == [Row { path: flac, weight: 1 }]
   })
 }
+
+// The remaining tests are of what a run says about its removals.
+
+fn no_longer_kept(file: Str, counted_as: Str, fate: Str) -> Text {
+  "fairsample: left alone: {file}: its recording, {counted_as}, was {fate}\n"
+}
+
+test "a file that was moved before it could be removed is said to have been thinned out"
+    with scenarios {
+  with_hours(2, () => {
+    set_mode("bay/a", 0o555)
+    expect thin_to("100B").exit_code == 1
+    set_mode("bay/a", 0o755)
+    hour = if rows()[0].path == "{hourly(0)}.wav" { 1 } else { 0 }
+    rename("a", "b")
+    expect recount("100B")
+      == no_longer_kept(at_station("b", hour), at_station("a", hour), "thinned out")
+
+    rename("b", "a")
+    expect thin_to("100B").stdout.ends_with("\n1 removed\n") and total_weight() == 2
+  })
+}

@@ -122,3 +122,10 @@ test "a file stays if it's been opened for writing since the scan" {
   _editor = io.open_to_write("bay/{doomed}")
   expect removal.carry_out(archive, plan) == 1 and archive.exists(doomed)
 }
+
+test "a file that has left its path since the scan isn't counted as removed" {
+  archive = io.Folder.open_or_create("bay")
+  (plan, _, doomed) = plan_two_channels(archive)
+  archive.rename(doomed, "moved")
+  expect removal.carry_out(archive, plan) == 1 and archive.exists("moved")
+}
