@@ -7,6 +7,7 @@ import server/scenarios {
   CommandResult, check_all_or_nothing, check_concurrent, main_host, read_file, read_file_bytes,
   remove_file, run_command, write_file,
 }
+import sim
 import system
 import ./names
 import ./samples { sea_flac, sea_wav, wav }
@@ -651,8 +652,8 @@ test "a written-off survivor that returns isn't called a copy of itself" with sc
 test "a warning says what's true of a file, whatever became of its recording and wherever it is"
     with scenarios {
   with_hours(2, () => {
-    fate = each("kept", "removed earlier", "written off")
-    expect thin_to(if fate == "removed earlier" { "100B" } else { "1kB" }).exit_code == 0
+    fate = each("kept", "thinned out", "written off")
+    expect thin_to(if fate == "thinned out" { "100B" } else { "1kB" }).exit_code == 0
     hour = if rows()[0].path == "{hourly(0)}.wav" { 1 } else { 0 }
     counted = "{hourly(hour)}.wav"
     if fate == "written off" {
@@ -666,14 +667,13 @@ test "a warning says what's true of a file, whatever became of its recording and
       ("b/h_{stamp(hour)}.wav", sea_wav(hour)),
     )
     write_file("bay/{file}", contents)
-    expect recount("1kB")
-      == if file != counted {
-        left_alone(file, counted)
-      } else if fate == "kept" {
-        ""
-      } else {
-        not_counted(file, fate)
-      }
+    expect recount("1kB") == match (file == counted, fate) {
+      (true, "kept") => ""
+      (false, "kept") => left_alone(file, counted)
+      (true, "thinned out") => not_counted(file, "thinned out and removed earlier")
+      (true, _) => not_counted(file, fate)
+      (false, _) => no_longer_kept(file, counted, fate)
+    }
 
     expect read_file_bytes("bay/{file}") == contents
   })
@@ -2395,5 +2395,52 @@ test "a file that was moved before it could be removed is said to have been thin
 
     rename("b", "a")
     expect thin_to("100B").stdout.ends_with("\n1 removed\n") and total_weight() == 2
+  })
+}
+
+// Someone else does this while a run is going on.
+type Meddling = moves_folder | leaves_link | moves_files | deletes_files
+
+// Returns how many recordings it deleted.
+fn Meddling.apply(self) -> Int {
+  files = hours_on_disk().map(hour => "{hourly(hour)}.wav")
+  match self {
+    :moves_folder => rename("a", "b")
+    :leaves_link => {
+      rename("a", "b")
+      main_host().run_function(() => file_details.make_symlink("b", "bay/a") catch _ {
+        panic("a link failed")
+      })
+    }
+    :moves_files => for file in files { rename(file, names.file_name(file)) }
+    :deletes_files => for file in files { remove_file("bay/{file}") }
+  }
+
+  if self is :deletes_files { files.size } else { 0 }
+}
+
+test "whenever files are taken from under a run, it reports as removed just those that it removed"
+    with scenarios {
+  set_time_limit(120s)
+  with_hours(3, () => {
+    (meddling, operation) = (each(Meddling.all), each(1..=120))
+    (result, deleted) = sim.pause_at_file_operation(
+      operation,
+      1m,
+      () => thin_to("100B --list"),
+      _ => meddling.apply(),
+    )
+
+    if operation == 120 { expect deleted is none }  // So no operation was left out.
+    removed = 3 - (deleted else 0) - all_files().count((name, _) => name.ends_with(".wav"))
+    if not result.stdout.ends_with(" removed\n") {
+      expect result.exit_code == 1 and removed == 0
+      return
+    }
+
+    listed = result.stdout.lines().filter_map(line => line.strip_prefix("remove "))
+    named = listed.count(path => result.stderr.contains("not removed: bay/{path}: "))
+    expect result.stdout.ends_with("\n{removed} removed\n") and named == listed.size - removed
+    expect result.exit_code == if named > 0 { 1 } else { 0 }
   })
 }
