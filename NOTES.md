@@ -21,6 +21,7 @@ An archive without stations counts as one station here, which every period prote
 13. If the archive fits `--budget` once the caps are applied, a station that was within the cap loses nothing to the draw.
 14. A cap that no station is over changes nothing: the run keeps the same recordings, with the same weights, as one without `--station-budget`.
 15. Every event in every events file that's given protects its recordings, or the run stops before it changes anything.
+16. A run reports as removed only the files that it removed.
 
 ## Other rules
 The command line
@@ -64,7 +65,8 @@ Files
 - A time followed by what may be a zone isn't a clear start: a sign and two or four digits (even a counter, such as -01), UTC-4, AM, PM, "local", or a Canadian or western European zone, such as ADT. A Z straight after the time says that it's UTC. Nor is a time with a two-digit year a clear start.
 - In README.md's rules for names, "the time" is the first one, so a Z after only an end time settles nothing. The Z is a capital, and may follow a fraction in any of the forms `.900`, `,900` and `_900`. Accented letters are letters, and digits aren't, so `AM2` has the word AM. Folders' names aren't looked at.
 - A WAV file is taken to be sound to its end if its header has stale sizes, or if anything but whole chunks follows the sound that it declares.
-- A file that changes between the scan and its removal stays, and the run exits with 1.
+- A file that changes between the scan and its removal stays, and the run exits with 1. One that someone else deletes in that time is "not removed" too.
+- If the removals can't be synced, as when a link has taken their folder's place, the run stops with 1 and gives no count of them.
 - A survivor that goes, or changes its size or time, between the scan and the save stops the run with 1, before anything has changed.
 
 Later runs
@@ -75,6 +77,7 @@ Later runs
 - A survivor's longest length may come from any of its files, even a second copy, or from one that an earlier version saw. A plan, or a run that stops before its save, remembers no length.
 - Two forms that an earlier version counted separately stay two recordings. If one is deleted while both are survivors, it's missing.
 - A removed recording that's back at its path, with its old modification time, is removed again. If it's protected by then, it stays with a weight of 0, since another stands for it. Any other file at that path, or its other form, is left alone and uncounted, or if it's protected stays with a weight of 0.
+- Warnings about further files come before the draw, so a recording that's first thinned out in this run is still called "already counted".
 - A survivor with a weight of 0 is removed once it's no longer protected, unless it's the last of its combination or has no tide reading yet.
 - A missing survivor stops the run. `--write-off-missing` gives its weight to its station's nearest survivor in time with the same conditions, or with any if none is left. If the station has no survivor, the run stops.
 - A write-off is final. If the survivor's file returns, it's left alone and stays out of weights.csv, even if its combination has nothing else. If it's protected, it stays with a weight of 0.

@@ -143,8 +143,13 @@ Each recording is counted once. A survivor keeps its weight, conditions and prot
   sound. If that block is silent or stuck at one level, its modification time has to match too.
 
 Any further file of a counted recording, even of a removed one, is a second copy. It's left alone,
-outside the count and the budget, with a warning. Once a run has seen a file, it can be rewritten or
+outside the count and the budget, with a warning that says whether the recording is already counted at
+another path, was thinned out or was written off. Once a run has seen a file, it can be rewritten or
 compressed where it is and still be the same recording, and so is a backup of what it was before.
+
+Don't move anything during a `thin`. A file that's no longer at its path when its turn comes is named in a
+"not removed" warning and isn't counted as removed, and the run exits with 1. If it's moved back, the next
+`thin` removes it. Otherwise it's a second copy of a recording that was thinned out, and is left alone.
 
 A survivor keeps the longest length that any `thin` has found for it, however its file is rewritten or
 cut short. That length decides its protection, and is its `seconds` in weights.csv. Its `bytes`, and

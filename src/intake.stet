@@ -1,6 +1,6 @@
 // Brings the ledger up to date with what's on the disk.
 import ./identity
-import ./ledger { Combination, Entry, Ledger, Recording, has_sound }
+import ./ledger { Combination, Entry, Fate, Ledger, Recording, has_sound }
 import ./protection { Protection }
 import ./renames { OtherPrints }
 import ./rules
@@ -15,10 +15,8 @@ pub data Intake {
 }
 
 // A file of a counted recording that doesn't stand for it, and isn't safe to remove.
-pub data Stray { path: Text, reason: Reason }
-
-// The last two are of a file at the recording's own path, which may be the only one that's left.
-pub type Reason = counted_as(Text) | written_off | removed_earlier
+// `counted_as` is the recording's own path, which may be this one's if it's no longer kept.
+pub data Stray { path: Text, counted_as: Text, fate: Fate }
 
 pub fn take_in(
   edit book: Ledger,
@@ -210,17 +208,14 @@ fn note_strays(
   book.forget_copies()
   for (at, path) in unseen { book.note_copy(at, path) }
 
+  // One whose removal is unfinished is a survivor again, but only until the draw.
+  spares = Set.of(book.spares(Protection(book.periods)))
   var strays = List<Stray>()
   for file, at in positions {
     (path, entry) = (found[file].path, book.entries[at])
-    reason: Reason = match entry.fate {
-      _ if entry.recording.path != path => :counted_as(entry.recording.path)
-      :lost => :written_off
-      :removed => :removed_earlier
-      :kept => continue
-    }
-
-    strays.push(Stray { path, reason })
+    if entry.fate is :kept and entry.recording.path == path { continue }
+    fate = if spares.has(at) { :removed } else { entry.fate }
+    strays.push(Stray { path, counted_as: entry.recording.path, fate })
     book.note_copy(at, path)
   }
 

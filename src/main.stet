@@ -18,20 +18,20 @@ import ./store
 import ./survey
 
 // A file is removed only once a ledger is saved in which it has no weight and isn't protected.
-claim before io.Folder.remove(_, path, _) {
+claim before removal.unlink(_, path) {
   last store.save(_, book) returned _ and any at in 0..book.entries.size {
     book.may_remove(at) and book.entries[at].recording.path == path
   }
 }
 
 // Two entries can have one path, as when a survivor is renamed to where a removed recording was.
-claim before io.Folder.remove(_, path, _) {
+claim before removal.unlink(_, path) {
   last store.save(_, book) returned _ and rules.has_no_survivor_at(book, path)
 }
 
 // Whatever time the ledger has for it, the scan found a recording there, outside every period that
 // protects its station.
-claim before io.Folder.remove(_, path, _) {
+claim before removal.unlink(_, path) {
   last store.save(_, book) returned _
     and last survey.scan returned found
     and any entry in book.entries {
@@ -60,7 +60,7 @@ claim never uses files except [
   io.Folder.open_to_edit,
   io.Folder.lock,
   io.Folder.sync_all,
-  io.Folder.remove,
+  removal.unlink,
   store.save,
 ]
 

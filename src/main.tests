@@ -632,9 +632,9 @@ test "a file that's left alone at a removed one's path is still a copy when it's
     removed = if rows()[0].path == "{hourly(0)}.wav" { 1 } else { 0 }
     (first_path, next_path) = ("{hourly(removed)}.wav", "h_{stamp(removed)}.wav")
     write_file("bay/{first_path}", sea_wav(100))
-    expect recount("1kB") == not_counted(first_path, "removed earlier")
+    expect recount("1kB") == not_counted(first_path, "thinned out and removed earlier")
     rename(first_path, next_path)
-    expect recount("1kB") == left_alone(next_path, first_path)
+    expect recount("1kB") == no_longer_kept(next_path, first_path, "thinned out")
   })
 }
 
@@ -2326,6 +2326,7 @@ test "a FLAC that keeps its WAV's ending is a second copy" with scenarios {
     result = thin_to("200B")
     expect result.stdout == "{weak_flood(5, 2, 200)}0 new, 0 to remove (0 B)\n0 removed\n"
     expect result.exit_code == 0 and result.stderr.count("left alone") == 5
+    expect result.stderr.count("thinned out") == 3 and result.stderr.count("already counted") == 2
   })
 }
 
@@ -2398,6 +2399,24 @@ test "a file that was moved before it could be removed is said to have been thin
   })
 }
 
+test "so is a copy of one whose removal is being finished, unless it's protected by now"
+    with scenarios {
+  with_hours(2, () => {
+    set_mode("bay/a", 0o555)
+    expect thin_to("100B").exit_code == 1
+    set_mode("bay/a", 0o755)
+    hour = if rows()[0].path == "{hourly(0)}.wav" { 1 } else { 0 }
+    (original, backup) = (at_station("a", hour), at_station("b", hour))
+    copy_file(original, backup)
+    if each(false, true) {
+      write_event(hour, "")
+      expect thin_to("1kB").stderr == left_alone(backup, original)
+    } else {
+      expect thin_to("1kB").stderr == no_longer_kept(backup, original, "thinned out")
+    }
+  })
+}
+
 // Someone else does this while a run is going on.
 type Meddling = moves_folder | leaves_link | moves_files | deletes_files
 
@@ -2423,7 +2442,7 @@ test "whenever files are taken from under a run, it reports as removed just thos
     with scenarios {
   set_time_limit(120s)
   with_hours(3, () => {
-    (meddling, operation) = (each(Meddling.all), each(1..=120))
+    (meddling, operation) = (each(Meddling.all), each(1..=150))
     (result, deleted) = sim.pause_at_file_operation(
       operation,
       1m,
@@ -2431,10 +2450,15 @@ test "whenever files are taken from under a run, it reports as removed just thos
       _ => meddling.apply(),
     )
 
-    if operation == 120 { expect deleted is none }  // So no operation was left out.
+    if operation == 150 { expect deleted is none }  // So no operation was left out.
     removed = 3 - (deleted else 0) - all_files().count((name, _) => name.ends_with(".wav"))
     if not result.stdout.ends_with(" removed\n") {
-      expect result.exit_code == 1 and removed == 0
+      // It stopped before the removals, or couldn't sync their folder, and so gives no count.
+      is_unsynced = meddling is :leaves_link
+        and ["it's a symbolic link, which isn't followed", "access is denied"].any(
+          why => result.stderr.ends_with("fairsample: bay/a: {why}\n")
+        )
+      expect result.exit_code == 1 and (removed == 0 or is_unsynced)
       return
     }
 

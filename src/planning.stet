@@ -369,11 +369,13 @@ fn refuse_misplaced(book: Ledger, first_new: Size) {
 
 fn warn_of_intake(book: Ledger, taken: intake.Intake) {
   for stray in taken.strays {
-    reason: Text = match stray.reason {
-      :counted_as(path) => "it's already counted, as {path}"
-      :written_off => "the recording at that path was written off, and this file isn't counted"
-      :removed_earlier =>
-        "the recording at that path was removed earlier, and this file isn't counted"
+    reason: Text = match stray.fate {
+      :kept => "it's already counted, as {stray.counted_as}"
+      :removed if stray.path == stray.counted_as => "the recording at that path was thinned out and removed earlier, and this file isn't counted"
+      :lost if stray.path == stray.counted_as =>
+        "the recording at that path was written off, and this file isn't counted"
+      :removed => "its recording, {stray.counted_as}, was thinned out"
+      :lost => "its recording, {stray.counted_as}, was written off"
     }
 
     warn("left alone: {stray.path}: {reason}")

@@ -1,5 +1,7 @@
 // Carries out a plan. Nothing else changes the archive.
 import io
+import system
+import unix { FileControl }
 import ./ledger { Ledger, Recording }
 import ./planning { Plan, warn }
 import ./rules
@@ -11,7 +13,12 @@ import ./survey
 pub fn carry_out(archive: io.Folder, plan: Plan) -> Int {
   // A power cut after the run brings nothing back.
   claim if succeeds {
-    after io.Folder.remove returned _ { io.Folder.sync_all returned _ }
+    after unlink returned _ { io.Folder.sync_all returned _ }
+  }
+
+  // The rest are reported as removed, so the system has to have removed just that many.
+  claim if succeeds {
+    plan.doomed.size - result == FileControl.remove_in.calls.count(call => call.result is :done)
   }
 
   survivors =
@@ -24,7 +31,9 @@ pub fn carry_out(archive: io.Folder, plan: Plan) -> Int {
   for at in plan.doomed {
     recording = plan.book.entries[at].recording
     remove_if_unchanged(archive, recording) catch e {
-      warn("not removed: {e.unquoted()}")
+      // The failure may be that of a folder above it.
+      name = archive.name_of(recording.path)
+      warn("not removed: {if e.path == name { "" } else { "{name}: " }}{e.unquoted()}")
       continue
     }
 
@@ -57,12 +66,21 @@ fn fits(now: io.Stat, recording: Recording) -> Bool {
 // A scan can take hours, in which a file may have been replaced or added to. Its size and time
 // aren't enough to go by, since one recorder's channels can share both.
 fn remove_if_unchanged(archive: io.Folder, recording: Recording) {
-  now = archive.stat(recording.path) else return
+  now = archive.stat(recording.path) else fail archive.error(recording.path, :missing)
   if not fits(now, recording) or not survey.has_same_sound(archive, recording, now) {
     fail archive.error(recording.path, :changed)
   }
 
-  archive.remove(recording.path, durable: false)
+  unlink(archive, recording.path)
+}
+
+// `Folder.remove` would succeed if the file, or a folder above it, had been moved a moment ago.
+fn unlink(archive: io.Folder, path: Str) {
+  archive.with_parent(path, (parent, name) => {
+    if FileControl.remove_in(parent.handle, system.raw_name_bytes(name)) is :failed(reason) {
+      fail reason
+    }
+  })
 }
 
 fn folders_above(paths: [Text]) -> List<Text> {
