@@ -183,11 +183,18 @@ fn Index.add(edit self, at: Size, entry: Entry) {
   claim every stem, _ in old @by_stem { @by_stem.has(stem) }
   claim every print, _ in old @by_sound { @by_sound.has(print) }
 
-  for path in entry.copies {
+  for i, path in entry.copies {
+    invariant every done in entry.copies[..i] { @by_stem.has(names.without_ending(done)) }
+
     @by_stem.get_or_insert(names.without_ending(path), []).push(at)
   }
 
-  for alias in entry.aliases { @by_sound.get_or_insert(alias.fingerprint, []).push(at) }
+  for i, alias in entry.aliases {
+    invariant every done in entry.aliases[..i] { @by_sound.has(done.fingerprint) }
+
+    @by_sound.get_or_insert(alias.fingerprint, []).push(at)
+  }
+
   @by_stem.get_or_insert(names.without_ending(entry.recording.path), []).push(at)
   @by_sound.get_or_insert(entry.recording.fingerprint, []).push(at)
 }

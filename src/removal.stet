@@ -76,7 +76,13 @@ fn remove_if_unchanged(archive: io.Folder, recording: Recording) {
 
 // `Folder.remove` would succeed if the file, or a folder above it, had been moved a moment ago.
 fn unlink(archive: io.Folder, path: Str) {
+  // The claims in main.stet are about this path, so nothing else may be removed.
+  claim never uses files except [files.read, FileControl.remove_in]
+  claim before io.Folder.with_parent(_, asked) { asked == path }
+
   archive.with_parent(path, (parent, name) => {
+    claim before FileControl.remove_in(_, bytes) { bytes == system.raw_name_bytes(name) }
+
     if FileControl.remove_in(parent.handle, system.raw_name_bytes(name)) is :failed(reason) {
       fail reason
     }
