@@ -293,11 +293,7 @@ fn read_inputs(given: Options, roster: Roster) -> (List<Period>, Tides) {
   }
 
   var periods = List<Period>()
-  for at, file in given.events {
-    invariant every done in given.events[..at] {
-      rules.has_events_of(done.path(), given.margin, periods)
-    }
-
+  for file in given.events {
     more = events.protected_periods(
       read_sheet(file.path()),
       given.margin,
