@@ -17,8 +17,8 @@ const letters_and_digits = ascii_set_where(c => c is 'a'..='z' | 'A'..='Z' | '0'
 
 // The zones of Canada and western Europe, apart from those that are ordinary words, such as WEST.
 const zone_words = [
-  "local", "localtime", "nst", "ndt", "ast", "adt", "est", "edt", "cst", "cdt", "mst", "mdt", "pst",
-  "pdt", "bst", "cet", "cest",
+  "nst", "ndt", "ast", "adt", "est", "edt", "cst", "cdt", "mst", "mdt", "pst", "pdt", "bst", "cet",
+  "cest",
 ]
 
 pub fn file_name(path: Str) -> Str { path.cut_last('/').1 else path }
@@ -143,20 +143,21 @@ fn starts_with_zone(text: [u8]) -> Bool {
   end = text.skip(0, letters_and_digits)
   word = text[..end].lower_ascii()
   if word == "utc" or word == "gmt" { return text[end..] is ['+' | '-', '0'..='9', ..] }
-  word == "am" or word == "pm" or zone_words.any(zone => word == zone)
+  ["am", "pm", "local"].any(local => word == local) or zone_words.any(zone => word == zone)
 }
 
 // Whether a word of the name marks as local the time that `ending` follows. Before the time, AM or
 // UTC-4 is more likely a recorder's name or the start of a date.
 fn says_local(name: Str, ending: Str) -> Bool {
   if has_z(ending) { return false }
-  has_word(name, (word, _) => zone_words.any(zone => word == zone))
+  has_word(name, (word, _) => word is "local" | "localtime" or zone_words.has(word))
     or has_word(ending, (word, rest) => is_half_day(word, rest) or is_offset(word, rest))
 }
 
 // An end time may have as many digits as a fraction, but a Z after it says nothing of the start.
 fn has_z(ending: [u8]) -> Bool {
-  after_end_time(ending) == ending and after_fraction(ending).starts_with("Z")
+  has_fraction = ending is [_, '0'..='9', ..] and after_end_time(ending) == ending
+  (if has_fraction { after_fraction(ending) } else { ending }).starts_with("Z")
 }
 
 fn is_half_day(word: Str, rest: Str) -> Bool {

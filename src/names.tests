@@ -41,6 +41,7 @@ test "a doubtful name has no time" {
     "20260314T101500.5+01:00.wav",
     "20260314T101500_AM2.wav",
     "AST20260314T101500.wav",
+    "AST_20260314T101500.Zone1.wav",
     "AST_20260314T061500_20260314T101500Z.wav",
     "AST_20260314061500_20260314101500Z.wav",
     "20260314T101500Z_20260315T101500.5Z.wav",
@@ -62,7 +63,19 @@ test "a time that's marked as local has no start, however the mark is written" {
 }
 
 test "a counter, a channel or a site isn't taken for a zone, and a Z settles a doubt" {
-  ending = each("_01", "_0400", "-1", "-001", "_ch-01", "_UTC", "_east", "_AMAR", "Z-01", "Z_PM")
+  ending = each(
+    "_01",
+    "_0400",
+    "-1",
+    "-001",
+    "_ch-01",
+    "_UTC",
+    "_east",
+    "_AMAR",
+    "_Tlocaltime",
+    "Z-01",
+    "Z_PM",
+  )
   expect start_time("20260314T101500{ending}.wav") == at("2026-03-14T10:15:00Z")
 }
 
