@@ -42,15 +42,17 @@ pub fn each_row(
 // A lone quote on each of two rows is valid CSV for one cell, which takes in the rows between them.
 fn refuse_hidden_rows(text: Str, time_position: Size) {
   if not text.has('"') { return }
-  var rows = csv.line_reader(',')
+  var rows = csv.line_reader(','), row_line = 0
   rows.max_row_bytes = system.no_limit
   for index, line in text.lines() {
-    if rows.is_mid_row()
-        and line.split(',').get(time_position) is some(cell)
+    if not rows.is_mid_row() {
+      if line.bytes.count(byte => byte == '"') % 2 == 0 { continue }  // It leaves no quote open.
+      row_line = index + 1
+    } else if line.split(',').get(time_position) is some(cell)
         and time.parse(cell.trim()) is not none {
       fail BadSheet {
         line: index + 1,
-        reason: "this looks like a row, but it begins inside quotes from line {rows.line}, as after a ditto mark",
+        reason: "this looks like a row, but it begins inside quotes from line {row_line}, as after a ditto mark",
       }
     }
 
