@@ -81,7 +81,9 @@ fn unlink(archive: io.Folder, path: Str) {
   claim before io.Folder.with_parent(_, asked) { asked == path }
 
   archive.with_parent(path, (parent, name) => {
-    claim before FileControl.remove_in(_, bytes) { bytes == system.raw_name_bytes(name) }
+    claim before FileControl.remove_in(folder, bytes) {
+      folder == parent.handle and bytes == system.raw_name_bytes(name)
+    }
 
     if FileControl.remove_in(parent.handle, system.raw_name_bytes(name)) is :failed(reason) {
       fail reason
