@@ -1,6 +1,7 @@
 # Notes
 
 ## Open questions
+- Should there be a way to correct a survivor's start? One that an earlier version misread keeps its weight only under a name with that wrong start, so an event at its true time doesn't protect it.
 - Should a note over several lines be accepted in a column before `start` or `time`? Its last line begins inside quotes and can have the row's own time in that column, so it's refused, just as ditto marks there are.
 
 ## Rules that must always hold

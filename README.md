@@ -73,9 +73,9 @@ Both files go at the top of the tree.
   column to estimate it over all that was recorded.
 - **fairsample.ledger** remembers every recording and protected period. Keep it with the tree, and
   back it up after every `thin`, since an older one won't do. It's saved before anything is removed,
-  so a run needs up to 250 bytes free for each recording ever made, twice its station's name on top of
-  that, and about 110 more for each of its other names, forms, rewrites or copies. After a crash, run
-  `thin` again.
+  so a run needs free space for each recording ever made: about 200 bytes, plus twice its path and twice
+  its station's name. Each of its other names, forms, rewrites or copies takes about 70 more, plus its path.
+  After a crash, run `thin` again.
 
 The exit code is 0 if all went well, 1 for a failure, 2 for a wrong option or input file, and 3 if the
 run finished but what has to be kept is over the budget, or a station is over its cap.
@@ -209,15 +209,17 @@ recording is in `(pooled)`, which every period protects. Most of the claims are 
 that src/rules.stet defines.
 
 **The proofs begin once the options, the CSVs and the files' names and headers have been read.** If one of
-those is misread, a recording that should be protected can be deleted. REVIEWS.md has two such cases: only
-the last `--events` counts if it's given twice, and some names in local time are taken for UTC.
+those is misread, a recording that should be protected can be deleted. [Names](#names) says which names
+can be.
 
 **Removal**
 - Only recordings that the scan found are removed, and never one that overlaps a period which protects
   its station.
 - A file is removed only after a ledger has been saved in which it has no weight and isn't a survivor.
-- That ledger has every period that was read from the events file and, without `--forget-events`, all
-  of the earlier ledger's.
+- Every events file has been read by then. That ledger has every period that was read from any of them
+  and, without `--forget-events`, all of the earlier ledger's.
+- A run's count of removals is the number that the system said it had carried out. Printing that count,
+  and naming the other files, is only tested.
 - No recording gets shorter from one ledger to the next. Without `--forget-events`, a survivor that's
   protected in one is protected in the next, and isn't marked for removal, whatever was done to its file.
 - Before the ledger is saved, every survivor is synced to the disk with its folders, and is seen to still
@@ -287,7 +289,8 @@ station's weights exact, and not that an earlier version's ledger had them right
 ## What's only tested
 - Reading the options, names, headers, events and tide readings, and so which sizes a run aims for, and which
   times and conditions go in the ledger. That includes adding the margin, which station an event or a reading
-  is for, and the check of that station's name.
+  is for, the check of that station's name, refusing a repeated option or a row inside quotes, and which
+  names are left alone.
 - Taking fingerprints, also under a file's earlier names, noting where the second copies are, and which
   recording a known file is matched to. So it's only tested that a new recording is counted, that
   copies which are new together count once, and that a survivor on the disk isn't taken for missing.
@@ -299,4 +302,5 @@ station's weights exact, and not that an earlier version's ledger had them right
 - That the draw is balanced and unbiased, with the seeds that runs really use, and that without a cap it
   keeps what the version before caps did.
 - What's printed, and which exit code each outcome gets.
-- Kills, power cuts, failing disks and two runs at once, in simulation.
+- Kills, power cuts, failing disks, two runs at once, and files that are moved or deleted during a run,
+  in simulation.

@@ -2112,6 +2112,13 @@ test "a second budget is refused" with scenarios {
   })
 }
 
+test "the help says that there may be several events files" with scenarios {
+  with_hours(0, () => {
+    help = run_command("{each("plan", "thin")} --help").stdout
+    expect help.contains("every file counts (required) (can be repeated)")
+  })
+}
+
 // Each observer has a file, with the hours of some events.
 type Sightings = List<EarlyHour> where it.size <= 3
 type Observers = List<Sightings> where 1 <= it.size <= 3

@@ -12,7 +12,7 @@ pub type Command =
 
 pub data Options {
   tides: cli.File,  // CSV with the columns time, speed (m/s), direction and optionally station
-  events: EventFiles,  // CSV with the columns start, end and optionally station
+  events: EventFiles,  // CSV with the columns start, end and optionally station; every file counts
   budget: Budget,  // the most that the recordings may take, such as 500GB or 2TiB
   station_budget: Budget?,  // the most that any one station may keep, in this run
   margin: Margin = 30m,  // the time to protect before and after each event
