@@ -65,7 +65,8 @@ can't be written off while it's in the tree. To keep its weight, rename it with 
 
 Run `thin` before you compress or edit it. It keeps that start and the conditions that went with it, so to
 protect it, give an event at that start. Under its true start it would be a new recording with a weight of
-one, and the survivor would still be missing. Files that were never counted should get their true start.
+one. The survivor would still be missing, and writing it off would count it twice. Files that were never
+counted should get their true start.
 
 ## What it writes
 Both files go at the top of the tree.
