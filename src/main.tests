@@ -1,50 +1,24 @@
 // These tests run the real main on a simulated machine.
 import codec
-import csv
 import file_details
 import io
+import sim
+import system
 import server/scenarios {
   CommandResult, check_all_or_nothing, check_concurrent, main_host, read_file, read_file_bytes,
   remove_file, run_command, write_file,
 }
-import sim
-import system
 import ./names
 import ./samples { sea_flac, sea_wav, wav }
-
-const inputs = "--tides tides.csv --events events.csv"
-
-// Each recording is 100 bytes, and is made on the first day of a month.
-fn path(month: Int, hour: Int) -> Text {
-  "bay/{month}/2026{month.zero_pad(2)}01T{hour.zero_pad(2)}0000Z.wav"
+import ./scenes/bay {
+  Row, all_files, at_station, back_up_ledger, copy_file, hourly, hours_in, hours_left,
+  hours_on_disk, inputs, path, protected_rows, protected_stations, record_at, record_month, recount,
+  refusal, rename, rows, set_mode, stamp, station_rows, station_weights, stuck_wav, thin_to,
+  three_survivors, total_weight, with_bay, with_hours, write_event,
 }
-
-// Records six hours, of which the last two have a strong flood, and replaces the tide readings.
-fn record_month(month: Int) {
-  var readings = "time,speed,direction\n"
-  for hour in 0..6 {
-    write_file(path(month, hour), wav(56))
-    readings.add("2026-{month.zero_pad(2)}-01T0{hour}:00:00Z,")
-    readings.add(if hour < 4 { "0.2,ebb\n" } else { "3,flood\n" })
-  }
-
-  write_file("tides.csv", readings)
+import ./scenes/expected {
+  left_alone, no_clear_time, no_longer_kept, not_counted, over_cap, weak_flood,
 }
-
-// Starts with January, which has an event close to its second recording.
-fn with_bay(scene: fn()) {
-  scenarios.run(main, autostart: false, () => {
-    record_month(1)
-    write_file("events.csv", "start,end\n2026-01-01T01:10:00Z,\n")
-    scene()
-  })
-}
-
-fn hours_left(month: Int) -> List<Int> {
-  [0, 1, 2, 3, 4, 5].filter(hour => read_file_bytes(path(month, hour)) is not none)
-}
-
-fn all_files() -> Map<Text, List<u8>> { main_host().edit_disk(disk => copy disk.files) }
 
 const january_table = """
   season  direction  strength  recorded  kept  protected  weight   size
@@ -94,22 +68,6 @@ test "a wrong option or input is refused" with scenarios {
       stderr: "fairsample: events.csv: line 1: there's no column named start\n",
     }
   })
-}
-
-fn thin_to(budget: Str) -> CommandResult { run_command("thin bay {inputs} --budget {budget}") }
-
-data Row { path: Text, weight: Int }
-Row is csv.Csv
-
-fn rows(archive: Str = "bay") -> List<Row> {
-  csv.decode<Row>(read_file("{archive}/weights.csv") else panic("there are no weights"), ',')
-}
-
-// Checks that weights.csv lists exactly the recordings on the disk, and returns their total weight.
-fn total_weight() -> Int {
-  expect rows().map(row => "bay/" + row.path).sorted()
-    == all_files().keys().filter(name => name.ends_with(".wav")).sorted()
-  rows().sum(row => row.weight)
 }
 
 test "a run removes what its plan listed, and a second run changes nothing" with scenarios {
@@ -281,10 +239,6 @@ test "a first run doesn't have to be able to list the folders above it" with sce
   })
 }
 
-fn set_mode(folder: Path, mode: Int) {
-  main_host().run_function(() => file_details.chmod(folder, mode) catch _ { panic("chmod failed") })
-}
-
 table Concurrent | arguments: Str {
   tight          | "thin bay --tides tides.csv --events events.csv --budget 300B"
   loose          | "thin bay --tides tides.csv --events events.csv --budget 500B"
@@ -390,63 +344,6 @@ test "a recording that's named in local time isn't taken for one of another hour
 }
 
 // The next tests are of what people do to the files between runs.
-
-fn stamp(hour: Int) -> Text { "20260101T{hour.zero_pad(2)}0000Z" }
-fn hourly(hour: Int) -> Text { "a/h_{stamp(hour)}" }
-
-// Starts with this many hourly recordings in one folder, all of a weak flood, and no events.
-fn with_hours(count: Int, scene: fn()) {
-  scenarios.run(main, autostart: false, () => {
-    var readings = "time,speed,direction\n"
-    for hour in 0..12 {
-      readings.add("2026-01-01T{hour.zero_pad(2)}:00:00Z,1.0,flood\n")
-    }
-
-    write_file("tides.csv", readings)
-    write_file("events.csv", "start,end\n")
-    for hour in 0..count { write_file("bay/{hourly(hour)}.wav", sea_wav(hour)) }
-    scene()
-  })
-}
-
-// Thins 12 recordings to 3, and returns each survivor's hour and weight.
-fn three_survivors() -> List<(Int, Int)> {
-  expect thin_to("300B").exit_code == 0 and rows().size == 3 and total_weight() == 12
-  var survivors = List<(Int, Int)>()
-  for hour in 0..12 {
-    row = rows().first_where(row => row.path == "{hourly(hour)}.wav") else continue
-    survivors.push((hour, row.weight))
-  }
-
-  survivors
-}
-
-// Plans and then thins, checks that they agree and count nothing new, and returns the warnings.
-fn recount(budget: Str) -> Text {
-  planned = run_command("plan bay {inputs} --budget {budget}")
-  expect planned.exit_code == 0 and planned.stdout.ends_with("\n0 new, 0 to remove (0 B)\n")
-  expect thin_to(budget) == CommandResult { ..planned, stdout: "{planned.stdout}0 removed\n" }
-  planned.stderr
-}
-
-fn left_alone(file: Str, counted_as: Str) -> Text {
-  "fairsample: left alone: {file}: it's already counted, as {counted_as}\n"
-}
-
-fn not_counted(file: Str, because: Str) -> Text {
-  "fairsample: left alone: {file}: the recording at that path was {because}, and this file isn't counted\n"
-}
-
-// The table for recordings that are all of a weak flood and unprotected.
-fn weak_flood(recorded: Int, kept: Int, bytes: Int) -> Text {
-  counts = "{recorded}     {kept}          0       {recorded}  {bytes} B"
-  """
-    season  direction  strength  recorded  kept  protected  weight   size
-    winter  flood      weak             {counts}
-    total                               {counts}
-
-    """
-}
 
 test "a FLAC beside its WAV is a second copy" with scenarios {
   with_hours(3, () => {
@@ -592,14 +489,6 @@ test "a new recording is protected by an event that only its WAV reaches" with s
     write_file("bay/{hourly(1)}.flac", sea_flac(1, seconds: 50))
     expect thin_to("0B").exit_code == 3
     expect rows().map(row => row.path) == ["{hourly(0)}.wav", "{hourly(1)}.flac"]
-  })
-}
-
-// This keeps the file's modification time, as mv does.
-fn rename(from: Str, to: Str) {
-  bay: Path = "bay"
-  main_host().run_function(() => {
-    io.Folder.open_to_edit(bay).rename(from, to) catch _ { panic("a rename failed") }
   })
 }
 
@@ -773,11 +662,6 @@ test "a silent channel that arrives late is counted, whether its twin was kept o
   })
 }
 
-// A channel that gives the same few bytes over and over.
-fn stuck_wav(frame: [u8]) -> List<u8> {
-  concat([wav(200)[..44], List.filled_by(200, at => frame[at % frame.size])])
-}
-
 test "two hydrophones that are stuck at one 16-bit level count as two" with scenarios {
   with_hours(0, () => {
     for folder in ["north", "south"] {
@@ -889,10 +773,6 @@ test "survivors in a folder that can't be read aren't written off" with scenario
   })
 }
 
-fn back_up_ledger() -> List<u8> {
-  read_file_bytes("bay/fairsample.ledger") else panic("there's no ledger")
-}
-
 test "an old ledger doesn't take a month that was thinned since for a complete one" with scenarios {
   with_bay(() => {
     expect thin_to("300B").exit_code == 0
@@ -935,8 +815,6 @@ test "the events that an old ledger lacks have to be given again or forgotten" w
 data Visit { new_hours: NewHours, has_event: Bool, is_tight: Bool }
 type NewHours = Int where 0 <= it <= 3
 type Visits = List<Visit> where 1 <= it.size <= 3
-
-fn protected_rows() -> Int { (read_file("bay/weights.csv") else "").count(",true,") }
 
 test "with either file from any earlier run, a run is refused or loses no count and no protection" (
   visits: Visits,
@@ -1274,43 +1152,6 @@ test "no chore changes a weight or the number recorded" (chores: Chores) with sc
 
 // The next tests are of stations.
 
-fn at_station(folder: Str, hour: Int) -> Text { "{folder}/h_{stamp(hour)}.wav" }
-
-// Each folder's name and hour give a sound of their own.
-fn record_at(folder: Str, hours: [Int]) {
-  for hour in hours {
-    write_file(
-      "bay/{at_station(folder, hour)}",
-      sea_wav(folder.bytes.sum(byte => Int(byte)) * 24 + hour),
-    )
-  }
-}
-
-data StationRow { path: Text, weight: Int, protected: Bool, station: Text }
-StationRow is csv.Csv
-
-fn station_rows() -> List<StationRow> {
-  csv.decode<StationRow>(read_file("bay/weights.csv") else panic("there are no weights"), ',')
-}
-
-// What each station's weights add up to in weights.csv, as in "a 2, b 3".
-fn station_weights() -> Text {
-  station_rows()
-    .group_by(row => copy row.station)
-    .map((station, group) => "{station} {group.sum(row => row.weight)}")
-    .sorted()
-    .join(", ")
-}
-
-// Checks that a plan and a run both stop, print nothing and change nothing, and returns why.
-fn refusal(options: Str, exit_code: Int) -> Text {
-  before = all_files()
-  result = thin_to(options)
-  expect result.exit_code == exit_code and result.stdout == "" and all_files() == before
-  expect run_command("plan bay {inputs} --budget {options}") == result
-  result.stderr
-}
-
 test "an archive has stations once a thin has saved with them, and its past is pooled"
     with scenarios {
   with_hours(0, () => {
@@ -1337,10 +1178,6 @@ test "a recording keeps its station wherever it's moved or copied" with scenario
     _ = recount("1kB")
     expect station_weights() == "reference 1, turbine 2"
   })
-}
-
-fn copy_file(from: Str, to: Str) {
-  write_file("bay/{to}", read_file_bytes("bay/{from}") else panic("there's no {from}"))
 }
 
 test "a renamed folder is a new station for new recordings only" with scenarios {
@@ -1450,14 +1287,6 @@ test "a wrong input is reported before a damaged ledger, and a station's name is
     write_file("events.csv", "when\n")
     expect refusal("1kB", exit_code: 2).contains("no column named start")
   })
-}
-
-fn write_event(hour: Int, station: Str) {
-  write_file("events.csv", "start,end, Station\n{samples.hour(hour).start},, {station}\n")
-}
-
-fn protected_stations() -> List<Text> {
-  station_rows().filter(row => row.protected).map(row => copy row.station).sorted()
 }
 
 test "an event protects its station and the pooled past, until it's forgotten" with scenarios {
@@ -1820,8 +1649,6 @@ fn with_three_tides(scene: fn()) {
   })
 }
 
-fn hours_in(first: Int, end: Int) -> List<Int> { List.filled_by(end - first, at => first + at) }
-
 test "a station is thinned to the cap, for that run only" with scenarios {
   with_three_tides(() => {
     record_at("turbine", hours_in(0, 6))
@@ -1942,10 +1769,6 @@ test "the help has the cap" with scenarios {
   with_hours(0, () => {
     expect run_command("{each("plan", "thin")} --help").stdout.contains("--station-budget SIZE")
   })
-}
-
-fn over_cap(station: Str, excess: Str) -> Text {
-  "fairsample: what has to be kept at {station} is {excess} over the station budget\n"
 }
 
 test "recordings with no tide reading don't squeeze their station, but can put it over the cap"
@@ -2085,10 +1908,6 @@ test "after any runs, moves and write-offs, a station has all that its cap allow
 
 // The next tests are of inputs that could be misread, so that the wrong recordings are protected.
 
-fn hours_on_disk() -> List<Int> {
-  hours_in(0, 12).filter(hour => read_file_bytes("bay/{hourly(hour)}.wav") is not none)
-}
-
 test "both of two events files count" with scenarios {
   with_hours(6, () => {
     write_file("events.csv", "start,end\n2026-01-01T01:00:01Z,\n")
@@ -2183,10 +2002,6 @@ fn check_names(clear: [Str], doubtful: [Str]) {
     stdout: "{weak_flood(count, count, 100 * count)}{count} new, 0 to remove (0 B)\n",
     stderr: doubtful.map(name => no_clear_time("a/{name}")).sorted().join(""),
   }
-}
-
-fn no_clear_time(file: Str) -> Text {
-  "fairsample: left alone: {file}: its name has no clear UTC time, such as 20260314T101500Z\n"
 }
 
 test "a name is left alone wherever it says that it's in local time" with scenarios {
@@ -2385,10 +2200,6 @@ test "of new files with stacked endings, the one that ends in .flac is counted" 
 }
 
 // The remaining tests are of what a run says about its removals.
-
-fn no_longer_kept(file: Str, counted_as: Str, fate: Str) -> Text {
-  "fairsample: left alone: {file}: its recording, {counted_as}, was {fate}\n"
-}
 
 test "a file that was moved before it could be removed is said to have been thinned out"
     with scenarios {

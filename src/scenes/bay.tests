@@ -1,0 +1,176 @@
+// What the scenes share: an archive named bay on a simulated machine, and ways to change it, to run
+// the real main on it and to read what that wrote.
+import csv
+import file_details
+import io
+import server/scenarios {
+  CommandResult, main_host, read_file, read_file_bytes, run_command, write_file,
+}
+import ../main
+import ../samples { sea_wav, wav }
+
+pub const inputs = "--tides tides.csv --events events.csv"
+
+pub fn stamp(hour: Int) -> Text { "20260101T{hour.zero_pad(2)}0000Z" }
+pub fn hourly(hour: Int) -> Text { "a/h_{stamp(hour)}" }
+
+// Each recording is 100 bytes, and is made on the first day of a month.
+pub fn path(month: Int, hour: Int) -> Text {
+  "bay/{month}/2026{month.zero_pad(2)}01T{hour.zero_pad(2)}0000Z.wav"
+}
+
+pub fn at_station(folder: Str, hour: Int) -> Text { "{folder}/h_{stamp(hour)}.wav" }
+
+pub fn hours_in(first: Int, end: Int) -> List<Int> { List.filled_by(end - first, at => first + at) }
+
+// Starts with this many hourly recordings in one folder, all of a weak flood, and no events.
+pub fn with_hours(count: Int, scene: fn()) {
+  scenarios.run(main.main, autostart: false, () => {
+    var readings = "time,speed,direction\n"
+    for hour in 0..12 {
+      readings.add("2026-01-01T{hour.zero_pad(2)}:00:00Z,1.0,flood\n")
+    }
+
+    write_file("tides.csv", readings)
+    write_file("events.csv", "start,end\n")
+    for hour in 0..count { write_file("bay/{hourly(hour)}.wav", sea_wav(hour)) }
+    scene()
+  })
+}
+
+// Starts with January, which has an event close to its second recording.
+pub fn with_bay(scene: fn()) {
+  scenarios.run(main.main, autostart: false, () => {
+    record_month(1)
+    write_file("events.csv", "start,end\n2026-01-01T01:10:00Z,\n")
+    scene()
+  })
+}
+
+// Records six hours, of which the last two have a strong flood, and replaces the tide readings.
+pub fn record_month(month: Int) {
+  var readings = "time,speed,direction\n"
+  for hour in 0..6 {
+    write_file(path(month, hour), wav(56))
+    readings.add("2026-{month.zero_pad(2)}-01T0{hour}:00:00Z,")
+    readings.add(if hour < 4 { "0.2,ebb\n" } else { "3,flood\n" })
+  }
+
+  write_file("tides.csv", readings)
+}
+
+// Each folder's name and hour give a sound of their own.
+pub fn record_at(folder: Str, hours: [Int]) {
+  for hour in hours {
+    write_file(
+      "bay/{at_station(folder, hour)}",
+      sea_wav(folder.bytes.sum(byte => Int(byte)) * 24 + hour),
+    )
+  }
+}
+
+pub fn write_event(hour: Int, station: Str) {
+  write_file("events.csv", "start,end, Station\n{samples.hour(hour).start},, {station}\n")
+}
+
+// This keeps the file's modification time, as mv does.
+pub fn rename(from: Str, to: Str) {
+  bay: Path = "bay"
+  main_host().run_function(() => {
+    io.Folder.open_to_edit(bay).rename(from, to) catch _ { panic("a rename failed") }
+  })
+}
+
+pub fn copy_file(from: Str, to: Str) {
+  write_file("bay/{to}", read_file_bytes("bay/{from}") else panic("there's no {from}"))
+}
+
+pub fn set_mode(folder: Path, mode: Int) {
+  main_host().run_function(() => file_details.chmod(folder, mode) catch _ { panic("chmod failed") })
+}
+
+// A channel that gives the same few bytes over and over.
+pub fn stuck_wav(frame: [u8]) -> List<u8> {
+  concat([wav(200)[..44], List.filled_by(200, at => frame[at % frame.size])])
+}
+
+pub fn all_files() -> Map<Text, List<u8>> { main_host().edit_disk(disk => copy disk.files) }
+
+pub fn hours_left(month: Int) -> List<Int> {
+  [0, 1, 2, 3, 4, 5].filter(hour => read_file_bytes(path(month, hour)) is not none)
+}
+
+pub fn hours_on_disk() -> List<Int> {
+  hours_in(0, 12).filter(hour => read_file_bytes("bay/{hourly(hour)}.wav") is not none)
+}
+
+pub fn back_up_ledger() -> List<u8> {
+  read_file_bytes("bay/fairsample.ledger") else panic("there's no ledger")
+}
+
+pub fn thin_to(budget: Str) -> CommandResult { run_command("thin bay {inputs} --budget {budget}") }
+
+// Plans and then thins, checks that they agree and count nothing new, and returns the warnings.
+pub fn recount(budget: Str) -> Text {
+  planned = run_command("plan bay {inputs} --budget {budget}")
+  expect planned.exit_code == 0 and planned.stdout.ends_with("\n0 new, 0 to remove (0 B)\n")
+  expect thin_to(budget) == CommandResult { ..planned, stdout: "{planned.stdout}0 removed\n" }
+  planned.stderr
+}
+
+// Checks that a plan and a run both stop, print nothing and change nothing, and returns why.
+pub fn refusal(options: Str, exit_code: Int) -> Text {
+  before = all_files()
+  result = thin_to(options)
+  expect result.exit_code == exit_code and result.stdout == "" and all_files() == before
+  expect run_command("plan bay {inputs} --budget {options}") == result
+  result.stderr
+}
+
+// Thins 12 recordings to 3, and returns each survivor's hour and weight.
+pub fn three_survivors() -> List<(Int, Int)> {
+  expect thin_to("300B").exit_code == 0 and rows().size == 3 and total_weight() == 12
+  var survivors = List<(Int, Int)>()
+  for hour in 0..12 {
+    row = rows().first_where(row => row.path == "{hourly(hour)}.wav") else continue
+    survivors.push((hour, row.weight))
+  }
+
+  survivors
+}
+
+pub data Row { path: Text, weight: Int }
+pub Row is csv.Csv
+
+pub fn rows(archive: Str = "bay") -> List<Row> {
+  csv.decode<Row>(read_file("{archive}/weights.csv") else panic("there are no weights"), ',')
+}
+
+// Checks that weights.csv lists exactly the recordings on the disk, and returns their total weight.
+pub fn total_weight() -> Int {
+  expect rows().map(row => "bay/" + row.path).sorted()
+    == all_files().keys().filter(name => name.ends_with(".wav")).sorted()
+  rows().sum(row => row.weight)
+}
+
+pub fn protected_rows() -> Int { (read_file("bay/weights.csv") else "").count(",true,") }
+
+pub data StationRow { path: Text, weight: Int, protected: Bool, station: Text }
+pub StationRow is csv.Csv
+
+pub fn station_rows() -> List<StationRow> {
+  csv.decode<StationRow>(read_file("bay/weights.csv") else panic("there are no weights"), ',')
+}
+
+// What each station's weights add up to in weights.csv, as in "a 2, b 3".
+pub fn station_weights() -> Text {
+  station_rows()
+    .group_by(row => copy row.station)
+    .map((station, group) => "{station} {group.sum(row => row.weight)}")
+    .sorted()
+    .join(", ")
+}
+
+pub fn protected_stations() -> List<Text> {
+  station_rows().filter(row => row.protected).map(row => copy row.station).sorted()
+}
