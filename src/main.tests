@@ -12,9 +12,9 @@ import ./names
 import ./samples { sea_flac, sea_wav, wav }
 import ./scenes/bay {
   Row, all_files, at_station, back_up_ledger, copy_file, hourly, hours_in, hours_left,
-  hours_on_disk, inputs, path, protected_rows, protected_stations, record_at, record_month, recount,
-  refusal, rename, rows, set_mode, stamp, station_rows, station_weights, stuck_wav, thin_to,
-  three_survivors, total_weight, with_bay, with_hours, write_event,
+  hours_on_disk, inputs, path, plan_for, protected_rows, protected_stations, record_at,
+  record_month, recount, refusal, rename, rows, set_mode, stamp, station_rows, station_weights,
+  stuck_wav, thin_to, three_survivors, total_weight, with_bay, with_hours, write_event,
 }
 import ./scenes/expected {
   left_alone, no_clear_time, no_longer_kept, not_counted, over_cap, weak_flood,
@@ -30,7 +30,7 @@ const january_table = """
 test "a plan shows what would be kept, and changes nothing" with scenarios {
   with_bay(() => {
     before = all_files()
-    expect run_command("plan bay {inputs} --budget 300B")
+    expect plan_for("300B")
       == CommandResult { stdout: "{january_table}\n6 new, 3 to remove (300 B)\n" }
     expect all_files() == before and hours_left(1).size == 6
   })
@@ -38,7 +38,7 @@ test "a plan shows what would be kept, and changes nothing" with scenarios {
 
 test "a budget that can't be met is reported" with scenarios {
   with_bay(() => {
-    expect run_command("plan bay {inputs} --budget 50B") == CommandResult {
+    expect plan_for("50B") == CommandResult {
       exit_code: 3,
       stdout: "{january_table}\n6 new, 3 to remove (300 B)\n",
       stderr: "fairsample: what has to be kept is 250 B over the budget\n",
@@ -60,10 +60,10 @@ test "a wrong option or input is refused" with scenarios {
       expect run_command("plan bay {inputs} {wrong}").exit_code == 2
     }
 
-    expect run_command("plan nowhere {inputs} --budget 1GB")
+    expect plan_for("1GB", archive: "nowhere")
       == CommandResult { exit_code: 1, stderr: "fairsample: nowhere: no such file or folder\n" }
     write_file("events.csv", "when\n")
-    expect run_command("plan bay {inputs} --budget 1GB") == CommandResult {
+    expect plan_for("1GB") == CommandResult {
       exit_code: 2,
       stderr: "fairsample: events.csv: line 1: there's no column named start\n",
     }
@@ -72,8 +72,8 @@ test "a wrong option or input is refused" with scenarios {
 
 test "a run removes what its plan listed, and a second run changes nothing" with scenarios {
   with_bay(() => {
-    planned = run_command("plan bay {inputs} --budget 300B --list").stdout
-    expect thin_to("300B --list") == CommandResult { stdout: "{planned}3 removed\n" }
+    planned = plan_for("300B", "--list").stdout
+    expect thin_to("300B", "--list") == CommandResult { stdout: "{planned}3 removed\n" }
     for hour in 0..6 {
       expect planned.contains("remove {path(1, hour).trim_prefix("bay/")}\n")
         != hours_left(1).has(hour)
@@ -119,7 +119,7 @@ test "--max-gap, --flood-bearing and --margin each reach their own rule" with sc
       stderr: "fairsample: tides.csv: line 2: a direction in degrees needs --flood-bearing\n",
     }
 
-    expect thin_to("1kB --max-gap 210m --flood-bearing 60 --margin 1h").stdout == """
+    expect thin_to("1kB", "--max-gap 210m --flood-bearing 60 --margin 1h").stdout == """
       season   direction  strength  recorded  kept  protected  weight   size
       winter   flood      strong           4     4          2       4  400 B
       unknown  unknown    unknown          2     2          0       2  200 B
@@ -143,7 +143,7 @@ test "a run fails, and changes nothing, if the ledger is unusable or nothing sur
     }
 
     before = all_files()
-    result = thin_to("0B --write-off-missing")
+    result = thin_to("0B", "--write-off-missing")
     expect result.exit_code == 1 and result.stderr.contains(message) and all_files() == before
   })
 }
@@ -156,7 +156,7 @@ test "a missing survivor stops the run until it's written off" with scenarios {
     result = thin_to("300B")
     expect result.exit_code == 1 and result.stderr.contains("missing: 1/20260101T010000Z.wav")
     expect all_files() == before
-    expect thin_to("300B --write-off-missing").exit_code == 0 and total_weight() == 6
+    expect thin_to("300B", "--write-off-missing").exit_code == 0 and total_weight() == 6
     expect thin_to("300B").stderr == ""
   })
 }
@@ -166,7 +166,7 @@ test "a folder inside a thinned archive or above it isn't taken for a new archiv
     expect thin_to("500B").exit_code == 0
     before = all_files()
     (folder, other) = each(("bay/1", "bay/1/.."), (".", "bay"))
-    expect run_command("thin {folder} {inputs} --budget 0B") == CommandResult {
+    expect thin_to("0B", archive: folder) == CommandResult {
       exit_code: 1,
       stderr: "fairsample: one archive can't be inside another: see {other}/fairsample.ledger\n",
     }
@@ -181,7 +181,7 @@ test "a mistyped event protects until it's forgotten" with scenarios {
     expect thin_to("300B").exit_code == 3 and hours_left(1).size == 6
     write_file("events.csv", "start,end\n2026-01-01T00:00:00Z,2026-01-01T00:10:00Z\n")
     expect thin_to("300B").exit_code == 3 and hours_left(1).size == 6
-    expect thin_to("300B --forget-events").exit_code == 0
+    expect thin_to("300B", "--forget-events").exit_code == 0
     expect hours_left(1).size == 3 and hours_left(1).has(0)
   })
 }
@@ -203,12 +203,12 @@ test "a combination's last recording stays when its event is forgotten, though i
     write_file("events.csv", "start,end\n2026-01-01T05:00:00Z,\n")
     expect thin_to("1kB").exit_code == 0
     for hour in [4, 5] { remove_file(path(1, hour)) }
-    expect thin_to("1kB --write-off-missing").exit_code == 0
+    expect thin_to("1kB", "--write-off-missing").exit_code == 0
     write_file(path(1, 5), wav(56))
     expect thin_to("1kB").exit_code == 0 and rows().last()?.weight == 0
 
     write_file("events.csv", "start,end\n")
-    expect thin_to("1kB --forget-events").exit_code == 0
+    expect thin_to("1kB", "--forget-events").exit_code == 0
     expect hours_left(1) == [0, 1, 2, 3, 5] and total_weight() == 6
     expect (read_file("bay/weights.csv") else "").contains("T050000Z.wav,0,false,")
   })
@@ -235,7 +235,7 @@ test "a removal that's denied fails the run, and the next run finishes it" with 
 test "a first run doesn't have to be able to list the folders above it" with scenarios {
   with_bay(() => {
     set_mode("bay", 0o111)
-    expect run_command("thin bay/1 {inputs} --budget 300B").exit_code == 0
+    expect thin_to("300B", archive: "bay/1").exit_code == 0
   })
 }
 
@@ -308,7 +308,7 @@ test "over many sites, each hour's weight averages one, after a first run and a 
           write_file("site{site}/{hourly(hour)}.wav", sea_wav(site * 5 + hour))
         }
 
-        expect run_command("thin site{site} {inputs} --budget 200B").exit_code == 0
+        expect thin_to("200B", archive: "site{site}").exit_code == 0
         for row in rows("site{site}") {
           for hour in 0..hours {
             if row.path == "{hourly(hour)}.wav" { totals[hour] += row.weight }
@@ -377,7 +377,7 @@ test "if both forms are new, the FLAC is counted" with scenarios {
     write_file("bay/{hourly(0)}.WAV", sea_wav(0))
     write_file("bay/{hourly(0)}.flac", sea_flac(0))
     write_file("bay/{hourly(1)}.wav", sea_wav(1))
-    expect run_command("plan bay {inputs} --budget 1kB") == CommandResult {
+    expect plan_for("1kB") == CommandResult {
       stdout: "{weak_flood(2, 2, 160)}2 new, 0 to remove (0 B)\n",
       stderr: left_alone("{hourly(0)}.WAV", "{hourly(0)}.flac"),
     }
@@ -432,9 +432,9 @@ test "a protected survivor stays after it's cut short, and the budget goes by it
     with scenarios {
   with_hours(3, () => {
     write_file("events.csv", "start,end\n2026-01-01T01:00:50Z,\n")
-    expect thin_to("1kB --margin 0s").exit_code == 0
+    expect thin_to("1kB", "--margin 0s").exit_code == 0
     write_file("bay/{hourly(1)}.wav", sea_wav(1)[..60])
-    expect thin_to("160B --margin 0s") == CommandResult {
+    expect thin_to("160B", "--margin 0s") == CommandResult {
       stdout: """
         season  direction  strength  recorded  kept  protected  weight   size
         winter  flood      weak             3     2          1       3  160 B
@@ -462,7 +462,7 @@ test "weights.csv has a survivor's longest length and its present size, however 
   set_time_limit(120s)
   with_hours(2, () => {
     write_file("events.csv", "start,end\n2026-01-01T01:00:50Z,\n")
-    expect thin_to("1kB --margin 0s").exit_code == 0
+    expect thin_to("1kB", "--margin 0s").exit_code == 0
     var longest = 56, file = "{hourly(1)}.wav"
     for rewrite in rewrites {
       remove_file("bay/{file}")
@@ -475,7 +475,7 @@ test "weights.csv has a survivor's longest length and its present size, however 
 
       write_file("bay/{file}", contents)
       longest = max(longest, rewrite.seconds)
-      expect thin_to("0B --margin 0s").exit_code == 3
+      expect thin_to("0B", "--margin 0s").exit_code == 3
       expect (read_file("bay/weights.csv") else "").contains(
         "{file},1,true,2026-01-01T01:00:00.000Z,{longest},{contents.size},"
       )
@@ -531,7 +531,7 @@ test "a written-off survivor that returns isn't called a copy of itself" with sc
   with_hours(2, () => {
     expect thin_to("1kB").exit_code == 0
     remove_file("bay/{hourly(0)}.wav")
-    expect thin_to("1kB --write-off-missing").exit_code == 0
+    expect thin_to("1kB", "--write-off-missing").exit_code == 0
     write_file("bay/{hourly(0)}.wav", sea_wav(0))
     expect recount("1kB") == not_counted("{hourly(0)}.wav", "written off")
     expect rows() == [Row { path: "{hourly(1)}.wav", weight: 2 }]
@@ -547,7 +547,7 @@ test "a warning says what's true of a file, whatever became of its recording and
     counted = "{hourly(hour)}.wav"
     if fate == "written off" {
       remove_file("bay/{counted}")
-      expect thin_to("1kB --write-off-missing").exit_code == 0
+      expect thin_to("1kB", "--write-off-missing").exit_code == 0
     }
 
     (file, contents) = each(
@@ -717,7 +717,7 @@ test "a survivor isn't written off while a new file has its start" with scenario
 
     expect all_files() == before
     rename("b/h_{stamp(hour)}.flac", "{hourly(hour)}.flac")
-    expect recount("300B --write-off-missing") == "" and rows().sum(row => row.weight) == 12
+    expect recount("300B", "--write-off-missing") == "" and rows().sum(row => row.weight) == 12
   })
 }
 
@@ -726,7 +726,7 @@ test "a different recording that's kept out for the write-off is counted afterwa
     name = "h_{stamp(compress_elsewhere())}.flac"
     rename("b/{name}", ".{name}")
     write_file("bay/{hourly(12)}.wav", sea_wav(12))  // Another start is no obstacle.
-    expect thin_to("1kB --write-off-missing").exit_code == 0 and total_weight() == 13
+    expect thin_to("1kB", "--write-off-missing").exit_code == 0 and total_weight() == 13
     rename(".{name}", "b/{name}")
     expect thin_to("1kB").exit_code == 0 and rows().sum(row => row.weight) == 14
   })
@@ -739,7 +739,7 @@ test "a survivor isn't written off while its FLAC is unfinished" with scenarios 
     write_file("bay/{flac}", "")
     remove_file("bay/{hourly(hour)}.wav")
     before = all_files()
-    expect thin_to("300B --write-off-missing") == CommandResult {
+    expect thin_to("300B", "--write-off-missing") == CommandResult {
       exit_code: 1,
       stderr: """
         fairsample: left alone: {flac}: its header doesn't give a length
@@ -762,14 +762,14 @@ test "survivors in a folder that can't be read aren't written off" with scenario
     record_month(7)
     expect thin_to("2kB").exit_code == 0
     set_mode("bay/7", 0)
-    result = thin_to("2kB --write-off-missing")
+    result = thin_to("2kB", "--write-off-missing")
     expect result.exit_code == 1 and result.stderr.count("may be among what was left alone") == 6
 
     // Another recording's unfinished file is no obstacle.
     set_mode("bay/7", 0o755)
     write_file(path(7, 6), "")
     remove_file(path(7, 0))
-    expect thin_to("2kB --write-off-missing").exit_code == 0 and rows().size == 11
+    expect thin_to("2kB", "--write-off-missing").exit_code == 0 and rows().size == 11
   })
 }
 
@@ -806,7 +806,7 @@ test "the events that an old ledger lacks have to be given again or forgotten" w
       write_file("events.csv", events)
       expect thin_to("200B").exit_code == 3 and protected_rows() == 2 and total_weight() == 3
     } else {
-      expect thin_to("100B --forget-events").exit_code == 0 and total_weight() == 3
+      expect thin_to("100B", "--forget-events").exit_code == 0 and total_weight() == 3
     }
   })
 }
@@ -872,7 +872,7 @@ test "a thinned folder isn't taken for all that was recorded once its ledger has
     with scenarios {
   with_hours(12, () => {
     (thinned, top) = each(("bay/a", "bay"), ("bay", "bay/a"))
-    expect run_command("thin {thinned} {inputs} --budget 200B").exit_code == 0
+    expect thin_to("200B", archive: thinned).exit_code == 0
     remove_file("{thinned}/fairsample.ledger")
     first = "{thinned}/{rows(thinned)[0].path}"
     sheet = if top == "bay" { "bay/a/weights.csv" } else { "bay/a/../weights.csv" }
@@ -883,7 +883,7 @@ test "a thinned folder isn't taken for all that was recorded once its ledger has
 
     expect all_files() == before
     rename("{thinned}/weights.csv".trim_prefix("bay/"), "old weights.csv")
-    expect run_command("thin {top} {inputs} --budget 1kB")
+    expect thin_to("1kB", archive: top)
       == CommandResult { stdout: "{weak_flood(2, 2, 200)}2 new, 0 to remove (0 B)\n0 removed\n" }
   })
 }
@@ -916,7 +916,7 @@ test "wherever a run starts, it never counts what a thinned folder's weights sti
     name = "{system.decode_file_name(start.bytes)}{stamp(0)}"
     stem = "bay/1/2/3/{name}"
     write_file("{stem}.wav", sea_wav(0))
-    expect run_command("thin {nested_folders[thinned]} {inputs} --budget 1kB").exit_code == 0
+    expect thin_to("1kB", archive: nested_folders[thinned]).exit_code == 0
     remove_file("{nested_folders[thinned]}/fairsample.ledger")
     if top < thinned and top_has_ledger {
       write_file("{nested_folders[top]}/fairsample.ledger", empty_ledger())
@@ -927,19 +927,18 @@ test "wherever a run starts, it never counts what a thinned folder's weights sti
     if afterward is :backed_up { write_file("{nested_folders[top]}/0/{name}.wav", sea_wav(0)) }
 
     before = all_files()
-    result = run_command("thin {nested_folders[top]} {inputs} --budget 1kB")
+    result = thin_to("1kB", archive: nested_folders[top])
     expect result.exit_code == 1 and result.stdout == "" and all_files() == before
     expect result.stderr.contains("weights.csv")
 
     remove_file("{nested_folders[thinned]}/weights.csv")
-    expect run_command("plan {nested_folders[top]} {inputs} --budget 1kB").stdout
-      .contains("\n1 new")
+    expect plan_for("1kB", archive: nested_folders[top]).stdout.contains("\n1 new")
   })
 }
 
 fn empty_ledger() -> List<u8> {
   write_file("empty/notes.txt", "")
-  expect run_command("thin empty {inputs} --budget 1kB").exit_code == 0
+  expect thin_to("1kB", archive: "empty").exit_code == 0
   read_file_bytes("empty/fairsample.ledger") else panic("a run wrote it")
 }
 
@@ -1156,10 +1155,10 @@ test "an archive has stations once a thin has saved with them, and its past is p
     with scenarios {
   with_hours(0, () => {
     record_at("turbine", [0, 1])
-    expect run_command("plan bay {inputs} --budget 1kB --stations").exit_code == 0
+    expect plan_for("1kB", "--stations").exit_code == 0
     expect thin_to("100B").exit_code == 0
     before = (read_file("bay/weights.csv") else "").lines().map(line => copy line)
-    expect thin_to("1kB --stations").exit_code == 0
+    expect thin_to("1kB", "--stations").exit_code == 0
     expect read_file("bay/weights.csv") == "{before[0]},station\n{before[1]},(pooled)\n"
 
     record_at("turbine/2026/01", [2])
@@ -1172,7 +1171,7 @@ test "a recording keeps its station wherever it's moved or copied" with scenario
     record_at("turbine", [0, 1])
     record_at("reference", [2])
     write_file("bay/(pooled)/notes.txt", "")
-    expect thin_to("1kB --stations").exit_code == 0
+    expect thin_to("1kB", "--stations").exit_code == 0
     (from, to) = (at_station("turbine", 0), "{each("", "reference/", "(pooled)/")}h_{stamp(0)}.wav")
     if each(true, false) { rename(from, to) } else { copy_file(from, to) }
     _ = recount("1kB")
@@ -1183,7 +1182,7 @@ test "a recording keeps its station wherever it's moved or copied" with scenario
 test "a renamed folder is a new station for new recordings only" with scenarios {
   with_hours(0, () => {
     record_at("turbine", [0, 1])
-    expect thin_to("1kB --stations").exit_code == 0
+    expect thin_to("1kB", "--stations").exit_code == 0
     rename("turbine", "berth")
     record_at("berth", [2])
     expect thin_to("1kB").exit_code == 0 and station_weights() == "berth 1, turbine 2"
@@ -1197,7 +1196,7 @@ test "a new recording stops the run unless all of its files are in one station's
     folders: List<Text> = each([""], ["(pooled)/a/"], ["", "turbine/"], ["a/", "b/c/", "b/"])
     files = folders.map(folder => "{folder}h_{stamp(0)}.wav")
     for file in files { write_file("bay/{file}", sea_wav(0)) }
-    expect refusal("0B --stations", exit_code: 1) == """
+    expect refusal("0B", "--stations", exit_code: 1) == """
       fairsample: new, but not in one station's folder: {files.join(" and ")}
       fairsample: each new recording needs a station: keep all of its files in one folder at the top of the archive, other than (pooled)
 
@@ -1209,7 +1208,7 @@ test "a new recording may have several files at its station" with scenarios {
   with_hours(0, () => {
     record_at("turbine", [0])
     copy_file(at_station("turbine", 0), at_station("turbine/backup", 0))
-    expect thin_to("1kB --stations").exit_code == 0 and station_weights() == "turbine 1"
+    expect thin_to("1kB", "--stations").exit_code == 0 and station_weights() == "turbine 1"
   })
 }
 
@@ -1220,7 +1219,7 @@ test "the table has each station's rows and sums, in order of their names' bytes
     }
 
     record_at("a", [20])
-    expect thin_to("1kB --stations").exit_code == 0
+    expect thin_to("1kB", "--stations").exit_code == 0
     expect run_command("status bay").stdout == """
       station  season   direction  strength  recorded  kept  protected  weight   size
       Z        winter   flood      weak             1     1          0       1  100 B
@@ -1247,7 +1246,7 @@ test "an empty archive's table has only its total" with scenarios {
       "season  direction  strength  recorded  kept  protected  weight  size",
       "total                               0     0          0       0   0 B",
     ]
-    expect thin_to("1kB --stations").exit_code == 0
+    expect thin_to("1kB", "--stations").exit_code == 0
     expect run_command("status bay").stdout.lines() == [
       "station  season  direction  strength  recorded  kept  protected  weight  size",
       "total                                        0     0          0       0   0 B",
@@ -1259,18 +1258,18 @@ test "a write-off that would leave stations with no survivor stops, and names th
   with_hours(1, () => {
     expect thin_to("1kB").exit_code == 0
     for folder in ["turbine", "reference"] { record_at(folder, [1]) }
-    expect thin_to("1kB --stations").exit_code == 0
+    expect thin_to("1kB", "--stations").exit_code == 0
     remove_file("bay/{at_station("turbine", 1)}")
     message = "fairsample: no recording is left to take the missing weights at"
-    expect refusal("1kB --write-off-missing", exit_code: 1).ends_with("{message} turbine\n")
+    expect refusal("1kB", "--write-off-missing", exit_code: 1).ends_with("{message} turbine\n")
     remove_file("bay/{hourly(0)}.wav")
-    expect refusal("1kB --write-off-missing", exit_code: 1)
+    expect refusal("1kB", "--write-off-missing", exit_code: 1)
       .ends_with("{message} (pooled), turbine\n")
 
     // One that's restored will do, and so will a new one.
     write_file("bay/{hourly(0)}.wav", sea_wav(0))
     record_at("turbine", [2])
-    expect thin_to("1kB --write-off-missing").exit_code == 0
+    expect thin_to("1kB", "--write-off-missing").exit_code == 0
     expect station_weights() == "(pooled) 1, reference 1, turbine 2"
   })
 }
@@ -1299,12 +1298,13 @@ test "an event protects its station and the pooled past, until it's forgotten" w
       ("(pooled)", "(pooled)"),
     )
     write_event(0, named)
-    expect thin_to("1kB --stations").exit_code == 0 and protected_stations().join(" ") == protected
+    expect thin_to("1kB", "--stations").exit_code == 0
+      and protected_stations().join(" ") == protected
 
     write_file("events.csv", "start,end\n")
     rename("turbine", "reference/old")
     expect recount("1kB") == "" and protected_stations().join(" ") == protected
-    expect recount("1kB --forget-events") == "" and protected_stations() == []
+    expect recount("1kB", "--forget-events") == "" and protected_stations() == []
   })
 }
 
@@ -1316,14 +1316,14 @@ test "a period from before the archive had stations protects them all, whatever 
     expect thin_to("1kB").exit_code == 0
     record_at("reference", [0])
     write_event(0, "turbine")
-    expect thin_to("1kB --stations").exit_code == 0 and protected_stations() == ["reference"]
+    expect thin_to("1kB", "--stations").exit_code == 0 and protected_stations() == ["reference"]
   })
 }
 
 test "a name has to be a station's folder, or a station with recordings" with scenarios {
   with_hours(0, () => {
     record_at("turbine/deep", [0])
-    expect thin_to("1kB --stations").exit_code == 0
+    expect thin_to("1kB", "--stations").exit_code == 0
     rename("turbine", "berth")
     for file in ["notes", ".old/notes", "(pooled)/notes", "empty/notes"] {
       write_file("bay/{file}", "")
@@ -1347,9 +1347,9 @@ test "a late event is warned of, and keeps what's restored, only at its station"
   with_hours(0, () => {
     record_at("turbine", [0, 1, 2])
     record_at("reference", [0, 1, 2, 3])
-    expect thin_to("200B --stations").exit_code == 0
+    expect thin_to("200B", "--stations").exit_code == 0
     write_event(0, "turbine")
-    expect recount("200B --margin 5h")
+    expect recount("200B", "--margin 5h")
       == "fairsample: new events come too late for 2 recordings that an earlier run removed\n"
     record_at("turbine", [0, 1, 2])
     record_at("reference", [0, 1, 2, 3])
@@ -1357,7 +1357,7 @@ test "a late event is warned of, and keeps what's restored, only at its station"
     expect station_rows().size == 4 and protected_stations() == ["turbine", "turbine", "turbine"]
 
     write_event(0, "")
-    expect recount("1kB --margin 5h") == "" and protected_stations().size == 7
+    expect recount("1kB", "--margin 5h") == "" and protected_stations().size == 7
   })
 }
 
@@ -1366,7 +1366,7 @@ test "an old ledger that lacks a station's event is refused, though another stat
   with_hours(0, () => {
     for folder in ["turbine", "reference"] { record_at(folder, [0]) }
     write_event(0, "reference")
-    expect thin_to("1kB --stations").exit_code == 0
+    expect thin_to("1kB", "--stations").exit_code == 0
     backup = back_up_ledger()
     write_event(0, "turbine")
     expect recount("1kB") == ""
@@ -1393,7 +1393,8 @@ test "an earlier version's recordings are pooled, and its periods protect every 
       codec.from_base64(ledger_with_events) else panic("it's mistyped"),
     )
     record_at("turbine", [1, 2])
-    expect thin_to("1kB --stations").exit_code == 0 and station_weights() == "(pooled) 1, turbine 2"
+    expect thin_to("1kB", "--stations").exit_code == 0
+      and station_weights() == "(pooled) 1, turbine 2"
     expect station_rows().map(row => row.protected) == [true, false, true]
   })
 }
@@ -1402,11 +1403,12 @@ test "a ledger from before the archive had stations doesn't take them away" with
   with_hours(1, () => {
     expect thin_to("1kB").exit_code == 0
     backup = back_up_ledger()
-    expect recount("1kB --stations") == ""
+    expect recount("1kB", "--stations") == ""
     write_file("bay/fairsample.ledger", backup)
     record_at("turbine", [1])
     expect refusal("1kB", exit_code: 1).contains("or pass --stations")
-    expect thin_to("1kB --stations").exit_code == 0 and station_weights() == "(pooled) 1, turbine 1"
+    expect thin_to("1kB", "--stations").exit_code == 0
+      and station_weights() == "(pooled) 1, turbine 1"
   })
 }
 
@@ -1425,7 +1427,7 @@ test "two stations are thinned together, and again with an event at one" with sc
     record_at("turbine/2026/01", [0, 1])
     record_at("turbine", [2, 3])
     record_at("reference", [0, 1])
-    first = thin_to("100B --stations")
+    first = thin_to("100B", "--stations")
     expect first.exit_code == 3 and first.stderr.contains("budget")
     expect first.stdout == """
       station    season  direction  strength  recorded  kept  protected  weight   size
@@ -1470,7 +1472,7 @@ test "each station takes its own readings, or else the shared ones" with scenari
       2026-01-01T02:00:00Z,2.0,ebb,turbine
       """
     write_file("tides.csv", readings)
-    result = run_command("plan bay {inputs} --budget 1kB --stations")
+    result = plan_for("1kB", "--stations")
     expect result.exit_code == 0 and result.stderr.contains("no tide reading for 1 recording")
     expect result.stdout == """
       station    season   direction  strength  recorded  kept  protected  weight   size
@@ -1487,7 +1489,7 @@ test "each station takes its own readings, or else the shared ones" with scenari
       """
 
     write_file("tides.csv", readings.replace("reference", "ref"))
-    expect refusal("1kB --stations", exit_code: 2)
+    expect refusal("1kB", "--stations", exit_code: 2)
       == "fairsample: tides.csv: line 3: there's no station named \"ref\"\n"
   })
 }
@@ -1521,7 +1523,7 @@ test "a pooled past is thinned beside the stations that follow it" with scenario
       3 removed
 
       """
-    expect thin_to("700B --stations") == CommandResult { stdout: after }
+    expect thin_to("700B", "--stations") == CommandResult { stdout: after }
   })
 }
 
@@ -1581,14 +1583,14 @@ fn Model.apply(edit self, happening: Happening) {
 
 // Returns false if a station is wholly lost, so that no run can go on.
 fn Model.check_run(self, budget: Str) -> Bool {
-  options = "{budget} --write-off-missing{if @has_stations { " --stations" } else { "" }}"
+  options = "--write-off-missing{if @has_stations { " --stations" } else { "" }}"
   before = @recordings.filter(recording => recording.is_on_disk())
   if @recordings.any(recording => before.all(other => other.station != recording.station)) {
-    expect refusal(options, exit_code: 1).contains("no recording is left")
+    expect refusal(budget, options, exit_code: 1).contains("no recording is left")
     return false
   }
 
-  expect thin_to(options).exit_code == if budget == "0B" { 3 } else { 0 }
+  expect thin_to(budget, options).exit_code == if budget == "0B" { 3 } else { 0 }
   after = before.filter(recording => recording.is_on_disk())
   for recording in before {
     expect after.has(recording) or not @protects(recording)
@@ -1664,8 +1666,8 @@ test "a station is thinned to the cap, for that run only" with scenarios {
       3 removed
 
       """
-    expect thin_to("10kB --stations --station-budget 350B") == CommandResult { stdout: first }
-    expect recount("10kB --station-budget 350B") == ""
+    expect thin_to("10kB", "--stations --station-budget 350B") == CommandResult { stdout: first }
+    expect recount("10kB", "--station-budget 350B") == ""
 
     record_at("turbine", [6, 7])
     second = """
@@ -1678,7 +1680,7 @@ test "a station is thinned to the cap, for that run only" with scenarios {
       2 new, 0 to remove (0 B)
 
       """
-    expect run_command("plan bay {inputs} --budget 10kB") == CommandResult { stdout: second }
+    expect plan_for("10kB") == CommandResult { stdout: second }
   })
 }
 
@@ -1697,8 +1699,7 @@ test "a station that's exactly at the cap is within it" with scenarios {
       12 new, 4 to remove (400 B)
 
       """
-    expect run_command("plan bay {inputs} --budget 10kB --stations --station-budget 400B")
-      == CommandResult { stdout: planned }
+    expect plan_for("10kB", "--stations --station-budget 400B") == CommandResult { stdout: planned }
   })
 }
 
@@ -1718,10 +1719,10 @@ test "the caps come before the budget, and a run removes what its plan listed" w
       18 new, 8 to remove (800 B)
 
       """
-    options = "1kB --stations --station-budget 600B --list"
-    planned = run_command("plan bay {inputs} --budget {options}").stdout
+    options = "--stations --station-budget 600B --list"
+    planned = plan_for("1kB", options).stdout
     before = all_files().keys()
-    expect thin_to(options) == CommandResult { stdout: "{planned}8 removed\n" }
+    expect thin_to("1kB", options) == CommandResult { stdout: "{planned}8 removed\n" }
     gone = before.filter(name => not all_files().has(name))
     expect planned
       == gone.map(name => "remove {name.trim_prefix("bay/")}\n").sorted().join("") + summary
@@ -1733,10 +1734,10 @@ test "the cap needs stations, and the pooled past has none" with scenarios {
   with_three_tides(() => {
     for folder in ["turbine", "reference"] { record_at(folder, [0, 1]) }
     message = "fairsample: --station-budget needs --stations, since this archive has none\n"
-    expect refusal("10kB --station-budget 200B", exit_code: 2) == message
+    expect refusal("10kB", "--station-budget 200B", exit_code: 2) == message
     expect thin_to("10kB")
       == CommandResult { stdout: "{weak_flood(4, 4, 400)}4 new, 0 to remove (0 B)\n0 removed\n" }
-    expect refusal("10kB --station-budget 200B", exit_code: 2) == message
+    expect refusal("10kB", "--station-budget 200B", exit_code: 2) == message
 
     record_at("turbine", [2, 3, 4])
     after = """
@@ -1750,7 +1751,7 @@ test "the cap needs stations, and the pooled past has none" with scenarios {
       1 removed
 
       """
-    expect thin_to("10kB --stations --station-budget 200B") == CommandResult { stdout: after }
+    expect thin_to("10kB", "--stations --station-budget 200B") == CommandResult { stdout: after }
   })
 }
 
@@ -1761,7 +1762,7 @@ test "a forgotten --stations is reported before the readings that only clash wit
       "tides.csv",
       "time,speed,direction,station\n2026-01-01T00:00:00Z,1,ebb,a\n2026-01-01T00:00:00Z,3,ebb,\n",
     )
-    expect refusal("1kB --station-budget 1kB", exit_code: 2).contains("needs --stations")
+    expect refusal("1kB", "--station-budget 1kB", exit_code: 2).contains("needs --stations")
   })
 }
 
@@ -1789,9 +1790,9 @@ test "recordings with no tide reading don't squeeze their station, but can put i
       """
     waiting = "fairsample: no tide reading for 2 recordings, which can't be thinned yet\n"
     planned = CommandResult { exit_code: 3, stdout, stderr: waiting + over_cap("turbine", "200 B") }
-    options = "10kB --stations --station-budget 300B"
-    expect run_command("plan bay {inputs} --budget {options}") == planned
-    expect thin_to(options) == CommandResult { ..planned, stdout: "{stdout}1 removed\n" }
+    options = "--stations --station-budget 300B"
+    expect plan_for("10kB", options) == planned
+    expect thin_to("10kB", options) == CommandResult { ..planned, stdout: "{stdout}1 removed\n" }
     expect total_weight() == 8
   })
 }
@@ -1805,7 +1806,7 @@ test "each station that can't meet the cap is named, and keeps its events and co
     write_event(0, "a-b")
     (budget, warning) =
       each(("600B", ""), ("590B", "fairsample: what has to be kept is 10 B over the budget\n"))
-    result = thin_to("{budget} --stations --station-budget 199B")
+    result = thin_to(budget, "--stations --station-budget 199B")
     expect result.exit_code == 3 and result.stdout.ends_with("\n5 removed\n")
     expect result.stderr == over_cap("a", "1 B") + over_cap("a-b", "101 B") + warning
     expect protected_stations() == ["a-b"] and station_weights() == "a 4, a-b 5, c 2"
@@ -1816,10 +1817,10 @@ test "the cap goes by a recording's station and not its folder, and leaves out s
     with scenarios {
   with_hours(0, () => {
     for folder in ["turbine", "reference"] { record_at(folder, [0, 1]) }
-    expect thin_to("1kB --stations").exit_code == 0
+    expect thin_to("1kB", "--stations").exit_code == 0
     rename("turbine", "reference/old")
     copy_file(at_station("reference", 0), at_station("reference/backup", 0))
-    expect recount("1kB --station-budget 200B")
+    expect recount("1kB", "--station-budget 200B")
       == left_alone(at_station("reference/backup", 0), at_station("reference", 0))
   })
 }
@@ -1827,7 +1828,8 @@ test "the cap goes by a recording's station and not its folder, and leaves out s
 test "a station's name can't put control characters in the warning" with scenarios {
   with_hours(0, () => {
     record_at(system.decode_file_name([0x80, '\n']), [0])
-    expect thin_to("1kB --stations --station-budget 0B").stderr == over_cap(`\x{80}\x0a`, "100 B")
+    expect thin_to("1kB", "--stations --station-budget 0B").stderr
+      == over_cap(`\x{80}\x0a`, "100 B")
   })
 }
 
@@ -1865,7 +1867,7 @@ fn Model.check_capped_run(self, cap: Int) {
   }
 
   protected = @recordings.filter(one => one.is_on_disk() and @protects(one))
-  result = thin_to("1MB --stations --write-off-missing --station-budget {cap}B")
+  result = thin_to("1MB", "--stations --write-off-missing --station-budget {cap}B")
   expect result.exit_code == if warnings.is_empty() { 0 } else { 3 }
   expect result.stderr.ends_with(warnings) and result.stderr.count("budget") == warnings.count("\n")
   expect protected.all(one => one.is_on_disk())
@@ -1896,7 +1898,7 @@ test "after any runs, moves and write-offs, a station has all that its cap allow
       write_file("events.csv", "start,end\n")
       model.apply(happening)
       if model.recordings.any(one => model.size_at(one.station) == 0) {
-        expect refusal("1MB --write-off-missing --station-budget 0B", exit_code: 1)
+        expect refusal("1MB", "--write-off-missing --station-budget 0B", exit_code: 1)
           .contains("no recording is left")
         return
       }
@@ -1920,14 +1922,14 @@ test "both of two events files count" with scenarios {
       3 removed
 
       """
-    expect thin_to("300B --events more.csv") == CommandResult { stdout }
+    expect thin_to("300B", "--events more.csv") == CommandResult { stdout }
     expect hours_on_disk().has(1) and hours_on_disk().has(3)
   })
 }
 
 test "a second budget is refused" with scenarios {
   with_hours(3, () => {
-    expect refusal("1kB --budget 100B", exit_code: 2).contains("--budget was given twice")
+    expect refusal("1kB", "--budget 100B", exit_code: 2).contains("--budget was given twice")
   })
 }
 
@@ -1985,9 +1987,9 @@ test "an option may be given twice only if it's --events or takes no value" with
       (name, placeholder) = usage.cut(' ')
       option: Text = if placeholder is some(word) { "{name} {values[word]}" } else { name }
       if placeholder is none or name == "--events" {
-        expect thin_to("1kB {option} {option}").exit_code == 0
+        expect thin_to("1kB", "{option} {option}").exit_code == 0
       } else {
-        expect refusal("1kB {option} {option}", exit_code: 2).contains("{name} was given twice")
+        expect refusal("1kB", "{option} {option}", exit_code: 2).contains("{name} was given twice")
       }
     }
   })
@@ -1998,7 +2000,7 @@ fn check_names(clear: [Str], doubtful: [Str]) {
   for seed, name in clear { write_file("bay/a/{name}", sea_wav(seed)) }
   for seed, name in doubtful { write_file("bay/a/{name}", sea_wav(100 + seed)) }
   count = clear.size
-  expect run_command("plan bay {inputs} --budget 10kB") == CommandResult {
+  expect plan_for("10kB") == CommandResult {
     stdout: "{weak_flood(count, count, 100 * count)}{count} new, 0 to remove (0 B)\n",
     stderr: doubtful.map(name => no_clear_time("a/{name}")).sorted().join(""),
   }
@@ -2097,7 +2099,8 @@ test "such a survivor isn't written off, even if it's been moved" with scenarios
   with_misread_survivors(() => {
     write_file("bay/{hourly(6)}.wav", sea_wav(6))
     if each(false, true) { rename("a", "b") }
-    expect refusal("1kB --write-off-missing", exit_code: 1).count("may be among what was left") == 2
+    expect refusal("1kB", "--write-off-missing", exit_code: 1).count("may be among what was left")
+      == 2
   })
 }
 
@@ -2264,7 +2267,7 @@ test "whenever files are taken from under a run, it reports as removed just thos
     (result, deleted) = sim.pause_at_file_operation(
       operation,
       1m,
-      () => thin_to("100B --list"),
+      () => thin_to("100B", "--list"),
       _ => meddling.apply(),
     )
 

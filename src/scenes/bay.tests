@@ -108,22 +108,29 @@ pub fn back_up_ledger() -> List<u8> {
   read_file_bytes("bay/fairsample.ledger") else panic("there's no ledger")
 }
 
-pub fn thin_to(budget: Str) -> CommandResult { run_command("thin bay {inputs} --budget {budget}") }
+pub fn thin_to(budget: Str, options: Str = "", archive: Str = "bay") -> CommandResult {
+  run_command("thin {archive} {inputs} --budget {budget} {options}")
+}
+
+pub fn plan_for(budget: Str, options: Str = "", archive: Str = "bay") -> CommandResult {
+  run_command("plan {archive} {inputs} --budget {budget} {options}")
+}
 
 // Plans and then thins, checks that they agree and count nothing new, and returns the warnings.
-pub fn recount(budget: Str) -> Text {
-  planned = run_command("plan bay {inputs} --budget {budget}")
+pub fn recount(budget: Str, options: Str = "") -> Text {
+  planned = plan_for(budget, options)
   expect planned.exit_code == 0 and planned.stdout.ends_with("\n0 new, 0 to remove (0 B)\n")
-  expect thin_to(budget) == CommandResult { ..planned, stdout: "{planned.stdout}0 removed\n" }
+  expect thin_to(budget, options)
+    == CommandResult { ..planned, stdout: "{planned.stdout}0 removed\n" }
   planned.stderr
 }
 
 // Checks that a plan and a run both stop, print nothing and change nothing, and returns why.
-pub fn refusal(options: Str, exit_code: Int) -> Text {
+pub fn refusal(budget: Str, options: Str = "", exit_code: Int) -> Text {
   before = all_files()
-  result = thin_to(options)
+  result = thin_to(budget, options)
   expect result.exit_code == exit_code and result.stdout == "" and all_files() == before
-  expect run_command("plan bay {inputs} --budget {options}") == result
+  expect plan_for(budget, options) == result
   result.stderr
 }
 
