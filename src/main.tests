@@ -60,13 +60,11 @@ test "a wrong option or input is refused" with scenarios {
       expect run_command("plan bay {inputs} {wrong}").exit_code == 2
     }
 
-    expect plan_for("1GB", archive: "nowhere")
-      == CommandResult { exit_code: 1, stderr: "fairsample: nowhere: no such file or folder\n" }
+    expect refusal("1GB", archive: "nowhere", exit_code: 1)
+      == "fairsample: nowhere: no such file or folder\n"
     write_file("events.csv", "when\n")
-    expect plan_for("1GB") == CommandResult {
-      exit_code: 2,
-      stderr: "fairsample: events.csv: line 1: there's no column named start\n",
-    }
+    expect refusal("1GB", exit_code: 2)
+      == "fairsample: events.csv: line 1: there's no column named start\n"
   })
 }
 
@@ -114,10 +112,8 @@ test "a month is kept whole until its readings arrive" with scenarios {
 test "--max-gap, --flood-bearing and --margin each reach their own rule" with scenarios {
   with_bay(() => {
     write_file("tides.csv", "time,speed,direction\n2026-01-01T00:00:00Z,3,80\n")
-    expect thin_to("1kB") == CommandResult {
-      exit_code: 2,
-      stderr: "fairsample: tides.csv: line 2: a direction in degrees needs --flood-bearing\n",
-    }
+    expect refusal("1kB", exit_code: 2)
+      == "fairsample: tides.csv: line 2: a direction in degrees needs --flood-bearing\n"
 
     expect thin_to("1kB", "--max-gap 210m --flood-bearing 60 --margin 1h").stdout == """
       season   direction  strength  recorded  kept  protected  weight   size
@@ -142,9 +138,7 @@ test "a run fails, and changes nothing, if the ledger is unusable or nothing sur
       else => for hour in hours_left(1) { remove_file(path(1, hour)) }
     }
 
-    before = all_files()
-    result = thin_to("0B", "--write-off-missing")
-    expect result.exit_code == 1 and result.stderr.contains(message) and all_files() == before
+    expect refusal("0B", "--write-off-missing", exit_code: 1).contains(message)
   })
 }
 
@@ -152,10 +146,7 @@ test "a missing survivor stops the run until it's written off" with scenarios {
   with_bay(() => {
     expect thin_to("500B").exit_code == 0
     remove_file(path(1, 1))
-    before = all_files()
-    result = thin_to("300B")
-    expect result.exit_code == 1 and result.stderr.contains("missing: 1/20260101T010000Z.wav")
-    expect all_files() == before
+    expect refusal("300B", exit_code: 1).contains("missing: 1/20260101T010000Z.wav")
     expect thin_to("300B", "--write-off-missing").exit_code == 0 and total_weight() == 6
     expect thin_to("300B").stderr == ""
   })
@@ -164,14 +155,9 @@ test "a missing survivor stops the run until it's written off" with scenarios {
 test "a folder inside a thinned archive or above it isn't taken for a new archive" with scenarios {
   with_bay(() => {
     expect thin_to("500B").exit_code == 0
-    before = all_files()
     (folder, other) = each(("bay/1", "bay/1/.."), (".", "bay"))
-    expect thin_to("0B", archive: folder) == CommandResult {
-      exit_code: 1,
-      stderr: "fairsample: one archive can't be inside another: see {other}/fairsample.ledger\n",
-    }
-
-    expect all_files() == before
+    expect refusal("0B", archive: folder, exit_code: 1)
+      == "fairsample: one archive can't be inside another: see {other}/fairsample.ledger\n"
   })
 }
 
@@ -700,22 +686,14 @@ fn compress_elsewhere() -> Int {
 test "a survivor isn't written off while a new file has its start" with scenarios {
   with_hours(12, () => {
     hour = compress_elsewhere()
-    before = all_files()
-    for command in ["plan", "thin"] {
-      expect run_command("{command} bay {inputs} --budget 300B").exit_code == 1
-      expect run_command("{command} bay {inputs} --budget 300B --write-off-missing")
-        == CommandResult {
-          exit_code: 1,
-          stderr: """
-            fairsample: missing: {hourly(hour)}.wav
-            fairsample: b/h_{stamp(hour)}.flac is new, but has the same start as the missing {hourly(hour)}.wav
-            fairsample: nothing was written off: give the new file the survivor's folder and name, apart from its ending, or, if it's a different recording, keep it out of the tree for this one run
+    _ = refusal("300B", exit_code: 1)
+    expect refusal("300B", "--write-off-missing", exit_code: 1) == """
+      fairsample: missing: {hourly(hour)}.wav
+      fairsample: b/h_{stamp(hour)}.flac is new, but has the same start as the missing {hourly(hour)}.wav
+      fairsample: nothing was written off: give the new file the survivor's folder and name, apart from its ending, or, if it's a different recording, keep it out of the tree for this one run
 
-            """,
-        }
-    }
+      """
 
-    expect all_files() == before
     rename("b/h_{stamp(hour)}.flac", "{hourly(hour)}.flac")
     expect recount("300B", "--write-off-missing") == "" and rows().sum(row => row.weight) == 12
   })
@@ -738,19 +716,14 @@ test "a survivor isn't written off while its FLAC is unfinished" with scenarios 
     flac = each("{hourly(hour)}.flac", "b/h_{stamp(hour)}.flac")
     write_file("bay/{flac}", "")
     remove_file("bay/{hourly(hour)}.wav")
-    before = all_files()
-    expect thin_to("300B", "--write-off-missing") == CommandResult {
-      exit_code: 1,
-      stderr: """
-        fairsample: left alone: {flac}: its header doesn't give a length
-        fairsample: missing: {hourly(hour)}.wav
-        fairsample: the missing {hourly(hour)}.wav may be among what was left alone
-        fairsample: nothing was written off: run again when what was left alone is finished and readable, or, if it's of no use, keep it out of the tree for this one run
+    expect refusal("300B", "--write-off-missing", exit_code: 1) == """
+      fairsample: left alone: {flac}: its header doesn't give a length
+      fairsample: missing: {hourly(hour)}.wav
+      fairsample: the missing {hourly(hour)}.wav may be among what was left alone
+      fairsample: nothing was written off: run again when what was left alone is finished and readable, or, if it's of no use, keep it out of the tree for this one run
 
-        """,
-    }
+      """
 
-    expect all_files() == before
     remove_file("bay/{flac}")
     write_file("bay/{hourly(hour)}.flac", sea_flac(hour))
     expect recount("300B") == "" and rows()[0].weight == weight
@@ -762,8 +735,8 @@ test "survivors in a folder that can't be read aren't written off" with scenario
     record_month(7)
     expect thin_to("2kB").exit_code == 0
     set_mode("bay/7", 0)
-    result = thin_to("2kB", "--write-off-missing")
-    expect result.exit_code == 1 and result.stderr.count("may be among what was left alone") == 6
+    warnings = refusal("2kB", "--write-off-missing", exit_code: 1)
+    expect warnings.count("may be among what was left alone") == 6
 
     // Another recording's unfinished file is no obstacle.
     set_mode("bay/7", 0o755)
@@ -780,13 +753,10 @@ test "an old ledger doesn't take a month that was thinned since for a complete o
     record_month(7)
     expect thin_to("500B").exit_code == 0 and total_weight() == 12
     write_file("bay/fairsample.ledger", backup)
+    stderr = "fairsample: fairsample.ledger has fewer recordings than weights.csv stands for: restore the latest ledger\n"
+    expect refusal("1kB", exit_code: 1) == stderr
     before = all_files()
-    command = each("thin bay {inputs} --budget 1kB", "plan bay {inputs} --budget 1kB", "status bay")
-    expect run_command(command) == CommandResult {
-      exit_code: 1,
-      stderr: "fairsample: fairsample.ledger has fewer recordings than weights.csv stands for: restore the latest ledger\n",
-    }
-
+    expect run_command("status bay") == CommandResult { exit_code: 1, stderr }
     expect all_files() == before
   })
 }
@@ -800,8 +770,7 @@ test "the events that an old ledger lacks have to be given again or forgotten" w
     expect thin_to("1kB").exit_code == 0
     write_file("bay/fairsample.ledger", backup)
     write_file("events.csv", "start,end\n")
-    result = thin_to("200B")
-    expect result.exit_code == 1 and result.stderr.contains("give those events again")
+    expect refusal("200B", exit_code: 1).contains("give those events again")
     if each(true, false) {
       write_file("events.csv", events)
       expect thin_to("200B").exit_code == 3 and protected_rows() == 2 and total_weight() == 3
@@ -861,11 +830,8 @@ test "a weights.csv that has been spoiled is written again" with scenarios {
   })
 }
 
-fn listed_elsewhere(sheet: Str, file: Str) -> CommandResult {
-  CommandResult {
-    exit_code: 1,
-    stderr: "fairsample: {sheet} lists {file}, which this run would count as new: restore the ledger beside that weights.csv and thin its folder as its own archive, or rename that weights.csv if each file should count as one\n",
-  }
+fn listed_elsewhere(sheet: Str, file: Str) -> Text {
+  "fairsample: {sheet} lists {file}, which this run would count as new: restore the ledger beside that weights.csv and thin its folder as its own archive, or rename that weights.csv if each file should count as one\n"
 }
 
 test "a thinned folder isn't taken for all that was recorded once its ledger has gone"
@@ -876,12 +842,8 @@ test "a thinned folder isn't taken for all that was recorded once its ledger has
     remove_file("{thinned}/fairsample.ledger")
     first = "{thinned}/{rows(thinned)[0].path}"
     sheet = if top == "bay" { "bay/a/weights.csv" } else { "bay/a/../weights.csv" }
-    before = all_files()
-    for command in ["plan", "thin"] {
-      expect run_command("{command} {top} {inputs} --budget 1kB") == listed_elsewhere(sheet, first)
-    }
+    expect refusal("1kB", archive: top, exit_code: 1) == listed_elsewhere(sheet, first)
 
-    expect all_files() == before
     rename("{thinned}/weights.csv".trim_prefix("bay/"), "old weights.csv")
     expect thin_to("1kB", archive: top)
       == CommandResult { stdout: "{weak_flood(2, 2, 200)}2 new, 0 to remove (0 B)\n0 removed\n" }
@@ -926,10 +888,7 @@ test "wherever a run starts, it never counts what a thinned folder's weights sti
     if afterward is :compressed { remove_file("{stem}.wav") }
     if afterward is :backed_up { write_file("{nested_folders[top]}/0/{name}.wav", sea_wav(0)) }
 
-    before = all_files()
-    result = thin_to("1kB", archive: nested_folders[top])
-    expect result.exit_code == 1 and result.stdout == "" and all_files() == before
-    expect result.stderr.contains("weights.csv")
+    expect refusal("1kB", archive: nested_folders[top], exit_code: 1).contains("weights.csv")
 
     remove_file("{nested_folders[thinned]}/weights.csv")
     expect plan_for("1kB", archive: nested_folders[top]).stdout.contains("\n1 new")
@@ -986,7 +945,8 @@ test "a later run is stopped by a listed file that's new, and not by one that's 
 
     write_file("bay/old/b/h_{stamp(4)}.flac", sea_flac(4))
     write_file("bay/old/weights.csv", "path,weight\nb/h_{stamp(4)}.wav,7\n")
-    expect thin_to("1kB") == listed_elsewhere("bay/old/weights.csv", "bay/old/b/h_{stamp(4)}.flac")
+    expect refusal("1kB", exit_code: 1)
+      == listed_elsewhere("bay/old/weights.csv", "bay/old/b/h_{stamp(4)}.flac")
   })
 }
 
@@ -1949,27 +1909,22 @@ test "every event in every file protects its recording, or the run changes nothi
   spoiled: u8?,
 ) with scenarios {
   with_hours(6, () => {
-    var options = ""
+    files = ["events.csv", "1.csv", "2.csv"][..observers.size]
     for number, hours in observers {
       lines = hours.map(hour => "{samples.hour(hour).start},\n")
-      write_file("{number}.csv", "start,end\n{lines.join("")}")
-      options.add(" --events {number}.csv")
+      write_file(files[number], "start,end\n{lines.join("")}")
     }
 
-    command = "thin bay --tides tides.csv --budget 0B{options}"
+    // Every run is given events.csv first.
+    options = files[1..].map(file => "--events {file}").join(" ")
     if spoiled is some(pick) {
-      file = "{Int(pick) % observers.size}.csv"
+      file = files[Int(pick) % files.size]
       write_file(file, "when\n")
-      before = all_files()
-      expect run_command(command) == CommandResult {
-        exit_code: 2,
-        stderr: "fairsample: {file}: line 1: there's no column named start\n",
-      }
-
-      expect all_files() == before
+      expect refusal("0B", options, exit_code: 2)
+        == "fairsample: {file}: line 1: there's no column named start\n"
     } else {
       sighted = Set.of(observers.flat_map(hours => copy hours))
-      expect run_command(command).exit_code == 3
+      expect thin_to("0B", options).exit_code == 3
       expect sighted.all(hour => hours_on_disk().has(hour)) and protected_rows() == sighted.size
     }
   })

@@ -126,11 +126,11 @@ pub fn recount(budget: Str, options: Str = "") -> Text {
 }
 
 // Checks that a plan and a run both stop, print nothing and change nothing, and returns why.
-pub fn refusal(budget: Str, options: Str = "", exit_code: Int) -> Text {
+pub fn refusal(budget: Str, options: Str = "", archive: Str = "bay", exit_code: Int) -> Text {
   before = all_files()
-  result = thin_to(budget, options)
+  result = thin_to(budget, options, archive)
   expect result.exit_code == exit_code and result.stdout == "" and all_files() == before
-  expect plan_for(budget, options) == result
+  expect plan_for(budget, options, archive) == result
   result.stderr
 }
 
