@@ -13,8 +13,9 @@ import ./samples { sea_flac, sea_wav, wav }
 import ./scenes/bay {
   Row, all_files, at_station, back_up_ledger, copy_file, hourly, hours_in, hours_left,
   hours_on_disk, inputs, path, plan_for, protected_rows, protected_stations, record_at,
-  record_month, recount, refusal, rename, rows, set_mode, stamp, station_rows, station_weights,
-  stuck_wav, thin_to, three_survivors, total_weight, with_bay, with_hours, write_event,
+  record_january, record_month, recount, refusal, rename, rows, set_mode, stamp, station_rows,
+  station_weights, stuck_wav, thin_to, three_survivors, total_weight, with_bay, write_event,
+  write_tides,
 }
 import ./scenes/expected {
   left_alone, no_clear_time, no_longer_kept, not_counted, over_cap, weak_flood,
@@ -29,6 +30,7 @@ const january_table = """
 
 test "a plan shows what would be kept, and changes nothing" with scenarios {
   with_bay(() => {
+    record_january()
     before = all_files()
     expect plan_for("300B")
       == CommandResult { stdout: "{january_table}\n6 new, 3 to remove (300 B)\n" }
@@ -38,6 +40,7 @@ test "a plan shows what would be kept, and changes nothing" with scenarios {
 
 test "a budget that can't be met is reported" with scenarios {
   with_bay(() => {
+    record_january()
     expect plan_for("50B") == CommandResult {
       exit_code: 3,
       stdout: "{january_table}\n6 new, 3 to remove (300 B)\n",
@@ -48,6 +51,7 @@ test "a budget that can't be met is reported" with scenarios {
 
 test "a wrong option or input is refused" with scenarios {
   with_bay(() => {
+    record_january()
     for wrong in [
       "",
       "--budget 300",
@@ -70,6 +74,7 @@ test "a wrong option or input is refused" with scenarios {
 
 test "a run removes what its plan listed, and a second run changes nothing" with scenarios {
   with_bay(() => {
+    record_january()
     planned = plan_for("300B", "--list").stdout
     expect thin_to("300B", "--list") == CommandResult { stdout: "{planned}3 removed\n" }
     for hour in 0..6 {
@@ -87,6 +92,7 @@ test "a run removes what its plan listed, and a second run changes nothing" with
 
 test "a later run needs only the new month's readings and events" with scenarios {
   with_bay(() => {
+    record_january()
     expect thin_to("400B").exit_code == 0
     record_month(2)
     write_file("events.csv", "start,end\n")
@@ -100,6 +106,7 @@ test "a later run needs only the new month's readings and events" with scenarios
 
 test "a month is kept whole until its readings arrive" with scenarios {
   with_bay(() => {
+    record_january()
     for hour in 0..6 { write_file(path(7, hour), wav(56)) }
     result = thin_to("600B")
     expect result.exit_code == 3 and result.stderr.contains("no tide reading for 6 recordings")
@@ -111,6 +118,7 @@ test "a month is kept whole until its readings arrive" with scenarios {
 
 test "--max-gap, --flood-bearing and --margin each reach their own rule" with scenarios {
   with_bay(() => {
+    record_january()
     write_file("tides.csv", "time,speed,direction\n2026-01-01T00:00:00Z,3,80\n")
     expect refusal("1kB", exit_code: 2)
       == "fairsample: tides.csv: line 2: a direction in degrees needs --flood-bearing\n"
@@ -130,6 +138,7 @@ test "--max-gap, --flood-bearing and --margin each reach their own rule" with sc
 test "a run fails, and changes nothing, if the ledger is unusable or nothing survives"
     with scenarios {
   with_bay(() => {
+    record_january()
     expect thin_to("500B").exit_code == 0
     message = each("is damaged", "but no fairsample.ledger", "no recording is left")
     match message {
@@ -144,6 +153,7 @@ test "a run fails, and changes nothing, if the ledger is unusable or nothing sur
 
 test "a missing survivor stops the run until it's written off" with scenarios {
   with_bay(() => {
+    record_january()
     expect thin_to("500B").exit_code == 0
     remove_file(path(1, 1))
     expect refusal("300B", exit_code: 1).contains("missing: 1/20260101T010000Z.wav")
@@ -154,6 +164,7 @@ test "a missing survivor stops the run until it's written off" with scenarios {
 
 test "a folder inside a thinned archive or above it isn't taken for a new archive" with scenarios {
   with_bay(() => {
+    record_january()
     expect thin_to("500B").exit_code == 0
     (folder, other) = each(("bay/1", "bay/1/.."), (".", "bay"))
     expect refusal("0B", archive: folder, exit_code: 1)
@@ -163,6 +174,7 @@ test "a folder inside a thinned archive or above it isn't taken for a new archiv
 
 test "a mistyped event protects until it's forgotten" with scenarios {
   with_bay(() => {
+    record_january()
     write_file("events.csv", "start,end\n2026-01-01T00:00:00Z,2062-01-01T00:10:00Z\n")
     expect thin_to("300B").exit_code == 3 and hours_left(1).size == 6
     write_file("events.csv", "start,end\n2026-01-01T00:00:00Z,2026-01-01T00:10:00Z\n")
@@ -174,6 +186,7 @@ test "a mistyped event protects until it's forgotten" with scenarios {
 
 test "a late event is warned of, and protects what's restored from a backup" with scenarios {
   with_bay(() => {
+    record_january()
     expect thin_to("300B").exit_code == 0
     write_file("events.csv", "start,end\n2026-01-01T00:00:00Z,2026-01-02T00:00:00Z\n")
     expect thin_to("300B").stderr
@@ -186,6 +199,7 @@ test "a late event is warned of, and protects what's restored from a backup" wit
 test "a combination's last recording stays when its event is forgotten, though it has no weight"
     with scenarios {
   with_bay(() => {
+    record_january()
     write_file("events.csv", "start,end\n2026-01-01T05:00:00Z,\n")
     expect thin_to("1kB").exit_code == 0
     for hour in [4, 5] { remove_file(path(1, hour)) }
@@ -202,6 +216,7 @@ test "a combination's last recording stays when its event is forgotten, though i
 
 test "nothing is removed if there's no room for the ledger" with scenarios {
   with_bay(() => {
+    record_january()
     main_host().edit_disk(disk => disk.free_bytes = 0)
     expect thin_to("300B").exit_code == 1 and hours_left(1).size == 6
   })
@@ -209,6 +224,7 @@ test "nothing is removed if there's no room for the ledger" with scenarios {
 
 test "a removal that's denied fails the run, and the next run finishes it" with scenarios {
   with_bay(() => {
+    record_january()
     set_mode("bay/1", 0o555)
     result = thin_to("300B")
     expect result.exit_code == 1 and result.stderr.count("not removed") == 3
@@ -220,6 +236,7 @@ test "a removal that's denied fails the run, and the next run finishes it" with 
 
 test "a first run doesn't have to be able to list the folders above it" with scenarios {
   with_bay(() => {
+    record_january()
     set_mode("bay", 0o111)
     expect thin_to("300B", archive: "bay/1").exit_code == 0
   })
@@ -238,13 +255,16 @@ test "two commands at once act as if one ran after the other" (
   first: Concurrent,
   second: Concurrent,
 ) with scenarios {
-  with_bay(() => check_concurrent(first.arguments, second.arguments, busy: ["it's busy"]))
+  with_bay(() => {
+    record_january()
+    check_concurrent(first.arguments, second.arguments, busy: ["it's busy"])
+  })
 }
 
 test "first runs at once, on a tree and on its folders, act as if one ran after the other"
     with scenarios {
   set_time_limit(120s)
-  with_hours(0, () => {
+  with_bay(() => {
     for hour in 0..4 {
       write_file("bay/{hour / 2}/{hourly(hour)}.wav", sea_wav(hour))
     }
@@ -262,6 +282,7 @@ test "whatever fails, the ledger is the old one or the new one, and a rerun fini
     with scenarios {
   set_time_limit(120s)
   with_bay(() => {
+    record_january()
     if each(false, true) {
       expect thin_to("400B").exit_code == 0
       record_month(2)
@@ -275,6 +296,7 @@ test "whatever fails as an archive gets stations, it has them or not, and a reru
     with scenarios {
   set_time_limit(120s)
   with_bay(() => {
+    record_january()
     expect thin_to("400B").exit_code == 0
     record_month(2)
     check_all_or_nothing("thin bay {inputs} --budget 500B --stations", reads: ["status bay"])
@@ -285,7 +307,7 @@ test "whatever fails as an archive gets stations, it has them or not, and a reru
 test "over many sites, each hour's weight averages one, after a first run and a second"
     with scenarios {
   set_time_limit(120s)
-  with_hours(0, () => {
+  with_bay(() => {
     sites = 200
     for hours in [3, 5] {
       var totals = List.filled(hours, 0)
@@ -310,7 +332,7 @@ test "over many sites, each hour's weight averages one, after a first run and a 
 
 test "a recording is protected to the end of its sound, though its header stops short"
     with scenarios {
-  with_hours(1, () => {
+  with_bay(hours: 1, () => {
     // Only the size of the whole is right, as when a tag editor has saved a file that was cut off.
     write_file("bay/{hourly(1)}.wav", concat([wav(56)[..40], u32(2).le_bytes(), wav(56)[44..]]))
     write_file("events.csv", "start,end\n2026-01-01T01:30:50Z,\n")
@@ -319,7 +341,7 @@ test "a recording is protected to the end of its sound, though its header stops 
 }
 
 test "a recording that's named in local time isn't taken for one of another hour" with scenarios {
-  with_hours(0, () => {
+  with_bay(() => {
     local = [1, 2].map(hour => "bay/20260101T0{hour}0000-04.wav")
     for seed, path in local { write_file(path, sea_wav(seed)) }
     write_file("events.csv", "start,end\n2026-01-01T01:00:00-04:00,2026-01-01T02:00:00-04:00\n")
@@ -332,7 +354,7 @@ test "a recording that's named in local time isn't taken for one of another hour
 // The next tests are of what people do to the files between runs.
 
 test "a FLAC beside its WAV is a second copy" with scenarios {
-  with_hours(3, () => {
+  with_bay(hours: 3, () => {
     expect thin_to("1kB")
       == CommandResult { stdout: "{weak_flood(3, 3, 300)}3 new, 0 to remove (0 B)\n0 removed\n" }
     write_file("bay/{hourly(0)}.flac", sea_flac(0))
@@ -346,7 +368,7 @@ test "a FLAC beside its WAV is a second copy" with scenarios {
 }
 
 test "the FLAC of a removed recording is left alone" with scenarios {
-  with_hours(3, () => {
+  with_bay(hours: 3, () => {
     expect thin_to("100B")
       == CommandResult { stdout: "{weak_flood(3, 1, 100)}3 new, 2 to remove (200 B)\n2 removed\n" }
     for hour in 0..3 { write_file("bay/{hourly(hour)}.flac", sea_flac(hour)) }
@@ -359,7 +381,7 @@ test "the FLAC of a removed recording is left alone" with scenarios {
 }
 
 test "if both forms are new, the FLAC is counted" with scenarios {
-  with_hours(0, () => {
+  with_bay(() => {
     write_file("bay/{hourly(0)}.WAV", sea_wav(0))
     write_file("bay/{hourly(0)}.flac", sea_flac(0))
     write_file("bay/{hourly(1)}.wav", sea_wav(1))
@@ -371,7 +393,7 @@ test "if both forms are new, the FLAC is counted" with scenarios {
 }
 
 test "two hydrophones' recordings with one start count as two" with scenarios {
-  with_hours(0, () => {
+  with_bay(() => {
     write_file("bay/north/{stamp(0)}.wav", sea_wav(0))
     write_file("bay/south/{stamp(0)}.flac", sea_flac(1))
     write_file("bay/a/ch1_{stamp(1)}.wav", sea_wav(2))
@@ -382,7 +404,7 @@ test "two hydrophones' recordings with one start count as two" with scenarios {
 }
 
 test "a survivor's other form takes its place, and the budget goes by its size" with scenarios {
-  with_hours(12, () => {
+  with_bay(hours: 12, () => {
     survivors = three_survivors()
     for (hour, _) in survivors {
       write_file("bay/{hourly(hour)}.flac", sea_flac(hour))
@@ -402,7 +424,7 @@ test "a survivor's other form takes its place, and the budget goes by its size" 
 }
 
 test "a survivor stays protected even if its other form ends sooner" with scenarios {
-  with_hours(3, () => {
+  with_bay(hours: 3, () => {
     write_file("events.csv", "start,end\n2026-01-01T00:30:55Z,\n")
     expect thin_to("1kB").exit_code == 0
     write_file("bay/{hourly(0)}.flac", sea_flac(0, seconds: 50))
@@ -416,7 +438,7 @@ test "a survivor stays protected even if its other form ends sooner" with scenar
 
 test "a protected survivor stays after it's cut short, and the budget goes by its new size"
     with scenarios {
-  with_hours(3, () => {
+  with_bay(hours: 3, () => {
     write_file("events.csv", "start,end\n2026-01-01T01:00:50Z,\n")
     expect thin_to("1kB", "--margin 0s").exit_code == 0
     write_file("bay/{hourly(1)}.wav", sea_wav(1)[..60])
@@ -446,7 +468,7 @@ test "weights.csv has a survivor's longest length and its present size, however 
   rewrites: Rewrites,
 ) with scenarios {
   set_time_limit(120s)
-  with_hours(2, () => {
+  with_bay(hours: 2, () => {
     write_file("events.csv", "start,end\n2026-01-01T01:00:50Z,\n")
     expect thin_to("1kB", "--margin 0s").exit_code == 0
     var longest = 56, file = "{hourly(1)}.wav"
@@ -470,7 +492,7 @@ test "weights.csv has a survivor's longest length and its present size, however 
 }
 
 test "a new recording is protected by an event that only its WAV reaches" with scenarios {
-  with_hours(2, () => {
+  with_bay(hours: 2, () => {
     write_file("events.csv", "start,end\n2026-01-01T01:30:55Z,\n")
     write_file("bay/{hourly(1)}.flac", sea_flac(1, seconds: 50))
     expect thin_to("0B").exit_code == 3
@@ -479,7 +501,7 @@ test "a new recording is protected by an event that only its WAV reaches" with s
 }
 
 test "a renamed survivor keeps its weight, even if it's moved as well" with scenarios {
-  with_hours(12, () => {
+  with_bay(hours: 12, () => {
     survivors = three_survivors()
     prefix = each("a/site1_", "site1_h_")
     for (hour, _) in survivors { rename("{hourly(hour)}.wav", "{prefix}{stamp(hour)}.wav") }
@@ -490,7 +512,7 @@ test "a renamed survivor keeps its weight, even if it's moved as well" with scen
 }
 
 test "a backup is still a copy after its original is rewritten in place" with scenarios {
-  with_hours(1, () => {
+  with_bay(hours: 1, () => {
     expect thin_to("1kB").exit_code == 0
     write_file("bay/b/h_{stamp(0)}.wav", sea_wav(0))
     write_file("bay/{hourly(0)}.wav", sea_wav(100))
@@ -502,7 +524,7 @@ test "a backup is still a copy after its original is rewritten in place" with sc
 
 test "a file that's left alone at a removed one's path is still a copy when it's moved"
     with scenarios {
-  with_hours(2, () => {
+  with_bay(hours: 2, () => {
     expect thin_to("100B").exit_code == 0
     removed = if rows()[0].path == "{hourly(0)}.wav" { 1 } else { 0 }
     (first_path, next_path) = ("{hourly(removed)}.wav", "h_{stamp(removed)}.wav")
@@ -514,7 +536,7 @@ test "a file that's left alone at a removed one's path is still a copy when it's
 }
 
 test "a written-off survivor that returns isn't called a copy of itself" with scenarios {
-  with_hours(2, () => {
+  with_bay(hours: 2, () => {
     expect thin_to("1kB").exit_code == 0
     remove_file("bay/{hourly(0)}.wav")
     expect thin_to("1kB", "--write-off-missing").exit_code == 0
@@ -526,7 +548,7 @@ test "a written-off survivor that returns isn't called a copy of itself" with sc
 
 test "a warning says what's true of a file, whatever became of its recording and wherever it is"
     with scenarios {
-  with_hours(2, () => {
+  with_bay(hours: 2, () => {
     fate = each("kept", "thinned out", "written off")
     expect thin_to(if fate == "thinned out" { "100B" } else { "1kB" }).exit_code == 0
     hour = if rows()[0].path == "{hourly(0)}.wav" { 1 } else { 0 }
@@ -555,7 +577,7 @@ test "a warning says what's true of a file, whatever became of its recording and
 }
 
 test "a second copy is still one after it's rewritten or compressed where it is" with scenarios {
-  with_hours(1, () => {
+  with_bay(hours: 1, () => {
     backup = "b/h_{stamp(0)}"
     write_file("bay/{backup}.wav", sea_wav(0))
     expect thin_to("1kB").exit_code == 0
@@ -567,7 +589,7 @@ test "a second copy is still one after it's rewritten or compressed where it is"
 }
 
 test "a file isn't counted again because a run came while it was being rewritten" with scenarios {
-  with_hours(1, () => {
+  with_bay(hours: 1, () => {
     paths = ["bay/{hourly(0)}.wav", "bay/b/h_{stamp(0)}.wav"]
     write_file(paths[1], sea_wav(0))
     expect thin_to("1kB").exit_code == 0
@@ -580,7 +602,7 @@ test "a file isn't counted again because a run came while it was being rewritten
 }
 
 test "another hydrophone may use a path once a run has seen that it's free" with scenarios {
-  with_hours(1, () => {
+  with_bay(hours: 1, () => {
     (original, backup) = ("{hourly(0)}.wav", "b/h_{stamp(0)}.wav")
     write_file("bay/{backup}", sea_wav(0))
     expect thin_to("1kB").exit_code == 0
@@ -602,7 +624,7 @@ fn two_of_three_channels(sound: fn(Int) -> List<u8>) -> List<Row> {
 }
 
 test "survivors that swap names take their weights along" with scenarios {
-  with_hours(0, () => {
+  with_bay(() => {
     [first, second] = two_of_three_channels(number => sea_wav(number)) else panic("two survive")
     rename(first.path, "spare")
     rename(second.path, first.path)
@@ -613,7 +635,7 @@ test "survivors that swap names take their weights along" with scenarios {
 }
 
 test "a survivor that's renamed to a removed recording's path stays" with scenarios {
-  with_hours(0, () => {
+  with_bay(() => {
     [first, second] = two_of_three_channels(number => sea_wav(number)) else panic("two survive")
     freed = ["ch0", "ch1", "ch2"].map(channel)
         .first_where(path => read_file_bytes("bay/{path}") is none)
@@ -629,7 +651,7 @@ test "a survivor that's renamed to a removed recording's path stays" with scenar
 
 test "dead channels that sound alike each keep their own weight when they're renamed"
     with scenarios {
-  with_hours(0, () => {
+  with_bay(() => {
     sound = each(wav(56), sea_wav(0))
     before = two_of_three_channels(_ => sound)
     after = before.map(row => Row { ..row, path: row.path.replace("a/", "a/site{row.weight}_") })
@@ -640,7 +662,7 @@ test "dead channels that sound alike each keep their own weight when they're ren
 
 test "a silent channel that arrives late is counted, whether its twin was kept or removed"
     with scenarios {
-  with_hours(0, () => {
+  with_bay(() => {
     write_file("bay/a/.late", wav(56))
     _ = two_of_three_channels(_ => wav(56))
     rename("a/.late", channel("ch3"))
@@ -649,7 +671,7 @@ test "a silent channel that arrives late is counted, whether its twin was kept o
 }
 
 test "two hydrophones that are stuck at one 16-bit level count as two" with scenarios {
-  with_hours(0, () => {
+  with_bay(() => {
     for folder in ["north", "south"] {
       write_file("bay/{folder}/{stamp(0)}.wav", stuck_wav([0xff, 0x7f]))
     }
@@ -664,7 +686,7 @@ type Frame = List<u8> where 1 <= it.size <= 32
 test "dead channels count once each, whatever they're stuck at and whenever they arrive" (
   frame: Frame,
 ) with scenarios {
-  with_hours(0, () => {
+  with_bay(() => {
     for hydrophone in hydrophones {
       write_file("bay/{hydrophone}{stamp(0)}.wav", stuck_wav(frame))
       expect thin_to("1kB").stderr == ""
@@ -684,7 +706,7 @@ fn compress_elsewhere() -> Int {
 }
 
 test "a survivor isn't written off while a new file has its start" with scenarios {
-  with_hours(12, () => {
+  with_bay(hours: 12, () => {
     hour = compress_elsewhere()
     _ = refusal("300B", exit_code: 1)
     expect refusal("300B", "--write-off-missing", exit_code: 1) == """
@@ -700,7 +722,7 @@ test "a survivor isn't written off while a new file has its start" with scenario
 }
 
 test "a different recording that's kept out for the write-off is counted afterward" with scenarios {
-  with_hours(12, () => {
+  with_bay(hours: 12, () => {
     name = "h_{stamp(compress_elsewhere())}.flac"
     rename("b/{name}", ".{name}")
     write_file("bay/{hourly(12)}.wav", sea_wav(12))  // Another start is no obstacle.
@@ -711,7 +733,7 @@ test "a different recording that's kept out for the write-off is counted afterwa
 }
 
 test "a survivor isn't written off while its FLAC is unfinished" with scenarios {
-  with_hours(12, () => {
+  with_bay(hours: 12, () => {
     (hour, weight) = three_survivors()[0]
     flac = each("{hourly(hour)}.flac", "b/h_{stamp(hour)}.flac")
     write_file("bay/{flac}", "")
@@ -732,6 +754,7 @@ test "a survivor isn't written off while its FLAC is unfinished" with scenarios 
 
 test "survivors in a folder that can't be read aren't written off" with scenarios {
   with_bay(() => {
+    record_january()
     record_month(7)
     expect thin_to("2kB").exit_code == 0
     set_mode("bay/7", 0)
@@ -748,6 +771,7 @@ test "survivors in a folder that can't be read aren't written off" with scenario
 
 test "an old ledger doesn't take a month that was thinned since for a complete one" with scenarios {
   with_bay(() => {
+    record_january()
     expect thin_to("300B").exit_code == 0
     backup = back_up_ledger()
     record_month(7)
@@ -762,7 +786,7 @@ test "an old ledger doesn't take a month that was thinned since for a complete o
 }
 
 test "the events that an old ledger lacks have to be given again or forgotten" with scenarios {
-  with_hours(3, () => {
+  with_bay(hours: 3, () => {
     expect thin_to("1kB").exit_code == 0
     backup = back_up_ledger()
     events = "start,end\n2026-01-01T01:30:56Z,\n"
@@ -791,7 +815,7 @@ test "with either file from any earlier run, a run is refused or loses no count 
   restores_ledger: Bool,
 ) with scenarios {
   set_time_limit(120s)
-  with_hours(3, () => {
+  with_bay(hours: 3, () => {
     file = if restores_ledger { "bay/fairsample.ledger" } else { "bay/weights.csv" }
     expect thin_to("1kB").exit_code == 0
     var backups = List<List<u8>>(), hours = 3
@@ -820,7 +844,7 @@ test "with either file from any earlier run, a run is refused or loses no count 
 }
 
 test "a weights.csv that has been spoiled is written again" with scenarios {
-  with_hours(3, () => {
+  with_bay(hours: 3, () => {
     expect thin_to("1kB").exit_code == 0
     write_file(
       "bay/weights.csv",
@@ -836,7 +860,7 @@ fn listed_elsewhere(sheet: Str, file: Str) -> Text {
 
 test "a thinned folder isn't taken for all that was recorded once its ledger has gone"
     with scenarios {
-  with_hours(12, () => {
+  with_bay(hours: 12, () => {
     (thinned, top) = each(("bay/a", "bay"), ("bay", "bay/a"))
     expect thin_to("200B", archive: thinned).exit_code == 0
     remove_file("{thinned}/fairsample.ledger")
@@ -874,7 +898,7 @@ test "wherever a run starts, it never counts what a thinned folder's weights sti
   top_has_ledger: Bool,
 ) with scenarios {
   set_time_limit(120s)
-  with_hours(0, () => {
+  with_bay(() => {
     name = "{system.decode_file_name(start.bytes)}{stamp(0)}"
     stem = "bay/1/2/3/{name}"
     write_file("{stem}.wav", sea_wav(0))
@@ -905,7 +929,7 @@ const listing_hour_0 = "path,weight\nbay/a/h_20260101T000000Z.wav,10\nh_20260101
 
 test "a weights.csv that's copied elsewhere, or is about something else, stops nothing"
     with scenarios {
-  with_hours(3, () => {
+  with_bay(hours: 3, () => {
     write_file("bay/reports/weights.csv", "path,weight\n{hourly(0)}.wav,1\n")
     write_file("bay/a/weights.csv", "mooring,kg\nnorth,340\n")
     write_file("bay/.old/weights.csv", "path,weight\n../{hourly(0)}.wav,1\n")
@@ -915,7 +939,7 @@ test "a weights.csv that's copied elsewhere, or is about something else, stops n
 }
 
 test "a weights.csv that isn't a regular file, or may not be read, stops nothing" with scenarios {
-  with_hours(1, () => {
+  with_bay(hours: 1, () => {
     sheet: Path = if each(true, false) { "weights.csv" } else { "bay/a/weights.csv" }
     write_file("{sheet}", listing_hour_0)
     expect thin_to("1kB").exit_code == 1
@@ -937,7 +961,7 @@ test "a weights.csv that isn't a regular file, or may not be read, stops nothing
 
 test "a later run is stopped by a listed file that's new, and not by one that's counted"
     with scenarios {
-  with_hours(3, () => {
+  with_bay(hours: 3, () => {
     expect thin_to("1kB").exit_code == 0
     write_file("bay/a/weights.csv", listing_hour_0)
     write_file("bay/{hourly(3)}.wav", sea_wav(3))
@@ -961,7 +985,7 @@ const first_ledger = """
   """
 
 test "a survivor in the first version's ledger is still known" with scenarios {
-  with_hours(0, () => {
+  with_bay(() => {
     write_file("bay/fairsample.ledger", codec.from_base64(first_ledger) else panic("it's mistyped"))
     original = concat([wav(56)[..44], "hour 2 ".repeat(8)])
     path =
@@ -979,7 +1003,7 @@ const stuck_ledger = """
   """
 
 test "a stuck channel in an older ledger is still known" with scenarios {
-  with_hours(0, () => {
+  with_bay(() => {
     write_file("bay/fairsample.ledger", codec.from_base64(stuck_ledger) else panic("it's mistyped"))
     path = each("{hourly(0)}.wav", "b/h_{stamp(0)}.wav", "b/site1_{stamp(0)}.wav")
     write_file("bay/{path}", stuck_wav([0xff, 0x7f]))
@@ -1106,14 +1130,14 @@ fn do_chores(chores: Chores) {
 
 test "no chore changes a weight or the number recorded" (chores: Chores) with scenarios {
   set_time_limit(120s)
-  with_hours(0, () => do_chores(chores))
+  with_bay(() => do_chores(chores))
 }
 
 // The next tests are of stations.
 
 test "an archive has stations once a thin has saved with them, and its past is pooled"
     with scenarios {
-  with_hours(0, () => {
+  with_bay(() => {
     record_at("turbine", [0, 1])
     expect plan_for("1kB", "--stations").exit_code == 0
     expect thin_to("100B").exit_code == 0
@@ -1127,7 +1151,7 @@ test "an archive has stations once a thin has saved with them, and its past is p
 }
 
 test "a recording keeps its station wherever it's moved or copied" with scenarios {
-  with_hours(0, () => {
+  with_bay(() => {
     record_at("turbine", [0, 1])
     record_at("reference", [2])
     write_file("bay/(pooled)/notes.txt", "")
@@ -1140,7 +1164,7 @@ test "a recording keeps its station wherever it's moved or copied" with scenario
 }
 
 test "a renamed folder is a new station for new recordings only" with scenarios {
-  with_hours(0, () => {
+  with_bay(() => {
     record_at("turbine", [0, 1])
     expect thin_to("1kB", "--stations").exit_code == 0
     rename("turbine", "berth")
@@ -1151,7 +1175,7 @@ test "a renamed folder is a new station for new recordings only" with scenarios 
 
 test "a new recording stops the run unless all of its files are in one station's folder"
     with scenarios {
-  with_hours(0, () => {
+  with_bay(() => {
     record_at("turbine", [1])
     folders: List<Text> = each([""], ["(pooled)/a/"], ["", "turbine/"], ["a/", "b/c/", "b/"])
     files = folders.map(folder => "{folder}h_{stamp(0)}.wav")
@@ -1165,7 +1189,7 @@ test "a new recording stops the run unless all of its files are in one station's
 }
 
 test "a new recording may have several files at its station" with scenarios {
-  with_hours(0, () => {
+  with_bay(() => {
     record_at("turbine", [0])
     copy_file(at_station("turbine", 0), at_station("turbine/backup", 0))
     expect thin_to("1kB", "--stations").exit_code == 0 and station_weights() == "turbine 1"
@@ -1173,7 +1197,7 @@ test "a new recording may have several files at its station" with scenarios {
 }
 
 test "the table has each station's rows and sums, in order of their names' bytes" with scenarios {
-  with_hours(0, () => {
+  with_bay(() => {
     for folder in ["é", "a-b", "a", "Z", system.decode_file_name([0x80, '\n'])] {
       record_at(folder, [0])
     }
@@ -1200,7 +1224,7 @@ test "the table has each station's rows and sums, in order of their names' bytes
 }
 
 test "an empty archive's table has only its total" with scenarios {
-  with_hours(0, () => {
+  with_bay(() => {
     write_file("bay/turbine/notes.txt", "")
     expect run_command("status bay").stdout.lines() == [
       "season  direction  strength  recorded  kept  protected  weight  size",
@@ -1215,7 +1239,7 @@ test "an empty archive's table has only its total" with scenarios {
 }
 
 test "a write-off that would leave stations with no survivor stops, and names them" with scenarios {
-  with_hours(1, () => {
+  with_bay(hours: 1, () => {
     expect thin_to("1kB").exit_code == 0
     for folder in ["turbine", "reference"] { record_at(folder, [1]) }
     expect thin_to("1kB", "--stations").exit_code == 0
@@ -1236,7 +1260,7 @@ test "a write-off that would leave stations with no survivor stops, and names th
 
 test "a wrong input is reported before a damaged ledger, and a station's name isn't one"
     with scenarios {
-  with_hours(1, () => {
+  with_bay(hours: 1, () => {
     write_file("bay/fairsample.ledger", "")
     write_file(
       "tides.csv",
@@ -1249,7 +1273,7 @@ test "a wrong input is reported before a damaged ledger, and a station's name is
 }
 
 test "an event protects its station and the pooled past, until it's forgotten" with scenarios {
-  with_hours(1, () => {
+  with_bay(hours: 1, () => {
     expect thin_to("1kB").exit_code == 0
     for folder in ["turbine", "reference"] { record_at(folder, [0]) }
     (named, protected) = each(
@@ -1270,7 +1294,7 @@ test "an event protects its station and the pooled past, until it's forgotten" w
 
 test "a period from before the archive had stations protects them all, whatever it named"
     with scenarios {
-  with_hours(0, () => {
+  with_bay(() => {
     record_at("turbine", [1])
     write_event(0, each("turbine", "nowhere"))
     expect thin_to("1kB").exit_code == 0
@@ -1281,7 +1305,7 @@ test "a period from before the archive had stations protects them all, whatever 
 }
 
 test "a name has to be a station's folder, or a station with recordings" with scenarios {
-  with_hours(0, () => {
+  with_bay(() => {
     record_at("turbine/deep", [0])
     expect thin_to("1kB", "--stations").exit_code == 0
     rename("turbine", "berth")
@@ -1304,7 +1328,7 @@ test "a name has to be a station's folder, or a station with recordings" with sc
 }
 
 test "a late event is warned of, and keeps what's restored, only at its station" with scenarios {
-  with_hours(0, () => {
+  with_bay(() => {
     record_at("turbine", [0, 1, 2])
     record_at("reference", [0, 1, 2, 3])
     expect thin_to("200B", "--stations").exit_code == 0
@@ -1323,7 +1347,7 @@ test "a late event is warned of, and keeps what's restored, only at its station"
 
 test "an old ledger that lacks a station's event is refused, though another station has one then"
     with scenarios {
-  with_hours(0, () => {
+  with_bay(() => {
     for folder in ["turbine", "reference"] { record_at(folder, [0]) }
     write_event(0, "reference")
     expect thin_to("1kB", "--stations").exit_code == 0
@@ -1347,7 +1371,7 @@ const ledger_with_events = """
 
 test "an earlier version's recordings are pooled, and its periods protect every station"
     with scenarios {
-  with_hours(1, () => {
+  with_bay(hours: 1, () => {
     write_file(
       "bay/fairsample.ledger",
       codec.from_base64(ledger_with_events) else panic("it's mistyped"),
@@ -1360,7 +1384,7 @@ test "an earlier version's recordings are pooled, and its periods protect every 
 }
 
 test "a ledger from before the archive had stations doesn't take them away" with scenarios {
-  with_hours(1, () => {
+  with_bay(hours: 1, () => {
     expect thin_to("1kB").exit_code == 0
     backup = back_up_ledger()
     expect recount("1kB", "--stations") == ""
@@ -1373,7 +1397,7 @@ test "a ledger from before the archive had stations doesn't take them away" with
 }
 
 test "without stations, a station column that's added to weights.csv is ignored" with scenarios {
-  with_hours(1, () => {
+  with_bay(hours: 1, () => {
     write_event(0, "")
     expect thin_to("1kB").exit_code == 0
     saved = read_file("bay/weights.csv") else panic("a run wrote it")
@@ -1383,7 +1407,7 @@ test "without stations, a station column that's added to weights.csv is ignored"
 }
 
 test "two stations are thinned together, and again with an event at one" with scenarios {
-  with_hours(0, () => {
+  with_bay(() => {
     record_at("turbine/2026/01", [0, 1])
     record_at("turbine", [2, 3])
     record_at("reference", [0, 1])
@@ -1420,7 +1444,7 @@ test "two stations are thinned together, and again with an event at one" with sc
 }
 
 test "each station takes its own readings, or else the shared ones" with scenarios {
-  with_hours(0, () => {
+  with_bay(() => {
     for folder in ["turbine", "reference"] { record_at(folder, [0, 1, 2]) }
     write_event(1, "")
     readings = """
@@ -1455,7 +1479,7 @@ test "each station takes its own readings, or else the shared ones" with scenari
 }
 
 test "a pooled past is thinned beside the stations that follow it" with scenarios {
-  with_hours(0, () => {
+  with_bay(() => {
     for folder in ["turbine", "reference"] { record_at(folder, [0, 1, 2]) }
     write_event(0, "turbine")
     before = """
@@ -1580,9 +1604,8 @@ test "after any runs, moves and write-offs, each station has its weight, conditi
   history: History,
 ) with scenarios {
   set_time_limit(120s)
-  with_hours(0, () => {
-    readings = [0, 1, 2, 3].map(hour => "{samples.hour(hour).start},{hour % 2},ebb\n")
-    write_file("tides.csv", "time,speed,direction\n{readings.join("")}")
+  with_bay(() => {
+    write_tides(4, hour => "{hour % 2},ebb")
     var model = Model { has_stations }
     for site in Site.all { model.apply(:recorded(site)) }
     expect model.check_run("1MB")
@@ -1596,23 +1619,18 @@ test "after any runs, moves and write-offs, each station has its weight, conditi
 
 // The next tests are of the cap on each station's size.
 
-// Starts with no recordings. The tide is a weak flood from hour 0, a strong one from 8, and a weak
-// ebb from 12 to 15.
-fn with_three_tides(scene: fn()) {
-  with_hours(0, () => {
-    var readings = "time,speed,direction\n"
-    for hour in 0..16 {
-      tide = if hour < 8 { "1.0,flood" } else if hour < 12 { "3.0,flood" } else { "1.0,ebb" }
-      readings.add("{samples.hour(hour).start},{tide}\n")
-    }
-
-    write_file("tides.csv", readings)
-    scene()
+// The tide is a weak flood from hour 0, a strong one from 8, and a weak ebb from 12 to 15.
+fn write_three_tides() {
+  write_tides(16, hour => match hour {
+    0..=7 => "1.0,flood"
+    8..=11 => "3.0,flood"
+    else => "1.0,ebb"
   })
 }
 
 test "a station is thinned to the cap, for that run only" with scenarios {
-  with_three_tides(() => {
+  with_bay(() => {
+    write_three_tides()
     record_at("turbine", hours_in(0, 6))
     record_at("reference", [0, 1])
     first = """
@@ -1645,7 +1663,8 @@ test "a station is thinned to the cap, for that run only" with scenarios {
 }
 
 test "a station that's exactly at the cap is within it" with scenarios {
-  with_three_tides(() => {
+  with_bay(() => {
+    write_three_tides()
     record_at("turbine", hours_in(0, 6) + [12, 13])
     record_at("reference", hours_in(0, 4))
     planned = """
@@ -1664,7 +1683,8 @@ test "a station that's exactly at the cap is within it" with scenarios {
 }
 
 test "the caps come before the budget, and a run removes what its plan listed" with scenarios {
-  with_three_tides(() => {
+  with_bay(() => {
+    write_three_tides()
     record_at("turbine", hours_in(4, 16))
     record_at("reference", hours_in(0, 6))
     summary = """
@@ -1691,7 +1711,8 @@ test "the caps come before the budget, and a run removes what its plan listed" w
 }
 
 test "the cap needs stations, and the pooled past has none" with scenarios {
-  with_three_tides(() => {
+  with_bay(() => {
+    write_three_tides()
     for folder in ["turbine", "reference"] { record_at(folder, [0, 1]) }
     message = "fairsample: --station-budget needs --stations, since this archive has none\n"
     expect refusal("10kB", "--station-budget 200B", exit_code: 2) == message
@@ -1717,7 +1738,7 @@ test "the cap needs stations, and the pooled past has none" with scenarios {
 
 test "a forgotten --stations is reported before the readings that only clash without it"
     with scenarios {
-  with_hours(1, () => {
+  with_bay(hours: 1, () => {
     write_file(
       "tides.csv",
       "time,speed,direction,station\n2026-01-01T00:00:00Z,1,ebb,a\n2026-01-01T00:00:00Z,3,ebb,\n",
@@ -1727,14 +1748,15 @@ test "a forgotten --stations is reported before the readings that only clash wit
 }
 
 test "the help has the cap" with scenarios {
-  with_hours(0, () => {
+  with_bay(() => {
     expect run_command("{each("plan", "thin")} --help").stdout.contains("--station-budget SIZE")
   })
 }
 
 test "recordings with no tide reading don't squeeze their station, but can put it over the cap"
     with scenarios {
-  with_three_tides(() => {
+  with_bay(() => {
+    write_three_tides()
     record_at("turbine", [0, 1, 2, 3, 20, 21])
     record_at("reference", [0, 1])
     stdout = """
@@ -1759,7 +1781,8 @@ test "recordings with no tide reading don't squeeze their station, but can put i
 
 test "each station that can't meet the cap is named, and keeps its events and conditions"
     with scenarios {
-  with_three_tides(() => {
+  with_bay(() => {
+    write_three_tides()
     record_at("a-b", [0, 1, 2, 8, 9])
     record_at("a", [0, 1, 8, 9])
     record_at("c", [0, 1])
@@ -1775,7 +1798,7 @@ test "each station that can't meet the cap is named, and keeps its events and co
 
 test "the cap goes by a recording's station and not its folder, and leaves out second copies"
     with scenarios {
-  with_hours(0, () => {
+  with_bay(() => {
     for folder in ["turbine", "reference"] { record_at(folder, [0, 1]) }
     expect thin_to("1kB", "--stations").exit_code == 0
     rename("turbine", "reference/old")
@@ -1786,7 +1809,7 @@ test "the cap goes by a recording's station and not its folder, and leaves out s
 }
 
 test "a station's name can't put control characters in the warning" with scenarios {
-  with_hours(0, () => {
+  with_bay(() => {
     record_at(system.decode_file_name([0x80, '\n']), [0])
     expect thin_to("1kB", "--stations --station-budget 0B").stderr
       == over_cap(`\x{80}\x0a`, "100 B")
@@ -1796,7 +1819,7 @@ test "a station's name can't put control characters in the warning" with scenari
 test "whatever fails under a cap, the ledger is the old one or the new one, and a rerun finishes"
     with scenarios {
   set_time_limit(120s)
-  with_hours(0, () => {
+  with_bay(() => {
     record_at("turbine", [0, 1, 2, 3])
     record_at("reference", [0, 1])
     check_all_or_nothing("thin bay {inputs} --budget 1kB --stations --station-budget 200B", reads: [
@@ -1845,9 +1868,8 @@ test "after any runs, moves and write-offs, a station has all that its cap allow
   history: CappedHistory,
 ) with scenarios {
   set_time_limit(120s)
-  with_hours(0, () => {
-    readings = [0, 1, 2, 3].map(hour => "{samples.hour(hour).start},{hour % 2},ebb\n")
-    write_file("tides.csv", "time,speed,direction\n{readings.join("")}")
+  with_bay(() => {
+    write_tides(4, hour => "{hour % 2},ebb")
     var model = Model { has_stations: false }
     model.apply(:recorded(:north))
     expect model.check_run("1MB")
@@ -1871,7 +1893,7 @@ test "after any runs, moves and write-offs, a station has all that its cap allow
 // The next tests are of inputs that could be misread, so that the wrong recordings are protected.
 
 test "both of two events files count" with scenarios {
-  with_hours(6, () => {
+  with_bay(hours: 6, () => {
     write_file("events.csv", "start,end\n2026-01-01T01:00:01Z,\n")
     write_file("more.csv", "note,end,start\nseal,,2026-01-01T03:00:01Z\n")
     stdout = """
@@ -1888,13 +1910,13 @@ test "both of two events files count" with scenarios {
 }
 
 test "a second budget is refused" with scenarios {
-  with_hours(3, () => {
+  with_bay(hours: 3, () => {
     expect refusal("1kB", "--budget 100B", exit_code: 2).contains("--budget was given twice")
   })
 }
 
 test "the help says that there may be several events files" with scenarios {
-  with_hours(0, () => {
+  with_bay(() => {
     help = run_command("{each("plan", "thin")} --help").stdout
     expect help.contains("every file counts (required) (can be repeated)")
   })
@@ -1908,7 +1930,7 @@ test "every event in every file protects its recording, or the run changes nothi
   observers: Observers,
   spoiled: u8?,
 ) with scenarios {
-  with_hours(6, () => {
+  with_bay(hours: 6, () => {
     files = ["events.csv", "1.csv", "2.csv"][..observers.size]
     for number, hours in observers {
       lines = hours.map(hour => "{samples.hour(hour).start},\n")
@@ -1932,7 +1954,7 @@ test "every event in every file protects its recording, or the run changes nothi
 
 // It goes by the help, so it covers the options that are added later.
 test "an option may be given twice only if it's --events or takes no value" with scenarios {
-  with_hours(3, () => {
+  with_bay(hours: 3, () => {
     values =
       Map.of_pairs([("FILE", "events.csv"), ("SIZE", "1kB"), ("TIME", "5m"), ("DEGREES", "9")])
     lines = run_command("thin --help").stdout.lines().map(line => copy line.trim())
@@ -1962,9 +1984,8 @@ fn check_names(clear: [Str], doubtful: [Str]) {
 }
 
 test "a name is left alone wherever it says that it's in local time" with scenarios {
-  with_hours(
-    0,
-    () => check_names(
+  with_bay(() => {
+    check_names(
       clear: [
         "h_20260101T000000Z_AST.wav",
         "west_20260101_010000_ch1.wav",
@@ -1981,14 +2002,13 @@ test "a name is left alone wherever it says that it's in local time" with scenar
         "h_20260101_100000 UTC -4.wav",
         "h_20260101_110000_GMT_-0400.wav",
       ],
-    ),
-  )
+    )
+  })
 }
 
 test "a name with two times more than a day apart is left alone" with scenarios {
-  with_hours(
-    0,
-    () => check_names(
+  with_bay(() => {
+    check_names(
       clear: [
         "h_20260101T000000Z_20260101T000004Z.wav",
         "h_20260101T010000Z_20260102T010000Z.wav",
@@ -2000,8 +2020,8 @@ test "a name with two times more than a day apart is left alone" with scenarios 
         "h_20260101T060000Z_20260102T060001Z.wav",
         "h_20260101T070000Z_dep20251201T000000Z.wav",
       ],
-    ),
-  )
+    )
+  })
 }
 
 // The last version to read such names wrote this. It thinned hours 1 and 2, named with (UTC-4),
@@ -2021,7 +2041,7 @@ const misread_survivors = [
 ]
 
 fn with_misread_survivors(scene: fn()) {
-  with_hours(0, () => {
+  with_bay(() => {
     write_file(
       "bay/fairsample.ledger",
       codec.from_base64(misread_ledger) else panic("it's mistyped"),
@@ -2060,7 +2080,7 @@ test "such a survivor isn't written off, even if it's been moved" with scenarios
 }
 
 test "ditto marks stop the run, and other notes over several lines don't" with scenarios {
-  with_hours(6, () => {
+  with_bay(hours: 6, () => {
     dittos = """
       start,end,note
       2026-01-01T01:00:01Z,,porpoise
@@ -2088,7 +2108,7 @@ test "ditto marks stop the run, and other notes over several lines don't" with s
 }
 
 test "ditto marks in the tides stop the run too" with scenarios {
-  with_hours(2, () => {
+  with_bay(hours: 2, () => {
     readings = [0, 1].map(hour => "\",{samples.hour(hour).start},1,ebb\n")
     write_file("tides.csv", "note,time,speed,direction\n{readings.join("")}")
     expect refusal("1kB", exit_code: 2).starts_with("fairsample: tides.csv: line 3: ")
@@ -2096,7 +2116,7 @@ test "ditto marks in the tides stop the run too" with scenarios {
 }
 
 test "a FLAC that keeps its WAV's ending is a second copy" with scenarios {
-  with_hours(5, () => {
+  with_bay(hours: 5, () => {
     expect thin_to("200B")
       == CommandResult { stdout: "{weak_flood(5, 2, 200)}5 new, 3 to remove (300 B)\n3 removed\n" }
     for hour, ending in ["wav.flac", "wav.flac", "wav.flac", "WAV.flac", "wav.FLAC"] {
@@ -2126,7 +2146,7 @@ test "converting recordings in their folder changes no count, whatever endings t
   conversions: Conversions,
 ) with scenarios {
   set_time_limit(120s)
-  with_hours(2, () => {
+  with_bay(hours: 2, () => {
     expect thin_to("100B").exit_code == 0
     var last = ".wav"
     for conversion in conversions {
@@ -2147,7 +2167,7 @@ test "converting recordings in their folder changes no count, whatever endings t
 }
 
 test "of new files with stacked endings, the one that ends in .flac is counted" with scenarios {
-  with_hours(1, () => {
+  with_bay(hours: 1, () => {
     (flac, decoded) = ("{hourly(0)}.wav.flac", "{hourly(0)}.flac.wav")
     write_file("bay/{flac}", sea_flac(0))
     write_file("bay/{decoded}", sea_wav(0))
@@ -2161,7 +2181,7 @@ test "of new files with stacked endings, the one that ends in .flac is counted" 
 
 test "a file that was moved before it could be removed is said to have been thinned out"
     with scenarios {
-  with_hours(2, () => {
+  with_bay(hours: 2, () => {
     set_mode("bay/a", 0o555)
     expect thin_to("100B").exit_code == 1
     set_mode("bay/a", 0o755)
@@ -2177,7 +2197,7 @@ test "a file that was moved before it could be removed is said to have been thin
 
 test "so is a copy of one whose removal is being finished, unless it's protected by now"
     with scenarios {
-  with_hours(2, () => {
+  with_bay(hours: 2, () => {
     set_mode("bay/a", 0o555)
     expect thin_to("100B").exit_code == 1
     set_mode("bay/a", 0o755)
@@ -2217,7 +2237,7 @@ fn Meddling.apply(self) -> Int {
 test "whenever files are taken from under a run, it reports as removed just those that it removed"
     with scenarios {
   set_time_limit(120s)
-  with_hours(3, () => {
+  with_bay(hours: 3, () => {
     (meddling, operation) = (each(Meddling.all), each(1..=150))
     (result, deleted) = sim.pause_at_file_operation(
       operation,

@@ -23,40 +23,37 @@ pub fn at_station(folder: Str, hour: Int) -> Text { "{folder}/h_{stamp(hour)}.wa
 
 pub fn hours_in(first: Int, end: Int) -> List<Int> { List.filled_by(end - first, at => first + at) }
 
-// Starts with this many hourly recordings in one folder, all of a weak flood, and no events.
-pub fn with_hours(count: Int, scene: fn()) {
+// Starts with this many hourly recordings in one folder, a weak flood for 12 hours, and no events.
+pub fn with_bay(hours: Int = 0, scene: fn()) {
   scenarios.run(main.main, autostart: false, () => {
-    var readings = "time,speed,direction\n"
-    for hour in 0..12 {
-      readings.add("2026-01-01T{hour.zero_pad(2)}:00:00Z,1.0,flood\n")
-    }
-
-    write_file("tides.csv", readings)
+    write_tides(12, _ => "1.0,flood")
     write_file("events.csv", "start,end\n")
-    for hour in 0..count { write_file("bay/{hourly(hour)}.wav", sea_wav(hour)) }
+    for hour in 0..hours { write_file("bay/{hourly(hour)}.wav", sea_wav(hour)) }
     scene()
   })
 }
 
-// Starts with January, which has an event close to its second recording.
-pub fn with_bay(scene: fn()) {
-  scenarios.run(main.main, autostart: false, () => {
-    record_month(1)
-    write_file("events.csv", "start,end\n2026-01-01T01:10:00Z,\n")
-    scene()
-  })
-}
-
-// Records six hours, of which the last two have a strong flood, and replaces the tide readings.
-pub fn record_month(month: Int) {
+// Replaces the tide readings with one for each of a month's first hours. `tide` gives an hour's
+// speed and direction.
+pub fn write_tides(hours: Int, month: Int = 1, tide: fn(Int) -> Text) {
   var readings = "time,speed,direction\n"
-  for hour in 0..6 {
-    write_file(path(month, hour), wav(56))
-    readings.add("2026-{month.zero_pad(2)}-01T0{hour}:00:00Z,")
-    readings.add(if hour < 4 { "0.2,ebb\n" } else { "3,flood\n" })
+  for hour in 0..hours {
+    readings.add("2026-{month.zero_pad(2)}-01T{hour.zero_pad(2)}:00:00Z,{tide(hour)}\n")
   }
 
   write_file("tides.csv", readings)
+}
+
+// Records six silent hours, of which the last two have a strong flood, and replaces the readings.
+pub fn record_month(month: Int) {
+  for hour in 0..6 { write_file(path(month, hour), wav(56)) }
+  write_tides(6, month, hour => if hour < 4 { "0.2,ebb" } else { "3,flood" })
+}
+
+// January has an event close to its second recording.
+pub fn record_january() {
+  record_month(1)
+  write_file("events.csv", "start,end\n2026-01-01T01:10:00Z,\n")
 }
 
 // Each folder's name and hour give a sound of their own.
