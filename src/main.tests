@@ -11,11 +11,10 @@ import server/scenarios {
 import ./names
 import ./samples { sea_flac, sea_wav, wav }
 import ./scenes/bay {
-  Row, all_files, at_station, back_up_ledger, copy_file, hourly, hours_in, hours_left,
-  hours_on_disk, inputs, path, plan_for, protected_rows, protected_stations, record_at,
-  record_january, record_month, recount, refusal, rename, rows, set_mode, stamp, station_rows,
-  station_weights, stuck_wav, thin_to, three_survivors, total_weight, with_bay, write_event,
-  write_tides,
+  Row, all_files, back_up_ledger, copy_file, hourly, hours_in, hours_left, inputs, is_in_bay,
+  plan_for, protected_rows, protected_stations, record_at, record_january, record_month, recount,
+  refusal, rename, rows, set_mode, stamp, station_rows, station_weights, stuck_wav, thin_to,
+  three_survivors, total_weight, with_bay, write_event, write_tides,
 }
 import ./scenes/expected {
   left_alone, no_clear_time, no_longer_kept, not_counted, over_cap, weak_flood,
@@ -34,7 +33,7 @@ test "a plan shows what would be kept, and changes nothing" with scenarios {
     before = all_files()
     expect plan_for("300B")
       == CommandResult { stdout: "{january_table}\n6 new, 3 to remove (300 B)\n" }
-    expect all_files() == before and hours_left(1).size == 6
+    expect all_files() == before and hours_left().size == 6
   })
 }
 
@@ -78,11 +77,10 @@ test "a run removes what its plan listed, and a second run changes nothing" with
     planned = plan_for("300B", "--list").stdout
     expect thin_to("300B", "--list") == CommandResult { stdout: "{planned}3 removed\n" }
     for hour in 0..6 {
-      expect planned.contains("remove {path(1, hour).trim_prefix("bay/")}\n")
-        != hours_left(1).has(hour)
+      expect planned.contains("remove {hourly(hour)}\n") != hours_left().has(hour)
     }
 
-    expect total_weight() == 6 and hours_left(1).has(1)
+    expect total_weight() == 6 and hours_left().has(1)
     expect run_command("status bay") == CommandResult { stdout: "{january_table}\n" }
     before = all_files()
     expect thin_to("300B").stdout.ends_with("0 new, 0 to remove (0 B)\n0 removed\n")
@@ -94,24 +92,25 @@ test "a later run needs only the new month's readings and events" with scenarios
   with_bay(() => {
     record_january()
     expect thin_to("400B").exit_code == 0
-    record_month(2)
+    record_month(2, "february")
     write_file("events.csv", "start,end\n")
     expect thin_to("400B").exit_code == 0 and total_weight() == 12
-    record_month(7)
+    record_month(7, "july")
     expect thin_to("0B").exit_code == 3 and total_weight() == 18
-    expect hours_left(1).has(1)
-    expect hours_left(1).size + hours_left(2).size == 3 and hours_left(7).size == 2
+    expect hours_left().has(1)
+    expect hours_left().size + hours_left("february", 2).size == 3
+      and hours_left("july", 7).size == 2
   })
 }
 
 test "a month is kept whole until its readings arrive" with scenarios {
   with_bay(() => {
     record_january()
-    for hour in 0..6 { write_file(path(7, hour), wav(56)) }
+    for hour in 0..6 { write_file("bay/{hourly(hour, "july", month: 7)}", wav(56)) }
     result = thin_to("600B")
     expect result.exit_code == 3 and result.stderr.contains("no tide reading for 6 recordings")
-    expect hours_left(1).size == 6 and hours_left(7).size == 6 and total_weight() == 12
-    record_month(7)
+    expect hours_left().size == 6 and hours_left("july", 7).size == 6 and total_weight() == 12
+    record_month(7, "july")
     expect thin_to("600B").exit_code == 0 and total_weight() == 12
   })
 }
@@ -144,7 +143,7 @@ test "a run fails, and changes nothing, if the ledger is unusable or nothing sur
     match message {
       "is damaged" => write_file("bay/fairsample.ledger", "")
       "but no fairsample.ledger" => remove_file("bay/fairsample.ledger")
-      else => for hour in hours_left(1) { remove_file(path(1, hour)) }
+      else => for hour in hours_left() { remove_file("bay/{hourly(hour)}") }
     }
 
     expect refusal("0B", "--write-off-missing", exit_code: 1).contains(message)
@@ -155,8 +154,8 @@ test "a missing survivor stops the run until it's written off" with scenarios {
   with_bay(() => {
     record_january()
     expect thin_to("500B").exit_code == 0
-    remove_file(path(1, 1))
-    expect refusal("300B", exit_code: 1).contains("missing: 1/20260101T010000Z.wav")
+    remove_file("bay/{hourly(1)}")
+    expect refusal("300B", exit_code: 1).contains("missing: {hourly(1)}")
     expect thin_to("300B", "--write-off-missing").exit_code == 0 and total_weight() == 6
     expect thin_to("300B").stderr == ""
   })
@@ -166,7 +165,7 @@ test "a folder inside a thinned archive or above it isn't taken for a new archiv
   with_bay(() => {
     record_january()
     expect thin_to("500B").exit_code == 0
-    (folder, other) = each(("bay/1", "bay/1/.."), (".", "bay"))
+    (folder, other) = each(("bay/a", "bay/a/.."), (".", "bay"))
     expect refusal("0B", archive: folder, exit_code: 1)
       == "fairsample: one archive can't be inside another: see {other}/fairsample.ledger\n"
   })
@@ -176,11 +175,11 @@ test "a mistyped event protects until it's forgotten" with scenarios {
   with_bay(() => {
     record_january()
     write_file("events.csv", "start,end\n2026-01-01T00:00:00Z,2062-01-01T00:10:00Z\n")
-    expect thin_to("300B").exit_code == 3 and hours_left(1).size == 6
+    expect thin_to("300B").exit_code == 3 and hours_left().size == 6
     write_file("events.csv", "start,end\n2026-01-01T00:00:00Z,2026-01-01T00:10:00Z\n")
-    expect thin_to("300B").exit_code == 3 and hours_left(1).size == 6
+    expect thin_to("300B").exit_code == 3 and hours_left().size == 6
     expect thin_to("300B", "--forget-events").exit_code == 0
-    expect hours_left(1).size == 3 and hours_left(1).has(0)
+    expect hours_left().size == 3 and hours_left().has(0)
   })
 }
 
@@ -192,7 +191,7 @@ test "a late event is warned of, and protects what's restored from a backup" wit
     expect thin_to("300B").stderr
       == "fairsample: new events come too late for 3 recordings that an earlier run removed\n"
     record_month(1)
-    expect thin_to("300B").exit_code == 3 and hours_left(1).size == 6 and total_weight() == 6
+    expect thin_to("300B").exit_code == 3 and hours_left().size == 6 and total_weight() == 6
   })
 }
 
@@ -202,14 +201,14 @@ test "a combination's last recording stays when its event is forgotten, though i
     record_january()
     write_file("events.csv", "start,end\n2026-01-01T05:00:00Z,\n")
     expect thin_to("1kB").exit_code == 0
-    for hour in [4, 5] { remove_file(path(1, hour)) }
+    for hour in [4, 5] { remove_file("bay/{hourly(hour)}") }
     expect thin_to("1kB", "--write-off-missing").exit_code == 0
-    write_file(path(1, 5), wav(56))
+    write_file("bay/{hourly(5)}", wav(56))
     expect thin_to("1kB").exit_code == 0 and rows().last()?.weight == 0
 
     write_file("events.csv", "start,end\n")
     expect thin_to("1kB", "--forget-events").exit_code == 0
-    expect hours_left(1) == [0, 1, 2, 3, 5] and total_weight() == 6
+    expect hours_left() == [0, 1, 2, 3, 5] and total_weight() == 6
     expect (read_file("bay/weights.csv") else "").contains("T050000Z.wav,0,false,")
   })
 }
@@ -218,17 +217,17 @@ test "nothing is removed if there's no room for the ledger" with scenarios {
   with_bay(() => {
     record_january()
     main_host().edit_disk(disk => disk.free_bytes = 0)
-    expect thin_to("300B").exit_code == 1 and hours_left(1).size == 6
+    expect thin_to("300B").exit_code == 1 and hours_left().size == 6
   })
 }
 
 test "a removal that's denied fails the run, and the next run finishes it" with scenarios {
   with_bay(() => {
     record_january()
-    set_mode("bay/1", 0o555)
+    set_mode("bay/a", 0o555)
     result = thin_to("300B")
     expect result.exit_code == 1 and result.stderr.count("not removed") == 3
-    set_mode("bay/1", 0o755)
+    set_mode("bay/a", 0o755)
     expect thin_to("300B").stdout.ends_with("0 new, 3 to remove (300 B)\n3 removed\n")
     expect total_weight() == 6
   })
@@ -238,7 +237,7 @@ test "a first run doesn't have to be able to list the folders above it" with sce
   with_bay(() => {
     record_january()
     set_mode("bay", 0o111)
-    expect thin_to("300B", archive: "bay/1").exit_code == 0
+    expect thin_to("300B", archive: "bay/a").exit_code == 0
   })
 }
 
@@ -265,9 +264,7 @@ test "first runs at once, on a tree and on its folders, act as if one ran after 
     with scenarios {
   set_time_limit(120s)
   with_bay(() => {
-    for hour in 0..4 {
-      write_file("bay/{hour / 2}/{hourly(hour)}.wav", sea_wav(hour))
-    }
+    for hour in 0..4 { write_file("bay/{hour / 2}/{hourly(hour)}", sea_wav(hour)) }
 
     (first, second) = each(("bay", "bay/0/a"), ("bay/0/a", "bay"), ("bay/0", "bay/1"))
     check_concurrent(
@@ -285,7 +282,7 @@ test "whatever fails, the ledger is the old one or the new one, and a rerun fini
     record_january()
     if each(false, true) {
       expect thin_to("400B").exit_code == 0
-      record_month(2)
+      record_month(2, "february")
     }
 
     check_all_or_nothing("thin bay {inputs} --budget 400B", reads: ["status bay"])
@@ -298,7 +295,7 @@ test "whatever fails as an archive gets stations, it has them or not, and a reru
   with_bay(() => {
     record_january()
     expect thin_to("400B").exit_code == 0
-    record_month(2)
+    record_month(2, "february")
     check_all_or_nothing("thin bay {inputs} --budget 500B --stations", reads: ["status bay"])
   })
 }
@@ -313,13 +310,13 @@ test "over many sites, each hour's weight averages one, after a first run and a 
       var totals = List.filled(hours, 0)
       for site in 0..sites {
         for hour in (if hours == 3 { 0 } else { 3 })..hours {
-          write_file("site{site}/{hourly(hour)}.wav", sea_wav(site * 5 + hour))
+          write_file("site{site}/{hourly(hour)}", sea_wav(site * 5 + hour))
         }
 
         expect thin_to("200B", archive: "site{site}").exit_code == 0
         for row in rows("site{site}") {
           for hour in 0..hours {
-            if row.path == "{hourly(hour)}.wav" { totals[hour] += row.weight }
+            if row.path == hourly(hour) { totals[hour] += row.weight }
           }
         }
       }
@@ -334,7 +331,7 @@ test "a recording is protected to the end of its sound, though its header stops 
     with scenarios {
   with_bay(hours: 1, () => {
     // Only the size of the whole is right, as when a tag editor has saved a file that was cut off.
-    write_file("bay/{hourly(1)}.wav", concat([wav(56)[..40], u32(2).le_bytes(), wav(56)[44..]]))
+    write_file("bay/{hourly(1)}", concat([wav(56)[..40], u32(2).le_bytes(), wav(56)[44..]]))
     write_file("events.csv", "start,end\n2026-01-01T01:30:50Z,\n")
     expect thin_to("0B").exit_code == 3 and rows().size == 2
   })
@@ -357,12 +354,12 @@ test "a FLAC beside its WAV is a second copy" with scenarios {
   with_bay(hours: 3, () => {
     expect thin_to("1kB")
       == CommandResult { stdout: "{weak_flood(3, 3, 300)}3 new, 0 to remove (0 B)\n0 removed\n" }
-    write_file("bay/{hourly(0)}.flac", sea_flac(0))
-    write_file("bay/{hourly(1)}.FLAC", sea_flac(1))
+    write_file("bay/{hourly(0, ending: "flac")}", sea_flac(0))
+    write_file("bay/{hourly(1, ending: "FLAC")}", sea_flac(1))
     expect thin_to("1kB") == CommandResult {
       stdout: "{weak_flood(3, 3, 300)}0 new, 0 to remove (0 B)\n0 removed\n",
-      stderr: left_alone("{hourly(0)}.flac", "{hourly(0)}.wav")
-        + left_alone("{hourly(1)}.FLAC", "{hourly(1)}.wav"),
+      stderr: left_alone(hourly(0, ending: "flac"), hourly(0))
+        + left_alone(hourly(1, ending: "FLAC"), hourly(1)),
     }
   })
 }
@@ -371,7 +368,10 @@ test "the FLAC of a removed recording is left alone" with scenarios {
   with_bay(hours: 3, () => {
     expect thin_to("100B")
       == CommandResult { stdout: "{weak_flood(3, 1, 100)}3 new, 2 to remove (200 B)\n2 removed\n" }
-    for hour in 0..3 { write_file("bay/{hourly(hour)}.flac", sea_flac(hour)) }
+    for hour in 0..3 {
+      write_file("bay/{hourly(hour, ending: "flac")}", sea_flac(hour))
+    }
+
     before = all_files().keys()
     result = thin_to("100B")
     expect result.stdout == "{weak_flood(3, 1, 100)}0 new, 0 to remove (0 B)\n0 removed\n"
@@ -382,12 +382,12 @@ test "the FLAC of a removed recording is left alone" with scenarios {
 
 test "if both forms are new, the FLAC is counted" with scenarios {
   with_bay(() => {
-    write_file("bay/{hourly(0)}.WAV", sea_wav(0))
-    write_file("bay/{hourly(0)}.flac", sea_flac(0))
-    write_file("bay/{hourly(1)}.wav", sea_wav(1))
+    write_file("bay/{hourly(0, ending: "WAV")}", sea_wav(0))
+    write_file("bay/{hourly(0, ending: "flac")}", sea_flac(0))
+    write_file("bay/{hourly(1)}", sea_wav(1))
     expect plan_for("1kB") == CommandResult {
       stdout: "{weak_flood(2, 2, 160)}2 new, 0 to remove (0 B)\n",
-      stderr: left_alone("{hourly(0)}.WAV", "{hourly(0)}.flac"),
+      stderr: left_alone(hourly(0, ending: "WAV"), hourly(0, ending: "flac")),
     }
   })
 }
@@ -407,19 +407,20 @@ test "a survivor's other form takes its place, and the budget goes by its size" 
   with_bay(hours: 12, () => {
     survivors = three_survivors()
     for (hour, _) in survivors {
-      write_file("bay/{hourly(hour)}.flac", sea_flac(hour))
-      remove_file("bay/{hourly(hour)}.wav")
+      write_file("bay/{hourly(hour, ending: "flac")}", sea_flac(hour))
+      remove_file("bay/{hourly(hour)}")
     }
 
     expect recount("180B") == ""
-    expect rows() == survivors.map(((hour, weight)) => Row { path: "{hourly(hour)}.flac", weight })
+    expect rows()
+      == survivors.map(((hour, weight)) => Row { path: hourly(hour, ending: "flac"), weight })
     for (hour, _) in survivors {
-      write_file("bay/{hourly(hour)}.wav", sea_wav(hour))
-      remove_file("bay/{hourly(hour)}.flac")
+      write_file("bay/{hourly(hour)}", sea_wav(hour))
+      remove_file("bay/{hourly(hour, ending: "flac")}")
     }
 
     expect recount("300B") == ""
-    expect rows() == survivors.map(((hour, weight)) => Row { path: "{hourly(hour)}.wav", weight })
+    expect rows() == survivors.map(((hour, weight)) => Row { path: hourly(hour), weight })
   })
 }
 
@@ -427,11 +428,11 @@ test "a survivor stays protected even if its other form ends sooner" with scenar
   with_bay(hours: 3, () => {
     write_file("events.csv", "start,end\n2026-01-01T00:30:55Z,\n")
     expect thin_to("1kB").exit_code == 0
-    write_file("bay/{hourly(0)}.flac", sea_flac(0, seconds: 50))
-    remove_file("bay/{hourly(0)}.wav")
+    write_file("bay/{hourly(0, ending: "flac")}", sea_flac(0, seconds: 50))
+    remove_file("bay/{hourly(0)}")
     for _ in 0..2 {
       expect recount("1kB") == ""
-      expect (read_file("bay/weights.csv") else "").contains("{hourly(0)}.flac,1,true,")
+      expect (read_file("bay/weights.csv") else "").contains("{hourly(0, ending: "flac")},1,true,")
     }
   })
 }
@@ -441,7 +442,7 @@ test "a protected survivor stays after it's cut short, and the budget goes by it
   with_bay(hours: 3, () => {
     write_file("events.csv", "start,end\n2026-01-01T01:00:50Z,\n")
     expect thin_to("1kB", "--margin 0s").exit_code == 0
-    write_file("bay/{hourly(1)}.wav", sea_wav(1)[..60])
+    write_file("bay/{hourly(1)}", sea_wav(1)[..60])
     expect thin_to("160B", "--margin 0s") == CommandResult {
       stdout: """
         season  direction  strength  recorded  kept  protected  weight   size
@@ -454,7 +455,7 @@ test "a protected survivor stays after it's cut short, and the budget goes by it
     }
 
     expect (read_file("bay/weights.csv") else "").contains(
-      "{hourly(1)}.wav,1,true,2026-01-01T01:00:00.000Z,56,60,"
+      "{hourly(1)},1,true,2026-01-01T01:00:00.000Z,56,60,"
     )
   })
 }
@@ -471,10 +472,10 @@ test "weights.csv has a survivor's longest length and its present size, however 
   with_bay(hours: 2, () => {
     write_file("events.csv", "start,end\n2026-01-01T01:00:50Z,\n")
     expect thin_to("1kB", "--margin 0s").exit_code == 0
-    var longest = 56, file = "{hourly(1)}.wav"
+    var longest = 56, file = hourly(1)
     for rewrite in rewrites {
       remove_file("bay/{file}")
-      file = "{hourly(1)}.{if rewrite.is_flac { "flac" } else { "wav" }}"
+      file = hourly(1, ending: if rewrite.is_flac { "flac" } else { "wav" })
       contents = if rewrite.is_flac {
         sea_flac(1, u64(rewrite.seconds))
       } else {
@@ -494,9 +495,9 @@ test "weights.csv has a survivor's longest length and its present size, however 
 test "a new recording is protected by an event that only its WAV reaches" with scenarios {
   with_bay(hours: 2, () => {
     write_file("events.csv", "start,end\n2026-01-01T01:30:55Z,\n")
-    write_file("bay/{hourly(1)}.flac", sea_flac(1, seconds: 50))
+    write_file("bay/{hourly(1, ending: "flac")}", sea_flac(1, seconds: 50))
     expect thin_to("0B").exit_code == 3
-    expect rows().map(row => row.path) == ["{hourly(0)}.wav", "{hourly(1)}.flac"]
+    expect rows().map(row => row.path) == [hourly(0), hourly(1, ending: "flac")]
   })
 }
 
@@ -504,7 +505,7 @@ test "a renamed survivor keeps its weight, even if it's moved as well" with scen
   with_bay(hours: 12, () => {
     survivors = three_survivors()
     prefix = each("a/site1_", "site1_h_")
-    for (hour, _) in survivors { rename("{hourly(hour)}.wav", "{prefix}{stamp(hour)}.wav") }
+    for (hour, _) in survivors { rename(hourly(hour), "{prefix}{stamp(hour)}.wav") }
     expect recount("300B") == ""
     expect rows()
       == survivors.map(((hour, weight)) => Row { path: "{prefix}{stamp(hour)}.wav", weight })
@@ -514,10 +515,10 @@ test "a renamed survivor keeps its weight, even if it's moved as well" with scen
 test "a backup is still a copy after its original is rewritten in place" with scenarios {
   with_bay(hours: 1, () => {
     expect thin_to("1kB").exit_code == 0
-    write_file("bay/b/h_{stamp(0)}.wav", sea_wav(0))
-    write_file("bay/{hourly(0)}.wav", sea_wav(100))
+    write_file("bay/{hourly(0, "b")}", sea_wav(0))
+    write_file("bay/{hourly(0)}", sea_wav(100))
     for _ in 0..2 {
-      expect recount("1kB") == left_alone("b/h_{stamp(0)}.wav", "{hourly(0)}.wav")
+      expect recount("1kB") == left_alone(hourly(0, "b"), hourly(0))
     }
   })
 }
@@ -526,8 +527,8 @@ test "a file that's left alone at a removed one's path is still a copy when it's
     with scenarios {
   with_bay(hours: 2, () => {
     expect thin_to("100B").exit_code == 0
-    removed = if rows()[0].path == "{hourly(0)}.wav" { 1 } else { 0 }
-    (first_path, next_path) = ("{hourly(removed)}.wav", "h_{stamp(removed)}.wav")
+    removed = if rows()[0].path == hourly(0) { 1 } else { 0 }
+    (first_path, next_path) = (hourly(removed), "h_{stamp(removed)}.wav")
     write_file("bay/{first_path}", sea_wav(100))
     expect recount("1kB") == not_counted(first_path, "thinned out and removed earlier")
     rename(first_path, next_path)
@@ -538,11 +539,11 @@ test "a file that's left alone at a removed one's path is still a copy when it's
 test "a written-off survivor that returns isn't called a copy of itself" with scenarios {
   with_bay(hours: 2, () => {
     expect thin_to("1kB").exit_code == 0
-    remove_file("bay/{hourly(0)}.wav")
+    remove_file("bay/{hourly(0)}")
     expect thin_to("1kB", "--write-off-missing").exit_code == 0
-    write_file("bay/{hourly(0)}.wav", sea_wav(0))
-    expect recount("1kB") == not_counted("{hourly(0)}.wav", "written off")
-    expect rows() == [Row { path: "{hourly(1)}.wav", weight: 2 }]
+    write_file("bay/{hourly(0)}", sea_wav(0))
+    expect recount("1kB") == not_counted(hourly(0), "written off")
+    expect rows() == [Row { path: hourly(1), weight: 2 }]
   })
 }
 
@@ -551,8 +552,8 @@ test "a warning says what's true of a file, whatever became of its recording and
   with_bay(hours: 2, () => {
     fate = each("kept", "thinned out", "written off")
     expect thin_to(if fate == "thinned out" { "100B" } else { "1kB" }).exit_code == 0
-    hour = if rows()[0].path == "{hourly(0)}.wav" { 1 } else { 0 }
-    counted = "{hourly(hour)}.wav"
+    hour = if rows()[0].path == hourly(0) { 1 } else { 0 }
+    counted = hourly(hour)
     if fate == "written off" {
       remove_file("bay/{counted}")
       expect thin_to("1kB", "--write-off-missing").exit_code == 0
@@ -560,8 +561,8 @@ test "a warning says what's true of a file, whatever became of its recording and
 
     (file, contents) = each(
       (counted, sea_wav(100)),
-      ("{hourly(hour)}.flac", sea_flac(hour)),
-      ("b/h_{stamp(hour)}.wav", sea_wav(hour)),
+      (hourly(hour, ending: "flac"), sea_flac(hour)),
+      (hourly(hour, "b"), sea_wav(hour)),
     )
     write_file("bay/{file}", contents)
     expect recount("1kB") == match (file == counted, fate) {
@@ -578,19 +579,19 @@ test "a warning says what's true of a file, whatever became of its recording and
 
 test "a second copy is still one after it's rewritten or compressed where it is" with scenarios {
   with_bay(hours: 1, () => {
-    backup = "b/h_{stamp(0)}"
-    write_file("bay/{backup}.wav", sea_wav(0))
+    write_file("bay/{hourly(0, "b")}", sea_wav(0))
     expect thin_to("1kB").exit_code == 0
-    remove_file("bay/{backup}.wav")
+    remove_file("bay/{hourly(0, "b")}")
     (ending, sound) = each(("wav", sea_wav(100)), ("flac", sea_flac(0)))
-    write_file("bay/{backup}.{ending}", sound)
-    expect recount("1kB") == left_alone("{backup}.{ending}", "{hourly(0)}.wav")
+    backup = hourly(0, "b", ending)
+    write_file("bay/{backup}", sound)
+    expect recount("1kB") == left_alone(backup, hourly(0))
   })
 }
 
 test "a file isn't counted again because a run came while it was being rewritten" with scenarios {
   with_bay(hours: 1, () => {
-    paths = ["bay/{hourly(0)}.wav", "bay/b/h_{stamp(0)}.wav"]
+    paths = ["bay/{hourly(0)}", "bay/{hourly(0, "b")}"]
     write_file(paths[1], sea_wav(0))
     expect thin_to("1kB").exit_code == 0
     path = paths[each(0, 1)]
@@ -603,7 +604,7 @@ test "a file isn't counted again because a run came while it was being rewritten
 
 test "another hydrophone may use a path once a run has seen that it's free" with scenarios {
   with_bay(hours: 1, () => {
-    (original, backup) = ("{hourly(0)}.wav", "b/h_{stamp(0)}.wav")
+    (original, backup) = (hourly(0), hourly(0, "b"))
     write_file("bay/{backup}", sea_wav(0))
     expect thin_to("1kB").exit_code == 0
     remove_file("bay/{backup}")
@@ -637,8 +638,7 @@ test "survivors that swap names take their weights along" with scenarios {
 test "a survivor that's renamed to a removed recording's path stays" with scenarios {
   with_bay(() => {
     [first, second] = two_of_three_channels(number => sea_wav(number)) else panic("two survive")
-    freed = ["ch0", "ch1", "ch2"].map(channel)
-        .first_where(path => read_file_bytes("bay/{path}") is none)
+    freed = ["ch0", "ch1", "ch2"].map(channel).first_where(path => not is_in_bay(path))
       else panic("one was removed")
     write_file("events.csv", each("start,end\n", "start,end\n2026-01-01T00:00:00Z,\n"))
     rename(first.path, freed)
@@ -700,8 +700,8 @@ test "dead channels count once each, whatever they're stuck at and whenever they
 // Thins 12 recordings to 3, compresses one of those into the folder b, and returns its hour.
 fn compress_elsewhere() -> Int {
   (hour, _) = three_survivors()[each(0..3)]
-  write_file("bay/b/h_{stamp(hour)}.flac", sea_flac(hour))
-  remove_file("bay/{hourly(hour)}.wav")
+  write_file("bay/{hourly(hour, "b", "flac")}", sea_flac(hour))
+  remove_file("bay/{hourly(hour)}")
   hour
 }
 
@@ -710,13 +710,13 @@ test "a survivor isn't written off while a new file has its start" with scenario
     hour = compress_elsewhere()
     _ = refusal("300B", exit_code: 1)
     expect refusal("300B", "--write-off-missing", exit_code: 1) == """
-      fairsample: missing: {hourly(hour)}.wav
-      fairsample: b/h_{stamp(hour)}.flac is new, but has the same start as the missing {hourly(hour)}.wav
+      fairsample: missing: {hourly(hour)}
+      fairsample: {hourly(hour, "b", "flac")} is new, but has the same start as the missing {hourly(hour)}
       fairsample: nothing was written off: give the new file the survivor's folder and name, apart from its ending, or, if it's a different recording, keep it out of the tree for this one run
 
       """
 
-    rename("b/h_{stamp(hour)}.flac", "{hourly(hour)}.flac")
+    rename(hourly(hour, "b", "flac"), hourly(hour, ending: "flac"))
     expect recount("300B", "--write-off-missing") == "" and rows().sum(row => row.weight) == 12
   })
 }
@@ -725,7 +725,7 @@ test "a different recording that's kept out for the write-off is counted afterwa
   with_bay(hours: 12, () => {
     name = "h_{stamp(compress_elsewhere())}.flac"
     rename("b/{name}", ".{name}")
-    write_file("bay/{hourly(12)}.wav", sea_wav(12))  // Another start is no obstacle.
+    write_file("bay/{hourly(12)}", sea_wav(12))  // Another start is no obstacle.
     expect thin_to("1kB", "--write-off-missing").exit_code == 0 and total_weight() == 13
     rename(".{name}", "b/{name}")
     expect thin_to("1kB").exit_code == 0 and rows().sum(row => row.weight) == 14
@@ -735,19 +735,19 @@ test "a different recording that's kept out for the write-off is counted afterwa
 test "a survivor isn't written off while its FLAC is unfinished" with scenarios {
   with_bay(hours: 12, () => {
     (hour, weight) = three_survivors()[0]
-    flac = each("{hourly(hour)}.flac", "b/h_{stamp(hour)}.flac")
+    flac = each(hourly(hour, ending: "flac"), hourly(hour, "b", "flac"))
     write_file("bay/{flac}", "")
-    remove_file("bay/{hourly(hour)}.wav")
+    remove_file("bay/{hourly(hour)}")
     expect refusal("300B", "--write-off-missing", exit_code: 1) == """
       fairsample: left alone: {flac}: its header doesn't give a length
-      fairsample: missing: {hourly(hour)}.wav
-      fairsample: the missing {hourly(hour)}.wav may be among what was left alone
+      fairsample: missing: {hourly(hour)}
+      fairsample: the missing {hourly(hour)} may be among what was left alone
       fairsample: nothing was written off: run again when what was left alone is finished and readable, or, if it's of no use, keep it out of the tree for this one run
 
       """
 
     remove_file("bay/{flac}")
-    write_file("bay/{hourly(hour)}.flac", sea_flac(hour))
+    write_file("bay/{hourly(hour, ending: "flac")}", sea_flac(hour))
     expect recount("300B") == "" and rows()[0].weight == weight
   })
 }
@@ -755,16 +755,16 @@ test "a survivor isn't written off while its FLAC is unfinished" with scenarios 
 test "survivors in a folder that can't be read aren't written off" with scenarios {
   with_bay(() => {
     record_january()
-    record_month(7)
+    record_month(7, "july")
     expect thin_to("2kB").exit_code == 0
-    set_mode("bay/7", 0)
+    set_mode("bay/july", 0)
     warnings = refusal("2kB", "--write-off-missing", exit_code: 1)
     expect warnings.count("may be among what was left alone") == 6
 
     // Another recording's unfinished file is no obstacle.
-    set_mode("bay/7", 0o755)
-    write_file(path(7, 6), "")
-    remove_file(path(7, 0))
+    set_mode("bay/july", 0o755)
+    write_file("bay/{hourly(6, "july", month: 7)}", "")
+    remove_file("bay/{hourly(0, "july", month: 7)}")
     expect thin_to("2kB", "--write-off-missing").exit_code == 0 and rows().size == 11
   })
 }
@@ -774,7 +774,7 @@ test "an old ledger doesn't take a month that was thinned since for a complete o
     record_january()
     expect thin_to("300B").exit_code == 0
     backup = back_up_ledger()
-    record_month(7)
+    record_month(7, "july")
     expect thin_to("500B").exit_code == 0 and total_weight() == 12
     write_file("bay/fairsample.ledger", backup)
     stderr = "fairsample: fairsample.ledger has fewer recordings than weights.csv stands for: restore the latest ledger\n"
@@ -821,9 +821,7 @@ test "with either file from any earlier run, a run is refused or loses no count 
     var backups = List<List<u8>>(), hours = 3
     for visit in visits {
       backups.push(read_file_bytes(file) else panic("a run wrote it"))
-      for hour in hours..hours + visit.new_hours {
-        write_file("bay/{hourly(hour)}.wav", sea_wav(hour))
-      }
+      for hour in hours..hours + visit.new_hours { write_file("bay/{hourly(hour)}", sea_wav(hour)) }
 
       hours += visit.new_hours
       event: Text = if visit.has_event { "{samples.hour(hours - 1).start},\n" } else { "" }
@@ -930,9 +928,9 @@ const listing_hour_0 = "path,weight\nbay/a/h_20260101T000000Z.wav,10\nh_20260101
 test "a weights.csv that's copied elsewhere, or is about something else, stops nothing"
     with scenarios {
   with_bay(hours: 3, () => {
-    write_file("bay/reports/weights.csv", "path,weight\n{hourly(0)}.wav,1\n")
+    write_file("bay/reports/weights.csv", "path,weight\n{hourly(0)},1\n")
     write_file("bay/a/weights.csv", "mooring,kg\nnorth,340\n")
-    write_file("bay/.old/weights.csv", "path,weight\n../{hourly(0)}.wav,1\n")
+    write_file("bay/.old/weights.csv", "path,weight\n../{hourly(0)},1\n")
     expect thin_to("1kB")
       == CommandResult { stdout: "{weak_flood(3, 3, 300)}3 new, 0 to remove (0 B)\n0 removed\n" }
   })
@@ -964,13 +962,13 @@ test "a later run is stopped by a listed file that's new, and not by one that's 
   with_bay(hours: 3, () => {
     expect thin_to("1kB").exit_code == 0
     write_file("bay/a/weights.csv", listing_hour_0)
-    write_file("bay/{hourly(3)}.wav", sea_wav(3))
+    write_file("bay/{hourly(3)}", sea_wav(3))
     expect thin_to("1kB").exit_code == 0 and total_weight() == 4
 
-    write_file("bay/old/b/h_{stamp(4)}.flac", sea_flac(4))
+    write_file("bay/old/{hourly(4, "b", "flac")}", sea_flac(4))
     write_file("bay/old/weights.csv", "path,weight\nb/h_{stamp(4)}.wav,7\n")
     expect refusal("1kB", exit_code: 1)
-      == listed_elsewhere("bay/old/weights.csv", "bay/old/b/h_{stamp(4)}.flac")
+      == listed_elsewhere("bay/old/weights.csv", "bay/old/{hourly(4, "b", "flac")}")
   })
 }
 
@@ -988,8 +986,7 @@ test "a survivor in the first version's ledger is still known" with scenarios {
   with_bay(() => {
     write_file("bay/fairsample.ledger", codec.from_base64(first_ledger) else panic("it's mistyped"))
     original = concat([wav(56)[..44], "hour 2 ".repeat(8)])
-    path =
-      each("{hourly(2)}.wav", "b/h_{stamp(2)}.wav", "{hourly(2)}.flac", "b/site1_{stamp(2)}.wav")
+    path = each(hourly(2), hourly(2, "b"), hourly(2, ending: "flac"), "b/site1_{stamp(2)}.wav")
     write_file("bay/{path}", if path.ends_with(".wav") { original } else { sea_flac(2) })
     expect recount("1kB") == "" and rows() == [Row { path, weight: 3 }]
   })
@@ -1005,7 +1002,7 @@ const stuck_ledger = """
 test "a stuck channel in an older ledger is still known" with scenarios {
   with_bay(() => {
     write_file("bay/fairsample.ledger", codec.from_base64(stuck_ledger) else panic("it's mistyped"))
-    path = each("{hourly(0)}.wav", "b/h_{stamp(0)}.wav", "b/site1_{stamp(0)}.wav")
+    path = each(hourly(0), hourly(0, "b"), "b/site1_{stamp(0)}.wav")
     write_file("bay/{path}", stuck_wav([0xff, 0x7f]))
     expect recount("1kB") == "" and rows() == [Row { path, weight: 1 }]
   })
@@ -1099,7 +1096,7 @@ fn do_chores(chores: Chores) {
   for file in files { file.write() }
   expect thin_to("500B").exit_code == 0
   for step, (chore, pick, is_slow) in chores {
-    files.retain(file => read_file_bytes("bay/{file.path()}") is not none)
+    files.retain(file => is_in_bay(file.path()))
     before = weights_by_recording(files)
     in_reach = files.filter(file => file.recording < 2)
     if in_reach.is_empty() { return }
@@ -1156,7 +1153,7 @@ test "a recording keeps its station wherever it's moved or copied" with scenario
     record_at("reference", [2])
     write_file("bay/(pooled)/notes.txt", "")
     expect thin_to("1kB", "--stations").exit_code == 0
-    (from, to) = (at_station("turbine", 0), "{each("", "reference/", "(pooled)/")}h_{stamp(0)}.wav")
+    (from, to) = (hourly(0, "turbine"), "{each("", "reference/", "(pooled)/")}h_{stamp(0)}.wav")
     if each(true, false) { rename(from, to) } else { copy_file(from, to) }
     _ = recount("1kB")
     expect station_weights() == "reference 1, turbine 2"
@@ -1191,7 +1188,7 @@ test "a new recording stops the run unless all of its files are in one station's
 test "a new recording may have several files at its station" with scenarios {
   with_bay(() => {
     record_at("turbine", [0])
-    copy_file(at_station("turbine", 0), at_station("turbine/backup", 0))
+    copy_file(hourly(0, "turbine"), hourly(0, "turbine/backup"))
     expect thin_to("1kB", "--stations").exit_code == 0 and station_weights() == "turbine 1"
   })
 }
@@ -1243,15 +1240,15 @@ test "a write-off that would leave stations with no survivor stops, and names th
     expect thin_to("1kB").exit_code == 0
     for folder in ["turbine", "reference"] { record_at(folder, [1]) }
     expect thin_to("1kB", "--stations").exit_code == 0
-    remove_file("bay/{at_station("turbine", 1)}")
+    remove_file("bay/{hourly(1, "turbine")}")
     message = "fairsample: no recording is left to take the missing weights at"
     expect refusal("1kB", "--write-off-missing", exit_code: 1).ends_with("{message} turbine\n")
-    remove_file("bay/{hourly(0)}.wav")
+    remove_file("bay/{hourly(0)}")
     expect refusal("1kB", "--write-off-missing", exit_code: 1)
       .ends_with("{message} (pooled), turbine\n")
 
     // One that's restored will do, and so will a new one.
-    write_file("bay/{hourly(0)}.wav", sea_wav(0))
+    write_file("bay/{hourly(0)}", sea_wav(0))
     record_at("turbine", [2])
     expect thin_to("1kB", "--write-off-missing").exit_code == 0
     expect station_weights() == "(pooled) 1, reference 1, turbine 2"
@@ -1526,7 +1523,7 @@ type History = List<(Happening, Bool)> where it.size <= 8  // with whether the r
 // What a recording truly is, and where its file was last put.
 data Truth { station: Text, hour: Int, path: Text }
 
-fn Truth.is_on_disk(self) -> Bool { read_file_bytes("bay/{@path}") is not none }
+fn Truth.is_on_disk(self) -> Bool { is_in_bay(@path) }
 
 // The slow model of an archive. Even hours have one tide, and odd ones another.
 data Model { has_stations: Bool, recordings: List<Truth> = [], events: List<(Site?, Int)> = [] }
@@ -1802,9 +1799,9 @@ test "the cap goes by a recording's station and not its folder, and leaves out s
     for folder in ["turbine", "reference"] { record_at(folder, [0, 1]) }
     expect thin_to("1kB", "--stations").exit_code == 0
     rename("turbine", "reference/old")
-    copy_file(at_station("reference", 0), at_station("reference/backup", 0))
+    copy_file(hourly(0, "reference"), hourly(0, "reference/backup"))
     expect recount("1kB", "--station-budget 200B")
-      == left_alone(at_station("reference/backup", 0), at_station("reference", 0))
+      == left_alone(hourly(0, "reference/backup"), hourly(0, "reference"))
   })
 }
 
@@ -1905,7 +1902,7 @@ test "both of two events files count" with scenarios {
 
       """
     expect thin_to("300B", "--events more.csv") == CommandResult { stdout }
-    expect hours_on_disk().has(1) and hours_on_disk().has(3)
+    expect hours_left().has(1) and hours_left().has(3)
   })
 }
 
@@ -1947,7 +1944,7 @@ test "every event in every file protects its recording, or the run changes nothi
     } else {
       sighted = Set.of(observers.flat_map(hours => copy hours))
       expect thin_to("0B", options).exit_code == 3
-      expect sighted.all(hour => hours_on_disk().has(hour)) and protected_rows() == sighted.size
+      expect sighted.all(hour => hours_left().has(hour)) and protected_rows() == sighted.size
     }
   })
 }
@@ -2072,7 +2069,7 @@ test "a survivor whose name is now left alone is missing until it's renamed as R
 
 test "such a survivor isn't written off, even if it's been moved" with scenarios {
   with_misread_survivors(() => {
-    write_file("bay/{hourly(6)}.wav", sea_wav(6))
+    write_file("bay/{hourly(6)}", sea_wav(6))
     if each(false, true) { rename("a", "b") }
     expect refusal("1kB", "--write-off-missing", exit_code: 1).count("may be among what was left")
       == 2
@@ -2120,7 +2117,7 @@ test "a FLAC that keeps its WAV's ending is a second copy" with scenarios {
     expect thin_to("200B")
       == CommandResult { stdout: "{weak_flood(5, 2, 200)}5 new, 3 to remove (300 B)\n3 removed\n" }
     for hour, ending in ["wav.flac", "wav.flac", "wav.flac", "WAV.flac", "wav.FLAC"] {
-      write_file("bay/{hourly(hour)}.{ending}", sea_flac(hour))
+      write_file("bay/{hourly(hour, ending: ending)}", sea_flac(hour))
     }
 
     result = thin_to("200B")
@@ -2153,7 +2150,7 @@ test "converting recordings in their folder changes no count, whatever endings t
       ending = conversion.endings.map(one => one.text).join("")
       is_flac = conversion.endings.last()?.is_flac == true
       for hour in 0..2 {
-        stem = "bay/{hourly(hour)}"
+        stem = "bay/a/h_{stamp(hour)}"
         if conversion.deletes and all_files().has("{stem}{last}") { remove_file("{stem}{last}") }
         write_file("{stem}{ending}", if is_flac { sea_flac(hour) } else { sea_wav(hour) })
       }
@@ -2168,11 +2165,11 @@ test "converting recordings in their folder changes no count, whatever endings t
 
 test "of new files with stacked endings, the one that ends in .flac is counted" with scenarios {
   with_bay(hours: 1, () => {
-    (flac, decoded) = ("{hourly(0)}.wav.flac", "{hourly(0)}.flac.wav")
+    (flac, decoded) = (hourly(0, ending: "wav.flac"), hourly(0, ending: "flac.wav"))
     write_file("bay/{flac}", sea_flac(0))
     write_file("bay/{decoded}", sea_wav(0))
     result = thin_to("1kB")
-    expect result.stderr == left_alone(decoded, flac) + left_alone("{hourly(0)}.wav", flac)
+    expect result.stderr == left_alone(decoded, flac) + left_alone(hourly(0), flac)
     expect result.exit_code == 0 and rows() == [Row { path: flac, weight: 1 }]
   })
 }
@@ -2185,10 +2182,9 @@ test "a file that was moved before it could be removed is said to have been thin
     set_mode("bay/a", 0o555)
     expect thin_to("100B").exit_code == 1
     set_mode("bay/a", 0o755)
-    hour = if rows()[0].path == "{hourly(0)}.wav" { 1 } else { 0 }
+    hour = if rows()[0].path == hourly(0) { 1 } else { 0 }
     rename("a", "b")
-    expect recount("100B")
-      == no_longer_kept(at_station("b", hour), at_station("a", hour), "thinned out")
+    expect recount("100B") == no_longer_kept(hourly(hour, "b"), hourly(hour), "thinned out")
 
     rename("b", "a")
     expect thin_to("100B").stdout.ends_with("\n1 removed\n") and total_weight() == 2
@@ -2201,8 +2197,8 @@ test "so is a copy of one whose removal is being finished, unless it's protected
     set_mode("bay/a", 0o555)
     expect thin_to("100B").exit_code == 1
     set_mode("bay/a", 0o755)
-    hour = if rows()[0].path == "{hourly(0)}.wav" { 1 } else { 0 }
-    (original, backup) = (at_station("a", hour), at_station("b", hour))
+    hour = if rows()[0].path == hourly(0) { 1 } else { 0 }
+    (original, backup) = (hourly(hour), hourly(hour, "b"))
     copy_file(original, backup)
     if each(false, true) {
       write_event(hour, "")
@@ -2218,7 +2214,7 @@ type Meddling = moves_folder | leaves_link | moves_files | deletes_files
 
 // Returns how many recordings it deleted.
 fn Meddling.apply(self) -> Int {
-  files = hours_on_disk().map(hour => "{hourly(hour)}.wav")
+  files = hours_left().map(hour => hourly(hour))
   match self {
     :moves_folder => rename("a", "b")
     :leaves_link => {

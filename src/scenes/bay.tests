@@ -11,15 +11,15 @@ import ../samples { sea_wav, wav }
 
 pub const inputs = "--tides tides.csv --events events.csv"
 
-pub fn stamp(hour: Int) -> Text { "20260101T{hour.zero_pad(2)}0000Z" }
-pub fn hourly(hour: Int) -> Text { "a/h_{stamp(hour)}" }
-
-// Each recording is 100 bytes, and is made on the first day of a month.
-pub fn path(month: Int, hour: Int) -> Text {
-  "bay/{month}/2026{month.zero_pad(2)}01T{hour.zero_pad(2)}0000Z.wav"
+// Every recording is made on the first day of a month.
+pub fn stamp(hour: Int, month: Int = 1) -> Text {
+  "2026{month.zero_pad(2)}01T{hour.zero_pad(2)}0000Z"
 }
 
-pub fn at_station(folder: Str, hour: Int) -> Text { "{folder}/h_{stamp(hour)}.wav" }
+// The path in the archive of an hour's recording.
+pub fn hourly(hour: Int, folder: Str = "a", ending: Str = "wav", month: Int = 1) -> Text {
+  "{folder}/h_{stamp(hour, month)}.{ending}"
+}
 
 pub fn hours_in(first: Int, end: Int) -> List<Int> { List.filled_by(end - first, at => first + at) }
 
@@ -28,7 +28,7 @@ pub fn with_bay(hours: Int = 0, scene: fn()) {
   scenarios.run(main.main, autostart: false, () => {
     write_tides(12, _ => "1.0,flood")
     write_file("events.csv", "start,end\n")
-    for hour in 0..hours { write_file("bay/{hourly(hour)}.wav", sea_wav(hour)) }
+    for hour in 0..hours { write_file("bay/{hourly(hour)}", sea_wav(hour)) }
     scene()
   })
 }
@@ -45,8 +45,11 @@ pub fn write_tides(hours: Int, month: Int = 1, tide: fn(Int) -> Text) {
 }
 
 // Records six silent hours, of which the last two have a strong flood, and replaces the readings.
-pub fn record_month(month: Int) {
-  for hour in 0..6 { write_file(path(month, hour), wav(56)) }
+pub fn record_month(month: Int, folder: Str = "a") {
+  for hour in 0..6 {
+    write_file("bay/{hourly(hour, folder, month: month)}", wav(56))
+  }
+
   write_tides(6, month, hour => if hour < 4 { "0.2,ebb" } else { "3,flood" })
 }
 
@@ -60,7 +63,7 @@ pub fn record_january() {
 pub fn record_at(folder: Str, hours: [Int]) {
   for hour in hours {
     write_file(
-      "bay/{at_station(folder, hour)}",
+      "bay/{hourly(hour, folder)}",
       sea_wav(folder.bytes.sum(byte => Int(byte)) * 24 + hour),
     )
   }
@@ -93,12 +96,10 @@ pub fn stuck_wav(frame: [u8]) -> List<u8> {
 
 pub fn all_files() -> Map<Text, List<u8>> { main_host().edit_disk(disk => copy disk.files) }
 
-pub fn hours_left(month: Int) -> List<Int> {
-  [0, 1, 2, 3, 4, 5].filter(hour => read_file_bytes(path(month, hour)) is not none)
-}
+pub fn is_in_bay(file: Str) -> Bool { read_file_bytes("bay/{file}") is not none }
 
-pub fn hours_on_disk() -> List<Int> {
-  hours_in(0, 12).filter(hour => read_file_bytes("bay/{hourly(hour)}.wav") is not none)
+pub fn hours_left(folder: Str = "a", month: Int = 1) -> List<Int> {
+  hours_in(0, 12).filter(hour => is_in_bay(hourly(hour, folder, month: month)))
 }
 
 pub fn back_up_ledger() -> List<u8> {
@@ -136,7 +137,7 @@ pub fn three_survivors() -> List<(Int, Int)> {
   expect thin_to("300B").exit_code == 0 and rows().size == 3 and total_weight() == 12
   var survivors = List<(Int, Int)>()
   for hour in 0..12 {
-    row = rows().first_where(row => row.path == "{hourly(hour)}.wav") else continue
+    row = rows().first_where(row => row.path == hourly(hour)) else continue
     survivors.push((hour, row.weight))
   }
 
