@@ -5,16 +5,16 @@ import io
 import sim
 import system
 import server/scenarios {
-  CommandResult, check_all_or_nothing, check_concurrent, main_host, read_file, read_file_bytes,
-  remove_file, run_command, write_file,
+  CommandResult, check_all_or_nothing, check_concurrent, main_host, read_file_bytes, remove_file,
+  run_command, write_file,
 }
 import ./names
 import ./samples { sea_flac, sea_wav, wav }
 import ./scenes/bay {
   Row, all_files, back_up_ledger, copy_file, hourly, hours_in, hours_left, inputs, is_in_bay,
-  plan_for, protected_rows, protected_stations, record_at, record_january, record_month, recount,
-  refusal, rename, rows, set_mode, stamp, station_rows, station_weights, stuck_wav, thin_to,
-  three_survivors, total_weight, with_bay, write_event, write_tides,
+  plan_for, protected_count, protected_stations, record_at, record_january, record_month, recount,
+  refusal, rename, rows, set_mode, stamp, station_weights, stuck_wav, thin_to, three_survivors,
+  total_weight, weights_text, with_bay, write_event, write_tides,
 }
 import ./scenes/expected {
   left_alone, no_clear_time, no_longer_kept, not_counted, over_cap, weak_flood,
@@ -209,7 +209,7 @@ test "a combination's last recording stays when its event is forgotten, though i
     write_file("events.csv", "start,end\n")
     expect thin_to("1kB", "--forget-events").exit_code == 0
     expect hours_left() == [0, 1, 2, 3, 5] and total_weight() == 6
-    expect (read_file("bay/weights.csv") else "").contains("T050000Z.wav,0,false,")
+    expect weights_text().contains("T050000Z.wav,0,false,")
   })
 }
 
@@ -432,7 +432,7 @@ test "a survivor stays protected even if its other form ends sooner" with scenar
     remove_file("bay/{hourly(0)}")
     for _ in 0..2 {
       expect recount("1kB") == ""
-      expect (read_file("bay/weights.csv") else "").contains("{hourly(0, ending: "flac")},1,true,")
+      expect weights_text().contains("{hourly(0, ending: "flac")},1,true,")
     }
   })
 }
@@ -454,9 +454,7 @@ test "a protected survivor stays after it's cut short, and the budget goes by it
         """,
     }
 
-    expect (read_file("bay/weights.csv") else "").contains(
-      "{hourly(1)},1,true,2026-01-01T01:00:00.000Z,56,60,"
-    )
+    expect weights_text().contains("{hourly(1)},1,true,2026-01-01T01:00:00.000Z,56,60,")
   })
 }
 
@@ -485,9 +483,8 @@ test "weights.csv has a survivor's longest length and its present size, however 
       write_file("bay/{file}", contents)
       longest = max(longest, rewrite.seconds)
       expect thin_to("0B", "--margin 0s").exit_code == 3
-      expect (read_file("bay/weights.csv") else "").contains(
-        "{file},1,true,2026-01-01T01:00:00.000Z,{longest},{contents.size},"
-      )
+      expect weights_text()
+        .contains("{file},1,true,2026-01-01T01:00:00.000Z,{longest},{contents.size},")
     }
   })
 }
@@ -640,11 +637,16 @@ test "a survivor that's renamed to a removed recording's path stays" with scenar
     [first, second] = two_of_three_channels(number => sea_wav(number)) else panic("two survive")
     freed = ["ch0", "ch1", "ch2"].map(channel).first_where(path => not is_in_bay(path))
       else panic("one was removed")
-    write_file("events.csv", each("start,end\n", "start,end\n2026-01-01T00:00:00Z,\n"))
+    protected = each(false, true)
+    if protected {
+      write_file("events.csv", "start,end\n2026-01-01T00:00:00Z,\n")
+    }
+
     rename(first.path, freed)
     for _ in 0..2 {
       _ = recount("200B")
-      expect rows() == [Row { ..first, path: freed }, second] and total_weight() == 3
+      expect rows() == [Row { ..first, path: freed, protected }, Row { ..second, protected }]
+      expect total_weight() == 3
     }
   })
 }
@@ -797,7 +799,7 @@ test "the events that an old ledger lacks have to be given again or forgotten" w
     expect refusal("200B", exit_code: 1).contains("give those events again")
     if each(true, false) {
       write_file("events.csv", events)
-      expect thin_to("200B").exit_code == 3 and protected_rows() == 2 and total_weight() == 3
+      expect thin_to("200B").exit_code == 3 and protected_count() == 2 and total_weight() == 3
     } else {
       expect thin_to("100B", "--forget-events").exit_code == 0 and total_weight() == 3
     }
@@ -829,14 +831,14 @@ test "with either file from any earlier run, a run is refused or loses no count 
       expect thin_to(if visit.is_tight { "400B" } else { "2kB" }).exit_code == 0
     }
 
-    protected = protected_rows()
+    protected = protected_count()
     write_file(file, backups[Int(pick) % backups.size])
     write_file("events.csv", "start,end\n")
     before = all_files()
     if thin_to("0B").exit_code == 1 {
       expect restores_ledger and all_files() == before
     } else {
-      expect total_weight() == hours and protected_rows() == protected
+      expect total_weight() == hours and protected_count() == protected
     }
   })
 }
@@ -1138,9 +1140,9 @@ test "an archive has stations once a thin has saved with them, and its past is p
     record_at("turbine", [0, 1])
     expect plan_for("1kB", "--stations").exit_code == 0
     expect thin_to("100B").exit_code == 0
-    before = (read_file("bay/weights.csv") else "").lines().map(line => copy line)
+    before = weights_text().lines().map(line => copy line)
     expect thin_to("1kB", "--stations").exit_code == 0
-    expect read_file("bay/weights.csv") == "{before[0]},station\n{before[1]},(pooled)\n"
+    expect weights_text() == "{before[0]},station\n{before[1]},(pooled)\n"
 
     record_at("turbine/2026/01", [2])
     expect thin_to("1kB").exit_code == 0 and station_weights() == "(pooled) 2, turbine 1"
@@ -1335,7 +1337,7 @@ test "a late event is warned of, and keeps what's restored, only at its station"
     record_at("turbine", [0, 1, 2])
     record_at("reference", [0, 1, 2, 3])
     expect recount("1kB").count("left alone: reference/") == 3
-    expect station_rows().size == 4 and protected_stations() == ["turbine", "turbine", "turbine"]
+    expect rows().size == 4 and protected_stations() == ["turbine", "turbine", "turbine"]
 
     write_event(0, "")
     expect recount("1kB", "--margin 5h") == "" and protected_stations().size == 7
@@ -1376,7 +1378,7 @@ test "an earlier version's recordings are pooled, and its periods protect every 
     record_at("turbine", [1, 2])
     expect thin_to("1kB", "--stations").exit_code == 0
       and station_weights() == "(pooled) 1, turbine 2"
-    expect station_rows().map(row => row.protected) == [true, false, true]
+    expect rows().map(row => row.protected) == [true, false, true]
   })
 }
 
@@ -1397,9 +1399,9 @@ test "without stations, a station column that's added to weights.csv is ignored"
   with_bay(hours: 1, () => {
     write_event(0, "")
     expect thin_to("1kB").exit_code == 0
-    saved = read_file("bay/weights.csv") else panic("a run wrote it")
+    saved = weights_text()
     write_file("bay/weights.csv", "{saved.lines()[0]},station\n{saved.lines()[1]},turbine\n")
-    expect recount("1kB") == "" and read_file("bay/weights.csv") == saved
+    expect recount("1kB") == "" and weights_text() == saved
   })
 }
 
@@ -1586,7 +1588,7 @@ fn Model.check_run(self, budget: Str) -> Bool {
   }
 
   if not @has_stations { return true }
-  listed = station_rows()
+  listed = rows()
   expect listed.map(row => (copy row.path, copy row.station, row.protected)).sorted()
     == after.map(one => (copy one.path, copy one.station, @protects(one))).sorted()
   for station, group in @recordings.group_by(recording => copy recording.station) {
@@ -1853,7 +1855,7 @@ fn Model.check_capped_run(self, cap: Int) {
   expect protected.all(one => one.is_on_disk())
   for (station, size) in sizes {
     expect @size_at(station) == size
-    expect station_rows().filter(row => row.station == station).sum(row => row.weight)
+    expect rows().filter(row => row.station == station).sum(row => row.weight)
       == @recordings.count(one => one.station == station)
   }
 }
@@ -1944,7 +1946,7 @@ test "every event in every file protects its recording, or the run changes nothi
     } else {
       sighted = Set.of(observers.flat_map(hours => copy hours))
       expect thin_to("0B", options).exit_code == 3
-      expect sighted.all(hour => hours_left().has(hour)) and protected_rows() == sighted.size
+      expect sighted.all(hour => hours_left().has(hour)) and protected_count() == sighted.size
     }
   })
 }

@@ -144,11 +144,16 @@ pub fn three_survivors() -> List<(Int, Int)> {
   survivors
 }
 
-pub data Row { path: Text, weight: Int }
+// A row of weights.csv, which has a station only if the archive does.
+pub data Row { path: Text, weight: Int, protected: Bool = false, station: Text = "" }
 pub Row is csv.Csv
 
+pub fn weights_text(archive: Str = "bay") -> Text {
+  read_file("{archive}/weights.csv") else panic("there are no weights")
+}
+
 pub fn rows(archive: Str = "bay") -> List<Row> {
-  csv.decode<Row>(read_file("{archive}/weights.csv") else panic("there are no weights"), ',')
+  csv.decode<Row>(weights_text(archive), ',', csv.RecordOptions { allow_missing: ["station"] })
 }
 
 // Checks that weights.csv lists exactly the recordings on the disk, and returns their total weight.
@@ -158,24 +163,17 @@ pub fn total_weight() -> Int {
   rows().sum(row => row.weight)
 }
 
-pub fn protected_rows() -> Int { (read_file("bay/weights.csv") else "").count(",true,") }
-
-pub data StationRow { path: Text, weight: Int, protected: Bool, station: Text }
-pub StationRow is csv.Csv
-
-pub fn station_rows() -> List<StationRow> {
-  csv.decode<StationRow>(read_file("bay/weights.csv") else panic("there are no weights"), ',')
-}
-
 // What each station's weights add up to in weights.csv, as in "a 2, b 3".
 pub fn station_weights() -> Text {
-  station_rows()
+  rows()
     .group_by(row => copy row.station)
     .map((station, group) => "{station} {group.sum(row => row.weight)}")
     .sorted()
     .join(", ")
 }
 
+pub fn protected_count() -> Int { rows().count(row => row.protected) }
+
 pub fn protected_stations() -> List<Text> {
-  station_rows().filter(row => row.protected).map(row => copy row.station).sorted()
+  rows().filter(row => row.protected).map(row => copy row.station).sorted()
 }
