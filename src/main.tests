@@ -16,9 +16,7 @@ import ./scenes/bay {
   refusal, rename, rows, set_mode, stamp, station_weights, stuck_wav, thin_to, three_survivors,
   total_weight, weights_text, with_bay, write_event, write_tides,
 }
-import ./scenes/expected {
-  left_alone, no_clear_time, no_longer_kept, not_counted, over_cap, weak_flood,
-}
+import ./scenes/expected { left_alone, no_longer_kept, not_counted, over_cap, weak_flood }
 
 const january_table = """
   season  direction  strength  recorded  kept  protected  weight   size
@@ -327,176 +325,7 @@ test "over many sites, each hour's weight averages one, after a first run and a 
   })
 }
 
-test "a recording is protected to the end of its sound, though its header stops short"
-    with scenarios {
-  with_bay(hours: 1, () => {
-    // Only the size of the whole is right, as when a tag editor has saved a file that was cut off.
-    write_file("bay/{hourly(1)}", concat([wav(56)[..40], u32(2).le_bytes(), wav(56)[44..]]))
-    write_file("events.csv", "start,end\n2026-01-01T01:30:50Z,\n")
-    expect thin_to("0B").exit_code == 3 and rows().size == 2
-  })
-}
-
-test "a recording that's named in local time isn't taken for one of another hour" with scenarios {
-  with_bay(() => {
-    local = [1, 2].map(hour => "bay/20260101T0{hour}0000-04.wav")
-    for seed, path in local { write_file(path, sea_wav(seed)) }
-    write_file("events.csv", "start,end\n2026-01-01T01:00:00-04:00,2026-01-01T02:00:00-04:00\n")
-    result = thin_to("0B")
-    expect local.all(path => read_file_bytes(path) is not none)
-    expect result.exit_code == 0 and result.stderr.count("no clear UTC time") == 2
-  })
-}
-
 // The next tests are of what people do to the files between runs.
-
-test "a FLAC beside its WAV is a second copy" with scenarios {
-  with_bay(hours: 3, () => {
-    expect thin_to("1kB")
-      == CommandResult { stdout: "{weak_flood(3, 3, 300)}3 new, 0 to remove (0 B)\n0 removed\n" }
-    write_file("bay/{hourly(0, ending: "flac")}", sea_flac(0))
-    write_file("bay/{hourly(1, ending: "FLAC")}", sea_flac(1))
-    expect thin_to("1kB") == CommandResult {
-      stdout: "{weak_flood(3, 3, 300)}0 new, 0 to remove (0 B)\n0 removed\n",
-      stderr: left_alone(hourly(0, ending: "flac"), hourly(0))
-        + left_alone(hourly(1, ending: "FLAC"), hourly(1)),
-    }
-  })
-}
-
-test "the FLAC of a removed recording is left alone" with scenarios {
-  with_bay(hours: 3, () => {
-    expect thin_to("100B")
-      == CommandResult { stdout: "{weak_flood(3, 1, 100)}3 new, 2 to remove (200 B)\n2 removed\n" }
-    for hour in 0..3 {
-      write_file("bay/{hourly(hour, ending: "flac")}", sea_flac(hour))
-    }
-
-    before = all_files().keys()
-    result = thin_to("100B")
-    expect result.stdout == "{weak_flood(3, 1, 100)}0 new, 0 to remove (0 B)\n0 removed\n"
-    expect result.exit_code == 0 and result.stderr.count("left alone") == 3
-    expect all_files().keys().sorted() == before.sorted()
-  })
-}
-
-test "if both forms are new, the FLAC is counted" with scenarios {
-  with_bay(() => {
-    write_file("bay/{hourly(0, ending: "WAV")}", sea_wav(0))
-    write_file("bay/{hourly(0, ending: "flac")}", sea_flac(0))
-    write_file("bay/{hourly(1)}", sea_wav(1))
-    expect plan_for("1kB") == CommandResult {
-      stdout: "{weak_flood(2, 2, 160)}2 new, 0 to remove (0 B)\n",
-      stderr: left_alone(hourly(0, ending: "WAV"), hourly(0, ending: "flac")),
-    }
-  })
-}
-
-test "two hydrophones' recordings with one start count as two" with scenarios {
-  with_bay(() => {
-    write_file("bay/north/{stamp(0)}.wav", sea_wav(0))
-    write_file("bay/south/{stamp(0)}.flac", sea_flac(1))
-    write_file("bay/a/ch1_{stamp(1)}.wav", sea_wav(2))
-    write_file("bay/a/ch2_{stamp(1)}.flac", sea_flac(3))
-    expect thin_to("1kB")
-      == CommandResult { stdout: "{weak_flood(4, 4, 320)}4 new, 0 to remove (0 B)\n0 removed\n" }
-  })
-}
-
-test "a survivor's other form takes its place, and the budget goes by its size" with scenarios {
-  with_bay(hours: 12, () => {
-    survivors = three_survivors()
-    for (hour, _) in survivors {
-      write_file("bay/{hourly(hour, ending: "flac")}", sea_flac(hour))
-      remove_file("bay/{hourly(hour)}")
-    }
-
-    expect recount("180B") == ""
-    expect rows()
-      == survivors.map(((hour, weight)) => Row { path: hourly(hour, ending: "flac"), weight })
-    for (hour, _) in survivors {
-      write_file("bay/{hourly(hour)}", sea_wav(hour))
-      remove_file("bay/{hourly(hour, ending: "flac")}")
-    }
-
-    expect recount("300B") == ""
-    expect rows() == survivors.map(((hour, weight)) => Row { path: hourly(hour), weight })
-  })
-}
-
-test "a survivor stays protected even if its other form ends sooner" with scenarios {
-  with_bay(hours: 3, () => {
-    write_file("events.csv", "start,end\n2026-01-01T00:30:55Z,\n")
-    expect thin_to("1kB").exit_code == 0
-    write_file("bay/{hourly(0, ending: "flac")}", sea_flac(0, seconds: 50))
-    remove_file("bay/{hourly(0)}")
-    for _ in 0..2 {
-      expect recount("1kB") == ""
-      expect weights_text().contains("{hourly(0, ending: "flac")},1,true,")
-    }
-  })
-}
-
-test "a protected survivor stays after it's cut short, and the budget goes by its new size"
-    with scenarios {
-  with_bay(hours: 3, () => {
-    write_file("events.csv", "start,end\n2026-01-01T01:00:50Z,\n")
-    expect thin_to("1kB", "--margin 0s").exit_code == 0
-    write_file("bay/{hourly(1)}", sea_wav(1)[..60])
-    expect thin_to("160B", "--margin 0s") == CommandResult {
-      stdout: """
-        season  direction  strength  recorded  kept  protected  weight   size
-        winter  flood      weak             3     2          1       3  160 B
-        total                               3     2          1       3  160 B
-        0 new, 1 to remove (100 B)
-        1 removed
-
-        """,
-    }
-
-    expect weights_text().contains("{hourly(1)},1,true,2026-01-01T01:00:00.000Z,56,60,")
-  })
-}
-
-// A survivor's file is replaced by one of another length, in either form.
-data Rewrite { seconds: Seconds, is_flac: Bool }
-type Seconds = Int where 20 <= it <= 90
-type Rewrites = List<Rewrite> where it.size <= 4
-
-test "weights.csv has a survivor's longest length and its present size, however it's rewritten" (
-  rewrites: Rewrites,
-) with scenarios {
-  set_time_limit(120s)
-  with_bay(hours: 2, () => {
-    write_file("events.csv", "start,end\n2026-01-01T01:00:50Z,\n")
-    expect thin_to("1kB", "--margin 0s").exit_code == 0
-    var longest = 56, file = hourly(1)
-    for rewrite in rewrites {
-      remove_file("bay/{file}")
-      file = hourly(1, ending: if rewrite.is_flac { "flac" } else { "wav" })
-      contents = if rewrite.is_flac {
-        sea_flac(1, u64(rewrite.seconds))
-      } else {
-        wav(u16(rewrite.seconds))
-      }
-
-      write_file("bay/{file}", contents)
-      longest = max(longest, rewrite.seconds)
-      expect thin_to("0B", "--margin 0s").exit_code == 3
-      expect weights_text()
-        .contains("{file},1,true,2026-01-01T01:00:00.000Z,{longest},{contents.size},")
-    }
-  })
-}
-
-test "a new recording is protected by an event that only its WAV reaches" with scenarios {
-  with_bay(hours: 2, () => {
-    write_file("events.csv", "start,end\n2026-01-01T01:30:55Z,\n")
-    write_file("bay/{hourly(1, ending: "flac")}", sea_flac(1, seconds: 50))
-    expect thin_to("0B").exit_code == 3
-    expect rows().map(row => row.path) == [hourly(0), hourly(1, ending: "flac")]
-  })
-}
 
 test "a renamed survivor keeps its weight, even if it's moved as well" with scenarios {
   with_bay(hours: 12, () => {
@@ -1971,113 +1800,6 @@ test "an option may be given twice only if it's --events or takes no value" with
   })
 }
 
-// Plans with a recording under each name, and checks that just the doubtful ones are left alone.
-fn check_names(clear: [Str], doubtful: [Str]) {
-  for seed, name in clear { write_file("bay/a/{name}", sea_wav(seed)) }
-  for seed, name in doubtful { write_file("bay/a/{name}", sea_wav(100 + seed)) }
-  count = clear.size
-  expect plan_for("10kB") == CommandResult {
-    stdout: "{weak_flood(count, count, 100 * count)}{count} new, 0 to remove (0 B)\n",
-    stderr: doubtful.map(name => no_clear_time("a/{name}")).sorted().join(""),
-  }
-}
-
-test "a name is left alone wherever it says that it's in local time" with scenarios {
-  with_bay(() => {
-    check_names(
-      clear: [
-        "h_20260101T000000Z_AST.wav",
-        "west_20260101_010000_ch1.wav",
-        "h_20260101_020000_UTC.wav",
-        "AM_20260101_030000_coast.wav",
-      ],
-      doubtful: [
-        "h_20260101_040000(UTC-4).wav",
-        "h_20260101_050000 (AST).wav",
-        "h_20260101_060000_ch1_adt.wav",
-        "h_20260101_070000_localtime.wav",
-        "2026-01-01 08.00.00 p.m..wav",
-        "ADT_20260101_090000.wav",
-        "h_20260101_100000 UTC -4.wav",
-        "h_20260101_110000_GMT_-0400.wav",
-      ],
-    )
-  })
-}
-
-test "a name with two times more than a day apart is left alone" with scenarios {
-  with_bay(() => {
-    check_names(
-      clear: [
-        "h_20260101T000000Z_20260101T000004Z.wav",
-        "h_20260101T010000Z_20260102T010000Z.wav",
-        "20251201_h_20260101T020000Z.wav",
-      ],
-      doubtful: [
-        "dep20251201T000000Z_20260101T040000Z.wav",
-        "20251201_101234_20260101T050000Z.wav",
-        "h_20260101T060000Z_20260102T060001Z.wav",
-        "h_20260101T070000Z_dep20251201T000000Z.wav",
-      ],
-    )
-  })
-}
-
-// The last version to read such names wrote this. It thinned hours 1 and 2, named with (UTC-4),
-// down to hour 1, and took the date of a deployment for the start of hour 4.
-const misread_ledger = """
-  cQHj+idiiblu5/FHdSCU8ML9wHyz7nbUsp5iIIMzw/mD4QCODqvtAGCjB/wddUlXUCRwxILfwhnOhcCrscl33vz6
-  9/6CJB/0YR4AHmKs2EQGHgCgC6nYRAZYKmEvZGVwMjAyNTEyMDFUMDAwMDAwWl8yMDI2MDEwMVQwNDAwMDBaLndh
-  dmIbcgRBaxu6ZQEqGGQfPLduJLM0d3/AOK+DBxg6Rcr4wPwWwLemwHXDYEgocG9vbGVkKWABhcCrscl33vz69/6C
-  JB/0YR4AYgogSUcGHgDksxxJRwZYHmEvaF8yMDI2MDEwMV8wMTAwMDAoVVRDLTQpLndhdmIbcgRBaxuQgv8pGGQf
-  2Ubm3mEOsi7AOK+DBxg6Rcr4wDzZwLemwHXDYEgocG9vbGVkKWAChcCrscl33vz69/6CJB/0YR4ABp72SUcGHgCI
-  R/NJRwZYHmEvaF8yMDI2MDEwMV8wMjAwMDAoVVRDLTQpLndhdmIbcgRBaxux6wAqGGQft2vLJe7vK4rALMCDBxg6
-  Rcr4wDzZwLemwHXDYEgocG9vbGVkKWAA
-  """
-
-const misread_survivors = [
-  "dep20251201T000000Z_20260101T040000Z.wav", "h_20260101_010000(UTC-4).wav",
-]
-
-fn with_misread_survivors(scene: fn()) {
-  with_bay(() => {
-    write_file(
-      "bay/fairsample.ledger",
-      codec.from_base64(misread_ledger) else panic("it's mistyped"),
-    )
-    for at, hour in [4, 1] {
-      sound = List.filled_by(56, second => u8(hour + second))
-      write_file("bay/a/{misread_survivors[at]}", concat([wav(56)[..44], sound]))
-    }
-
-    scene()
-  })
-}
-
-test "a survivor whose name is now left alone is missing until it's renamed as README.md says"
-    with scenarios {
-  with_misread_survivors(() => {
-    warnings = refusal("1kB", exit_code: 1)
-    renamed = ["a/dep20251201T000000Z_20260101_04h00m00.wav", "a/h_20260101_010000Z(UTC-4).wav"]
-    for at, name in misread_survivors {
-      expect warnings.contains(no_clear_time("a/{name}")) and warnings.contains("missing: a/{name}")
-      rename("a/{name}", renamed[at])
-    }
-
-    expect recount("1kB") == ""
-    expect rows() == [Row { path: renamed[0], weight: 1 }, Row { path: renamed[1], weight: 2 }]
-  })
-}
-
-test "such a survivor isn't written off, even if it's been moved" with scenarios {
-  with_misread_survivors(() => {
-    write_file("bay/{hourly(6)}", sea_wav(6))
-    if each(false, true) { rename("a", "b") }
-    expect refusal("1kB", "--write-off-missing", exit_code: 1).count("may be among what was left")
-      == 2
-  })
-}
-
 test "ditto marks stop the run, and other notes over several lines don't" with scenarios {
   with_bay(hours: 6, () => {
     dittos = """
@@ -2111,68 +1833,6 @@ test "ditto marks in the tides stop the run too" with scenarios {
     readings = [0, 1].map(hour => "\",{samples.hour(hour).start},1,ebb\n")
     write_file("tides.csv", "note,time,speed,direction\n{readings.join("")}")
     expect refusal("1kB", exit_code: 2).starts_with("fairsample: tides.csv: line 3: ")
-  })
-}
-
-test "a FLAC that keeps its WAV's ending is a second copy" with scenarios {
-  with_bay(hours: 5, () => {
-    expect thin_to("200B")
-      == CommandResult { stdout: "{weak_flood(5, 2, 200)}5 new, 3 to remove (300 B)\n3 removed\n" }
-    for hour, ending in ["wav.flac", "wav.flac", "wav.flac", "WAV.flac", "wav.FLAC"] {
-      write_file("bay/{hourly(hour, ending: ending)}", sea_flac(hour))
-    }
-
-    result = thin_to("200B")
-    expect result.stdout == "{weak_flood(5, 2, 200)}0 new, 0 to remove (0 B)\n0 removed\n"
-    expect result.exit_code == 0 and result.stderr.count("left alone") == 5
-    expect result.stderr.count("thinned out") == 3 and result.stderr.count("already counted") == 2
-  })
-}
-
-table Ending | text: Str | is_flac: Bool {
-  wav        | ".wav"    | false
-  loud_wav   | ".WAV"    | false
-  flac       | ".flac"   | true
-  mixed_flac | ".Flac"   | true
-}
-
-// A conversion gives the new file these endings, and may delete the last one.
-data Conversion { endings: Endings, deletes: Bool }
-type Endings = List<Ending> where 1 <= it.size <= 3
-type Conversions = List<Conversion> where it.size <= 3
-
-test "converting recordings in their folder changes no count, whatever endings they get" (
-  conversions: Conversions,
-) with scenarios {
-  set_time_limit(120s)
-  with_bay(hours: 2, () => {
-    expect thin_to("100B").exit_code == 0
-    var last = ".wav"
-    for conversion in conversions {
-      ending = conversion.endings.map(one => one.text).join("")
-      is_flac = conversion.endings.last()?.is_flac == true
-      for hour in 0..2 {
-        stem = "bay/a/h_{stamp(hour)}"
-        if conversion.deletes and all_files().has("{stem}{last}") { remove_file("{stem}{last}") }
-        write_file("{stem}{ending}", if is_flac { sea_flac(hour) } else { sea_wav(hour) })
-      }
-
-      last = ending
-      _ = recount("1kB")
-      [survivor] = rows() else panic("one recording was kept")
-      expect survivor.weight == 2 and all_files().has("bay/{survivor.path}")
-    }
-  })
-}
-
-test "of new files with stacked endings, the one that ends in .flac is counted" with scenarios {
-  with_bay(hours: 1, () => {
-    (flac, decoded) = (hourly(0, ending: "wav.flac"), hourly(0, ending: "flac.wav"))
-    write_file("bay/{flac}", sea_flac(0))
-    write_file("bay/{decoded}", sea_wav(0))
-    result = thin_to("1kB")
-    expect result.stderr == left_alone(decoded, flac) + left_alone(hourly(0), flac)
-    expect result.exit_code == 0 and rows() == [Row { path: flac, weight: 1 }]
   })
 }
 

@@ -1,5 +1,6 @@
 // What the scenes share: an archive named bay on a simulated machine, and ways to change it, to run
 // the real main on it and to read what that wrote.
+import codec
 import csv
 import file_details
 import io
@@ -71,6 +72,10 @@ pub fn record_at(folder: Str, hours: [Int]) {
 
 pub fn write_event(hour: Int, station: Str) {
   write_file("events.csv", "start,end, Station\n{samples.hour(hour).start},, {station}\n")
+}
+
+pub fn write_ledger(base64: Str) {
+  write_file("bay/fairsample.ledger", codec.from_base64(base64) else panic("it's mistyped"))
 }
 
 // This keeps the file's modification time, as mv does.
