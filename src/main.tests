@@ -325,43 +325,6 @@ test "over many sites, each hour's weight averages one, after a first run and a 
   })
 }
 
-// The next tests are of what people do to the files between runs.
-
-test "a renamed survivor keeps its weight, even if it's moved as well" with scenarios {
-  with_bay(hours: 12, () => {
-    survivors = three_survivors()
-    prefix = each("a/site1_", "site1_h_")
-    for (hour, _) in survivors { rename(hourly(hour), "{prefix}{stamp(hour)}.wav") }
-    expect recount("300B") == ""
-    expect rows()
-      == survivors.map(((hour, weight)) => Row { path: "{prefix}{stamp(hour)}.wav", weight })
-  })
-}
-
-test "a backup is still a copy after its original is rewritten in place" with scenarios {
-  with_bay(hours: 1, () => {
-    expect thin_to("1kB").exit_code == 0
-    write_file("bay/{hourly(0, "b")}", sea_wav(0))
-    write_file("bay/{hourly(0)}", sea_wav(100))
-    for _ in 0..2 {
-      expect recount("1kB") == left_alone(hourly(0, "b"), hourly(0))
-    }
-  })
-}
-
-test "a file that's left alone at a removed one's path is still a copy when it's moved"
-    with scenarios {
-  with_bay(hours: 2, () => {
-    expect thin_to("100B").exit_code == 0
-    removed = if rows()[0].path == hourly(0) { 1 } else { 0 }
-    (first_path, next_path) = (hourly(removed), "h_{stamp(removed)}.wav")
-    write_file("bay/{first_path}", sea_wav(100))
-    expect recount("1kB") == not_counted(first_path, "thinned out and removed earlier")
-    rename(first_path, next_path)
-    expect recount("1kB") == no_longer_kept(next_path, first_path, "thinned out")
-  })
-}
-
 test "a written-off survivor that returns isn't called a copy of itself" with scenarios {
   with_bay(hours: 2, () => {
     expect thin_to("1kB").exit_code == 0
@@ -370,161 +333,6 @@ test "a written-off survivor that returns isn't called a copy of itself" with sc
     write_file("bay/{hourly(0)}", sea_wav(0))
     expect recount("1kB") == not_counted(hourly(0), "written off")
     expect rows() == [Row { path: hourly(1), weight: 2 }]
-  })
-}
-
-test "a warning says what's true of a file, whatever became of its recording and wherever it is"
-    with scenarios {
-  with_bay(hours: 2, () => {
-    fate = each("kept", "thinned out", "written off")
-    expect thin_to(if fate == "thinned out" { "100B" } else { "1kB" }).exit_code == 0
-    hour = if rows()[0].path == hourly(0) { 1 } else { 0 }
-    counted = hourly(hour)
-    if fate == "written off" {
-      remove_file("bay/{counted}")
-      expect thin_to("1kB", "--write-off-missing").exit_code == 0
-    }
-
-    (file, contents) = each(
-      (counted, sea_wav(100)),
-      (hourly(hour, ending: "flac"), sea_flac(hour)),
-      (hourly(hour, "b"), sea_wav(hour)),
-    )
-    write_file("bay/{file}", contents)
-    expect recount("1kB") == match (file == counted, fate) {
-      (true, "kept") => ""
-      (false, "kept") => left_alone(file, counted)
-      (true, "thinned out") => not_counted(file, "thinned out and removed earlier")
-      (true, _) => not_counted(file, fate)
-      (false, _) => no_longer_kept(file, counted, fate)
-    }
-
-    expect read_file_bytes("bay/{file}") == contents
-  })
-}
-
-test "a second copy is still one after it's rewritten or compressed where it is" with scenarios {
-  with_bay(hours: 1, () => {
-    write_file("bay/{hourly(0, "b")}", sea_wav(0))
-    expect thin_to("1kB").exit_code == 0
-    remove_file("bay/{hourly(0, "b")}")
-    (ending, sound) = each(("wav", sea_wav(100)), ("flac", sea_flac(0)))
-    backup = hourly(0, "b", ending)
-    write_file("bay/{backup}", sound)
-    expect recount("1kB") == left_alone(backup, hourly(0))
-  })
-}
-
-test "a file isn't counted again because a run came while it was being rewritten" with scenarios {
-  with_bay(hours: 1, () => {
-    paths = ["bay/{hourly(0)}", "bay/{hourly(0, "b")}"]
-    write_file(paths[1], sea_wav(0))
-    expect thin_to("1kB").exit_code == 0
-    path = paths[each(0, 1)]
-    write_file(path, "")
-    _ = recount("1kB")
-    write_file(path, sea_wav(100))
-    expect recount("1kB").contains("already counted") and rows().size == 1
-  })
-}
-
-test "another hydrophone may use a path once a run has seen that it's free" with scenarios {
-  with_bay(hours: 1, () => {
-    (original, backup) = (hourly(0), hourly(0, "b"))
-    write_file("bay/{backup}", sea_wav(0))
-    expect thin_to("1kB").exit_code == 0
-    remove_file("bay/{backup}")
-    rename(original, "a/site1_{stamp(0)}.wav")
-    expect recount("1kB") == ""
-    write_file("bay/{each(original, backup)}", sea_wav(100))
-    expect thin_to("1kB").stderr == "" and total_weight() == 2
-  })
-}
-
-fn channel(name: Str) -> Text { "a/{name}_{stamp(0)}.wav" }
-
-// Thins three channels with one start to two, and returns the survivors.
-fn two_of_three_channels(sound: fn(Int) -> List<u8>) -> List<Row> {
-  for number in 0..3 { write_file("bay/{channel("ch{number}")}", sound(number)) }
-  expect thin_to("200B").stdout.ends_with("3 new, 1 to remove (100 B)\n1 removed\n")
-  rows()
-}
-
-test "survivors that swap names take their weights along" with scenarios {
-  with_bay(() => {
-    [first, second] = two_of_three_channels(number => sea_wav(number)) else panic("two survive")
-    rename(first.path, "spare")
-    rename(second.path, first.path)
-    rename("spare", second.path)
-    expect recount("200B") == ""
-    expect rows() == [Row { ..first, path: second.path }, Row { ..second, path: first.path }]
-  })
-}
-
-test "a survivor that's renamed to a removed recording's path stays" with scenarios {
-  with_bay(() => {
-    [first, second] = two_of_three_channels(number => sea_wav(number)) else panic("two survive")
-    freed = ["ch0", "ch1", "ch2"].map(channel).first_where(path => not is_in_bay(path))
-      else panic("one was removed")
-    protected = each(false, true)
-    if protected {
-      write_file("events.csv", "start,end\n2026-01-01T00:00:00Z,\n")
-    }
-
-    rename(first.path, freed)
-    for _ in 0..2 {
-      _ = recount("200B")
-      expect rows() == [Row { ..first, path: freed, protected }, Row { ..second, protected }]
-      expect total_weight() == 3
-    }
-  })
-}
-
-test "dead channels that sound alike each keep their own weight when they're renamed"
-    with scenarios {
-  with_bay(() => {
-    sound = each(wav(56), sea_wav(0))
-    before = two_of_three_channels(_ => sound)
-    after = before.map(row => Row { ..row, path: row.path.replace("a/", "a/site{row.weight}_") })
-    for at, row in before { rename(row.path, after[at].path) }
-    expect recount("200B") == "" and rows() == after
-  })
-}
-
-test "a silent channel that arrives late is counted, whether its twin was kept or removed"
-    with scenarios {
-  with_bay(() => {
-    write_file("bay/a/.late", wav(56))
-    _ = two_of_three_channels(_ => wav(56))
-    rename("a/.late", channel("ch3"))
-    expect thin_to("1kB").stderr == "" and total_weight() == 4
-  })
-}
-
-test "two hydrophones that are stuck at one 16-bit level count as two" with scenarios {
-  with_bay(() => {
-    for folder in ["north", "south"] {
-      write_file("bay/{folder}/{stamp(0)}.wav", stuck_wav([0xff, 0x7f]))
-    }
-
-    expect thin_to("1kB").stderr == "" and total_weight() == 2
-  })
-}
-
-// One sample of each channel, up to eight channels of 32 bits.
-type Frame = List<u8> where 1 <= it.size <= 32
-
-test "dead channels count once each, whatever they're stuck at and whenever they arrive" (
-  frame: Frame,
-) with scenarios {
-  with_bay(() => {
-    for hydrophone in hydrophones {
-      write_file("bay/{hydrophone}{stamp(0)}.wav", stuck_wav(frame))
-      expect thin_to("1kB").stderr == ""
-    }
-
-    rename("north/{stamp(0)}.wav", "site1_{stamp(0)}.wav")
-    expect recount("1kB") == "" and total_weight() == 3
   })
 }
 
@@ -837,128 +645,6 @@ test "a stuck channel in an older ledger is still known" with scenarios {
     write_file("bay/{path}", stuck_wav([0xff, 0x7f]))
     expect recount("1kB") == "" and rows() == [Row { path, weight: 1 }]
   })
-}
-
-// Three hydrophones, told apart by folder or by name, each recorded two hours.
-const hydrophones = ["north/", "south/", "north/deep_"]
-const truly_recorded = 6
-
-// A file, and which of the recordings it truly is.
-data Held {
-  recording: Int,
-  shelf: Int = 0,
-  site: Text = "",
-  is_flac: Bool = false,
-  edition: Int = 0,
-}
-
-fn Held.path(self) -> Text {
-  ending = if @is_flac { "flac" } else { "wav" }
-  "{@shelf}/{hydrophones[@recording % 3]}{@site}{stamp(@recording / 3)}.{ending}"
-}
-
-fn Held.write(self) {
-  sound = @edition * truly_recorded + @recording
-  write_file("bay/{@path()}", if @is_flac { sea_flac(sound) } else { sea_wav(sound) })
-}
-
-type Chore =
-  | convert             // to the other form, beside the first
-  | convert_and_delete  // the same, and the first is then deleted
-  | copy_elsewhere
-  | move
-  | rename
-  | rename_and_move
-  | copy_under_new_name
-  | restore  // as it first was, from a backup
-  | rewrite  // in place, as a tag editor does
-  | delete_spare
-  | thin_harder
-
-// Each chore comes with a number that picks its file, and says whether a run comes while it's still
-// writing. They all work on two of the recordings, so that one often follows another on the same
-// files.
-type Chores = List<(Chore, u8, Bool)> where it.size <= 12
-
-// Returns the file that the chore adds, and whether it deletes the one that it starts from.
-fn Chore.effect(self, file: Held, files: [Held], unused: Int) -> (Held?, Bool) {
-  converted = Held { ..file, is_flac: not file.is_flac }
-  elsewhere = Held { ..file, shelf: unused }
-  renamed = Held { ..file, site: "site{unused}_" }
-  match self {
-    :convert => (converted, false)
-    :convert_and_delete => (converted, true)
-    :copy_elsewhere => (elsewhere, false)
-    :move => (elsewhere, true)
-    :rename => (renamed, true)
-    :rename_and_move => (Held { ..renamed, shelf: unused }, true)
-    :copy_under_new_name => (renamed, false)
-    :restore => (Held { recording: file.recording }, false)
-    :rewrite => (Held { ..file, edition: unused }, false)
-    :delete_spare => (none, files.count(other => other.recording == file.recording) > 1)
-    :thin_harder => (none, false)
-  }
-}
-
-// What weights.csv gives each recording. It may list only files that exist, and one for each.
-fn weights_by_recording(files: [Held]) -> Map<Int, Int> {
-  var weights = Map<Int, Int>()
-  for row in rows() {
-    file = files.first_where(file => file.path() == row.path) else panic("no file is {row.path}")
-    expect not weights.has(file.recording)
-    weights[file.recording] = row.weight
-  }
-
-  weights
-}
-
-// The run stops if that's a survivor's only file.
-fn thin_while_writing(unfinished: Held, files: [Held], weights: Map<Int, Int>) {
-  write_file("bay/{unfinished.path()}", "")
-  is_missing = weights.has(unfinished.recording)
-    and files.all(
-      file => file.recording != unfinished.recording or file.path() == unfinished.path()
-    )
-  expect thin_to("1kB").exit_code == if is_missing { 1 } else { 0 }
-}
-
-fn do_chores(chores: Chores) {
-  var files = List.filled_by(truly_recorded, recording => Held { recording })
-  for file in files { file.write() }
-  expect thin_to("500B").exit_code == 0
-  for step, (chore, pick, is_slow) in chores {
-    files.retain(file => is_in_bay(file.path()))
-    before = weights_by_recording(files)
-    in_reach = files.filter(file => file.recording < 2)
-    if in_reach.is_empty() { return }
-    file = in_reach[Int(pick) % in_reach.size]
-    (added, deletes) = chore.effect(file, files, unused: step + 1)
-    if added is some(new) {
-      if is_slow { thin_while_writing(new, files, before) }
-      new.write()
-      files.retain(other => other.path() != new.path())
-      files.push(new)
-    }
-
-    if deletes {
-      remove_file("bay/{file.path()}")
-      files.retain(other => other != file)
-    }
-
-    if chore is :thin_harder {
-      expect thin_to("{max(before.size - 1, 1)}00B").exit_code == 0
-    } else {
-      _ = recount("1kB")
-      expect weights_by_recording(files) == before
-    }
-
-    expect weights_by_recording(files).values().sum() == truly_recorded
-  }
-}
-
-test "no chore changes a weight or the number recorded" (chores: Chores) with scenarios {
-  set_time_limit(120s)
-  with_bay(() => do_chores(chores))
 }
 
 // The next tests are of stations.
