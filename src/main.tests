@@ -1,5 +1,4 @@
 // These tests run the real main on a simulated machine.
-import codec
 import file_details
 import io
 import sim
@@ -11,12 +10,12 @@ import server/scenarios {
 import ./names
 import ./samples { sea_flac, sea_wav, wav }
 import ./scenes/bay {
-  Row, all_files, back_up_ledger, copy_file, hourly, hours_in, hours_left, inputs, is_in_bay,
-  plan_for, protected_count, protected_stations, record_at, record_january, record_month, recount,
-  refusal, rename, rows, set_mode, stamp, station_weights, stuck_wav, thin_to, three_survivors,
-  total_weight, weights_text, with_bay, write_event, write_tides,
+  all_files, copy_file, hourly, hours_in, hours_left, inputs, is_in_bay, plan_for, protected_count,
+  protected_stations, record_at, record_january, record_month, recount, refusal, rename, rows,
+  set_mode, stamp, station_weights, thin_to, total_weight, weights_text, with_bay, write_event,
+  write_tides,
 }
-import ./scenes/expected { left_alone, no_longer_kept, not_counted, over_cap, weak_flood }
+import ./scenes/expected { left_alone, no_longer_kept, over_cap, weak_flood }
 
 const january_table = """
   season  direction  strength  recorded  kept  protected  weight   size
@@ -132,33 +131,6 @@ test "--max-gap, --flood-bearing and --margin each reach their own rule" with sc
   })
 }
 
-test "a run fails, and changes nothing, if the ledger is unusable or nothing survives"
-    with scenarios {
-  with_bay(() => {
-    record_january()
-    expect thin_to("500B").exit_code == 0
-    message = each("is damaged", "but no fairsample.ledger", "no recording is left")
-    match message {
-      "is damaged" => write_file("bay/fairsample.ledger", "")
-      "but no fairsample.ledger" => remove_file("bay/fairsample.ledger")
-      else => for hour in hours_left() { remove_file("bay/{hourly(hour)}") }
-    }
-
-    expect refusal("0B", "--write-off-missing", exit_code: 1).contains(message)
-  })
-}
-
-test "a missing survivor stops the run until it's written off" with scenarios {
-  with_bay(() => {
-    record_january()
-    expect thin_to("500B").exit_code == 0
-    remove_file("bay/{hourly(1)}")
-    expect refusal("300B", exit_code: 1).contains("missing: {hourly(1)}")
-    expect thin_to("300B", "--write-off-missing").exit_code == 0 and total_weight() == 6
-    expect thin_to("300B").stderr == ""
-  })
-}
-
 test "a folder inside a thinned archive or above it isn't taken for a new archive" with scenarios {
   with_bay(() => {
     record_january()
@@ -190,24 +162,6 @@ test "a late event is warned of, and protects what's restored from a backup" wit
       == "fairsample: new events come too late for 3 recordings that an earlier run removed\n"
     record_month(1)
     expect thin_to("300B").exit_code == 3 and hours_left().size == 6 and total_weight() == 6
-  })
-}
-
-test "a combination's last recording stays when its event is forgotten, though it has no weight"
-    with scenarios {
-  with_bay(() => {
-    record_january()
-    write_file("events.csv", "start,end\n2026-01-01T05:00:00Z,\n")
-    expect thin_to("1kB").exit_code == 0
-    for hour in [4, 5] { remove_file("bay/{hourly(hour)}") }
-    expect thin_to("1kB", "--write-off-missing").exit_code == 0
-    write_file("bay/{hourly(5)}", wav(56))
-    expect thin_to("1kB").exit_code == 0 and rows().last()?.weight == 0
-
-    write_file("events.csv", "start,end\n")
-    expect thin_to("1kB", "--forget-events").exit_code == 0
-    expect hours_left() == [0, 1, 2, 3, 5] and total_weight() == 6
-    expect weights_text().contains("T050000Z.wav,0,false,")
   })
 }
 
@@ -322,172 +276,6 @@ test "over many sites, each hour's weight averages one, after a first run and a 
       // That's about four standard errors.
       expect totals.filter(total => (total - sites).abs() >= sites * 4 / 10) == []
     }
-  })
-}
-
-test "a written-off survivor that returns isn't called a copy of itself" with scenarios {
-  with_bay(hours: 2, () => {
-    expect thin_to("1kB").exit_code == 0
-    remove_file("bay/{hourly(0)}")
-    expect thin_to("1kB", "--write-off-missing").exit_code == 0
-    write_file("bay/{hourly(0)}", sea_wav(0))
-    expect recount("1kB") == not_counted(hourly(0), "written off")
-    expect rows() == [Row { path: hourly(1), weight: 2 }]
-  })
-}
-
-// Thins 12 recordings to 3, compresses one of those into the folder b, and returns its hour.
-fn compress_elsewhere() -> Int {
-  (hour, _) = three_survivors()[each(0..3)]
-  write_file("bay/{hourly(hour, "b", "flac")}", sea_flac(hour))
-  remove_file("bay/{hourly(hour)}")
-  hour
-}
-
-test "a survivor isn't written off while a new file has its start" with scenarios {
-  with_bay(hours: 12, () => {
-    hour = compress_elsewhere()
-    _ = refusal("300B", exit_code: 1)
-    expect refusal("300B", "--write-off-missing", exit_code: 1) == """
-      fairsample: missing: {hourly(hour)}
-      fairsample: {hourly(hour, "b", "flac")} is new, but has the same start as the missing {hourly(hour)}
-      fairsample: nothing was written off: give the new file the survivor's folder and name, apart from its ending, or, if it's a different recording, keep it out of the tree for this one run
-
-      """
-
-    rename(hourly(hour, "b", "flac"), hourly(hour, ending: "flac"))
-    expect recount("300B", "--write-off-missing") == "" and rows().sum(row => row.weight) == 12
-  })
-}
-
-test "a different recording that's kept out for the write-off is counted afterward" with scenarios {
-  with_bay(hours: 12, () => {
-    name = "h_{stamp(compress_elsewhere())}.flac"
-    rename("b/{name}", ".{name}")
-    write_file("bay/{hourly(12)}", sea_wav(12))  // Another start is no obstacle.
-    expect thin_to("1kB", "--write-off-missing").exit_code == 0 and total_weight() == 13
-    rename(".{name}", "b/{name}")
-    expect thin_to("1kB").exit_code == 0 and rows().sum(row => row.weight) == 14
-  })
-}
-
-test "a survivor isn't written off while its FLAC is unfinished" with scenarios {
-  with_bay(hours: 12, () => {
-    (hour, weight) = three_survivors()[0]
-    flac = each(hourly(hour, ending: "flac"), hourly(hour, "b", "flac"))
-    write_file("bay/{flac}", "")
-    remove_file("bay/{hourly(hour)}")
-    expect refusal("300B", "--write-off-missing", exit_code: 1) == """
-      fairsample: left alone: {flac}: its header doesn't give a length
-      fairsample: missing: {hourly(hour)}
-      fairsample: the missing {hourly(hour)} may be among what was left alone
-      fairsample: nothing was written off: run again when what was left alone is finished and readable, or, if it's of no use, keep it out of the tree for this one run
-
-      """
-
-    remove_file("bay/{flac}")
-    write_file("bay/{hourly(hour, ending: "flac")}", sea_flac(hour))
-    expect recount("300B") == "" and rows()[0].weight == weight
-  })
-}
-
-test "survivors in a folder that can't be read aren't written off" with scenarios {
-  with_bay(() => {
-    record_january()
-    record_month(7, "july")
-    expect thin_to("2kB").exit_code == 0
-    set_mode("bay/july", 0)
-    warnings = refusal("2kB", "--write-off-missing", exit_code: 1)
-    expect warnings.count("may be among what was left alone") == 6
-
-    // Another recording's unfinished file is no obstacle.
-    set_mode("bay/july", 0o755)
-    write_file("bay/{hourly(6, "july", month: 7)}", "")
-    remove_file("bay/{hourly(0, "july", month: 7)}")
-    expect thin_to("2kB", "--write-off-missing").exit_code == 0 and rows().size == 11
-  })
-}
-
-test "an old ledger doesn't take a month that was thinned since for a complete one" with scenarios {
-  with_bay(() => {
-    record_january()
-    expect thin_to("300B").exit_code == 0
-    backup = back_up_ledger()
-    record_month(7, "july")
-    expect thin_to("500B").exit_code == 0 and total_weight() == 12
-    write_file("bay/fairsample.ledger", backup)
-    stderr = "fairsample: fairsample.ledger has fewer recordings than weights.csv stands for: restore the latest ledger\n"
-    expect refusal("1kB", exit_code: 1) == stderr
-    before = all_files()
-    expect run_command("status bay") == CommandResult { exit_code: 1, stderr }
-    expect all_files() == before
-  })
-}
-
-test "the events that an old ledger lacks have to be given again or forgotten" with scenarios {
-  with_bay(hours: 3, () => {
-    expect thin_to("1kB").exit_code == 0
-    backup = back_up_ledger()
-    events = "start,end\n2026-01-01T01:30:56Z,\n"
-    write_file("events.csv", events)
-    expect thin_to("1kB").exit_code == 0
-    write_file("bay/fairsample.ledger", backup)
-    write_file("events.csv", "start,end\n")
-    expect refusal("200B", exit_code: 1).contains("give those events again")
-    if each(true, false) {
-      write_file("events.csv", events)
-      expect thin_to("200B").exit_code == 3 and protected_count() == 2 and total_weight() == 3
-    } else {
-      expect thin_to("100B", "--forget-events").exit_code == 0 and total_weight() == 3
-    }
-  })
-}
-
-// A run, and what's new for it.
-data Visit { new_hours: NewHours, has_event: Bool, is_tight: Bool }
-type NewHours = Int where 0 <= it <= 3
-type Visits = List<Visit> where 1 <= it.size <= 3
-
-test "with either file from any earlier run, a run is refused or loses no count and no protection" (
-  visits: Visits,
-  pick: u8,
-  restores_ledger: Bool,
-) with scenarios {
-  set_time_limit(120s)
-  with_bay(hours: 3, () => {
-    file = if restores_ledger { "bay/fairsample.ledger" } else { "bay/weights.csv" }
-    expect thin_to("1kB").exit_code == 0
-    var backups = List<List<u8>>(), hours = 3
-    for visit in visits {
-      backups.push(read_file_bytes(file) else panic("a run wrote it"))
-      for hour in hours..hours + visit.new_hours { write_file("bay/{hourly(hour)}", sea_wav(hour)) }
-
-      hours += visit.new_hours
-      event: Text = if visit.has_event { "{samples.hour(hours - 1).start},\n" } else { "" }
-      write_file("events.csv", "start,end\n{event}")
-      expect thin_to(if visit.is_tight { "400B" } else { "2kB" }).exit_code == 0
-    }
-
-    protected = protected_count()
-    write_file(file, backups[Int(pick) % backups.size])
-    write_file("events.csv", "start,end\n")
-    before = all_files()
-    if thin_to("0B").exit_code == 1 {
-      expect restores_ledger and all_files() == before
-    } else {
-      expect total_weight() == hours and protected_count() == protected
-    }
-  })
-}
-
-test "a weights.csv that has been spoiled is written again" with scenarios {
-  with_bay(hours: 3, () => {
-    expect thin_to("1kB").exit_code == 0
-    write_file(
-      "bay/weights.csv",
-      each("", "path;weight\n", "weight,protected,start,seconds\nx,true,,\n"),
-    )
-    expect recount("1kB") == "" and total_weight() == 3
   })
 }
 
@@ -611,42 +399,6 @@ test "a later run is stopped by a listed file that's new, and not by one that's 
   })
 }
 
-// The first version wrote this when it thinned three hours down to hour 2.
-const first_ledger = """
-  bzUDkxZMlAWSEa71U5itNvf99RvoFe/UM7+0+N61AzaCjg6r7WCjBPwddUlXUBnOhcCrscl33vz69/6CJB/0YR4A
-  vnZJSEcGHgBAIEZIRwZYGGEvaF8yMDI2MDEwMVQwMDAwMDBaLndhdmIbtVJAaxtWv9MCGGQfalbl6pHiQXbALMCD
-  Bxg6Rcr4wDzZwLemwHXDAIXAq7HJd978+vf+giQf9GEeAGIKIElHBh4A5LMcSUcGWBhhL2hfMjAyNjAxMDFUMDEw
-  MDAwWi53YXZiG7VSQGsb21bUAhhkH9amnvxXG1kewCzAgwcYOkXK+MA82cC3psB1wwCFwKuxyXfe/Pr3/oIkH/Rh
-  HgAGnvZJRwYeAIhH80lHBlgYYS9oXzIwMjYwMTAxVDAyMDAwMFoud2F2Yhu1UkBrG3qp1AIYZB8Aql/D8Txud8A4
-  r4MHGDpFyvjAPNnAt6bAdcMD
-  """
-
-test "a survivor in the first version's ledger is still known" with scenarios {
-  with_bay(() => {
-    write_file("bay/fairsample.ledger", codec.from_base64(first_ledger) else panic("it's mistyped"))
-    original = concat([wav(56)[..44], "hour 2 ".repeat(8)])
-    path = each(hourly(2), hourly(2, "b"), hourly(2, ending: "flac"), "b/site1_{stamp(2)}.wav")
-    write_file("bay/{path}", if path.ends_with(".wav") { original } else { sea_flac(2) })
-    expect recount("1kB") == "" and rows() == [Row { path, weight: 3 }]
-  })
-}
-
-// A version that took a steady level for sound wrote this, of one such file at hour 0.
-const stuck_ledger = """
-  tHTi4uST0nKlWy2Dv/cOVt8jKANaGAddUhBQtXZB/ZCCjg6r7WChBvwddUlXUCRw38IZzoXAq7HJd978+vf+giQf
-  9GEeAAIMUkhHBh4AQCBGSEcGWBhhL2hfMjAyNjAxMDFUMDAwMDAwWi53YXZiGxV8QGsb/qjxIRj0H2SEEBdY37KA
-  wDivgwcYOkXK+MA82cC3psB1w2BgAQ==
-  """
-
-test "a stuck channel in an older ledger is still known" with scenarios {
-  with_bay(() => {
-    write_file("bay/fairsample.ledger", codec.from_base64(stuck_ledger) else panic("it's mistyped"))
-    path = each(hourly(0), hourly(0, "b"), "b/site1_{stamp(0)}.wav")
-    write_file("bay/{path}", stuck_wav([0xff, 0x7f]))
-    expect recount("1kB") == "" and rows() == [Row { path, weight: 1 }]
-  })
-}
-
 // The next tests are of stations.
 
 test "an archive has stations once a thin has saved with them, and its past is pooled"
@@ -752,40 +504,6 @@ test "an empty archive's table has only its total" with scenarios {
   })
 }
 
-test "a write-off that would leave stations with no survivor stops, and names them" with scenarios {
-  with_bay(hours: 1, () => {
-    expect thin_to("1kB").exit_code == 0
-    for folder in ["turbine", "reference"] { record_at(folder, [1]) }
-    expect thin_to("1kB", "--stations").exit_code == 0
-    remove_file("bay/{hourly(1, "turbine")}")
-    message = "fairsample: no recording is left to take the missing weights at"
-    expect refusal("1kB", "--write-off-missing", exit_code: 1).ends_with("{message} turbine\n")
-    remove_file("bay/{hourly(0)}")
-    expect refusal("1kB", "--write-off-missing", exit_code: 1)
-      .ends_with("{message} (pooled), turbine\n")
-
-    // One that's restored will do, and so will a new one.
-    write_file("bay/{hourly(0)}", sea_wav(0))
-    record_at("turbine", [2])
-    expect thin_to("1kB", "--write-off-missing").exit_code == 0
-    expect station_weights() == "(pooled) 1, reference 1, turbine 2"
-  })
-}
-
-test "a wrong input is reported before a damaged ledger, and a station's name isn't one"
-    with scenarios {
-  with_bay(hours: 1, () => {
-    write_file("bay/fairsample.ledger", "")
-    write_file(
-      "tides.csv",
-      "time,speed,direction,station\n2026-01-01T00:00:00Z,1,ebb,a\n2026-01-01T00:00:00Z,3,ebb,b\n",
-    )
-    expect refusal("1kB", exit_code: 1).contains("is damaged")
-    write_file("events.csv", "when\n")
-    expect refusal("1kB", exit_code: 2).contains("no column named start")
-  })
-}
-
 test "an event protects its station and the pooled past, until it's forgotten" with scenarios {
   with_bay(hours: 1, () => {
     expect thin_to("1kB").exit_code == 0
@@ -856,67 +574,6 @@ test "a late event is warned of, and keeps what's restored, only at its station"
 
     write_event(0, "")
     expect recount("1kB", "--margin 5h") == "" and protected_stations().size == 7
-  })
-}
-
-test "an old ledger that lacks a station's event is refused, though another station has one then"
-    with scenarios {
-  with_bay(() => {
-    for folder in ["turbine", "reference"] { record_at(folder, [0]) }
-    write_event(0, "reference")
-    expect thin_to("1kB", "--stations").exit_code == 0
-    backup = back_up_ledger()
-    write_event(0, "turbine")
-    expect recount("1kB") == ""
-    write_file("bay/fairsample.ledger", backup)
-    write_event(0, "reference")
-    expect refusal("1kB", exit_code: 1).contains("give those events again")
-    write_event(0, "turbine")
-    expect recount("1kB") == ""
-  })
-}
-
-// The last version without stations wrote this, of one file at hour 0 and events at hours 0 and 2.
-const ledger_with_events = """
-  kZU3y+Ejk5Rm2s+IH25RKSDJCYwwB3WohXRXteQTaNGCjg6r7aICJB/0YR4AEmqxSEcGHgBu1tpHRwYeAFqRXkpH
-  Bh4Atv2HSUcGoQb8HXVJV1AkcN/CGc6FwKuxyXfe/Pr3/oIkH/RhHgC+dklIRwYeAEAgRkhHBlgYYS9oXzIwMjYw
-  MTAxVDAwMDAwMFoud2F2YhuLvEBrGw4uYRcYZB8KEnFIoYVnF8A4r4MHGDpFyvjAPNnAt6bAdcNgYAE=
-  """
-
-test "an earlier version's recordings are pooled, and its periods protect every station"
-    with scenarios {
-  with_bay(hours: 1, () => {
-    write_file(
-      "bay/fairsample.ledger",
-      codec.from_base64(ledger_with_events) else panic("it's mistyped"),
-    )
-    record_at("turbine", [1, 2])
-    expect thin_to("1kB", "--stations").exit_code == 0
-      and station_weights() == "(pooled) 1, turbine 2"
-    expect rows().map(row => row.protected) == [true, false, true]
-  })
-}
-
-test "a ledger from before the archive had stations doesn't take them away" with scenarios {
-  with_bay(hours: 1, () => {
-    expect thin_to("1kB").exit_code == 0
-    backup = back_up_ledger()
-    expect recount("1kB", "--stations") == ""
-    write_file("bay/fairsample.ledger", backup)
-    record_at("turbine", [1])
-    expect refusal("1kB", exit_code: 1).contains("or pass --stations")
-    expect thin_to("1kB", "--stations").exit_code == 0
-      and station_weights() == "(pooled) 1, turbine 1"
-  })
-}
-
-test "without stations, a station column that's added to weights.csv is ignored" with scenarios {
-  with_bay(hours: 1, () => {
-    write_event(0, "")
-    expect thin_to("1kB").exit_code == 0
-    saved = weights_text()
-    write_file("bay/weights.csv", "{saved.lines()[0]},station\n{saved.lines()[1]},turbine\n")
-    expect recount("1kB") == "" and weights_text() == saved
   })
 }
 

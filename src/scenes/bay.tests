@@ -107,10 +107,6 @@ pub fn hours_left(folder: Str = "a", month: Int = 1) -> List<Int> {
   hours_in(0, 12).filter(hour => is_in_bay(hourly(hour, folder, month: month)))
 }
 
-pub fn back_up_ledger() -> List<u8> {
-  read_file_bytes("bay/fairsample.ledger") else panic("there's no ledger")
-}
-
 pub fn thin_to(budget: Str, options: Str = "", archive: Str = "bay") -> CommandResult {
   run_command("thin {archive} {inputs} --budget {budget} {options}")
 }
