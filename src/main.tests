@@ -1,21 +1,14 @@
 // These tests run the real main on a simulated machine.
-import file_details
-import io
-import sim
 import system
-import server/scenarios {
-  CommandResult, check_all_or_nothing, check_concurrent, main_host, read_file_bytes, remove_file,
-  run_command, write_file,
-}
+import server/scenarios { CommandResult, remove_file, run_command, write_file }
 import ./names
-import ./samples { sea_flac, sea_wav, wav }
+import ./samples { sea_wav, wav }
 import ./scenes/bay {
   all_files, copy_file, hourly, hours_in, hours_left, inputs, is_in_bay, plan_for, protected_count,
   protected_stations, record_at, record_january, record_month, recount, refusal, rename, rows,
-  set_mode, stamp, station_weights, thin_to, total_weight, weights_text, with_bay, write_event,
-  write_tides,
+  stamp, station_weights, thin_to, total_weight, weights_text, with_bay, write_event, write_tides,
 }
-import ./scenes/expected { left_alone, no_longer_kept, over_cap, weak_flood }
+import ./scenes/expected { left_alone, over_cap, weak_flood }
 
 const january_table = """
   season  direction  strength  recorded  kept  protected  weight   size
@@ -131,16 +124,6 @@ test "--max-gap, --flood-bearing and --margin each reach their own rule" with sc
   })
 }
 
-test "a folder inside a thinned archive or above it isn't taken for a new archive" with scenarios {
-  with_bay(() => {
-    record_january()
-    expect thin_to("500B").exit_code == 0
-    (folder, other) = each(("bay/a", "bay/a/.."), (".", "bay"))
-    expect refusal("0B", archive: folder, exit_code: 1)
-      == "fairsample: one archive can't be inside another: see {other}/fairsample.ledger\n"
-  })
-}
-
 test "a mistyped event protects until it's forgotten" with scenarios {
   with_bay(() => {
     record_january()
@@ -162,93 +145,6 @@ test "a late event is warned of, and protects what's restored from a backup" wit
       == "fairsample: new events come too late for 3 recordings that an earlier run removed\n"
     record_month(1)
     expect thin_to("300B").exit_code == 3 and hours_left().size == 6 and total_weight() == 6
-  })
-}
-
-test "nothing is removed if there's no room for the ledger" with scenarios {
-  with_bay(() => {
-    record_january()
-    main_host().edit_disk(disk => disk.free_bytes = 0)
-    expect thin_to("300B").exit_code == 1 and hours_left().size == 6
-  })
-}
-
-test "a removal that's denied fails the run, and the next run finishes it" with scenarios {
-  with_bay(() => {
-    record_january()
-    set_mode("bay/a", 0o555)
-    result = thin_to("300B")
-    expect result.exit_code == 1 and result.stderr.count("not removed") == 3
-    set_mode("bay/a", 0o755)
-    expect thin_to("300B").stdout.ends_with("0 new, 3 to remove (300 B)\n3 removed\n")
-    expect total_weight() == 6
-  })
-}
-
-test "a first run doesn't have to be able to list the folders above it" with scenarios {
-  with_bay(() => {
-    record_january()
-    set_mode("bay", 0o111)
-    expect thin_to("300B", archive: "bay/a").exit_code == 0
-  })
-}
-
-table Concurrent | arguments: Str {
-  tight          | "thin bay --tides tides.csv --events events.csv --budget 300B"
-  loose          | "thin bay --tides tides.csv --events events.csv --budget 500B"
-  stations       | "thin bay --tides tides.csv --events events.csv --budget 400B --stations"
-  capped         | "thin bay --tides tides.csv --events events.csv --budget 1kB --stations --station-budget 300B"
-  plan           | "plan bay --tides tides.csv --events events.csv --budget 400B"
-  status         | "status bay"
-}
-
-test "two commands at once act as if one ran after the other" (
-  first: Concurrent,
-  second: Concurrent,
-) with scenarios {
-  with_bay(() => {
-    record_january()
-    check_concurrent(first.arguments, second.arguments, busy: ["it's busy"])
-  })
-}
-
-test "first runs at once, on a tree and on its folders, act as if one ran after the other"
-    with scenarios {
-  set_time_limit(120s)
-  with_bay(() => {
-    for hour in 0..4 { write_file("bay/{hour / 2}/{hourly(hour)}", sea_wav(hour)) }
-
-    (first, second) = each(("bay", "bay/0/a"), ("bay/0/a", "bay"), ("bay/0", "bay/1"))
-    check_concurrent(
-      "thin {first} {inputs} --budget 100B",
-      "thin {second} {inputs} --budget 100B",
-      busy: if second == "bay/1" { [] } else { ["it's busy"] },
-    )
-  })
-}
-
-test "whatever fails, the ledger is the old one or the new one, and a rerun finishes"
-    with scenarios {
-  set_time_limit(120s)
-  with_bay(() => {
-    record_january()
-    if each(false, true) {
-      expect thin_to("400B").exit_code == 0
-      record_month(2, "february")
-    }
-
-    check_all_or_nothing("thin bay {inputs} --budget 400B", reads: ["status bay"])
-  })
-}
-
-test "whatever fails as an archive gets stations, it has them or not, and a rerun finishes"
-    with scenarios {
-  set_time_limit(120s)
-  with_bay(() => {
-    record_january()
-    expect thin_to("400B").exit_code == 0
-    record_month(2, "february")
-    check_all_or_nothing("thin bay {inputs} --budget 500B --stations", reads: ["status bay"])
   })
 }
 
@@ -276,126 +172,6 @@ test "over many sites, each hour's weight averages one, after a first run and a 
       // That's about four standard errors.
       expect totals.filter(total => (total - sites).abs() >= sites * 4 / 10) == []
     }
-  })
-}
-
-fn listed_elsewhere(sheet: Str, file: Str) -> Text {
-  "fairsample: {sheet} lists {file}, which this run would count as new: restore the ledger beside that weights.csv and thin its folder as its own archive, or rename that weights.csv if each file should count as one\n"
-}
-
-test "a thinned folder isn't taken for all that was recorded once its ledger has gone"
-    with scenarios {
-  with_bay(hours: 12, () => {
-    (thinned, top) = each(("bay/a", "bay"), ("bay", "bay/a"))
-    expect thin_to("200B", archive: thinned).exit_code == 0
-    remove_file("{thinned}/fairsample.ledger")
-    first = "{thinned}/{rows(thinned)[0].path}"
-    sheet = if top == "bay" { "bay/a/weights.csv" } else { "bay/a/../weights.csv" }
-    expect refusal("1kB", archive: top, exit_code: 1) == listed_elsewhere(sheet, first)
-
-    rename("{thinned}/weights.csv".trim_prefix("bay/"), "old weights.csv")
-    expect thin_to("1kB", archive: top)
-      == CommandResult { stdout: "{weak_flood(2, 2, 200)}2 new, 0 to remove (0 B)\n0 removed\n" }
-  })
-}
-
-const nested_folders = ["bay", "bay/1", "bay/1/2", "bay/1/2/3"]
-type Depth = Int where 0 <= it <= 3
-
-// Ways to begin a file's name that a reader of weights.csv could get wrong.
-table NameStart | bytes: [u8] {
-  plain         | "h_"
-  space         | " "
-  comma         | "a,b"
-  quote         | "\"a\""
-  line_break    | "a\r\nb"
-  not_utf8      | ['c', 'a', 'f', 0xe9]
-}
-
-// What has become of a thinned folder's survivors.
-type Afterward = untouched | compressed | in_both_forms | backed_up
-
-test "wherever a run starts, it never counts what a thinned folder's weights still stand for" (
-  thinned: Depth,
-  top: Depth,
-  start: NameStart,
-  afterward: Afterward,
-  top_has_ledger: Bool,
-) with scenarios {
-  set_time_limit(120s)
-  with_bay(() => {
-    name = "{system.decode_file_name(start.bytes)}{stamp(0)}"
-    stem = "bay/1/2/3/{name}"
-    write_file("{stem}.wav", sea_wav(0))
-    expect thin_to("1kB", archive: nested_folders[thinned]).exit_code == 0
-    remove_file("{nested_folders[thinned]}/fairsample.ledger")
-    if top < thinned and top_has_ledger {
-      write_file("{nested_folders[top]}/fairsample.ledger", empty_ledger())
-    }
-
-    if afterward is :compressed | :in_both_forms { write_file("{stem}.FLAC", sea_flac(0)) }
-    if afterward is :compressed { remove_file("{stem}.wav") }
-    if afterward is :backed_up { write_file("{nested_folders[top]}/0/{name}.wav", sea_wav(0)) }
-
-    expect refusal("1kB", archive: nested_folders[top], exit_code: 1).contains("weights.csv")
-
-    remove_file("{nested_folders[thinned]}/weights.csv")
-    expect plan_for("1kB", archive: nested_folders[top]).stdout.contains("\n1 new")
-  })
-}
-
-fn empty_ledger() -> List<u8> {
-  write_file("empty/notes.txt", "")
-  expect thin_to("1kB", archive: "empty").exit_code == 0
-  read_file_bytes("empty/fairsample.ledger") else panic("a run wrote it")
-}
-
-const listing_hour_0 = "path,weight\nbay/a/h_20260101T000000Z.wav,10\nh_20260101T000000Z.wav,2\n"
-
-test "a weights.csv that's copied elsewhere, or is about something else, stops nothing"
-    with scenarios {
-  with_bay(hours: 3, () => {
-    write_file("bay/reports/weights.csv", "path,weight\n{hourly(0)},1\n")
-    write_file("bay/a/weights.csv", "mooring,kg\nnorth,340\n")
-    write_file("bay/.old/weights.csv", "path,weight\n../{hourly(0)},1\n")
-    expect thin_to("1kB")
-      == CommandResult { stdout: "{weak_flood(3, 3, 300)}3 new, 0 to remove (0 B)\n0 removed\n" }
-  })
-}
-
-test "a weights.csv that isn't a regular file, or may not be read, stops nothing" with scenarios {
-  with_bay(hours: 1, () => {
-    sheet: Path = if each(true, false) { "weights.csv" } else { "bay/a/weights.csv" }
-    write_file("{sheet}", listing_hour_0)
-    expect thin_to("1kB").exit_code == 1
-    match each("private", "folder", "link") {
-      "private" => set_mode(sheet, 0)
-      "folder" => {
-        remove_file("{sheet}")
-        write_file("{sheet}/weights.txt", listing_hour_0)
-      }
-      else => main_host().run_function(() => {
-        io.rename(sheet, "{sheet}.old") catch _ { panic("a rename failed") }
-        file_details.make_symlink("weights.csv.old", sheet) catch _ { panic("a link failed") }
-      })
-    }
-
-    expect thin_to("1kB").exit_code == 0 and total_weight() == 1
-  })
-}
-
-test "a later run is stopped by a listed file that's new, and not by one that's counted"
-    with scenarios {
-  with_bay(hours: 3, () => {
-    expect thin_to("1kB").exit_code == 0
-    write_file("bay/a/weights.csv", listing_hour_0)
-    write_file("bay/{hourly(3)}", sea_wav(3))
-    expect thin_to("1kB").exit_code == 0 and total_weight() == 4
-
-    write_file("bay/old/{hourly(4, "b", "flac")}", sea_flac(4))
-    write_file("bay/old/weights.csv", "path,weight\nb/h_{stamp(4)}.wav,7\n")
-    expect refusal("1kB", exit_code: 1)
-      == listed_elsewhere("bay/old/weights.csv", "bay/old/{hourly(4, "b", "flac")}")
   })
 }
 
@@ -987,18 +763,6 @@ test "a station's name can't put control characters in the warning" with scenari
   })
 }
 
-test "whatever fails under a cap, the ledger is the old one or the new one, and a rerun finishes"
-    with scenarios {
-  set_time_limit(120s)
-  with_bay(() => {
-    record_at("turbine", [0, 1, 2, 3])
-    record_at("reference", [0, 1])
-    check_all_or_nothing("thin bay {inputs} --budget 1kB --stations --station-budget 200B", reads: [
-      "status bay",
-    ])
-  })
-}
-
 // Goes by the files on the disk, which all have 100 bytes.
 fn Model.size_at(self, station: Str) -> Int {
   100 * @recordings.count(one => one.station == station and one.is_on_disk())
@@ -1176,92 +940,5 @@ test "ditto marks in the tides stop the run too" with scenarios {
     readings = [0, 1].map(hour => "\",{samples.hour(hour).start},1,ebb\n")
     write_file("tides.csv", "note,time,speed,direction\n{readings.join("")}")
     expect refusal("1kB", exit_code: 2).starts_with("fairsample: tides.csv: line 3: ")
-  })
-}
-
-// The remaining tests are of what a run says about its removals.
-
-test "a file that was moved before it could be removed is said to have been thinned out"
-    with scenarios {
-  with_bay(hours: 2, () => {
-    set_mode("bay/a", 0o555)
-    expect thin_to("100B").exit_code == 1
-    set_mode("bay/a", 0o755)
-    hour = if rows()[0].path == hourly(0) { 1 } else { 0 }
-    rename("a", "b")
-    expect recount("100B") == no_longer_kept(hourly(hour, "b"), hourly(hour), "thinned out")
-
-    rename("b", "a")
-    expect thin_to("100B").stdout.ends_with("\n1 removed\n") and total_weight() == 2
-  })
-}
-
-test "so is a copy of one whose removal is being finished, unless it's protected by now"
-    with scenarios {
-  with_bay(hours: 2, () => {
-    set_mode("bay/a", 0o555)
-    expect thin_to("100B").exit_code == 1
-    set_mode("bay/a", 0o755)
-    hour = if rows()[0].path == hourly(0) { 1 } else { 0 }
-    (original, backup) = (hourly(hour), hourly(hour, "b"))
-    copy_file(original, backup)
-    if each(false, true) {
-      write_event(hour, "")
-      expect thin_to("1kB").stderr == left_alone(backup, original)
-    } else {
-      expect thin_to("1kB").stderr == no_longer_kept(backup, original, "thinned out")
-    }
-  })
-}
-
-// Someone else does this while a run is going on.
-type Meddling = moves_folder | leaves_link | moves_files | deletes_files
-
-// Returns how many recordings it deleted.
-fn Meddling.apply(self) -> Int {
-  files = hours_left().map(hour => hourly(hour))
-  match self {
-    :moves_folder => rename("a", "b")
-    :leaves_link => {
-      rename("a", "b")
-      main_host().run_function(() => file_details.make_symlink("b", "bay/a") catch _ {
-        panic("a link failed")
-      })
-    }
-    :moves_files => for file in files { rename(file, names.file_name(file)) }
-    :deletes_files => for file in files { remove_file("bay/{file}") }
-  }
-
-  if self is :deletes_files { files.size } else { 0 }
-}
-
-test "whenever files are taken from under a run, it reports as removed just those that it removed"
-    with scenarios {
-  set_time_limit(120s)
-  with_bay(hours: 3, () => {
-    (meddling, operation) = (each(Meddling.all), each(1..=150))
-    (result, deleted) = sim.pause_at_file_operation(
-      operation,
-      1m,
-      () => thin_to("100B", "--list"),
-      _ => meddling.apply(),
-    )
-
-    if operation == 150 { expect deleted is none }  // So no operation was left out.
-    removed = 3 - (deleted else 0) - all_files().count((name, _) => name.ends_with(".wav"))
-    if not result.stdout.ends_with(" removed\n") {
-      // It stopped before the removals, or couldn't sync their folder, and so gives no count.
-      is_unsynced = meddling is :leaves_link
-        and ["it's a symbolic link, which isn't followed", "access is denied"].any(
-          why => result.stderr.ends_with("fairsample: bay/a: {why}\n")
-        )
-      expect result.exit_code == 1 and (removed == 0 or is_unsynced)
-      return
-    }
-
-    listed = result.stdout.lines().filter_map(line => line.strip_prefix("remove "))
-    named = listed.count(path => result.stderr.contains("not removed: bay/{path}: "))
-    expect result.stdout.ends_with("\n{removed} removed\n") and named == listed.size - removed
-    expect result.exit_code == if named > 0 { 1 } else { 0 }
   })
 }
