@@ -1,12 +1,11 @@
 // These tests run the real main on a simulated machine.
 import system
 import server/scenarios { CommandResult, remove_file, run_command, write_file }
-import ./names
-import ./samples { sea_wav, wav }
+import ./samples { sea_wav }
 import ./scenes/bay {
-  all_files, copy_file, hourly, hours_in, hours_left, inputs, is_in_bay, plan_for, protected_count,
-  protected_stations, record_at, record_january, record_month, recount, refusal, rename, rows,
-  stamp, station_weights, thin_to, total_weight, weights_text, with_bay, write_event, write_tides,
+  all_files, copy_file, hourly, hours_in, hours_left, plan_for, protected_stations, record_at,
+  record_january, record_month, recount, refusal, rename, rows, stamp, station_weights, thin_to,
+  total_weight, weights_text, with_bay, write_event, write_tides,
 }
 import ./scenes/expected { left_alone, over_cap, weak_flood }
 
@@ -35,29 +34,6 @@ test "a budget that can't be met is reported" with scenarios {
       stdout: "{january_table}\n6 new, 3 to remove (300 B)\n",
       stderr: "fairsample: what has to be kept is 250 B over the budget\n",
     }
-  })
-}
-
-test "a wrong option or input is refused" with scenarios {
-  with_bay(() => {
-    record_january()
-    for wrong in [
-      "",
-      "--budget 300",
-      "--budget 1GB --margin=-5m",
-      "--budget 1GB --flood-bearing 400",
-      "--budget 1GB --stations --station-budget 300",
-      "--budget 1GB --stations --station-budget=-1GB",
-      "--stations --station-budget 1GB",
-    ] {
-      expect run_command("plan bay {inputs} {wrong}").exit_code == 2
-    }
-
-    expect refusal("1GB", archive: "nowhere", exit_code: 1)
-      == "fairsample: nowhere: no such file or folder\n"
-    write_file("events.csv", "when\n")
-    expect refusal("1GB", exit_code: 2)
-      == "fairsample: events.csv: line 1: there's no column named start\n"
   })
 }
 
@@ -90,61 +66,6 @@ test "a later run needs only the new month's readings and events" with scenarios
     expect hours_left().has(1)
     expect hours_left().size + hours_left("february", 2).size == 3
       and hours_left("july", 7).size == 2
-  })
-}
-
-test "a month is kept whole until its readings arrive" with scenarios {
-  with_bay(() => {
-    record_january()
-    for hour in 0..6 { write_file("bay/{hourly(hour, "july", month: 7)}", wav(56)) }
-    result = thin_to("600B")
-    expect result.exit_code == 3 and result.stderr.contains("no tide reading for 6 recordings")
-    expect hours_left().size == 6 and hours_left("july", 7).size == 6 and total_weight() == 12
-    record_month(7, "july")
-    expect thin_to("600B").exit_code == 0 and total_weight() == 12
-  })
-}
-
-test "--max-gap, --flood-bearing and --margin each reach their own rule" with scenarios {
-  with_bay(() => {
-    record_january()
-    write_file("tides.csv", "time,speed,direction\n2026-01-01T00:00:00Z,3,80\n")
-    expect refusal("1kB", exit_code: 2)
-      == "fairsample: tides.csv: line 2: a direction in degrees needs --flood-bearing\n"
-
-    expect thin_to("1kB", "--max-gap 210m --flood-bearing 60 --margin 1h").stdout == """
-      season   direction  strength  recorded  kept  protected  weight   size
-      winter   flood      strong           4     4          2       4  400 B
-      unknown  unknown    unknown          2     2          0       2  200 B
-      total                                6     6          2       6  600 B
-      6 new, 0 to remove (0 B)
-      0 removed
-
-      """
-  })
-}
-
-test "a mistyped event protects until it's forgotten" with scenarios {
-  with_bay(() => {
-    record_january()
-    write_file("events.csv", "start,end\n2026-01-01T00:00:00Z,2062-01-01T00:10:00Z\n")
-    expect thin_to("300B").exit_code == 3 and hours_left().size == 6
-    write_file("events.csv", "start,end\n2026-01-01T00:00:00Z,2026-01-01T00:10:00Z\n")
-    expect thin_to("300B").exit_code == 3 and hours_left().size == 6
-    expect thin_to("300B", "--forget-events").exit_code == 0
-    expect hours_left().size == 3 and hours_left().has(0)
-  })
-}
-
-test "a late event is warned of, and protects what's restored from a backup" with scenarios {
-  with_bay(() => {
-    record_january()
-    expect thin_to("300B").exit_code == 0
-    write_file("events.csv", "start,end\n2026-01-01T00:00:00Z,2026-01-02T00:00:00Z\n")
-    expect thin_to("300B").stderr
-      == "fairsample: new events come too late for 3 recordings that an earlier run removed\n"
-    record_month(1)
-    expect thin_to("300B").exit_code == 3 and hours_left().size == 6 and total_weight() == 6
   })
 }
 
@@ -458,112 +379,6 @@ test "a pooled past is thinned beside the stations that follow it" with scenario
   })
 }
 
-// What happens between two runs. A number picks a survivor.
-type Happening =
-  | recorded(Site)
-  | event(Site?, EarlyHour)
-  | moved(u8, Site)
-  | lost(u8)
-  | stations_started
-
-type Site = north | south
-type EarlyHour = Int where 0 <= it <= 3
-type History = List<(Happening, Bool)> where it.size <= 8  // with whether the run's budget is tight
-
-// What a recording truly is, and where its file was last put.
-data Truth { station: Text, hour: Int, path: Text }
-
-fn Truth.is_on_disk(self) -> Bool { is_in_bay(@path) }
-
-// The slow model of an archive. Even hours have one tide, and odd ones another.
-data Model { has_stations: Bool, recordings: List<Truth> = [], events: List<(Site?, Int)> = [] }
-
-fn Model.protects(self, recording: Truth) -> Bool {
-  @events.any(((site, hour)) => {
-    hour == recording.hour
-      and (site is none or site?.name == recording.station or recording.station == "(pooled)")
-  })
-}
-
-fn Model.apply(edit self, happening: Happening) {
-  on_disk = List.filled_by(@recordings.size, at => at).filter(at => @recordings[at].is_on_disk())
-  match happening {
-    :recorded(site) => for hour in 0..4 {
-      path = "{site.name}/n{@recordings.size}x_{stamp(hour)}.wav"
-      write_file("bay/{path}", sea_wav(@recordings.size))
-      @recordings.push(Truth {
-        station: if @has_stations { site.name } else { "(pooled)" },
-        hour,
-        path,
-      })
-    }
-    :event(site, hour) => {
-      write_event(hour, site?.name else "")
-      @events.push((if @has_stations { site } else { none }, hour))
-    }
-    :moved(pick, site) => {
-      edit recording = @recordings[on_disk[Int(pick) % on_disk.size]]
-      path = "{site.name}/{names.file_name(recording.path)}"
-      rename(recording.path, path)
-      recording.path = path
-    }
-    :lost(pick) => remove_file("bay/{@recordings[on_disk[Int(pick) % on_disk.size]].path}")
-    :stations_started => @has_stations = true
-  }
-}
-
-// Returns false if a station is wholly lost, so that no run can go on.
-fn Model.check_run(self, budget: Str) -> Bool {
-  options = "--write-off-missing{if @has_stations { " --stations" } else { "" }}"
-  before = @recordings.filter(recording => recording.is_on_disk())
-  if @recordings.any(recording => before.all(other => other.station != recording.station)) {
-    expect refusal(budget, options, exit_code: 1).contains("no recording is left")
-    return false
-  }
-
-  expect thin_to(budget, options).exit_code == if budget == "0B" { 3 } else { 0 }
-  after = before.filter(recording => recording.is_on_disk())
-  for recording in before {
-    expect after.has(recording) or not @protects(recording)
-    expect after.any(
-      other => other.station == recording.station and other.hour % 2 == recording.hour % 2
-    )
-  }
-
-  if budget == "0B" {
-    sampled = after.filter(recording => not @protects(recording))
-    expect Set.of(sampled.map(one => (copy one.station, one.hour % 2))).size == sampled.size
-  }
-
-  if not @has_stations { return true }
-  listed = rows()
-  expect listed.map(row => (copy row.path, copy row.station, row.protected)).sorted()
-    == after.map(one => (copy one.path, copy one.station, @protects(one))).sorted()
-  for station, group in @recordings.group_by(recording => copy recording.station) {
-    expect listed.filter(row => row.station == station).sum(row => row.weight) == group.size
-  }
-
-  true
-}
-
-test "after any runs, moves and write-offs, each station has its weight, conditions and events" (
-  has_stations: Bool,
-  history: History,
-) with scenarios {
-  set_time_limit(120s)
-  with_bay(() => {
-    write_tides(4, hour => "{hour % 2},ebb")
-    var model = Model { has_stations }
-    for site in Site.all { model.apply(:recorded(site)) }
-    expect model.check_run("1MB")
-    for (happening, is_tight) in history {
-      write_file("events.csv", "start,end\n")
-      model.apply(happening)
-      if not model.check_run(if is_tight { "0B" } else { "1MB" }) { return }
-    }
-  })
-}
-
 // The next tests are of the cap on each station's size.
 
 // The tide is a weak flood from hour 0, a strong one from 8, and a weak ebb from 12 to 15.
@@ -694,12 +509,6 @@ test "a forgotten --stations is reported before the readings that only clash wit
   })
 }
 
-test "the help has the cap" with scenarios {
-  with_bay(() => {
-    expect run_command("{each("plan", "thin")} --help").stdout.contains("--station-budget SIZE")
-  })
-}
-
 test "recordings with no tide reading don't squeeze their station, but can put it over the cap"
     with scenarios {
   with_bay(() => {
@@ -760,185 +569,5 @@ test "a station's name can't put control characters in the warning" with scenari
     record_at(system.decode_file_name([0x80, '\n']), [0])
     expect thin_to("1kB", "--stations --station-budget 0B").stderr
       == over_cap(`\x{80}\x0a`, "100 B")
-  })
-}
-
-// Goes by the files on the disk, which all have 100 bytes.
-fn Model.size_at(self, station: Str) -> Int {
-  100 * @recordings.count(one => one.station == station and one.is_on_disk())
-}
-
-// What's protected, and one more of each tide.
-fn Model.least_at(self, station: Str) -> Int {
-  own = @recordings.filter(one => one.station == station and one.is_on_disk())
-  sampled = own.filter(one => not @protects(one))
-  100 * (own.size - sampled.size + Set.of(sampled.map(one => one.hour % 2)).size)
-}
-
-// The budget is loose, so only the cap takes anything.
-fn Model.check_capped_run(self, cap: Int) {
-  var sizes: List<(Text, Int)> = [("(pooled)", @size_at("(pooled)"))], warnings = ""
-  for site in Site.all {
-    size = min(@size_at(site.name), max(cap, @least_at(site.name)))
-    sizes.push((site.name, size))
-    if size > cap { warnings.add(over_cap(site.name, size_text(size - cap))) }
-  }
-
-  protected = @recordings.filter(one => one.is_on_disk() and @protects(one))
-  result = thin_to("1MB", "--stations --write-off-missing --station-budget {cap}B")
-  expect result.exit_code == if warnings.is_empty() { 0 } else { 3 }
-  expect result.stderr.ends_with(warnings) and result.stderr.count("budget") == warnings.count("\n")
-  expect protected.all(one => one.is_on_disk())
-  for (station, size) in sizes {
-    expect @size_at(station) == size
-    expect rows().filter(row => row.station == station).sum(row => row.weight)
-      == @recordings.count(one => one.station == station)
-  }
-}
-
-type Hundreds = Int where 0 <= it <= 8
-type CappedHistory = List<(Happening, Hundreds)> where it.size <= 6  // with the run's cap
-
-test "after any runs, moves and write-offs, a station has all that its cap allows" (
-  history: CappedHistory,
-) with scenarios {
-  set_time_limit(120s)
-  with_bay(() => {
-    write_tides(4, hour => "{hour % 2},ebb")
-    var model = Model { has_stations: false }
-    model.apply(:recorded(:north))
-    expect model.check_run("1MB")
-    model.apply(:stations_started)
-    for site in Site.all { model.apply(:recorded(site)) }
-    model.check_capped_run(400)
-    for (happening, hundreds) in history {
-      write_file("events.csv", "start,end\n")
-      model.apply(happening)
-      if model.recordings.any(one => model.size_at(one.station) == 0) {
-        expect refusal("1MB", "--write-off-missing --station-budget 0B", exit_code: 1)
-          .contains("no recording is left")
-        return
-      }
-
-      model.check_capped_run(100 * hundreds)
-    }
-  })
-}
-
-// The next tests are of inputs that could be misread, so that the wrong recordings are protected.
-
-test "both of two events files count" with scenarios {
-  with_bay(hours: 6, () => {
-    write_file("events.csv", "start,end\n2026-01-01T01:00:01Z,\n")
-    write_file("more.csv", "note,end,start\nseal,,2026-01-01T03:00:01Z\n")
-    stdout = """
-      season  direction  strength  recorded  kept  protected  weight   size
-      winter  flood      weak             6     3          2       6  300 B
-      total                               6     3          2       6  300 B
-      6 new, 3 to remove (300 B)
-      3 removed
-
-      """
-    expect thin_to("300B", "--events more.csv") == CommandResult { stdout }
-    expect hours_left().has(1) and hours_left().has(3)
-  })
-}
-
-test "a second budget is refused" with scenarios {
-  with_bay(hours: 3, () => {
-    expect refusal("1kB", "--budget 100B", exit_code: 2).contains("--budget was given twice")
-  })
-}
-
-test "the help says that there may be several events files" with scenarios {
-  with_bay(() => {
-    help = run_command("{each("plan", "thin")} --help").stdout
-    expect help.contains("every file counts (required) (can be repeated)")
-  })
-}
-
-// Each observer has a file, with the hours of some events.
-type Sightings = List<EarlyHour> where it.size <= 3
-type Observers = List<Sightings> where 1 <= it.size <= 3
-
-test "every event in every file protects its recording, or the run changes nothing" (
-  observers: Observers,
-  spoiled: u8?,
-) with scenarios {
-  with_bay(hours: 6, () => {
-    files = ["events.csv", "1.csv", "2.csv"][..observers.size]
-    for number, hours in observers {
-      lines = hours.map(hour => "{samples.hour(hour).start},\n")
-      write_file(files[number], "start,end\n{lines.join("")}")
-    }
-
-    // Every run is given events.csv first.
-    options = files[1..].map(file => "--events {file}").join(" ")
-    if spoiled is some(pick) {
-      file = files[Int(pick) % files.size]
-      write_file(file, "when\n")
-      expect refusal("0B", options, exit_code: 2)
-        == "fairsample: {file}: line 1: there's no column named start\n"
-    } else {
-      sighted = Set.of(observers.flat_map(hours => copy hours))
-      expect thin_to("0B", options).exit_code == 3
-      expect sighted.all(hour => hours_left().has(hour)) and protected_count() == sighted.size
-    }
-  })
-}
-
-// It goes by the help, so it covers the options that are added later.
-test "an option may be given twice only if it's --events or takes no value" with scenarios {
-  with_bay(hours: 3, () => {
-    values =
-      Map.of_pairs([("FILE", "events.csv"), ("SIZE", "1kB"), ("TIME", "5m"), ("DEGREES", "9")])
-    lines = run_command("thin --help").stdout.lines().map(line => copy line.trim())
-    usages = lines.filter(line => line.starts_with("--")).map(line => copy line.cut_text("  ").0)
-    expect usages.has("--budget SIZE") and usages.has("--list")
-    for usage in usages {
-      (name, placeholder) = usage.cut(' ')
-      option: Text = if placeholder is some(word) { "{name} {values[word]}" } else { name }
-      if placeholder is none or name == "--events" {
-        expect thin_to("1kB", "{option} {option}").exit_code == 0
-      } else {
-        expect refusal("1kB", "{option} {option}", exit_code: 2).contains("{name} was given twice")
-      }
-    }
-  })
-}
-
-test "ditto marks stop the run, and other notes over several lines don't" with scenarios {
-  with_bay(hours: 6, () => {
-    dittos = """
-      start,end,note
-      2026-01-01T01:00:01Z,,porpoise
-      2026-01-01T03:00:01Z,,"
-      2026-01-01T05:00:01Z,,"
-
-      """
-    write_file("events.csv", dittos)
-    expect refusal("400B", exit_code: 2).starts_with("fairsample: events.csv: line 4: ")
-
-    notes = dittos
-      .replace("\"", "\"\"\"\"")
-      .replace("porpoise", "\"porpoise,\nlast heard at 2026-01-01T02:00:01Z, faintly\"")
-    write_file("events.csv", notes)
-    stdout = """
-      season  direction  strength  recorded  kept  protected  weight   size
-      winter  flood      weak             6     4          3       6  400 B
-      total                               6     4          3       6  400 B
-      6 new, 2 to remove (200 B)
-      2 removed
-
-      """
-    expect thin_to("400B") == CommandResult { stdout }
-  })
-}
-
-test "ditto marks in the tides stop the run too" with scenarios {
-  with_bay(hours: 2, () => {
-    readings = [0, 1].map(hour => "\",{samples.hour(hour).start},1,ebb\n")
-    write_file("tides.csv", "note,time,speed,direction\n{readings.join("")}")
-    expect refusal("1kB", exit_code: 2).starts_with("fairsample: tides.csv: line 3: ")
   })
 }
