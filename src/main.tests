@@ -1,9 +1,9 @@
 // These tests run the real main on a simulated machine. They're of its main job, and each other
 // subject has a file in scenes/.
 import server/scenarios { CommandResult, run_command, write_file }
-import ./samples { sea_wav }
+import ./samples { brief_wav, sea_wav }
 import ./scenes/bay {
-  all_files, hourly, hours_left, plan_for, record_january, record_month, rows, thin_to,
+  all_files, hourly, hours_left, plan_for, record_january, record_month, refusal, rows, thin_to,
   total_weight, with_bay,
 }
 
@@ -106,5 +106,70 @@ test "an empty archive's table has only its total" with scenarios {
       "station  season  direction  strength  recorded  kept  protected  weight  size",
       "total                                        0     0          0       0   0 B",
     ]
+  })
+}
+
+// The draw goes by the files' bytes, so this fails if it ever picks other recordings.
+test "an archive keeps the same recordings as ever, through a mistyped event and a late one"
+    with scenarios {
+  with_bay(() => {
+    sounds = [
+      "MYNBIQPMZJPLSGQEJEYDTZIRWZTEJDXCVKPRDLNKTUGRPOQIBZRACXMW",
+      "ESZYCIDPYOPUMZGDPAMNTYYAWOIXZHSDKAAAURAMVGNXAQHYOPRHLHVH",
+      "BCCLFXZVJITGTBSVFNUMZXQLROQIBALOKMNQFRFHHAFKFEQQLQVRFOZN",
+      "HSRELTPUSCTAPIRHGWPRRPMUEHUEQMXAVYCFYSBJYAIPTXMWZNMXZSOE",
+      "HJDXMPECCAMRJZYBHQRLIYFDIGAUZIZIGFJJUXLCTKVMQHFHPICRJAJS",
+    ]
+    for hour, sound in sounds { write_file("bay/{hourly(hour)}", brief_wav(sound)) }
+    write_file("events.csv", "start,end\n2026-01-01T00:00:00Z,2062-01-01T00:10:00Z\n")
+    mistyped = """
+      season  direction  strength  recorded  kept  protected  weight   size
+      winter  flood      weak             5     5          5       5  500 B
+      total                               5     5          5       5  500 B
+      5 new, 0 to remove (0 B)
+      0 removed
+
+      """
+    expect thin_to("200B") == CommandResult {
+      exit_code: 3,
+      stdout: mistyped,
+      stderr: "fairsample: what has to be kept is 300 B over the budget\n",
+    }
+
+    write_file("events.csv", "start,end\n2026-01-01T00:00:00Z,2026-01-01T00:10:00Z\n")
+    corrected = """
+      remove a/h_20260101T010000Z.wav
+      remove a/h_20260101T020000Z.wav
+      remove a/h_20260101T030000Z.wav
+      season  direction  strength  recorded  kept  protected  weight   size
+      winter  flood      weak             5     2          1       5  200 B
+      total                               5     2          1       5  200 B
+      0 new, 3 to remove (300 B)
+      3 removed
+
+      """
+    expect thin_to("200B", "--forget-events --list") == CommandResult { stdout: corrected }
+
+    write_file("events.csv", "start,end\n2026-01-01T01:00:00Z,2026-01-01T04:00:00Z\n")
+    late = """
+      season  direction  strength  recorded  kept  protected  weight   size
+      winter  flood      weak             5     2          2       5  200 B
+      total                               5     2          2       5  200 B
+      0 new, 0 to remove (0 B)
+      0 removed
+
+      """
+    expect thin_to("200B") == CommandResult {
+      stdout: late,
+      stderr: "fairsample: new events come too late for 3 recordings that an earlier run removed\n",
+    }
+
+    write_file("bay/{hourly(0)}", "")
+    expect refusal("200B", "--write-off-missing", exit_code: 1).contains("missing: {hourly(0)}")
+    write_file("bay/fairsample.ledger", "not a ledger\n")
+    expect run_command("status bay") == CommandResult {
+      exit_code: 1,
+      stderr: "fairsample: fairsample.ledger is damaged or is from a newer version: restore it from a backup\n",
+    }
   })
 }

@@ -32,6 +32,12 @@ pub fn wav(seconds: u16) -> List<u8> {
 // The same 56 seconds of sea, as 100 bytes of WAV or 60 of FLAC. Each seed sounds different.
 pub fn sea_wav(seed: Int) -> List<u8> { concat([wav(56)[..44], noise(seed, 56)]) }
 
+// A WAV of exactly this sound, at 16 samples a second.
+pub fn brief_wav(sound: Str) -> List<u8> {
+  header = wav(u16(sound.size))
+  concat([header[..24], u32(16).le_bytes(), u32(16).le_bytes(), header[32..44], sound])
+}
+
 pub fn sea_flac(seed: Int, seconds: u64 = 56) -> List<u8> {
   concat([flac(1, seconds), noise(seed, 34)])
 }

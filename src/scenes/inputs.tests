@@ -1,9 +1,9 @@
 // The options, the tide readings and the events.
 import server/scenarios { CommandResult, run_command, write_file }
-import ../samples { wav }
+import ../samples { brief_wav, wav }
 import ./bay {
-  hourly, hours_left, inputs, protected_count, record_january, record_month, refusal, thin_to,
-  total_weight, with_bay,
+  hourly, hours_left, inputs, plan_for, protected_count, record_january, record_month, refusal,
+  thin_to, total_weight, with_bay,
 }
 
 test "a wrong option or input is refused" with scenarios {
@@ -84,6 +84,38 @@ test "--max-gap, --flood-bearing and --margin each reach their own rule" with sc
       0 removed
 
       """
+  })
+}
+
+test "readings at the edge of a season, a direction, a strength or --max-gap" with scenarios {
+  with_bay(() => {
+    for seed, start in ["0228T23", "0301T01", "0601T00", "0901T00"] {
+      write_file("bay/h_2026{start}0000Z.wav", brief_wav("{seed}".repeat(56)))
+    }
+
+    readings = """
+      time,speed,direction
+      2026-02-28T23:00:00Z,0.5,170
+      2026-03-01T01:00:00Z,3.5,171
+      2026-06-01T00:10:00Z,0.49,350
+      2026-09-01T00:11:00Z,2.0,80
+
+      """
+    write_file("tides.csv", readings)
+    stdout = """
+      season   direction  strength  recorded  kept  protected  weight   size
+      winter   flood      weak             1     1          0       1  100 B
+      spring   ebb        extreme          1     1          0       1  100 B
+      summer   flood      slack            1     1          0       1  100 B
+      unknown  unknown    unknown          1     1          0       1  100 B
+      total                                4     4          0       4  400 B
+      4 new, 0 to remove (0 B)
+
+      """
+    expect plan_for("1kB", "--flood-bearing 80 --max-gap 10m") == CommandResult {
+      stdout,
+      stderr: "fairsample: no tide reading for 1 recording, which can't be thinned yet\n",
+    }
   })
 }
 
@@ -204,5 +236,11 @@ test "ditto marks in the tides stop the run too" with scenarios {
     readings = [0, 1].map(hour => "\",{samples.hour(hour).start},1,ebb\n")
     write_file("tides.csv", "note,time,speed,direction\n{readings.join("")}")
     expect refusal("1kB", exit_code: 2).starts_with("fairsample: tides.csv: line 3: ")
+
+    write_file(
+      "tides.csv",
+      "time,speed,direction,note\n2026-01-01T00:00:00Z,1.0,flood,\"\n2026-01-01T01:00:00Z,3.0,ebb,\"\n",
+    )
+    expect refusal("100B", exit_code: 2).starts_with("fairsample: tides.csv: line 3: ")
   })
 }

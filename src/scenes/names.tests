@@ -1,7 +1,7 @@
 // Which names give a clear start, and what becomes of the survivors that an earlier version
 // misread.
 import server/scenarios { CommandResult, read_file_bytes, write_file }
-import ../samples { sea_wav, wav }
+import ../samples { brief_wav, sea_wav, wav }
 import ./bay {
   Row, hourly, plan_for, recount, refusal, rename, rows, thin_to, with_bay, write_ledger,
 }
@@ -67,6 +67,27 @@ test "a name with two times more than a day apart is left alone" with scenarios 
         "h_20260101T070000Z_dep20251201T000000Z.wav",
       ],
     )
+  })
+}
+
+test "only a fraction after a point reaches an event, and only a Z makes -01 a counter"
+    with scenarios {
+  with_bay(() => {
+    clear: List<Text> = [
+      "a/h_20260101T010000.900Z.wav", "b/h_20260101T010000_900Z.wav", "c/h_20260101T030000Z-01.wav",
+    ]
+    doubtful: List<Text> = ["c/h_20260101T020000-01.wav", "c/h_20260101T040000_AM2.wav"]
+    for file in clear + doubtful { write_file("bay/{file}", brief_wav(file.pad_end(56))) }
+    write_file("events.csv", "start,end\n2026-01-01T01:00:04Z,\n")
+    stdout = """
+      season  direction  strength  recorded  kept  protected  weight   size
+      winter  flood      weak             3     3          1       3  300 B
+      total                               3     3          1       3  300 B
+      3 new, 0 to remove (0 B)
+
+      """
+    expect plan_for("1kB", "--margin 0s")
+      == CommandResult { stdout, stderr: doubtful.map(file => no_clear_time(file)).join("") }
   })
 }
 
