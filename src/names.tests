@@ -157,3 +157,26 @@ test "the first of a name's times is its start, unless any two are more than a d
   is_spread = times.any(one => times.any(other => one - other > 24h))
   expect start_time(name) == if is_spread { none } else { times[0] }
 }
+
+// Old ledgers have these starts, so none of them may change.
+test "the apparent start overlooks all but the oldest marks, straight after the time" {
+  name = each(
+    "AST_20260314T101500.wav",
+    "20260314T101500_ch1_AST.wav",
+    "20260314T101500(UTC-4).wav",
+    "20260314T101500_UTC -4.wav",
+    "20260314T101500_localtime.wav",
+    "20260314T101500 p.m..wav",
+    "20260314T101500_AM2.wav",
+    "20260314T101500_25_AST.wav",
+    "20260314T101500_20270101T000000Z.wav",
+  )
+  expect apparent_start(name) == at("2026-03-14T10:15:00Z") and start_time(name) is none
+}
+
+test "those marks count after an end time, a fraction or separators, even inside a longer word" {
+  between = each("", "_", ",", ".", ",25", "_250", " T", "-20260314T102000.5_")
+  mark = each("-04", "+0330", "AST", "local", "pm", "GMT+1", "Estérel")
+  name = "20260314T101500{between}{mark}.wav"
+  expect apparent_start(name) is none and start_time(name) is none
+}
