@@ -66,7 +66,7 @@ fn stamps_in(name: Str) -> List<Stamp> {
     if at > 0 and bytes[at - 1].is_digit() { continue }
     (whole, ending) = cut_time(bytes[at..]) else continue
     stamps.push(Stamp {
-      moment: with_fraction(whole, ending),
+      moment: whole + (fraction_in(ending)?.length() else 0s),
       ending: name.last_bytes(ending.size),
     })
   }
@@ -107,18 +107,29 @@ fn moment_of(stamp: [u8]) -> Moment? {
   date.at(try time.TimeOfDay.of(hour, minute, second))
 }
 
-// A fraction of a second counts if a Z shows that it is one.
-fn with_fraction(start: Moment, ending: [u8]) -> Moment {
-  fraction_end = if ending.starts_with(".") { ending.skip(1, digits) } else { 0 }
-  if fraction_end < 2 or not ending[fraction_end..].starts_with("Z") { return start }
-  seconds = concat(["0", ending[..fraction_end]]).to_float() else panic("it's a point and digits")
-  start + (Duration.from_float_seconds(seconds) else panic("it's at most a second"))
+// What looks like a fraction of a second, as in .250, and all that follows it.
+data Fraction { point: u8, digits: [u8], rest: [u8] }
+
+// After an underscore, one or two digits are more likely a channel or an hour.
+fn fraction_in(ending: [u8]) -> Fraction? {
+  if ending is not ['.' | ',' | '_', '0'..='9', ..] { return none }
+  end = ending.skip(1, digits)
+  if ending[0] == '_' and end < "_250".size { return none }
+  Fraction { point: ending[0], digits: ending[1..end], rest: ending[end..] }
+}
+
+// It only counts toward a start if it has a true point, and a Z shows that it is a fraction.
+fn Fraction.length(self) -> Duration {
+  if @point != '.' or not @rest.starts_with("Z") { return 0s }
+  seconds = concat(["0.", @digits]).to_float() else panic("it's a point and digits")
+  Duration.from_float_seconds(seconds) else panic("it's at most a second")
 }
 
 // An ending such as -04 could be a time zone or a counter, and a wrong guess would protect the
 // wrong hours.
 fn may_be_local(ending: [u8]) -> Bool {
-  rest = after_fraction(after_end_time(ending))
+  last = after_end_time(ending) else ending
+  rest = fraction_in(last)?.rest else last.strip_prefix(",") else last
   for at in 0..=rest.skip(0, separators) {
     if starts_with_zone(rest[at..]) { return true }
   }
@@ -126,17 +137,8 @@ fn may_be_local(ending: [u8]) -> Bool {
   false
 }
 
-fn after_end_time(ending: [u8]) -> [u8] {
-  (_, rest) = cut_time(ending[ending.skip(0, separators)..]) else return ending
-  rest
-}
-
-// After an underscore, one or two digits are more likely a channel or an hour.
-fn after_fraction(ending: [u8]) -> [u8] {
-  if ending is not ['.' | ',' | '_', ..] { return ending }
-  end = ending.skip(1, digits)
-  if ending[0] == '_' and end < "_250".size { ending } else { ending[end..] }
-}
+// Returns none if no second time follows the first.
+fn after_end_time(ending: [u8]) -> [u8]? { (try cut_time(ending[ending.skip(0, separators)..])).1 }
 
 fn starts_with_zone(text: [u8]) -> Bool {
   if text is ['+' | '-', ..] { return text[1..].skip(0, digits) is 2 | 4 }
@@ -156,8 +158,7 @@ fn says_local(name: Str, ending: Str) -> Bool {
 
 // An end time may have as many digits as a fraction, but a Z after it says nothing of the start.
 fn has_z(ending: [u8]) -> Bool {
-  has_fraction = ending is [_, '0'..='9', ..] and after_end_time(ending) == ending
-  (if has_fraction { after_fraction(ending) } else { ending }).starts_with("Z")
+  (fraction_in(ending)?.rest else ending).starts_with("Z") and after_end_time(ending) is none
 }
 
 fn is_half_day(word: Str, rest: Str) -> Bool {
