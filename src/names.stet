@@ -15,12 +15,6 @@ const separators = ascii_set("T_-.: ")
 const digits = ascii_set("0123456789")
 const letters_and_digits = ascii_set_where(c => c is 'a'..='z' | 'A'..='Z' | '0'..='9')
 
-// The zones of Canada and western Europe, apart from those that are ordinary words, such as WEST.
-const zone_words = [
-  "nst", "ndt", "ast", "adt", "est", "edt", "cst", "cdt", "mst", "mdt", "pst", "pdt", "bst", "cet",
-  "cest",
-]
-
 pub fn file_name(path: Str) -> Str { path.cut_last('/').1 else path }
 
 pub fn is_sound(name: Str) -> Bool {
@@ -44,19 +38,19 @@ pub fn start_time(name: Str) -> Moment? {
 
   stamps = stamps_in(name)
   first = try stamps.first()
-  if is_spread_out(stamps) or says_local(name, first.ending) { return none }
-  first.unless_local()
+  if is_spread_out(stamps) or has_marked_word(name, first.ending) { return none }
+  first.unless_marked()
 }
 
 // The same, but it only looks at what directly follows that time. Earlier versions went by this, so
 // a ledger may have a survivor with this start under a name that's now left alone.
-pub fn apparent_start(name: Str) -> Moment? { (try stamps_in(name).first()).unless_local() }
+pub fn apparent_start(name: Str) -> Moment? { (try stamps_in(name).first()).unless_marked() }
 
 // A date and time in a name, and all that follows its whole seconds.
 data Stamp { moment: Moment, ending: Str }
 
-fn Stamp.unless_local(self) -> Moment? {
-  if may_be_local(@ending) { none } else { @moment }
+fn Stamp.unless_marked(self) -> Moment? {
+  if starts_with_mark(@ending) { none } else { @moment }
 }
 
 fn stamps_in(name: Str) -> List<Stamp> {
@@ -125,35 +119,75 @@ fn Fraction.length(self) -> Duration {
   Duration.from_float_seconds(seconds) else panic("it's at most a second")
 }
 
-// An ending such as -04 could be a time zone or a counter, and a wrong guess would protect the
-// wrong hours.
-fn may_be_local(ending: [u8]) -> Bool {
+// The ways in which a name says that its time is local. A wrong guess would protect the wrong
+// hours.
+// - `before` and `after`: it counts as a word anywhere before the time, or anywhere after it.
+//   Before the time, AM or UTC-4 is more likely a recorder's name or the start of a date.
+// - `adjoining`: it counts straight after the time. That's all that `apparent_start` goes by, so
+//   this column can't change.
+table Mark        | before: Bool | after: Bool | adjoining: Bool {
+  zone            | true         | true        | true  // AST, or local
+  localtime       | true         | true        | false
+  half_day        | false        | true        | true   // PM
+  dotted_half_day | false        | true        | false  // p.m.
+  offset          | false        | true        | true   // UTC-4
+  spaced_offset   | false        | true        | false  // UTC -4
+  bare_offset     | false        | false       | true   // -04, though that may only be a counter
+}
+
+// `word` is in lower case, and `rest` is what follows it.
+fn mark_of(word: [u8], rest: [u8]) -> Mark? {
+  match word {
+    // The zones of Canada and western Europe, apart from ordinary words such as WEST.
+    "nst" | "ndt" | "ast" | "adt" | "est" | "edt" | "cst" | "cdt" | "mst" | "mdt" => :zone
+    "pst" | "pdt" | "bst" | "cet" | "cest" | "local" => :zone
+    "localtime" => :localtime
+    "am" | "pm" => :half_day
+    "a" | "p" if rest.starts_with(".m.") => :dotted_half_day
+    "utc" | "gmt" if signed_digits(rest) > 0 => :offset
+    "utc" | "gmt" if rest is [' ' | '_', ..] and signed_digits(rest[1..]) > 0 => :spaced_offset
+    "" if signed_digits(rest) is 2 | 4 => :bare_offset
+    else => none
+  }
+}
+
+// How many digits follow the sign that the text starts with, or 0 if it has no sign.
+fn signed_digits(text: [u8]) -> Int {
+  if text is ['+' | '-', ..] { text[1..].skip(0, digits) } else { 0 }
+}
+
+// Looks straight after the time, past any end time, fraction and separators. A word here is a run
+// of ASCII letters and digits, as it was when old ledgers got their starts.
+fn starts_with_mark(ending: [u8]) -> Bool {
   last = after_end_time(ending) else ending
   rest = fraction_in(last)?.rest else last.strip_prefix(",") else last
   for at in 0..=rest.skip(0, separators) {
-    if starts_with_zone(rest[at..]) { return true }
+    end = rest.skip(at, letters_and_digits)
+    if mark_of(rest[at..end].lower_ascii(), rest[end..]) is some(mark) and mark.adjoining {
+      return true
+    }
   }
 
   false
 }
 
-// Returns none if no second time follows the first.
-fn after_end_time(ending: [u8]) -> [u8]? { (try cut_time(ending[ending.skip(0, separators)..])).1 }
-
-fn starts_with_zone(text: [u8]) -> Bool {
-  if text is ['+' | '-', ..] { return text[1..].skip(0, digits) is 2 | 4 }
-  end = text.skip(0, letters_and_digits)
-  word = text[..end].lower_ascii()
-  if word == "utc" or word == "gmt" { return text[end..] is ['+' | '-', '0'..='9', ..] }
-  ["am", "pm", "local"].any(local => word == local) or zone_words.any(zone => word == zone)
-}
-
-// Whether a word of the name marks as local the time that `ending` follows. Before the time, AM or
-// UTC-4 is more likely a recorder's name or the start of a date.
-fn says_local(name: Str, ending: Str) -> Bool {
+// Looks at the whole name, unless a Z settles the time that `ending` follows. A word here is a
+// whole run of letters, accented or not.
+fn has_marked_word(name: Str, ending: Str) -> Bool {
   if has_z(ending) { return false }
-  has_word(name, (word, _) => word is "local" | "localtime" or zone_words.has(word))
-    or has_word(ending, (word, rest) => is_half_day(word, rest) or is_offset(word, rest))
+  lowered = name.lower_ascii()
+  var unread: Str = lowered
+  while not unread.is_empty() {
+    (_, from_word) = unicode.split_prefix_where(unread, c => not unicode.is_letter(c))
+    (word, rest) = unicode.split_prefix_where(from_word, unicode.is_letter)
+    if mark_of(word, rest) is some(mark) {
+      if (if from_word.size > ending.size { mark.before } else { mark.after }) { return true }
+    }
+
+    unread = rest
+  }
+
+  false
 }
 
 // An end time may have as many digits as a fraction, but a Z after it says nothing of the start.
@@ -161,25 +195,5 @@ fn has_z(ending: [u8]) -> Bool {
   (fraction_in(ending)?.rest else ending).starts_with("Z") and after_end_time(ending) is none
 }
 
-fn is_half_day(word: Str, rest: Str) -> Bool {
-  word is "am" | "pm" or (word is "a" | "p" and rest.starts_with(".m."))
-}
-
-fn is_offset(word: Str, rest: Str) -> Bool {
-  number = if rest.bytes is [' ' | '_', ..] { rest.bytes[1..] } else { rest.bytes }
-  word is "utc" | "gmt" and number is ['+' | '-', '0'..='9', ..]
-}
-
-// `matches` gets each whole run of letters and what follows it, in lower case.
-fn has_word(text: Str, matches: fn(Str, Str) -> Bool) -> Bool {
-  lowered = text.lower_ascii()
-  var rest: Str = lowered
-  while not rest.is_empty() {
-    (_, from_word) = unicode.split_prefix_where(rest, c => not unicode.is_letter(c))
-    (word, after) = unicode.split_prefix_where(from_word, unicode.is_letter)
-    if matches(word, after) { return true }
-    rest = after
-  }
-
-  false
-}
+// Returns none if no second time follows the first.
+fn after_end_time(ending: [u8]) -> [u8]? { (try cut_time(ending[ending.skip(0, separators)..])).1 }
