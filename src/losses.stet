@@ -1,10 +1,8 @@
 // Hands on the weights of survivors that someone else removed, or that a bad disk took.
+import ./failures { Refusal }
 import ./ledger { Combination, Ledger, has_survivor, surplus_at, weight_of }
 import ./protection { Protection }
 import ./stations { Station }
-
-pub data NoHeir {}
-pub data StationsLost { names: List<Station> }
 
 // A new file that may be a missing survivor, since it has its start. Both are ledger positions.
 pub data Lookalike { new: Size, missing: Size }
@@ -94,7 +92,7 @@ pub fn refuse_lost_stations(book: Ledger, missing: [Size]) {
     if entry.fate is :kept and not gone.has(at) { _ = lost.swap_remove(entry.station) }
   }
 
-  if not lost.is_empty() { fail StationsLost { names: lost.keys().sorted() } }
+  if not lost.is_empty() { fail Refusal.no_heir(lost.keys().sorted()) }
 }
 
 // The heir is the station's survivor that's nearest in time, from the first of these that has any:
@@ -186,5 +184,5 @@ fn nearest(in_order: [Candidate], start: Moment) -> Size {
 
   later = in_order.partition_point(candidate => candidate.start <= start)
   neighbors = in_order[max(later - 1, 0)..min(later + 1, in_order.size)]
-  neighbors.min_by(candidate => (candidate.start - start).abs())?.at else fail NoHeir {}
+  neighbors.min_by(candidate => (candidate.start - start).abs())?.at else fail Refusal.no_heir([])
 }

@@ -2,13 +2,11 @@
 import cli
 import io
 import system
+import ./failures { BadInput, Refusal }
 import ./ledger { Ledger }
 import ./listings
-import ./losses
 import ./options { Command, Options }
-import ./planning {
-  BadInput, ListedElsewhere, MayCountTwice, MayStillBeThere, Misplaced, SurvivorsMissing, warn,
-}
+import ./planning { warn }
 import ./removal
 import ./renames
 import ./report { size_text }
@@ -257,31 +255,7 @@ fn main() -> u8 {
   exit = run(command) catch e {
     match e {
       BadInput(bad) => stop(:bad_input, bad.message)
-      SurvivorsMissing(_) =>
-        stop(:failed, "survivors are missing: put them back, or pass --write-off-missing")
-      MayCountTwice(_) => stop(
-        :failed,
-        "nothing was written off: give the new file the survivor's folder and name, apart from its ending, or, if it's a different recording, keep it out of the tree for this one run",
-      )
-      MayStillBeThere(_) => stop(
-        :failed,
-        "nothing was written off: run again when what was left alone is finished and readable, or, if it's of no use, keep it out of the tree for this one run",
-      )
-      ListedElsewhere(listed) => stop(
-        :failed,
-        "{listed.sheet} lists {listed.file}, which this run would count as new: restore the ledger beside that weights.csv and thin its folder as its own archive, or rename that weights.csv if each file should count as one",
-      )
-      Misplaced(_) => stop(
-        :failed,
-        "each new recording needs a station: keep all of its files in one folder at the top of the archive, other than (pooled)",
-      )
-      losses.NoHeir(_) => stop(:failed, "no recording is left to take the missing weights")
-      losses.StationsLost(lost) =>
-        stop(:failed, "no recording is left to take the missing weights at {lost.names.join(", ")}")
-      store.Unusable(why) => stop(:failed, why.message)
-      restores.Outdated(why) => stop(:failed, why.message)
-      store.Nested(nested) =>
-        stop(:failed, "one archive can't be inside another: see {nested.other_ledger}")
+      Refusal(refusal) => stop(:failed, refusal.message())
       io.Error(cause) => stop(:failed, cause.unquoted())
     }
   }

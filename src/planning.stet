@@ -5,6 +5,7 @@ import io
 import printf
 import system
 import ./events
+import ./failures { BadInput, Refusal }
 import ./intake
 import ./ledger { Combination, Ledger, Recording, has_survivor, surplus_at, weight_of }
 import ./listings { Listed }
@@ -22,13 +23,6 @@ import ./store
 import ./survey
 import ./tides { Tides }
 import ./unread { Unread }
-
-pub data BadInput { message: Text }
-pub data SurvivorsMissing {}
-pub data MayCountTwice {}
-pub data Misplaced {}
-pub data MayStillBeThere {}
-pub data ListedElsewhere { sheet: Text, file: Text }
 
 // The ledger as it will be, and the positions in it of the recordings to remove.
 pub type Plan { pub readonly book: Ledger, pub readonly doomed: List<Size>, new_count: Int }
@@ -207,7 +201,7 @@ fn settle_missing(
   claim if rules.stations_add_up(old book) { rules.stations_add_up(book) }
 
   if not taken.missing.is_empty() {
-    if not may_write_off { fail SurvivorsMissing {} }
+    if not may_write_off { fail Refusal.survivors_missing }
     refuse_unread(book, taken.missing, left_alone)
     refuse_lookalikes(book, taken)
     if book.has_stations { losses.refuse_lost_stations(book, taken.missing) }
@@ -340,7 +334,7 @@ fn refuse_listed(archive: io.Folder, book: Ledger, first_new: Size, listed: List
   for new in first_new..book.entries.size {
     for path in book.entries[new].paths() {
       sheet = listed.sheet_for(path) else continue
-      fail ListedElsewhere { sheet, file: archive.name_of(path) }
+      fail Refusal.listed_elsewhere(sheet, archive.name_of(path))
     }
   }
 }
@@ -360,7 +354,7 @@ fn refuse_misplaced(book: Ledger, first_new: Size) {
     is_refused = true
   }
 
-  if is_refused { fail Misplaced {} }
+  if is_refused { fail Refusal.misplaced }
 }
 
 fn warn_of_intake(book: Ledger, taken: intake.Intake) {
@@ -387,7 +381,7 @@ fn refuse_unread(book: Ledger, missing: [Size], left_alone: Unread) {
     warn("the missing {book.entries[at].recording.path} may be among what was left alone")
   }
 
-  if not doubtful.is_empty() { fail MayStillBeThere {} }
+  if not doubtful.is_empty() { fail Refusal.may_still_be_there }
 }
 
 // Writing off a survivor that's really here as a new file would count it twice, for good.
@@ -399,7 +393,7 @@ fn refuse_lookalikes(book: Ledger, taken: intake.Intake) {
     warn("{new} is new, but has the same start as the missing {missing}")
   }
 
-  if not pairs.is_empty() { fail MayCountTwice {} }
+  if not pairs.is_empty() { fail Refusal.may_count_twice }
 }
 
 fn warn_of_late_events(book: Ledger, earlier: Protection) {

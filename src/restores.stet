@@ -2,18 +2,13 @@
 // weights.csv never knows more than the latest one does.
 import io
 import time
+import ./failures { Refusal }
 import ./ledger { Ledger }
 import ./protection { Protection }
 import ./sheets { BadSheet }
 import ./spans { Span }
 import ./stations { Station, pooled }
 import ./store
-
-pub table Outdated | message: Str {
-  lacks_recordings | "fairsample.ledger has fewer recordings than weights.csv stands for: restore the latest ledger"
-  lacks_events     | "weights.csv has protected recordings that fairsample.ledger has no event for: restore the latest ledger, give those events again, or pass --forget-events"
-  lacks_stations   | "weights.csv has stations, but fairsample.ledger has none: restore the latest ledger, or pass --stations"
-}
 
 // What weights.csv says of the run that wrote it.
 pub type LastRun {
@@ -52,18 +47,18 @@ fn span_of(start_cell: Str, seconds_cell: Str) -> Span? {
 
 // The survivors of the months that it lacks would be taken for all that was recorded in them.
 pub fn LastRun.check_recordings(self, book: Ledger) {
-  if book.entries.size < @recorded { fail Outdated.lacks_recordings }
+  if book.entries.size < @recorded { fail Refusal.ledger_lacks_recordings }
 }
 
 // New recordings would be pooled for good. A row of any other station either fails the check above,
 // or is in a column that someone added by hand.
 pub fn LastRun.check_stations(self, book: Ledger) {
-  if @names_pooled and not book.has_stations { fail Outdated.lacks_stations }
+  if @names_pooled and not book.has_stations { fail Refusal.ledger_lacks_stations }
 }
 
 pub fn LastRun.check_events(self, book: Ledger) {
   protection = Protection(book.periods)
   if not @protected.all(((span, station)) => protection.covers(span, station)) {
-    fail Outdated.lacks_events
+    fail Refusal.ledger_lacks_events
   }
 }

@@ -3,21 +3,13 @@ import bytes
 import file_details
 import io
 import sha256
+import ./failures { Refusal }
 import ./ledger { Ledger }
 import ./report
 
 pub const ledger_name = "fairsample.ledger"
 pub const weights_name = "weights.csv"
 const checksum_size = 32
-
-pub table Unusable | message: Str {
-  damaged          | "fairsample.ledger is damaged or is from a newer version: restore it from a backup"
-  orphaned         | "there's a weights.csv but no fairsample.ledger: restore the ledger, or rename weights.csv if this archive was never thinned"
-}
-
-// Two ledgers over the same recordings would each take the other's thinning for the whole record,
-// and wouldn't know the other's protected periods.
-pub data Nested { other_ledger: Text }
 
 // Nearest first, and up to the root. They're above where the folder really is, if `path` has links.
 pub fn folders_above(path: Path) -> List<Path> {
@@ -47,14 +39,16 @@ pub fn lock_folders_above(path: Path, archive: io.Folder, wait: Duration) -> Lis
   locks
 }
 
-// Fails if `path`, which is open and locked as `archive`, is a folder inside another archive.
+// Fails if `path`, which is open and locked as `archive`, is a folder inside another archive. Two
+// ledgers over the same recordings would each take the other's thinning for the whole record, and
+// wouldn't know the other's protected periods.
 pub fn refuse_inner_folder(path: Path, archive: io.Folder) {
   if archive.exists(ledger_name) { return }
   above = file_details.find_upward(path, [ledger_name]) catch file_details.UntrustedOwner(e) {
-    fail Nested { other_ledger: e.path }
+    fail Refusal.nested(e.path)
   }
 
-  if above is some(found) { fail Nested { other_ledger: "{found.path}" } }
+  if above is some(found) { fail Refusal.nested("{found.path}") }
 }
 
 // Only an archive with no sign of an earlier run gets an empty ledger. Starting afresh on a thinned
@@ -68,11 +62,11 @@ pub fn load(archive: io.Folder) -> Ledger {
   }
 
   saved = archive.read(ledger_name) catch io.Error { reason: :missing, .. } {
-    if archive.exists(weights_name) { fail Unusable.orphaned }
+    if archive.exists(weights_name) { fail Refusal.no_ledger }
     return Ledger()
   }
 
-  unseal(saved) else fail Unusable.damaged
+  unseal(saved) else fail Refusal.damaged_ledger
 }
 
 // The ledger goes first and decides. The weights are a view of it, which any later run writes

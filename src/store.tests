@@ -75,7 +75,7 @@ test "a thinned archive without its ledger isn't taken for a new one" {
   archive = io.Folder.open_or_create("bay")
   save(archive, thinned())
   archive.save(ledger_name, "")
-  expect load(archive) fails Unusable.damaged
+  expect load(archive) fails Refusal.damaged_ledger
   archive.remove(ledger_name)
-  expect load(archive) fails Unusable.orphaned
+  expect load(archive) fails Refusal.no_ledger
 }

@@ -2,6 +2,7 @@
 import io
 import sha256
 import system { FileTime }
+import ./failures { Refusal }
 import ./headers
 import ./ledger { Recording }
 import ./names
@@ -43,9 +44,7 @@ pub fn scan(archive: io.Folder) -> Survey {
 
     path = entry.name
     if is_hidden(path) or entry.stat.kind is :folder { continue }
-    if path.ends_with("/{store.ledger_name}") {
-      fail store.Nested { other_ledger: archive.name_of(path) }
-    }
+    if path.ends_with("/{store.ledger_name}") { fail Refusal.nested(archive.name_of(path)) }
 
     if path.ends_with("/{store.weights_name}") and entry.stat.kind is :file {
       survey.other_weights.push(path)
