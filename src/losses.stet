@@ -84,17 +84,6 @@ pub fn write_off(edit book: Ledger, missing: [Size]) {
   }
 }
 
-// Weight never passes between stations, so each needs a survivor of its own.
-pub fn refuse_lost_stations(book: Ledger, missing: [Size]) {
-  gone = Set.of(missing)
-  var lost = Set.of(missing.map(at => copy book.entries[at].station))
-  for at, entry in book.entries {
-    if entry.fate is :kept and not gone.has(at) { _ = lost.swap_remove(entry.station) }
-  }
-
-  if not lost.is_empty() { fail Refusal.no_heir(lost.keys().sorted()) }
-}
-
 // The heir is the station's survivor that's nearest in time, from the first of these that has any:
 // the sampled ones with the same conditions, all with the same conditions, and all.
 fn choose_heirs(book: Ledger, missing: [Size]) -> List<Size> {
@@ -119,17 +108,21 @@ fn choose_heirs(book: Ledger, missing: [Size]) -> List<Size> {
     start = lost.recording.span.start
     alike = groups.get((lost.combination(), true)) else groups.get((lost.combination(), false))
     prove if has_heir(book, missing, lost.combination()) { alike is not none }
-    heir = if alike is some(group) {
-      nearest(group, start)
-    } else {
-      nearest(by_station.get(lost.station) else [], start)
-    }
-
+    heir = nearest(alike else by_station.get(lost.station) else [], start)
+      else fail Refusal.no_heir(lost_stations(book, missing))
     prove is_fit_heir(book, missing, at, heir)
     heirs.push(heir)
   }
 
   heirs
+}
+
+// Returns the stations whose survivors are all missing. No other station may take their weight.
+fn lost_stations(book: Ledger, missing: [Size]) -> List<Station> {
+  if not book.has_stations { return [] }
+  var lost = Set.of(missing.map(at => copy book.entries[at].station))
+  for candidate in candidates(book, missing) { _ = lost.swap_remove(candidate.combination.station) }
+  lost.keys().sorted()
 }
 
 // Returns the survivors that aren't missing, in order of time.
@@ -177,12 +170,12 @@ spec fn has_heir(book: Ledger, missing: [Size], combination: Combination) -> Boo
 
 data Candidate { at: Size, start: Moment, combination: Combination, is_sampled: Bool }
 
-fn nearest(in_order: [Candidate], start: Moment) -> Size {
-  claim if succeeds {
-    any candidate in in_order { candidate.at == result }
+fn nearest(in_order: [Candidate], start: Moment) -> Size? {
+  claim if result is some(at) {
+    any candidate in in_order { candidate.at == at }
   }
 
   later = in_order.partition_point(candidate => candidate.start <= start)
   neighbors = in_order[max(later - 1, 0)..min(later + 1, in_order.size)]
-  neighbors.min_by(candidate => (candidate.start - start).abs())?.at else fail Refusal.no_heir([])
+  neighbors.min_by(candidate => (candidate.start - start).abs())?.at
 }

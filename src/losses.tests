@@ -30,5 +30,5 @@ test "the heir is of the same station, though another's is nearer and has the sa
   expect weights(book) == [2, 1, 1, 0]
   write_off(edit book, [0])
   expect weights(book) == [0, 3, 1, 0]
-  expect write_off(edit book, [1]) fails Refusal.no_heir([])
+  expect write_off(edit book, [1]) fails Refusal.no_heir(["a"])
 }

@@ -204,7 +204,6 @@ fn settle_missing(
     if not may_write_off { fail Refusal.survivors_missing }
     refuse_unread(book, taken.missing, left_alone)
     refuse_lookalikes(book, taken)
-    if book.has_stations { losses.refuse_lost_stations(book, taken.missing) }
     losses.write_off(edit book, taken.missing)
   }
 
