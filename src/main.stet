@@ -6,7 +6,7 @@ import ./failures { BadInput, Refusal }
 import ./ledger { Ledger }
 import ./listings
 import ./options { Command, Options }
-import ./planning { warn }
+import ./planning
 import ./removal
 import ./renames
 import ./report { size_text }
@@ -14,6 +14,7 @@ import ./restores { LastRun }
 import ./rules
 import ./store
 import ./survey
+import ./warnings { warn }
 
 // A file is removed only once a ledger is saved in which it has no weight and isn't protected.
 claim before removal.unlink(_, path) {
@@ -82,7 +83,7 @@ fn plan(path: Path, given: Options) -> Exit {
   _lock = archive.lock(wait: lock_wait, shared: true)
   store.refuse_inner_folder(path, archive)
   planned = planning.prepare(path, archive, given)
-  io.write_stdout(planned.describe(given.list))
+  io.write_stdout(report.plan_text(planned, given.list))
   verdict(planned.book, given)
 }
 
@@ -188,7 +189,7 @@ fn thin(path: Path, given: Options) -> Exit {
   _locks_above = store.lock_folders_above(path, archive, lock_wait)
   store.refuse_inner_folder(path, archive)
   planned = planning.prepare(path, archive, given)
-  io.write_stdout(planned.describe(given.list))
+  io.write_stdout(report.plan_text(planned, given.list))
 
   failures = removal.carry_out(archive, planned)
   io.write_stdout("{(planned.doomed.size - failures).with_commas()} removed\n")

@@ -2,8 +2,6 @@
 part proofs/planning
 
 import io
-import printf
-import system
 import ./events
 import ./failures { BadInput, Refusal }
 import ./intake
@@ -13,7 +11,6 @@ import ./losses
 import ./options { Options }
 import ./protection { Period, Protection, is_protected }
 import ./renames
-import ./report
 import ./restores { LastRun }
 import ./rules
 import ./sampler
@@ -23,15 +20,18 @@ import ./store
 import ./survey
 import ./tides { Tides }
 import ./unread { Unread }
+import ./warnings { warn, warn_of_intake, warn_of_late_events, warn_of_skipped }
 
 // The ledger as it will be, and the positions in it of the recordings to remove.
-pub type Plan { pub readonly book: Ledger, pub readonly doomed: List<Size>, new_count: Int }
+pub type Plan {
+  pub readonly book: Ledger,
+  pub readonly doomed: List<Size>,
+  pub readonly new_count: Int,
+}
   claim every at in @doomed { @book.may_remove(at) }
   claim every at in @doomed {
     at < @book.entries.size and rules.has_no_survivor_at(@book, @book.entries[at].recording.path)
   }
-
-pub fn warn(message: Str) { Log.line("fairsample: {system.unquoted_line(message)}") }
 
 pub fn prepare(path: Path, archive: io.Folder, given: Options) -> Plan {
   // main.stet claims the same of the ledger that's saved, and says there what each one means.
@@ -135,7 +135,7 @@ pub fn prepare(path: Path, archive: io.Folder, given: Options) -> Plan {
   refuse_old_ledger(archive, book, given.forget_events)
 
   found = survey.scan(archive)
-  for skipped in found.skipped { warn("left alone: {skipped.path}: {skipped.reason}") }
+  warn_of_skipped(found.skipped)
 
   other_prints = renames.other_prints(archive, book, found.recordings)
   left_alone = Unread(found.skipped)
@@ -356,23 +356,6 @@ fn refuse_misplaced(book: Ledger, first_new: Size) {
   if is_refused { fail Refusal.misplaced }
 }
 
-fn warn_of_intake(book: Ledger, taken: intake.Intake) {
-  for stray in taken.strays {
-    reason: Text = match stray.fate {
-      :kept => "it's already counted, as {stray.counted_as}"
-      :removed if stray.path == stray.counted_as => "the recording at that path was thinned out and removed earlier, and this file isn't counted"
-      :lost if stray.path == stray.counted_as =>
-        "the recording at that path was written off, and this file isn't counted"
-      :removed => "its recording, {stray.counted_as}, was thinned out"
-      :lost => "its recording, {stray.counted_as}, was written off"
-    }
-
-    warn("left alone: {stray.path}: {reason}")
-  }
-
-  for at in taken.missing { warn("missing: {book.entries[at].recording.path}") }
-}
-
 // A write-off can't be undone, even if the survivor can be read again a minute later.
 fn refuse_unread(book: Ledger, missing: [Size], left_alone: Unread) {
   doubtful = missing.filter(at => left_alone.may_have(book.entries[at]))
@@ -393,35 +376,4 @@ fn refuse_lookalikes(book: Ledger, taken: intake.Intake) {
   }
 
   if not pairs.is_empty() { fail Refusal.may_count_twice }
-}
-
-fn warn_of_late_events(book: Ledger, earlier: Protection) {
-  now = Protection(book.periods)
-  count = book.entries.count(entry => {
-    span = entry.recording.span
-    entry.fate is :removed
-      and now.covers(span, entry.station)
-      and not earlier.covers(span, entry.station)
-  })
-
-  if count > 0 {
-    warn(
-      "new events come too late for {count.with_noun("recording", "recordings")} that an earlier run removed"
-    )
-  }
-}
-
-pub fn Plan.describe(self, lists_files: Bool) -> Text {
-  var text = "", freed = 0
-  for at in @doomed {
-    recording = @book.entries[at].recording
-    freed += recording.size
-    if lists_files {
-      text.add("remove {printf.replace_control_chars(recording.path)}\n")
-    }
-  }
-
-  text.add(report.summary(@book))
-  text.add("{@new_count.with_commas()} new, {@doomed.size.with_commas()} to remove")
-  text + " ({report.size_text(freed)})\n"
 }

@@ -3,10 +3,11 @@ import io
 import system
 import unix { FileControl }
 import ./ledger { Ledger, Recording }
-import ./planning { Plan, warn }
+import ./planning { Plan }
 import ./rules
 import ./store
 import ./survey
+import ./warnings { warn }
 
 // Returns how many recordings couldn't be removed. If it's stopped at any point, the ledger is the
 // old one with all of its survivors, or the new one, whose removals the next run finishes.

@@ -1,10 +1,11 @@
-// What a ledger looks like to people and to their analysis scripts.
+// What a ledger or a plan looks like to people and to their analysis scripts.
 import csv
 import printf
 import system
 import unicode
 import ./conditions { Conditions, Direction, Season, Strength }
 import ./ledger { Entry, Ledger, Recording }
+import ./planning { Plan }
 import ./protection { Protection }
 import ./rules
 import ./stations { Station, pooled }
@@ -89,6 +90,22 @@ pub fn summary(book: Ledger) -> Text {
 
   rows.push(prefixed(["total", "", "", ""], total.cells()))
   unicode.format_table(rows, [:left] + alignments)
+}
+
+// What `plan` prints, and `thin` too before it removes anything.
+pub fn plan_text(plan: Plan, lists_files: Bool) -> Text {
+  var text = "", freed = 0
+  for at in plan.doomed {
+    recording = plan.book.entries[at].recording
+    freed += recording.size
+    if lists_files {
+      text.add("remove {printf.replace_control_chars(recording.path)}\n")
+    }
+  }
+
+  text.add(summary(plan.book))
+  text.add("{plan.new_count.with_commas()} new, {plan.doomed.size.with_commas()} to remove")
+  text + " ({size_text(freed)})\n"
 }
 
 // A path has the file's own bytes, UTF-8 or not.
