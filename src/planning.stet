@@ -2,23 +2,21 @@
 part proofs/planning
 
 import io
-import ./events
 import ./failures { BadInput, Refusal }
+import ./inputs
 import ./intake
 import ./ledger { Combination, Ledger, Recording, has_survivor, surplus_at, weight_of }
 import ./listings { Listed }
 import ./losses
 import ./options { Options }
-import ./protection { Period, Protection, is_protected }
+import ./protection { Protection, is_protected }
 import ./renames
 import ./restores { LastRun }
 import ./rules
 import ./sampler
-import ./sheets { BadSheet }
-import ./stations { Roster, Station }
+import ./stations { Station }
 import ./store
 import ./survey
-import ./tides { Tides }
 import ./unread { Unread }
 import ./warnings { warn, warn_of_intake, warn_of_late_events, warn_of_skipped }
 
@@ -117,7 +115,7 @@ pub fn prepare(path: Path, archive: io.Folder, given: Options) -> Plan {
 
   // The ledger decides how the inputs are read, but a fault in them is still the first to report.
   var book = store.load(archive) catch e {
-    _ = read_inputs(given, :unchecked)
+    _ = inputs.read(given, :unchecked)
     fail e
   }
 
@@ -127,7 +125,7 @@ pub fn prepare(path: Path, archive: io.Folder, given: Options) -> Plan {
     fail BadInput { message: "--station-budget needs --stations, since this archive has none" }
   }
 
-  (periods, readings) = read_inputs(given, roster_of(archive, book))
+  (periods, readings) = inputs.read(given, inputs.roster_of(archive, book))
   earlier = Protection(book.periods)
   if given.forget_events { book.forget_periods() }
   book.protect(periods)
@@ -271,50 +269,6 @@ pub spec fn Plan.removes_only_unprotected(self, found: [Recording]) -> Bool {
       @book.periods,
     )
   }
-}
-
-fn roster_of(archive: io.Folder, book: Ledger) -> Roster {
-  if not book.has_stations { return :ignored }
-  var names = survey.station_folders(archive)
-  for entry in book.entries { names.add(entry.station) }
-  :only(names)
-}
-
-fn read_inputs(given: Options, roster: Roster) -> (List<Period>, Tides) {
-  claim if succeeds {
-    every file in given.events { rules.has_events_of(file.path(), given.margin, result.0) }
-  }
-
-  var periods = List<Period>()
-  for file in given.events {
-    more = events.protected_periods(
-      read_sheet(file.path()),
-      given.margin,
-      roster,
-    ) catch BadSheet(e) {
-      fail bad_sheet("{file}", e)
-    }
-
-    periods.append(more)
-  }
-
-  readings = Tides.parse(
-    read_sheet(given.tides.path()),
-    given.flood_bearing,
-    roster,
-  ) catch BadSheet(e) {
-    fail bad_sheet("{given.tides}", e)
-  }
-
-  (periods, readings)
-}
-
-fn read_sheet(file: Path) -> Text {
-  io.read_text(file) catch e { fail BadInput { message: e.unquoted() } }
-}
-
-fn bad_sheet(name: Str, e: BadSheet) -> BadInput {
-  BadInput { message: "{name}: line {e.line}: {e.reason}" }
 }
 
 fn refuse_old_ledger(archive: io.Folder, book: Ledger, forgets_events: Bool) {
