@@ -137,9 +137,9 @@ pub fn prepare(path: Path, archive: io.Folder, given: Options) -> Plan {
 
   other_prints = renames.other_prints(archive, book, found.recordings)
   left_alone = Unread(found.skipped)
+  first_new = book.entries.size
   taken = intake.take_in(edit book, found.recordings, other_prints, left_alone)
   listed = listings.read(path, archive, found.other_weights)
-  first_new = book.entries.size - taken.new_count
   refuse_listed(archive, book, first_new, listed)
   if book.has_stations { refuse_misplaced(book, first_new) }
   warn_of_intake(book, taken)
@@ -149,7 +149,7 @@ pub fn prepare(path: Path, archive: io.Folder, given: Options) -> Plan {
   proof intake_adds_up(loaded, book, taken.missing)
   prove book.has_stations == (loaded.has_stations or given.stations)
   prove rules.places_all_new(loaded, book)
-  settle_missing(edit book, taken, left_alone, given.write_off_missing)
+  settle_missing(edit book, taken.missing, first_new, left_alone, given.write_off_missing)
   prove rules.gives_each_survivor_a_file(book, found.recordings)
   prove rules.recounts_none(loaded, book)
 
@@ -160,10 +160,11 @@ pub fn prepare(path: Path, archive: io.Folder, given: Options) -> Plan {
   plan
 }
 
-// Writes off the missing survivors, or stops the run.
+// Writes off the missing survivors, or stops the run. The entries from `first_new` on are new.
 fn settle_missing(
   edit book: Ledger,
-  taken: intake.Intake,
+  missing: [Size],
+  first_new: Size,
   left_alone: Unread,
   may_write_off: Bool,
 ) {
@@ -171,26 +172,26 @@ fn settle_missing(
   claim if succeeds {
     every at, was in old book.entries {
       book.entries[at].is_reweighted(was)
-        and book.entries[at].fate == if taken.missing.has(at) { :lost } else { was.fate }
+        and book.entries[at].fate == if missing.has(at) { :lost } else { was.fate }
     }
   }
 
   claim if succeeds {
-    every new in book.entries.size - taken.new_count..book.entries.size {
-      every at in taken.missing {
+    every new in first_new..book.entries.size {
+      every at in missing {
         book.entries[new].recording.span.start != book.entries[at].recording.span.start
       }
     }
   }
 
   claim if succeeds {
-    every at in taken.missing {
+    every at in missing {
       not rules.may_be_among(book.entries[at].recording, left_alone.skipped)
     }
   }
 
   claim every was: Ledger {
-    if succeeds and is_taken_in(was, old book, taken.missing) {
+    if succeeds and is_taken_in(was, old book, missing) {
       keeps_sample(was, book) and (may_write_off or rules.writes_off_none(was, book))
     }
   }
@@ -198,17 +199,17 @@ fn settle_missing(
   claim book.has_stations == old book.has_stations
   claim if rules.stations_add_up(old book) { rules.stations_add_up(book) }
 
-  if not taken.missing.is_empty() {
+  if not missing.is_empty() {
     if not may_write_off { fail Refusal.survivors_missing }
-    refuse_unread(book, taken.missing, left_alone)
-    refuse_lookalikes(book, taken)
-    losses.write_off(edit book, taken.missing)
+    refuse_unread(book, missing, left_alone)
+    refuse_lookalikes(book, missing, first_new)
+    losses.write_off(edit book, missing)
   }
 
   prove every was: Ledger {
-    if is_taken_in(was, old book, taken.missing) { keeps_sample(was, book) }
+    if is_taken_in(was, old book, missing) { keeps_sample(was, book) }
   } by {
-    write_off_keeps_sample(was, old book, book, taken.missing)
+    write_off_keeps_sample(was, old book, book, missing)
   }
 }
 
@@ -321,12 +322,12 @@ fn refuse_unread(book: Ledger, missing: [Size], left_alone: Unread) {
 }
 
 // Writing off a survivor that's really here as a new file would count it twice, for good.
-fn refuse_lookalikes(book: Ledger, taken: intake.Intake) {
-  pairs = losses.lookalikes(book, taken.missing, first_new: book.entries.size - taken.new_count)
+fn refuse_lookalikes(book: Ledger, missing: [Size], first_new: Size) {
+  pairs = losses.lookalikes(book, missing, first_new)
   for pair in pairs {
     new = book.entries[pair.new].recording.path
-    missing = book.entries[pair.missing].recording.path
-    warn("{new} is new, but has the same start as the missing {missing}")
+    survivor = book.entries[pair.missing].recording.path
+    warn("{new} is new, but has the same start as the missing {survivor}")
   }
 
   if not pairs.is_empty() { fail Refusal.may_count_twice }
