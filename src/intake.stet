@@ -15,8 +15,9 @@ pub data Intake {
 }
 
 // A file of a counted recording that doesn't stand for it, and isn't safe to remove.
-// `counted_as` is the recording's own path, which may be this one's if it's no longer kept.
-pub data Stray { path: Text, counted_as: Text, fate: Fate }
+// `ledger_path` is the recording's path in the ledger. If it's no longer kept, that may have no
+// file, or be this one's.
+pub data Stray { path: Text, ledger_path: Text, fate: Fate }
 
 pub fn take_in(
   edit book: Ledger,
@@ -215,7 +216,7 @@ fn note_strays(
     (path, entry) = (found[file].path, book.entries[at])
     if entry.fate is :kept and entry.recording.path == path { continue }
     fate = if spares.has(at) { :removed } else { entry.fate }
-    strays.push(Stray { path, counted_as: entry.recording.path, fate })
+    strays.push(Stray { path, ledger_path: entry.recording.path, fate })
     book.note_copy(at, path)
   }
 

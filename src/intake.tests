@@ -33,7 +33,7 @@ test "one that's back and is now protected stays, with no weight" {
 test "another file at a removed one's path is left alone" {
   var book = thinned()
   expect take_in(edit book, files([1, 3]) + [recording(0, size: 11)])
-    == Intake { strays: [Stray { path: "a/0.wav", counted_as: "a/0.wav", fate: :removed }] }
+    == Intake { strays: [Stray { path: "a/0.wav", ledger_path: "a/0.wav", fate: :removed }] }
   expect book == thinned()
 }
 
@@ -61,7 +61,7 @@ test "a copy in another folder isn't counted, whether its original was kept or r
   var book = thinned()
   (number, fate) = each((0, Fate.removed), (1, Fate.kept))
   expect take_in(edit book, [elsewhere(number), recording(1), recording(3)])
-    == Intake { strays: [Stray { path: "b/{number}.wav", counted_as: "a/{number}.wav", fate }] }
+    == Intake { strays: [Stray { path: "b/{number}.wav", ledger_path: "a/{number}.wav", fate }] }
   expect book.entries[number].copies == ["b/{number}.wav"]
   book.forget_copies()
   expect book == thinned()
@@ -145,7 +145,7 @@ test "a survivor gets back the length that an earlier version took from it" {
 test "both forms are one recording when they move together, or are new along with a copy" {
   var book = thinned()
   expect take_in(edit book, [compressed(1, "b"), elsewhere(1), recording(3)])
-    == Intake { strays: [Stray { path: "b/1.flac", counted_as: "b/1.wav", fate: :kept }] }
+    == Intake { strays: [Stray { path: "b/1.flac", ledger_path: "b/1.wav", fate: :kept }] }
   book = Ledger()
   expect take_in(edit book, [recording(0), compressed(0, "b"), elsewhere(0)]).new_count == 1
   expect book.entries[0].recording == compressed(0, "b")
@@ -155,7 +155,7 @@ test "a copy of a survivor's WAV is still a copy after the survivor is compresse
   var book = thinned()
   for _ in 0..2 {
     expect take_in(edit book, [compressed(1), recording(3), elsewhere(1)])
-      == Intake { strays: [Stray { path: "b/1.wav", counted_as: "a/1.flac", fate: :kept }] }
+      == Intake { strays: [Stray { path: "b/1.wav", ledger_path: "a/1.flac", fate: :kept }] }
   }
 }
 

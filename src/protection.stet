@@ -24,15 +24,15 @@ pub type Protection {
   all: SpanIndex,
   by_station: Map<Station?, SpanIndex>,
 }
-  claim every period in @periods { @all.periods.has(period.span) }
-  claim every span in @all.periods {
+  claim every period in @periods { @all.spans.has(period.span) }
+  claim every span in @all.spans {
     any period in @periods { period.span == span }
   }
   claim every period in @periods {
-    @by_station.get(period.station) is some(index) and index.periods.has(period.span)
+    @by_station.get(period.station) is some(index) and index.spans.has(period.span)
   }
   claim every station, index in @by_station {
-    every span in index.periods {
+    every span in index.spans {
       any period in @periods { period.span == span and period.station == station }
     }
   }
@@ -50,7 +50,7 @@ pub fn Protection.new(periods: [Period]) -> Protection {
     invariant every key, members in groups {
       _rest.has(key)
         or (by_station.get(key) is some(index)
-          and every period in members { index.periods.has(period.span) })
+          and every period in members { index.spans.has(period.span) })
     }
 
     by_station[station] = SpanIndex(group.map(period => period.span))

@@ -24,7 +24,7 @@ pub fn carry_out(archive: io.Folder, plan: Plan) -> Int {
 
   survivors =
     plan.book.entries.filter(entry => entry.fate is :kept).map(entry => entry.recording.path)
-  archive.sync_all(survivors + folders_above(survivors))
+  archive.sync_all(survivors + folders_holding(survivors))
   check_survivors(archive, plan.book)
   store.save(archive, plan.book)
 
@@ -41,7 +41,7 @@ pub fn carry_out(archive: io.Folder, plan: Plan) -> Int {
     removed.push(recording.path)
   }
 
-  archive.sync_all(folders_above(removed))
+  archive.sync_all(folders_holding(removed))
   plan.doomed.size - removed.size
 }
 
@@ -55,12 +55,15 @@ fn check_survivors(archive: io.Folder, book: Ledger) {
 
   for entry in book.entries {
     if entry.fate is not :kept { continue }
-    if archive.stat(entry.recording.path) is some(now) and fits(now, entry.recording) { continue }
+    if archive.stat(entry.recording.path) is some(now) and has_size_and_time(now, entry.recording) {
+      continue
+    }
+
     fail archive.error(entry.recording.path, :changed)
   }
 }
 
-fn fits(now: io.Stat, recording: Recording) -> Bool {
+fn has_size_and_time(now: io.Stat, recording: Recording) -> Bool {
   now.kind is :file and now.size == recording.size and now.modified == recording.modified
 }
 
@@ -68,7 +71,7 @@ fn fits(now: io.Stat, recording: Recording) -> Bool {
 // aren't enough to go by, since one recorder's channels can share both.
 fn remove_if_unchanged(archive: io.Folder, recording: Recording) {
   now = archive.stat(recording.path) else fail archive.error(recording.path, :missing)
-  if not fits(now, recording) or not survey.has_same_sound(archive, recording, now) {
+  if not has_size_and_time(now, recording) or not survey.has_same_sound(archive, recording, now) {
     fail archive.error(recording.path, :changed)
   }
 
@@ -92,7 +95,8 @@ fn unlink(archive: io.Folder, path: Str) {
   })
 }
 
-fn folders_above(paths: [Text]) -> List<Text> {
+// Every folder of the archive that holds one of these paths, at any depth.
+fn folders_holding(paths: [Text]) -> List<Text> {
   claim every path in paths {
     every folder: Text {
       if rules.is_above(folder, path) { result.has(folder) }

@@ -27,4 +27,4 @@ test "a link that has taken a recording's place stays, even with its size and ti
   expect remove_if_unchanged(archive, scanned) fails io.Error { reason: :changed, .. }
 }
 
-expect folders_above(["a/b/1.wav", "a/2.wav", "3.wav"]) == ["", "a", "a/b"]
+expect folders_holding(["a/b/1.wav", "a/2.wav", "3.wav"]) == ["", "a", "a/b"]

@@ -32,7 +32,8 @@ fn condition_cells(found: Conditions?) -> List<Text> {
   [known.season.name, known.direction.name, known.strength.name]
 }
 
-fn combinations() -> List<Conditions?> {
+// In the table's order, with none last for the recordings that have no tide reading.
+fn all_conditions() -> List<Conditions?> {
   var all = List<Conditions?>()
   for season in Season.all {
     for direction in Direction.all {
@@ -48,7 +49,7 @@ data StationTally { by_conditions: Map<Conditions?, Tally> = Map(), total: Tally
 
 fn StationTally.rows(self) -> List<List<Text>> {
   var rows = List<List<Text>>()
-  for found in combinations() {
+  for found in all_conditions() {
     if @by_conditions.get(found) is some(tally) {
       rows.push(condition_cells(found) + tally.cells())
     }

@@ -14,12 +14,12 @@ pub fn warn_of_skipped(skipped: [Skipped]) {
 pub fn warn_of_intake(book: Ledger, taken: Intake) {
   for stray in taken.strays {
     reason: Text = match stray.fate {
-      :kept => "it's already counted, as {stray.counted_as}"
-      :removed if stray.path == stray.counted_as => "the recording at that path was thinned out and removed earlier, and this file isn't counted"
-      :lost if stray.path == stray.counted_as =>
+      :kept => "it's already counted, as {stray.ledger_path}"
+      :removed if stray.path == stray.ledger_path => "the recording at that path was thinned out and removed earlier, and this file isn't counted"
+      :lost if stray.path == stray.ledger_path =>
         "the recording at that path was written off, and this file isn't counted"
-      :removed => "its recording, {stray.counted_as}, was thinned out"
-      :lost => "its recording, {stray.counted_as}, was written off"
+      :removed => "its recording, {stray.ledger_path}, was thinned out"
+      :lost => "its recording, {stray.ledger_path}, was written off"
     }
 
     warn("left alone: {stray.path}: {reason}")

@@ -19,8 +19,8 @@ pub fn not_counted(file: Str, because: Str) -> Text {
   "fairsample: left alone: {file}: the recording at that path was {because}, and this file isn't counted\n"
 }
 
-pub fn no_longer_kept(file: Str, counted_as: Str, fate: Str) -> Text {
-  "fairsample: left alone: {file}: its recording, {counted_as}, was {fate}\n"
+pub fn no_longer_kept(file: Str, ledger_path: Str, fate: Str) -> Text {
+  "fairsample: left alone: {file}: its recording, {ledger_path}, was {fate}\n"
 }
 
 pub fn no_clear_time(file: Str) -> Text {
