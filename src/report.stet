@@ -55,11 +55,9 @@ fn StationTally.rows(self) -> List<List<Text>> {
     }
   }
 
-  rows.push(prefixed(["total", "", ""], @total.cells()))
+  rows.push(["total", "", ""] + @total.cells())
   rows
 }
-
-fn prefixed(labels: List<Text>, cells: List<Text>) -> List<Text> { labels + cells }
 
 // A table with a row for each observed combination of conditions, at each station.
 pub fn summary(book: Ledger) -> Text {
@@ -83,13 +81,13 @@ pub fn summary(book: Ledger) -> Text {
     )
   }
 
-  var rows: List<List<Text>> = [prefixed(["station"], headings)]
+  var rows: List<List<Text>> = [["station"] + headings]
   for station in tallies.entry_list().sorted_by(station => system.raw_name_bytes(station.key)) {
     name = printf.replace_control_chars(station.key)
-    for row in station.value.rows() { rows.push(prefixed([name], row)) }
+    for row in station.value.rows() { rows.push([name] + row) }
   }
 
-  rows.push(prefixed(["total", "", "", ""], total.cells()))
+  rows.push(["total", "", "", ""] + total.cells())
   unicode.format_table(rows, [:left] + alignments)
 }
 
