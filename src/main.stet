@@ -191,10 +191,10 @@ fn thin(path: Path, given: Options) -> Exit {
   planned = planning.prepare(path, archive, given)
   io.write_stdout(report.plan_text(planned, given.list))
 
-  failures = removal.carry_out(archive, planned)
-  io.write_stdout("{(planned.doomed.size - failures).with_commas()} removed\n")
+  outcome = removal.carry_out(archive, planned)
+  io.write_stdout("{outcome.removed.with_commas()} removed\n")
   exit = verdict(planned.book, given)
-  if failures > 0 { :failed } else { exit }
+  if outcome.not_removed > 0 { :failed } else { exit }
 }
 
 fn status(path: Path) -> Exit {

@@ -1,7 +1,7 @@
 import file_details
 import random { Rng }
 import system { FakeDisk, FileTime }
-import ./removal
+import ./removal { Outcome }
 import ./samples { calm, recording, rough, sea_wav, weights }
 
 with Fs, Disk, FileInfo, FileControl = FakeDisk.new()
@@ -62,6 +62,8 @@ test "a run that drew never leaves its seed to the next" {
 
 // The remaining tests are of what happens to the files between a plan and its removals.
 
+const none_removed = Outcome { removed: 0, not_removed: 1 }
+
 fn write_with_same_time(name: Str, contents: [u8]) {
   io.save("bay/{name}", contents)
   file_details.set_times("bay/{name}", FileTime.from_seconds(0), FileTime.from_seconds(0))
@@ -98,7 +100,7 @@ test "a survivor stays if it swaps names with a channel that's about to go" {
   archive.rename(survivor, "spare")
   archive.rename(doomed, survivor)
   archive.rename("spare", doomed)
-  expect removal.carry_out(archive, plan) == 1 and archive.exists(doomed)
+  expect removal.carry_out(archive, plan) == none_removed and archive.exists(doomed)
 }
 
 test "a file goes only if a new scan would find the same sound, and no more of it" {
@@ -112,7 +114,8 @@ test "a file goes only if a new scan would find the same sound, and no more of i
     file.fingerprint == planned.fingerprint and file.span.end <= planned.span.end
   })
 
-  expect removal.carry_out(archive, plan) == if may_go { 0 } else { 1 }
+  expect removal.carry_out(archive, plan)
+    == if may_go { Outcome { removed: 1, not_removed: 0 } } else { none_removed }
   expect archive.exists(doomed) != may_go
 }
 
@@ -120,12 +123,12 @@ test "a file stays if it's been opened for writing since the scan" {
   archive = io.Folder.open_or_create("bay")
   (plan, _, doomed) = plan_two_channels(archive)
   _editor = io.open_to_write("bay/{doomed}")
-  expect removal.carry_out(archive, plan) == 1 and archive.exists(doomed)
+  expect removal.carry_out(archive, plan) == none_removed and archive.exists(doomed)
 }
 
 test "a file that has left its path since the scan isn't counted as removed" {
   archive = io.Folder.open_or_create("bay")
   (plan, _, doomed) = plan_two_channels(archive)
   archive.rename(doomed, "moved")
-  expect removal.carry_out(archive, plan) == 1 and archive.exists("moved")
+  expect removal.carry_out(archive, plan) == none_removed and archive.exists("moved")
 }

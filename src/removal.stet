@@ -9,17 +9,21 @@ import ./store
 import ./survey
 import ./warnings { warn }
 
-// Returns how many recordings couldn't be removed. If it's stopped at any point, the ledger is the
-// old one with all of its survivors, or the new one, whose removals the next run finishes.
-pub fn carry_out(archive: io.Folder, plan: Plan) -> Int {
+// What became of the recordings that a plan was to remove.
+pub data Outcome { removed: Int, not_removed: Int }
+
+// If it's stopped at any point, the ledger is the old one with all of its survivors, or the new
+// one, whose removals the next run finishes.
+pub fn carry_out(archive: io.Folder, plan: Plan) -> Outcome {
   // A power cut after the run brings nothing back.
   claim if succeeds {
     after unlink returned _ { io.Folder.sync_all returned _ }
   }
 
-  // The rest are reported as removed, so the system has to have removed just that many.
+  // This count is reported, so the system has to have removed just that many.
   claim if succeeds {
-    plan.doomed.size - result == FileControl.remove_in.calls.count(call => call.result is :done)
+    result.removed == FileControl.remove_in.calls.count(call => call.result is :done)
+      and result.removed + result.not_removed == plan.doomed.size
   }
 
   survivors =
@@ -42,7 +46,7 @@ pub fn carry_out(archive: io.Folder, plan: Plan) -> Int {
   }
 
   archive.sync_all(folders_holding(removed))
-  plan.doomed.size - removed.size
+  Outcome { removed: removed.size, not_removed: plan.doomed.size - removed.size }
 }
 
 // One that has gone or changed since the scan may not be fit to stand for those that are removed.
