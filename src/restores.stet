@@ -5,7 +5,7 @@ import time
 import ./failures { Refusal }
 import ./ledger { Ledger }
 import ./protection { Protection }
-import ./sheets { BadSheet }
+import ./sheets { BadSheet, Sheet }
 import ./spans { Span }
 import ./stations { Station, pooled }
 import ./store
@@ -22,21 +22,24 @@ pub fn LastRun.read(archive: io.Folder) -> LastRun {
   saved = archive.read(store.weights_name) catch io.Error { reason: :missing, .. } { return last }
 
   // A spreadsheet may have saved it in another form. What can't be read shows nothing either way.
-  sheets.each_row(
-    saved.utf8_lossy(),
-    ["weight", "protected", "start", "seconds"],
-    cells => {
-      station: Station = if cells[4].is_empty() { pooled } else { cells[4] }
-      if cells[4] == pooled { last.names_pooled = true }
-      last.recorded += cells[0].to_int() else 0
-      if cells[1].equals_no_case_ascii("true") and span_of(cells[2], cells[3]) is some(span) {
-        last.protected.push((span, station))
-      }
-    },
-    optional: ["station"],
-  ) catch BadSheet(_) {}
-
+  last.add_rows(saved.utf8_lossy()) catch BadSheet(_) {}
   last
+}
+
+fn LastRun.add_rows(edit self, text: Str) {
+  var sheet = Sheet(text)
+  (weights, protections) = (sheet.column("weight"), sheet.column("protected"))
+  (starts, lengths) = (sheet.column("start"), sheet.column("seconds"))
+  station_names = sheet.optional_column("station")
+  sheet.each_row(row => {
+    station = row.cell(station_names)
+    if station == pooled { @names_pooled = true }
+    @recorded += row.cell(weights).to_int() else 0
+    if row.cell(protections).equals_no_case_ascii("true")
+        and span_of(row.cell(starts), row.cell(lengths)) is some(span) {
+      @protected.push((span, if station.is_empty() { pooled } else { station }))
+    }
+  })
 }
 
 fn span_of(start_cell: Str, seconds_cell: Str) -> Span? {

@@ -1,4 +1,4 @@
-// What the two CSV inputs have in common: named columns, times, and errors that give a line.
+// Reads a CSV by the names of its columns, with errors that give a line.
 import csv
 import system
 import time
@@ -6,45 +6,55 @@ import time
 pub data BadRow { reason: Text }
 pub data BadSheet { line: Int, reason: Text }
 
-// Calls `handle` with each row's cells, trimmed and in the order of `columns`. Every one of those
-// columns has to be there, so that a misspelled heading isn't taken for a column of blanks. The
-// cells of the `optional` columns follow, and are blank if there's no such column. If there's a
-// `time_column`, a line with a time there mustn't be part of another row's cell.
-pub fn each_row(
-  text: Str,
-  columns: [Str],
-  handle: fn([Text]) fails BadRow,
-  optional: [Str] = [],
-  time_column: Str? = none,
-) {
+// A CSV whose headings have been read. They match whatever their case and the spaces around them.
+pub type Sheet { text: Str, reader: csv.Reader }
+
+// The position is none for an optional column that the sheet lacks.
+pub type Column { position: Size? }
+
+pub type Row { cells: [Text] }
+
+pub fn Sheet.new(text: Str) -> Sheet {
   var reader = csv.named_reader(text, ',') catch e { fail malformed(e) }
   reader.rename_columns(name => name.trim().lower_ascii()) catch e { fail malformed(e) }
-  positions = columns.map(column => {
-    reader.names.find_where(name => name == column)
-      else fail BadSheet { line: 1, reason: "there's no column named {column}" }
-  })
+  Sheet { text, reader }
+}
 
-  if reader.names.find_where(name => name == time_column) is some(at) {
-    refuse_hidden_rows(text, at)
+// It has to be there, so that a misspelled heading isn't taken for a column of blanks.
+pub fn Sheet.column(self, name: Str) -> Column {
+  column = @optional_column(name)
+  if column.position is none {
+    fail BadSheet { line: 1, reason: "there's no column named {name}" }
   }
 
-  optional_positions = optional.map(column => reader.names.find_where(name => name == column))
-  while reader.next() catch e { fail malformed(e) } {
-    var cells: List<Text> = positions.map(at => copy reader.row[at].trim())
-    for position in optional_positions {
-      cells.push(if position is some(at) { reader.row[at].trim() } else { "" })
-    }
+  column
+}
 
-    handle(cells) catch e { fail BadSheet { line: reader.line, reason: e.reason } }
+pub fn Sheet.optional_column(self, name: Str) -> Column {
+  Column { position: @reader.names.find_where(heading => heading == name) }
+}
+
+pub fn Sheet.each_row(edit self, handle: fn(Row) fails BadRow) {
+  while @reader.next() catch e { fail malformed(e) } {
+    handle(Row { cells: @reader.row }) catch e {
+      fail BadSheet { line: @reader.line, reason: e.reason }
+    }
   }
 }
 
-// A lone quote on each of two rows is valid CSV for one cell, which takes in the rows between them.
-fn refuse_hidden_rows(text: Str, time_position: Size) {
-  if not text.has('"') { return }
+// It's trimmed, and is blank if the sheet lacks the column.
+pub fn Row.cell(self, column: Column) -> Str {
+  if column.position is some(at) { @cells[at].trim() } else { "" }
+}
+
+// Fails if a line that has a time in this column is part of another row's cell. A lone quote on
+// each of two rows is valid CSV for one cell, which takes in the rows between them.
+pub fn Sheet.refuse_hidden_rows(self, times: Column) {
+  time_position = times.position else return
+  if not @text.has('"') { return }
   var rows = csv.line_reader(','), row_line = 0
   rows.max_row_bytes = system.no_limit
-  for index, line in text.lines() {
+  for index, line in @text.lines() {
     if not rows.is_mid_row() {
       if line.bytes.count(byte => byte == '"') % 2 == 0 { continue }  // It leaves no quote open.
       row_line = index + 1

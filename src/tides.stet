@@ -1,7 +1,7 @@
 // Reads the tide readings, and finds the conditions that a recording was made in.
 import time
 import ./conditions { Bearing, Conditions, Direction, Speed }
-import ./sheets { BadRow }
+import ./sheets { BadRow, Sheet }
 import ./spans { Span }
 import ./stations { Roster, Station }
 
@@ -12,27 +12,29 @@ pub type Tides { by_station: Map<Station?, List<Reading>> }
 
 // The rows may be in any order and may repeat, as they do when exports are joined.
 pub fn Tides.parse(text: Str, flood: Bearing?, roster: Roster = :ignored) -> Tides {
-  var rows = Map<Station?, Map<Moment, Conditions>>()
-  sheets.each_row(
-    text,
-    ["time", "speed", "direction"],
-    cells => {
-      at = sheets.moment(cells[0])
-      station = roster.station_in(cells[3])
-      if is_gap(cells[1]) or is_gap(cells[2]) { return }
-      found = Conditions {
-        season: conditions.season_of(time.date(at).month),
-        direction: parse_direction(cells[2], flood),
-        strength: conditions.strength_of(parse_speed(cells[1])),
-      }
+  var sheet = Sheet(text)
+  times = sheet.column("time")
+  speeds = sheet.column("speed")
+  directions = sheet.column("direction")
+  station_names = sheet.optional_column("station")
+  sheet.refuse_hidden_rows(times)
 
-      if rows.get_or_insert(station, Map()).get_or_insert(at, found) != found {
-        fail BadRow { reason: "an earlier row gives other conditions for the same time" }
-      }
-    },
-    optional: ["station"],
-    time_column: "time",
-  )
+  var rows = Map<Station?, Map<Moment, Conditions>>()
+  sheet.each_row(row => {
+    at = sheets.moment(row.cell(times))
+    station = roster.station_in(row.cell(station_names))
+    (speed, direction) = (row.cell(speeds), row.cell(directions))
+    if is_gap(speed) or is_gap(direction) { return }
+    found = Conditions {
+      season: conditions.season_of(time.date(at).month),
+      direction: parse_direction(direction, flood),
+      strength: conditions.strength_of(parse_speed(speed)),
+    }
+
+    if rows.get_or_insert(station, Map()).get_or_insert(at, found) != found {
+      fail BadRow { reason: "an earlier row gives other conditions for the same time" }
+    }
+  })
 
   var by_station = Map<Station?, List<Reading>>()
   for station, by_time in rows {
