@@ -19,19 +19,16 @@ An archive without stations counts as one station here, which every period prote
 These are the ones that neither SPEC.md nor README.md gives.
 
 The budget and the cap
-- The budget counts the file sizes of protected and sampled recordings. Other files in the tree don't count.
-- A combination with unprotected recordings keeps one of those too, since an event can't stand for ordinary times.
 - The same files and ledger give the same draw. Any change to a counted file's name, size or sampled sound, or to a silent one's modification time, gives another, so plan again after one.
-- A recording with no tide reading is kept, under "unknown", until one arrives. Unless it's protected, nothing is removed to make room for it, but it does count toward exit code 3.
 - Each station that's over the cap gets a warning, in the table's order, before any about the budget.
 - A cap without stations is refused before the tides and events are read. The ledger decides whether there are stations, so one that can't be loaded is reported instead.
 
 Tides and events
 - Strength changes at 0.5, 1.5, 2.5 and 3.5 m/s. Winter is December to February, and so on, whatever the year.
-- A recording takes its conditions from the reading nearest its middle, within `--max-gap`, and keeps them even if that reading is corrected later.
+- A recording takes its conditions from the reading nearest its middle, within `--max-gap`.
 - A blank or NaN speed or direction is a gap. A speed over 15 m/s is refused, as are two readings that give one time different conditions, unless the archive has stations and their `station` cells differ.
 - A recording that only touches a protected period overlaps it.
-- An event has to be given before its month is thinned. A late one gets a warning, and protects what's left.
+- An event that's given after its month was thinned gets a warning, and protects what's left.
 - A survivor that becomes protected later keeps the weight that it had.
 
 Stations
@@ -55,15 +52,14 @@ Changes during a run
 A recording's files
 - The same sound under another name is a copy if its start and size match too, and the first file was counted in an earlier run, unless it's silent.
 - Other sound at a known file's path is a rewrite, as by a tag editor, and is never counted. A removed recording's path stays known for good, so each hydrophone needs its own folder or names.
-- The same FLAC in two folders is a copy. FLAC isn't decoded, so two dead hydrophones' FLACs with one name count as one.
 - Of a survivor's files, the one at its path is counted, or else its other form there, or else one that's been moved or renamed. A file that's left alone as unreadable or unfinished can't be the counted one, but its path stays that recording's.
 - A survivor's longest length may come from any of its files, even a second copy, or from one that an earlier version saw. A plan, or a run that stops before its save, remembers no length.
 - If an earlier version counted two forms separately, and one is deleted while both are survivors, it's missing.
 - Warnings about further files come before the draw, so a recording that's first thinned out in this run is still called "already counted".
 
 Recordings that go missing or come back
-- A missing survivor stops the run. `--write-off-missing` gives its weight to its station's nearest survivor in time with the same conditions, or with any if none is left. That's final, even if its file returns and its combination has nothing else.
-- A removed recording that's back at its path, with its old modification time, is removed again. Any other file of a removed or written-off recording is left alone. But either one stays with a weight of 0 if it's protected by then, since another stands for it.
+- `--write-off-missing` gives a survivor's weight to its station's nearest survivor in time with the same conditions, or with any if none is left. It's not taken back even if its file returns and its combination has nothing else.
+- A removed or written-off recording that comes back stays with a weight of 0 if it's protected by then, since another stands for it. If it isn't protected, it's removed again only if it was thinned out, and is at its old path with its old modification time. Otherwise it's left alone.
 - A survivor with a weight of 0 is removed once it's no longer protected, unless it's the last of its combination or has no tide reading yet.
 
 Ledgers and locks
